@@ -1,0 +1,31 @@
+# Notes
+
+## Open questions
+SPEC.md is a short brief. Where it's silent, this package follows CSS 2.1's normal flow. These are
+the cases where that leaves room for doubt, and what was decided.
+
+- **Does a last child's bottom margin escape a block that has a height limit?** Only if the limit
+  changes nothing. When a minimum or a maximum sets the height, the two bottom edges no longer
+  touch, so the child's margin stays inside and adds nothing to the height. The same goes for a block
+  whose content is pulled above its own top by negative margins, since its height stops at 0.
+- **Is a block with a height or a minimum height "empty"?** Not unless that comes to 0. A block is
+  empty when it has no height, no padding or border above or below, and only empty blocks inside. A
+  leaf that measures 0 counts as nothing inside.
+- **What unit are lengths in?** Whole numbers of whatever unit the caller likes, so that sums are
+  exact.
+
+## Rules that must always hold
+1. Merged margins equal the largest positive one plus the most negative one.
+2. Margins never merge through padding or a border.
+3. Inserting an empty block with no margins, padding or border moves nothing else.
+4. Every gap is explained: what's named for it adds up to exactly the distance that I see.
+5. A block's margins, borders, padding and content fill its parent's width exactly.
+6. A block is never smaller than its minimum, nor larger than its maximum unless the minimum is
+   larger still.
+7. No document crashes my program, however deep or large it is. It's laid out, or I get an error
+   that names the block.
+
+## Other rules
+- Percentages round toward 0. Padding that rounds to 0 doesn't keep margins apart.
+- If margins tie for largest or most negative, the first in the document is named.
+- A centered block that leaves an odd unit over has it on its right.
