@@ -1,0 +1,70 @@
+// Merges margins that touch, and remembers which of them decided the result.
+
+must only panic explicitly
+
+import ./units { BlockId, Offset }
+
+pub type Side = top | bottom
+
+// One block's top or bottom margin, with any percentage resolved.
+pub data Margin { block: BlockId, side: Side, size: Offset }
+
+// Vertical margins that have merged into one.
+pub type Gap {
+  // The margins in document order. Those of 0 are left out, since they explain nothing.
+  pub readonly margins: List<Margin> = [],
+
+  // The two margins that are responsible for the gap's size. If several tie, it's the first.
+  pub readonly largest_positive: Margin? = none,
+  pub readonly most_negative: Margin? = none,
+}
+  claim if @largest_positive is some(margin) { margin.size > 0 and @margins.has(margin) }
+  claim if @most_negative is some(margin) { margin.size < 0 and @margins.has(margin) }
+  claim every margin in @margins {
+    size_of(@most_negative) <= margin.size <= size_of(@largest_positive)
+  }
+
+Gap is Equal
+
+fn size_of(margin: Margin?) -> Offset { margin?.size else 0 }
+
+pub fn Gap.new() -> Gap { Gap {} }
+
+// The distance that the margins make together. It's negative if they make blocks overlap.
+pub fn Gap.size(self) -> Offset {
+  claim result == merged_size(@margins)
+
+  size_of(@largest_positive) + size_of(@most_negative)
+}
+
+internal fn Gap.add(edit self, margin: Margin) {
+  claim if margin.size == 0 {
+    identical(self, old self)
+  } else {
+    @margins == old @margins + [margin]
+  }
+
+  if margin.size == 0 { return }
+  @margins.push(margin)
+  if margin.size > size_of(@largest_positive) { @largest_positive = margin }
+  if margin.size < size_of(@most_negative) { @most_negative = margin }
+}
+
+// Merged margins equal the largest positive one plus the most negative one.
+pub spec fn merged_size(margins: [Margin]) -> Int { highest(margins) + lowest(margins) }
+
+spec fn highest(margins: [Margin]) -> Int {
+  claim result >= 0 and every margin in margins { margin.size <= result }
+  claim result == 0 or any margin in margins { margin.size == result }
+
+  last = margins.last() else return 0
+  max(highest(margins[..margins.size - 1]), last.size)
+}
+
+spec fn lowest(margins: [Margin]) -> Int {
+  claim result <= 0 and every margin in margins { margin.size >= result }
+  claim result == 0 or any margin in margins { margin.size == result }
+
+  last = margins.last() else return 0
+  min(lowest(margins[..margins.size - 1]), last.size)
+}
