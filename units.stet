@@ -14,3 +14,9 @@ pub type Offset = Int where -max_length <= it <= max_length
 // A block's position in the document, counting from 0 for the root, with each block before its
 // children.
 pub type BlockId = Size
+
+// A length or a position came to more than max_length.
+pub data TooLarge {}
+
+pub fn to_length(size: Int) -> Length { Length.of(size) else fail TooLarge {} }
+pub fn to_offset(position: Int) -> Offset { Offset.of(position) else fail TooLarge {} }

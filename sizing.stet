@@ -1,0 +1,149 @@
+// Turns a block's style into numbers. Everything here depends only on the space that the block's
+// parent offers, and not on its content or its neighbors.
+
+must only panic explicitly
+
+import ./style { Extent, MarginSize, PaddingSize, Sides, SignedPercent, Style }
+import ./units { Length, Offset, TooLarge, to_length, to_offset }
+
+// The room inside a page or a block. Its height is none if that depends on the content.
+pub data Space { width: Length, height: Length? = none }
+
+// A block's own margins, before any merging.
+pub data UsedMargins { top: Offset, right: Offset, bottom: Offset, left: Offset }
+
+// What a style asks of the width or the height of a block's content.
+pub data Limits { preferred: Length? = none, minimum: Length = 0, maximum: Length? = none }
+
+// The width and the height are those of the content.
+pub data Sizes { margin: UsedMargins, border: Sides, padding: Sides, width: Length, height: Limits }
+
+// Chooses a size for content that would otherwise take `natural`.
+pub fn Limits.choose(self, natural: Int) -> Int {
+  spec wanted = if @preferred is some(size) { Int(size) } else { natural }
+
+  claim result >= @minimum
+  claim if @maximum is some(maximum) { result <= max(maximum, @minimum) }
+  claim if wanted < @minimum {
+    result == @minimum
+  } else if @maximum is some(maximum) and wanted > maximum {
+    result == max(maximum, @minimum)
+  } else {
+    result == wanted
+  }
+
+  size: Int = @preferred else natural
+  max(min(size, @maximum else size), @minimum)
+}
+
+// The space that a block offers its children.
+pub fn Sizes.inner_space(self) -> Space {
+  Space { width: @width, height: @height.preferred.map(size => Length(@height.choose(size))) }
+}
+
+pub fn resolve(style: Style, space: Space) -> Sizes fails TooLarge {
+  claim if succeeds {
+    result.margin.left
+        + result.border.left
+        + result.padding.left
+        + result.width
+        + result.padding.right
+        + result.border.right
+        + result.margin.right
+      == space.width
+  }
+
+  border = style.border
+  padding = Sides {
+    top: resolve_padding(style.padding.top, space.width),
+    right: resolve_padding(style.padding.right, space.width),
+    bottom: resolve_padding(style.padding.bottom, space.width),
+    left: resolve_padding(style.padding.left, space.width),
+  }
+
+  across = to_length(border.left + padding.left + padding.right + border.right)
+  down = to_length(border.top + padding.top + padding.bottom + border.bottom)
+  is_inclusive = style.box_sizing is :border_box
+  widths = resolve_limits(
+    style.width,
+    style.min_width,
+    style.max_width,
+    space.width,
+    if is_inclusive { across } else { 0 },
+  )
+  heights = resolve_limits(
+    style.height,
+    style.min_height,
+    style.max_height,
+    space.height,
+    if is_inclusive { down } else { 0 },
+  )
+
+  asked_left = resolve_margin(style.margin.left, space.width)
+  room = space.width - across - asked_left - resolve_margin(style.margin.right, space.width)
+  width = to_length(widths.choose(room))
+  left = to_offset(asked_left + left_share(style, room - width))
+
+  margin = UsedMargins {
+    top: resolve_margin(style.margin.top, space.width),
+    // Whatever was asked for, the right margin is what's left. It's negative if the block sticks
+    // out.
+    right: to_offset(space.width - left - across - width),
+    bottom: resolve_margin(style.margin.bottom, space.width),
+    left,
+  }
+
+  Sizes { margin, border, padding, width, height: heights }
+}
+
+// How much of the spare width goes to the left margin. A block that's too wide isn't centered,
+// since its start would be off the page.
+fn left_share(style: Style, spare: Int) -> Int {
+  if spare <= 0 or style.margin.left is not :auto { return 0 }
+  if style.margin.right is :auto { spare / 2 } else { spare }
+}
+
+// `included` is the padding and border that the extents count as well as the content.
+fn resolve_limits(
+  preferred: Extent,
+  minimum: Extent,
+  maximum: Extent,
+  whole: Length?,
+  included: Length,
+) -> Limits {
+  Limits {
+    preferred: resolve_extent(preferred, whole, included),
+    minimum: resolve_extent(minimum, whole, included) else 0,
+    maximum: resolve_extent(maximum, whole, included),
+  }
+}
+
+fn resolve_extent(extent: Extent, whole: Length?, included: Length) -> Length? {
+  size = match extent {
+    :auto => return none
+    :fixed(length) => length
+    :percent(percent) => to_length(percent_of(percent, try whole))
+  }
+
+  max(size - included, 0)
+}
+
+fn resolve_margin(size: MarginSize, width: Length) -> Offset {
+  match size {
+    :auto => 0
+    :fixed(offset) => offset
+    :percent(percent) => percent_of(percent, width)
+  }
+}
+
+fn resolve_padding(size: PaddingSize, width: Length) -> Length {
+  match size {
+    :fixed(length) => length
+    :percent(percent) => to_length(percent_of(percent, width))
+  }
+}
+
+// Rounding toward 0 keeps shares that add up to 100% from overflowing the whole.
+fn percent_of(percent: SignedPercent, whole: Length) -> Offset {
+  to_offset(whole.mul_div(percent.units, SignedPercent(100).units, :down) else fail TooLarge {})
+}
