@@ -36,6 +36,10 @@ pub fn Limits.choose(self, natural: Int) -> Int {
   max(min(size, @maximum else size), @minimum)
 }
 
+// The border and padding above the content, and those below it.
+pub fn Sizes.top_inset(self) -> Int { @border.top + @padding.top }
+pub fn Sizes.bottom_inset(self) -> Int { @border.bottom + @padding.bottom }
+
 // The space that a block offers its children.
 pub fn Sizes.inner_space(self) -> Space {
   Space { width: @width, height: @height.preferred.map(size => Length(@height.choose(size))) }

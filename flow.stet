@@ -1,0 +1,106 @@
+// Moves down the page one edge at a time, and decides which margins touch.
+//
+// Margins collect in an open gap until something comes between them and the next one: a border,
+// padding, content, or a bottom edge that isn't where the content ends. That closes the gap. Every
+// move is recorded as a band, and positions come from those bands, so the explanation can't differ
+// from the layout.
+
+must only panic explicitly
+
+import ./gap { Gap, Margin, Side }
+import ./sizing { Sizes }
+import ./units { BlockId, Length, Offset, TooLarge, to_length, to_offset }
+
+// What takes up a stretch of the page. `spare` is the part of a block's height that its content
+// doesn't fill, and is negative if the content overflows.
+pub type Cause =
+  | margins(Gap)
+  | border(BlockId, Side)
+  | padding(BlockId, Side)
+  | content(BlockId)
+  | spare(BlockId)
+
+// One move down the page. If it's a move back up, `bottom` is less than `top`.
+pub data Band { top: Offset, bottom: Offset, cause: Cause }
+
+pub fn Band.size(self) -> Int { @bottom - @top }
+
+// Where a block came to lie. Each gap is given as the position of its band.
+pub data Span { top: Offset, content_height: Length, gap_above: Size, gap_below: Size }
+
+pub type Flow { pub readonly bands: List<Band>, pub readonly y: Offset, pub readonly open_gap: Gap }
+
+pub fn Flow.new() -> Flow { Flow { bands: [], y: 0, open_gap: Gap.new() } }
+
+// Passes a block's top margin, border and padding. Returns the gap that its top margin is in.
+pub fn Flow.enter(edit self, block: BlockId, sizes: Sizes) -> Size fails TooLarge {
+  gap_above = @bands.size
+  @open_gap.add(Margin { block, side: :top, size: sizes.margin.top })
+  if sizes.top_inset() > 0 {
+    @close_gap()
+    @move_to(@y + sizes.border.top, :border(block, :top))
+    @move_to(@y + sizes.padding.top, :padding(block, :top))
+  }
+
+  gap_above
+}
+
+// Passes a leaf's content. Margins merge through content that has no height.
+pub fn Flow.add_content(edit self, block: BlockId, height: Length) fails TooLarge {
+  if height == 0 { return }
+  @close_gap()
+  @move_to(@y + height, :content(block))
+}
+
+// Passes a block's bottom padding, border and margin. `gap_above` is what `enter` returned for it.
+pub fn Flow.leave(edit self, block: BlockId, sizes: Sizes, gap_above: Size) -> Span fails TooLarge {
+  require gap_above <= @bands.size
+
+  is_hollow = gap_above == @bands.size
+  is_empty = is_hollow and sizes.bottom_inset() == 0 and sizes.height.choose(0) == 0
+  (top, content_height) = if is_empty {
+    // An empty block lies inside a gap, after the margins that have merged so far.
+    (to_offset(@y + @open_gap.size()), Length(0))
+  } else {
+    if is_hollow { @close_gap() }
+    edge = @bands[gap_above].bottom
+    (edge, @end_box(block, sizes, edge))
+  }
+
+  @open_gap.add(Margin { block, side: :bottom, size: sizes.margin.bottom })
+  Span { top, content_height, gap_above, gap_below: @bands.size }
+}
+
+// Moves to the bottom edge of a block that isn't empty, and returns the height of its content.
+fn Flow.end_box(edit self, block: BlockId, sizes: Sizes, top: Offset) -> Length {
+  content_top = top + sizes.top_inset()
+
+  // Padding or a border keeps the last child's margin inside, so the block has to make room for it.
+  has_inset = sizes.bottom_inset() > 0
+  natural = @y - content_top + if has_inset { @open_gap.size() } else { 0 }
+  height = to_length(sizes.height.choose(natural))
+
+  // Otherwise that margin merges with the block's own, if it's the content that set the height.
+  if has_inset or sizes.height.preferred is not none or height != natural {
+    @close_gap()
+    @move_to(content_top + height, :spare(block))
+    @move_to(@y + sizes.padding.bottom, :padding(block, :bottom))
+    @move_to(@y + sizes.border.bottom, :border(block, :bottom))
+  }
+
+  height
+}
+
+// Ends the open gap. It gets a band even if it has no margins, since blocks already refer to it.
+pub fn Flow.close_gap(edit self) fails TooLarge {
+  bottom = to_offset(@y + @open_gap.size())
+  @bands.push(Band { top: @y, bottom, cause: :margins(replace(edit @open_gap, Gap.new())) })
+  @y = bottom
+}
+
+fn Flow.move_to(edit self, y: Int, take cause: Cause) {
+  if y == @y { return }
+  bottom = to_offset(y)
+  @bands.push(Band { top: @y, bottom, cause })
+  @y = bottom
+}
