@@ -54,8 +54,6 @@ pub fn Flow.add_content(edit self, block: BlockId, height: Length) fails TooLarg
 
 // Passes a block's bottom padding, border and margin. `gap_above` is what `enter` returned for it.
 pub fn Flow.leave(edit self, block: BlockId, sizes: Sizes, gap_above: Size) -> Span fails TooLarge {
-  require gap_above <= @bands.size
-
   is_hollow = gap_above == @bands.size
   is_empty = is_hollow and sizes.bottom_inset() == 0 and sizes.height.choose(0) == 0
   (top, content_height) = if is_empty {
@@ -63,7 +61,7 @@ pub fn Flow.leave(edit self, block: BlockId, sizes: Sizes, gap_above: Size) -> S
     (to_offset(@y + @open_gap.size()), Length(0))
   } else {
     if is_hollow { @close_gap() }
-    edge = @bands[gap_above].bottom
+    edge = @bands.get(gap_above)?.bottom else panic("gap_above comes from enter")
     (edge, @end_box(block, sizes, edge))
   }
 

@@ -1,0 +1,127 @@
+// Takes a document's blocks through sizing and the flow, in order, and collects their rectangles.
+
+must only panic explicitly
+
+import ./flow { Flow, Span }
+import ./page { Layout, Placed, Rect }
+import ./sizing { Sizes, Space, resolve }
+import ./style { Style }
+import ./units { BlockId, Length, Offset, TooLarge, max_length, to_length, to_offset }
+
+pub type Problem = too_large | negative_height(Int)
+
+// Says which block couldn't be laid out, and why.
+pub data LayoutError { block: BlockId, name: Text, problem: Problem }
+
+LayoutError is Shown {
+  fn text(self) -> Text {
+    reason = match @problem {
+      :too_large => "a size or a position is beyond {max_length}"
+      :negative_height(height) => "its height was measured as {height}"
+    }
+
+    "can't lay out block {@block} ({@name}): {reason}"
+  }
+}
+
+// A block that has been entered. Its span is known once it has been left.
+type Visit {
+  name: Text,
+  parent: BlockId?,
+  sizes: Sizes,
+  content_x: Offset,
+  gap_above: Size,
+  span: Span? = none,
+}
+
+// `open` has the blocks that haven't been left, with the innermost last.
+pub type Walk { page: Space, flow: Flow, visits: List<Visit> = [], open: List<BlockId> = [] }
+
+pub fn Walk.new(page: Space) -> Walk { Walk { page, flow: Flow.new() } }
+
+fn Walk.visit(self, id: BlockId) -> edit Visit {
+  @visits.get(id) else panic("an id is that of a block that was entered")
+}
+
+fn Walk.error(self, block: BlockId, problem: Problem) -> LayoutError {
+  LayoutError { block, name: @visit(block).name, problem }
+}
+
+// Starts the next block in the document, and returns the width of its content.
+pub fn Walk.enter(edit self, name: Str, style: Style, parent: BlockId?) -> Length
+    fails LayoutError {
+  @leave_up_to(parent)
+
+  id = @visits.size
+  space = parent.map(outer => @visit(outer).sizes.inner_space()) else @page
+  parent_x = parent.map(outer => @visit(outer).content_x) else 0
+  visit = {
+    sizes = resolve(style, space)
+    content_x = to_offset(parent_x + sizes.margin.left + sizes.border.left + sizes.padding.left)
+    Visit { name, parent, sizes, content_x, gap_above: @flow.enter(id, sizes) }
+  } catch _ {
+    fail LayoutError { block: id, name, problem: :too_large }
+  }
+
+  width = visit.sizes.width
+  @visits.push(visit)
+  @open.push(id)
+  width
+}
+
+// Gives a leaf the height that the caller measured.
+pub fn Walk.add_content(edit self, leaf: BlockId, measured: Int) fails LayoutError {
+  if measured < 0 { fail @error(leaf, :negative_height(measured)) }
+  height = Length.of(measured) else fail @error(leaf, :too_large)
+  @flow.add_content(leaf, height) catch _ { fail @error(leaf, :too_large) }
+}
+
+// Leaves every block that's open inside `outer`, or every block at all if that's none.
+fn Walk.leave_up_to(edit self, outer: BlockId?) {
+  while @open.last() != outer and @open.pop() is some(id) {
+    Visit { sizes, gap_above, .. } = @visit(id)
+    span = @flow.leave(id, sizes, gap_above) catch _ { fail @error(id, :too_large) }
+    @visit(id).span = span
+  }
+}
+
+pub fn Walk.finish(edit self) -> Layout fails LayoutError {
+  @leave_up_to(none)
+  @flow.close_gap() catch _ { fail @error(0, :too_large) }
+
+  var blocks = List<Placed>()
+  for id, visit in @visits {
+    span = visit.span else panic("every block has been left")
+
+    // A block whose top margin merged with its parent's starts where the parent does. If it's
+    // empty, the flow had left it before that was known.
+    top = if visit.parent is some(parent) and @visit(parent).gap_above == visit.gap_above {
+      (blocks.get(parent) else panic("a parent comes before its children")).frame.y
+    } else {
+      span.top
+    }
+
+    blocks.push(place(visit, top, span.content_height) catch _ { fail @error(id, :too_large) })
+  }
+
+  Layout.new(blocks, max(@flow.y, 0))
+}
+
+fn place(visit: Visit, top: Offset, content_height: Length) -> Placed fails TooLarge {
+  Sizes { margin, border, padding, width, .. } = visit.sizes
+  content = Rect {
+    x: visit.content_x,
+    y: to_offset(top + visit.sizes.top_inset()),
+    width,
+    height: content_height,
+  }
+
+  frame = Rect {
+    x: to_offset(content.x - padding.left - border.left),
+    y: top,
+    width: to_length(border.left + padding.left + width + padding.right + border.right),
+    height: to_length(visit.sizes.top_inset() + content_height + visit.sizes.bottom_inset()),
+  }
+
+  Placed { name: visit.name, parent: visit.parent, frame, content, margin, border, padding }
+}
