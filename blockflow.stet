@@ -5,6 +5,8 @@ pub module
 
 must only panic explicitly
 
+import ./flow
+import ./gap
 import ./page
 import ./sizing
 import ./style
@@ -38,6 +40,11 @@ pub type Layout = page.Layout
 pub type Placed = page.Placed
 pub type Rect = page.Rect
 pub type UsedMargins = sizing.UsedMargins
+pub type Gap = gap.Gap
+pub type Margin = gap.Margin
+pub type Side = gap.Side
+pub type Band = flow.Band
+pub type Cause = flow.Cause
 pub type LayoutError = walk.LayoutError
 pub type Problem = walk.Problem
 

@@ -1,7 +1,9 @@
-// A document that has been laid out.
+// A document that has been laid out, and the reasons for its gaps.
 
 must only panic explicitly
 
+import ./flow { Band }
+import ./gap { Gap, Margin }
 import ./sizing { UsedMargins }
 import ./style { Sides }
 import ./units { BlockId, Length, Offset }
@@ -26,6 +28,10 @@ pub data Placed {
   padding: Sides,
 }
 
+// The bands that a block's two margins are in, and the first id after those of the blocks inside
+// it.
+pub data Links { gap_above: Size, gap_below: Size, end: BlockId }
+
 pub type Layout {
   // Every block, by its id.
   pub readonly blocks: List<Placed>,
@@ -33,11 +39,87 @@ pub type Layout {
   // How far down the page the document reaches, with its outer margins. Content that overflows a
   // block's height doesn't count.
   pub readonly height: Length,
+
+  links: List<Links>,
+  moves: List<Band>,
 }
 
-internal fn Layout.new(take blocks: List<Placed>, height: Length) -> Layout {
-  Layout { blocks, height }
+internal fn Layout.new(
+  take blocks: List<Placed>,
+  take links: List<Links>,
+  take moves: List<Band>,
+) -> Layout {
+  Layout { blocks, height: max(moves.last()?.bottom else 0, 0), links, moves }
 }
 
 // Returns the first block that has this name.
 pub fn Layout.find(self, name: Str) -> BlockId? { @blocks.find_where(block => block.name == name) }
+
+// The margins that merged with a block's top margin, including that one.
+pub fn Layout.gap_above(self, block: BlockId) -> read Gap { @gap_at(@links_of(block).gap_above) }
+
+// The margins that merged with a block's bottom margin, including that one.
+pub fn Layout.gap_below(self, block: BlockId) -> read Gap { @gap_at(@links_of(block).gap_below) }
+
+// Accounts for the whole page from top to bottom. Each band starts where the one before it ends.
+pub fn Layout.bands(self) -> List<Band> { without_blanks(@moves) }
+
+// Accounts for the distance from the bottom of `upper` to the top of `lower`. An empty block lies
+// inside a gap, and then the whole of that gap is included. Returns none unless `lower` comes after
+// the end of `upper` in the document.
+pub fn Layout.between(self, upper: BlockId, lower: BlockId) -> List<Band>? {
+  above = @links_of(upper)
+  below = @links_of(lower)
+  if lower < above.end { return none }
+
+  if not above.gap_below <= below.gap_above < @moves.size { panic("bands are in document order") }
+  without_blanks(@moves[above.gap_below..below.gap_above + 1])
+}
+
+// Puts one of this layout's bands into words, as in "10 = card's top padding".
+pub fn Layout.explain(self, band: Band) -> Text {
+  (block, part) = match band.cause {
+    :margins(gap) => return @explain_gap(gap)
+    :border(block, side) => (block, "{side.name} border")
+    :padding(block, side) => (block, "{side.name} padding")
+    :content(block) => (block, "content")
+    :spare(block) => (block, if band.size() > 0 { "unfilled height" } else { "overflow" })
+  }
+
+  "{band.size()} = {@name_of(block)}'s {part}"
+}
+
+// Puts one of this layout's gaps into words. The margins that are responsible for it come first.
+pub fn Layout.explain_gap(self, gap: Gap) -> Text {
+  if gap.margins.is_empty() { return "0 = no margins" }
+
+  responsible = [gap.largest_positive, gap.most_negative].filter_map(margin => margin)
+  absorbed = gap.margins.filter(margin => not responsible.has(margin))
+  sum = "{gap.size()} = {@list_margins(responsible, " + ")}"
+  if absorbed.is_empty() { sum } else { "{sum}, absorbing {@list_margins(absorbed, ", ")}" }
+}
+
+fn Layout.list_margins(self, margins: [Margin], separator: Str) -> Text {
+  margins
+    .map(margin => "{@name_of(margin.block)}'s {margin.side.name} margin ({margin.size})")
+    .join(separator)
+}
+
+fn Layout.name_of(self, block: BlockId) -> Text {
+  name = @blocks.get(block)?.name else not_in_layout(block)
+  if name.is_empty() { "block {block}" } else { name }
+}
+
+fn Layout.links_of(self, block: BlockId) -> Links { @links.get(block) else not_in_layout(block) }
+
+fn not_in_layout(block: BlockId) -> never { panic("this layout has no block {block}") }
+
+fn Layout.gap_at(self, position: Size) -> read Gap {
+  :margins(gap) = @moves.get(position)?.cause else panic("every margin is in a gap that was closed")
+  gap
+}
+
+// Leaves out the gaps that have no margins.
+fn without_blanks(bands: [Band]) -> List<Band> {
+  bands.filter(band => not (band.cause is :margins(gap) and gap.margins.is_empty()))
+}

@@ -3,7 +3,7 @@
 must only panic explicitly
 
 import ./flow { Flow, Span }
-import ./page { Layout, Placed, Rect }
+import ./page { Layout, Links, Placed, Rect }
 import ./sizing { Sizes, Space, resolve }
 import ./style { Style }
 import ./units { BlockId, Length, Offset, TooLarge, max_length, to_length, to_offset }
@@ -24,14 +24,15 @@ LayoutError is Shown {
   }
 }
 
-// A block that has been entered. Its span is known once it has been left.
+// A block that has been entered. Its span, and the id that follows its last descendant, are known
+// once it has been left.
 type Visit {
   name: Text,
   parent: BlockId?,
   sizes: Sizes,
   content_x: Offset,
   gap_above: Size,
-  span: Span? = none,
+  exit: (Span, BlockId)? = none,
 }
 
 // `open` has the blocks that haven't been left, with the innermost last.
@@ -81,7 +82,7 @@ fn Walk.leave_up_to(edit self, outer: BlockId?) {
   while @open.last() != outer and @open.pop() is some(id) {
     Visit { sizes, gap_above, .. } = @visit(id)
     span = @flow.leave(id, sizes, gap_above) catch _ { fail @error(id, :too_large) }
-    @visit(id).span = span
+    @visit(id).exit = (span, @visits.size)
   }
 }
 
@@ -89,9 +90,9 @@ pub fn Walk.finish(edit self) -> Layout fails LayoutError {
   @leave_up_to(none)
   @flow.close_gap() catch _ { fail @error(0, :too_large) }
 
-  var blocks = List<Placed>()
+  var blocks = List<Placed>(), links = List<Links>()
   for id, visit in @visits {
-    span = visit.span else panic("every block has been left")
+    (span, end) = visit.exit else panic("every block has been left")
 
     // A block whose top margin merged with its parent's starts where the parent does. If it's
     // empty, the flow had left it before that was known.
@@ -102,9 +103,10 @@ pub fn Walk.finish(edit self) -> Layout fails LayoutError {
     }
 
     blocks.push(place(visit, top, span.content_height) catch _ { fail @error(id, :too_large) })
+    links.push(Links { gap_above: span.gap_above, gap_below: span.gap_below, end })
   }
 
-  Layout.new(blocks, max(@flow.y, 0))
+  Layout.new(blocks, links, @flow.bands)
 }
 
 fn place(visit: Visit, top: Offset, content_height: Length) -> Placed fails TooLarge {

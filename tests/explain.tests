@@ -1,0 +1,66 @@
+import blockflow { Layout, Margin, Padding, Sides, Style }
+import ./helpers { body, frame, group, id_of, leaf, spaced }
+
+fn article() -> Layout {
+  card = Style {
+    ..spaced(6, 0),
+    border: Sides.all(1),
+    padding: Padding.all(4),
+    min_height: :fixed(50),
+  }
+
+  body([
+    group("header", [leaf("title", 20, spaced(0, 30))], spaced(0, 10)),
+    group("anchor", [], spaced(-12, 0)),
+    group("card", [leaf("text", 15, spaced(5, 0))], card),
+    leaf("", 10),
+  ])
+}
+
+test "a gap names every margin in it, and the two that are responsible" {
+  layout = article()
+  gap = layout.gap_above(id_of(layout, "card"))
+  expect gap.size() == 18
+  expect gap.largest_positive == Margin { block: id_of(layout, "title"), side: :bottom, size: 30 }
+  expect gap.most_negative == Margin { block: id_of(layout, "anchor"), side: :top, size: -12 }
+  expect gap.margins.map(margin => margin.size) == [30, 10, -12, 6]
+  expect layout.gap_below(id_of(layout, "title")) == gap
+  expect layout.gap_below(id_of(layout, "anchor")) == gap
+}
+
+test "the whole page is put into words" {
+  layout = article()
+  expect layout.bands().map(band => layout.explain(band)) == [
+    "20 = title's content",
+    "18 = title's bottom margin (30) + anchor's top margin (-12), absorbing header's bottom margin (10), card's top margin (6)",
+    "1 = card's top border",
+    "4 = card's top padding",
+    "5 = text's top margin (5)",
+    "15 = text's content",
+    "30 = card's unfilled height",
+    "4 = card's bottom padding",
+    "1 = card's bottom border",
+    "10 = block 6's content",
+  ]
+
+  expect layout.explain_gap(layout.gap_above(0)) == "0 = no margins"
+}
+
+test "content that overflows is a move back up the page" {
+  layout = body([leaf("clipped", 50, Style { max_height: :fixed(20) })])
+  expect layout.bands().map(band => layout.explain(band))
+    == ["50 = clipped's content", "-30 = clipped's overflow"]
+}
+
+test "the distance between two blocks at different depths is accounted for" {
+  layout = article()
+  bands = try layout.between(id_of(layout, "title"), id_of(layout, "text"))
+  expect bands.map(band => band.size()) == [18, 1, 4, 5]
+  expect frame(layout, "text").y - frame(layout, "title").bottom() == 28
+}
+
+test "there's no distance to a block that's earlier, the same or inside" {
+  layout = article()
+  card = id_of(layout, "card")
+  expect layout.between(card, id_of(layout, each("title", "body", "card", "text"))) is none
+}
