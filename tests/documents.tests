@@ -1,0 +1,92 @@
+// Makes random documents. Most properties keep their defaults and sizes are small, so that empty
+// blocks, ties and long runs of touching margins are common.
+
+import blockflow {
+  Block, Extent, Length, MarginSize, Margins, Padding, PaddingSize, Sides, SignedPercent, Space,
+  Style,
+}
+import random { Rng }
+
+// A leaf is an area of text, which gets taller as it gets narrower.
+pub fn measure(area: Int, width: Length) -> Int { area.ceil_div(max(width, 1)) }
+
+// Calls `check` with many documents, each with its page.
+pub fn for_documents(seed: u64, check: fn(Block<Int>, Space)) {
+  var rng = random.new(seed)
+  for _ in 0..20 {
+    page = Space {
+      width: rng.below(200),
+      height: if rng.below(2) == 0 { none } else { rng.below(100) },
+    }
+
+    check(random_block(edit rng, 4), page)
+  }
+}
+
+fn random_block(edit rng: Rng, levels: Int) -> Block<Int> {
+  style = random_style(edit rng)
+  if levels == 0 or rng.below(levels + 1) == 0 {
+    return Block.leaf("", style, max(rng.below(3000) - 1500, 0))
+  }
+
+  Block.group("", style, List.filled_by(rng.below(4), _ => random_block(edit rng, levels - 1)))
+}
+
+fn random_style(edit rng: Rng) -> Style {
+  Style {
+    margin: Margins {
+      top: margin(edit rng),
+      right: margin(edit rng),
+      bottom: margin(edit rng),
+      left: margin(edit rng),
+    },
+    border: Sides {
+      top: border(edit rng),
+      right: border(edit rng),
+      bottom: border(edit rng),
+      left: border(edit rng),
+    },
+    padding: Padding {
+      top: padding(edit rng),
+      right: padding(edit rng),
+      bottom: padding(edit rng),
+      left: padding(edit rng),
+    },
+    width: extent(edit rng),
+    min_width: extent(edit rng),
+    max_width: extent(edit rng),
+    height: extent(edit rng),
+    min_height: extent(edit rng),
+    max_height: extent(edit rng),
+    box_sizing: if rng.below(4) == 0 { :border_box } else { :content_box },
+  }
+}
+
+fn margin(edit rng: Rng) -> MarginSize {
+  match rng.below(8) {
+    0 | 1 => :auto
+    2 => :percent(SignedPercent.units(rng.below(400_000) - 200_000))
+    else => :fixed(5 * (rng.below(9) - 3))
+  }
+}
+
+fn border(edit rng: Rng) -> Length {
+  if rng.below(12) == 0 { rng.below(3) + 1 } else { 0 }
+}
+
+fn padding(edit rng: Rng) -> PaddingSize {
+  if rng.below(20) == 0 {
+    :percent(SignedPercent.units(rng.below(50_000)))
+  } else {
+    :fixed(border(edit rng))
+  }
+}
+
+fn extent(edit rng: Rng) -> Extent {
+  match rng.below(20) {
+    0 => :fixed(0)
+    1 | 2 => :fixed(rng.below(80))
+    3 => :percent(SignedPercent.units(rng.below(1_500_000)))
+    else => :auto
+  }
+}
