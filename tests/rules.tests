@@ -1,0 +1,157 @@
+// Checks the rules in NOTES.md on whole documents, without reference to how they're laid out.
+
+import blockflow { Block, BlockId, Layout, LayoutError, Length, Rect, Side, Space, Style, lay_out }
+import ./documents { for_documents, measure }
+
+fn is_inside(layout: Layout, block: BlockId, outer: BlockId) -> Bool {
+  layout.blocks[block].parent is some(parent)
+    and (parent == outer or is_inside(layout, parent, outer))
+}
+
+// Whether a reader who goes through the document meets the first edge before the second.
+fn comes_before(layout: Layout, a: (BlockId, Side), b: (BlockId, Side)) -> Bool {
+  if a.0 == b.0 { return a.1 is :top and b.1 is :bottom }
+  if is_inside(layout, b.0, a.0) { return a.1 is :top }
+  if is_inside(layout, a.0, b.0) { return b.1 is :bottom }
+  a.0 < b.0
+}
+
+fn expect_no_merge_through_edges(layout: Layout) {
+  for band in layout.bands() {
+    :margins(gap) = band.cause else continue
+    edges = gap.margins.map(margin => (margin.block, margin.side))
+    for id, block in layout.blocks {
+      if block.border.top + block.padding.top > 0 {
+        expect edges.count(edge => comes_before(layout, (id, :top), edge)) is 0
+          or edges.all(edge => comes_before(layout, (id, :top), edge))
+      }
+
+      if block.border.bottom + block.padding.bottom > 0 {
+        expect edges.count(edge => comes_before(layout, edge, (id, :bottom))) is 0
+          or edges.all(edge => comes_before(layout, edge, (id, :bottom)))
+      }
+    }
+  }
+}
+
+test "margins never merge through padding or a border" (seed: u64) {
+  for_documents(seed, (root, page) => expect_no_merge_through_edges(lay_out(root, page, measure)))
+}
+
+// Returns a copy of the tree for each place where `extra` could go.
+fn insertions(root: Block<Int>, extra: Block<Int>) -> List<Block<Int>> {
+  :children(children) = root.content else return []
+  var trees = List<Block<Int>>()
+  for at in 0..=children.size {
+    trees.push(Block.group(root.name, root.style, children[..at] + [extra] + children[at..]))
+  }
+
+  for at, child in children {
+    for changed in insertions(child, extra) {
+      trees.push(
+        Block.group(root.name, root.style, children[..at] + [changed] + children[at + 1..])
+      )
+    }
+  }
+
+  trees
+}
+
+fn rectangles(layout: Layout) -> List<(Rect, Rect)> {
+  layout.blocks.filter(block => block.name != "extra").map(block => (block.frame, block.content))
+}
+
+fn empty_blocks() -> List<Block<Int>> {
+  plain = Block<Int>.group("extra", Style {}, [])
+  [
+    plain,
+    Block.leaf("extra", Style {}, 0),
+    Block.group("extra", Style { height: :fixed(0), width: :percent(150) }, [plain, plain]),
+  ]
+}
+
+test "inserting an empty block anywhere moves nothing else" (seed: u64, kind: u8) {
+  extra = empty_blocks()[kind % 3]
+  for_documents(seed, (root, page) => {
+    before = lay_out(root, page, measure)
+    for changed in insertions(root, extra) {
+      after = lay_out(changed, page, measure)
+      expect rectangles(after) == rectangles(before) and after.height == before.height
+    }
+  })
+}
+
+fn expect_gaps_add_up(layout: Layout) {
+  var y = 0
+  for band in layout.bands() {
+    expect band.top == y
+    if band.cause is :margins(gap) { expect gap.size() == band.size() }
+    y = band.bottom
+  }
+
+  expect layout.height == max(y, 0)
+
+  // A block with no height may lie in the middle of a gap.
+  for upper, above in layout.blocks {
+    for lower, below in layout.blocks {
+      bands = layout.between(upper, lower)
+      expect (bands is not none) == comes_before(layout, (upper, :bottom), (lower, :top))
+      if bands is some(found) and above.frame.height > 0 and below.frame.height > 0 {
+        expect found.sum(band => band.size()) == below.frame.y - above.frame.bottom()
+      }
+    }
+  }
+}
+
+test "what's named for a gap adds up to the distance between the rectangles" (seed: u64) {
+  for_documents(seed, (root, page) => expect_gaps_add_up(lay_out(root, page, measure)))
+}
+
+fn expect_margins_are_in_their_gaps(layout: Layout) {
+  for id, block in layout.blocks {
+    above =
+      layout.gap_above(id).margins.filter(margin => margin.block == id and margin.side is :top)
+    below =
+      layout.gap_below(id).margins.filter(margin => margin.block == id and margin.side is :bottom)
+    expect above.sum(margin => margin.size) == block.margin.top
+    expect below.sum(margin => margin.size) == block.margin.bottom
+  }
+}
+
+test "a block's margins are in the gaps above and below it" (seed: u64) {
+  for_documents(
+    seed,
+    (root, page) => expect_margins_are_in_their_gaps(lay_out(root, page, measure)),
+  )
+}
+
+fn expect_widths_add_up(layout: Layout, page: Space) {
+  for block in layout.blocks {
+    around = block.parent.map(parent => layout.blocks[parent].content)
+      else Rect { x: 0, y: 0, width: page.width, height: 0 }
+    expect around.x + block.margin.left == block.frame.x
+    expect block.frame.x + block.border.left + block.padding.left == block.content.x
+    expect block.content.right() + block.padding.right + block.border.right == block.frame.right()
+    expect block.frame.right() + block.margin.right == around.right()
+    expect block.frame.y + block.border.top + block.padding.top == block.content.y
+    expect block.content.bottom() + block.padding.bottom + block.border.bottom
+      == block.frame.bottom()
+  }
+}
+
+test "a block's parts fill its parent's width and its own frame" (seed: u64) {
+  for_documents(seed, (root, page) => expect_widths_add_up(lay_out(root, page, measure), page))
+}
+
+// These documents have values from the whole range of each type.
+test "any document is laid out by the rules, or is too large" (root: Block<Length>, page: Space) {
+  layout = lay_out(root, page, (height, _) => height) catch LayoutError(error) {
+    expect error.problem is :too_large and error.name == root.in_order()[error.block].block.name
+    return
+  }
+
+  expect_no_merge_through_edges(layout)
+  expect_gaps_add_up(layout)
+  expect_margins_are_in_their_gaps(layout)
+  expect_widths_add_up(layout, page)
+}
