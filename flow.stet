@@ -7,7 +7,7 @@
 
 must only panic explicitly
 
-import ./gap { Gap, Margin, Side }
+import ./gap { Gap, Margin, Side, merged_size }
 import ./sizing { Sizes }
 import ./units { BlockId, Length, Offset, TooLarge, to_length, to_offset }
 
@@ -21,7 +21,10 @@ pub type Cause =
   | spare(BlockId)
 
 // One move down the page. If it's a move back up, `bottom` is less than `top`.
-pub data Band { top: Offset, bottom: Offset, cause: Cause }
+pub type Band { pub readonly top: Offset, pub readonly bottom: Offset, pub readonly cause: Cause }
+  claim if @cause is :margins(gap) { @bottom - @top == merged_size(gap.margins) }
+
+Band is Equal
 
 pub fn Band.size(self) -> Int { @bottom - @top }
 
@@ -29,11 +32,38 @@ pub fn Band.size(self) -> Int { @bottom - @top }
 pub data Span { top: Offset, content_height: Length, gap_above: Size, gap_below: Size }
 
 pub type Flow { pub readonly bands: List<Band>, pub readonly y: Offset, pub readonly open_gap: Gap }
+  // The bands account for every move since the top of the page.
+  claim every i in 0..@bands.size { @bands[i].top == reached(@bands, i) }
+  claim @y == reached(@bands, @bands.size)
+
+  // A gap that has closed never gets another margin.
+  claim every method { (old @bands).is_prefix_of(@bands) }
+
+// Where the first `count` bands end.
+spec fn reached(bands: [Band], count: Int) -> Int {
+  if 0 < count <= bands.size { bands[count - 1].bottom } else { 0 }
+}
 
 pub fn Flow.new() -> Flow { Flow { bands: [], y: 0, open_gap: Gap.new() } }
 
 // Passes a block's top margin, border and padding. Returns the gap that its top margin is in.
 pub fn Flow.enter(edit self, block: BlockId, sizes: Sizes) -> Size fails TooLarge {
+  spec own = Margin { block, side: :top, size: sizes.margin.top }
+  spec touching = old @open_gap.margins + if own.size == 0 { [] } else { [own] }
+
+  // A border or padding keeps the margins so far from any that follow. Without one, they go on
+  // merging.
+  claim if succeeds and (sizes.border.top > 0 or sizes.padding.top > 0) {
+    @open_gap.margins.is_empty()
+      and result < @bands.size
+      and @bands[result].cause is :margins(gap)
+      and gap.margins == touching
+  }
+
+  claim if sizes.border.top == 0 and sizes.padding.top == 0 {
+    succeeds and @open_gap.margins == touching and @bands == old @bands
+  }
+
   gap_above = @bands.size
   @open_gap.add(Margin { block, side: :top, size: sizes.margin.top })
   if sizes.top_inset() > 0 {
@@ -54,6 +84,13 @@ pub fn Flow.add_content(edit self, block: BlockId, height: Length) fails TooLarg
 
 // Passes a block's bottom padding, border and margin. `gap_above` is what `enter` returned for it.
 pub fn Flow.leave(edit self, block: BlockId, sizes: Sizes, gap_above: Size) -> Span fails TooLarge {
+  // A border or padding keeps the block's own margin from all that came before it.
+  claim if succeeds and (sizes.border.bottom > 0 or sizes.padding.bottom > 0) {
+    every margin in @open_gap.margins { margin.block == block and margin.side is :bottom }
+  }
+
+  claim if succeeds { sizes.height.allows(result.content_height) }
+
   is_hollow = gap_above == @bands.size
   is_empty = is_hollow and sizes.bottom_inset() == 0 and sizes.height.choose(0) == 0
   (top, content_height) = if is_empty {
@@ -97,6 +134,8 @@ pub fn Flow.close_gap(edit self) fails TooLarge {
 }
 
 fn Flow.move_to(edit self, y: Int, take cause: Cause) {
+  proved require cause is not :margins(_)
+
   if y == @y { return }
   bottom = to_offset(y)
   @bands.push(Band { top: @y, bottom, cause })

@@ -18,12 +18,16 @@ pub data Limits { preferred: Length? = none, minimum: Length = 0, maximum: Lengt
 // The width and the height are those of the content.
 pub data Sizes { margin: UsedMargins, border: Sides, padding: Sides, width: Length, height: Limits }
 
+// Where the limits conflict, the minimum wins.
+pub spec fn Limits.allows(self, size: Int) -> Bool {
+  size >= @minimum and if @maximum is some(maximum) { size <= max(maximum, @minimum) }
+}
+
 // Chooses a size for content that would otherwise take `natural`.
 pub fn Limits.choose(self, natural: Int) -> Int {
   spec wanted = if @preferred is some(size) { Int(size) } else { natural }
 
-  claim result >= @minimum
-  claim if @maximum is some(maximum) { result <= max(maximum, @minimum) }
+  claim @allows(result)
   claim if wanted < @minimum {
     result == @minimum
   } else if @maximum is some(maximum) and wanted > maximum {
