@@ -1,0 +1,89 @@
+// Lays out a short mail in a terminal's cells, draws it, and says where its gaps came from.
+
+import blockflow { Block, Layout, Margins, Padding, Rect, Sides, Space, Style, lay_out }
+
+const page_width = 48
+
+fn paragraph(name: Text, text: Text) -> Block<Text> {
+  Block.leaf(name, Style { margin: Margins.vertical(1, 1) }, text)
+}
+
+fn mail() -> Block<Text> {
+  quote = Style {
+    margin: Margins { top: :fixed(2), right: :auto, bottom: :fixed(2), left: :auto },
+    border: Sides.all(1),
+    padding: Padding { left: :fixed(1), right: :fixed(1) },
+    max_width: :percent(60),
+  }
+
+  Block.group("body", Style {}, [
+    paragraph("greeting", "Dear Ann,"),
+    Block.group("quote", quote, [
+      paragraph("question", "Why is there so much space above my signature?"),
+    ]),
+    paragraph(
+      "answer",
+      "Your mail program left an empty block there, and its margin is the largest.",
+    ),
+    Block.group("leftover", Style { margin: Margins.vertical(0, 4) }, []),
+    Block.leaf("signature", Style { margin: Margins.vertical(-1, 0) }, "Bo"),
+  ])
+}
+
+// Breaks ASCII text at spaces. A word that's wider than a line sticks out.
+fn wrap(text: Str, width: Int) -> List<Text> {
+  var lines = List<Text>()
+  for word in text.words() {
+    if edit lines.last() is some(line) and line.size + 1 + word.size <= width {
+      line.add(" {word}")
+    } else {
+      lines.push(word)
+    }
+  }
+
+  lines
+}
+
+fn draw_border(edit rows: List<List<u8>>, frame: Rect) {
+  for y in frame.y..frame.bottom() {
+    is_end = y == frame.y or y == frame.bottom() - 1
+    if is_end { write(edit rows, frame.x, y, "-".repeat(frame.width)) }
+    for x in [frame.x, frame.right() - 1] {
+      write(edit rows, x, y, if is_end { "+" } else { "|" })
+    }
+  }
+}
+
+fn write(edit rows: List<List<u8>>, x: Int, y: Int, text: Str) {
+  for at, byte in text.bytes { rows[y][x + at] = byte }
+}
+
+fn draw(root: Block<Text>, layout: Layout) {
+  var rows = List.filled(layout.height, List.filled(page_width, u8(' ')))
+
+  // The layout lists its blocks in the same order as `in_order` does.
+  for id, entry in root.in_order() {
+    placed = layout.blocks[id]
+    if placed.border.top > 0 { draw_border(edit rows, placed.frame) }
+    if entry.block.content is :leaf(text) {
+      for at, line in wrap(text, placed.content.width) {
+        write(edit rows, placed.content.x, placed.content.y + at, line)
+      }
+    }
+  }
+
+  for y, row in rows {
+    Console.print("{"{y}".pad_start(2)}  {row.utf8_lossy()}".trim_end())
+  }
+}
+
+fn main() {
+  root = mail()
+  layout = lay_out(root, Space { width: page_width }, (text, width) => wrap(text, width).size)
+  draw(root, layout)
+
+  Console.print("")
+  for band in layout.bands() {
+    if band.cause is :margins(_) { Console.print("At row {band.top}: {layout.explain(band)}") }
+  }
+}
