@@ -2,7 +2,7 @@
 
 must only panic explicitly
 
-import ./flow { Band }
+import ./flow { Band, Flow }
 import ./gap { Gap, Margin }
 import ./sizing { UsedMargins }
 import ./style { Sides }
@@ -41,15 +41,15 @@ pub type Layout {
   pub readonly height: Length,
 
   links: List<Links>,
-  moves: List<Band>,
+  flow: Flow,
 }
 
 internal fn Layout.new(
   take blocks: List<Placed>,
   take links: List<Links>,
-  take moves: List<Band>,
+  take flow: Flow,
 ) -> Layout {
-  Layout { blocks, height: max(moves.last()?.bottom else 0, 0), links, moves }
+  Layout { blocks, height: max(flow.y, 0), links, flow }
 }
 
 // Returns the first block that has this name.
@@ -62,7 +62,7 @@ pub fn Layout.gap_above(self, block: BlockId) -> read Gap { @gap_at(@links_of(bl
 pub fn Layout.gap_below(self, block: BlockId) -> read Gap { @gap_at(@links_of(block).gap_below) }
 
 // Accounts for the whole page from top to bottom. Each band starts where the one before it ends.
-pub fn Layout.bands(self) -> List<Band> { without_blanks(@moves) }
+pub fn Layout.bands(self) -> List<Band> { without_blanks(@flow.bands) }
 
 // Accounts for the distance from the bottom of `upper` to the top of `lower`. An empty block lies
 // inside a gap, and then the whole of that gap is included. Returns none unless `lower` comes after
@@ -72,8 +72,11 @@ pub fn Layout.between(self, upper: BlockId, lower: BlockId) -> List<Band>? {
   below = @links_of(lower)
   if lower < above.end { return none }
 
-  if not above.gap_below <= below.gap_above < @moves.size { panic("bands are in document order") }
-  without_blanks(@moves[above.gap_below..below.gap_above + 1])
+  if not above.gap_below <= below.gap_above < @flow.bands.size {
+    panic("bands are in document order")
+  }
+
+  without_blanks(@flow.bands[above.gap_below..below.gap_above + 1])
 }
 
 // Puts one of this layout's bands into words, as in "10 = card's top padding".
@@ -115,7 +118,8 @@ fn Layout.links_of(self, block: BlockId) -> Links { @links.get(block) else not_i
 fn not_in_layout(block: BlockId) -> never { panic("this layout has no block {block}") }
 
 fn Layout.gap_at(self, position: Size) -> read Gap {
-  :margins(gap) = @moves.get(position)?.cause else panic("every margin is in a gap that was closed")
+  :margins(gap) =
+    @flow.bands.get(position)?.cause else panic("every margin is in a gap that was closed")
   gap
 }
 

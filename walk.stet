@@ -86,7 +86,7 @@ fn Walk.leave_up_to(edit self, outer: BlockId?) {
   }
 }
 
-pub fn Walk.finish(edit self) -> Layout fails LayoutError {
+pub fn Walk.finish(take self) -> Layout fails LayoutError {
   @leave_up_to(none)
   @flow.close_gap() catch _ { fail @error(0, :too_large) }
 
@@ -106,7 +106,7 @@ pub fn Walk.finish(edit self) -> Layout fails LayoutError {
     links.push(Links { gap_above: span.gap_above, gap_below: span.gap_below, end })
   }
 
-  Layout.new(blocks, links, @flow.bands)
+  Layout.new(blocks, links, take @flow)
 }
 
 fn place(visit: Visit, top: Offset, content_height: Length) -> Placed fails TooLarge {
