@@ -84,9 +84,15 @@ pub fn Flow.add_content(edit self, block: BlockId, height: Length) fails TooLarg
 
 // Passes a block's bottom padding, border and margin. `gap_above` is what `enter` returned for it.
 pub fn Flow.leave(edit self, block: BlockId, sizes: Sizes, gap_above: Size) -> Span fails TooLarge {
+  spec own = Margin { block, side: :bottom, size: sizes.margin.bottom }
+  spec closed_at = old @bands.size
+
   // A border or padding keeps the block's own margin from all that came before it.
   claim if succeeds and (sizes.border.bottom > 0 or sizes.padding.bottom > 0) {
-    every margin in @open_gap.margins { margin.block == block and margin.side is :bottom }
+    @open_gap.margins == (if own.size == 0 { [] } else { [own] })
+      and closed_at < @bands.size
+      and @bands[closed_at].cause is :margins(gap)
+      and gap.margins == old @open_gap.margins
   }
 
   claim if succeeds { sizes.height.allows(result.content_height) }
