@@ -28,4 +28,6 @@ the cases where that leaves room for doubt, and what was decided.
 ## Other rules
 - Percentages round toward 0. Padding that rounds to 0 doesn't keep margins apart.
 - If margins tie for largest or most negative, the first in the document is named.
+- An empty block lies inside the gap that its margins are in, after all the margins that come before
+  its bottom one. If its top margin merges with its parent's, it lies at its parent's top instead.
 - A centered block that leaves an odd unit over has it on its right.

@@ -13,8 +13,12 @@ import ./units { BlockId, Length, Offset, TooLarge, to_length, to_offset }
 
 // What takes up a stretch of the page. `spare` is the part of a block's height that its content
 // doesn't fill, and is negative if the content overflows.
+//
+// An empty block can lie inside a gap. `rest_of_gap` is the part below such a block, and its number
+// says how many of the gap's margins are above the block. Only `between` returns one.
 pub type Cause =
   | margins(Gap)
+  | rest_of_gap(Gap, Size)
   | border(BlockId, Side)
   | padding(BlockId, Side)
   | content(BlockId)
@@ -23,13 +27,51 @@ pub type Cause =
 // One move down the page. If it's a move back up, `bottom` is less than `top`.
 pub type Band { pub readonly top: Offset, pub readonly bottom: Offset, pub readonly cause: Cause }
   claim if @cause is :margins(gap) { @bottom - @top == merged_size(gap.margins) }
+  claim if @cause is :rest_of_gap(gap, passed) {
+    passed <= gap.margins.size
+      and @bottom - @top == merged_size(gap.margins) - merged_size(gap.margins[..passed])
+  }
 
 Band is Equal
 
 pub fn Band.size(self) -> Int { @bottom - @top }
 
-// Where a block came to lie. Each gap is given as the position of its band.
-pub data Span { top: Offset, content_height: Length, gap_above: Size, gap_below: Size }
+internal fn Band.gap(self) -> read Gap {
+  :margins(gap) = @cause else panic("every margin is in a gap that was closed")
+  gap
+}
+
+// Whether this is a gap, or the rest of one, that has no margins to name.
+internal fn Band.is_blank(self) -> Bool {
+  match @cause {
+    :margins(gap) => gap.margins.is_empty()
+    :rest_of_gap(gap, passed) => passed == gap.margins.size
+    :border(_, _) | :padding(_, _) | :content(_) | :spare(_) => false
+  }
+}
+
+// The part of a gap's band that's above a block's edge, which comes after `passed` margins.
+internal fn Band.above(self, passed: Size) -> Band {
+  gap = @gap().first(passed)
+  Band { top: @top, bottom: @end_of(gap), cause: :margins(gap) }
+}
+
+// The part that's below such an edge.
+internal fn Band.below(self, passed: Size) -> Band {
+  if passed == 0 { return self }
+  Band { top: @end_of(@gap().first(passed)), bottom: @bottom, cause: :rest_of_gap(@gap(), passed) }
+}
+
+fn Band.end_of(self, part: Gap) -> Offset {
+  Offset.of(@top + part.size()) else panic("a gap is only divided where a block lies")
+}
+
+// Where a block's top or bottom edge lies: in the gap whose band has this position, after that many
+// of its margins. Only an empty block can have margins of one gap on both sides of an edge.
+pub data Edge { gap: Size, passed: Size }
+
+// Where a block came to lie.
+pub data Span { top: Offset, content_height: Length, top_edge: Edge, bottom_edge: Edge }
 
 pub type Flow { pub readonly bands: List<Band>, pub readonly y: Offset, pub readonly open_gap: Gap }
   // The bands account for every move since the top of the page.
@@ -99,17 +141,25 @@ pub fn Flow.leave(edit self, block: BlockId, sizes: Sizes, gap_above: Size) -> S
 
   is_hollow = gap_above == @bands.size
   is_empty = is_hollow and sizes.bottom_inset() == 0 and sizes.height.choose(0) == 0
-  (top, content_height) = if is_empty {
+  span = if is_empty {
     // An empty block lies inside a gap, after the margins that have merged so far.
-    (to_offset(@y + @open_gap.size()), Length(0))
+    edge = Edge { gap: gap_above, passed: @open_gap.margins.size }
+    Span {
+      top: to_offset(@y + @open_gap.size()),
+      content_height: 0,
+      top_edge: edge,
+      bottom_edge: edge,
+    }
   } else {
     if is_hollow { @close_gap() }
-    edge = @bands.get(gap_above)?.bottom else panic("gap_above comes from enter")
-    (edge, @end_box(block, sizes, edge))
+    above = @bands.get(gap_above) else panic("gap_above comes from enter")
+    (top, top_edge) = (above.bottom, Edge { gap: gap_above, passed: above.gap().margins.size })
+    content_height = @end_box(block, sizes, top)
+    Span { top, content_height, top_edge, bottom_edge: Edge { gap: @bands.size, passed: 0 } }
   }
 
   @open_gap.add(Margin { block, side: :bottom, size: sizes.margin.bottom })
-  Span { top, content_height, gap_above, gap_below: @bands.size }
+  span
 }
 
 // Moves to the bottom edge of a block that isn't empty, and returns the height of its content.
@@ -140,7 +190,7 @@ pub fn Flow.close_gap(edit self) fails TooLarge {
 }
 
 fn Flow.move_to(edit self, y: Int, take cause: Cause) {
-  proved require cause is not :margins(_)
+  proved require cause is not (:margins(_) | :rest_of_gap(_, _))
 
   if y == @y { return }
   bottom = to_offset(y)

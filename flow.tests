@@ -18,18 +18,19 @@ fn around_leaf(style: Style) -> (Flow, Span) {
   (flow, span)
 }
 
+fn edge(gap: Size, passed: Size) -> Edge { Edge { gap, passed } }
 fn moves(flow: Flow) -> List<Int> { flow.bands.map(band => band.size()) }
 
 test "a child's margins merge with its parent's" {
   (flow, span) = around_leaf(Style {})
   expect moves(flow) == [10, 20, 30]
-  expect span == Span { top: 10, content_height: 20, gap_above: 0, gap_below: 2 }
+  expect span == Span { top: 10, content_height: 20, top_edge: edge(0, 2), bottom_edge: edge(2, 0) }
 }
 
 test "padding and borders keep a child's margins inside" {
   (flow, span) = around_leaf(Style { border: Sides.all(1), padding: Padding.all(2) })
   expect moves(flow) == [4, 1, 2, 10, 20, 30, 2, 1, 6]
-  expect span == Span { top: 4, content_height: 60, gap_above: 0, gap_below: 8 }
+  expect span == Span { top: 4, content_height: 60, top_edge: edge(0, 1), bottom_edge: edge(8, 0) }
 }
 
 test "a height keeps the last child's bottom margin inside, but not its top one" {
@@ -52,6 +53,6 @@ test "an empty block's margins merge with each other, and leave the gap open" {
   gap_above = flow.enter(0, sizes)
   flow.add_content(0, 0)
   expect flow.leave(0, sizes, gap_above)
-    == Span { top: 10, content_height: 0, gap_above: 0, gap_below: 0 }
+    == Span { top: 10, content_height: 0, top_edge: edge(0, 1), bottom_edge: edge(0, 1) }
   expect flow.bands.is_empty() and flow.open_gap.size() == 25
 }

@@ -18,6 +18,7 @@ pub type Gap {
   pub readonly largest_positive: Margin? = none,
   pub readonly most_negative: Margin? = none,
 }
+  claim every margin in @margins { margin.size != 0 }
   claim if @largest_positive is some(margin) { margin.size > 0 and @margins.has(margin) }
   claim if @most_negative is some(margin) { margin.size < 0 and @margins.has(margin) }
   claim every margin in @margins {
@@ -48,6 +49,16 @@ internal fn Gap.add(edit self, margin: Margin) {
   @margins.push(margin)
   if margin.size > size_of(@largest_positive) { @largest_positive = margin }
   if margin.size < size_of(@most_negative) { @most_negative = margin }
+}
+
+// The gap as it was when only its first `count` margins had merged.
+internal fn Gap.first(self, count: Size) -> Gap {
+  claim count <= @margins.size and result.margins == @margins[..count]
+
+  if count > @margins.size { panic("a gap has all the margins that were passed in it") }
+  var gap = Gap.new()
+  for margin in @margins[..count] { gap.add(margin) }
+  gap
 }
 
 // Merged margins equal the largest positive one plus the most negative one.

@@ -2,7 +2,7 @@
 
 must only panic explicitly
 
-import ./flow { Band, Flow }
+import ./flow { Band, Edge, Flow }
 import ./gap { Gap, Margin }
 import ./sizing { UsedMargins }
 import ./style { Sides }
@@ -28,9 +28,8 @@ pub data Placed {
   padding: Sides,
 }
 
-// The bands that a block's two margins are in, and the first id after those of the blocks inside
-// it.
-pub data Links { gap_above: Size, gap_below: Size, end: BlockId }
+// Where a block's edges are among the bands, and the first id after those of the blocks inside it.
+pub data Links { top: Edge, bottom: Edge, end: BlockId }
 
 pub type Layout {
   // Every block, by its id.
@@ -56,33 +55,37 @@ internal fn Layout.new(
 pub fn Layout.find(self, name: Str) -> BlockId? { @blocks.find_where(block => block.name == name) }
 
 // The margins that merged with a block's top margin, including that one.
-pub fn Layout.gap_above(self, block: BlockId) -> read Gap { @gap_at(@links_of(block).gap_above) }
+pub fn Layout.gap_above(self, block: BlockId) -> read Gap { @gap_at(@links_of(block).top) }
 
 // The margins that merged with a block's bottom margin, including that one.
-pub fn Layout.gap_below(self, block: BlockId) -> read Gap { @gap_at(@links_of(block).gap_below) }
+pub fn Layout.gap_below(self, block: BlockId) -> read Gap { @gap_at(@links_of(block).bottom) }
 
 // Accounts for the whole page from top to bottom. Each band starts where the one before it ends.
 pub fn Layout.bands(self) -> List<Band> { without_blanks(@flow.bands) }
 
-// Accounts for the distance from the bottom of `upper` to the top of `lower`. An empty block lies
-// inside a gap, and then the whole of that gap is included. Returns none unless `lower` comes after
-// the end of `upper` in the document.
+// Accounts for the distance from the bottom of `upper` to the top of `lower`. If either is an empty
+// block that lies inside a gap, only the part of the gap that's between them is included. Returns
+// none unless `lower` comes after the end of `upper` in the document.
 pub fn Layout.between(self, upper: BlockId, lower: BlockId) -> List<Band>? {
   above = @links_of(upper)
   below = @links_of(lower)
   if lower < above.end { return none }
 
-  if not above.gap_below <= below.gap_above < @flow.bands.size {
-    panic("bands are in document order")
-  }
+  (from, to) = (above.bottom, below.top)
+  if not from.gap <= to.gap < @flow.bands.size { panic("bands are in document order") }
 
-  without_blanks(@flow.bands[above.gap_below..below.gap_above + 1])
+  var bands = @flow.bands[from.gap..to.gap] + [@flow.bands[to.gap].above(to.passed)]
+  bands[0] = bands[0].below(from.passed)
+  without_blanks(bands)
 }
 
 // Puts one of this layout's bands into words, as in "10 = card's top padding".
 pub fn Layout.explain(self, band: Band) -> Text {
   (block, part) = match band.cause {
     :margins(gap) => return @explain_gap(gap)
+    :rest_of_gap(gap, _) => {
+      return "{band.size()} = {@reasons_for(gap)}, less the {gap.size() - band.size()} already passed"
+    }
     :border(block, side) => (block, "{side.name} border")
     :padding(block, side) => (block, "{side.name} padding")
     :content(block) => (block, "content")
@@ -93,12 +96,14 @@ pub fn Layout.explain(self, band: Band) -> Text {
 }
 
 // Puts one of this layout's gaps into words. The margins that are responsible for it come first.
-pub fn Layout.explain_gap(self, gap: Gap) -> Text {
-  if gap.margins.is_empty() { return "0 = no margins" }
+pub fn Layout.explain_gap(self, gap: Gap) -> Text { "{gap.size()} = {@reasons_for(gap)}" }
+
+fn Layout.reasons_for(self, gap: Gap) -> Text {
+  if gap.margins.is_empty() { return "no margins" }
 
   responsible = [gap.largest_positive, gap.most_negative].filter_map(margin => margin)
   absorbed = gap.margins.filter(margin => not responsible.has(margin))
-  sum = "{gap.size()} = {@list_margins(responsible, " + ")}"
+  sum = @list_margins(responsible, " + ")
   if absorbed.is_empty() { sum } else { "{sum}, absorbing {@list_margins(absorbed, ", ")}" }
 }
 
@@ -117,13 +122,9 @@ fn Layout.links_of(self, block: BlockId) -> Links { @links.get(block) else not_i
 
 fn not_in_layout(block: BlockId) -> never { panic("this layout has no block {block}") }
 
-fn Layout.gap_at(self, position: Size) -> read Gap {
-  :margins(gap) =
-    @flow.bands.get(position)?.cause else panic("every margin is in a gap that was closed")
-  gap
+fn Layout.gap_at(self, edge: Edge) -> read Gap {
+  (@flow.bands.get(edge.gap) else panic("every gap was closed")).gap()
 }
 
 // Leaves out the gaps that have no margins.
-fn without_blanks(bands: [Band]) -> List<Band> {
-  bands.filter(band => not (band.cause is :margins(gap) and gap.margins.is_empty()))
-}
+fn without_blanks(bands: [Band]) -> List<Band> { bands.filter(band => not band.is_blank()) }

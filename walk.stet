@@ -96,14 +96,18 @@ pub fn Walk.finish(take self) -> Layout fails LayoutError {
 
     // A block whose top margin merged with its parent's starts where the parent does. If it's
     // empty, the flow had left it before that was known.
-    top = if visit.parent is some(parent) and @visit(parent).gap_above == visit.gap_above {
-      (blocks.get(parent) else panic("a parent comes before its children")).frame.y
+    (top, top_edge) = if visit.parent is some(parent)
+        and @visit(parent).gap_above == visit.gap_above {
+      if parent >= min(blocks.size, links.size) { panic("a parent comes before its children") }
+      (blocks[parent].frame.y, links[parent].top)
     } else {
-      span.top
+      (span.top, span.top_edge)
     }
 
+    bottom_edge = if span.bottom_edge == span.top_edge { top_edge } else { span.bottom_edge }
+
     blocks.push(place(visit, top, span.content_height) catch _ { fail @error(id, :too_large) })
-    links.push(Links { gap_above: span.gap_above, gap_below: span.gap_below, end })
+    links.push(Links { top: top_edge, bottom: bottom_edge, end })
   }
 
   Layout.new(blocks, links, take @flow)

@@ -1,5 +1,5 @@
 import blockflow { Layout, Margin, Padding, Sides, Style }
-import ./helpers { body, frame, group, id_of, leaf, spaced }
+import ./helpers { body, frame, group, id_of, leaf, rows, spaced }
 
 fn article() -> Layout {
   card = Style {
@@ -63,4 +63,39 @@ test "there's no distance to a block that's earlier, the same or inside" {
   layout = article()
   card = id_of(layout, "card")
   expect layout.between(card, id_of(layout, each("title", "body", "card", "text"))) is none
+}
+
+// What's named for the distance between two blocks, in words.
+fn reasons(layout: Layout, upper: Str, lower: Str) -> List<Text>? {
+  bands = try layout.between(id_of(layout, upper), id_of(layout, lower))
+  bands.map(band => layout.explain(band))
+}
+
+test "an empty block divides the gap that it lies in" {
+  layout = body([leaf("a", 20, spaced(0, 10)), group("empty", []), leaf("b", 20, spaced(30, 0))])
+  expect rows(layout) == [(0, 70), (0, 20), (30, 0), (50, 20)]
+  expect try reasons(layout, "a", "empty") == ["10 = a's bottom margin (10)"]
+  expect try reasons(layout, "empty", "b")
+    == ["20 = b's top margin (30), absorbing a's bottom margin (10), less the 10 already passed"]
+  expect try reasons(layout, "a", "b")
+    == ["30 = b's top margin (30), absorbing a's bottom margin (10)"]
+}
+
+test "the distance between two empty blocks comes from the margins between them" {
+  layout = body([
+    leaf("a", 20, spaced(0, 10)),
+    group("first", []),
+    group("second", []),
+    group("third", [], spaced(-25, 99)),
+  ])
+  expect (try reasons(layout, "first", "second")).is_empty()
+  expect try reasons(layout, "second", "third")
+    == ["-25 = a's bottom margin (10) + third's top margin (-25), less the 10 already passed"]
+}
+
+test "an empty first child is below all of the gap that its parent is below" {
+  card = group("card", [group("empty", [], spaced(5, 20)), leaf("b", 10, spaced(30, 0))])
+  layout = body([leaf("a", 10), card])
+  expect try reasons(layout, "a", "empty") == try reasons(layout, "a", "b")
+  expect (try reasons(layout, "empty", "b")).is_empty()
 }

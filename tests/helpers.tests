@@ -1,6 +1,6 @@
 // Shorthand for documents whose leaves are just their heights.
 
-import blockflow { Block, BlockId, Layout, Margins, Offset, Rect, Space, Style, lay_out }
+import blockflow { Block, BlockId, Layout, Margin, Margins, Offset, Rect, Space, Style, lay_out }
 
 pub fn spaced(top: Offset, bottom: Offset) -> Style {
   Style { margin: Margins.vertical(top, bottom) }
@@ -25,4 +25,10 @@ pub fn frame(layout: Layout, name: Str) -> Rect { layout.blocks[id_of(layout, na
 // The top and the height of each block, in document order.
 pub fn rows(layout: Layout) -> List<(Int, Int)> {
   layout.blocks.map(block => (Int(block.frame.y), Int(block.frame.height)))
+}
+
+// The largest positive margin plus the most negative one.
+pub fn merged(margins: [Margin]) -> Int {
+  sizes = margins.map(margin => Int(margin.size)) + [0]
+  (sizes.max() else 0) + (sizes.min() else 0)
 }

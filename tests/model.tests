@@ -4,6 +4,7 @@
 
 import blockflow { Block, Extent, Margin, MarginSize, PaddingSize, SignedPercent, Style, lay_out }
 import ./documents { for_documents, measure }
+import ./helpers { merged }
 
 data Frame { x: Int, y: Int, width: Int, height: Int }
 
@@ -17,11 +18,6 @@ data Piece {
   above: List<Margin>,
   below: List<Margin>,
   gaps: List<List<Margin>>,
-}
-
-fn merged(margins: [Margin]) -> Int {
-  sizes = margins.map(margin => Int(margin.size)) + [0]
-  (sizes.max() else 0) + (sizes.min() else 0)
 }
 
 fn share(percent: SignedPercent, whole: Int) -> Int { whole * percent.units / 1_000_000 }

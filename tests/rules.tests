@@ -1,7 +1,10 @@
 // Checks the rules in NOTES.md on whole documents, without reference to how they're laid out.
 
-import blockflow { Block, BlockId, Layout, LayoutError, Length, Rect, Side, Space, Style, lay_out }
+import blockflow {
+  Band, Block, BlockId, Layout, LayoutError, Length, Rect, Side, Space, Style, lay_out,
+}
 import ./documents { for_documents, measure }
+import ./helpers { merged }
 
 fn is_inside(layout: Layout, block: BlockId, outer: BlockId) -> Bool {
   layout.blocks[block].parent is some(parent)
@@ -81,24 +84,33 @@ test "inserting an empty block anywhere moves nothing else" (seed: u64, kind: u8
   })
 }
 
-fn expect_gaps_add_up(layout: Layout) {
-  var y = 0
-  for band in layout.bands() {
+// Expects the bands to lead from `top` to `bottom`, and each gap to be as tall as its margins say.
+fn expect_path(bands: [Band], top: Int, bottom: Int) {
+  var y = top
+  for band in bands {
     expect band.top == y
-    if band.cause is :margins(gap) { expect gap.size() == band.size() }
+    if band.cause is :margins(gap) { expect merged(gap.margins) == band.size() }
+    if band.cause is :rest_of_gap(gap, passed) {
+      expect merged(gap.margins) - merged(gap.margins[..passed]) == band.size()
+    }
+
     y = band.bottom
   }
 
-  expect layout.height == max(y, 0)
+  expect y == bottom
+}
 
-  // A block with no height may lie in the middle of a gap.
+fn expect_gaps_add_up(layout: Layout) {
+  whole = layout.bands()
+  end = whole.last()?.bottom else 0
+  expect_path(whole, 0, end)
+  expect layout.height == max(end, 0)
+
   for upper, above in layout.blocks {
     for lower, below in layout.blocks {
       bands = layout.between(upper, lower)
       expect (bands is not none) == comes_before(layout, (upper, :bottom), (lower, :top))
-      if bands is some(found) and above.frame.height > 0 and below.frame.height > 0 {
-        expect found.sum(band => band.size()) == below.frame.y - above.frame.bottom()
-      }
+      if bands is some(found) { expect_path(found, above.frame.bottom(), below.frame.y) }
     }
   }
 }
