@@ -2,6 +2,7 @@
 
 must only panic explicitly
 
+import ./outline { Line, children_of, is_parent, line_of, lists, outline, outline_all }
 import ./style { Style }
 import ./units { BlockId }
 
@@ -23,16 +24,59 @@ pub data Entry<Leaf: Owned> { block: read Block<Leaf>, parent: BlockId? }
 
 // Lists this block and all that are inside it, so that a block's id is its position in the list.
 pub fn Block.in_order(self) -> List<Entry<Leaf>> {
+  claim terminates
+  claim never panics
+  claim lists(result, outline(self, 0))
+
   // This doesn't recurse, since a stranger's mail can be nested to any depth.
   var entries = List<Entry<Leaf>>()
   var waiting: List<Entry<Leaf>> = [Entry { block: self, parent: none }]
+  spec var done: [Line<Leaf>] = []
+  spec var depths: [Int] = [0]
   while waiting.pop() is some(entry) {
+    invariant lists(entries, done) and can_follow(waiting, depths, done)
+    invariant identical(done + still_to_list(waiting, depths), outline(self, 0))
+
+    // By the invariants, there is exactly one pass for each block. `stet add` doesn't read those,
+    // so the measure is one that it can check by itself.
+    decreases Size.max_items() - entries.size
+
+    spec depth = depths[waiting.size]
+    spec done += [line_of(entry.block, depth)]
+    spec depths = depths[..waiting.size]
     id = entries.size
     entries.push(entry)
     if entry.block.content is :children(children) {
-      for child in reverse children { waiting.push(Entry { block: child, parent: id }) }
+      spec later = still_to_list(waiting, depths)
+      for at, child in reverse children {
+        invariant can_follow(waiting, depths, done) and every each in depths { each <= depth + 1 }
+        invariant identical(
+          still_to_list(waiting, depths),
+          outline_all(children_of(entry.block)[at..], depth + 1) + later,
+        )
+
+        waiting.push(Entry { block: child, parent: id })
+        spec depths += [depth + 1]
+      }
     }
   }
 
   entries
+}
+
+// Whether each waiting entry would have the right parent if it came next. The deepest are last.
+spec fn can_follow<Leaf: Owned>(waiting: [Entry<Leaf>], depths: [Int], done: [Line<Leaf>]) -> Bool {
+  waiting.size == depths.size
+    and (every j in 0..depths.size {
+      every i in 0..j { 0 < depths[i] <= depths[j] }
+    })
+    and every at, entry in waiting {
+      depths[at] >= 0 and is_parent(done, done.size, depths[at], entry.parent)
+    }
+}
+
+spec fn still_to_list<Leaf: Owned>(waiting: [Entry<Leaf>], depths: [Int]) -> [Line<Leaf>] {
+  last = waiting.size - 1
+  if not 0 <= last < depths.size { return [] }
+  outline(waiting[last].block, depths[last]) + still_to_list(waiting[..last], depths[..last])
 }
