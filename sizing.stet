@@ -3,6 +3,10 @@
 
 must only panic explicitly
 
+import ./exact/shape {
+  Around, Bounds, Room, Shape, content_size, extent_of, is_in_range, margin_of, padding_of,
+  shape_of, share, style_fits,
+}
 import ./style { Extent, MarginSize, PaddingSize, Sides, SignedPercent, Style }
 import ./units { Length, Offset, TooLarge, to_length, to_offset }
 
@@ -50,6 +54,9 @@ pub fn Sizes.inner_space(self) -> Space {
 }
 
 pub fn resolve(style: Style, space: Space) -> Sizes fails TooLarge {
+  // The sizes are the ones that the style asks for, and it's only refused if they're too large.
+  claim succeeds == style_fits(style, space.room())
+  claim if succeeds { result.shape() == shape_of(style, space.room()) }
   claim if succeeds {
     result.margin.left
         + result.border.left
@@ -127,6 +134,9 @@ fn resolve_limits(
 }
 
 fn resolve_extent(extent: Extent, whole: Length?, included: Length) -> Length? {
+  claim succeeds == is_in_range(extent_of(extent, whole) else 0)
+  claim if succeeds { result == content_size(extent, whole, included) }
+
   size = match extent {
     :auto => return none
     :fixed(length) => length
@@ -137,6 +147,9 @@ fn resolve_extent(extent: Extent, whole: Length?, included: Length) -> Length? {
 }
 
 fn resolve_margin(size: MarginSize, width: Length) -> Offset {
+  claim succeeds == is_in_range(margin_of(size, width))
+  claim if succeeds { result == margin_of(size, width) }
+
   match size {
     :auto => 0
     :fixed(offset) => offset
@@ -145,6 +158,9 @@ fn resolve_margin(size: MarginSize, width: Length) -> Offset {
 }
 
 fn resolve_padding(size: PaddingSize, width: Length) -> Length {
+  claim padding_of(size, width) >= 0 and succeeds == is_in_range(padding_of(size, width))
+  claim if succeeds { result == padding_of(size, width) }
+
   match size {
     :fixed(length) => length
     :percent(percent) => to_length(percent_of(percent, width))
@@ -153,5 +169,34 @@ fn resolve_padding(size: PaddingSize, width: Length) -> Length {
 
 // Rounding toward 0 keeps shares that add up to 100% from overflowing the whole.
 fn percent_of(percent: SignedPercent, whole: Length) -> Offset {
+  claim succeeds == is_in_range(share(percent, whole))
+  claim if succeeds { result == share(percent, whole) }
+
   to_offset(whole.mul_div(percent.units, SignedPercent(100).units, :down) else fail TooLarge {})
+}
+
+// The same values, as claims describe them.
+internal spec fn Space.room(self) -> Room { Room { width: @width, height: @height } }
+
+pub spec fn Sizes.shape(self) -> Shape {
+  Shape {
+    margin: Around {
+      top: @margin.top,
+      right: @margin.right,
+      bottom: @margin.bottom,
+      left: @margin.left,
+    },
+    border: around(@border),
+    padding: around(@padding),
+    width: @width,
+    height: Bounds {
+      preferred: @height.preferred,
+      minimum: @height.minimum,
+      maximum: @height.maximum,
+    },
+  }
+}
+
+pub spec fn around(sides: Sides) -> Around {
+  Around { top: sides.top, right: sides.right, bottom: sides.bottom, left: sides.left }
 }

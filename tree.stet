@@ -2,7 +2,7 @@
 
 must only panic explicitly
 
-import ./outline { Line, children_of, is_parent, line_of, lists, outline, outline_all }
+import ./exact/outline { Line, children_of, is_parent, line_of, lists, outline, outline_all }
 import ./style { Style }
 import ./units { BlockId }
 

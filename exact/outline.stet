@@ -1,9 +1,9 @@
 // Describes a document for claims, as an outline: a line for each block, in document order, that's
 // indented by how deep the block is nested. None of this is built.
 
-import ./style { Style }
-import ./tree { Block, Entry }
-import ./units { BlockId }
+import ../style { Style }
+import ../tree { Block, Entry }
+import ../units { BlockId }
 
 pub spec data Line<Leaf: Owned> { depth: Int, name: Text, style: Style, leaf: Leaf? }
 
