@@ -7,7 +7,9 @@
 
 must only panic explicitly
 
-import ./gap { Gap, Margin, Side, merged_size }
+import ./exact/cursor { Cursor }
+import ./exact/shape { is_in_range }
+import ./gap { Gap, Margin, Side, highest, lowest, merged_size }
 import ./sizing { Sizes }
 import ./units { BlockId, Length, Offset, TooLarge, to_length, to_offset }
 
@@ -86,12 +88,28 @@ spec fn reached(bands: [Band], count: Int) -> Int {
   if 0 < count <= bands.size { bands[count - 1].bottom } else { 0 }
 }
 
+// The flow as claims describe it. Each step below claims to move as a Cursor does, and to fail only
+// if that takes it beyond the limit on lengths.
+pub spec fn Flow.cursor(self) -> Cursor {
+  claim result.y() == @y and result.fits()
+
+  Cursor {
+    stops: @bands.map(band => Int(band.bottom)),
+    highest: highest(@open_gap.margins),
+    lowest: lowest(@open_gap.margins),
+  }
+}
+
 pub fn Flow.new() -> Flow { Flow { bands: [], y: 0, open_gap: Gap.new() } }
 
 // Passes a block's top margin, border and padding. Returns the gap that its top margin is in.
 pub fn Flow.enter(edit self, block: BlockId, sizes: Sizes) -> Size fails TooLarge {
   spec own = Margin { block, side: :top, size: sizes.margin.top }
   spec touching = old @open_gap.margins + if own.size == 0 { [] } else { [own] }
+  spec next = (old self).cursor().enter(sizes.shape())
+
+  claim succeeds == next.fits()
+  claim if succeeds { @cursor() == next and result == old @bands.size }
 
   // A border or padding keeps the margins so far from any that follow. Without one, they go on
   // merging.
@@ -119,6 +137,23 @@ pub fn Flow.enter(edit self, block: BlockId, sizes: Sizes) -> Size fails TooLarg
 
 // Passes a leaf's content. Margins merge through content that has no height.
 pub fn Flow.add_content(edit self, block: BlockId, height: Length) fails TooLarge {
+  spec closed_at = old @bands.size
+  spec next = (old self).cursor().add_content(height)
+
+  claim succeeds == next.fits()
+  claim if succeeds { @cursor() == next }
+  claim if height == 0 { identical(self, old self) }
+
+  // Content keeps the margins above it from any that follow.
+  claim if succeeds and height > 0 {
+    @open_gap.margins.is_empty()
+      and @bands.size == closed_at + 2
+      and @bands[closed_at].cause is :margins(gap)
+      and gap.margins == old @open_gap.margins
+      and @bands[closed_at + 1].cause == :content(block)
+      and @bands[closed_at + 1].size() == height
+  }
+
   if height == 0 { return }
   @close_gap()
   @move_to(@y + height, :content(block))
@@ -128,6 +163,12 @@ pub fn Flow.add_content(edit self, block: BlockId, height: Length) fails TooLarg
 pub fn Flow.leave(edit self, block: BlockId, sizes: Sizes, gap_above: Size) -> Span fails TooLarge {
   spec own = Margin { block, side: :bottom, size: sizes.margin.bottom }
   spec closed_at = old @bands.size
+  spec exit = (old self).cursor().leave(sizes.shape(), gap_above)
+
+  claim succeeds == (exit.fits() and is_in_range(exit.top))
+  claim if succeeds {
+    @cursor() == exit.cursor and result.top == exit.top and result.content_height == exit.height
+  }
 
   // A border or padding keeps the block's own margin from all that came before it.
   claim if succeeds and (sizes.border.bottom > 0 or sizes.padding.bottom > 0) {
@@ -164,6 +205,11 @@ pub fn Flow.leave(edit self, block: BlockId, sizes: Sizes, gap_above: Size) -> S
 
 // Moves to the bottom edge of a block that isn't empty, and returns the height of its content.
 fn Flow.end_box(edit self, block: BlockId, sizes: Sizes, top: Offset) -> Length {
+  spec exit = (old self).cursor().end_box(sizes.shape(), top)
+
+  claim succeeds == exit.fits()
+  claim if succeeds { @cursor() == exit.cursor and result == exit.height }
+
   content_top = top + sizes.top_inset()
 
   // Padding or a border keeps the last child's margin inside, so the block has to make room for it.
@@ -184,6 +230,11 @@ fn Flow.end_box(edit self, block: BlockId, sizes: Sizes, top: Offset) -> Length 
 
 // Ends the open gap. It gets a band even if it has no margins, since blocks already refer to it.
 pub fn Flow.close_gap(edit self) fails TooLarge {
+  spec next = (old self).cursor().close_gap()
+
+  claim succeeds == next.fits()
+  claim if succeeds { @cursor() == next }
+
   bottom = to_offset(@y + @open_gap.size())
   @bands.push(Band { top: @y, bottom, cause: :margins(replace(edit @open_gap, Gap.new())) })
   @y = bottom
@@ -191,6 +242,8 @@ pub fn Flow.close_gap(edit self) fails TooLarge {
 
 fn Flow.move_to(edit self, y: Int, take cause: Cause) {
   proved require cause is not (:margins(_) | :rest_of_gap(_, _))
+  claim succeeds == is_in_range(y)
+  claim if succeeds { @cursor() == (old self).cursor().move(y - old @y) }
 
   if y == @y { return }
   bottom = to_offset(y)

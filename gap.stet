@@ -64,7 +64,7 @@ internal fn Gap.first(self, count: Size) -> Gap {
 // Merged margins equal the largest positive one plus the most negative one.
 pub spec fn merged_size(margins: [Margin]) -> Int { highest(margins) + lowest(margins) }
 
-spec fn highest(margins: [Margin]) -> Int {
+pub spec fn highest(margins: [Margin]) -> Int {
   claim result >= 0 and every margin in margins { margin.size <= result }
   claim result == 0 or any margin in margins { margin.size == result }
 
@@ -72,7 +72,7 @@ spec fn highest(margins: [Margin]) -> Int {
   max(highest(margins[..margins.size - 1]), last.size)
 }
 
-spec fn lowest(margins: [Margin]) -> Int {
+pub spec fn lowest(margins: [Margin]) -> Int {
   claim result <= 0 and every margin in margins { margin.size >= result }
   claim result == 0 or any margin in margins { margin.size == result }
 

@@ -1,0 +1,69 @@
+// Says how margins merge on the way down the page, in numbers that have no limit. This is only for
+// claims, and flow.stet is proved to agree with it. It doesn't know which block is which.
+
+import ./shape { Shape, is_in_range }
+
+// `stops` has where each band so far ends. The others are the largest positive and the most
+// negative of the margins that are still merging.
+pub spec data Cursor { stops: [Int] = [], highest: Int = 0, lowest: Int = 0 }
+
+pub spec fn Cursor.y(self) -> Int { @stops.last() else 0 }
+
+pub spec fn Cursor.fits(self) -> Bool {
+  every stop in @stops { is_in_range(stop) }
+}
+
+pub spec fn Cursor.merge(self, margin: Int) -> Cursor {
+  Cursor { ..self, highest: max(@highest, margin), lowest: min(@lowest, margin) }
+}
+
+pub spec fn Cursor.close_gap(self) -> Cursor {
+  Cursor { stops: @stops + [@y() + @highest + @lowest] }
+}
+
+pub spec fn Cursor.move(self, distance: Int) -> Cursor {
+  if distance == 0 { self } else { Cursor { ..self, stops: @stops + [@y() + distance] } }
+}
+
+pub spec fn Cursor.enter(self, shape: Shape) -> Cursor {
+  merged = @merge(shape.margin.top)
+  if shape.above() == 0 { return merged }
+  merged.close_gap().move(shape.border.top).move(shape.padding.top)
+}
+
+pub spec fn Cursor.add_content(self, height: Int) -> Cursor {
+  if height == 0 { self } else { @close_gap().move(height) }
+}
+
+// The top of a block, the height of its content, and the cursor after it.
+pub spec data Exit { top: Int, height: Int, cursor: Cursor }
+
+// `start` is the number of stops that there were before the block.
+pub spec fn Cursor.leave(self, shape: Shape, start: Int) -> Exit {
+  opaque
+  is_hollow = start == @stops.size
+  exit = if is_hollow and shape.below() == 0 and shape.height.used(0) == 0 {
+    Exit { top: @y() + @highest + @lowest, height: 0, cursor: self }
+  } else {
+    inside = if is_hollow { @close_gap() } else { self }
+    inside.end_box(shape, inside.stops.get(start) else 0)
+  }
+
+  Exit { ..exit, cursor: exit.cursor.merge(shape.margin.bottom) }
+}
+
+pub spec fn Cursor.end_box(self, shape: Shape, top: Int) -> Exit {
+  opaque
+  closed = @close_gap()
+  content_top = top + shape.above()
+  natural = (if shape.below() > 0 { closed.y() } else { @y() }) - content_top
+  height = shape.height.used(natural)
+  if shape.below() == 0 and shape.height.preferred is none and height == natural {
+    return Exit { top, height, cursor: self }
+  }
+
+  filled = closed.move(content_top + height - closed.y())
+  Exit { top, height, cursor: filled.move(shape.padding.bottom).move(shape.border.bottom) }
+}
+
+pub spec fn Exit.fits(self) -> Bool { is_in_range(@height) and @cursor.fits() }
