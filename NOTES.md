@@ -27,6 +27,8 @@ the cases where that leaves room for doubt, and what was decided.
 
 ## Other rules
 - Percentages round toward 0. Padding that rounds to 0 doesn't keep margins apart.
+- A percentage that comes to more than `max_length` is refused, even on a maximum or a right margin
+  that would have had no effect.
 - If margins tie for largest or most negative, the first in the document is named.
 - An empty block lies inside the gap that its margins are in, after all the margins that come before
   its bottom one. If its top margin merges with its parent's, it lies at its parent's top instead.

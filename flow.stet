@@ -72,8 +72,9 @@ fn Band.end_of(self, part: Gap) -> Offset {
 // of its margins. Only an empty block can have margins of one gap on both sides of an edge.
 pub data Edge { gap: Size, passed: Size }
 
-// Where a block came to lie.
-pub data Span { top: Offset, content_height: Length, top_edge: Edge, bottom_edge: Edge }
+// Where a block came to lie. The top of an empty block isn't held to the limit on lengths yet,
+// since it may still move to its parent's.
+pub data Span { top: Int, content_height: Length, top_edge: Edge, bottom_edge: Edge }
 
 pub type Flow { pub readonly bands: List<Band>, pub readonly y: Offset, pub readonly open_gap: Gap }
   // The bands account for every move since the top of the page.
@@ -165,7 +166,7 @@ pub fn Flow.leave(edit self, block: BlockId, sizes: Sizes, gap_above: Size) -> S
   spec closed_at = old @bands.size
   spec exit = (old self).cursor().leave(sizes.shape(), gap_above)
 
-  claim succeeds == (exit.fits() and is_in_range(exit.top))
+  claim succeeds == exit.fits()
   claim if succeeds {
     @cursor() == exit.cursor and result.top == exit.top and result.content_height == exit.height
   }
@@ -185,12 +186,7 @@ pub fn Flow.leave(edit self, block: BlockId, sizes: Sizes, gap_above: Size) -> S
   span = if is_empty {
     // An empty block lies inside a gap, after the margins that have merged so far.
     edge = Edge { gap: gap_above, passed: @open_gap.margins.size }
-    Span {
-      top: to_offset(@y + @open_gap.size()),
-      content_height: 0,
-      top_edge: edge,
-      bottom_edge: edge,
-    }
+    Span { top: @y + @open_gap.size(), content_height: 0, top_edge: edge, bottom_edge: edge }
   } else {
     if is_hollow { @close_gap() }
     above = @bands.get(gap_above) else panic("gap_above comes from enter")

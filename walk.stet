@@ -101,7 +101,7 @@ pub fn Walk.finish(take self) -> Layout fails LayoutError {
       if parent >= min(blocks.size, links.size) { panic("a parent comes before its children") }
       (blocks[parent].frame.y, links[parent].top)
     } else {
-      (span.top, span.top_edge)
+      (to_offset(span.top) catch _ { fail @error(id, :too_large) }, span.top_edge)
     }
 
     bottom_edge = if span.bottom_edge == span.top_edge { top_edge } else { span.bottom_edge }

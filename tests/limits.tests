@@ -1,0 +1,84 @@
+// Checks that a document is only refused if something in it really is too large.
+
+import blockflow {
+  Block, Layout, LayoutError, Margins, Offset, Padding, Sides, Space, Style, lay_out, max_length,
+}
+import ./documents { for_documents, measure }
+import ./helpers { body, frame, group, leaf, spaced }
+
+expect max_length == 1_000_000_000_000_000
+
+test "any one length can be as large as the limit" {
+  most = max_length
+  style = each(
+    spaced(most, 0),
+    spaced(0, most),
+    spaced(-most, 0),
+    spaced(0, -most),
+    Style { margin: Margins { left: :fixed(most) } },
+    Style { margin: Margins { right: :fixed(most) } },
+    Style { margin: Margins { left: :fixed(-most) }, width: :fixed(most) },
+    Style { border: Sides { top: most } },
+    Style { border: Sides { right: most } },
+    Style { padding: Padding { bottom: :fixed(most) } },
+    Style { padding: Padding { left: :fixed(most) } },
+    Style { width: :fixed(most), height: :fixed(most) },
+    Style { min_width: :fixed(most), min_height: :fixed(most) },
+    Style { max_width: :fixed(most), max_height: :fixed(most) },
+  )
+
+  expect lay_out(
+    leaf("a", 0, style),
+    Space { width: each(0, most) },
+    (height, _) => height,
+  ) succeeds
+}
+
+test "margins that are absorbed or canceled don't count toward the limit" {
+  huge = spaced(max_length, -max_length)
+  layout = body([
+    leaf("a", 5),
+    group("huge", [group("same", [], spaced(-max_length, max_length))], huge),
+    leaf("b", 5),
+  ])
+  expect frame(layout, "b").y == 5
+}
+
+test "an empty first child is judged by where it ends up" {
+  card = group("card", [group("empty", [], spaced(20, 0)), leaf("b", 5, spaced(-20, 0))])
+  expect frame(body([leaf("a", max_length - 5), card]), "empty").y == max_length - 5
+}
+
+test "an empty block that does lie beyond the limit is named" {
+  empty = group("empty", [], spaced(20, -20))
+  expect body([leaf("a", max_length - 5), empty]) fails LayoutError {
+    name: "empty",
+    problem: :too_large,
+    ..,
+  }
+}
+
+// Lays out a document with everything in it moved down by `distance`.
+fn moved(root: Block<Int>, page: Space, distance: Offset) -> Layout {
+  lay_out(
+    group("", [root], Style { ..spaced(distance, 0), border: Sides { top: 1 } }),
+    page,
+    measure,
+  )
+}
+
+test "a document can reach the limit at either end, and go no further" (seed: u64, is_up: Bool) {
+  direction = if is_up { -1 } else { 1 }
+  for_documents(seed, (root, page) => {
+    layout = moved(root, page, 0)
+    positions = layout.bands().map(band => band.bottom) + layout.blocks.map(block => block.frame.y)
+    reach = positions.map(y => y * direction).max() else 0
+    distance = (max_length - reach) * direction
+
+    expect moved(root, page, distance).blocks.map(block => block.frame.y - distance)
+      == layout.blocks.map(block => Int(block.frame.y))
+    if Offset.of(distance + direction) is some(further) {
+      expect moved(root, page, further) fails LayoutError { problem: :too_large, .. }
+    }
+  })
+}
