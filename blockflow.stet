@@ -5,6 +5,8 @@ pub module
 
 must only panic explicitly
 
+import ./exact/document { Row, has_outline, opened }
+import ./exact/outline { outline }
 import ./flow
 import ./gap
 import ./page
@@ -58,8 +60,37 @@ pub fn lay_out<Leaf: Owned, E>(
   space: Space,
   measure: fn(Leaf, Length) -> Int fails E,
 ) -> Layout fails LayoutError | E {
+  spec lines = outline(root, 0)
+
+  // Every block of the tree is exactly where it should be, for the heights that were measured.
+  claim if succeeds {
+    has_outline(result.document(), lines) and result.is_exact(space)
+  }
+
+  claim if succeeds {
+    every id, line in lines {
+      if line.leaf is some(leaf) {
+        measure(leaf, result.blocks[id].content.width) returns height
+          and result.document()[id].leaf == height
+      }
+    }
+  }
+
   var progress = Walk.new(space)
   for id, Entry { block, parent } in root.in_order() {
+    invariant progress.is_valid()
+      and progress.page == space
+      and has_outline(progress.rows, lines[..id])
+    invariant progress.is_on_last_row()
+    invariant every done in 0..id {
+      if lines[done].leaf is some(leaf) {
+        measure(
+          leaf,
+          Length.of(opened(progress.rows, done, space.room()).shape.width) else 0,
+        ) returns height and progress.rows[done].leaf == height
+      }
+    }
+
     width = progress.enter(block.name, block.style, parent)
     if block.content is :leaf(leaf) { progress.add_content(id, measure(leaf, width)) }
   }

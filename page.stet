@@ -2,9 +2,11 @@
 
 must only panic explicitly
 
+import ./exact/document { Row, Spot, end_of, foot_of, spot_of }
+import ./exact/outline { is_parent }
 import ./flow { Band, Edge, Flow }
 import ./gap { Gap, Margin }
-import ./sizing { UsedMargins }
+import ./sizing { Space, UsedMargins, around }
 import ./style { Sides }
 import ./units { BlockId, Length, Offset }
 
@@ -41,14 +43,18 @@ pub type Layout {
 
   links: List<Links>,
   flow: Flow,
+
+  // The document that was laid out, with each leaf's height. Only claims can read it.
+  rows: ProofOnly<List<Row>>,
 }
 
 internal fn Layout.new(
   take blocks: List<Placed>,
   take links: List<Links>,
   take flow: Flow,
+  rows: ProofOnly<List<Row>>,
 ) -> Layout {
-  Layout { blocks, height: max(flow.y, 0), links, flow }
+  Layout { blocks, height: max(flow.y, 0), links, flow, rows }
 }
 
 // Returns the first block that has this name.
@@ -128,3 +134,37 @@ fn Layout.gap_at(self, edge: Edge) -> read Gap {
 
 // Leaves out the gaps that have no margins.
 fn without_blanks(bands: [Band]) -> List<Band> { bands.filter(band => not band.is_blank()) }
+
+internal spec fn Layout.document(self) -> [Row] { @rows }
+
+// Whether every block is where exact/document.stet says that it should be.
+internal spec fn Layout.is_exact(self, page: Space) -> Bool {
+  @height == max(foot_of(@rows, page.room()).y(), 0)
+    and @blocks.size == @rows.size
+    and @links.size == @rows.size
+    and every id in 0..@rows.size { is_placed(@blocks[id], @links[id], @rows, id, page) }
+}
+
+pub spec fn is_placed(block: Placed, links: Links, rows: [Row], id: Int, page: Space) -> Bool {
+  0 <= id < rows.size
+    and block.name == rows[id].name
+    and is_parent(rows, id, rows[id].depth, block.parent)
+    and links.end == end_of(rows, id + 1, rows[id].depth)
+    and lies_at(block, spot_of(rows, id, page.room()))
+}
+
+pub spec fn lies_at(block: Placed, spot: Spot) -> Bool {
+  Placed { frame, content, margin, border, padding, .. } = block
+  shape = spot.shape
+  margin.around() == shape.margin
+    and around(border) == shape.border
+    and around(padding) == shape.padding
+    and content.x == spot.x
+    and content.y == spot.top + shape.above()
+    and content.width == shape.width
+    and content.height == spot.height
+    and frame.x == spot.x - shape.before()
+    and frame.y == spot.top
+    and frame.width == shape.before() + shape.width + shape.after()
+    and frame.height == shape.above() + spot.height + shape.below()
+}

@@ -180,12 +180,7 @@ internal spec fn Space.room(self) -> Room { Room { width: @width, height: @heigh
 
 pub spec fn Sizes.shape(self) -> Shape {
   Shape {
-    margin: Around {
-      top: @margin.top,
-      right: @margin.right,
-      bottom: @margin.bottom,
-      left: @margin.left,
-    },
+    margin: @margin.around(),
     border: around(@border),
     padding: around(@padding),
     width: @width,
@@ -199,4 +194,8 @@ pub spec fn Sizes.shape(self) -> Shape {
 
 pub spec fn around(sides: Sides) -> Around {
   Around { top: sides.top, right: sides.right, bottom: sides.bottom, left: sides.left }
+}
+
+internal spec fn UsedMargins.around(self) -> Around {
+  Around { top: @top, right: @right, bottom: @bottom, left: @left }
 }

@@ -2,8 +2,15 @@
 
 must only panic explicitly
 
+part proofs/walk
+
+import ./exact/cursor { Exit }
+import ./exact/document {
+  Open, Row, State, Spot, after, document_fits, end_of, exit_of, opened, parent_of, spot_of, top_of,
+}
+import ./exact/outline { is_parent }
 import ./flow { Flow, Span }
-import ./page { Layout, Links, Placed, Rect }
+import ./page { Layout, Links, Placed, Rect, is_placed, lies_at }
 import ./sizing { Sizes, Space, resolve }
 import ./style { Style }
 import ./units { BlockId, Length, Offset, TooLarge, max_length, to_length, to_offset }
@@ -36,9 +43,22 @@ type Visit {
 }
 
 // `open` has the blocks that haven't been left, with the innermost last.
-pub type Walk { page: Space, flow: Flow, visits: List<Visit> = [], open: List<BlockId> = [] }
+pub type Walk {
+  pub readonly page: Space,
+  flow: Flow,
+  visits: List<Visit> = [],
+  open: List<BlockId> = [],
 
-pub fn Walk.new(page: Space) -> Walk { Walk { page, flow: Flow.new() } }
+  // The document so far, for claims.
+  pub readonly rows: ProofOnly<List<Row>> = proof_only([]),
+}
+  claim every method except [visit] { @page == old @page }
+
+pub fn Walk.new(page: Space) -> Walk {
+  claim result.is_valid() and result.rows.is_empty() and result.page == page
+
+  Walk { page, flow: Flow.new() }
+}
 
 fn Walk.visit(self, id: BlockId) -> edit Visit {
   @visits.get(id) else panic("an id is that of a block that was entered")
@@ -51,6 +71,22 @@ fn Walk.error(self, block: BlockId, problem: Problem) -> LayoutError {
 // Starts the next block in the document, and returns the width of its content.
 pub fn Walk.enter(edit self, name: Str, style: Style, parent: BlockId?) -> Length
     fails LayoutError {
+  spec row = Row { depth: depth_under(old @rows, parent), name, style, leaf: none }
+  spec is_ready = (old self).is_valid()
+    and (old self).is_open(parent)
+    and is_parent(old @rows, old @rows.size, row.depth, parent)
+
+  claim if is_ready and succeeds {
+    @is_valid()
+      and @is_fresh()
+      and @rows == old @rows + [row]
+      and result == opened(@rows, old @rows.size, @page.room()).shape.width
+  }
+
+  claim if is_ready and fails {
+    not after(old @rows, @page.room()).leave_to(row.depth).enter(style).fits
+  }
+
   @leave_up_to(parent)
 
   id = @visits.size
@@ -67,19 +103,42 @@ pub fn Walk.enter(edit self, name: Str, style: Style, parent: BlockId?) -> Lengt
   width = visit.sizes.width
   @visits.push(visit)
   @open.push(id)
+  @rows = proof_only(@rows + [row])
   width
 }
 
 // Gives a leaf the height that the caller measured.
 pub fn Walk.add_content(edit self, leaf: BlockId, measured: Int) fails LayoutError {
+  spec is_ready = (old self).is_valid() and (old self).is_fresh() and leaf == old @rows.size - 1
+  spec rows = with_height(old @rows, measured)
+
+  claim if is_ready and succeeds { @is_valid() and @rows == rows and @open == old @open }
+  claim if is_ready and fails LayoutError { problem: :too_large, .. } {
+    not after(rows, @page.room()).fits
+  }
+
   if measured < 0 { fail @error(leaf, :negative_height(measured)) }
   height = Length.of(measured) else fail @error(leaf, :too_large)
   @flow.add_content(leaf, height) catch _ { fail @error(leaf, :too_large) }
+  @rows = proof_only(rows)
 }
 
 // Leaves every block that's open inside `outer`, or every block at all if that's none.
 fn Walk.leave_up_to(edit self, outer: BlockId?) {
+  spec is_ready = (old self).is_valid() and (old self).is_open(outer)
+  spec depth = depth_under(old @rows, outer)
+
+  claim @rows == old @rows
+  claim if is_ready and succeeds { @is_valid() and @open.size == depth and @is_open(outer) }
+  claim if is_ready and fails { not after(@rows, @page.room()).leave_to(depth).fits }
+
   while @open.last() != outer and @open.pop() is some(id) {
+    invariant if is_ready { @is_valid() and @is_open(outer) }
+
+    proof if is_ready {
+      stays_too_large(after(@rows, @page.room()), @open.size, depth)
+    }
+
     Visit { sizes, gap_above, .. } = @visit(id)
     span = @flow.leave(id, sizes, gap_above) catch _ { fail @error(id, :too_large) }
     @visit(id).exit = (span, @visits.size)
@@ -87,12 +146,25 @@ fn Walk.leave_up_to(edit self, outer: BlockId?) {
 }
 
 pub fn Walk.finish(take self) -> Layout fails LayoutError {
+  spec is_ready = (old self).is_valid()
+  spec rows = old @rows
+
+  claim if is_ready and succeeds { result.document() == rows and result.is_exact(old @page) }
+  claim if is_ready and fails { not document_fits(rows, (old @page).room()) }
+
   @leave_up_to(none)
+  spec settled = self
   @flow.close_gap() catch _ { fail @error(0, :too_large) }
 
   var blocks = List<Placed>(), links = List<Links>()
   for id, visit in @visits {
+    invariant blocks.size == id and links.size == id
+    invariant if is_ready {
+      every done in 0..id { is_placed(blocks[done], links[done], rows, done, @page) }
+    }
+
     (span, end) = visit.exit else panic("every block has been left")
+    proof if is_ready { is_settled(settled, id) }
 
     // A block whose top margin merged with its parent's starts where the parent does. If it's
     // empty, the flow had left it before that was known.
@@ -101,19 +173,28 @@ pub fn Walk.finish(take self) -> Layout fails LayoutError {
       if parent >= min(blocks.size, links.size) { panic("a parent comes before its children") }
       (blocks[parent].frame.y, links[parent].top)
     } else {
+      prove if is_ready { span.top == spot_of(rows, id, @page.room()).top }
       (to_offset(span.top) catch _ { fail @error(id, :too_large) }, span.top_edge)
     }
 
+    prove if is_ready { top == top_of(rows, id, @page.room()) }
     bottom_edge = if span.bottom_edge == span.top_edge { top_edge } else { span.bottom_edge }
 
     blocks.push(place(visit, top, span.content_height) catch _ { fail @error(id, :too_large) })
     links.push(Links { top: top_edge, bottom: bottom_edge, end })
   }
 
-  Layout.new(blocks, links, take @flow)
+  Layout.new(blocks, links, take @flow, proof_only(rows))
 }
 
 fn place(visit: Visit, top: Offset, content_height: Length) -> Placed fails TooLarge {
+  spec spot = Spot { shape: visit.sizes.shape(), x: visit.content_x, top, height: content_height }
+
+  claim succeeds == spot.fits()
+  claim if succeeds {
+    lies_at(result, spot) and result.name == visit.name and result.parent == visit.parent
+  }
+
   Sizes { margin, border, padding, width, .. } = visit.sizes
   content = Rect {
     x: visit.content_x,

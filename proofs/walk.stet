@@ -1,0 +1,110 @@
+// What holds between the steps of a walk, and why.
+
+part of walk
+
+// Whether the walk is where exact/document.stet says that it should be after its rows.
+pub spec fn Walk.is_valid(self) -> Bool {
+  @rows.size == @visits.size
+    and @is_nested()
+    and @has_entered_rows()
+    and @has_left_rows()
+    and @is_at(@state())
+}
+
+spec fn Walk.state(self) -> State { after(@rows, @page.room()).leave_to(@open.size) }
+
+spec fn Visit.opened(self) -> Open {
+  Open { shape: @sizes.shape(), x: @content_x, start: @gap_above }
+}
+
+spec fn Walk.is_at(self, state: State) -> Bool {
+  state.fits
+    and state.cursor == @flow.cursor()
+    and state.open.size == @open.size
+    and every depth, id in @open {
+      id < @visits.size and state.open[depth] == @visits[id].opened()
+    }
+}
+
+// The open blocks are those that haven't been left, and each holds all that came after it.
+spec fn Walk.is_nested(self) -> Bool {
+  @rows.size == @visits.size
+    and (every depth, id in @open {
+      id < @rows.size
+        and @rows[id].depth == depth
+        and @visits[id].exit is none
+        and every later in id + 1..@rows.size { @rows[later].depth > depth }
+    })
+    and every id, visit in @visits {
+      @rows[id].depth >= 0 and (visit.exit is not none or @open.get(@rows[id].depth) == id)
+    }
+}
+
+spec fn Walk.has_entered_rows(self) -> Bool {
+  @rows.size == @visits.size and every id, visit in @visits {
+    visit.name == @rows[id].name
+      and is_parent(@rows, id, @rows[id].depth, visit.parent)
+      and visit.opened() == opened(@rows, id, @page.room())
+  }
+}
+
+spec fn Walk.has_left_rows(self) -> Bool {
+  @rows.size == @visits.size and every id, visit in @visits {
+    if visit.exit is some((span, end)) {
+      depth = @rows[id].depth
+      id < end <= @rows.size
+        and (every inner in id + 1..end { @rows[inner].depth > depth })
+        and (@rows.get(end)?.depth else @open.size) <= depth
+        and is_like(span, after(@rows[..end], @page.room()).leave_to(depth + 1).exit())
+    }
+  }
+}
+
+spec fn is_like(span: Span, exit: Exit) -> Bool {
+  span.top == exit.top and span.content_height == exit.height
+}
+
+// The depth of a block that's directly inside `parent`.
+pub spec fn depth_under(rows: [Row], parent: BlockId?) -> Int {
+  if parent is some(id) and id < rows.size { rows[id].depth + 1 } else { 0 }
+}
+
+// Whether the next block may be directly inside `parent`.
+pub spec fn Walk.is_open(self, parent: BlockId?) -> Bool {
+  if parent is some(id) { id < @rows.size and @open.get(@rows[id].depth) == id }
+}
+
+// Whether the last row has just been entered, and has no content yet.
+pub spec fn Walk.is_fresh(self) -> Bool {
+  @rows.last() is some(row) and row.leaf is none and @open.size == row.depth + 1
+}
+
+proof fn stays_too_large(state: State, inner: Int, outer: Int) {
+  require 0 <= outer <= inner
+  claim state.leave_to(inner).fits or not state.leave_to(outer).fits
+  decreases inner - outer
+
+  if outer < inner { stays_too_large(state, inner, outer + 1) }
+}
+
+// Gives the last row a height.
+pub spec fn with_height(rows: [Row], height: Int) -> [Row] {
+  row = rows.last() else return []
+  rows[..rows.size - 1] + [Row { ..row, leaf: height }]
+}
+
+// Whether the last row's block is the innermost that's open.
+pub spec fn Walk.is_on_last_row(self) -> Bool { @open.size == (@rows.last()?.depth else -1) + 1 }
+
+// Once every block has been left, what was noted of each is what the whole document gives it.
+proof fn is_settled(walk: Walk, id: Int) {
+  require walk.is_valid(), walk.open.is_empty(), 0 <= id < walk.visits.size
+
+  spec visit = walk.visits[id]
+  spec depth = walk.rows[id].depth
+
+  claim (visit.parent else -1) == parent_of(walk.rows, id, depth)
+  claim visit.exit is some((span, end))
+    and end == end_of(walk.rows, id + 1, depth)
+    and is_like(span, exit_of(walk.rows, id, walk.page.room()))
+}
