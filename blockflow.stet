@@ -5,7 +5,7 @@ pub module
 
 must only panic explicitly
 
-import ./exact/document { Row, has_outline, opened }
+import ./exact/document { has_outline }
 import ./exact/outline { outline }
 import ./flow
 import ./gap
@@ -78,16 +78,12 @@ pub fn lay_out<Leaf: Owned, E>(
 
   var progress = Walk.new(space)
   for id, Entry { block, parent } in root.in_order() {
-    invariant progress.is_valid()
+    invariant progress.is_ready()
       and progress.page == space
       and has_outline(progress.rows, lines[..id])
-    invariant progress.is_on_last_row()
-    invariant every done in 0..id {
+    invariant progress.widths().size == id and every done in 0..id {
       if lines[done].leaf is some(leaf) {
-        measure(
-          leaf,
-          Length.of(opened(progress.rows, done, space.room()).shape.width) else 0,
-        ) returns height and progress.rows[done].leaf == height
+        measure(leaf, progress.widths()[done]) returns height and progress.rows[done].leaf == height
       }
     }
 

@@ -2,7 +2,7 @@
 
 must only panic explicitly
 
-import ./exact/document { Row, Spot, end_of, foot_of, spot_of }
+import ./exact/document { Row, Spot, end_of, foot_of, is_nested, spot_of }
 import ./exact/outline { is_parent }
 import ./flow { Band, Edge, Flow }
 import ./gap { Gap, Margin }
@@ -139,7 +139,12 @@ internal spec fn Layout.document(self) -> [Row] { @rows }
 
 // Whether every block is where exact/document.stet says that it should be.
 internal spec fn Layout.is_exact(self, page: Space) -> Bool {
+  opaque
+
+  claim if result { @blocks.size == @rows.size }
+
   @height == max(foot_of(@rows, page.room()).y(), 0)
+    and is_nested(@rows)
     and @blocks.size == @rows.size
     and @links.size == @rows.size
     and every id in 0..@rows.size { is_placed(@blocks[id], @links[id], @rows, id, page) }

@@ -6,7 +6,8 @@ part proofs/walk
 
 import ./exact/cursor { Exit }
 import ./exact/document {
-  Open, Row, State, Spot, after, document_fits, end_of, exit_of, opened, parent_of, spot_of, top_of,
+  Open, Row, State, Spot, after, document_fits, end_of, exit_of, is_nested, opened, parent_of,
+  spot_of, top_of,
 }
 import ./exact/outline { is_parent }
 import ./flow { Flow, Span }
@@ -55,7 +56,10 @@ pub type Walk {
   claim every method except [visit] { @page == old @page }
 
 pub fn Walk.new(page: Space) -> Walk {
-  claim result.is_valid() and result.rows.is_empty() and result.page == page
+  claim result.is_ready()
+    and result.rows.is_empty()
+    and result.widths().is_empty()
+    and result.page == page
 
   Walk { page, flow: Flow.new() }
 }
@@ -72,26 +76,28 @@ fn Walk.error(self, block: BlockId, problem: Problem) -> LayoutError {
 pub fn Walk.enter(edit self, name: Str, style: Style, parent: BlockId?) -> Length
     fails LayoutError {
   spec row = Row { depth: depth_under(old @rows, parent), name, style, leaf: none }
-  spec is_ready = (old self).is_valid()
-    and (old self).is_open(parent)
-    and is_parent(old @rows, old @rows.size, row.depth, parent)
+  spec is_ready = (old self).is_ready() and is_parent(old @rows, old @rows.size, row.depth, parent)
 
-  claim if is_ready and succeeds {
-    @is_valid()
-      and @is_fresh()
-      and @rows == old @rows + [row]
-      and result == opened(@rows, old @rows.size, @page.room()).shape.width
+  claim if succeeds {
+    @rows == old @rows + [row] and @widths() == (old self).widths() + [result]
   }
 
+  claim if is_ready and succeeds { @is_ready() }
   claim if is_ready and fails {
     not after(old @rows, @page.room()).leave_to(row.depth).enter(style).fits
   }
 
+  proof if is_ready { parent_is_open(self, row.depth, parent) }
   @leave_up_to(parent)
+  spec before = self
 
   id = @visits.size
   space = parent.map(outer => @visit(outer).sizes.inner_space()) else @page
   parent_x = parent.map(outer => @visit(outer).content_x) else 0
+  prove if is_ready {
+    space.room() == @state().room() and parent_x == (@state().open.last()?.x else 0)
+  }
+
   visit = {
     sizes = resolve(style, space)
     content_x = to_offset(parent_x + sizes.margin.left + sizes.border.left + sizes.padding.left)
@@ -104,15 +110,18 @@ pub fn Walk.enter(edit self, name: Str, style: Style, parent: BlockId?) -> Lengt
   @visits.push(visit)
   @open.push(id)
   @rows = proof_only(@rows + [row])
+  proof if is_ready { enter_keeps_valid(before, self, row) }
   width
 }
 
 // Gives a leaf the height that the caller measured.
 pub fn Walk.add_content(edit self, leaf: BlockId, measured: Int) fails LayoutError {
-  spec is_ready = (old self).is_valid() and (old self).is_fresh() and leaf == old @rows.size - 1
+  spec is_ready =
+    (old self).is_ready() and leaf == old @rows.size - 1 and (old @rows)[leaf].leaf is none
   spec rows = with_height(old @rows, measured)
 
-  claim if is_ready and succeeds { @is_valid() and @rows == rows and @open == old @open }
+  claim if succeeds { @rows == rows and @widths() == (old self).widths() }
+  claim if is_ready and succeeds { @is_ready() }
   claim if is_ready and fails LayoutError { problem: :too_large, .. } {
     not after(rows, @page.room()).fits
   }
@@ -128,11 +137,12 @@ fn Walk.leave_up_to(edit self, outer: BlockId?) {
   spec is_ready = (old self).is_valid() and (old self).is_open(outer)
   spec depth = depth_under(old @rows, outer)
 
-  claim @rows == old @rows
+  claim @rows == old @rows and @widths() == (old self).widths()
   claim if is_ready and succeeds { @is_valid() and @open.size == depth and @is_open(outer) }
   claim if is_ready and fails { not after(@rows, @page.room()).leave_to(depth).fits }
 
   while @open.last() != outer and @open.pop() is some(id) {
+    invariant @widths() == (old self).widths()
     invariant if is_ready { @is_valid() and @is_open(outer) }
 
     proof if is_ready {
@@ -146,10 +156,14 @@ fn Walk.leave_up_to(edit self, outer: BlockId?) {
 }
 
 pub fn Walk.finish(take self) -> Layout fails LayoutError {
-  spec is_ready = (old self).is_valid()
+  spec is_ready = (old self).is_ready()
   spec rows = old @rows
 
   claim if is_ready and succeeds { result.document() == rows and result.is_exact(old @page) }
+  claim if succeeds {
+    result.blocks.map(block => block.content.width) == (old self).widths()
+  }
+
   claim if is_ready and fails { not document_fits(rows, (old @page).room()) }
 
   @leave_up_to(none)
@@ -158,7 +172,7 @@ pub fn Walk.finish(take self) -> Layout fails LayoutError {
 
   var blocks = List<Placed>(), links = List<Links>()
   for id, visit in @visits {
-    invariant blocks.size == id and links.size == id
+    invariant blocks.map(block => block.content.width) == @widths()[..id] and links.size == id
     invariant if is_ready {
       every done in 0..id { is_placed(blocks[done], links[done], rows, done, @page) }
     }

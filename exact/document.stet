@@ -20,6 +20,13 @@ pub spec fn has_outline<Leaf: Owned>(rows: [Row], lines: [Line<Leaf>]) -> Bool {
   }
 }
 
+// Whether no row is more than one level deeper than the one before it.
+pub spec fn is_nested(rows: [Row]) -> Bool {
+  every id, row in rows {
+    0 <= row.depth <= if id == 0 { 0 } else { rows[id - 1].depth + 1 }
+  }
+}
+
 // A block that has been entered. `x` is where its content starts, and `start` is the number of
 // stops that came before it.
 pub spec data Open { shape: Shape, x: Int, start: Int }
@@ -166,4 +173,24 @@ pub spec fn document_fits(rows: [Row], page: Room) -> Bool {
   after(rows, page).leave_to(0).fits
     and foot_of(rows, page).fits()
     and every id in 0..rows.size { spot_of(rows, id, page).fits() }
+}
+
+pub proof fn last_row_is_open(rows: [Row], count: Int, page: Room) {
+  require is_nested(rows), 0 <= count <= rows.size
+  claim after(rows[..count], page).open.size
+    == if count == 0 { 0 } else { rows[count - 1].depth + 1 }
+  decreases count
+
+  if count > 0 { last_row_is_open(rows, count - 1, page) }
+}
+
+// A block is open for as long as the rows after it are deeper.
+pub proof fn stays_open(rows: [Row], id: Int, count: Int, page: Room) {
+  require is_nested(rows), 0 <= id < count <= rows.size
+  require every inner in id + 1..count { rows[inner].depth > rows[id].depth }
+  claim after(rows[..count], page).open.get(rows[id].depth) == opened(rows, id, page)
+  decreases count
+
+  last_row_is_open(rows, count - 1, page)
+  if id + 1 < count { stays_open(rows, id, count - 1, page) }
 }

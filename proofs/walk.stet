@@ -2,10 +2,19 @@
 
 part of walk
 
+// Whether the walk can take its next block. The last one that it took is still open.
+pub spec fn Walk.is_ready(self) -> Bool {
+  opaque
+  @is_valid() and @open.size == (@rows.last()?.depth else -1) + 1
+}
+
+pub spec fn Walk.widths(self) -> [Length] { @visits.map(visit => visit.sizes.width) }
+
 // Whether the walk is where exact/document.stet says that it should be after its rows.
-pub spec fn Walk.is_valid(self) -> Bool {
+spec fn Walk.is_valid(self) -> Bool {
   @rows.size == @visits.size
-    and @is_nested()
+    and is_nested(@rows)
+    and @has_open_rows()
     and @has_entered_rows()
     and @has_left_rows()
     and @is_at(@state())
@@ -27,7 +36,7 @@ spec fn Walk.is_at(self, state: State) -> Bool {
 }
 
 // The open blocks are those that haven't been left, and each holds all that came after it.
-spec fn Walk.is_nested(self) -> Bool {
+spec fn Walk.has_open_rows(self) -> Bool {
   @rows.size == @visits.size
     and (every depth, id in @open {
       id < @rows.size
@@ -70,13 +79,8 @@ pub spec fn depth_under(rows: [Row], parent: BlockId?) -> Int {
 }
 
 // Whether the next block may be directly inside `parent`.
-pub spec fn Walk.is_open(self, parent: BlockId?) -> Bool {
+spec fn Walk.is_open(self, parent: BlockId?) -> Bool {
   if parent is some(id) { id < @rows.size and @open.get(@rows[id].depth) == id }
-}
-
-// Whether the last row has just been entered, and has no content yet.
-pub spec fn Walk.is_fresh(self) -> Bool {
-  @rows.last() is some(row) and row.leaf is none and @open.size == row.depth + 1
 }
 
 proof fn stays_too_large(state: State, inner: Int, outer: Int) {
@@ -93,9 +97,6 @@ pub spec fn with_height(rows: [Row], height: Int) -> [Row] {
   rows[..rows.size - 1] + [Row { ..row, leaf: height }]
 }
 
-// Whether the last row's block is the innermost that's open.
-pub spec fn Walk.is_on_last_row(self) -> Bool { @open.size == (@rows.last()?.depth else -1) + 1 }
-
 // Once every block has been left, what was noted of each is what the whole document gives it.
 proof fn is_settled(walk: Walk, id: Int) {
   require walk.is_valid(), walk.open.is_empty(), 0 <= id < walk.visits.size
@@ -107,4 +108,35 @@ proof fn is_settled(walk: Walk, id: Int) {
   claim visit.exit is some((span, end))
     and end == end_of(walk.rows, id + 1, depth)
     and is_like(span, exit_of(walk.rows, id, walk.page.room()))
+}
+
+proof fn parent_is_open(walk: Walk, depth: Int, parent: BlockId?) {
+  require walk.is_ready(), is_parent(walk.rows, walk.rows.size, depth, parent)
+  claim walk.is_valid() and walk.is_open(parent)
+}
+
+proof fn enter_keeps_valid(before: Walk, walk: Walk, row: Row) {
+  spec id = before.rows.size
+  spec entered = before.state().enter(row.style)
+
+  require before.is_valid(), walk.page == before.page
+  require walk.rows == before.rows + [row], row.depth == before.open.size, row.leaf is none
+  require walk.open.size == row.depth + 1,
+    walk.open[..row.depth] == before.open,
+    walk.open[row.depth] == id
+  require walk.visits.size == id + 1, walk.visits[..id] == before.visits
+  require walk.visits[id].name == row.name, walk.visits[id].exit is none
+  require is_parent(before.rows, id, row.depth, walk.visits[id].parent)
+  require walk.visits[id].opened() == before.state().next(row.style)
+  require entered.fits, walk.flow.cursor() == entered.cursor
+
+  claim walk.is_ready()
+
+  prove walk.rows[..id] == before.rows
+  prove every count in 0..=id { walk.rows[..count] == before.rows[..count] }
+  prove walk.state() == entered
+  prove walk.is_at(entered)
+  prove walk.has_open_rows()
+  prove walk.has_entered_rows()
+  prove walk.has_left_rows()
 }
