@@ -1,21 +1,21 @@
 // The rules in NOTES.md, as claims about what `lay_out` returns. This file is only here for its
 // proofs, and the package's users can't import it.
 
-part proofs/sizes
+part proofs/insertion, proofs/sizes
 
 import ./blockflow { lay_out }
 import ./exact/cursor { Cursor }
 import ./exact/document {
-  Open, Row, Spot, after, end_of, exit_of, has_outline, is_nested, opened, spot_of, stays_open,
+  Open, Row, Spot, State, after, end_of, exit_of, foot_of, last_row_is_open, parent_of, top_of,
+  has_outline, is_nested, opened, spot_of, stays_open,
 }
 import ./exact/outline { Line, is_parent, outline }
 import ./exact/shape { Room, Shape, extent_of, margin_of, padding_of, shape_of }
-import ./flow { Flow }
 import ./page { Layout, Placed, lies_at }
-import ./sizing { Space, resolve }
-import ./style { Margins, Padding, Sides, Style }
+import ./sizing { Space }
+import ./style { Style }
 import ./tree { Block }
-import ./units { BlockId, Length, max_length }
+import ./units { BlockId, Length }
 
 // Rules 5 and 6, for every block of every document.
 pub fn sized(root: Block<Int>, page: Space, measure: fn(Int, Length) -> Int) -> Layout {
@@ -123,27 +123,60 @@ spec fn least_size(block: Placed, style: Style) -> (Int, Int) {
   (width - block.content.width, height - block.content.height)
 }
 
-// Makes the calls that lay out an empty block, whether it's a group or a leaf. The flow is all that
-// one block passes to those after it and around it, so none of them can move.
-pub fn pass_empty_block(
-  edit flow: Flow,
-  block: BlockId,
-  style: Style,
-  space: Space,
-  is_leaf: Bool,
-) {
-  spec is_bare = style.margin == Margins {}
-    and style.padding == Padding {}
-    and style.border == Sides {}
-  spec has_no_height = style.height is :auto | :fixed(0) and style.min_height is :auto | :fixed(0)
+// Rule 3. The second tree is the first with an empty block inserted, whose id is `at`. To insert
+// one that has other empty blocks inside it, insert them one at a time.
+pub fn with_and_without(
+  root: Block<Int>,
+  longer: Block<Int>,
+  at: BlockId,
+  page: Space,
+  measure: fn(Int, Length) -> Int,
+) -> (Layout, Layout) {
+  spec lines = outline(longer, 0)
+  spec is_insertion = at < lines.size
+    and lines.without(at) == outline(root, 0)
+    and (at + 1 == lines.size or lines[at + 1].depth <= lines[at].depth)
+    and is_bare(lines[at].style)
 
-  claim if is_bare and has_no_height { identical(flow, old flow) }
-  claim if style == Style {} and (old flow.y + old flow.open_gap.size()).abs() <= max_length {
-    succeeds
+  claim if succeeds and is_insertion {
+    (first, second) = result
+    is_empty = if lines[at].leaf is some(leaf) {
+      measure(leaf, second.blocks[at].content.width) == 0
+    }
+
+    if is_empty { is_unmoved(first, second, at) }
   }
 
-  sizes = resolve(style, space)
-  gap_above = flow.enter(block, sizes)
-  if is_leaf { flow.add_content(block, 0) }
-  _ = flow.leave(block, sizes, gap_above)
+  first = lay_out(root, page, measure)
+  second = lay_out(longer, page, measure)
+  proof if is_insertion and (second.document()[at].leaf else 0) == 0 {
+    nothing_moves(first, second, at, page)
+  }
+
+  (first, second)
+}
+
+// Whether a style has no margins, padding or border above or below, and asks for no height.
+spec fn is_bare(style: Style) -> Bool {
+  style.margin.top is :auto | :fixed(0)
+    and style.margin.bottom is :auto | :fixed(0)
+    and style.padding.top is :fixed(0)
+    and style.padding.bottom is :fixed(0)
+    and style.border.top == 0
+    and style.border.bottom == 0
+    and style.height is :auto | :fixed(0)
+    and style.min_height is :auto | :fixed(0)
+}
+
+spec fn is_unmoved(first: Layout, second: Layout, at: Int) -> Bool {
+  second.height == first.height
+    and second.blocks.size == first.blocks.size + 1
+    and every id, block in first.blocks {
+      other = second.blocks[new_id(id, at)]
+      other.frame == block.frame and other.content == block.content
+    }
+}
+
+spec fn new_id(id: Int, at: Int) -> Int {
+  if id < at { id } else { id + 1 }
 }

@@ -14,7 +14,9 @@ pub spec fn Cursor.fits(self) -> Bool {
 }
 
 pub spec fn Cursor.merge(self, margin: Int) -> Cursor {
-  Cursor { ..self, highest: max(@highest, margin), lowest: min(@lowest, margin) }
+  if margin > 0 { return Cursor { ..self, highest: max(@highest, margin) } }
+  if margin < 0 { return Cursor { ..self, lowest: min(@lowest, margin) } }
+  self
 }
 
 pub spec fn Cursor.close_gap(self) -> Cursor {

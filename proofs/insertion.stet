@@ -1,0 +1,208 @@
+// Why rule 3 holds. Once the empty block has been left, the two documents are in the same state, so
+// every other block is entered and left in the same way.
+
+part of proved
+
+// Two documents, where `longer` has one more row at `at`.
+spec data Pair { rows: [Row], longer: [Row], at: Int, page: Room }
+
+spec fn Pair.is_insertion(self) -> Bool {
+  is_nested(@rows)
+    and is_nested(@longer)
+    and @longer.size == @rows.size + 1
+    and 0 <= @at <= @rows.size
+    and is_bare(@longer[@at].style)
+    and (@longer[@at].leaf else 0) == 0
+    and (@at == @rows.size or @rows[@at].depth <= @longer[@at].depth)
+    and (every id, row in @rows {
+      other = @longer[new_id(id, @at)]
+      other.depth == row.depth and other.style == row.style
+    })
+    and every id in 0..@rows.size { @measures_alike(id) }
+}
+
+// A leaf has the same height in both documents, if it has the same width.
+spec fn Pair.measures_alike(self, id: Int) -> Bool {
+  opaque
+  other = new_id(id, @at)
+  0 <= id < @rows.size
+    and other < @longer.size
+    and (opened(@rows, id, @page).shape.width != opened(@longer, other, @page).shape.width
+      or @rows[id].leaf == @longer[other].leaf)
+}
+
+spec fn is_alike(a: State, b: State) -> Bool {
+  a.page == b.page and a.cursor == b.cursor and a.open == b.open
+}
+
+// Whether the two documents are in the same state after these many rows, once they're at `depth`.
+spec fn Pair.meets(self, count: Int, other: Int, depth: Int) -> Bool {
+  0 <= count <= @rows.size
+    and 0 <= other <= @longer.size
+    and is_alike(
+      after(@rows[..count], @page).leave_to(depth),
+      after(@longer[..other], @page).leave_to(depth),
+    )
+}
+
+// The number of blocks that are open after `count` rows.
+spec fn open_after(rows: [Row], count: Int) -> Int { (rows.get(count - 1)?.depth else -1) + 1 }
+
+proof fn leave_alike(a: State, b: State, inner: Int, outer: Int) {
+  require 0 <= outer <= inner, inner <= a.open.size, inner <= b.open.size
+  require is_alike(a.leave_to(inner), b.leave_to(inner))
+  claim is_alike(a.leave_to(outer), b.leave_to(outer))
+  decreases inner - outer
+
+  if outer < inner {
+    leave_alike(a, b, inner, outer + 1)
+    prove a.open[..outer] == a.open[..outer + 1][..outer]
+      and b.open[..outer] == b.open[..outer + 1][..outer]
+  }
+}
+
+proof fn bare_block_changes_nothing(state: State, style: Style) {
+  require is_bare(style)
+  claim is_alike(state.enter(style).leave_to(state.open.size), state)
+
+  unfold shape_of(style, state.room())
+}
+
+// The states meet again just after the empty block.
+proof fn meets_across(pair: Pair, depth: Int) {
+  spec at = pair.at
+
+  require pair.is_insertion(), 0 <= depth <= pair.longer[at].depth
+  require pair.meets(at, at, pair.longer[at].depth)
+
+  claim pair.meets(at, at + 1, depth)
+
+  extra = pair.longer[at]
+  last_row_is_open(pair.rows, at, pair.page)
+  last_row_is_open(pair.longer, at, pair.page)
+  takes_row(pair.longer, at, pair.page)
+  bare_block_changes_nothing(after(pair.longer[..at], pair.page).leave_to(extra.depth), extra.style)
+  leave_alike(
+    after(pair.rows[..at], pair.page),
+    after(pair.longer[..at + 1], pair.page),
+    extra.depth,
+    depth,
+  )
+}
+
+proof fn takes_row(rows: [Row], id: Int, page: Room) {
+  require 0 <= id < rows.size
+  claim after(rows[..id + 1], page)
+    == after(rows[..id], page)
+      .leave_to(rows[id].depth)
+      .enter(rows[id].style)
+      .add_content(rows[id].leaf else 0)
+}
+
+// If the states meet before a row, they meet after it.
+proof fn meets_after_row(pair: Pair, id: Int, depth: Int) {
+  spec other = new_id(id, pair.at)
+
+  require pair.is_insertion(), 0 <= id < pair.rows.size, 0 <= depth <= pair.rows[id].depth + 1
+  require pair.meets(id, other, pair.rows[id].depth)
+
+  claim pair.meets(id + 1, other + 1, depth)
+
+  takes_row(pair.rows, id, pair.page)
+  takes_row(pair.longer, other, pair.page)
+  last_row_is_open(pair.rows, id + 1, pair.page)
+  prove pair.measures_alike(id)
+  prove pair.rows[id].leaf == pair.longer[other].leaf
+  a = after(pair.rows[..id + 1], pair.page)
+  b = after(pair.longer[..other + 1], pair.page)
+  prove is_alike(a, b)
+  leave_alike(a, b, a.open.size, depth)
+}
+
+// `other` is the same point in the longer document. At the empty block, it can be on either side.
+proof fn always_meets(pair: Pair, count: Int, other: Int, depth: Int) {
+  require pair.is_insertion(),
+    0 <= count <= pair.rows.size,
+    0 <= depth <= open_after(pair.rows, count)
+  require (other == count and count <= pair.at) or (other == count + 1 and count >= pair.at)
+  require other != pair.at + 1 or depth <= pair.longer[pair.at].depth
+  claim pair.meets(count, other, depth)
+  decreases other
+
+  if other == pair.at + 1 {
+    always_meets(pair, count, count, pair.longer[pair.at].depth)
+    meets_across(pair, depth)
+  } else {
+    if count > 0 {
+      always_meets(pair, count - 1, other - 1, pair.rows[count - 1].depth)
+      meets_after_row(pair, count - 1, depth)
+    }
+  }
+}
+
+proof fn opens_alike(pair: Pair, id: Int) {
+  require pair.is_insertion(), 0 <= id < pair.rows.size
+  claim opened(pair.rows, id, pair.page) == opened(pair.longer, new_id(id, pair.at), pair.page)
+
+  always_meets(pair, id, new_id(id, pair.at), pair.rows[id].depth)
+}
+
+// A row of the longer document, in terms of the shorter.
+proof fn depths_alike(pair: Pair) {
+  require pair.is_insertion()
+  claim every id, row in pair.longer {
+    id == pair.at or row.depth == pair.rows[if id < pair.at { id } else { id - 1 }].depth
+  }
+}
+
+proof fn exits_alike(pair: Pair, id: Int) {
+  require pair.is_insertion(), 0 <= id < pair.rows.size
+  claim exit_of(pair.rows, id, pair.page) == exit_of(pair.longer, new_id(id, pair.at), pair.page)
+
+  depths_alike(pair)
+  depth = pair.rows[id].depth
+  end = end_of(pair.rows, id + 1, depth)
+  other = end_of(pair.longer, new_id(id, pair.at) + 1, depth)
+  prove other
+    == if end < pair.at or (end == pair.at and pair.longer[end].depth <= depth) {
+      end
+    } else {
+      end + 1
+    }
+
+  always_meets(pair, end, other, depth + 1)
+}
+
+proof fn tops_alike(pair: Pair, id: Int) {
+  require pair.is_insertion(), 0 <= id < pair.rows.size
+  claim top_of(pair.rows, id, pair.page) == top_of(pair.longer, new_id(id, pair.at), pair.page)
+  decreases id
+
+  depths_alike(pair)
+  parent = parent_of(pair.rows, id, pair.rows[id].depth)
+  prove parent_of(pair.longer, new_id(id, pair.at), pair.rows[id].depth) == new_id(parent, pair.at)
+  opens_alike(pair, id)
+  exits_alike(pair, id)
+  if parent >= 0 {
+    opens_alike(pair, parent)
+    tops_alike(pair, parent)
+  }
+}
+
+proof fn nothing_moves(first: Layout, second: Layout, at: Int, page: Space) {
+  spec pair = Pair { rows: first.document(), longer: second.document(), at, page: page.room() }
+
+  require first.is_exact(page), second.is_exact(page), pair.is_insertion()
+
+  claim is_unmoved(first, second, at)
+
+  always_meets(pair, pair.rows.size, pair.longer.size, 0)
+  prove foot_of(pair.rows, pair.page) == foot_of(pair.longer, pair.page)
+  prove every id in 0..pair.rows.size {
+    spot_of(pair.rows, id, pair.page) == spot_of(pair.longer, new_id(id, at), pair.page)
+  } by {
+    opens_alike(pair, id)
+    exits_alike(pair, id)
+    tops_alike(pair, id)
+  }
+}
