@@ -67,6 +67,8 @@ pub fn lay_out<Leaf: Owned, E>(
     has_outline(result.document(), lines) and result.is_exact(space)
   }
 
+  claim if succeeds { result.has_edges() }
+
   claim if succeeds {
     every id, line in lines {
       if line.leaf is some(leaf) {

@@ -9,7 +9,7 @@ must only panic explicitly
 
 import ./exact/cursor { Cursor }
 import ./exact/shape { is_in_range }
-import ./gap { Gap, Margin, Side, highest, lowest, merged_size }
+import ./gap { Gap, Margin, Side, highest, lowest, merged_size, named }
 import ./sizing { Sizes }
 import ./units { BlockId, Length, Offset, TooLarge, to_length, to_offset }
 
@@ -45,6 +45,8 @@ internal fn Band.gap(self) -> read Gap {
 
 // Whether this is a gap, or the rest of one, that has no margins to name.
 internal fn Band.is_blank(self) -> Bool {
+  claim if result { @top == @bottom }
+
   match @cause {
     :margins(gap) => gap.margins.is_empty()
     :rest_of_gap(gap, passed) => passed == gap.margins.size
@@ -59,7 +61,7 @@ internal fn Band.above(self, passed: Size) -> Band {
 }
 
 // The part that's below such an edge.
-internal fn Band.below(self, passed: Size) -> Band {
+internal fn Band.below(take self, passed: Size) -> Band {
   if passed == 0 { return self }
   Band { top: @end_of(@gap().first(passed)), bottom: @bottom, cause: :rest_of_gap(@gap(), passed) }
 }
@@ -71,6 +73,15 @@ fn Band.end_of(self, part: Gap) -> Offset {
 // Where a block's top or bottom edge lies: in the gap whose band has this position, after that many
 // of its margins. Only an empty block can have margins of one gap on both sides of an edge.
 pub data Edge { gap: Size, passed: Size }
+
+// Whether the bands lead from `top` to `bottom`, and add up to that distance.
+pub spec fn is_path(bands: [Band], top: Int, bottom: Int) -> Bool {
+  (every i, band in bands {
+    band.top == if i == 0 { top } else { bands[i - 1].bottom }
+  })
+    and (bands.last()?.bottom else top) == bottom
+    and bands.sum(band => band.size()) == bottom - top
+}
 
 // Where a block came to lie. The top of an empty block isn't held to the limit on lengths yet,
 // since it may still move to its parent's.
@@ -101,16 +112,63 @@ pub spec fn Flow.cursor(self) -> Cursor {
   }
 }
 
+// The margins of the gap whose band has this position, or will have once it's closed.
+pub spec fn Flow.margins_at(self, at: Int) -> [Margin] {
+  if at == @bands.size { return @open_gap.margins }
+  if @bands.get(at)?.cause is :margins(gap) { gap.margins } else { [] }
+}
+
+pub spec fn Flow.is_gap(self, at: Int) -> Bool {
+  at == @bands.size or @bands.get(at)?.cause is :margins(_)
+}
+
+// Whether an edge is at `y`.
+pub spec fn Flow.has_edge(self, edge: Edge, y: Int) -> Bool {
+  opaque
+  margins = @margins_at(edge.gap)
+  @is_gap(edge.gap)
+    and edge.passed <= margins.size
+    and y == reached(@bands, edge.gap) + merged_size(margins[..edge.passed])
+}
+
+// Whether this flow carries on from an earlier one, with no new margins but these, in that gap.
+pub spec fn Flow.extends(self, earlier: Flow, added: [Margin], gap: Int) -> Bool {
+  earlier.bands.is_prefix_of(@bands)
+    and @is_gap(earlier.bands.size)
+    and every at in 0..=@bands.size {
+      @margins_at(at) == earlier.margins_at(at) + if at == gap { added } else { [] }
+    }
+}
+
+// Whether a block's edges are where its span says. One that isn't empty is below all of its gap.
+pub spec fn Flow.has_span(self, span: Span, sizes: Sizes, gap_above: Size) -> Bool {
+  height = sizes.top_inset() + span.content_height + sizes.bottom_inset()
+  @has_edge(span.top_edge, span.top)
+    and @has_edge(span.bottom_edge, span.top + height)
+    and span.top_edge.gap == gap_above
+    and if span.top_edge == span.bottom_edge {
+      height == 0
+    } else {
+      gap_above < span.bottom_edge.gap <= @bands.size and span.top == @bands[gap_above].bottom
+    }
+}
+
+pub proof fn edge_stays(earlier: Flow, later: Flow, added: [Margin], gap: Int, edge: Edge, y: Int) {
+  require later.extends(earlier, added, gap), earlier.has_edge(edge, y)
+  claim later.has_edge(edge, y)
+}
+
 pub fn Flow.new() -> Flow { Flow { bands: [], y: 0, open_gap: Gap.new() } }
 
 // Passes a block's top margin, border and padding. Returns the gap that its top margin is in.
 pub fn Flow.enter(edit self, block: BlockId, sizes: Sizes) -> Size fails TooLarge {
-  spec own = Margin { block, side: :top, size: sizes.margin.top }
-  spec touching = old @open_gap.margins + if own.size == 0 { [] } else { [own] }
+  spec own = named(block, :top, sizes.margin.top)
+  spec touching = old @open_gap.margins + own
   spec next = (old self).cursor().enter(sizes.shape())
 
   claim succeeds == next.fits()
   claim if succeeds { @cursor() == next and result == old @bands.size }
+  claim if succeeds { @extends(old self, own, result) }
 
   // A border or padding keeps the margins so far from any that follow. Without one, they go on
   // merging.
@@ -142,7 +200,7 @@ pub fn Flow.add_content(edit self, block: BlockId, height: Length) fails TooLarg
   spec next = (old self).cursor().add_content(height)
 
   claim succeeds == next.fits()
-  claim if succeeds { @cursor() == next }
+  claim if succeeds { @cursor() == next and @extends(old self, [], 0) }
   claim if height == 0 { identical(self, old self) }
 
   // Content keeps the margins above it from any that follow.
@@ -162,7 +220,7 @@ pub fn Flow.add_content(edit self, block: BlockId, height: Length) fails TooLarg
 
 // Passes a block's bottom padding, border and margin. `gap_above` is what `enter` returned for it.
 pub fn Flow.leave(edit self, block: BlockId, sizes: Sizes, gap_above: Size) -> Span fails TooLarge {
-  spec own = Margin { block, side: :bottom, size: sizes.margin.bottom }
+  spec own = named(block, :bottom, sizes.margin.bottom)
   spec closed_at = old @bands.size
   spec exit = (old self).cursor().leave(sizes.shape(), gap_above)
 
@@ -173,13 +231,22 @@ pub fn Flow.leave(edit self, block: BlockId, sizes: Sizes, gap_above: Size) -> S
 
   // A border or padding keeps the block's own margin from all that came before it.
   claim if succeeds and (sizes.border.bottom > 0 or sizes.padding.bottom > 0) {
-    @open_gap.margins == (if own.size == 0 { [] } else { [own] })
+    @open_gap.margins == own
       and closed_at < @bands.size
       and @bands[closed_at].cause is :margins(gap)
       and gap.margins == old @open_gap.margins
   }
 
   claim if succeeds { sizes.height.allows(result.content_height) }
+  claim if succeeds {
+    @extends(old self, own, @bands.size) and result.bottom_edge.gap == @bands.size
+  }
+
+  claim if succeeds
+      and (old self).is_gap(gap_above)
+      and (sizes.top_inset() == 0 or gap_above < closed_at) {
+    @has_span(result, sizes, gap_above)
+  }
 
   is_hollow = gap_above == @bands.size
   is_empty = is_hollow and sizes.bottom_inset() == 0 and sizes.height.choose(0) == 0
@@ -205,6 +272,9 @@ fn Flow.end_box(edit self, block: BlockId, sizes: Sizes, top: Offset) -> Length 
 
   claim succeeds == exit.fits()
   claim if succeeds { @cursor() == exit.cursor and result == exit.height }
+  claim if succeeds {
+    @extends(old self, [], 0) and @y == top + sizes.top_inset() + result + sizes.bottom_inset()
+  }
 
   content_top = top + sizes.top_inset()
 
@@ -229,7 +299,9 @@ pub fn Flow.close_gap(edit self) fails TooLarge {
   spec next = (old self).cursor().close_gap()
 
   claim succeeds == next.fits()
-  claim if succeeds { @cursor() == next }
+  claim if succeeds {
+    @cursor() == next and @extends(old self, [], 0) and @bands.size == old @bands.size + 1
+  }
 
   bottom = to_offset(@y + @open_gap.size())
   @bands.push(Band { top: @y, bottom, cause: :margins(replace(edit @open_gap, Gap.new())) })

@@ -64,6 +64,11 @@ internal fn Gap.first(self, count: Size) -> Gap {
 // Merged margins equal the largest positive one plus the most negative one.
 pub spec fn merged_size(margins: [Margin]) -> Int { highest(margins) + lowest(margins) }
 
+// What a gap lists for a block's margin.
+pub spec fn named(block: BlockId, side: Side, size: Offset) -> [Margin] {
+  if size == 0 { [] } else { [Margin { block, side, size }] }
+}
+
 pub spec fn highest(margins: [Margin]) -> Int {
   claim result >= 0 and every margin in margins { margin.size <= result }
   claim result == 0 or any margin in margins { margin.size == result }

@@ -4,7 +4,7 @@ must only panic explicitly
 
 import ./exact/document { Row, Spot, end_of, foot_of, is_nested, spot_of }
 import ./exact/outline { is_parent }
-import ./flow { Band, Edge, Flow }
+import ./flow { Band, Edge, Flow, is_path }
 import ./gap { Gap, Margin }
 import ./sizing { Space, UsedMargins, around }
 import ./style { Sides }
@@ -67,12 +67,29 @@ pub fn Layout.gap_above(self, block: BlockId) -> read Gap { @gap_at(@links_of(bl
 pub fn Layout.gap_below(self, block: BlockId) -> read Gap { @gap_at(@links_of(block).bottom) }
 
 // Accounts for the whole page from top to bottom. Each band starts where the one before it ends.
-pub fn Layout.bands(self) -> List<Band> { without_blanks(@flow.bands) }
+pub fn Layout.bands(self) -> List<Band> {
+  claim is_path(result, 0, @foot())
+
+  var bands = List<Band>()
+  for at, band in @flow.bands {
+    invariant is_path(bands, 0, @flow.bands.get(at)?.top else @flow.y)
+
+    if not band.is_blank() { bands.push(band) }
+  }
+
+  bands
+}
 
 // Accounts for the distance from the bottom of `upper` to the top of `lower`. If either is an empty
 // block that lies inside a gap, only the part of the gap that's between them is included. Returns
 // none unless `lower` comes after the end of `upper` in the document.
 pub fn Layout.between(self, upper: BlockId, lower: BlockId) -> List<Band>? {
+  spec start = @blocks.get(upper)?.frame.bottom() else 0
+  spec end = @blocks.get(lower)?.frame.y else 0
+
+  claim (result is not none) == @is_before(upper, lower)
+  claim if @has_edges() and result is some(bands) { is_path(bands, start, end) }
+
   above = @links_of(upper)
   below = @links_of(lower)
   if lower < above.end { return none }
@@ -80,9 +97,22 @@ pub fn Layout.between(self, upper: BlockId, lower: BlockId) -> List<Band>? {
   (from, to) = (above.bottom, below.top)
   if not from.gap <= to.gap < @flow.bands.size { panic("bands are in document order") }
 
-  var bands = @flow.bands[from.gap..to.gap] + [@flow.bands[to.gap].above(to.passed)]
-  bands[0] = bands[0].below(from.passed)
-  without_blanks(bands)
+  var bands = List<Band>()
+  for at in from.gap..to.gap + 1 {
+    invariant if @has_edges() {
+      is_path(
+        bands,
+        start,
+        if at == from.gap { start } else if at > to.gap { end } else { @flow.bands[at].top },
+      )
+    }
+
+    var band = if at == to.gap { @flow.bands[at].above(to.passed) } else { @flow.bands[at] }
+    if at == from.gap { band = band.below(from.passed) }
+    if not band.is_blank() { bands.push(band) }
+  }
+
+  bands
 }
 
 // Puts one of this layout's bands into words, as in "10 = card's top padding".
@@ -132,10 +162,24 @@ fn Layout.gap_at(self, edge: Edge) -> read Gap {
   (@flow.bands.get(edge.gap) else panic("every gap was closed")).gap()
 }
 
-// Leaves out the gaps that have no margins.
-fn without_blanks(bands: [Band]) -> List<Band> { bands.filter(band => not band.is_blank()) }
-
 internal spec fn Layout.document(self) -> [Row] { @rows }
+internal spec fn Layout.foot(self) -> Int { @flow.y }
+
+// Whether `lower` comes after the end of `upper`.
+internal spec fn Layout.is_before(self, upper: Int, lower: Int) -> Bool {
+  @links.get(upper) is some(links) and links.end <= lower
+}
+
+// Whether the edges of every block's frame are where its links say.
+internal spec fn Layout.has_edges(self) -> Bool {
+  opaque
+  @links.size == @blocks.size and every id, block in @blocks { is_linked(@flow, block, @links[id]) }
+}
+
+pub spec fn is_linked(flow: Flow, block: Placed, links: Links) -> Bool {
+  flow.has_edge(links.top, block.frame.y)
+    and flow.has_edge(links.bottom, block.frame.y + block.frame.height)
+}
 
 // Whether every block is where exact/document.stet says that it should be.
 internal spec fn Layout.is_exact(self, page: Space) -> Bool {
@@ -144,6 +188,7 @@ internal spec fn Layout.is_exact(self, page: Space) -> Bool {
   claim if result { @blocks.size == @rows.size }
 
   @height == max(foot_of(@rows, page.room()).y(), 0)
+    and @height == max(@flow.y, 0)
     and is_nested(@rows)
     and @blocks.size == @rows.size
     and @links.size == @rows.size

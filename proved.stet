@@ -11,11 +11,49 @@ import ./exact/document {
 }
 import ./exact/outline { Line, is_parent, outline }
 import ./exact/shape { Room, Shape, extent_of, margin_of, padding_of, shape_of }
+import ./flow { is_path }
 import ./page { Layout, Placed, lies_at }
 import ./sizing { Space }
 import ./style { Style }
 import ./tree { Block }
 import ./units { BlockId, Length }
+
+// Rule 4, for any two blocks. A band's own claims say that a gap is as tall as its margins make it.
+pub fn distance_is_explained(
+  root: Block<Int>,
+  page: Space,
+  measure: fn(Int, Length) -> Int,
+  upper: BlockId,
+  lower: BlockId,
+) -> ProofOnly<Bool> {
+  claim if succeeds { result }
+
+  layout = lay_out(root, page, measure)
+  if max(upper, lower) >= layout.blocks.size { return proof_only(true) }
+  (above, below) = (layout.blocks[upper].frame, layout.blocks[lower].frame)
+  bands = layout.between(upper, lower)
+  spec lines = outline(root, 0)
+  proof_only(
+    if bands is some(found) {
+      is_path(found, above.y + above.height, below.y)
+    } else {
+      lower <= upper or every id in upper + 1..=lower { lines[id].depth > lines[upper].depth }
+    }
+  )
+}
+
+// Rule 4, for the whole page.
+pub fn page_is_explained(
+  root: Block<Int>,
+  page: Space,
+  measure: fn(Int, Length) -> Int,
+) -> ProofOnly<Bool> {
+  claim if succeeds { result }
+
+  layout = lay_out(root, page, measure)
+  bands = layout.bands()
+  proof_only(layout.height == max(bands.sum(band => band.size()), 0))
+}
 
 // Rules 5 and 6, for every block of every document.
 pub fn sized(root: Block<Int>, page: Space, measure: fn(Int, Length) -> Int) -> Layout {

@@ -2,7 +2,7 @@
 
 must only panic explicitly
 
-part proofs/walk
+part proofs/edges, proofs/walk
 
 import ./exact/cursor { Exit }
 import ./exact/document {
@@ -10,8 +10,9 @@ import ./exact/document {
   spot_of, top_of,
 }
 import ./exact/outline { is_parent }
-import ./flow { Flow, Span }
-import ./page { Layout, Links, Placed, Rect, is_placed, lies_at }
+import ./flow { Flow, Span, edge_stays }
+import ./gap { Margin, named }
+import ./page { Layout, Links, Placed, Rect, is_linked, is_placed, lies_at }
 import ./sizing { Sizes, Space, resolve }
 import ./style { Style }
 import ./units { BlockId, Length, Offset, TooLarge, max_length, to_length, to_offset }
@@ -110,7 +111,11 @@ pub fn Walk.enter(edit self, name: Str, style: Style, parent: BlockId?) -> Lengt
   @visits.push(visit)
   @open.push(id)
   @rows = proof_only(@rows + [row])
-  proof if is_ready { enter_keeps_valid(before, self, row) }
+  proof if is_ready {
+    enter_keeps_edges(before, self)
+    enter_keeps_valid(before, self, row)
+  }
+
   width
 }
 
@@ -130,6 +135,7 @@ pub fn Walk.add_content(edit self, leaf: BlockId, measured: Int) fails LayoutErr
   height = Length.of(measured) else fail @error(leaf, :too_large)
   @flow.add_content(leaf, height) catch _ { fail @error(leaf, :too_large) }
   @rows = proof_only(rows)
+  proof if is_ready { content_keeps_edges(old self, self) }
 }
 
 // Leaves every block that's open inside `outer`, or every block at all if that's none.
@@ -149,9 +155,11 @@ fn Walk.leave_up_to(edit self, outer: BlockId?) {
       stays_too_large(after(@rows, @page.room()), @open.size, depth)
     }
 
+    spec before = Walk { ..self, open: @open + [id] }
     Visit { sizes, gap_above, .. } = @visit(id)
     span = @flow.leave(id, sizes, gap_above) catch _ { fail @error(id, :too_large) }
     @visit(id).exit = (span, @visits.size)
+    proof if is_ready { leave_keeps_edges(before, self, id) }
   }
 }
 
@@ -160,6 +168,7 @@ pub fn Walk.finish(take self) -> Layout fails LayoutError {
   spec rows = old @rows
 
   claim if is_ready and succeeds { result.document() == rows and result.is_exact(old @page) }
+  claim if is_ready and succeeds { result.has_edges() }
   claim if succeeds {
     result.blocks.map(block => block.content.width) == (old self).widths()
   }
@@ -170,6 +179,8 @@ pub fn Walk.finish(take self) -> Layout fails LayoutError {
   spec settled = self
   @flow.close_gap() catch _ { fail @error(0, :too_large) }
 
+  proof if is_ready { all_stay_in_flow(settled, @flow, [], 0) }
+
   var blocks = List<Placed>(), links = List<Links>()
   for id, visit in @visits {
     invariant blocks.map(block => block.content.width) == @widths()[..id] and links.size == id
@@ -177,8 +188,15 @@ pub fn Walk.finish(take self) -> Layout fails LayoutError {
       every done in 0..id { is_placed(blocks[done], links[done], rows, done, @page) }
     }
 
+    invariant if is_ready {
+      every done in 0..id { is_finished(@visits[done], blocks[done], links[done], @flow) }
+    }
+
     (span, end) = visit.exit else panic("every block has been left")
-    proof if is_ready { is_settled(settled, id) }
+    proof if is_ready {
+      is_settled(settled, id)
+      starts_with_parent(settled, id)
+    }
 
     // A block whose top margin merged with its parent's starts where the parent does. If it's
     // empty, the flow had left it before that was known.

@@ -18,6 +18,7 @@ spec fn Walk.is_valid(self) -> Bool {
     and @has_entered_rows()
     and @has_left_rows()
     and @is_at(@state())
+    and @has_edges()
 }
 
 spec fn Walk.state(self) -> State { after(@rows, @page.room()).leave_to(@open.size) }
@@ -129,6 +130,8 @@ proof fn enter_keeps_valid(before: Walk, walk: Walk, row: Row) {
   require is_parent(before.rows, id, row.depth, walk.visits[id].parent)
   require walk.visits[id].opened() == before.state().next(row.style)
   require entered.fits, walk.flow.cursor() == entered.cursor
+
+  require walk.has_edges()
 
   claim walk.is_ready()
 
