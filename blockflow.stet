@@ -67,7 +67,9 @@ pub fn lay_out<Leaf: Owned, E>(
     has_outline(result.document(), lines) and result.is_exact(space)
   }
 
-  claim if succeeds { result.has_edges() }
+  claim if succeeds {
+    result.has_edges() and result.has_margins() and result.is_in_order()
+  }
 
   claim if succeeds {
     every id, line in lines {

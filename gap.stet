@@ -69,6 +69,11 @@ pub spec fn named(block: BlockId, side: Side, size: Offset) -> [Margin] {
   if size == 0 { [] } else { [Margin { block, side, size }] }
 }
 
+// Whether a gap's margins include a block's, unless that's 0.
+pub spec fn holds(margins: [Margin], block: BlockId, side: Side, size: Offset) -> Bool {
+  size == 0 or margins.has(Margin { block, side, size })
+}
+
 pub spec fn highest(margins: [Margin]) -> Int {
   claim result >= 0 and every margin in margins { margin.size <= result }
   claim result == 0 or any margin in margins { margin.size == result }

@@ -5,7 +5,7 @@ must only panic explicitly
 import ./exact/document { Row, Spot, end_of, foot_of, is_nested, spot_of }
 import ./exact/outline { is_parent }
 import ./flow { Band, Edge, Flow, is_path }
-import ./gap { Gap, Margin }
+import ./gap { Gap, Margin, Side, holds }
 import ./sizing { Space, UsedMargins, around }
 import ./style { Sides }
 import ./units { BlockId, Length, Offset }
@@ -61,18 +61,28 @@ internal fn Layout.new(
 pub fn Layout.find(self, name: Str) -> BlockId? { @blocks.find_where(block => block.name == name) }
 
 // The margins that merged with a block's top margin, including that one.
-pub fn Layout.gap_above(self, block: BlockId) -> read Gap { @gap_at(@links_of(block).top) }
+pub fn Layout.gap_above(self, block: BlockId) -> read Gap {
+  claim result.margins == @margins_at(@gap_of(block, :top))
+
+  @gap_at(@links_of(block).top)
+}
 
 // The margins that merged with a block's bottom margin, including that one.
-pub fn Layout.gap_below(self, block: BlockId) -> read Gap { @gap_at(@links_of(block).bottom) }
+pub fn Layout.gap_below(self, block: BlockId) -> read Gap {
+  claim result.margins == @margins_at(@gap_of(block, :bottom))
+
+  @gap_at(@links_of(block).bottom)
+}
 
 // Accounts for the whole page from top to bottom. Each band starts where the one before it ends.
 pub fn Layout.bands(self) -> List<Band> {
   claim is_path(result, 0, @foot())
+  claim every band in result { @has_band(band) }
 
   var bands = List<Band>()
   for at, band in @flow.bands {
     invariant is_path(bands, 0, @flow.bands.get(at)?.top else @flow.y)
+    invariant every each in bands { @has_band(each) }
 
     if not band.is_blank() { bands.push(band) }
   }
@@ -163,6 +173,11 @@ fn Layout.gap_at(self, edge: Edge) -> read Gap {
 }
 
 internal spec fn Layout.document(self) -> [Row] { @rows }
+
+internal spec fn Layout.is_made_of(self, links: [Links], flow: Flow) -> Bool {
+  @links == links and @flow == flow
+}
+
 internal spec fn Layout.foot(self) -> Int { @flow.y }
 
 // Whether `lower` comes after the end of `upper`.
@@ -174,6 +189,75 @@ internal spec fn Layout.is_before(self, upper: Int, lower: Int) -> Bool {
 internal spec fn Layout.has_edges(self) -> Bool {
   opaque
   @links.size == @blocks.size and every id, block in @blocks { is_linked(@flow, block, @links[id]) }
+}
+
+internal spec fn Layout.has_band(self, band: Band) -> Bool { @flow.bands.has(band) }
+internal spec fn Layout.position_of(self, band: Band) -> Int { @flow.bands.find(band) else -1 }
+internal spec fn Layout.margins_at(self, gap: Int) -> [Margin] { @flow.margins_at(gap) }
+
+// The position of the gap that a block's top or bottom margin is in.
+internal spec fn Layout.gap_of(self, block: Int, side: Side) -> Int {
+  links = @links.get(block) else return -1
+  if side is :top { links.top.gap } else { links.bottom.gap }
+}
+
+// Whether each gap has the margins of the blocks whose edges are in it, and no others.
+internal spec fn Layout.has_margins(self) -> Bool {
+  opaque
+  (every at in 0..=@flow.bands.size {
+    every margin in @flow.margins_at(at) {
+      is_margin_of(@blocks, margin) and @gap_of(margin.block, margin.side) == at
+    }
+  })
+    and every id, block in @blocks {
+      holds(@flow.margins_at(@gap_of(id, :top)), id, :top, block.margin.top)
+        and holds(@flow.margins_at(@gap_of(id, :bottom)), id, :bottom, block.margin.bottom)
+    }
+}
+
+pub spec fn is_margin_of(blocks: [Placed], margin: Margin) -> Bool {
+  blocks.get(margin.block) is some(block)
+    and margin.size == if margin.side is :top { block.margin.top } else { block.margin.bottom }
+}
+
+// Whether someone who reads the document meets the first edge before the second.
+internal spec fn Layout.comes_before(self, a: Int, a_side: Side, b: Int, b_side: Side) -> Bool {
+  match (a_side, b_side) {
+    (:top, :top) => a < b
+    (:top, :bottom) => not @is_before(b, a)
+    (:bottom, :top) => @is_before(a, b)
+    (:bottom, :bottom) => @is_before(a, b) or (b < a and not @is_before(b, a))
+  }
+}
+
+// Whether padding, a border or a leaf's content is just inside one of a block's edges.
+internal spec fn Layout.is_closed(self, id: Int, side: Side) -> Bool {
+  block = @blocks.get(id) else return false
+  match side {
+    :top => block.border.top > 0 or block.padding.top > 0 or (@rows.get(id)?.leaf else 0) > 0
+    :bottom => block.border.bottom > 0 or block.padding.bottom > 0
+  }
+}
+
+// Whether the gaps are in document order, and a new one starts at each edge that's closed.
+internal spec fn Layout.is_in_order(self) -> Bool {
+  opaque
+  every a in 0..@blocks.size {
+    @links.get(a) is some(links) and a < links.end and every b in 0..@blocks.size {
+      @is_ordered(a, :top, b, :top)
+        and @is_ordered(a, :top, b, :bottom)
+        and @is_ordered(a, :bottom, b, :top)
+        and @is_ordered(a, :bottom, b, :bottom)
+    }
+  }
+}
+
+internal spec fn Layout.is_ordered(self, a: Int, a_side: Side, b: Int, b_side: Side) -> Bool {
+  is_apart =
+    (a_side is :top and @is_closed(a, :top)) or (b_side is :bottom and @is_closed(b, :bottom))
+  if @comes_before(a, a_side, b, b_side) {
+    @gap_of(a, a_side) + (if is_apart { 1 } else { 0 }) <= @gap_of(b, b_side)
+  }
 }
 
 pub spec fn is_linked(flow: Flow, block: Placed, links: Links) -> Bool {

@@ -1,7 +1,7 @@
 // The rules in NOTES.md, as claims about what `lay_out` returns. This file is only here for its
 // proofs, and the package's users can't import it.
 
-part proofs/insertion, proofs/sizes
+part proofs/gaps, proofs/insertion, proofs/sizes
 
 import ./blockflow { lay_out }
 import ./exact/cursor { Cursor }
@@ -11,12 +11,83 @@ import ./exact/document {
 }
 import ./exact/outline { Line, is_parent, outline }
 import ./exact/shape { Room, Shape, extent_of, margin_of, padding_of, shape_of }
-import ./flow { is_path }
-import ./page { Layout, Placed, lies_at }
+import ./flow { Band, is_path }
+import ./gap { Margin, holds }
+import ./page { Layout, Placed, is_margin_of, lies_at }
 import ./sizing { Space }
 import ./style { Style }
 import ./tree { Block }
 import ./units { BlockId, Length }
+
+// Rules 1 and 2. A band's own claims say how tall its margins make it. These say that the margins
+// are the blocks' own, and that those of one gap are all on the same side of any padding, border or
+// text.
+pub fn gaps(
+  root: Block<Int>,
+  page: Space,
+  measure: fn(Int, Length) -> Int,
+) -> (Layout, List<Band>) {
+  claim if succeeds {
+    (layout, bands) = result
+    every band in bands {
+      if band.cause is :margins(gap) { is_one_gap(layout, gap.margins) }
+    }
+  }
+
+  layout = lay_out(root, page, measure)
+  bands = layout.bands()
+  prove every band in bands {
+    if band.cause is :margins(gap) { is_one_gap(layout, gap.margins) }
+  } by {
+    band_is_one_gap(layout, band)
+  }
+
+  (layout, bands)
+}
+
+spec fn is_one_gap(layout: Layout, margins: [Margin]) -> Bool {
+  opaque
+  every a in margins {
+    is_margin_of(layout.blocks, a) and every b in margins {
+      every id in 0..layout.blocks.size { are_on_one_side(layout, a, b, id) }
+    }
+  }
+}
+
+spec fn are_on_one_side(layout: Layout, a: Margin, b: Margin, id: Int) -> Bool {
+  (if layout.is_closed(id, :top) {
+    layout.comes_before(id, :top, a.block, a.side) == layout.comes_before(id, :top, b.block, b.side)
+  })
+    and if layout.is_closed(id, :bottom) {
+      layout.comes_before(a.block, a.side, id, :bottom)
+        == layout.comes_before(b.block, b.side, id, :bottom)
+    }
+}
+
+// No margin is left out. Each is in the gap above or below its block, which also keeps rule 2.
+pub fn margins_are_in_their_gaps(
+  root: Block<Int>,
+  page: Space,
+  measure: fn(Int, Length) -> Int,
+  id: BlockId,
+) -> ProofOnly<Bool> {
+  claim if succeeds { result }
+
+  layout = lay_out(root, page, measure)
+  block = layout.blocks.get(id) else return proof_only(true)
+  (above, below) = (layout.gap_above(id), layout.gap_below(id))
+  proof {
+    margins_are_one_gap(layout, layout.gap_of(id, :top))
+    margins_are_one_gap(layout, layout.gap_of(id, :bottom))
+  }
+
+  proof_only(
+    holds(above.margins, id, :top, block.margin.top)
+      and is_one_gap(layout, above.margins)
+      and holds(below.margins, id, :bottom, block.margin.bottom)
+      and is_one_gap(layout, below.margins)
+  )
+}
 
 // Rule 4, for any two blocks. A band's own claims say that a gap is as tall as its margins make it.
 pub fn distance_is_explained(

@@ -11,7 +11,7 @@ import ./exact/document {
 }
 import ./exact/outline { is_parent }
 import ./flow { Flow, Span, edge_stays }
-import ./gap { Margin, named }
+import ./gap { Margin, Side, holds, named }
 import ./page { Layout, Links, Placed, Rect, is_linked, is_placed, lies_at }
 import ./sizing { Sizes, Space, resolve }
 import ./style { Style }
@@ -113,6 +113,14 @@ pub fn Walk.enter(edit self, name: Str, style: Style, parent: BlockId?) -> Lengt
   @rows = proof_only(@rows + [row])
   proof if is_ready {
     enter_keeps_edges(before, self)
+    adding_keeps_margins(
+      before,
+      self,
+      id,
+      :top,
+      @visits[id].sizes.margin.top,
+      before.flow.bands.size,
+    )
     enter_keeps_valid(before, self, row)
   }
 
@@ -135,7 +143,10 @@ pub fn Walk.add_content(edit self, leaf: BlockId, measured: Int) fails LayoutErr
   height = Length.of(measured) else fail @error(leaf, :too_large)
   @flow.add_content(leaf, height) catch _ { fail @error(leaf, :too_large) }
   @rows = proof_only(rows)
-  proof if is_ready { content_keeps_edges(old self, self) }
+  proof if is_ready {
+    content_keeps_edges(old self, self, height)
+    moving_keeps_margins(old self, self)
+  }
 }
 
 // Leaves every block that's open inside `outer`, or every block at all if that's none.
@@ -159,7 +170,10 @@ fn Walk.leave_up_to(edit self, outer: BlockId?) {
     Visit { sizes, gap_above, .. } = @visit(id)
     span = @flow.leave(id, sizes, gap_above) catch _ { fail @error(id, :too_large) }
     @visit(id).exit = (span, @visits.size)
-    proof if is_ready { leave_keeps_edges(before, self, id) }
+    proof if is_ready {
+      leave_keeps_edges(before, self, id)
+      adding_keeps_margins(before, self, id, :bottom, sizes.margin.bottom, @flow.bands.size)
+    }
   }
 }
 
@@ -168,7 +182,10 @@ pub fn Walk.finish(take self) -> Layout fails LayoutError {
   spec rows = old @rows
 
   claim if is_ready and succeeds { result.document() == rows and result.is_exact(old @page) }
-  claim if is_ready and succeeds { result.has_edges() }
+  claim if is_ready and succeeds {
+    result.has_edges() and result.has_margins() and result.is_in_order()
+  }
+
   claim if succeeds {
     result.blocks.map(block => block.content.width) == (old self).widths()
   }
@@ -179,7 +196,10 @@ pub fn Walk.finish(take self) -> Layout fails LayoutError {
   spec settled = self
   @flow.close_gap() catch _ { fail @error(0, :too_large) }
 
-  proof if is_ready { all_stay_in_flow(settled, @flow, [], 0) }
+  proof if is_ready {
+    all_stay_in_flow(settled, @flow, [], 0)
+    moving_keeps_margins(settled, self)
+  }
 
   var blocks = List<Placed>(), links = List<Links>()
   for id, visit in @visits {
@@ -216,7 +236,14 @@ pub fn Walk.finish(take self) -> Layout fails LayoutError {
     links.push(Links { top: top_edge, bottom: bottom_edge, end })
   }
 
-  Layout.new(blocks, links, take @flow, proof_only(rows))
+  spec (closed, all_links) = (self, links)
+  layout = Layout.new(blocks, links, take @flow, proof_only(rows))
+  proof if is_ready {
+    finish_keeps_margins(closed, layout, all_links)
+    finish_keeps_order(settled, closed.flow, layout, all_links)
+  }
+
+  layout
 }
 
 fn place(visit: Visit, top: Offset, content_height: Length) -> Placed fails TooLarge {

@@ -4,39 +4,45 @@ part of walk
 
 spec fn Walk.has_edges(self) -> Bool {
   opaque
-  (every visit in @visits { is_in_flow(visit, @flow) }) and every a in 0..@visits.size {
-    every b in 0..@visits.size { are_in_order(@visits, a, b) }
-  }
+  (every id, visit in @visits {
+    is_in_flow(visit, @flow) and @first_inside(id) <= @flow.bands.size
+  })
+    and every a in 0..@visits.size {
+      every b in 0..@visits.size { @are_in_order(a, b) }
+    }
 }
 
 spec fn is_in_flow(visit: Visit, flow: Flow) -> Bool {
   flow.is_gap(visit.gap_above)
-    and visit.first_inside() <= flow.bands.size
+    and (visit.sizes.top_inset() == 0 or visit.gap_above < flow.bands.size)
     and if visit.exit is some((span, _)) {
       flow.has_span(span, visit.sizes, visit.gap_above) and span.bottom_edge.gap <= flow.bands.size
     }
 }
 
 // The first gap that a margin inside this block could be in.
-spec fn Visit.first_inside(self) -> Int { @gap_above + min(@sizes.top_inset(), 1) }
+spec fn Walk.first_inside(self, id: Int) -> Int {
+  visit = @visits.get(id) else return 0
+  is_closed = visit.sizes.top_inset() > 0 or (@rows.get(id)?.leaf else 0) > 0
+  visit.gap_above + if is_closed { 1 } else { 0 }
+}
 
 // If one of block a's edges comes before one of block b's, it's in the same gap or an earlier one.
-// It's an earlier one if the first is a padded top, or the second is a padded bottom.
-spec fn are_in_order(visits: [Visit], a: Int, b: Int) -> Bool {
-  require 0 <= a < visits.size, 0 <= b < visits.size
+// It's an earlier one if padding, a border or a leaf's content comes between them.
+spec fn Walk.are_in_order(self, a: Int, b: Int) -> Bool {
+  require 0 <= a < @visits.size, 0 <= b < @visits.size
 
-  (first, second) = (visits[a], visits[b])
-  (a >= b or first.first_inside() <= second.gap_above)
+  (first, second) = (@visits[a], @visits[b])
+  (a >= b or @first_inside(a) <= second.gap_above)
     and (if first.exit is some((span, end)) and end <= b {
       span.bottom_edge.gap <= second.gap_above
     })
     and if second.exit is some((outer, outer_end)) {
       last_inside = outer.bottom_edge.gap - min(second.sizes.bottom_inset(), 1)
-      (a >= outer_end or first.first_inside() <= last_inside)
-        and if first.exit is some((span, end))
-            and (end < outer_end or (end == outer_end and a > b)) {
-              span.bottom_edge.gap <= last_inside
-            }
+      (a >= outer_end or @first_inside(a) <= last_inside)
+        and if first.exit is some((span, end)) and (end <= b or b < a < outer_end) {
+          span.bottom_edge.gap <= last_inside
+        }
     }
 }
 
@@ -62,8 +68,9 @@ proof fn enter_keeps_edges(before: Walk, walk: Walk) {
   spec id = before.visits.size
 
   require before.is_valid(), walk.visits.size == id + 1, walk.visits[..id] == before.visits
+  require walk.rows.size == id + 1, walk.rows[..id] == before.rows
   require walk.visits[id].exit is none, walk.visits[id].gap_above == before.flow.bands.size
-  require walk.visits[id].first_inside() <= walk.flow.bands.size
+  require walk.first_inside(id) <= walk.flow.bands.size
   require walk.flow.extends(
     before.flow,
     named(id, :top, walk.visits[id].sizes.margin.top),
@@ -80,8 +87,11 @@ proof fn enter_keeps_edges(before: Walk, walk: Walk) {
   )
 }
 
-proof fn content_keeps_edges(before: Walk, walk: Walk) {
-  require before.has_edges(), walk.visits == before.visits, walk.flow.extends(before.flow, [], 0)
+proof fn content_keeps_edges(before: Walk, walk: Walk, height: Length) {
+  require before.is_ready(), walk.visits == before.visits, walk.flow.extends(before.flow, [], 0)
+  require before.rows.last() is some(row) and row.leaf is none
+  require walk.rows == with_height(before.rows, height),
+    height == 0 or before.flow.bands.size < walk.flow.bands.size
   claim walk.has_edges()
 
   all_stay_in_flow(before, walk.flow, [], 0)
@@ -98,6 +108,7 @@ proof fn leave_keeps_edges(before: Walk, walk: Walk, id: BlockId) {
     and end == walk.visits.size
     and walk.flow.has_span(span, walk.visits[id].sizes, walk.visits[id].gap_above)
     and span.bottom_edge.gap == walk.flow.bands.size
+  require walk.rows == before.rows
   require walk.visits[id].sizes.bottom_inset() == 0 or before.flow.bands.size < walk.flow.bands.size
   require walk.flow.extends(
     before.flow,
@@ -129,15 +140,117 @@ proof fn starts_with_parent(walk: Walk, id: Int) {
       and outer.top == span.top
   }
 
-  if visit.parent is some(parent) { prove are_in_order(walk.visits, id, parent) }
+  if visit.parent is some(parent) { prove walk.are_in_order(id, parent) }
 }
 
 // What `finish` makes of a visit. Only an empty block moves, and it stays in the same gap.
 spec fn is_finished(visit: Visit, block: Placed, links: Links, flow: Flow) -> Bool {
   visit.exit is some((span, end))
     and is_linked(flow, block, links)
+    and block.margin == visit.sizes.margin
+    and block.border == visit.sizes.border
+    and block.padding == visit.sizes.padding
     and links.top.gap == visit.gap_above
     and links.bottom.gap == span.bottom_edge.gap
     and links.end == end
     and (span.top_edge == span.bottom_edge or block.frame.y == span.top)
+}
+
+// The margins in each gap are just those of the blocks whose edges are there.
+spec fn Walk.has_margins(self) -> Bool {
+  opaque
+  (every at in 0..=@flow.bands.size {
+    every margin in @flow.margins_at(at) { @gap_of(margin) == at }
+  })
+    and every id, visit in @visits {
+      holds(@flow.margins_at(visit.gap_above), id, :top, visit.sizes.margin.top)
+        and if visit.exit is some((span, _)) {
+          holds(@flow.margins_at(span.bottom_edge.gap), id, :bottom, visit.sizes.margin.bottom)
+        }
+    }
+}
+
+// The gap that a margin belongs in, or none if no block has that margin.
+spec fn Walk.gap_of(self, margin: Margin) -> Int? {
+  visit = try @visits.get(margin.block)
+  match margin.side {
+    :top => if margin.size == visit.sizes.margin.top { visit.gap_above } else { none }
+    :bottom => if margin.size == visit.sizes.margin.bottom {
+      (try visit.exit).0.bottom_edge.gap
+    } else {
+      none
+    }
+  }
+}
+
+// Adding a block's margin to the flow keeps that true, if the walk notes which gap it went into.
+proof fn adding_keeps_margins(
+  before: Walk,
+  walk: Walk,
+  id: BlockId,
+  side: Side,
+  size: Offset,
+  at: Int,
+) {
+  require before.has_margins(),
+    0 <= at <= walk.flow.bands.size,
+    walk.flow.extends(before.flow, named(id, side, size), at)
+  require size == 0 or walk.gap_of(Margin { block: id, side, size }) == at
+  require if side is :top {
+    walk.visits.size == id + 1
+      and walk.visits[..id] == before.visits
+      and walk.visits[id].exit is none
+      and walk.visits[id].gap_above == at
+      and walk.visits[id].sizes.margin.top == size
+  } else {
+    id < before.visits.size
+      and id < walk.visits.size
+      and before.visits[id].exit is none
+      and walk.visits
+        == before.visits.with_item_at(id, Visit { ..before.visits[id], exit: walk.visits[id].exit })
+      and walk.visits[id].exit is some((span, _))
+      and span.bottom_edge.gap == at
+      and walk.visits[id].sizes.margin.bottom == size
+  }
+
+  claim walk.has_margins()
+}
+
+proof fn moving_keeps_margins(before: Walk, walk: Walk) {
+  require before.has_margins(), walk.visits == before.visits, walk.flow.extends(before.flow, [], 0)
+  claim walk.has_margins()
+}
+
+spec fn is_layout_of(visits: [Visit], flow: Flow, layout: Layout, links: [Links]) -> Bool {
+  layout.is_made_of(links, flow)
+    and layout.blocks.size == visits.size
+    and links.size == visits.size
+    and every id, visit in visits { is_finished(visit, layout.blocks[id], links[id], flow) }
+}
+
+proof fn finish_keeps_margins(walk: Walk, layout: Layout, links: [Links]) {
+  require walk.has_margins(), is_layout_of(walk.visits, walk.flow, layout, links)
+  claim layout.has_margins()
+
+  prove every at in 0..=walk.flow.bands.size {
+    every margin in walk.flow.margins_at(at) { layout.gap_of(margin.block, margin.side) == at }
+  }
+}
+
+proof fn finish_keeps_order(walk: Walk, flow: Flow, layout: Layout, links: [Links]) {
+  require walk.is_valid(),
+    layout.document() == walk.rows,
+    is_layout_of(walk.visits, flow, layout, links)
+  claim layout.is_in_order()
+
+  prove every a in 0..links.size {
+    every b in 0..links.size {
+      layout.is_ordered(a, :top, b, :top)
+        and layout.is_ordered(a, :top, b, :bottom)
+        and layout.is_ordered(a, :bottom, b, :top)
+        and layout.is_ordered(a, :bottom, b, :bottom)
+    }
+  } by {
+    prove walk.are_in_order(a, b)
+  }
 }

@@ -19,6 +19,7 @@ spec fn Walk.is_valid(self) -> Bool {
     and @has_left_rows()
     and @is_at(@state())
     and @has_edges()
+    and @has_margins()
 }
 
 spec fn Walk.state(self) -> State { after(@rows, @page.room()).leave_to(@open.size) }
@@ -131,7 +132,7 @@ proof fn enter_keeps_valid(before: Walk, walk: Walk, row: Row) {
   require walk.visits[id].opened() == before.state().next(row.style)
   require entered.fits, walk.flow.cursor() == entered.cursor
 
-  require walk.has_edges()
+  require walk.has_edges(), walk.has_margins()
 
   claim walk.is_ready()
 
