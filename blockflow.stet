@@ -5,8 +5,9 @@ pub module
 
 must only panic explicitly
 
-import ./exact/document { has_outline }
+import ./exact/document { has_outline, opens_as_before }
 import ./exact/outline { outline }
+import ./exact/refusal { is_start_of, is_too_large, shows_too_large }
 import ./flow
 import ./gap
 import ./page
@@ -14,7 +15,7 @@ import ./sizing
 import ./style
 import ./tree
 import ./units
-import ./walk { Walk }
+import ./walk { Walk, with_height }
 
 pub const max_length = units.max_length
 pub type Length = units.Length
@@ -80,20 +81,36 @@ pub fn lay_out<Leaf: Owned, E>(
     }
   }
 
+  // An error names a block of the document, and is deserved.
+  claim if fails LayoutError(error) {
+    lines.get(error.block) is some(line) and line.name == error.name and match error.problem {
+      :too_large => is_too_large(lines, space.room(), measure)
+      :negative_height(height) => height < 0
+        and line.leaf is some(leaf)
+        and any width: Length { measure(leaf, width) returns found and found == height }
+    }
+  }
+
   var progress = Walk.new(space)
   for id, Entry { block, parent } in root.in_order() {
     invariant progress.is_ready()
       and progress.page == space
       and has_outline(progress.rows, lines[..id])
-    invariant progress.widths().size == id and every done in 0..id {
-      if lines[done].leaf is some(leaf) {
-        measure(leaf, progress.widths()[done]) returns height and progress.rows[done].leaf == height
-      }
+    invariant is_start_of(progress.rows, lines, space.room(), measure)
+
+    proof shows_too_large(progress.rows, lines, space.room(), measure)
+    spec earlier = progress.rows
+    width = progress.enter(block.name, block.style, parent)
+    if block.content is :leaf(leaf) {
+      height = measure(leaf, width)
+      proof opens_as_before(earlier, with_height(progress.rows, height), space.room())
+      proof shows_too_large(with_height(progress.rows, height), lines, space.room(), measure)
+      progress.add_content(id, height)
     }
 
-    width = progress.enter(block.name, block.style, parent)
-    if block.content is :leaf(leaf) { progress.add_content(id, measure(leaf, width)) }
+    proof opens_as_before(earlier, progress.rows, space.room())
   }
 
+  proof shows_too_large(progress.rows, lines, space.room(), measure)
   progress.finish()
 }

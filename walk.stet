@@ -57,10 +57,7 @@ pub type Walk {
   claim every method except [visit] { @page == old @page }
 
 pub fn Walk.new(page: Space) -> Walk {
-  claim result.is_ready()
-    and result.rows.is_empty()
-    and result.widths().is_empty()
-    and result.page == page
+  claim result.is_ready() and result.rows.is_empty() and result.page == page
 
   Walk { page, flow: Flow.new() }
 }
@@ -78,14 +75,12 @@ pub fn Walk.enter(edit self, name: Str, style: Style, parent: BlockId?) -> Lengt
     fails LayoutError {
   spec row = Row { depth: depth_under(old @rows, parent), name, style, leaf: none }
   spec is_ready = (old self).is_ready() and is_parent(old @rows, old @rows.size, row.depth, parent)
+  spec state = after(old @rows, (old @page).room()).leave_to(row.depth)
 
-  claim if succeeds {
-    @rows == old @rows + [row] and @widths() == (old self).widths() + [result]
-  }
-
-  claim if is_ready and succeeds { @is_ready() }
-  claim if is_ready and fails {
-    not after(old @rows, @page.room()).leave_to(row.depth).enter(style).fits
+  claim if succeeds { @rows == old @rows + [row] }
+  claim if is_ready and succeeds { @is_ready() and result == state.next(style).shape.width }
+  claim if is_ready and fails error {
+    is_refusal(error, old @rows + [row]) and not state.enter(style).fits
   }
 
   proof if is_ready { parent_is_open(self, row.depth, parent) }
@@ -133,10 +128,16 @@ pub fn Walk.add_content(edit self, leaf: BlockId, measured: Int) fails LayoutErr
     (old self).is_ready() and leaf == old @rows.size - 1 and (old @rows)[leaf].leaf is none
   spec rows = with_height(old @rows, measured)
 
-  claim if succeeds { @rows == rows and @widths() == (old self).widths() }
+  claim if succeeds { @rows == rows }
   claim if is_ready and succeeds { @is_ready() }
-  claim if is_ready and fails LayoutError { problem: :too_large, .. } {
-    not after(rows, @page.room()).fits
+  claim if is_ready and fails error {
+    error.block == leaf
+      and error.name == rows[leaf].name
+      and if measured < 0 {
+        error.problem == :negative_height(measured)
+      } else {
+        error.problem is :too_large and not after(rows, @page.room()).fits
+      }
   }
 
   if measured < 0 { fail @error(leaf, :negative_height(measured)) }
@@ -154,12 +155,13 @@ fn Walk.leave_up_to(edit self, outer: BlockId?) {
   spec is_ready = (old self).is_valid() and (old self).is_open(outer)
   spec depth = depth_under(old @rows, outer)
 
-  claim @rows == old @rows and @widths() == (old self).widths()
+  claim @rows == old @rows
   claim if is_ready and succeeds { @is_valid() and @open.size == depth and @is_open(outer) }
-  claim if is_ready and fails { not after(@rows, @page.room()).leave_to(depth).fits }
+  claim if is_ready and fails error {
+    is_refusal(error, @rows) and not after(@rows, @page.room()).leave_to(depth).fits
+  }
 
   while @open.last() != outer and @open.pop() is some(id) {
-    invariant @widths() == (old self).widths()
     invariant if is_ready { @is_valid() and @is_open(outer) }
 
     proof if is_ready {
@@ -186,11 +188,9 @@ pub fn Walk.finish(take self) -> Layout fails LayoutError {
     result.has_edges() and result.has_margins() and result.is_in_order()
   }
 
-  claim if succeeds {
-    result.blocks.map(block => block.content.width) == (old self).widths()
+  claim if is_ready and not rows.is_empty() and fails error {
+    is_refusal(error, rows) and not document_fits(rows, (old @page).room())
   }
-
-  claim if is_ready and fails { not document_fits(rows, (old @page).room()) }
 
   @leave_up_to(none)
   spec settled = self
@@ -203,7 +203,7 @@ pub fn Walk.finish(take self) -> Layout fails LayoutError {
 
   var blocks = List<Placed>(), links = List<Links>()
   for id, visit in @visits {
-    invariant blocks.map(block => block.content.width) == @widths()[..id] and links.size == id
+    invariant blocks.size == id and links.size == id
     invariant if is_ready {
       every done in 0..id { is_placed(blocks[done], links[done], rows, done, @page) }
     }

@@ -194,3 +194,11 @@ pub proof fn stays_open(rows: [Row], id: Int, count: Int, page: Room) {
   last_row_is_open(rows, count - 1, page)
   if id + 1 < count { stays_open(rows, id, count - 1, page) }
 }
+
+// How a block is entered doesn't depend on the rows after it.
+pub proof fn opens_as_before(rows: [Row], longer: [Row], page: Room) {
+  require longer.size == rows.size + 1, longer[..rows.size] == rows
+  claim every id in 0..rows.size { opened(longer, id, page) == opened(rows, id, page) }
+  claim opened(longer, rows.size, page)
+    == after(rows, page).leave_to(longer[rows.size].depth).next(longer[rows.size].style)
+}

@@ -8,7 +8,10 @@ pub spec fn Walk.is_ready(self) -> Bool {
   @is_valid() and @open.size == (@rows.last()?.depth else -1) + 1
 }
 
-pub spec fn Walk.widths(self) -> [Length] { @visits.map(visit => visit.sizes.width) }
+// Whether an error says that one of these rows is too large.
+spec fn is_refusal(error: LayoutError, rows: [Row]) -> Bool {
+  error.problem is :too_large and rows.get(error.block)?.name == error.name
+}
 
 // Whether the walk is where exact/document.stet says that it should be after its rows.
 spec fn Walk.is_valid(self) -> Bool {
