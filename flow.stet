@@ -219,11 +219,14 @@ pub fn Flow.add_content(edit self, block: BlockId, height: Length) fails TooLarg
 }
 
 // Passes a block's bottom padding, border and margin. `gap_above` is what `enter` returned for it.
-pub fn Flow.leave(edit self, block: BlockId, sizes: Sizes, gap_above: Size) -> Span fails TooLarge {
+internal fn Flow.leave(edit self, block: BlockId, sizes: Sizes, gap_above: Size) -> Span
+    fails TooLarge {
   spec own = named(block, :bottom, sizes.margin.bottom)
   spec closed_at = old @bands.size
   spec exit = (old self).cursor().leave(sizes.shape(), gap_above)
 
+  proved require @is_gap(gap_above) and (sizes.top_inset() == 0 or gap_above < @bands.size)
+  claim never panics
   claim succeeds == exit.fits()
   claim if succeeds {
     @cursor() == exit.cursor and result.top == exit.top and result.content_height == exit.height
@@ -242,11 +245,7 @@ pub fn Flow.leave(edit self, block: BlockId, sizes: Sizes, gap_above: Size) -> S
     @extends(old self, own, @bands.size) and result.bottom_edge.gap == @bands.size
   }
 
-  claim if succeeds
-      and (old self).is_gap(gap_above)
-      and (sizes.top_inset() == 0 or gap_above < closed_at) {
-    @has_span(result, sizes, gap_above)
-  }
+  claim if succeeds { @has_span(result, sizes, gap_above) }
 
   is_hollow = gap_above == @bands.size
   is_empty = is_hollow and sizes.bottom_inset() == 0 and sizes.height.choose(0) == 0

@@ -289,3 +289,12 @@ spec fn is_unmoved(first: Layout, second: Layout, at: Int) -> Bool {
 spec fn new_id(id: Int, at: Int) -> Int {
   if id < at { id } else { id + 1 }
 }
+
+// Rule 7. Each leaf here is a table of heights by width, which can stand for any `measure` that
+// returns. The claims on `lay_out` itself say what its errors are.
+pub fn never_crashes(root: Block<List<Int>>, page: Space) -> Layout {
+  claim terminates
+  claim never panics
+
+  lay_out(root, page, (heights, width) => heights.get(width) else 0)
+}

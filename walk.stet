@@ -56,7 +56,7 @@ pub type Walk {
 }
   claim every method except [visit] { @page == old @page }
 
-pub fn Walk.new(page: Space) -> Walk {
+internal fn Walk.new(page: Space) -> Walk {
   claim result.is_ready() and result.rows.is_empty() and result.page == page
 
   Walk { page, flow: Flow.new() }
@@ -71,28 +71,27 @@ fn Walk.error(self, block: BlockId, problem: Problem) -> LayoutError {
 }
 
 // Starts the next block in the document, and returns the width of its content.
-pub fn Walk.enter(edit self, name: Str, style: Style, parent: BlockId?) -> Length
+internal fn Walk.enter(edit self, name: Str, style: Style, parent: BlockId?) -> Length
     fails LayoutError {
   spec row = Row { depth: depth_under(old @rows, parent), name, style, leaf: none }
-  spec is_ready = (old self).is_ready() and is_parent(old @rows, old @rows.size, row.depth, parent)
   spec state = after(old @rows, (old @page).room()).leave_to(row.depth)
 
+  proved require @is_ready() and is_parent(@rows, @rows.size, row.depth, parent)
+  claim never panics
   claim if succeeds { @rows == old @rows + [row] }
-  claim if is_ready and succeeds { @is_ready() and result == state.next(style).shape.width }
-  claim if is_ready and fails error {
+  claim if succeeds { @is_ready() and result == state.next(style).shape.width }
+  claim if fails error {
     is_refusal(error, old @rows + [row]) and not state.enter(style).fits
   }
 
-  proof if is_ready { parent_is_open(self, row.depth, parent) }
+  proof parent_is_open(self, row.depth, parent)
   @leave_up_to(parent)
   spec before = self
 
   id = @visits.size
   space = parent.map(outer => @visit(outer).sizes.inner_space()) else @page
   parent_x = parent.map(outer => @visit(outer).content_x) else 0
-  prove if is_ready {
-    space.room() == @state().room() and parent_x == (@state().open.last()?.x else 0)
-  }
+  prove space.room() == @state().room() and parent_x == (@state().open.last()?.x else 0)
 
   visit = {
     sizes = resolve(style, space)
@@ -106,7 +105,7 @@ pub fn Walk.enter(edit self, name: Str, style: Style, parent: BlockId?) -> Lengt
   @visits.push(visit)
   @open.push(id)
   @rows = proof_only(@rows + [row])
-  proof if is_ready {
+  proof {
     enter_keeps_edges(before, self)
     adding_keeps_margins(
       before,
@@ -123,14 +122,14 @@ pub fn Walk.enter(edit self, name: Str, style: Style, parent: BlockId?) -> Lengt
 }
 
 // Gives a leaf the height that the caller measured.
-pub fn Walk.add_content(edit self, leaf: BlockId, measured: Int) fails LayoutError {
-  spec is_ready =
-    (old self).is_ready() and leaf == old @rows.size - 1 and (old @rows)[leaf].leaf is none
+internal fn Walk.add_content(edit self, leaf: BlockId, measured: Int) fails LayoutError {
   spec rows = with_height(old @rows, measured)
 
+  proved require @is_ready() and leaf == @rows.size - 1 and @rows[leaf].leaf is none
+  claim never panics
   claim if succeeds { @rows == rows }
-  claim if is_ready and succeeds { @is_ready() }
-  claim if is_ready and fails error {
+  claim if succeeds { @is_ready() }
+  claim if fails error {
     error.block == leaf
       and error.name == rows[leaf].name
       and if measured < 0 {
@@ -144,7 +143,7 @@ pub fn Walk.add_content(edit self, leaf: BlockId, measured: Int) fails LayoutErr
   height = Length.of(measured) else fail @error(leaf, :too_large)
   @flow.add_content(leaf, height) catch _ { fail @error(leaf, :too_large) }
   @rows = proof_only(rows)
-  proof if is_ready {
+  proof {
     content_keeps_edges(old self, self, height)
     moving_keeps_margins(old self, self)
   }
@@ -152,43 +151,43 @@ pub fn Walk.add_content(edit self, leaf: BlockId, measured: Int) fails LayoutErr
 
 // Leaves every block that's open inside `outer`, or every block at all if that's none.
 fn Walk.leave_up_to(edit self, outer: BlockId?) {
-  spec is_ready = (old self).is_valid() and (old self).is_open(outer)
   spec depth = depth_under(old @rows, outer)
 
+  proved require @is_valid() and @is_open(outer)
+  claim never panics
   claim @rows == old @rows
-  claim if is_ready and succeeds { @is_valid() and @open.size == depth and @is_open(outer) }
-  claim if is_ready and fails error {
+  claim if succeeds { @is_valid() and @open.size == depth and @is_open(outer) }
+  claim if fails error {
     is_refusal(error, @rows) and not after(@rows, @page.room()).leave_to(depth).fits
   }
 
   while @open.last() != outer and @open.pop() is some(id) {
-    invariant if is_ready { @is_valid() and @is_open(outer) }
+    invariant @is_valid() and @is_open(outer)
 
-    proof if is_ready {
-      stays_too_large(after(@rows, @page.room()), @open.size, depth)
-    }
+    proof stays_too_large(after(@rows, @page.room()), @open.size, depth)
 
     spec before = Walk { ..self, open: @open + [id] }
     Visit { sizes, gap_above, .. } = @visit(id)
     span = @flow.leave(id, sizes, gap_above) catch _ { fail @error(id, :too_large) }
     @visit(id).exit = (span, @visits.size)
-    proof if is_ready {
+    proof {
       leave_keeps_edges(before, self, id)
       adding_keeps_margins(before, self, id, :bottom, sizes.margin.bottom, @flow.bands.size)
     }
   }
 }
 
-pub fn Walk.finish(take self) -> Layout fails LayoutError {
-  spec is_ready = (old self).is_ready()
+internal fn Walk.finish(take self) -> Layout fails LayoutError {
   spec rows = old @rows
 
-  claim if is_ready and succeeds { result.document() == rows and result.is_exact(old @page) }
-  claim if is_ready and succeeds {
+  proved require @is_ready() and not rows.is_empty()
+  claim never panics
+  claim if succeeds { result.document() == rows and result.is_exact(old @page) }
+  claim if succeeds {
     result.has_edges() and result.has_margins() and result.is_in_order()
   }
 
-  claim if is_ready and not rows.is_empty() and fails error {
+  claim if fails error {
     is_refusal(error, rows) and not document_fits(rows, (old @page).room())
   }
 
@@ -196,7 +195,7 @@ pub fn Walk.finish(take self) -> Layout fails LayoutError {
   spec settled = self
   @flow.close_gap() catch _ { fail @error(0, :too_large) }
 
-  proof if is_ready {
+  proof {
     all_stay_in_flow(settled, @flow, [], 0)
     moving_keeps_margins(settled, self)
   }
@@ -204,16 +203,12 @@ pub fn Walk.finish(take self) -> Layout fails LayoutError {
   var blocks = List<Placed>(), links = List<Links>()
   for id, visit in @visits {
     invariant blocks.size == id and links.size == id
-    invariant if is_ready {
-      every done in 0..id { is_placed(blocks[done], links[done], rows, done, @page) }
-    }
+    invariant every done in 0..id { is_placed(blocks[done], links[done], rows, done, @page) }
 
-    invariant if is_ready {
-      every done in 0..id { is_finished(@visits[done], blocks[done], links[done], @flow) }
-    }
+    invariant every done in 0..id { is_finished(@visits[done], blocks[done], links[done], @flow) }
 
     (span, end) = visit.exit else panic("every block has been left")
-    proof if is_ready {
+    proof {
       is_settled(settled, id)
       starts_with_parent(settled, id)
     }
@@ -225,11 +220,11 @@ pub fn Walk.finish(take self) -> Layout fails LayoutError {
       if parent >= min(blocks.size, links.size) { panic("a parent comes before its children") }
       (blocks[parent].frame.y, links[parent].top)
     } else {
-      prove if is_ready { span.top == spot_of(rows, id, @page.room()).top }
+      prove span.top == spot_of(rows, id, @page.room()).top
       (to_offset(span.top) catch _ { fail @error(id, :too_large) }, span.top_edge)
     }
 
-    prove if is_ready { top == top_of(rows, id, @page.room()) }
+    prove top == top_of(rows, id, @page.room())
     bottom_edge = if span.bottom_edge == span.top_edge { top_edge } else { span.bottom_edge }
 
     blocks.push(place(visit, top, span.content_height) catch _ { fail @error(id, :too_large) })
@@ -238,7 +233,7 @@ pub fn Walk.finish(take self) -> Layout fails LayoutError {
 
   spec (closed, all_links) = (self, links)
   layout = Layout.new(blocks, links, take @flow, proof_only(rows))
-  proof if is_ready {
+  proof {
     finish_keeps_margins(closed, layout, all_links)
     finish_keeps_order(settled, closed.flow, layout, all_links)
   }
