@@ -34,4 +34,8 @@ fn main() {
   layout = check("empty blocks", siblings(0), 5)
   explanation = layout.explain_gap(layout.gap_above(0))
   if explanation.count("margin") != 2 * count { panic("the gap should name every margin") }
+
+  // Each line divides that gap, and all are at the top of the body.
+  bands = layout.between(1, count) else panic("the first line is before the last")
+  if bands.sum(band => band.size()) != 0 { panic("empty lines should be in the same place") }
 }

@@ -58,6 +58,26 @@ test "an empty block that does lie beyond the limit is named" {
   }
 }
 
+test "the block that's named is the one whose own size or position is too large" {
+  far = Style { margin: Margins { left: :fixed(max_length) } }
+  expect body([group("outer", [leaf("a", 1), leaf("inner", 1, far)], far)]) fails LayoutError {
+    block: 3,
+    ..,
+  }
+
+  broad = Style { width: :fixed(max_length), border: Sides { right: 1 } }
+  expect body([leaf("a", 1), leaf("broad", 1, broad), leaf("b", 1)]) fails LayoutError {
+    block: 2,
+    ..,
+  }
+
+  tall = Style { height: :fixed(max_length) }
+  expect body([leaf("a", 1), group("tall", [leaf("b", 1)], tall), leaf("c", 1)]) fails LayoutError {
+    block: 2,
+    ..,
+  }
+}
+
 // Lays out a document with everything in it moved down by `distance`.
 fn moved(root: Block<Int>, page: Space, distance: Offset) -> Layout {
   lay_out(

@@ -1,7 +1,8 @@
 // Checks the rules in NOTES.md on whole documents, without reference to how they're laid out.
 
 import blockflow {
-  Band, Block, BlockId, Layout, LayoutError, Length, Rect, Side, Space, Style, lay_out,
+  Band, Block, BlockId, Cause, Placed, Layout, LayoutError, Length, Rect, Side, Space, Style,
+  lay_out,
 }
 import ./documents { for_documents, measure }
 import ./helpers { merged }
@@ -110,13 +111,54 @@ fn expect_gaps_add_up(layout: Layout) {
     for lower, below in layout.blocks {
       bands = layout.between(upper, lower)
       expect (bands is not none) == comes_before(layout, (upper, :bottom), (lower, :top))
-      if bands is some(found) { expect_path(found, above.frame.bottom(), below.frame.y) }
+      if bands is some(found) {
+        expect_path(found, above.frame.bottom(), below.frame.y)
+        expect_parts_of_page(whole, found)
+      }
     }
   }
 }
 
 test "what's named for a gap adds up to the distance between the rectangles" (seed: u64) {
   for_documents(seed, (root, page) => expect_gaps_add_up(lay_out(root, page, measure)))
+}
+
+// The total that the page's bands put down to one cause.
+fn total(bands: [Band], cause: Cause) -> Int {
+  bands.sum(band => if band.cause == cause { band.size() } else { 0 })
+}
+
+test "borders, padding and content are put down to the blocks that have them" (seed: u64) {
+  for_documents(seed, (root, page) => {
+    layout = lay_out(root, page, measure)
+    bands = layout.bands()
+    for id, entry in root.in_order() {
+      Placed { border, padding, content, .. } = layout.blocks[id]
+      expect total(bands, :border(id, :top)) == border.top
+      expect total(bands, :border(id, :bottom)) == border.bottom
+      expect total(bands, :padding(id, :top)) == padding.top
+      expect total(bands, :padding(id, :bottom)) == padding.bottom
+      expect total(bands, :content(id))
+        == if entry.block.content is :leaf(area) { measure(area, content.width) } else { 0 }
+      expect bands.all(band => band.cause != :spare(id) or band.bottom == content.bottom())
+    }
+  })
+}
+
+// Expects each band between two blocks to be one of the page's, or a part of one of its gaps.
+fn expect_parts_of_page(whole: [Band], bands: [Band]) {
+  for band in bands {
+    match band.cause {
+      :margins(part) | :rest_of_gap(part, _) => {
+        expect not part.margins.is_empty()
+        expect whole.any(
+          each => each.cause is :margins(gap)
+            and gap.margins.first_items(part.margins.size) == part.margins
+        )
+      }
+      else => expect whole.has(band)
+    }
+  }
 }
 
 fn expect_margins_are_in_their_gaps(layout: Layout) {
