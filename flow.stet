@@ -153,11 +153,6 @@ pub spec fn Flow.has_span(self, span: Span, sizes: Sizes, gap_above: Size) -> Bo
     }
 }
 
-pub proof fn edge_stays(earlier: Flow, later: Flow, added: [Margin], gap: Int, edge: Edge, y: Int) {
-  require later.extends(earlier, added, gap), earlier.has_edge(edge, y)
-  claim later.has_edge(edge, y)
-}
-
 pub fn Flow.new() -> Flow { Flow { bands: [], y: 0, open_gap: Gap.new() } }
 
 // Passes a block's top margin, border and padding. Returns the gap that its top margin is in.

@@ -82,7 +82,6 @@ pub fn Layout.bands(self) -> List<Band> {
   var bands = List<Band>()
   for at, band in @flow.bands {
     invariant is_path(bands, 0, @flow.bands.get(at)?.top else @flow.y)
-    invariant every each in bands { @has_band(each) }
 
     if not band.is_blank() { bands.push(band) }
   }

@@ -76,6 +76,8 @@ pub fn margins_are_in_their_gaps(
   layout = lay_out(root, page, measure)
   block = layout.blocks.get(id) else return proof_only(true)
   (above, below) = (layout.gap_above(id), layout.gap_below(id))
+
+  // The same reason holds for both gaps.
   proof {
     margins_are_one_gap(layout, layout.gap_of(id, :top))
     margins_are_one_gap(layout, layout.gap_of(id, :bottom))

@@ -10,7 +10,7 @@ import ./exact/document {
   spot_of, top_of,
 }
 import ./exact/outline { is_parent }
-import ./flow { Flow, Span, edge_stays }
+import ./flow { Flow, Span }
 import ./gap { Margin, Side, holds, named }
 import ./page { Layout, Links, Placed, Rect, is_linked, is_placed, lies_at }
 import ./sizing { Sizes, Space, resolve }
@@ -84,7 +84,6 @@ internal fn Walk.enter(edit self, name: Str, style: Style, parent: BlockId?) -> 
     is_refusal(error, old @rows + [row]) and not state.enter(style).fits
   }
 
-  proof parent_is_open(self, row.depth, parent)
   @leave_up_to(parent)
   spec before = self
 
@@ -195,16 +194,14 @@ internal fn Walk.finish(take self) -> Layout fails LayoutError {
   spec settled = self
   @flow.close_gap() catch _ { fail @error(0, :too_large) }
 
-  proof {
-    all_stay_in_flow(settled, @flow, [], 0)
-    moving_keeps_margins(settled, self)
-  }
+  proof { all_stay_in_flow(settled, @flow, [], 0) }
 
   var blocks = List<Placed>(), links = List<Links>()
   for id, visit in @visits {
     invariant blocks.size == id and links.size == id
     invariant every done in 0..id { is_placed(blocks[done], links[done], rows, done, @page) }
 
+    // This is what ties each rectangle to the bands that explain it.
     invariant every done in 0..id { is_finished(@visits[done], blocks[done], links[done], @flow) }
 
     (span, end) = visit.exit else panic("every block has been left")

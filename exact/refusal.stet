@@ -51,7 +51,4 @@ pub proof fn shows_too_large<Leaf: Owned, E>(
   claim if goes_too_far(rows, lines, page) or not after(rows, page).fits {
     is_too_large(lines, page, measure)
   }
-
-  prove Start { rows }.rows == rows
-  prove is_start_of(Start { rows }.rows, lines, page, measure)
 }

@@ -49,12 +49,6 @@ spec fn Walk.are_in_order(self, a: Int, b: Int) -> Bool {
 proof fn stays_in_flow(visit: Visit, earlier: Flow, later: Flow, added: [Margin], gap: Int) {
   require is_in_flow(visit, earlier), later.extends(earlier, added, gap)
   claim is_in_flow(visit, later)
-
-  if visit.exit is some((span, _)) {
-    height = visit.sizes.top_inset() + span.content_height + visit.sizes.bottom_inset()
-    edge_stays(earlier, later, added, gap, span.top_edge, span.top)
-    edge_stays(earlier, later, added, gap, span.bottom_edge, span.top + height)
-  }
 }
 
 proof fn all_stay_in_flow(before: Walk, later: Flow, added: [Margin], gap: Int) {
@@ -231,10 +225,6 @@ spec fn is_layout_of(visits: [Visit], flow: Flow, layout: Layout, links: [Links]
 proof fn finish_keeps_margins(walk: Walk, layout: Layout, links: [Links]) {
   require walk.has_margins(), is_layout_of(walk.visits, walk.flow, layout, links)
   claim layout.has_margins()
-
-  prove every at in 0..=walk.flow.bands.size {
-    every margin in walk.flow.margins_at(at) { layout.gap_of(margin.block, margin.side) == at }
-  }
 }
 
 proof fn finish_keeps_order(walk: Walk, flow: Flow, layout: Layout, links: [Links]) {
@@ -242,15 +232,4 @@ proof fn finish_keeps_order(walk: Walk, flow: Flow, layout: Layout, links: [Link
     layout.document() == walk.rows,
     is_layout_of(walk.visits, flow, layout, links)
   claim layout.is_in_order()
-
-  prove every a in 0..links.size {
-    every b in 0..links.size {
-      layout.is_ordered(a, :top, b, :top)
-        and layout.is_ordered(a, :top, b, :bottom)
-        and layout.is_ordered(a, :bottom, b, :top)
-        and layout.is_ordered(a, :bottom, b, :bottom)
-    }
-  } by {
-    prove walk.are_in_order(a, b)
-  }
 }

@@ -54,18 +54,12 @@ proof fn leave_alike(a: State, b: State, inner: Int, outer: Int) {
   claim is_alike(a.leave_to(outer), b.leave_to(outer))
   decreases inner - outer
 
-  if outer < inner {
-    leave_alike(a, b, inner, outer + 1)
-    prove a.open[..outer] == a.open[..outer + 1][..outer]
-      and b.open[..outer] == b.open[..outer + 1][..outer]
-  }
+  if outer < inner { leave_alike(a, b, inner, outer + 1) }
 }
 
 proof fn bare_block_changes_nothing(state: State, style: Style) {
   require is_bare(style)
   claim is_alike(state.enter(style).leave_to(state.open.size), state)
-
-  unfold shape_of(style, state.room())
 }
 
 // The states meet again just after the empty block.
@@ -79,8 +73,8 @@ proof fn meets_across(pair: Pair, depth: Int) {
 
   extra = pair.longer[at]
   last_row_is_open(pair.rows, at, pair.page)
-  last_row_is_open(pair.longer, at, pair.page)
-  takes_row(pair.longer, at, pair.page)
+
+  // This is the only place where it matters that the block is empty.
   bare_block_changes_nothing(after(pair.longer[..at], pair.page).leave_to(extra.depth), extra.style)
   leave_alike(
     after(pair.rows[..at], pair.page),
@@ -88,15 +82,6 @@ proof fn meets_across(pair: Pair, depth: Int) {
     extra.depth,
     depth,
   )
-}
-
-proof fn takes_row(rows: [Row], id: Int, page: Room) {
-  require 0 <= id < rows.size
-  claim after(rows[..id + 1], page)
-    == after(rows[..id], page)
-      .leave_to(rows[id].depth)
-      .enter(rows[id].style)
-      .add_content(rows[id].leaf else 0)
 }
 
 // If the states meet before a row, they meet after it.
@@ -108,14 +93,11 @@ proof fn meets_after_row(pair: Pair, id: Int, depth: Int) {
 
   claim pair.meets(id + 1, other + 1, depth)
 
-  takes_row(pair.rows, id, pair.page)
-  takes_row(pair.longer, other, pair.page)
   last_row_is_open(pair.rows, id + 1, pair.page)
   prove pair.measures_alike(id)
   prove pair.rows[id].leaf == pair.longer[other].leaf
   a = after(pair.rows[..id + 1], pair.page)
   b = after(pair.longer[..other + 1], pair.page)
-  prove is_alike(a, b)
   leave_alike(a, b, a.open.size, depth)
 }
 
@@ -163,12 +145,6 @@ proof fn exits_alike(pair: Pair, id: Int) {
   depth = pair.rows[id].depth
   end = end_of(pair.rows, id + 1, depth)
   other = end_of(pair.longer, new_id(id, pair.at) + 1, depth)
-  prove other
-    == if end < pair.at or (end == pair.at and pair.longer[end].depth <= depth) {
-      end
-    } else {
-      end + 1
-    }
 
   always_meets(pair, end, other, depth + 1)
 }
@@ -180,13 +156,9 @@ proof fn tops_alike(pair: Pair, id: Int) {
 
   depths_alike(pair)
   parent = parent_of(pair.rows, id, pair.rows[id].depth)
-  prove parent_of(pair.longer, new_id(id, pair.at), pair.rows[id].depth) == new_id(parent, pair.at)
   opens_alike(pair, id)
   exits_alike(pair, id)
-  if parent >= 0 {
-    opens_alike(pair, parent)
-    tops_alike(pair, parent)
-  }
+  if parent >= 0 { tops_alike(pair, parent) }
 }
 
 proof fn nothing_moves(first: Layout, second: Layout, at: Int, page: Space) {

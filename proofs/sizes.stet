@@ -32,11 +32,6 @@ proof fn spot_is_sized(block: Placed, spot: Spot, style: Style, offer: Offer) {
     takes(spot.shape, spot.x, style, offer),
     is_used(spot.shape, spot.height)
   claim is_sized(block, style, offer)
-
-  unfold shape_of(style, Room { width: offer.width, height: offer.height })
-  prove fills(block, offer.left, offer.width)
-  prove has_asked_widths(block, style, offer.width)
-  prove keeps_limits(block, style, offer.width, offer.height)
 }
 
 proof fn takes_its_offer(layout: Layout, lines: [Line<Int>], id: Int, page: Space) {

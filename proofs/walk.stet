@@ -115,11 +115,6 @@ proof fn is_settled(walk: Walk, id: Int) {
     and is_like(span, exit_of(walk.rows, id, walk.page.room()))
 }
 
-proof fn parent_is_open(walk: Walk, depth: Int, parent: BlockId?) {
-  require walk.is_ready(), is_parent(walk.rows, walk.rows.size, depth, parent)
-  claim walk.is_valid() and walk.is_open(parent)
-}
-
 proof fn enter_keeps_valid(before: Walk, walk: Walk, row: Row) {
   spec id = before.rows.size
   spec entered = before.state().enter(row.style)
@@ -140,10 +135,6 @@ proof fn enter_keeps_valid(before: Walk, walk: Walk, row: Row) {
   claim walk.is_ready()
 
   prove walk.rows[..id] == before.rows
-  prove every count in 0..=id { walk.rows[..count] == before.rows[..count] }
   prove walk.state() == entered
-  prove walk.is_at(entered)
   prove walk.has_open_rows()
-  prove walk.has_entered_rows()
-  prove walk.has_left_rows()
 }
