@@ -64,12 +64,9 @@ pub fn lay_out<Leaf: Owned, E>(
   spec lines = outline(root, 0)
 
   // Every block of the tree is exactly where it should be, for the heights that were measured.
+  // proved.stet shows that the rules in NOTES.md follow from these claims.
   claim if succeeds {
     has_outline(result.document(), lines) and result.is_exact(space)
-  }
-
-  claim if succeeds {
-    result.has_edges() and result.has_margins() and result.is_in_order()
   }
 
   claim if succeeds {
@@ -79,6 +76,11 @@ pub fn lay_out<Leaf: Owned, E>(
           and result.document()[id].leaf == height
       }
     }
+  }
+
+  // The bands agree with the rectangles, and each gap has the margins that belong in it.
+  claim if succeeds {
+    result.has_edges() and result.has_margins() and result.is_in_order()
   }
 
   // An error names a block of the document, and is deserved.

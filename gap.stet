@@ -22,7 +22,7 @@ pub type Gap {
   claim if @largest_positive is some(margin) { margin.size > 0 and @margins.has(margin) }
   claim if @most_negative is some(margin) { margin.size < 0 and @margins.has(margin) }
   claim every margin in @margins {
-    size_of(@most_negative) <= margin.size <= size_of(@largest_positive)
+    (@most_negative?.size else 0) <= margin.size <= (@largest_positive?.size else 0)
   }
 
 Gap is Equal

@@ -1,5 +1,6 @@
 // The rules in NOTES.md, as claims about what `lay_out` returns. This file is only here for its
-// proofs, and the package's users can't import it.
+// proofs, and the package's users can't import it. Each function makes the real calls, and a
+// leaf is an Int, which `measure` may turn into any height.
 
 part proofs/gaps, proofs/insertion, proofs/sizes
 
