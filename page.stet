@@ -60,7 +60,12 @@ internal fn Layout.new(
 }
 
 // Returns the first block that has this name.
-pub fn Layout.find(self, name: Str) -> BlockId? { @blocks.find_where(block => block.name == name) }
+pub fn Layout.find(self, name: Str) -> BlockId? {
+  claim if result is some(id) { id < @blocks.size and @blocks[id].name == name }
+  claim every id in 0..(result else @blocks.size) { @blocks[id].name != name }
+
+  @blocks.find_where(block => block.name == name)
+}
 
 // The margins that merged with a block's top margin, including that one.
 pub fn Layout.gap_above(self, block: BlockId) -> read Gap {

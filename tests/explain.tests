@@ -99,3 +99,9 @@ test "an empty first child is below all of the gap that its parent is below" {
   expect try reasons(layout, "a", "empty") == try reasons(layout, "a", "b")
   expect (try reasons(layout, "empty", "b")).is_empty()
 }
+
+test "a name finds the first block that has it" {
+  layout = body([group("list", [leaf("item", 1), leaf("item", 2)]), leaf("item", 3)])
+  expect layout.find("item") == 2
+  expect layout.find("items") is none
+}
