@@ -11,6 +11,8 @@ the cases where that leaves room for doubt, and what was decided.
 - **Is a block with a height or a minimum height "empty"?** Not unless that comes to 0. A block is
   empty when it has no height, no padding or border above or below, and only empty blocks inside. A
   leaf that measures 0 counts as nothing inside.
+- **Can padding and borders make a block larger than its maximum?** Yes, with `:border_box`. They
+  never shrink, so for rule 6 they count as a minimum.
 - **What unit are lengths in?** Whole numbers of whatever unit the caller likes, so that sums are
   exact.
 
