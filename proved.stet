@@ -190,6 +190,7 @@ spec fn has_asked_widths(block: Placed, style: Style, whole: Int) -> Bool {
   has_limit = style.min_width is not :auto or style.max_width is not :auto
   (width, _) = measured_size(block, style)
   (edges, _) = least_size(block, style)
+  right = margin_of(style.margin.right, whole)
   block.border == style.border
     and block.padding.left == padding_of(style.padding.left, whole)
     and block.padding.right == padding_of(style.padding.right, whole)
@@ -199,8 +200,8 @@ spec fn has_asked_widths(block: Placed, style: Style, whole: Int) -> Bool {
         width == max(asked, edges)
       } else {
         block.margin.left == margin_of(style.margin.left, whole)
-          and (block.content.width == 0
-            or block.margin.right == margin_of(style.margin.right, whole))
+          and (block.margin.right == right
+            or (block.content.width == 0 and block.margin.right < right))
       })
 }
 
