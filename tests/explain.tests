@@ -1,4 +1,4 @@
-import blockflow { Layout, Margin, Padding, Sides, Style }
+import blockflow { Layout, Margin, Offset, Padding, Sides, Style }
 import ./helpers { body, frame, group, id_of, leaf, rows, spaced }
 
 fn article() -> Layout {
@@ -98,6 +98,31 @@ test "an empty first child is below all of the gap that its parent is below" {
   layout = body([leaf("a", 10), card])
   expect try reasons(layout, "a", "empty") == try reasons(layout, "a", "b")
   expect (try reasons(layout, "empty", "b")).is_empty()
+}
+
+// What's named for the distance below a box's only paragraph, which is 40 high.
+fn reasons_below_text(margin: Offset, box: Style) -> List<Text>? {
+  text = leaf("text", 40, spaced(0, margin))
+  reasons(body([group("box", [text], box), leaf("next", 10)]), "text", "next")
+}
+
+test "a block whose content fits isn't said to overflow" {
+  box = each(Style { min_height: :fixed(50) }, Style { height: :fixed(50) })
+  expect try reasons_below_text(30, box)
+    == ["30 = text's bottom margin (30)", "-20 = margins cut off by box's height"]
+}
+
+test "a block whose content overflows isn't said to have unfilled height" {
+  expect try reasons_below_text(-30, Style { height: :fixed(30) })
+    == ["-30 = text's bottom margin (-30)", "20 = margins cut off by box's height"]
+}
+
+test "a margin doesn't add to an overflow" {
+  expect try reasons_below_text(30, Style { max_height: :fixed(39) }) == [
+    "30 = text's bottom margin (30)",
+    "-30 = margins cut off by box's height",
+    "-1 = box's overflow",
+  ]
 }
 
 test "a name finds the first block that has it" {
