@@ -210,6 +210,19 @@ fn Flow.end_box(edit self, block: BlockId, sizes: Sizes, top: Offset) -> Length 
     @extends(old self, [], 0) and @y == top + sizes.top_inset() + result + sizes.bottom_inset()
   }
 
+  // An overflow or unfilled height is really there, between the end of the content and the end of
+  // the room for it. So it never stands for a margin that sticks out.
+  claim if succeeds {
+    room_end = top + sizes.top_inset() + result
+    every band in @bands[old @bands.size..] {
+      if band.cause is :spare(owner) {
+        owner == block
+          and band.bottom == room_end
+          and min(old @y, room_end) <= band.top <= max(old @y, room_end)
+      }
+    }
+  }
+
   content_top = top + sizes.top_inset()
 
   // Padding or a border keeps the last child's margin inside, so the block has to make room for it.

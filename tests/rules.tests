@@ -145,6 +145,28 @@ test "borders, padding and content are put down to the blocks that have them" (s
   })
 }
 
+test "an overflow or unfilled height can be seen in the rectangles" (seed: u64) {
+  for_documents(seed, (root, page) => {
+    layout = lay_out(root, page, measure)
+    entries = root.in_order()
+    for band in layout.bands() {
+      :spare(id) = band.cause else continue
+      room = layout.blocks[id].content
+      inside: List<Rect> = if entries[id].block.content is :leaf(area) {
+        [Rect { ..room, height: measure(area, room.width) }]
+      } else {
+        layout.blocks.filter(block => block.parent == id).map(block => block.frame)
+      }
+
+      if band.size() < 0 {
+        expect inside.any(rect => rect.bottom() >= room.bottom() - band.size())
+      } else if inside.last() is some(rect) and rect.height > 0 {
+        expect rect.bottom() <= room.bottom() - band.size()
+      }
+    }
+  })
+}
+
 // Expects each band between two blocks to be one of the page's, or a part of one of its gaps.
 fn expect_parts_of_page(whole: [Band], bands: [Band]) {
   for band in bands {
