@@ -35,3 +35,5 @@ the cases where that leaves room for doubt, and what was decided.
 - An empty block lies inside the gap that its margins are in, after all the margins that come before
   its bottom one. If its top margin merges with its parent's, it lies at its parent's top instead.
 - A centered block that leaves an odd unit over has it on its right.
+- A last child's margin that sticks out of a block's height is explained as cut off, and not as an
+  overflow. So is a negative one, as far as it ends above both the child and the block's bottom.

@@ -16,7 +16,8 @@ import ./sizing { Sizes }
 import ./units { BlockId, Length, Offset, TooLarge, to_length, to_offset }
 
 // What takes up a stretch of the page. `spare` is the part of a block's height that its content
-// doesn't fill, and is negative if the content overflows.
+// doesn't fill, and is negative if the content overflows. `cut_off` takes back the part of the gap
+// under a block's content that the block's height leaves no room for.
 //
 // An empty block can lie inside a gap. `rest_of_gap` is the part below such a block, and its number
 // says how many of the gap's margins are above the block. Only `between` returns one.
@@ -26,6 +27,7 @@ pub type Cause =
   | border(BlockId, Side)
   | padding(BlockId, Side)
   | content(BlockId)
+  | cut_off(BlockId)
   | spare(BlockId)
 
 // One move down the page. If it's a move back up, `bottom` is less than `top`.
@@ -52,7 +54,7 @@ internal fn Band.is_blank(self) -> Bool {
   match @cause {
     :margins(gap) => gap.margins.is_empty()
     :rest_of_gap(gap, passed) => passed == gap.margins.size
-    :border(_, _) | :padding(_, _) | :content(_) | :spare(_) => false
+    :border(_, _) | :padding(_, _) | :content(_) | :cut_off(_) | :spare(_) => false
   }
 }
 
@@ -232,8 +234,12 @@ fn Flow.end_box(edit self, block: BlockId, sizes: Sizes, top: Offset) -> Length 
 
   // Otherwise that margin merges with the block's own, if it's the content that set the height.
   if has_inset or sizes.height.preferred is not none or height != natural {
+    (content_end, bottom) = (@y, content_top + height)
     @close_gap()
-    @move_to(content_top + height, :spare(block))
+
+    // The gap only counts as far as it leads from the content toward the bottom.
+    @move_to(@y.clamp(min(content_end, bottom), max(content_end, bottom)), :cut_off(block))
+    @move_to(bottom, :spare(block))
     @move_to(@y + sizes.padding.bottom, :padding(block, :bottom))
     @move_to(@y + sizes.border.bottom, :border(block, :bottom))
   }

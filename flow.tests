@@ -36,7 +36,7 @@ test "padding and borders keep a child's margins inside" {
 test "a height keeps the last child's bottom margin inside, but not its top one" {
   (flow, span) = around_leaf(Style { height: :fixed(20) })
   expect moves(flow) == [10, 20, 30, -30, 6]
-  expect flow.bands[3].cause == :spare(0)
+  expect flow.bands[3].cause == :cut_off(0)
   expect span.content_height == 20
 }
 
@@ -44,7 +44,7 @@ test "a limit keeps the last child's bottom margin inside only if it changes the
   expect moves(around_leaf(Style { min_height: :fixed(20) }).0) == [10, 20, 30]
   expect moves(around_leaf(Style { max_height: :fixed(20) }).0) == [10, 20, 30]
   expect moves(around_leaf(Style { min_height: :fixed(90) }).0) == [10, 20, 30, 40, 6]
-  expect moves(around_leaf(Style { max_height: :fixed(5) }).0) == [10, 20, 30, -45, 6]
+  expect moves(around_leaf(Style { max_height: :fixed(5) }).0) == [10, 20, 30, -30, -15, 6]
 }
 
 test "an empty block's margins merge with each other, and leave the gap open" {

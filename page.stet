@@ -141,6 +141,7 @@ pub fn Layout.explain(self, band: Band) -> Text {
     :border(block, side) => (block, "{side.name} border")
     :padding(block, side) => (block, "{side.name} padding")
     :content(block) => (block, "content")
+    :cut_off(block) => return "{band.size()} = margins cut off by {@name_of(block)}'s height"
     :spare(block) => (block, if band.size() > 0 { "unfilled height" } else { "overflow" })
   }
 

@@ -64,7 +64,10 @@ pub spec fn Cursor.end_box(self, shape: Shape, top: Int) -> Exit {
     return Exit { top, height, cursor: self }
   }
 
-  filled = closed.move(content_top + height - closed.y())
+  // Of the content's end, the gap's end and the bottom, the gap is cut off at the middle one.
+  bottom = content_top + height
+  cut = max(min(@y(), closed.y()), min(max(@y(), closed.y()), bottom))
+  filled = closed.move(cut - closed.y()).move(bottom - cut)
   Exit { top, height, cursor: filled.move(shape.padding.bottom).move(shape.border.bottom) }
 }
 

@@ -167,6 +167,22 @@ test "an overflow or unfilled height can be seen in the rectangles" (seed: u64) 
   })
 }
 
+test "margins are cut off by the block that they're in, and by no more than their gap" (seed: u64) {
+  for_documents(seed, (root, page) => {
+    layout = lay_out(root, page, measure)
+    bands = layout.bands()
+    for at, band in bands {
+      :cut_off(id) = band.cause else continue
+      :margins(gap) = bands[at - 1].cause else panic("only a gap can be cut off")
+      expect gap.margins.all(margin => is_inside(layout, margin.block, id))
+      expect band.size().sign() == -gap.size().sign() and band.size().abs() <= gap.size().abs()
+
+      // It keeps all of the gap that fits.
+      expect band.bottom == layout.blocks[id].content.bottom() or band.size() == -gap.size()
+    }
+  })
+}
+
 // Expects each band between two blocks to be one of the page's, or a part of one of its gaps.
 fn expect_parts_of_page(whole: [Band], bands: [Band]) {
   for band in bands {
