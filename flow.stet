@@ -87,6 +87,9 @@ pub type Flow { pub readonly bands: List<Band>, pub readonly y: Offset, pub read
   claim every i in 0..@bands.size { @bands[i].top == reached(@bands, i) }
   claim @y == reached(@bands, @bands.size)
 
+  // Its gaps are whole.
+  claim every band in @bands { band.cause is not :rest_of_gap(_, _) }
+
   // A gap that has closed never gets another margin.
   claim every method { (old @bands).is_prefix_of(@bands) }
 

@@ -85,10 +85,14 @@ pub fn Layout.gap_below(self, block: BlockId) -> read Gap {
 pub fn Layout.bands(self) -> List<Band> {
   claim is_path(result, 0, @foot())
   claim every band in result { @has_band(band) }
+  claim every band in @flow.bands {
+    result.has(band) or (band.cause is :margins(gap) and gap.margins.is_empty())
+  }
 
   var bands = List<Band>()
   for at, band in @flow.bands {
     invariant is_path(bands, 0, @flow.bands.get(at)?.top else @flow.y)
+    invariant every done in @flow.bands[..at] { done.is_blank() or bands.has(done) }
 
     if not band.is_blank() { bands.push(band) }
   }
@@ -106,6 +110,12 @@ pub fn Layout.between(self, upper: BlockId, lower: BlockId) -> List<Band>? {
   claim (result is not none) == @is_before(upper, lower)
   claim if @has_edges() and result is some(bands) { is_path(bands, start, end) }
 
+  // Nothing is left out, even if it comes to 0, as margins that cancel do.
+  claim if result is some(bands) {
+    (first, last) = (@links[upper].bottom, @links[lower].top)
+    every at in first.gap..=last.gap { @includes(bands, at, first, last) }
+  }
+
   above = @links_of(upper)
   below = @links_of(lower)
   if lower < above.end { return none }
@@ -122,6 +132,8 @@ pub fn Layout.between(self, upper: BlockId, lower: BlockId) -> List<Band>? {
         if at == from.gap { start } else if at > to.gap { end } else { @flow.bands[at].top },
       )
     }
+
+    invariant every done in from.gap..at { @includes(bands, done, from, to) }
 
     var band = if at == to.gap { @flow.bands[at].above(to.passed) } else { @flow.bands[at] }
     if at == from.gap { band = band.below(from.passed) }

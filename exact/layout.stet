@@ -27,6 +27,18 @@ internal spec fn Layout.has_band(self, band: Band) -> Bool { @flow.bands.has(ban
 internal spec fn Layout.position_of(self, band: Band) -> Int { @flow.bands.find(band) else -1 }
 internal spec fn Layout.margins_at(self, gap: Int) -> [Margin] { @flow.margins_at(gap) }
 
+// Whether the bands include all that lies between two edges, of the page's band at this position.
+spec fn Layout.includes(self, bands: [Band], at: Int, from: Edge, to: Edge) -> Bool {
+  opaque
+  whole = @flow.bands.get(at) else return false
+  :margins(gap) = whole.cause else return bands.has(whole)
+  start = if at == from.gap { from.passed } else { 0 }
+  end = if at == to.gap { to.passed } else { gap.margins.size }
+  start == end or any band in bands {
+    band.cause is :margins(part) | :rest_of_gap(part, _) and part.margins == gap.margins[..end]
+  }
+}
+
 // The position of the gap that a block's top or bottom margin is in.
 internal spec fn Layout.gap_of(self, block: Int, side: Side) -> Int {
   links = @links.get(block) else return -1

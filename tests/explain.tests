@@ -59,6 +59,11 @@ test "the distance between two blocks at different depths is accounted for" {
   expect frame(layout, "text").y - frame(layout, "title").bottom() == 28
 }
 
+test "margins that cancel are still named" {
+  layout = body([leaf("a", 20, spaced(0, 15)), leaf("b", 20, spaced(-15, 0))])
+  expect try reasons(layout, "a", "b") == ["0 = a's bottom margin (15) + b's top margin (-15)"]
+}
+
 test "there's no distance to a block that's earlier, the same or inside" {
   layout = article()
   card = id_of(layout, "card")

@@ -1,8 +1,8 @@
 // Checks the rules in NOTES.md on whole documents, without reference to how they're laid out.
 
 import blockflow {
-  Band, Block, BlockId, Cause, Placed, Layout, LayoutError, Length, Rect, Side, Space, Style,
-  lay_out,
+  Band, Block, BlockId, Cause, Placed, Layout, LayoutError, Length, Margin, Rect, Side, Space,
+  Style, lay_out,
 }
 import ./documents { for_documents, measure }
 import ./helpers { merged }
@@ -114,6 +114,9 @@ fn expect_gaps_add_up(layout: Layout) {
       if bands is some(found) {
         expect_path(found, above.frame.bottom(), below.frame.y)
         expect_parts_of_page(whole, found)
+        if above.frame.height > 0 and below.frame.height > 0 {
+          expect_margins_are_named(layout, upper, lower, found)
+        }
       }
     }
   }
@@ -195,6 +198,20 @@ fn expect_parts_of_page(whole: [Band], bands: [Band]) {
         )
       }
       else => expect whole.has(band)
+    }
+  }
+}
+
+// Expects the bands to name every margin from the bottom of `upper` to the top of `lower`.
+fn expect_margins_are_named(layout: Layout, upper: BlockId, lower: BlockId, bands: [Band]) {
+  for id, block in layout.blocks {
+    for side in Side.all {
+      size = if side is :top { block.margin.top } else { block.margin.bottom }
+      is_outside = comes_before(layout, (id, side), (upper, :bottom))
+        or comes_before(layout, (lower, :top), (id, side))
+      if size == 0 or is_outside { continue }
+      margin = Margin { block: id, side, size }
+      expect bands.any(band => band.cause is :margins(gap) and gap.margins.has(margin))
     }
   }
 }
