@@ -4,7 +4,7 @@ must only panic explicitly
 
 part exact/layout
 
-import ./exact/document { Row, Spot, end_of, foot_of, is_nested, spot_of }
+import ./exact/document { Row, Spot, end_of, exit_of, foot_of, is_nested, opened, spot_of }
 import ./exact/outline { is_parent }
 import ./flow { Band, Edge, Flow, is_path }
 import ./gap { Gap, Margin, Side, holds }

@@ -92,6 +92,48 @@ pub fn margins_are_in_their_gaps(
   )
 }
 
+// Margins that touch do merge. The claims above would also hold if each had a gap to itself.
+pub fn touching_margins_merge(
+  root: Block<Int>,
+  page: Space,
+  measure: fn(Int, Length) -> Int,
+) -> Layout {
+  claim if succeeds {
+    every id in 0..result.blocks.size { merges_where_it_touches(result, id) }
+  }
+
+  layout = lay_out(root, page, measure)
+  prove every id in 0..layout.blocks.size { merges_where_it_touches(layout, id) } by {
+    block_merges(layout, id, page)
+  }
+
+  layout
+}
+
+// A block's margins are in one gap with those of its next sibling, its first and last children, and
+// each other if it has nothing inside.
+spec fn merges_where_it_touches(layout: Layout, id: Int) -> Bool {
+  opaque
+  rows = layout.document()
+  if not 0 <= id < min(rows.size, layout.blocks.size) { return false }
+  Row { depth, style, leaf, .. } = rows[id]
+  end = end_of(rows, id + 1, depth)
+  (above, below) = (layout.gap_of(id, :top), layout.gap_of(id, :bottom))
+  is_open_above = not layout.is_closed(id, :top) and (leaf else 0) == 0
+  is_open_below = not layout.is_closed(id, :bottom)
+    and style.height is :auto
+    and style.min_height is :auto
+    and style.max_height is :auto
+
+  (if rows.get(end)?.depth == depth { layout.gap_of(end, :top) == below })
+    and (if is_open_above and id + 1 < end { layout.gap_of(id + 1, :top) == above })
+    and (if is_open_above and is_open_below and id + 1 == end { above == below })
+    and if is_open_below and id + 1 < end and layout.blocks[id].content.height > 0 {
+      last_child = parent_of(rows, end, depth + 2)
+      layout.gap_of(last_child, :bottom) == below
+    }
+}
+
 // Rule 4, for any two blocks. A band's own claims say that a gap is as tall as its margins make it.
 pub fn distance_is_explained(
   root: Block<Int>,

@@ -129,6 +129,8 @@ pub spec fn is_placed(block: Placed, links: Links, rows: [Row], id: Int, page: S
     and is_parent(rows, id, rows[id].depth, block.parent)
     and links.end == end_of(rows, id + 1, rows[id].depth)
     and lies_at(block, spot_of(rows, id, page.room()))
+    and links.top.gap == opened(rows, id, page.room()).start
+    and links.bottom.gap == exit_of(rows, id, page.room()).cursor.stops.size
 }
 
 pub spec fn lies_at(block: Placed, spot: Spot) -> Bool {

@@ -75,7 +75,9 @@ spec fn Walk.has_left_rows(self) -> Bool {
 }
 
 spec fn is_like(span: Span, exit: Exit) -> Bool {
-  span.top == exit.top and span.content_height == exit.height
+  span.top == exit.top
+    and span.content_height == exit.height
+    and span.bottom_edge.gap == exit.cursor.stops.size
 }
 
 // The depth of a block that's directly inside `parent`.
