@@ -16,7 +16,7 @@ import ./flow { Band, is_path }
 import ./gap { Margin, holds }
 import ./page { Layout, Placed, is_margin_of, lies_at }
 import ./sizing { Space }
-import ./style { Style }
+import ./style { Extent, MarginSize, PaddingSize, Style }
 import ./tree { Block }
 import ./units { BlockId, Length }
 
@@ -313,14 +313,17 @@ pub fn with_and_without(
 
 // Whether a style has no margins, padding or border above or below, and asks for no height.
 spec fn is_bare(style: Style) -> Bool {
-  style.margin.top is :auto | :fixed(0)
-    and style.margin.bottom is :auto | :fixed(0)
-    and style.padding.top is :fixed(0)
-    and style.padding.bottom is :fixed(0)
+  no_margins: [MarginSize] = [:auto, :fixed(0), :percent(0)]
+  no_padding: [PaddingSize] = [:fixed(0), :percent(0)]
+  no_height: [Extent] = [:auto, :fixed(0), :percent(0)]
+  no_margins.has(style.margin.top)
+    and no_margins.has(style.margin.bottom)
+    and no_padding.has(style.padding.top)
+    and no_padding.has(style.padding.bottom)
     and style.border.top == 0
     and style.border.bottom == 0
-    and style.height is :auto | :fixed(0)
-    and style.min_height is :auto | :fixed(0)
+    and no_height.has(style.height)
+    and no_height.has(style.min_height)
 }
 
 spec fn is_unmoved(first: Layout, second: Layout, at: Int) -> Bool {
