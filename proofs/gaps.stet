@@ -57,8 +57,6 @@ proof fn top_stays_open(rows: [Row], id: Int, page: Room) {
   claim if block.shape.above() == 0 and (rows[id].leaf else 0) == 0 {
     after(rows[..id + 1], page).leave_to(rows[id].depth + 1).cursor.stops.size == block.start
   }
-
-  last_row_is_open(rows, id + 1, page)
 }
 
 proof fn bottom_stays_open(rows: [Row], id: Int, page: Room) {

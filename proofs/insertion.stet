@@ -95,7 +95,6 @@ proof fn meets_after_row(pair: Pair, id: Int, depth: Int) {
 
   last_row_is_open(pair.rows, id + 1, pair.page)
   prove pair.measures_alike(id)
-  prove pair.rows[id].leaf == pair.longer[other].leaf
   a = after(pair.rows[..id + 1], pair.page)
   b = after(pair.longer[..other + 1], pair.page)
   leave_alike(a, b, a.open.size, depth)
