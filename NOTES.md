@@ -1,18 +1,25 @@
 # Notes
 
 ## Open questions
-SPEC.md is a short brief. Where it's silent, this package follows CSS 2.1's normal flow. These are
-the cases where that leaves room for doubt, and what was decided.
+SPEC.md is a short brief. Where it's silent, this package follows CSS 2.1's normal flow, apart from
+the first two cases here. Each says what was decided.
 
-- **Does a last child's bottom margin escape a block that has a height limit?** Only if the limit
-  changes nothing. When a minimum or a maximum sets the height, the two bottom edges no longer
-  touch, so the child's margin stays inside and adds nothing to the height. The same goes for a block
-  whose content is pulled above its own top by negative margins, since its height stops at 0.
+- **Does a last child's bottom margin escape if negative margins pull the child above its parent's
+  top?** No. The parent's height stops at 0, so the two bottom edges don't touch, and the margin is
+  cut off. A block holds two lines of 10, and the second has margins of -20 and 30: the next block
+  is at 30. With -21, it's at 0. CSS would still merge the margin, and put it at 30.
+- **Does it escape a block that has a height limit?** Only if the limit changes nothing. When a
+  minimum or a maximum sets the height, the child's margin stays inside and adds nothing to the
+  height. So raising a minimum can move what follows up: around a line of 40 with a bottom margin of
+  30, a minimum of 40 puts the next block at 70, and one of 41 puts it at 41. The alternative is to
+  merge the margin whenever `height` is `:auto`.
 - **Is a block with a height or a minimum height "empty"?** Not unless that comes to 0. A block is
   empty when it has no height, no padding or border above or below, and only empty blocks inside. A
   leaf that measures 0 counts as nothing inside.
 - **Can padding and borders make a block larger than its maximum?** Yes, with `:border_box`. They
   never shrink, so for rule 6 they count as a minimum.
+- **Does padding that rounds to 0 keep margins apart?** No, so on a narrow page, margins can merge
+  through a small percentage. The alternative is to round padding up to 1.
 - **What unit are lengths in?** Whole numbers of whatever unit the caller likes, so that sums are
   exact.
 
@@ -28,7 +35,7 @@ the cases where that leaves room for doubt, and what was decided.
    that names the block.
 
 ## Other rules
-- Percentages round toward 0. Padding that rounds to 0 doesn't keep margins apart.
+- Percentages round toward 0.
 - A percentage that comes to more than `max_length` is refused, even on a maximum or a right margin
   that would have had no effect.
 - If margins tie for largest or most negative, the first in the document is named.

@@ -55,7 +55,8 @@ pub type Problem = walk.Problem
 // root's percentages, and never cuts anything off.
 //
 // `measure` returns a leaf's height at a width. It's called once for each leaf, in document order,
-// and a failure of its own is passed on.
+// and a failure of its own is passed on. If it lays out another document, turn that one's
+// LayoutError into a type of your own, since the id in it isn't one of this document's.
 pub fn lay_out<Leaf: Owned, E>(
   root: Block<Leaf>,
   space: Space,
