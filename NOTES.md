@@ -1,40 +1,48 @@
 # Notes
 
 ## Open questions
-SPEC.md is a short brief. Where it's silent, this package follows CSS 2.1's normal flow, apart from
-the first two cases here. Each says what was decided.
+These are cases that the rules for rows leave open. Each says what was decided.
 
-- **Does a last child's bottom margin escape if negative margins pull the child above its parent's
-  top?** No. The parent's height stops at 0, so the two bottom edges don't touch, and the margin is
-  cut off. A block holds two lines of 10, and the second has margins of -20 and 30: the next block
-  is at 30. With -21, it's at 0. CSS would still merge the margin, and put it at 30.
-- **Does it escape a block that has a height limit?** Only if the limit changes nothing. When a
-  minimum or a maximum sets the height, the child's margin stays inside and adds nothing to the
-  height. So raising a minimum can move what follows up: around a line of 40 with a bottom margin of
-  30, a minimum of 40 puts the next block at 70, and one of 41 puts it at 41. The alternative is to
-  merge the margin whenever `height` is `:auto`.
-- **Is a block with a height or a minimum height "empty"?** Not unless that comes to 0. A block is
-  empty when it has no height, no padding or border above or below, and only empty blocks inside. A
-  leaf that measures 0 counts as nothing inside.
-- **Can padding and borders make a block larger than its maximum?** Yes, with `:border_box`. They
-  never shrink, so for rule 6 they count as a minimum.
-- **Does padding that rounds to 0 keep margins apart?** No, so on a narrow page, margins can merge
-  through a small percentage. The alternative is to round padding up to 1.
-- **What unit are lengths in?** Whole numbers of whatever unit the caller likes, so that sums are
-  exact.
+- **Is a negative margin under a column's last block part of the room below it?** No. It's cut off,
+  as in any block, so that unfilled height is room that can be seen. A line of 40 with a bottom
+  margin of -10, in a column that's 60 high, leaves 10 cut off and 20 unfilled. The alternative is
+  30 unfilled.
+- **Where is content set if negative margins make it less than 0 high?** By that negative height. At
+  a column's bottom, its last margin still ends at the bottom. The alternative is to count it as 0.
+- **Is a row empty if its columns have margins?** Yes, if it still has no height, and no column has
+  any once it has grown. An explanation that passes such a row is the one gap that it lies in, so it
+  doesn't name the margins inside. One that starts or ends inside the row does.
 
 ## Rules that must always hold
 1. Merged margins equal the largest positive one plus the most negative one.
 2. Margins never merge through padding or a border.
-3. Inserting an empty block with no margins, padding or border moves nothing else.
-4. Every gap is explained: what's named for it adds up to exactly the distance that I see.
-5. A block's margins, borders, padding and content fill its parent's width exactly.
+3. Inserting an empty block with no margins, padding or border moves nothing else. Adding a column
+   doesn't count as that.
+4. Every gap is explained: what's named for it adds up to exactly the distance that I see. There's no
+   gap between two columns of one row, or between the blocks in them.
+5. A block's margins, borders, padding and content fill its parent's width exactly. A row's columns
+   do that together, and lie edge to edge.
 6. A block is never smaller than its minimum, nor larger than its maximum unless the minimum is
    larger still.
 7. No document crashes my program, however deep or large it is. It's laid out, or I get an error
    that names the block.
+8. No content changes any column's width.
+9. Each leaf is measured once, in document order, and time stays nearly in proportion to the number
+   of blocks, however wide or deeply nested the rows are.
 
 ## Other rules
+Where nothing else is said, stacked blocks follow CSS 2.1's normal flow.
+
+- If negative margins pull a last child above its parent's top, the parent's height stops at 0 and
+  the child's bottom margin is cut off. CSS would still merge it.
+- A last child's bottom margin only escapes a block with a height limit if the limit changes nothing.
+  Otherwise it stays inside and adds nothing to the height, so raising a minimum can move what
+  follows up.
+- A block is empty when it has no height, no padding or border above or below, and only empty blocks
+  inside. A height or a minimum that comes to 0 is no height, and a leaf that measures 0 is nothing.
+- Padding and borders never shrink, so with `:border_box` they count as a minimum for rule 6.
+- Padding that rounds to 0 doesn't keep margins apart.
+- Lengths are whole numbers of whatever unit the caller likes.
 - Percentages round toward 0.
 - A percentage that comes to more than `max_length` is refused, even on a maximum or a right margin
   that would have had no effect.
@@ -44,3 +52,27 @@ the first two cases here. Each says what was decided.
 - A centered block that leaves an odd unit over has it on its right.
 - A last child's margin that sticks out of a block's height is explained as cut off, and not as an
   overflow. So is a negative one, as far as it ends above both the child and the block's bottom.
+
+### Rows
+- A row is sized as any block is, and is the parent for its columns' percentages.
+- A column with a fixed or percentage width gets it, within its limits, even with nothing in it.
+- Automatic columns share what's left after those and all the columns' side margins, borders and
+  padding. Each gets the same content width, held within its own limits: the largest that fits, or 0
+  if none does. Odd units go one each, from the left, to the columns that a larger share would widen.
+- Side margins never merge, and a column's automatic margins are 0. The last column's right margin is
+  whatever is left, and is negative if the columns stick out.
+- A row's top and bottom margins merge as any block's do, and through it if it's empty. A column's
+  merge with nothing. Those inside a column stay inside it, and count toward its height.
+- Every column starts at the top of the row's content, after its own top margin. A row's automatic
+  height is that of its tallest column with its margins, within the row's limits.
+- A column with an automatic height then grows, up to its maximum, until with its margins it fills
+  the row. It never shrinks, and percentage heights inside it still count as automatic.
+- A column sets its content, margins included, at its top, middle or bottom. In the middle, an odd
+  unit goes below. Content that doesn't fit starts at the top.
+- An explanation that passes a whole row follows the column that was tallest before any grew,
+  counting its margins, and the leftmost in a tie.
+- Room above or below a column's content is that column's unfilled height. What a column leaves of
+  its row, or sticks out of it, is explained as for any last child.
+- A row with no columns is laid out as a group with no children.
+- A position inside a column is held to `max_length` from the start of the column's content, as well
+  as from the top of the page.
