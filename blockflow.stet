@@ -98,22 +98,22 @@ pub fn lay_out<Leaf: Owned, E>(
   for id, Entry { block, parent } in root.in_order() {
     invariant progress.is_ready()
       and progress.page == space
-      and has_outline(progress.rows, lines[..id])
-    invariant is_start_of(progress.rows, lines, space.room(), measure)
+      and has_outline(progress.items, lines[..id])
+    invariant is_start_of(progress.items, lines, space.room(), measure)
 
-    proof shows_too_large(progress.rows, lines, space.room(), measure)
-    spec earlier = progress.rows
+    proof shows_too_large(progress.items, lines, space.room(), measure)
+    spec earlier = progress.items
     width = progress.enter(block.name, block.style, parent)
     if block.content is :leaf(leaf) {
       height = measure(leaf, width)
-      proof opens_as_before(earlier, with_height(progress.rows, height), space.room())
-      proof shows_too_large(with_height(progress.rows, height), lines, space.room(), measure)
+      proof opens_as_before(earlier, with_height(progress.items, height), space.room())
+      proof shows_too_large(with_height(progress.items, height), lines, space.room(), measure)
       progress.add_content(id, height)
     }
 
-    proof opens_as_before(earlier, progress.rows, space.room())
+    proof opens_as_before(earlier, progress.items, space.room())
   }
 
-  proof shows_too_large(progress.rows, lines, space.room(), measure)
+  proof shows_too_large(progress.items, lines, space.room(), measure)
   progress.finish()
 }

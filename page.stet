@@ -4,7 +4,7 @@ must only panic explicitly
 
 part exact/layout
 
-import ./exact/document { Row, Spot, end_of, exit_of, foot_of, is_nested, opened, spot_of }
+import ./exact/document { Item, Spot, end_of, exit_of, foot_of, is_nested, opened, spot_of }
 import ./exact/outline { is_parent }
 import ./flow { Band, Edge, Flow, is_path }
 import ./gap { Gap, Margin, Side, holds }
@@ -47,16 +47,16 @@ pub type Layout {
   flow: Flow,
 
   // The document that was laid out, with each leaf's height. Only claims can read it.
-  rows: ProofOnly<List<Row>>,
+  items: ProofOnly<List<Item>>,
 }
 
 internal fn Layout.new(
   take blocks: List<Placed>,
   take links: List<Links>,
   take flow: Flow,
-  rows: ProofOnly<List<Row>>,
+  items: ProofOnly<List<Item>>,
 ) -> Layout {
-  Layout { blocks, height: max(flow.y, 0), links, flow, rows }
+  Layout { blocks, height: max(flow.y, 0), links, flow, items }
 }
 
 // Returns the first block that has this name.

@@ -7,7 +7,7 @@ part proofs/gaps, proofs/insertion, proofs/sizes
 import ./blockflow { lay_out }
 import ./exact/cursor { Cursor }
 import ./exact/document {
-  Open, Row, Spot, State, after, end_of, exit_of, foot_of, last_row_is_open, parent_of, top_of,
+  Open, Item, Spot, State, after, end_of, exit_of, foot_of, last_item_is_open, parent_of, top_of,
   has_outline, is_nested, opened, spot_of, stays_open,
 }
 import ./exact/outline { Line, is_parent, outline }
@@ -114,10 +114,10 @@ pub fn touching_margins_merge(
 // each other if it has nothing inside.
 spec fn merges_where_it_touches(layout: Layout, id: Int) -> Bool {
   opaque
-  rows = layout.document()
-  if not 0 <= id < min(rows.size, layout.blocks.size) { return false }
-  Row { depth, style, leaf, .. } = rows[id]
-  end = end_of(rows, id + 1, depth)
+  items = layout.document()
+  if not 0 <= id < min(items.size, layout.blocks.size) { return false }
+  Item { depth, style, leaf, .. } = items[id]
+  end = end_of(items, id + 1, depth)
   (above, below) = (layout.gap_of(id, :top), layout.gap_of(id, :bottom))
   is_open_above = not layout.is_closed(id, :top) and (leaf else 0) == 0
   is_open_below = not layout.is_closed(id, :bottom)
@@ -125,11 +125,11 @@ spec fn merges_where_it_touches(layout: Layout, id: Int) -> Bool {
     and style.min_height is :auto
     and style.max_height is :auto
 
-  (if rows.get(end)?.depth == depth { layout.gap_of(end, :top) == below })
+  (if items.get(end)?.depth == depth { layout.gap_of(end, :top) == below })
     and (if is_open_above and id + 1 < end { layout.gap_of(id + 1, :top) == above })
     and (if is_open_above and is_open_below and id + 1 == end { above == below })
     and if is_open_below and id + 1 < end and layout.blocks[id].content.height > 0 {
-      last_child = parent_of(rows, end, depth + 2)
+      last_child = parent_of(items, end, depth + 2)
       layout.gap_of(last_child, :bottom) == below
     }
 }

@@ -6,7 +6,7 @@ part proofs/edges, proofs/walk
 
 import ./exact/cursor { Exit }
 import ./exact/document {
-  Open, Row, State, Spot, after, document_fits, end_of, exit_of, is_nested, opened, parent_of,
+  Open, Item, State, Spot, after, document_fits, end_of, exit_of, is_nested, opened, parent_of,
   spot_of, top_of,
 }
 import ./exact/outline { is_parent }
@@ -52,12 +52,12 @@ pub type Walk {
   open: List<BlockId> = [],
 
   // The document so far, for claims.
-  pub readonly rows: ProofOnly<List<Row>> = proof_only([]),
+  pub readonly items: ProofOnly<List<Item>> = proof_only([]),
 }
   claim every method except [visit] { @page == old @page }
 
 internal fn Walk.new(page: Space) -> Walk {
-  claim result.is_ready() and result.rows.is_empty() and result.page == page
+  claim result.is_ready() and result.items.is_empty() and result.page == page
 
   Walk { page, flow: Flow.new() }
 }
@@ -73,15 +73,15 @@ fn Walk.error(self, block: BlockId, problem: Problem) -> LayoutError {
 // Starts the next block in the document, and returns the width of its content.
 internal fn Walk.enter(edit self, name: Str, style: Style, parent: BlockId?) -> Length
     fails LayoutError {
-  spec row = Row { depth: depth_under(old @rows, parent), name, style, leaf: none }
-  spec state = after(old @rows, (old @page).room()).leave_to(row.depth)
+  spec item = Item { depth: depth_under(old @items, parent), name, style, leaf: none }
+  spec state = after(old @items, (old @page).room()).leave_to(item.depth)
 
-  proved require @is_ready() and is_parent(@rows, @rows.size, row.depth, parent)
+  proved require @is_ready() and is_parent(@items, @items.size, item.depth, parent)
   claim never panics
-  claim if succeeds { @rows == old @rows + [row] }
+  claim if succeeds { @items == old @items + [item] }
   claim if succeeds { @is_ready() and result == state.next(style).shape.width }
   claim if fails error {
-    is_refusal(error, old @rows + [row]) and not state.enter(style).fits
+    is_refusal(error, old @items + [item]) and not state.enter(style).fits
   }
 
   @leave_up_to(parent)
@@ -103,7 +103,7 @@ internal fn Walk.enter(edit self, name: Str, style: Style, parent: BlockId?) -> 
   width = visit.sizes.width
   @visits.push(visit)
   @open.push(id)
-  @rows = proof_only(@rows + [row])
+  @items = proof_only(@items + [item])
   proof {
     enter_keeps_edges(before, self)
     adding_keeps_margins(
@@ -114,7 +114,7 @@ internal fn Walk.enter(edit self, name: Str, style: Style, parent: BlockId?) -> 
       @visits[id].sizes.margin.top,
       before.flow.bands.size,
     )
-    enter_keeps_valid(before, self, row)
+    enter_keeps_valid(before, self, item)
   }
 
   width
@@ -122,26 +122,26 @@ internal fn Walk.enter(edit self, name: Str, style: Style, parent: BlockId?) -> 
 
 // Gives a leaf the height that the caller measured.
 internal fn Walk.add_content(edit self, leaf: BlockId, measured: Int) fails LayoutError {
-  spec rows = with_height(old @rows, measured)
+  spec items = with_height(old @items, measured)
 
-  proved require @is_ready() and leaf == @rows.size - 1 and @rows[leaf].leaf is none
+  proved require @is_ready() and leaf == @items.size - 1 and @items[leaf].leaf is none
   claim never panics
-  claim if succeeds { @rows == rows }
+  claim if succeeds { @items == items }
   claim if succeeds { @is_ready() }
   claim if fails error {
     error.block == leaf
-      and error.name == rows[leaf].name
+      and error.name == items[leaf].name
       and if measured < 0 {
         error.problem == :negative_height(measured)
       } else {
-        error.problem is :too_large and not after(rows, @page.room()).fits
+        error.problem is :too_large and not after(items, @page.room()).fits
       }
   }
 
   if measured < 0 { fail @error(leaf, :negative_height(measured)) }
   height = Length.of(measured) else fail @error(leaf, :too_large)
   @flow.add_content(leaf, height) catch _ { fail @error(leaf, :too_large) }
-  @rows = proof_only(rows)
+  @items = proof_only(items)
   proof {
     content_keeps_edges(old self, self, height)
     moving_keeps_margins(old self, self)
@@ -150,20 +150,20 @@ internal fn Walk.add_content(edit self, leaf: BlockId, measured: Int) fails Layo
 
 // Leaves every block that's open inside `outer`, or every block at all if that's none.
 fn Walk.leave_up_to(edit self, outer: BlockId?) {
-  spec depth = depth_under(old @rows, outer)
+  spec depth = depth_under(old @items, outer)
 
   proved require @is_valid() and @is_open(outer)
   claim never panics
-  claim @rows == old @rows
+  claim @items == old @items
   claim if succeeds { @is_valid() and @open.size == depth and @is_open(outer) }
   claim if fails error {
-    is_refusal(error, @rows) and not after(@rows, @page.room()).leave_to(depth).fits
+    is_refusal(error, @items) and not after(@items, @page.room()).leave_to(depth).fits
   }
 
   while @open.last() != outer and @open.pop() is some(id) {
     invariant @is_valid() and @is_open(outer)
 
-    proof stays_too_large(after(@rows, @page.room()), @open.size, depth)
+    proof stays_too_large(after(@items, @page.room()), @open.size, depth)
 
     spec before = Walk { ..self, open: @open + [id] }
     Visit { sizes, gap_above, .. } = @visit(id)
@@ -177,17 +177,17 @@ fn Walk.leave_up_to(edit self, outer: BlockId?) {
 }
 
 internal fn Walk.finish(take self) -> Layout fails LayoutError {
-  spec rows = old @rows
+  spec items = old @items
 
-  proved require @is_ready() and not rows.is_empty()
+  proved require @is_ready() and not items.is_empty()
   claim never panics
-  claim if succeeds { result.document() == rows and result.is_exact(old @page) }
+  claim if succeeds { result.document() == items and result.is_exact(old @page) }
   claim if succeeds {
     result.has_edges() and result.has_margins() and result.is_in_order()
   }
 
   claim if fails error {
-    is_refusal(error, rows) and not document_fits(rows, (old @page).room())
+    is_refusal(error, items) and not document_fits(items, (old @page).room())
   }
 
   @leave_up_to(none)
@@ -199,7 +199,7 @@ internal fn Walk.finish(take self) -> Layout fails LayoutError {
   var blocks = List<Placed>(), links = List<Links>()
   for id, visit in @visits {
     invariant blocks.size == id and links.size == id
-    invariant every done in 0..id { is_placed(blocks[done], links[done], rows, done, @page) }
+    invariant every done in 0..id { is_placed(blocks[done], links[done], items, done, @page) }
 
     // This is what ties each rectangle to the bands that explain it.
     invariant every done in 0..id { is_finished(@visits[done], blocks[done], links[done], @flow) }
@@ -217,11 +217,11 @@ internal fn Walk.finish(take self) -> Layout fails LayoutError {
       if parent >= min(blocks.size, links.size) { panic("a parent comes before its children") }
       (blocks[parent].frame.y, links[parent].top)
     } else {
-      prove span.top == spot_of(rows, id, @page.room()).top
+      prove span.top == spot_of(items, id, @page.room()).top
       (to_offset(span.top) catch _ { fail @error(id, :too_large) }, span.top_edge)
     }
 
-    prove top == top_of(rows, id, @page.room())
+    prove top == top_of(items, id, @page.room())
     bottom_edge = if span.bottom_edge == span.top_edge { top_edge } else { span.bottom_edge }
 
     blocks.push(place(visit, top, span.content_height) catch _ { fail @error(id, :too_large) })
@@ -229,7 +229,7 @@ internal fn Walk.finish(take self) -> Layout fails LayoutError {
   }
 
   spec (closed, all_links) = (self, links)
-  layout = Layout.new(blocks, links, take @flow, proof_only(rows))
+  layout = Layout.new(blocks, links, take @flow, proof_only(items))
   proof {
     finish_keeps_margins(closed, layout, all_links)
     finish_keeps_order(settled, closed.flow, layout, all_links)

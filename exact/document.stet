@@ -7,23 +7,23 @@ import ./shape { Room, Shape, is_in_range, shape_of, style_fits }
 import ../style { Style }
 
 // A line of an outline whose leaves have been replaced by their heights.
-pub type Row = Line<Int>
+pub type Item = Line<Int>
 
-// Whether the rows are these lines, apart from what their leaves are.
-pub spec fn has_outline<Leaf: Owned>(rows: [Row], lines: [Line<Leaf>]) -> Bool {
-  rows.size == lines.size and every id, row in rows {
+// Whether the items are these lines, apart from what their leaves are.
+pub spec fn has_outline<Leaf: Owned>(items: [Item], lines: [Line<Leaf>]) -> Bool {
+  items.size == lines.size and every id, item in items {
     line = lines[id]
-    row.depth == line.depth
-      and row.name == line.name
-      and row.style == line.style
-      and (row.leaf is none) == (line.leaf is none)
+    item.depth == line.depth
+      and item.name == line.name
+      and item.style == line.style
+      and (item.leaf is none) == (line.leaf is none)
   }
 }
 
-// Whether no row is more than one level deeper than the one before it.
-pub spec fn is_nested(rows: [Row]) -> Bool {
-  every id, row in rows {
-    0 <= row.depth <= if id == 0 { 0 } else { rows[id - 1].depth + 1 }
+// Whether no item is more than one level deeper than the one before it.
+pub spec fn is_nested(items: [Item]) -> Bool {
+  every id, item in items {
+    0 <= item.depth <= if id == 0 { 0 } else { items[id - 1].depth + 1 }
   }
 }
 
@@ -84,63 +84,67 @@ pub spec fn State.leave_to(self, depth: Int) -> State {
   }
 }
 
-// The state after the top edges and the content of all these rows.
-pub spec fn after(rows: [Row], page: Room) -> State {
+// The state after the top edges and the content of all these items.
+pub spec fn after(items: [Item], page: Room) -> State {
   claim result.page == page
 
-  row = rows.last() else return State { page }
-  after(rows[..rows.size - 1], page)
-    .leave_to(row.depth)
-    .enter(row.style)
-    .add_content(row.leaf else 0)
+  item = items.last() else return State { page }
+  after(items[..items.size - 1], page)
+    .leave_to(item.depth)
+    .enter(item.style)
+    .add_content(item.leaf else 0)
 }
 
-pub spec fn opened(rows: [Row], id: Int, page: Room) -> Open {
-  require 0 <= id < rows.size
+pub spec fn opened(items: [Item], id: Int, page: Room) -> Open {
+  require 0 <= id < items.size
 
-  after(rows[..id], page).leave_to(rows[id].depth).next(rows[id].style)
+  after(items[..id], page).leave_to(items[id].depth).next(items[id].style)
 }
 
-// The first row from `from` on that's no deeper than `depth`, or else the end of the document.
-pub spec fn end_of(rows: [Row], from: Int, depth: Int) -> Int {
-  require 0 <= from <= rows.size
-  claim from <= result <= rows.size and (result == rows.size or rows[result].depth <= depth)
-  claim every i in from..result { rows[i].depth > depth }
-  decreases rows.size - from
+// The first item from `from` on that's no deeper than `depth`, or else the end of the document.
+pub spec fn end_of(items: [Item], from: Int, depth: Int) -> Int {
+  require 0 <= from <= items.size
+  claim from <= result <= items.size and (result == items.size or items[result].depth <= depth)
+  claim every i in from..result { items[i].depth > depth }
+  decreases items.size - from
 
-  if from == rows.size or rows[from].depth <= depth { from } else { end_of(rows, from + 1, depth) }
-}
-
-// The last of the first `count` rows that's less deep than `depth`, or else -1.
-pub spec fn parent_of(rows: [Row], count: Int, depth: Int) -> Int {
-  require 0 <= count <= rows.size
-  claim -1 <= result < count and (result == -1 or rows[result].depth < depth)
-  claim every i in result + 1..count { rows[i].depth >= depth }
-
-  if count == 0 or rows[count - 1].depth < depth {
-    count - 1
+  if from == items.size or items[from].depth <= depth {
+    from
   } else {
-    parent_of(rows, count - 1, depth)
+    end_of(items, from + 1, depth)
   }
 }
 
-pub spec fn exit_of(rows: [Row], id: Int, page: Room) -> Exit {
-  require 0 <= id < rows.size
+// The last of the first `count` items that's less deep than `depth`, or else -1.
+pub spec fn parent_of(items: [Item], count: Int, depth: Int) -> Int {
+  require 0 <= count <= items.size
+  claim -1 <= result < count and (result == -1 or items[result].depth < depth)
+  claim every i in result + 1..count { items[i].depth >= depth }
 
-  depth = rows[id].depth
-  after(rows[..end_of(rows, id + 1, depth)], page).leave_to(depth + 1).exit()
+  if count == 0 or items[count - 1].depth < depth {
+    count - 1
+  } else {
+    parent_of(items, count - 1, depth)
+  }
+}
+
+pub spec fn exit_of(items: [Item], id: Int, page: Room) -> Exit {
+  require 0 <= id < items.size
+
+  depth = items[id].depth
+  after(items[..end_of(items, id + 1, depth)], page).leave_to(depth + 1).exit()
 }
 
 // A block whose top margin merges with its parent's starts where the parent does.
-pub spec fn top_of(rows: [Row], id: Int, page: Room) -> Int {
-  require 0 <= id < rows.size
+pub spec fn top_of(items: [Item], id: Int, page: Room) -> Int {
+  require 0 <= id < items.size
   decreases id
 
-  parent = parent_of(rows, id, rows[id].depth)
-  if parent >= 0 and opened(rows, parent, page).start == opened(rows, id, page).start {
-    top_of(rows, parent, page)
+  parent = parent_of(items, id, items[id].depth)
+  if parent >= 0 and opened(items, parent, page).start == opened(items, id, page).start {
+    top_of(items, parent, page)
   } else {
-    exit_of(rows, id, page).top
+    exit_of(items, id, page).top
   }
 }
 
@@ -148,11 +152,11 @@ pub spec fn top_of(rows: [Row], id: Int, page: Room) -> Int {
 // is the height of its content.
 pub spec data Spot { shape: Shape, x: Int, top: Int, height: Int }
 
-pub spec fn spot_of(rows: [Row], id: Int, page: Room) -> Spot {
-  require 0 <= id < rows.size
+pub spec fn spot_of(items: [Item], id: Int, page: Room) -> Spot {
+  require 0 <= id < items.size
 
-  Open { shape, x, .. } = opened(rows, id, page)
-  Spot { shape, x, top: top_of(rows, id, page), height: exit_of(rows, id, page).height }
+  Open { shape, x, .. } = opened(items, id, page)
+  Spot { shape, x, top: top_of(items, id, page), height: exit_of(items, id, page).height }
 }
 
 pub spec fn Spot.fits(self) -> Bool {
@@ -164,41 +168,41 @@ pub spec fn Spot.fits(self) -> Bool {
 }
 
 // The cursor at the foot of the page.
-pub spec fn foot_of(rows: [Row], page: Room) -> Cursor {
-  after(rows, page).leave_to(0).cursor.close_gap()
+pub spec fn foot_of(items: [Item], page: Room) -> Cursor {
+  after(items, page).leave_to(0).cursor.close_gap()
 }
 
 // Whether every size and position in a whole document is within the limit on lengths.
-pub spec fn document_fits(rows: [Row], page: Room) -> Bool {
-  after(rows, page).leave_to(0).fits
-    and foot_of(rows, page).fits()
-    and every id in 0..rows.size { spot_of(rows, id, page).fits() }
+pub spec fn document_fits(items: [Item], page: Room) -> Bool {
+  after(items, page).leave_to(0).fits
+    and foot_of(items, page).fits()
+    and every id in 0..items.size { spot_of(items, id, page).fits() }
 }
 
-pub proof fn last_row_is_open(rows: [Row], count: Int, page: Room) {
-  require is_nested(rows), 0 <= count <= rows.size
-  claim after(rows[..count], page).open.size
-    == if count == 0 { 0 } else { rows[count - 1].depth + 1 }
+pub proof fn last_item_is_open(items: [Item], count: Int, page: Room) {
+  require is_nested(items), 0 <= count <= items.size
+  claim after(items[..count], page).open.size
+    == if count == 0 { 0 } else { items[count - 1].depth + 1 }
   decreases count
 
-  if count > 0 { last_row_is_open(rows, count - 1, page) }
+  if count > 0 { last_item_is_open(items, count - 1, page) }
 }
 
-// A block is open for as long as the rows after it are deeper.
-pub proof fn stays_open(rows: [Row], id: Int, count: Int, page: Room) {
-  require is_nested(rows), 0 <= id < count <= rows.size
-  require every inner in id + 1..count { rows[inner].depth > rows[id].depth }
-  claim after(rows[..count], page).open.get(rows[id].depth) == opened(rows, id, page)
+// A block is open for as long as the items after it are deeper.
+pub proof fn stays_open(items: [Item], id: Int, count: Int, page: Room) {
+  require is_nested(items), 0 <= id < count <= items.size
+  require every inner in id + 1..count { items[inner].depth > items[id].depth }
+  claim after(items[..count], page).open.get(items[id].depth) == opened(items, id, page)
   decreases count
 
-  last_row_is_open(rows, count - 1, page)
-  if id + 1 < count { stays_open(rows, id, count - 1, page) }
+  last_item_is_open(items, count - 1, page)
+  if id + 1 < count { stays_open(items, id, count - 1, page) }
 }
 
-// How a block is entered doesn't depend on the rows after it.
-pub proof fn opens_as_before(rows: [Row], longer: [Row], page: Room) {
-  require longer.size == rows.size + 1, longer[..rows.size] == rows
-  claim every id in 0..rows.size { opened(longer, id, page) == opened(rows, id, page) }
-  claim opened(longer, rows.size, page)
-    == after(rows, page).leave_to(longer[rows.size].depth).next(longer[rows.size].style)
+// How a block is entered doesn't depend on the items after it.
+pub proof fn opens_as_before(items: [Item], longer: [Item], page: Room) {
+  require longer.size == items.size + 1, longer[..items.size] == items
+  claim every id in 0..items.size { opened(longer, id, page) == opened(items, id, page) }
+  claim opened(longer, items.size, page)
+    == after(items, page).leave_to(longer[items.size].depth).next(longer[items.size].style)
 }

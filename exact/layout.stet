@@ -4,7 +4,7 @@
 part of page
 
 // The outline that was laid out, with each leaf's height.
-internal spec fn Layout.document(self) -> [Row] { @rows }
+internal spec fn Layout.document(self) -> [Item] { @items }
 
 internal spec fn Layout.is_made_of(self, links: [Links], flow: Flow) -> Bool {
   @links == links and @flow == flow
@@ -78,7 +78,7 @@ internal spec fn Layout.comes_before(self, a: Int, a_side: Side, b: Int, b_side:
 internal spec fn Layout.is_closed(self, id: Int, side: Side) -> Bool {
   block = @blocks.get(id) else return false
   match side {
-    :top => block.border.top > 0 or block.padding.top > 0 or (@rows.get(id)?.leaf else 0) > 0
+    :top => block.border.top > 0 or block.padding.top > 0 or (@items.get(id)?.leaf else 0) > 0
     :bottom => block.border.bottom > 0 or block.padding.bottom > 0
   }
 }
@@ -113,24 +113,24 @@ pub spec fn is_linked(flow: Flow, block: Placed, links: Links) -> Bool {
 internal spec fn Layout.is_exact(self, page: Space) -> Bool {
   opaque
 
-  claim if result { @blocks.size == @rows.size }
+  claim if result { @blocks.size == @items.size }
 
-  @height == max(foot_of(@rows, page.room()).y(), 0)
+  @height == max(foot_of(@items, page.room()).y(), 0)
     and @height == max(@flow.y, 0)
-    and is_nested(@rows)
-    and @blocks.size == @rows.size
-    and @links.size == @rows.size
-    and every id in 0..@rows.size { is_placed(@blocks[id], @links[id], @rows, id, page) }
+    and is_nested(@items)
+    and @blocks.size == @items.size
+    and @links.size == @items.size
+    and every id in 0..@items.size { is_placed(@blocks[id], @links[id], @items, id, page) }
 }
 
-pub spec fn is_placed(block: Placed, links: Links, rows: [Row], id: Int, page: Space) -> Bool {
-  0 <= id < rows.size
-    and block.name == rows[id].name
-    and is_parent(rows, id, rows[id].depth, block.parent)
-    and links.end == end_of(rows, id + 1, rows[id].depth)
-    and lies_at(block, spot_of(rows, id, page.room()))
-    and links.top.gap == opened(rows, id, page.room()).start
-    and links.bottom.gap == exit_of(rows, id, page.room()).cursor.stops.size
+pub spec fn is_placed(block: Placed, links: Links, items: [Item], id: Int, page: Space) -> Bool {
+  0 <= id < items.size
+    and block.name == items[id].name
+    and is_parent(items, id, items[id].depth, block.parent)
+    and links.end == end_of(items, id + 1, items[id].depth)
+    and lies_at(block, spot_of(items, id, page.room()))
+    and links.top.gap == opened(items, id, page.room()).start
+    and links.bottom.gap == exit_of(items, id, page.room()).cursor.stops.size
 }
 
 pub spec fn lies_at(block: Placed, spot: Spot) -> Bool {

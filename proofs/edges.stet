@@ -23,7 +23,7 @@ spec fn is_in_flow(visit: Visit, flow: Flow) -> Bool {
 // The first gap that a margin inside this block could be in.
 spec fn Walk.first_inside(self, id: Int) -> Int {
   visit = @visits.get(id) else return 0
-  is_closed = visit.sizes.top_inset() > 0 or (@rows.get(id)?.leaf else 0) > 0
+  is_closed = visit.sizes.top_inset() > 0 or (@items.get(id)?.leaf else 0) > 0
   visit.gap_above + if is_closed { 1 } else { 0 }
 }
 
@@ -62,7 +62,7 @@ proof fn enter_keeps_edges(before: Walk, walk: Walk) {
   spec id = before.visits.size
 
   require before.is_valid(), walk.visits.size == id + 1, walk.visits[..id] == before.visits
-  require walk.rows.size == id + 1, walk.rows[..id] == before.rows
+  require walk.items.size == id + 1, walk.items[..id] == before.items
   require walk.visits[id].exit is none, walk.visits[id].gap_above == before.flow.bands.size
   require walk.first_inside(id) <= walk.flow.bands.size
   require walk.flow.extends(
@@ -83,8 +83,8 @@ proof fn enter_keeps_edges(before: Walk, walk: Walk) {
 
 proof fn content_keeps_edges(before: Walk, walk: Walk, height: Length) {
   require before.is_ready(), walk.visits == before.visits, walk.flow.extends(before.flow, [], 0)
-  require before.rows.last() is some(row) and row.leaf is none
-  require walk.rows == with_height(before.rows, height),
+  require before.items.last() is some(item) and item.leaf is none
+  require walk.items == with_height(before.items, height),
     height == 0 or before.flow.bands.size < walk.flow.bands.size
   claim walk.has_edges()
 
@@ -102,7 +102,7 @@ proof fn leave_keeps_edges(before: Walk, walk: Walk, id: BlockId) {
     and end == walk.visits.size
     and walk.flow.has_span(span, walk.visits[id].sizes, walk.visits[id].gap_above)
     and span.bottom_edge.gap == walk.flow.bands.size
-  require walk.rows == before.rows
+  require walk.items == before.items
   require walk.visits[id].sizes.bottom_inset() == 0 or before.flow.bands.size < walk.flow.bands.size
   require walk.flow.extends(
     before.flow,
@@ -229,7 +229,7 @@ proof fn finish_keeps_margins(walk: Walk, layout: Layout, links: [Links]) {
 
 proof fn finish_keeps_order(walk: Walk, flow: Flow, layout: Layout, links: [Links]) {
   require walk.is_valid(),
-    layout.document() == walk.rows,
+    layout.document() == walk.items,
     is_layout_of(walk.visits, flow, layout, links)
   claim layout.is_in_order()
 }

@@ -22,49 +22,49 @@ proof fn block_merges(layout: Layout, id: Int, page: Space) {
   require layout.is_exact(page), 0 <= id < layout.blocks.size
   claim merges_where_it_touches(layout, id)
 
-  rows = layout.document()
-  end = end_of(rows, id + 1, rows[id].depth)
-  if rows.get(end)?.depth == rows[id].depth { sibling_starts_there(rows, id, page.room()) }
-  top_stays_open(rows, id, page.room())
-  bottom_stays_open(rows, id, page.room())
-  if id + 1 < end { last_child_ends_there(rows, id, page.room()) }
+  items = layout.document()
+  end = end_of(items, id + 1, items[id].depth)
+  if items.get(end)?.depth == items[id].depth { sibling_starts_there(items, id, page.room()) }
+  top_stays_open(items, id, page.room())
+  bottom_stays_open(items, id, page.room())
+  if id + 1 < end { last_child_ends_there(items, id, page.room()) }
 }
 
 // The cursor just before a block's bottom edge.
-spec fn inside_end(rows: [Row], id: Int, page: Room) -> Cursor {
-  require 0 <= id < rows.size
+spec fn inside_end(items: [Item], id: Int, page: Room) -> Cursor {
+  require 0 <= id < items.size
 
-  after(rows[..end_of(rows, id + 1, rows[id].depth)], page).leave_to(rows[id].depth + 1).cursor
+  after(items[..end_of(items, id + 1, items[id].depth)], page).leave_to(items[id].depth + 1).cursor
 }
 
-proof fn sibling_starts_there(rows: [Row], id: Int, page: Room) {
-  require is_nested(rows), 0 <= id < rows.size
+proof fn sibling_starts_there(items: [Item], id: Int, page: Room) {
+  require is_nested(items), 0 <= id < items.size
 
-  spec end = end_of(rows, id + 1, rows[id].depth)
+  spec end = end_of(items, id + 1, items[id].depth)
 
-  require rows.get(end)?.depth == rows[id].depth
+  require items.get(end)?.depth == items[id].depth
 
-  claim opened(rows, end, page).start == exit_of(rows, id, page).cursor.stops.size
+  claim opened(items, end, page).start == exit_of(items, id, page).cursor.stops.size
 
-  last_row_is_open(rows, end, page)
+  last_item_is_open(items, end, page)
 }
 
-proof fn top_stays_open(rows: [Row], id: Int, page: Room) {
-  require is_nested(rows), 0 <= id < rows.size
+proof fn top_stays_open(items: [Item], id: Int, page: Room) {
+  require is_nested(items), 0 <= id < items.size
 
-  spec block = opened(rows, id, page)
+  spec block = opened(items, id, page)
 
-  claim if block.shape.above() == 0 and (rows[id].leaf else 0) == 0 {
-    after(rows[..id + 1], page).leave_to(rows[id].depth + 1).cursor.stops.size == block.start
+  claim if block.shape.above() == 0 and (items[id].leaf else 0) == 0 {
+    after(items[..id + 1], page).leave_to(items[id].depth + 1).cursor.stops.size == block.start
   }
 }
 
-proof fn bottom_stays_open(rows: [Row], id: Int, page: Room) {
-  require is_nested(rows), 0 <= id < rows.size
+proof fn bottom_stays_open(items: [Item], id: Int, page: Room) {
+  require is_nested(items), 0 <= id < items.size
 
-  spec block = opened(rows, id, page)
-  spec style = rows[id].style
-  spec (stops, exit) = (inside_end(rows, id, page).stops, exit_of(rows, id, page))
+  spec block = opened(items, id, page)
+  spec style = items[id].style
+  spec (stops, exit) = (inside_end(items, id, page).stops, exit_of(items, id, page))
 
   claim if block.shape.below() == 0
       and style.height is :auto
@@ -74,18 +74,18 @@ proof fn bottom_stays_open(rows: [Row], id: Int, page: Room) {
     exit.cursor.stops.size == stops.size
   }
 
-  stays_open(rows, id, end_of(rows, id + 1, rows[id].depth), page)
+  stays_open(items, id, end_of(items, id + 1, items[id].depth), page)
 }
 
-proof fn last_child_ends_there(rows: [Row], id: Int, page: Room) {
-  require is_nested(rows), 0 <= id < rows.size
+proof fn last_child_ends_there(items: [Item], id: Int, page: Room) {
+  require is_nested(items), 0 <= id < items.size
 
-  spec end = end_of(rows, id + 1, rows[id].depth)
-  spec child = parent_of(rows, end, rows[id].depth + 2)
+  spec end = end_of(items, id + 1, items[id].depth)
+  spec child = parent_of(items, end, items[id].depth + 2)
 
   require id + 1 < end
 
-  claim id < child and exit_of(rows, child, page).cursor == inside_end(rows, id, page)
+  claim id < child and exit_of(items, child, page).cursor == inside_end(items, id, page)
 
-  last_row_is_open(rows, end, page)
+  last_item_is_open(items, end, page)
 }

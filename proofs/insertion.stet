@@ -3,50 +3,50 @@
 
 part of proved
 
-// Two documents, where `longer` has one more row at `at`.
-spec data Pair { rows: [Row], longer: [Row], at: Int, page: Room }
+// Two documents, where `longer` has one more item at `at`.
+spec data Pair { items: [Item], longer: [Item], at: Int, page: Room }
 
 spec fn Pair.is_insertion(self) -> Bool {
-  is_nested(@rows)
+  is_nested(@items)
     and is_nested(@longer)
-    and @longer.size == @rows.size + 1
-    and 0 <= @at <= @rows.size
+    and @longer.size == @items.size + 1
+    and 0 <= @at <= @items.size
     and is_bare(@longer[@at].style)
     and (@longer[@at].leaf else 0) == 0
-    and (@at == @rows.size or @rows[@at].depth <= @longer[@at].depth)
-    and (every id, row in @rows {
+    and (@at == @items.size or @items[@at].depth <= @longer[@at].depth)
+    and (every id, item in @items {
       other = @longer[new_id(id, @at)]
-      other.depth == row.depth and other.style == row.style
+      other.depth == item.depth and other.style == item.style
     })
-    and every id in 0..@rows.size { @measures_alike(id) }
+    and every id in 0..@items.size { @measures_alike(id) }
 }
 
 // A leaf has the same height in both documents, if it has the same width.
 spec fn Pair.measures_alike(self, id: Int) -> Bool {
   opaque
   other = new_id(id, @at)
-  0 <= id < @rows.size
+  0 <= id < @items.size
     and other < @longer.size
-    and (opened(@rows, id, @page).shape.width != opened(@longer, other, @page).shape.width
-      or @rows[id].leaf == @longer[other].leaf)
+    and (opened(@items, id, @page).shape.width != opened(@longer, other, @page).shape.width
+      or @items[id].leaf == @longer[other].leaf)
 }
 
 spec fn is_alike(a: State, b: State) -> Bool {
   a.page == b.page and a.cursor == b.cursor and a.open == b.open
 }
 
-// Whether the two documents are in the same state after these many rows, once they're at `depth`.
+// Whether the two documents are in the same state after these many items, once they're at `depth`.
 spec fn Pair.meets(self, count: Int, other: Int, depth: Int) -> Bool {
-  0 <= count <= @rows.size
+  0 <= count <= @items.size
     and 0 <= other <= @longer.size
     and is_alike(
-      after(@rows[..count], @page).leave_to(depth),
+      after(@items[..count], @page).leave_to(depth),
       after(@longer[..other], @page).leave_to(depth),
     )
 }
 
-// The number of blocks that are open after `count` rows.
-spec fn open_after(rows: [Row], count: Int) -> Int { (rows.get(count - 1)?.depth else -1) + 1 }
+// The number of blocks that are open after `count` items.
+spec fn open_after(items: [Item], count: Int) -> Int { (items.get(count - 1)?.depth else -1) + 1 }
 
 proof fn leave_alike(a: State, b: State, inner: Int, outer: Int) {
   require 0 <= outer <= inner, inner <= a.open.size, inner <= b.open.size
@@ -72,30 +72,30 @@ proof fn meets_across(pair: Pair, depth: Int) {
   claim pair.meets(at, at + 1, depth)
 
   extra = pair.longer[at]
-  last_row_is_open(pair.rows, at, pair.page)
+  last_item_is_open(pair.items, at, pair.page)
 
   // This is the only place where it matters that the block is empty.
   bare_block_changes_nothing(after(pair.longer[..at], pair.page).leave_to(extra.depth), extra.style)
   leave_alike(
-    after(pair.rows[..at], pair.page),
+    after(pair.items[..at], pair.page),
     after(pair.longer[..at + 1], pair.page),
     extra.depth,
     depth,
   )
 }
 
-// If the states meet before a row, they meet after it.
-proof fn meets_after_row(pair: Pair, id: Int, depth: Int) {
+// If the states meet before an item, they meet after it.
+proof fn meets_after_item(pair: Pair, id: Int, depth: Int) {
   spec other = new_id(id, pair.at)
 
-  require pair.is_insertion(), 0 <= id < pair.rows.size, 0 <= depth <= pair.rows[id].depth + 1
-  require pair.meets(id, other, pair.rows[id].depth)
+  require pair.is_insertion(), 0 <= id < pair.items.size, 0 <= depth <= pair.items[id].depth + 1
+  require pair.meets(id, other, pair.items[id].depth)
 
   claim pair.meets(id + 1, other + 1, depth)
 
-  last_row_is_open(pair.rows, id + 1, pair.page)
+  last_item_is_open(pair.items, id + 1, pair.page)
   prove pair.measures_alike(id)
-  a = after(pair.rows[..id + 1], pair.page)
+  a = after(pair.items[..id + 1], pair.page)
   b = after(pair.longer[..other + 1], pair.page)
   leave_alike(a, b, a.open.size, depth)
 }
@@ -103,8 +103,8 @@ proof fn meets_after_row(pair: Pair, id: Int, depth: Int) {
 // `other` is the same point in the longer document. At the empty block, it can be on either side.
 proof fn always_meets(pair: Pair, count: Int, other: Int, depth: Int) {
   require pair.is_insertion(),
-    0 <= count <= pair.rows.size,
-    0 <= depth <= open_after(pair.rows, count)
+    0 <= count <= pair.items.size,
+    0 <= depth <= open_after(pair.items, count)
   require (other == count and count <= pair.at) or (other == count + 1 and count >= pair.at)
   require other != pair.at + 1 or depth <= pair.longer[pair.at].depth
   claim pair.meets(count, other, depth)
@@ -115,62 +115,62 @@ proof fn always_meets(pair: Pair, count: Int, other: Int, depth: Int) {
     meets_across(pair, depth)
   } else {
     if count > 0 {
-      always_meets(pair, count - 1, other - 1, pair.rows[count - 1].depth)
-      meets_after_row(pair, count - 1, depth)
+      always_meets(pair, count - 1, other - 1, pair.items[count - 1].depth)
+      meets_after_item(pair, count - 1, depth)
     }
   }
 }
 
 proof fn opens_alike(pair: Pair, id: Int) {
-  require pair.is_insertion(), 0 <= id < pair.rows.size
-  claim opened(pair.rows, id, pair.page) == opened(pair.longer, new_id(id, pair.at), pair.page)
+  require pair.is_insertion(), 0 <= id < pair.items.size
+  claim opened(pair.items, id, pair.page) == opened(pair.longer, new_id(id, pair.at), pair.page)
 
-  always_meets(pair, id, new_id(id, pair.at), pair.rows[id].depth)
+  always_meets(pair, id, new_id(id, pair.at), pair.items[id].depth)
 }
 
-// A row of the longer document, in terms of the shorter.
+// An item of the longer document, in terms of the shorter.
 proof fn depths_alike(pair: Pair) {
   require pair.is_insertion()
-  claim every id, row in pair.longer {
-    id == pair.at or row.depth == pair.rows[if id < pair.at { id } else { id - 1 }].depth
+  claim every id, item in pair.longer {
+    id == pair.at or item.depth == pair.items[if id < pair.at { id } else { id - 1 }].depth
   }
 }
 
 proof fn exits_alike(pair: Pair, id: Int) {
-  require pair.is_insertion(), 0 <= id < pair.rows.size
-  claim exit_of(pair.rows, id, pair.page) == exit_of(pair.longer, new_id(id, pair.at), pair.page)
+  require pair.is_insertion(), 0 <= id < pair.items.size
+  claim exit_of(pair.items, id, pair.page) == exit_of(pair.longer, new_id(id, pair.at), pair.page)
 
   depths_alike(pair)
-  depth = pair.rows[id].depth
-  end = end_of(pair.rows, id + 1, depth)
+  depth = pair.items[id].depth
+  end = end_of(pair.items, id + 1, depth)
   other = end_of(pair.longer, new_id(id, pair.at) + 1, depth)
 
   always_meets(pair, end, other, depth + 1)
 }
 
 proof fn tops_alike(pair: Pair, id: Int) {
-  require pair.is_insertion(), 0 <= id < pair.rows.size
-  claim top_of(pair.rows, id, pair.page) == top_of(pair.longer, new_id(id, pair.at), pair.page)
+  require pair.is_insertion(), 0 <= id < pair.items.size
+  claim top_of(pair.items, id, pair.page) == top_of(pair.longer, new_id(id, pair.at), pair.page)
   decreases id
 
   depths_alike(pair)
-  parent = parent_of(pair.rows, id, pair.rows[id].depth)
+  parent = parent_of(pair.items, id, pair.items[id].depth)
   opens_alike(pair, id)
   exits_alike(pair, id)
   if parent >= 0 { tops_alike(pair, parent) }
 }
 
 proof fn nothing_moves(first: Layout, second: Layout, at: Int, page: Space) {
-  spec pair = Pair { rows: first.document(), longer: second.document(), at, page: page.room() }
+  spec pair = Pair { items: first.document(), longer: second.document(), at, page: page.room() }
 
   require first.is_exact(page), second.is_exact(page), pair.is_insertion()
 
   claim is_unmoved(first, second, at)
 
-  always_meets(pair, pair.rows.size, pair.longer.size, 0)
-  prove foot_of(pair.rows, pair.page) == foot_of(pair.longer, pair.page)
-  prove every id in 0..pair.rows.size {
-    spot_of(pair.rows, id, pair.page) == spot_of(pair.longer, new_id(id, at), pair.page)
+  always_meets(pair, pair.items.size, pair.longer.size, 0)
+  prove foot_of(pair.items, pair.page) == foot_of(pair.longer, pair.page)
+  prove every id in 0..pair.items.size {
+    spot_of(pair.items, id, pair.page) == spot_of(pair.longer, new_id(id, at), pair.page)
   } by {
     opens_alike(pair, id)
     exits_alike(pair, id)

@@ -50,15 +50,15 @@ proof fn takes_its_offer(layout: Layout, lines: [Line<Int>], id: Int, page: Spac
   }
 }
 
-proof fn exit_keeps_bounds(rows: [Row], id: Int, page: Room) {
-  require is_nested(rows), 0 <= id < rows.size
-  claim is_used(opened(rows, id, page).shape, exit_of(rows, id, page).height)
+proof fn exit_keeps_bounds(items: [Item], id: Int, page: Room) {
+  require is_nested(items), 0 <= id < items.size
+  claim is_used(opened(items, id, page).shape, exit_of(items, id, page).height)
 
-  end = end_of(rows, id + 1, rows[id].depth)
-  stays_open(rows, id, end, page)
+  end = end_of(items, id + 1, items[id].depth)
+  stays_open(items, id, end, page)
   leave_keeps_bounds(
-    after(rows[..end], page).leave_to(rows[id].depth + 1).cursor,
-    opened(rows, id, page),
+    after(items[..end], page).leave_to(items[id].depth + 1).cursor,
+    opened(items, id, page),
   )
 }
 

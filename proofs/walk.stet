@@ -5,27 +5,27 @@ part of walk
 // Whether the walk can take its next block. The last one that it took is still open.
 pub spec fn Walk.is_ready(self) -> Bool {
   opaque
-  @is_valid() and @open.size == (@rows.last()?.depth else -1) + 1
+  @is_valid() and @open.size == (@items.last()?.depth else -1) + 1
 }
 
-// Whether an error says that one of these rows is too large.
-spec fn is_refusal(error: LayoutError, rows: [Row]) -> Bool {
-  error.problem is :too_large and rows.get(error.block)?.name == error.name
+// Whether an error says that one of these items is too large.
+spec fn is_refusal(error: LayoutError, items: [Item]) -> Bool {
+  error.problem is :too_large and items.get(error.block)?.name == error.name
 }
 
-// Whether the walk is where exact/document.stet says that it should be after its rows.
+// Whether the walk is where exact/document.stet says that it should be after its items.
 spec fn Walk.is_valid(self) -> Bool {
-  @rows.size == @visits.size
-    and is_nested(@rows)
-    and @has_open_rows()
-    and @has_entered_rows()
-    and @has_left_rows()
+  @items.size == @visits.size
+    and is_nested(@items)
+    and @has_open_items()
+    and @has_entered_items()
+    and @has_left_items()
     and @is_at(@state())
     and @has_edges()
     and @has_margins()
 }
 
-spec fn Walk.state(self) -> State { after(@rows, @page.room()).leave_to(@open.size) }
+spec fn Walk.state(self) -> State { after(@items, @page.room()).leave_to(@open.size) }
 
 spec fn Visit.opened(self) -> Open {
   Open { shape: @sizes.shape(), x: @content_x, start: @gap_above }
@@ -41,35 +41,35 @@ spec fn Walk.is_at(self, state: State) -> Bool {
 }
 
 // The open blocks are those that haven't been left, and each holds all that came after it.
-spec fn Walk.has_open_rows(self) -> Bool {
-  @rows.size == @visits.size
+spec fn Walk.has_open_items(self) -> Bool {
+  @items.size == @visits.size
     and (every depth, id in @open {
-      id < @rows.size
-        and @rows[id].depth == depth
+      id < @items.size
+        and @items[id].depth == depth
         and @visits[id].exit is none
-        and every later in id + 1..@rows.size { @rows[later].depth > depth }
+        and every later in id + 1..@items.size { @items[later].depth > depth }
     })
     and every id, visit in @visits {
-      @rows[id].depth >= 0 and (visit.exit is not none or @open.get(@rows[id].depth) == id)
+      @items[id].depth >= 0 and (visit.exit is not none or @open.get(@items[id].depth) == id)
     }
 }
 
-spec fn Walk.has_entered_rows(self) -> Bool {
-  @rows.size == @visits.size and every id, visit in @visits {
-    visit.name == @rows[id].name
-      and is_parent(@rows, id, @rows[id].depth, visit.parent)
-      and visit.opened() == opened(@rows, id, @page.room())
+spec fn Walk.has_entered_items(self) -> Bool {
+  @items.size == @visits.size and every id, visit in @visits {
+    visit.name == @items[id].name
+      and is_parent(@items, id, @items[id].depth, visit.parent)
+      and visit.opened() == opened(@items, id, @page.room())
   }
 }
 
-spec fn Walk.has_left_rows(self) -> Bool {
-  @rows.size == @visits.size and every id, visit in @visits {
+spec fn Walk.has_left_items(self) -> Bool {
+  @items.size == @visits.size and every id, visit in @visits {
     if visit.exit is some((span, end)) {
-      depth = @rows[id].depth
-      id < end <= @rows.size
-        and (every inner in id + 1..end { @rows[inner].depth > depth })
-        and (@rows.get(end)?.depth else @open.size) <= depth
-        and is_like(span, after(@rows[..end], @page.room()).leave_to(depth + 1).exit())
+      depth = @items[id].depth
+      id < end <= @items.size
+        and (every inner in id + 1..end { @items[inner].depth > depth })
+        and (@items.get(end)?.depth else @open.size) <= depth
+        and is_like(span, after(@items[..end], @page.room()).leave_to(depth + 1).exit())
     }
   }
 }
@@ -81,13 +81,13 @@ spec fn is_like(span: Span, exit: Exit) -> Bool {
 }
 
 // The depth of a block that's directly inside `parent`.
-pub spec fn depth_under(rows: [Row], parent: BlockId?) -> Int {
-  if parent is some(id) and id < rows.size { rows[id].depth + 1 } else { 0 }
+pub spec fn depth_under(items: [Item], parent: BlockId?) -> Int {
+  if parent is some(id) and id < items.size { items[id].depth + 1 } else { 0 }
 }
 
 // Whether the next block may be directly inside `parent`.
 spec fn Walk.is_open(self, parent: BlockId?) -> Bool {
-  if parent is some(id) { id < @rows.size and @open.get(@rows[id].depth) == id }
+  if parent is some(id) { id < @items.size and @open.get(@items[id].depth) == id }
 }
 
 proof fn stays_too_large(state: State, inner: Int, outer: Int) {
@@ -98,10 +98,10 @@ proof fn stays_too_large(state: State, inner: Int, outer: Int) {
   if outer < inner { stays_too_large(state, inner, outer + 1) }
 }
 
-// Gives the last row a height.
-pub spec fn with_height(rows: [Row], height: Int) -> [Row] {
-  row = rows.last() else return []
-  rows[..rows.size - 1] + [Row { ..row, leaf: height }]
+// Gives the last item a height.
+pub spec fn with_height(items: [Item], height: Int) -> [Item] {
+  item = items.last() else return []
+  items[..items.size - 1] + [Item { ..item, leaf: height }]
 }
 
 // Once every block has been left, what was noted of each is what the whole document gives it.
@@ -109,34 +109,34 @@ proof fn is_settled(walk: Walk, id: Int) {
   require walk.is_valid(), walk.open.is_empty(), 0 <= id < walk.visits.size
 
   spec visit = walk.visits[id]
-  spec depth = walk.rows[id].depth
+  spec depth = walk.items[id].depth
 
-  claim (visit.parent else -1) == parent_of(walk.rows, id, depth)
+  claim (visit.parent else -1) == parent_of(walk.items, id, depth)
   claim visit.exit is some((span, end))
-    and end == end_of(walk.rows, id + 1, depth)
-    and is_like(span, exit_of(walk.rows, id, walk.page.room()))
+    and end == end_of(walk.items, id + 1, depth)
+    and is_like(span, exit_of(walk.items, id, walk.page.room()))
 }
 
-proof fn enter_keeps_valid(before: Walk, walk: Walk, row: Row) {
-  spec id = before.rows.size
-  spec entered = before.state().enter(row.style)
+proof fn enter_keeps_valid(before: Walk, walk: Walk, item: Item) {
+  spec id = before.items.size
+  spec entered = before.state().enter(item.style)
 
   require before.is_valid(), walk.page == before.page
-  require walk.rows == before.rows + [row], row.depth == before.open.size, row.leaf is none
-  require walk.open.size == row.depth + 1,
-    walk.open[..row.depth] == before.open,
-    walk.open[row.depth] == id
+  require walk.items == before.items + [item], item.depth == before.open.size, item.leaf is none
+  require walk.open.size == item.depth + 1,
+    walk.open[..item.depth] == before.open,
+    walk.open[item.depth] == id
   require walk.visits.size == id + 1, walk.visits[..id] == before.visits
-  require walk.visits[id].name == row.name, walk.visits[id].exit is none
-  require is_parent(before.rows, id, row.depth, walk.visits[id].parent)
-  require walk.visits[id].opened() == before.state().next(row.style)
+  require walk.visits[id].name == item.name, walk.visits[id].exit is none
+  require is_parent(before.items, id, item.depth, walk.visits[id].parent)
+  require walk.visits[id].opened() == before.state().next(item.style)
   require entered.fits, walk.flow.cursor() == entered.cursor
 
   require walk.has_edges(), walk.has_margins()
 
   claim walk.is_ready()
 
-  prove walk.rows[..id] == before.rows
+  prove walk.items[..id] == before.items
   prove walk.state() == entered
-  prove walk.has_open_rows()
+  prove walk.has_open_items()
 }
