@@ -4,8 +4,8 @@
 must only panic explicitly
 
 import ./exact/shape {
-  Around, Bounds, Room, Shape, content_size, extent_of, is_in_range, margin_of, padding_of,
-  shape_of, share, style_fits,
+  Around, Bounds, Room, Shape, Wish, content_size, extent_of, is_in_range, margin_of, padding_of,
+  shape_of, share, style_fits, wish_fits, wish_of,
 }
 import ./style { Extent, MarginSize, PaddingSize, Sides, SignedPercent, Style }
 import ./units { Length, Offset, TooLarge, to_length, to_offset }
@@ -21,6 +21,15 @@ pub data Limits { preferred: Length? = none, minimum: Length = 0, maximum: Lengt
 
 // The width and the height are those of the content.
 pub data Sizes { margin: UsedMargins, border: Sides, padding: Sides, width: Length, height: Limits }
+
+// What a style asks for, before a width is chosen. Automatic margins are 0.
+pub data Request {
+  margin: UsedMargins,
+  border: Sides,
+  padding: Sides,
+  width: Limits,
+  height: Limits,
+}
 
 // Where the limits conflict, the minimum wins.
 pub spec fn Limits.allows(self, size: Int) -> Bool {
@@ -68,6 +77,35 @@ pub fn resolve(style: Style, space: Space) -> Sizes fails TooLarge {
       == space.width
   }
 
+  asked = Request.of(style, space)
+  room = space.width - asked.beside()
+  width = asked.width.choose(room)
+  share = left_share(style, room - width)
+
+  // Whatever was asked for, the right margin is what's left. It's negative if the block sticks out.
+  asked.grant(width, asked.margin.left + share, asked.margin.right + room - width - share)
+}
+
+// The margins, borders and padding on both sides of the content.
+pub fn Request.beside(self) -> Int {
+  @margin.left + @border.left + @padding.left + @padding.right + @border.right + @margin.right
+}
+
+// The sizes of a block that's given this width, and these left and right margins.
+pub fn Request.grant(self, width: Int, left: Int, right: Int) -> Sizes fails TooLarge {
+  Sizes {
+    margin: UsedMargins { ..@margin, left: to_offset(left), right: to_offset(right) },
+    border: @border,
+    padding: @padding,
+    width: to_length(width),
+    height: @height,
+  }
+}
+
+pub fn Request.of(style: Style, space: Space) -> Request fails TooLarge {
+  claim succeeds == wish_fits(style, space.room())
+  claim if succeeds { result.wish() == wish_of(style, space.room()) }
+
   border = style.border
   padding = Sides {
     top: resolve_padding(style.padding.top, space.width),
@@ -94,21 +132,14 @@ pub fn resolve(style: Style, space: Space) -> Sizes fails TooLarge {
     if is_inclusive { down } else { 0 },
   )
 
-  asked_left = resolve_margin(style.margin.left, space.width)
-  room = space.width - across - asked_left - resolve_margin(style.margin.right, space.width)
-  width = to_length(widths.choose(room))
-  left = to_offset(asked_left + left_share(style, room - width))
-
   margin = UsedMargins {
     top: resolve_margin(style.margin.top, space.width),
-    // Whatever was asked for, the right margin is what's left. It's negative if the block sticks
-    // out.
-    right: to_offset(space.width - left - across - width),
+    right: resolve_margin(style.margin.right, space.width),
     bottom: resolve_margin(style.margin.bottom, space.width),
-    left,
+    left: resolve_margin(style.margin.left, space.width),
   }
 
-  Sizes { margin, border, padding, width, height: heights }
+  Request { margin, border, padding, width: widths, height: heights }
 }
 
 // How much of the spare width goes to the left margin. A block that's too wide isn't centered,
@@ -184,12 +215,22 @@ pub spec fn Sizes.shape(self) -> Shape {
     border: around(@border),
     padding: around(@padding),
     width: @width,
-    height: Bounds {
-      preferred: @height.preferred,
-      minimum: @height.minimum,
-      maximum: @height.maximum,
-    },
+    height: @height.bounds(),
   }
+}
+
+pub spec fn Request.wish(self) -> Wish {
+  Wish {
+    margin: @margin.around(),
+    border: around(@border),
+    padding: around(@padding),
+    width: @width.bounds(),
+    height: @height.bounds(),
+  }
+}
+
+pub spec fn Limits.bounds(self) -> Bounds {
+  Bounds { preferred: @preferred, minimum: @minimum, maximum: @maximum }
 }
 
 pub spec fn around(sides: Sides) -> Around {

@@ -15,6 +15,24 @@ pub spec data Around { top: Int, right: Int, bottom: Int, left: Int }
 pub spec data Bounds { preferred: Int?, minimum: Int, maximum: Int? }
 pub spec data Shape { margin: Around, border: Around, padding: Around, width: Int, height: Bounds }
 
+// What a style asks for, before a width is chosen.
+pub spec data Wish {
+  margin: Around,
+  border: Around,
+  padding: Around,
+  width: Bounds,
+  height: Bounds,
+}
+
+pub spec fn Wish.across(self) -> Int {
+  @border.left + @padding.left + @padding.right + @border.right
+}
+
+pub spec fn Wish.shape(self, width: Int, left: Int, right: Int) -> Shape {
+  margin = Around { ..@margin, left, right }
+  Shape { margin, border: @border, padding: @padding, width, height: @height }
+}
+
 pub spec fn Shape.above(self) -> Int { @border.top + @padding.top }
 pub spec fn Shape.below(self) -> Int { @border.bottom + @padding.bottom }
 pub spec fn Shape.before(self) -> Int { @border.left + @padding.left }
@@ -70,7 +88,7 @@ pub spec fn content_size(extent: Extent, whole: Int?, included: Int) -> Int? {
   max((try extent_of(extent, whole)) - included, 0)
 }
 
-pub spec fn shape_of(style: Style, room: Room) -> Shape {
+pub spec fn wish_of(style: Style, room: Room) -> Wish {
   opaque
   border = Around {
     top: style.border.top,
@@ -101,41 +119,53 @@ pub spec fn shape_of(style: Style, room: Room) -> Shape {
     maximum: content_size(style.max_height, room.height, over),
   }
 
-  asked = margin_of(style.margin.left, room.width)
-  available = room.width - across - asked - margin_of(style.margin.right, room.width)
-  width = widths.used(available)
+  margin = Around {
+    top: margin_of(style.margin.top, room.width),
+    right: margin_of(style.margin.right, room.width),
+    bottom: margin_of(style.margin.bottom, room.width),
+    left: margin_of(style.margin.left, room.width),
+  }
+
+  Wish { margin, border, padding, width: widths, height }
+}
+
+pub spec fn shape_of(style: Style, room: Room) -> Shape {
+  opaque
+  wish = wish_of(style, room)
+  available = room.width - wish.across() - wish.margin.left - wish.margin.right
+  width = wish.width.used(available)
   spare = max(available - width, 0)
   left = match (style.margin.left, style.margin.right) {
     (:auto, :auto) => spare / 2
     (:auto, _) => spare
-    else => asked
+    else => wish.margin.left
   }
 
-  margin = Around {
-    top: margin_of(style.margin.top, room.width),
-    right: room.width - left - across - width,
-    bottom: margin_of(style.margin.bottom, room.width),
-    left,
-  }
-
-  Shape { margin, border, padding, width, height }
+  wish.shape(width, left, room.width - left - wish.across() - width)
 }
 
-// Whether all that a style asks for, and all that it's given, is within the limit on lengths.
-pub spec fn style_fits(style: Style, room: Room) -> Bool {
+// Whether all that a style asks for is within the limit on lengths.
+pub spec fn wish_fits(style: Style, room: Room) -> Bool {
   opaque
-  shape = shape_of(style, room)
-  is_in_range(shape.before() + shape.after())
-    and is_in_range(shape.above() + shape.below())
-    and is_in_range(shape.width)
-    and is_in_range(shape.margin.top)
-    and is_in_range(shape.margin.bottom)
-    and is_in_range(shape.margin.left)
-    and is_in_range(shape.margin.right)
-    and is_in_range(margin_of(style.margin.left, room.width))
-    and is_in_range(margin_of(style.margin.right, room.width))
+  wish = wish_of(style, room)
+  is_in_range(wish.across())
+    and is_in_range(wish.border.top + wish.padding.top + wish.padding.bottom + wish.border.bottom)
+    and is_in_range(wish.margin.top)
+    and is_in_range(wish.margin.bottom)
+    and is_in_range(wish.margin.left)
+    and is_in_range(wish.margin.right)
     and extents_fit(style.width, style.min_width, style.max_width, room.width)
     and extents_fit(style.height, style.min_height, style.max_height, room.height)
+}
+
+// Whether the width and the side margins that a block is given are within that limit.
+pub spec fn Shape.fits(self) -> Bool {
+  is_in_range(@width) and is_in_range(@margin.left) and is_in_range(@margin.right)
+}
+
+pub spec fn style_fits(style: Style, room: Room) -> Bool {
+  opaque
+  wish_fits(style, room) and shape_of(style, room).fits()
 }
 
 spec fn extents_fit(preferred: Extent, minimum: Extent, maximum: Extent, whole: Int?) -> Bool {
