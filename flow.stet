@@ -7,12 +7,14 @@
 
 must only panic explicitly
 
-part exact/bands
+part exact/bands, passage
 
+import ./exact/column { Stand }
 import ./exact/cursor { Cursor }
 import ./exact/shape { is_in_range }
 import ./gap { Gap, Margin, Side, highest, lowest, merged_size, named }
 import ./sizing { Sizes }
+import ./style { Align }
 import ./units { BlockId, Length, Offset, TooLarge, to_length, to_offset }
 
 // What takes up a stretch of the page. `spare` is the part of a block's height that its content
@@ -82,23 +84,33 @@ pub data Edge { gap: Size, passed: Size }
 // since it may still move to its parent's.
 pub data Span { top: Int, content_height: Length, top_edge: Edge, bottom_edge: Edge }
 
-pub type Flow { pub readonly bands: List<Band>, pub readonly y: Offset, pub readonly open_gap: Gap }
-  // The bands account for every move since the top of the page.
-  claim every i in 0..@bands.size { @bands[i].top == reached(@bands, i) }
-  claim @y == reached(@bands, @bands.size)
+pub type Flow {
+  pub readonly start: Offset,
+  pub readonly bands: List<Band>,
+  pub readonly y: Offset,
+  pub readonly open_gap: Gap,
+}
+  // The bands account for every move since the start.
+  claim every i in 0..@bands.size { @bands[i].top == reached(@start, @bands, i) }
+  claim @y == reached(@start, @bands, @bands.size)
 
   // Its gaps are whole.
   claim every band in @bands { band.cause is not :rest_of_gap(_, _) }
 
   // A gap that has closed never gets another margin.
-  claim every method { (old @bands).is_prefix_of(@bands) }
+  claim every method { @start == old @start and (old @bands).is_prefix_of(@bands) }
 
 // Where the first `count` bands end.
-spec fn reached(bands: [Band], count: Int) -> Int {
-  if 0 < count <= bands.size { bands[count - 1].bottom } else { 0 }
+spec fn reached(start: Int, bands: [Band], count: Int) -> Int {
+  if 0 < count <= bands.size { bands[count - 1].bottom } else { start }
 }
 
-pub fn Flow.new() -> Flow { Flow { bands: [], y: 0, open_gap: Gap.new() } }
+pub fn Flow.new(start: Offset = 0) -> Flow {
+  Flow { start, bands: [], y: start, open_gap: Gap.new() }
+}
+
+// How far the flow reaches, with the margins that are still merging.
+pub fn Flow.reach(self) -> Int { @y + @open_gap.size() }
 
 // Passes a block's top margin, border and padding. Returns the gap that its top margin is in.
 pub fn Flow.enter(edit self, block: BlockId, sizes: Sizes) -> Size fails TooLarge {
@@ -127,8 +139,7 @@ pub fn Flow.enter(edit self, block: BlockId, sizes: Sizes) -> Size fails TooLarg
   @open_gap.add(Margin { block, side: :top, size: sizes.margin.top })
   if sizes.top_inset() > 0 {
     @close_gap()
-    @move_to(@y + sizes.border.top, :border(block, :top))
-    @move_to(@y + sizes.padding.top, :padding(block, :top))
+    @pass_top_inset(block, sizes)
   }
 
   gap_above
@@ -192,7 +203,7 @@ internal fn Flow.leave(edit self, block: BlockId, sizes: Sizes, gap_above: Size)
   span = if is_empty {
     // An empty block lies inside a gap, after the margins that have merged so far.
     edge = Edge { gap: gap_above, passed: @open_gap.margins.size }
-    Span { top: @y + @open_gap.size(), content_height: 0, top_edge: edge, bottom_edge: edge }
+    Span { top: @reach(), content_height: 0, top_edge: edge, bottom_edge: edge }
   } else {
     if is_hollow { @close_gap() }
     above = @bands.get(gap_above) else panic("gap_above comes from enter")
@@ -237,17 +248,31 @@ fn Flow.end_box(edit self, block: BlockId, sizes: Sizes, top: Offset) -> Length 
 
   // Otherwise that margin merges with the block's own, if it's the content that set the height.
   if has_inset or sizes.height.preferred is not none or height != natural {
-    (content_end, bottom) = (@y, content_top + height)
-    @close_gap()
-
-    // The gap only counts as far as it leads from the content toward the bottom.
-    @move_to(@y.clamp(min(content_end, bottom), max(content_end, bottom)), :cut_off(block))
-    @move_to(bottom, :spare(block))
-    @move_to(@y + sizes.padding.bottom, :padding(block, :bottom))
-    @move_to(@y + sizes.border.bottom, :border(block, :bottom))
+    @fill_to(content_top + height, block)
+    @pass_bottom_inset(block, sizes)
   }
 
   height
+}
+
+// Moves from the end of a block's content to the bottom of the room for it, keeping margins inside.
+fn Flow.fill_to(edit self, bottom: Int, block: BlockId) {
+  content_end = @y
+  @close_gap()
+
+  // The gap only counts as far as it leads from the content toward the bottom.
+  @move_to(@y.clamp(min(content_end, bottom), max(content_end, bottom)), :cut_off(block))
+  @move_to(bottom, :spare(block))
+}
+
+fn Flow.pass_top_inset(edit self, block: BlockId, sizes: Sizes) {
+  @move_to(@y + sizes.border.top, :border(block, :top))
+  @move_to(@y + sizes.padding.top, :padding(block, :top))
+}
+
+fn Flow.pass_bottom_inset(edit self, block: BlockId, sizes: Sizes) {
+  @move_to(@y + sizes.padding.bottom, :padding(block, :bottom))
+  @move_to(@y + sizes.border.bottom, :border(block, :bottom))
 }
 
 // Ends the open gap. It gets a band even if it has no margins, since blocks already refer to it.
@@ -259,7 +284,7 @@ pub fn Flow.close_gap(edit self) fails TooLarge {
     @cursor() == next and @extends(old self, [], 0) and @bands.size == old @bands.size + 1
   }
 
-  bottom = to_offset(@y + @open_gap.size())
+  bottom = to_offset(@reach())
   @bands.push(Band { top: @y, bottom, cause: :margins(replace(edit @open_gap, Gap.new())) })
   @y = bottom
 }

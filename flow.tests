@@ -56,3 +56,41 @@ test "an empty block's margins merge with each other, and leave the gap open" {
     == Span { top: 10, content_height: 0, top_edge: edge(0, 1), bottom_edge: edge(0, 1) }
   expect flow.bands.is_empty() and flow.open_gap.size() == 25
 }
+
+// Leads through column 1 of row 0, whose content is at 100. It holds a leaf that's 20 high.
+fn through_column(style: Style, align: Align, row_height: Length) -> Passage {
+  inner = sizes_of(Style { margin: Margins.vertical(3, 5) })
+  var content = Flow.new()
+  gap_above = content.enter(2, inner)
+  content.add_content(2, 20)
+  _ = content.leave(2, inner, gap_above)
+
+  sizes = sizes_of(Style { ..style, margin: Margins.vertical(4, 6) })
+  Bay { column: 1, sizes, align, row: 0, row_top: 100, row_height }.lead_through(content)
+}
+
+test "a column's margins merge with nothing, and those inside it stay inside" {
+  passage = through_column(Style {}, :top, 38)
+  expect moves(passage.flow) == [4, 3, 20, 5, 6, 0]
+  expect (passage.top, passage.height, passage.origin, passage.flow.y) == (104, 28, 104, 138)
+}
+
+test "a column grows to fill its row, and sets its content in the room that it gains" {
+  expect moves(through_column(Style {}, :top, 49).flow) == [4, 3, 20, 5, 11, 6, 0]
+  expect moves(through_column(Style {}, :middle, 49).flow) == [4, 5, 3, 20, 5, 6, 6, 0]
+  expect moves(through_column(Style {}, :bottom, 49).flow) == [4, 11, 3, 20, 5, 6, 0]
+  expect moves(through_column(Style { padding: Padding.all(2) }, :bottom, 49).flow)
+    == [4, 2, 7, 3, 20, 5, 2, 6, 0]
+}
+
+test "a column only grows up to its maximum, and only if its height is automatic" {
+  style = each(Style { max_height: :fixed(30) }, Style { height: :fixed(30) })
+  flow = through_column(style, :top, 49).flow
+  expect moves(flow) == [4, 3, 20, 5, 2, 6, 9, 0]
+  expect flow.bands[4].cause == :spare(1) and flow.bands[6].cause == :spare(0)
+}
+
+test "a column never shrinks, and content that doesn't fit starts at the top" {
+  expect moves(through_column(Style {}, each(Align.all), 30).flow) == [4, 3, 20, 5, 6, -6, -2, 0]
+  expect through_column(Style { height: :fixed(9) }, each(Align.all), 90).origin == 104
+}

@@ -57,6 +57,11 @@ pub fn Limits.choose(self, natural: Int) -> Int {
 pub fn Sizes.top_inset(self) -> Int { @border.top + @padding.top }
 pub fn Sizes.bottom_inset(self) -> Int { @border.bottom + @padding.bottom }
 
+// The margins, borders and padding above and below the content.
+pub fn Sizes.above_and_below(self) -> Int {
+  @margin.top + @top_inset() + @bottom_inset() + @margin.bottom
+}
+
 // The space that a block offers its children.
 pub fn Sizes.inner_space(self) -> Space {
   Space { width: @width, height: @height.preferred.map(size => Length(@height.choose(size))) }

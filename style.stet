@@ -24,6 +24,9 @@ pub type PaddingSize = fixed(Length) | percent(Percent)
 // too.
 pub type BoxSizing = content_box | border_box
 
+// Where a column sets its content, if there's room to spare.
+pub type Align = top | middle | bottom
+
 pub data Margins {
   top: MarginSize = :fixed(0),
   right: MarginSize = :fixed(0),

@@ -17,6 +17,7 @@ pub spec fn Flow.cursor(self) -> Cursor {
   claim result.y() == @y and result.fits()
 
   Cursor {
+    start: @start,
     stops: @bands.map(band => Int(band.bottom)),
     highest: highest(@open_gap.margins),
     lowest: lowest(@open_gap.margins),
@@ -33,18 +34,22 @@ pub spec fn Flow.is_gap(self, at: Int) -> Bool {
   at == @bands.size or @bands.get(at)?.cause is :margins(_)
 }
 
+// Where the band at this position starts.
+pub spec fn Flow.y_at(self, at: Int) -> Int { reached(@start, @bands, at) }
+
 // Whether an edge is at `y`.
 pub spec fn Flow.has_edge(self, edge: Edge, y: Int) -> Bool {
   opaque
   margins = @margins_at(edge.gap)
   @is_gap(edge.gap)
     and edge.passed <= margins.size
-    and y == reached(@bands, edge.gap) + merged_size(margins[..edge.passed])
+    and y == @y_at(edge.gap) + merged_size(margins[..edge.passed])
 }
 
 // Whether this flow carries on from an earlier one, with no new margins but these, in that gap.
 pub spec fn Flow.extends(self, earlier: Flow, added: [Margin], gap: Int) -> Bool {
-  earlier.bands.is_prefix_of(@bands)
+  @start == earlier.start
+    and earlier.bands.is_prefix_of(@bands)
     and @is_gap(earlier.bands.size)
     and every at in 0..=@bands.size {
       @margins_at(at) == earlier.margins_at(at) + if at == gap { added } else { [] }
@@ -62,4 +67,61 @@ pub spec fn Flow.has_span(self, span: Span, sizes: Sizes, gap_above: Size) -> Bo
     } else {
       gap_above < span.bottom_edge.gap <= @bands.size and span.top == @bands[gap_above].bottom
     }
+}
+
+// Whether this flow has all of another's gaps, after `skipped` bands and moved down by `distance`.
+pub spec fn Flow.has_copy(self, other: Flow, skipped: Int, distance: Int) -> Bool {
+  0 <= skipped and skipped + other.bands.size <= @bands.size and every at in 0..=other.bands.size {
+    @is_gap(skipped + at) == other.is_gap(at)
+      and @margins_at(skipped + at) == other.margins_at(at)
+      and @y_at(skipped + at) == other.y_at(at) + distance
+  }
+}
+
+// Whether a column's own margins are each alone in a gap, with none but its content's between them.
+pub spec fn Passage.has_margins(self, column: BlockId, sizes: Sizes, content: Flow) -> Bool {
+  last = @skipped + content.bands.size
+  @top_edge.gap == 0
+    and 0 < @skipped <= last < @bottom_edge.gap < @flow.bands.size
+    and every at in 0..=@flow.bands.size {
+      @skipped <= at <= last
+        or @flow.margins_at(at)
+          == if at == 0 {
+            named(column, :top, sizes.margin.top)
+          } else if at == @bottom_edge.gap {
+            named(column, :bottom, sizes.margin.bottom)
+          } else {
+            []
+          }
+    }
+}
+
+// Whether a flow starts and ends with a gap, and has nothing after that.
+pub spec fn Flow.has_ends(self) -> Bool {
+  @bands.size > 0
+    and @has_edge(Edge { gap: 0, passed: 0 }, @start)
+    and @has_edge(Edge { gap: @bands.size - 1, passed: 0 }, @y)
+}
+
+pub spec fn Bay.stand(self, content: Flow) -> Stand {
+  Stand {
+    shape: @sizes.shape(),
+    align: @align,
+    content: content.cursor(),
+    row_top: @row_top,
+    row_height: @row_height,
+  }
+}
+
+// Whether a passage leads through this column, with its content where exact/column.stet says.
+pub spec fn Passage.is_through(self, bay: Bay, content: Flow) -> Bool {
+  stand = bay.stand(content)
+  sizes = bay.sizes
+  (@top == stand.top() and @height == stand.height() and @origin == stand.origin())
+    and (@flow.start == bay.row_top and @flow.y == bay.row_top + bay.row_height)
+    and @flow.has_ends()
+    and @flow.has_edge(@top_edge, @top)
+    and @flow.has_edge(@bottom_edge, @top + sizes.top_inset() + @height + sizes.bottom_inset())
+    and @flow.has_copy(content, @skipped, @origin)
+    and @has_margins(bay.column, sizes, content)
 }

@@ -5,9 +5,10 @@ import ./shape { Shape, is_in_range }
 
 // `stops` has where each band so far ends. The others are the largest positive and the most
 // negative of the margins that are still merging.
-pub spec data Cursor { stops: [Int] = [], highest: Int = 0, lowest: Int = 0 }
+pub spec data Cursor { start: Int = 0, stops: [Int] = [], highest: Int = 0, lowest: Int = 0 }
 
-pub spec fn Cursor.y(self) -> Int { @stops.last() else 0 }
+pub spec fn Cursor.y(self) -> Int { @stops.last() else @start }
+pub spec fn Cursor.reach(self) -> Int { @y() + @highest + @lowest }
 
 pub spec fn Cursor.fits(self) -> Bool {
   every stop in @stops { is_in_range(stop) }
@@ -20,7 +21,7 @@ pub spec fn Cursor.merge(self, margin: Int) -> Cursor {
 }
 
 pub spec fn Cursor.close_gap(self) -> Cursor {
-  Cursor { stops: @stops + [@y() + @highest + @lowest] }
+  Cursor { start: @start, stops: @stops + [@reach()] }
 }
 
 pub spec fn Cursor.move(self, distance: Int) -> Cursor {
@@ -45,7 +46,7 @@ pub spec fn Cursor.leave(self, shape: Shape, start: Int) -> Exit {
   opaque
   is_hollow = start == @stops.size
   exit = if is_hollow and shape.below() == 0 and shape.height.used(0) == 0 {
-    Exit { top: @y() + @highest + @lowest, height: 0, cursor: self }
+    Exit { top: @reach(), height: 0, cursor: self }
   } else {
     inside = if is_hollow { @close_gap() } else { self }
     inside.end_box(shape, inside.stops.get(start) else 0)
