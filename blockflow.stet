@@ -16,6 +16,7 @@ import ./style
 import ./tree
 import ./units
 import ./walk { Walk, with_height }
+import ./widths { ColumnTooLarge }
 
 pub const max_length = units.max_length
 pub type Length = units.Length
@@ -25,7 +26,10 @@ pub type BlockId = units.BlockId
 // What goes in.
 pub type Block<Leaf: Owned> = tree.Block<Leaf>
 pub type Content<Leaf: Owned> = tree.Content<Leaf>
+pub type Column<Leaf: Owned> = tree.Column<Leaf>
+pub type Align = style.Align
 pub type Entry<Leaf: Owned> = tree.Entry<Leaf>
+pub type Seat = tree.Seat
 pub type Space = sizing.Space
 pub type Style = style.Style
 pub type Margins = style.Margins
@@ -95,7 +99,8 @@ pub fn lay_out<Leaf: Owned, E>(
   }
 
   var progress = Walk.new(space)
-  for id, Entry { block, parent } in root.in_order() {
+  entries = root.in_order()
+  for id, Entry { block, parent, seat } in entries {
     invariant progress.is_ready()
       and progress.page == space
       and has_outline(progress.items, lines[..id])
@@ -103,7 +108,16 @@ pub fn lay_out<Leaf: Owned, E>(
 
     proof shows_too_large(progress.items, lines, space.room(), measure)
     spec earlier = progress.items
-    width = progress.enter(block.name, block.style, parent)
+    width = progress.enter(
+      block.name,
+      block.style,
+      parent,
+      seat,
+      block.column_styles(),
+    ) catch ColumnTooLarge(error) {
+      fail blame_column(entries, id, error.index)
+    }
+
     if block.content is :leaf(leaf) {
       height = measure(leaf, width)
       proof opens_as_before(earlier, with_height(progress.items, height), space.room())
@@ -116,4 +130,11 @@ pub fn lay_out<Leaf: Owned, E>(
 
   proof shows_too_large(progress.items, lines, space.room(), measure)
   progress.finish()
+}
+
+// A row's width is divided before any of its columns is reached, so the id has to be looked for.
+fn blame_column<Leaf: Owned>(entries: [Entry<Leaf>], row: BlockId, index: Size) -> LayoutError {
+  id = entries.find_where(entry => entry.parent == row and entry.seat?.index == index)
+    else panic("every column has an entry")
+  LayoutError { block: id, name: entries[id].block.name, problem: :too_large }
 }

@@ -169,6 +169,15 @@ pub fn Flow.add_content(edit self, block: BlockId, height: Length) fails TooLarg
   @move_to(@y + height, :content(block))
 }
 
+// Passes a row's columns in one band, even if they have no height, and returns its position.
+internal fn Flow.add_columns(edit self, row: BlockId, height: Length) -> Size fails TooLarge {
+  @close_gap()
+  bottom = to_offset(@y + height)
+  @bands.push(Band { top: @y, bottom, cause: :content(row) })
+  @y = bottom
+  @bands.size - 1
+}
+
 // Passes a block's bottom padding, border and margin. `gap_above` is what `enter` returned for it.
 internal fn Flow.leave(edit self, block: BlockId, sizes: Sizes, gap_above: Size) -> Span
     fails TooLarge {

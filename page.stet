@@ -2,7 +2,7 @@
 
 must only panic explicitly
 
-part exact/layout
+part exact/layout, route
 
 import ./exact/document { Item, Spot, end_of, exit_of, foot_of, is_nested, opened, spot_of }
 import ./exact/outline { is_parent }
@@ -32,8 +32,20 @@ pub data Placed {
   padding: Sides,
 }
 
-// Where a block's edges are among the bands, and the first id after those of the blocks inside it.
-pub data Links { top: Edge, bottom: Edge, end: BlockId }
+// Where a block's edges are among the bands of its lane, and the first id after those of the blocks
+// inside it.
+pub data Links { lane: Size, top: Edge, bottom: Edge, end: BlockId }
+
+// One way down: the page, or a column from the top of its row's content to the bottom. The blocks
+// that it holds start at `origin`, after `skipped` bands.
+pub data Lane { flow: Flow, origin: Offset = 0, skipped: Size = 0, fork: Fork? = none }
+
+// Where a column's lane branches off. In the row's own lane, one band stands for all its columns,
+// unless the row is empty.
+pub data Fork { column: BlockId, row: BlockId, band: Size? }
+
+// Finds an edge that was noted when the lane only had the blocks that it holds.
+pub fn Lane.edge(self, noted: Edge) -> Edge { Edge { ..noted, gap: @skipped + noted.gap } }
 
 pub type Layout {
   // Every block, by its id.
@@ -44,7 +56,12 @@ pub type Layout {
   pub readonly height: Length,
 
   links: List<Links>,
-  flow: Flow,
+
+  // The page's lane, and then each column's.
+  lanes: List<Lane>,
+
+  // The lane of each row's tallest column, by the lane and the position of the row's band.
+  tallest: Map<(Size, Size), Size>,
 
   // The document that was laid out, with each leaf's height. Only claims can read it.
   items: ProofOnly<List<Item>>,
@@ -53,10 +70,12 @@ pub type Layout {
 internal fn Layout.new(
   take blocks: List<Placed>,
   take links: List<Links>,
-  take flow: Flow,
+  take lanes: List<Lane>,
+  take tallest: Map<(Size, Size), Size>,
   items: ProofOnly<List<Item>>,
 ) -> Layout {
-  Layout { blocks, height: max(flow.y, 0), links, flow, items }
+  page = lanes.first() else panic("the page has a lane")
+  Layout { blocks, height: max(page.flow.y, 0), links, lanes, tallest, items }
 }
 
 // Returns the first block that has this name.
@@ -71,38 +90,34 @@ pub fn Layout.find(self, name: Str) -> BlockId? {
 pub fn Layout.gap_above(self, block: BlockId) -> read Gap {
   claim result.margins == @margins_at(@gap_of(block, :top))
 
-  @gap_at(@links_of(block).top)
+  links = @links_of(block)
+  @gap_at(links.lane, links.top.gap)
 }
 
 // The margins that merged with a block's bottom margin, including that one.
 pub fn Layout.gap_below(self, block: BlockId) -> read Gap {
   claim result.margins == @margins_at(@gap_of(block, :bottom))
 
-  @gap_at(@links_of(block).bottom)
+  links = @links_of(block)
+  @gap_at(links.lane, links.bottom.gap)
 }
 
 // Accounts for the whole page from top to bottom. Each band starts where the one before it ends.
+// In a row, they follow the column that was tallest before any grew.
 pub fn Layout.bands(self) -> List<Band> {
   claim is_path(result, 0, @foot())
   claim every band in result { @has_band(band) }
-  claim every band in @flow.bands {
+  claim every band in @lane(0).flow.bands {
     result.has(band) or (band.cause is :margins(gap) and gap.margins.is_empty())
   }
 
-  var bands = List<Band>()
-  for at, band in @flow.bands {
-    invariant is_path(bands, 0, @flow.bands.get(at)?.top else @flow.y)
-    invariant every done in @flow.bands[..at] { done.is_blank() or bands.has(done) }
-
-    if not band.is_blank() { bands.push(band) }
-  }
-
-  bands
+  @bands_of_lane(0)
 }
 
 // Accounts for the distance from the bottom of `upper` to the top of `lower`. If either is an empty
 // block that lies inside a gap, only the part of the gap that's between them is included. Returns
-// none unless `lower` comes after the end of `upper` in the document.
+// none unless `lower` comes after the end of `upper` in the document, and isn't in another column
+// of the same row.
 pub fn Layout.between(self, upper: BlockId, lower: BlockId) -> List<Band>? {
   spec start = @blocks.get(upper)?.frame.bottom() else 0
   spec end = @blocks.get(lower)?.frame.y else 0
@@ -120,26 +135,12 @@ pub fn Layout.between(self, upper: BlockId, lower: BlockId) -> List<Band>? {
   below = @links_of(lower)
   if lower < above.end { return none }
 
-  (from, to) = (above.bottom, below.top)
-  if not from.gap <= to.gap < @flow.bands.size { panic("bands are in document order") }
-
-  var bands = List<Band>()
-  for at in from.gap..to.gap + 1 {
-    invariant if @has_edges() {
-      is_path(
-        bands,
-        start,
-        if at == from.gap { start } else if at > to.gap { end } else { @flow.bands[at].top },
-      )
-    }
-
-    invariant every done in from.gap..at { @includes(bands, done, from, to) }
-
-    var band = if at == to.gap { @flow.bands[at].above(to.passed) } else { @flow.bands[at] }
-    if at == from.gap { band = band.below(from.passed) }
-    if not band.is_blank() { bands.push(band) }
+  if above.lane == below.lane {
+    return @bands_along(Stretch { lane: above.lane, from: above.bottom, to: below.top })
   }
 
+  var bands = List<Band>()
+  for stretch in try @route(upper, lower) { bands.append(@bands_along(stretch)) }
   bands
 }
 
@@ -187,6 +188,8 @@ fn Layout.links_of(self, block: BlockId) -> Links { @links.get(block) else not_i
 
 fn not_in_layout(block: BlockId) -> never { panic("this layout has no block {block}") }
 
-fn Layout.gap_at(self, edge: Edge) -> read Gap {
-  (@flow.bands.get(edge.gap) else panic("every gap was closed")).gap()
+fn Layout.lane(self, lane: Size) -> read Lane { @lanes.get(lane) else panic("every lane was kept") }
+
+fn Layout.gap_at(self, lane: Size, at: Size) -> read Gap {
+  (@lane(lane).flow.bands.get(at) else panic("every gap was closed")).gap()
 }

@@ -74,6 +74,11 @@ internal fn Bay.lead_through(self, content: Flow) -> Passage fails TooLarge {
   Passage { flow, top, height, top_edge, bottom_edge, origin, skipped }
 }
 
+// The edge at the end of a passage's flow.
+internal fn Flow.last_edge(self) -> Edge {
+  Edge { gap: Size.of(@bands.size - 1) else panic("a passage ends with a gap"), passed: 0 }
+}
+
 // Makes all the moves that another flow made, and takes over its open gap.
 fn Flow.append(edit self, other: Flow) fails TooLarge {
   proved require other.start == 0 and @open_gap.margins.is_empty()

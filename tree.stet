@@ -3,11 +3,14 @@
 must only panic explicitly
 
 import ./exact/outline { Line, children_of, is_parent, line_of, lists, outline, outline_all }
-import ./style { Style }
+import ./style { Align, Style }
 import ./units { BlockId }
 
 // A Leaf is whatever the caller needs in order to measure a paragraph or a picture.
-pub type Content<Leaf: Owned> = leaf(Leaf) | children(List<Block<Leaf>>)
+pub type Content<Leaf: Owned> =
+  | leaf(Leaf)
+  | children(List<Block<Leaf>>)
+  | columns(List<Column<Leaf>>)
 
 // The name is only for explanations and errors, so it needn't be unique.
 pub data Block<Leaf: Owned> { name: Text, style: Style = Style {}, content: Content<Leaf> }
@@ -20,7 +23,34 @@ pub fn Block.group(take name: Text, style: Style, take children: List<Block<Leaf
   Block { name, style, content: :children(children) }
 }
 
-pub data Entry<Leaf: Owned> { block: read Block<Leaf>, parent: BlockId? }
+// A block that sets its columns side by side, from left to right.
+pub fn Block.row(take name: Text, style: Style, take columns: List<Column<Leaf>>) -> Block<Leaf> {
+  Block { name, style, content: :columns(columns) }
+}
+
+// A group of stacked blocks that stands in a row.
+pub data Column<Leaf: Owned> { block: Block<Leaf>, align: Align }
+  where block.content is :children(_)
+
+pub fn Column.new(
+  take name: Text,
+  style: Style,
+  take children: List<Block<Leaf>>,
+  align: Align = :top,
+) -> Column<Leaf> {
+  Column { block: Block.group(name, style, children), align }
+}
+
+// A column's position in its row, and where it sets its content.
+pub data Seat { index: Size, align: Align }
+
+// Only a column has a seat.
+pub data Entry<Leaf: Owned> { block: read Block<Leaf>, parent: BlockId?, seat: Seat? = none }
+
+// The styles of a row's columns. Any other block has none.
+internal fn Block.column_styles(self) -> List<Style> {
+  if @content is :columns(columns) { columns.map(column => column.block.style) } else { [] }
+}
 
 // Lists this block and all that are inside it, so that a block's id is its position in the list.
 pub fn Block.in_order(self) -> List<Entry<Leaf>> {
@@ -56,6 +86,14 @@ pub fn Block.in_order(self) -> List<Entry<Leaf>> {
         )
 
         waiting.push(Entry { block: child, parent: id })
+        spec depths += [depth + 1]
+      }
+    }
+
+    if entry.block.content is :columns(columns) {
+      for index, column in reverse columns {
+        seat = Seat { index, align: column.align }
+        waiting.push(Entry { block: column.block, parent: id, seat })
         spec depths += [depth + 1]
       }
     }

@@ -2,7 +2,7 @@
 
 must only panic explicitly
 
-part proofs/edges, proofs/walk
+part sheet, proofs/edges, proofs/walk
 
 import ./exact/cursor { Exit }
 import ./exact/document {
@@ -10,12 +10,15 @@ import ./exact/document {
   spot_of, top_of,
 }
 import ./exact/outline { is_parent }
-import ./flow { Flow, Span }
+import ./flow { Bay, Flow, Passage, Span }
 import ./gap { Margin, Side, holds, named }
-import ./page { Layout, Links, Placed, Rect, is_linked, is_placed, lies_at }
+import ./page { Fork, Lane, Layout, Links, Placed, Rect, is_linked, is_placed, lies_at }
+import ./row { Row }
 import ./sizing { Sizes, Space, resolve }
-import ./style { Style }
+import ./style { Align, Style }
+import ./tree { Seat }
 import ./units { BlockId, Length, Offset, TooLarge, max_length, to_length, to_offset }
+import ./widths { ColumnTooLarge, Slot, divide }
 
 pub type Problem = too_large | negative_height(Int)
 
@@ -34,45 +37,64 @@ LayoutError is Shown {
 }
 
 // A block that has been entered. Its span, and the id that follows its last descendant, are known
-// once it has been left.
+// once it has been left. A column has an `align`, and no span, since its place depends on its row.
 type Visit {
   name: Text,
   parent: BlockId?,
   sizes: Sizes,
   content_x: Offset,
+  lane: Size,
   gap_above: Size,
-  exit: (Span, BlockId)? = none,
+  align: Align? = none,
+  exit: (Span?, BlockId)? = none,
 }
 
 // `open` has the blocks that haven't been left, with the innermost last.
 pub type Walk {
   pub readonly page: Space,
-  flow: Flow,
+
+  // A flow for each lane. Lane 0 is the page, and each column starts a new one for all that it
+  // holds.
+  flows: List<Flow>,
   visits: List<Visit> = [],
+  rows: Map<BlockId, Row> = Map(),
   open: List<BlockId> = [],
 
   // The document so far, for claims.
   pub readonly items: ProofOnly<List<Item>> = proof_only([]),
 }
-  claim every method except [visit] { @page == old @page }
+  claim every method except [visit, flow, row] { @page == old @page }
 
 internal fn Walk.new(page: Space) -> Walk {
   claim result.is_ready() and result.items.is_empty() and result.page == page
 
-  Walk { page, flow: Flow.new() }
+  Walk { page, flows: [Flow.new()] }
 }
 
 fn Walk.visit(self, id: BlockId) -> edit Visit {
   @visits.get(id) else panic("an id is that of a block that was entered")
 }
 
+fn Walk.flow(self, lane: Size) -> edit Flow { @flows.get(lane) else panic("every lane has a flow") }
+
+fn Walk.row(self, id: BlockId?) -> edit Row {
+  @rows.get(id else panic("a column has a parent")) else panic("a column's parent is a row")
+}
+
 fn Walk.error(self, block: BlockId, problem: Problem) -> LayoutError {
   LayoutError { block, name: @visit(block).name, problem }
 }
 
-// Starts the next block in the document, and returns the width of its content.
-internal fn Walk.enter(edit self, name: Str, style: Style, parent: BlockId?) -> Length
-    fails LayoutError {
+// Starts the next block in the document, and returns the width of its content. If it's a row,
+// `columns` has the styles of its columns.
+internal fn Walk.enter(
+  edit self,
+  name: Str,
+  style: Style,
+  parent: BlockId?,
+  seat: Seat?,
+  columns: [Style],
+) -> Length fails LayoutError | ColumnTooLarge {
   spec item = Item { depth: depth_under(old @items, parent), name, style, leaf: none }
   spec state = after(old @items, (old @page).room()).leave_to(item.depth)
 
@@ -80,44 +102,52 @@ internal fn Walk.enter(edit self, name: Str, style: Style, parent: BlockId?) -> 
   claim never panics
   claim if succeeds { @items == old @items + [item] }
   claim if succeeds { @is_ready() and result == state.next(style).shape.width }
-  claim if fails error {
+  claim if fails LayoutError(error) {
     is_refusal(error, old @items + [item]) and not state.enter(style).fits
   }
 
   @leave_up_to(parent)
-  spec before = self
 
   id = @visits.size
-  space = parent.map(outer => @visit(outer).sizes.inner_space()) else @page
-  parent_x = parent.map(outer => @visit(outer).content_x) else 0
-  prove space.room() == @state().room() and parent_x == (@state().open.last()?.x else 0)
+  visit = if seat is some(taken) {
+    @enter_column(name, parent, taken)
+  } else {
+    @enter_stacked(name, style, parent) catch _ {
+      fail LayoutError { block: id, name, problem: :too_large }
+    }
+  }
 
-  visit = {
-    sizes = resolve(style, space)
-    content_x = to_offset(parent_x + sizes.margin.left + sizes.border.left + sizes.padding.left)
-    Visit { name, parent, sizes, content_x, gap_above: @flow.enter(id, sizes) }
-  } catch _ {
-    fail LayoutError { block: id, name, problem: :too_large }
+  if not columns.is_empty() {
+    @rows[id] = Row { slots: divide(columns, visit.sizes.inner_space(), visit.content_x) }
   }
 
   width = visit.sizes.width
   @visits.push(visit)
   @open.push(id)
   @items = proof_only(@items + [item])
-  proof {
-    enter_keeps_edges(before, self)
-    adding_keeps_margins(
-      before,
-      self,
-      id,
-      :top,
-      @visits[id].sizes.margin.top,
-      before.flow.bands.size,
-    )
-    enter_keeps_valid(before, self, item)
+  width
+}
+
+fn Walk.enter_stacked(edit self, name: Str, style: Style, parent: BlockId?) -> Visit
+    fails TooLarge {
+  (space, parent_x, lane) = if parent is some(id) {
+    outer = @visit(id)
+    (outer.sizes.inner_space(), outer.content_x, outer.lane)
+  } else {
+    (@page, 0, 0)
   }
 
-  width
+  sizes = resolve(style, space)
+  content_x = to_offset(parent_x + sizes.margin.left + sizes.border.left + sizes.padding.left)
+  Visit { name, parent, sizes, content_x, lane, gap_above: @flow(lane).enter(@visits.size, sizes) }
+}
+
+fn Walk.enter_column(edit self, name: Str, parent: BlockId?, seat: Seat) -> Visit {
+  Slot { sizes, content_x } =
+    @row(parent).slots.get(seat.index) else panic("every column has a slot")
+  lane = @flows.size
+  @flows.push(Flow.new())
+  Visit { name, parent, sizes, content_x, lane, gap_above: 0, align: seat.align }
 }
 
 // Gives a leaf the height that the caller measured.
@@ -140,7 +170,7 @@ internal fn Walk.add_content(edit self, leaf: BlockId, measured: Int) fails Layo
 
   if measured < 0 { fail @error(leaf, :negative_height(measured)) }
   height = Length.of(measured) else fail @error(leaf, :too_large)
-  @flow.add_content(leaf, height) catch _ { fail @error(leaf, :too_large) }
+  @flow(@visit(leaf).lane).add_content(leaf, height) catch _ { fail @error(leaf, :too_large) }
   @items = proof_only(items)
   proof {
     content_keeps_edges(old self, self, height)
@@ -165,15 +195,22 @@ fn Walk.leave_up_to(edit self, outer: BlockId?) {
 
     proof stays_too_large(after(@items, @page.room()), @open.size, depth)
 
-    spec before = Walk { ..self, open: @open + [id] }
-    Visit { sizes, gap_above, .. } = @visit(id)
-    span = @flow.leave(id, sizes, gap_above) catch _ { fail @error(id, :too_large) }
+    span = @leave(id) catch _ { fail @error(id, :too_large) }
     @visit(id).exit = (span, @visits.size)
-    proof {
-      leave_keeps_edges(before, self, id)
-      adding_keeps_margins(before, self, id, :bottom, sizes.margin.bottom, @flow.bands.size)
-    }
   }
+}
+
+fn Walk.leave(edit self, id: BlockId) -> Span? fails TooLarge {
+  Visit { parent, sizes, lane, gap_above, align, .. } = @visit(id)
+  edit flow = @flows.get(lane) else panic("every lane has a flow")
+  if align is not none {
+    edit row = @rows.get(parent else panic("a column has a parent")) else panic("it's in a row")
+    row.add_column(id, sizes, flow)
+    return none
+  }
+
+  if edit @rows.get(id) is some(row) { row.pass_columns(edit flow, id, sizes) }
+  flow.leave(id, sizes, gap_above)
 }
 
 internal fn Walk.finish(take self) -> Layout fails LayoutError {
@@ -191,75 +228,21 @@ internal fn Walk.finish(take self) -> Layout fails LayoutError {
   }
 
   @leave_up_to(none)
-  spec settled = self
-  @flow.close_gap() catch _ { fail @error(0, :too_large) }
+  @flow(0).close_gap() catch _ { fail @error(0, :too_large) }
 
-  proof { all_stay_in_flow(settled, @flow, [], 0) }
-
-  var blocks = List<Placed>(), links = List<Links>()
+  var sheet = Sheet { lanes: [Lane { flow: replace(edit @flow(0), Flow.new()) }] }
   for id, visit in @visits {
-    invariant blocks.size == id and links.size == id
-    invariant every done in 0..id { is_placed(blocks[done], links[done], items, done, @page) }
-
-    // This is what ties each rectangle to the bands that explain it.
-    invariant every done in 0..id { is_finished(@visits[done], blocks[done], links[done], @flow) }
-
-    (span, end) = visit.exit else panic("every block has been left")
-    proof {
-      is_settled(settled, id)
-      starts_with_parent(settled, id)
+    {
+      if visit.align is some(align) {
+        sheet.add_column(visit, align, @flow(visit.lane), @row(visit.parent))
+      } else {
+        sheet.add_stacked(visit)
+      }
+    } catch _ {
+      fail @error(id, :too_large)
     }
-
-    // A block whose top margin merged with its parent's starts where the parent does. If it's
-    // empty, the flow had left it before that was known.
-    (top, top_edge) = if visit.parent is some(parent)
-        and @visit(parent).gap_above == visit.gap_above {
-      if parent >= min(blocks.size, links.size) { panic("a parent comes before its children") }
-      (blocks[parent].frame.y, links[parent].top)
-    } else {
-      prove span.top == spot_of(items, id, @page.room()).top
-      (to_offset(span.top) catch _ { fail @error(id, :too_large) }, span.top_edge)
-    }
-
-    prove top == top_of(items, id, @page.room())
-    bottom_edge = if span.bottom_edge == span.top_edge { top_edge } else { span.bottom_edge }
-
-    blocks.push(place(visit, top, span.content_height) catch _ { fail @error(id, :too_large) })
-    links.push(Links { top: top_edge, bottom: bottom_edge, end })
   }
 
-  spec (closed, all_links) = (self, links)
-  layout = Layout.new(blocks, links, take @flow, proof_only(items))
-  proof {
-    finish_keeps_margins(closed, layout, all_links)
-    finish_keeps_order(settled, closed.flow, layout, all_links)
-  }
-
-  layout
-}
-
-fn place(visit: Visit, top: Offset, content_height: Length) -> Placed fails TooLarge {
-  spec spot = Spot { shape: visit.sizes.shape(), x: visit.content_x, top, height: content_height }
-
-  claim succeeds == spot.fits()
-  claim if succeeds {
-    lies_at(result, spot) and result.name == visit.name and result.parent == visit.parent
-  }
-
-  Sizes { margin, border, padding, width, .. } = visit.sizes
-  content = Rect {
-    x: visit.content_x,
-    y: to_offset(top + visit.sizes.top_inset()),
-    width,
-    height: content_height,
-  }
-
-  frame = Rect {
-    x: to_offset(content.x - padding.left - border.left),
-    y: top,
-    width: to_length(border.left + padding.left + width + padding.right + border.right),
-    height: to_length(visit.sizes.top_inset() + content_height + visit.sizes.bottom_inset()),
-  }
-
-  Placed { name: visit.name, parent: visit.parent, frame, content, margin, border, padding }
+  Sheet { blocks, links, lanes, tallest } = take sheet
+  Layout.new(blocks, links, lanes, tallest, proof_only(items))
 }

@@ -7,10 +7,10 @@ part of page
 internal spec fn Layout.document(self) -> [Item] { @items }
 
 internal spec fn Layout.is_made_of(self, links: [Links], flow: Flow) -> Bool {
-  @links == links and @flow == flow
+  @links == links and @lane(0).flow == flow
 }
 
-internal spec fn Layout.foot(self) -> Int { @flow.y }
+internal spec fn Layout.foot(self) -> Int { @lane(0).flow.y }
 
 // Whether `lower` comes after the end of `upper`.
 internal spec fn Layout.is_before(self, upper: Int, lower: Int) -> Bool {
@@ -20,17 +20,22 @@ internal spec fn Layout.is_before(self, upper: Int, lower: Int) -> Bool {
 // Whether the edges of every block's frame are where its links say.
 internal spec fn Layout.has_edges(self) -> Bool {
   opaque
-  @links.size == @blocks.size and every id, block in @blocks { is_linked(@flow, block, @links[id]) }
+  @links.size == @blocks.size
+    and every id, block in @blocks { is_linked(@lane(0).flow, block, @links[id]) }
 }
 
-internal spec fn Layout.has_band(self, band: Band) -> Bool { @flow.bands.has(band) }
-internal spec fn Layout.position_of(self, band: Band) -> Int { @flow.bands.find(band) else -1 }
-internal spec fn Layout.margins_at(self, gap: Int) -> [Margin] { @flow.margins_at(gap) }
+internal spec fn Layout.has_band(self, band: Band) -> Bool { @lane(0).flow.bands.has(band) }
+
+internal spec fn Layout.position_of(self, band: Band) -> Int {
+  @lane(0).flow.bands.find(band) else -1
+}
+
+internal spec fn Layout.margins_at(self, gap: Int) -> [Margin] { @lane(0).flow.margins_at(gap) }
 
 // Whether the bands include all that lies between two edges, of the page's band at this position.
 spec fn Layout.includes(self, bands: [Band], at: Int, from: Edge, to: Edge) -> Bool {
   opaque
-  whole = @flow.bands.get(at) else return false
+  whole = @lane(0).flow.bands.get(at) else return false
   :margins(gap) = whole.cause else return bands.has(whole)
   start = if at == from.gap { from.passed } else { 0 }
   end = if at == to.gap { to.passed } else { gap.margins.size }
@@ -48,14 +53,14 @@ internal spec fn Layout.gap_of(self, block: Int, side: Side) -> Int {
 // Whether each gap has the margins of the blocks whose edges are in it, and no others.
 internal spec fn Layout.has_margins(self) -> Bool {
   opaque
-  (every at in 0..=@flow.bands.size {
-    every margin in @flow.margins_at(at) {
+  (every at in 0..=@lane(0).flow.bands.size {
+    every margin in @lane(0).flow.margins_at(at) {
       is_margin_of(@blocks, margin) and @gap_of(margin.block, margin.side) == at
     }
   })
     and every id, block in @blocks {
-      holds(@flow.margins_at(@gap_of(id, :top)), id, :top, block.margin.top)
-        and holds(@flow.margins_at(@gap_of(id, :bottom)), id, :bottom, block.margin.bottom)
+      holds(@lane(0).flow.margins_at(@gap_of(id, :top)), id, :top, block.margin.top)
+        and holds(@lane(0).flow.margins_at(@gap_of(id, :bottom)), id, :bottom, block.margin.bottom)
     }
 }
 
@@ -116,7 +121,7 @@ internal spec fn Layout.is_exact(self, page: Space) -> Bool {
   claim if result { @blocks.size == @items.size }
 
   @height == max(foot_of(@items, page.room()).y(), 0)
-    and @height == max(@flow.y, 0)
+    and @height == max(@lane(0).flow.y, 0)
     and is_nested(@items)
     and @blocks.size == @items.size
     and @links.size == @items.size

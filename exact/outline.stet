@@ -20,7 +20,7 @@ pub spec fn outline<Leaf: Owned>(block: Block<Leaf>, depth: Int) -> [Line<Leaf>]
   claim result.size > 0
 
   match block.content {
-    :leaf(_) => [line_of(block, depth)]
+    :leaf(_) | :columns(_) => [line_of(block, depth)]
     :children(children) => [line_of(block, depth)] + outline_all(children, depth + 1)
   }
 }

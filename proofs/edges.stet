@@ -5,7 +5,7 @@ part of walk
 spec fn Walk.has_edges(self) -> Bool {
   opaque
   (every id, visit in @visits {
-    is_in_flow(visit, @flow) and @first_inside(id) <= @flow.bands.size
+    is_in_flow(visit, @flows[0]) and @first_inside(id) <= @flows[0].bands.size
   })
     and every a in 0..@visits.size {
       every b in 0..@visits.size { @are_in_order(a, b) }
@@ -15,7 +15,7 @@ spec fn Walk.has_edges(self) -> Bool {
 spec fn is_in_flow(visit: Visit, flow: Flow) -> Bool {
   flow.is_gap(visit.gap_above)
     and (visit.sizes.top_inset() == 0 or visit.gap_above < flow.bands.size)
-    and if visit.exit is some((span, _)) {
+    and if visit.exit is some((some(span), _)) {
       flow.has_span(span, visit.sizes, visit.gap_above) and span.bottom_edge.gap <= flow.bands.size
     }
 }
@@ -34,13 +34,13 @@ spec fn Walk.are_in_order(self, a: Int, b: Int) -> Bool {
 
   (first, second) = (@visits[a], @visits[b])
   (a >= b or @first_inside(a) <= second.gap_above)
-    and (if first.exit is some((span, end)) and end <= b {
+    and (if first.exit is some((some(span), end)) and end <= b {
       span.bottom_edge.gap <= second.gap_above
     })
-    and if second.exit is some((outer, outer_end)) {
+    and if second.exit is some((some(outer), outer_end)) {
       last_inside = outer.bottom_edge.gap - min(second.sizes.bottom_inset(), 1)
       (a >= outer_end or @first_inside(a) <= last_inside)
-        and if first.exit is some((span, end)) and (end <= b or b < a < outer_end) {
+        and if first.exit is some((some(span), end)) and (end <= b or b < a < outer_end) {
           span.bottom_edge.gap <= last_inside
         }
     }
@@ -52,9 +52,9 @@ proof fn stays_in_flow(visit: Visit, earlier: Flow, later: Flow, added: [Margin]
 }
 
 proof fn all_stay_in_flow(before: Walk, later: Flow, added: [Margin], gap: Int) {
-  require before.has_edges(), later.extends(before.flow, added, gap)
+  require before.has_edges(), later.extends(before.flows[0], added, gap)
   claim every visit in before.visits { is_in_flow(visit, later) } by {
-    stays_in_flow(visit, before.flow, later, added, gap)
+    stays_in_flow(visit, before.flows[0], later, added, gap)
   }
 }
 
@@ -63,32 +63,34 @@ proof fn enter_keeps_edges(before: Walk, walk: Walk) {
 
   require before.is_valid(), walk.visits.size == id + 1, walk.visits[..id] == before.visits
   require walk.items.size == id + 1, walk.items[..id] == before.items
-  require walk.visits[id].exit is none, walk.visits[id].gap_above == before.flow.bands.size
-  require walk.first_inside(id) <= walk.flow.bands.size
-  require walk.flow.extends(
-    before.flow,
+  require walk.visits[id].exit is none, walk.visits[id].gap_above == before.flows[0].bands.size
+  require walk.first_inside(id) <= walk.flows[0].bands.size
+  require walk.flows[0].extends(
+    before.flows[0],
     named(id, :top, walk.visits[id].sizes.margin.top),
-    before.flow.bands.size,
+    before.flows[0].bands.size,
   )
 
   claim walk.has_edges()
 
   all_stay_in_flow(
     before,
-    walk.flow,
+    walk.flows[0],
     named(id, :top, walk.visits[id].sizes.margin.top),
-    before.flow.bands.size,
+    before.flows[0].bands.size,
   )
 }
 
 proof fn content_keeps_edges(before: Walk, walk: Walk, height: Length) {
-  require before.is_ready(), walk.visits == before.visits, walk.flow.extends(before.flow, [], 0)
+  require before.is_ready(),
+    walk.visits == before.visits,
+    walk.flows[0].extends(before.flows[0], [], 0)
   require before.items.last() is some(item) and item.leaf is none
   require walk.items == with_height(before.items, height),
-    height == 0 or before.flow.bands.size < walk.flow.bands.size
+    height == 0 or before.flows[0].bands.size < walk.flows[0].bands.size
   claim walk.has_edges()
 
-  all_stay_in_flow(before, walk.flow, [], 0)
+  all_stay_in_flow(before, walk.flows[0], [], 0)
 }
 
 proof fn leave_keeps_edges(before: Walk, walk: Walk, id: BlockId) {
@@ -98,24 +100,25 @@ proof fn leave_keeps_edges(before: Walk, walk: Walk, id: BlockId) {
     id < before.visits.size
   require walk.visits
     == before.visits.with_item_at(id, Visit { ..before.visits[id], exit: walk.visits[id].exit })
-  require walk.visits[id].exit is some((span, end))
+  require walk.visits[id].exit is some((some(span), end))
     and end == walk.visits.size
-    and walk.flow.has_span(span, walk.visits[id].sizes, walk.visits[id].gap_above)
-    and span.bottom_edge.gap == walk.flow.bands.size
+    and walk.flows[0].has_span(span, walk.visits[id].sizes, walk.visits[id].gap_above)
+    and span.bottom_edge.gap == walk.flows[0].bands.size
   require walk.items == before.items
-  require walk.visits[id].sizes.bottom_inset() == 0 or before.flow.bands.size < walk.flow.bands.size
-  require walk.flow.extends(
-    before.flow,
+  require walk.visits[id].sizes.bottom_inset() == 0
+    or before.flows[0].bands.size < walk.flows[0].bands.size
+  require walk.flows[0].extends(
+    before.flows[0],
     named(id, :bottom, walk.visits[id].sizes.margin.bottom),
-    walk.flow.bands.size,
+    walk.flows[0].bands.size,
   )
   claim walk.has_edges()
 
   all_stay_in_flow(
     before,
-    walk.flow,
+    walk.flows[0],
     named(id, :bottom, walk.visits[id].sizes.margin.bottom),
-    walk.flow.bands.size,
+    walk.flows[0].bands.size,
   )
 }
 
@@ -127,9 +130,9 @@ proof fn starts_with_parent(walk: Walk, id: Int) {
 
   claim if visit.parent is some(parent)
       and walk.visits[parent].gap_above == visit.gap_above
-      and visit.exit is some((span, _))
+      and visit.exit is some((some(span), _))
       and span.top_edge != span.bottom_edge {
-    walk.visits[parent].exit is some((outer, _))
+    walk.visits[parent].exit is some((some(outer), _))
       and outer.top_edge != outer.bottom_edge
       and outer.top == span.top
   }
@@ -139,7 +142,7 @@ proof fn starts_with_parent(walk: Walk, id: Int) {
 
 // What `finish` makes of a visit. Only an empty block moves, and it stays in the same gap.
 spec fn is_finished(visit: Visit, block: Placed, links: Links, flow: Flow) -> Bool {
-  visit.exit is some((span, end))
+  visit.exit is some((some(span), end))
     and is_linked(flow, block, links)
     and block.margin == visit.sizes.margin
     and block.border == visit.sizes.border
@@ -153,13 +156,13 @@ spec fn is_finished(visit: Visit, block: Placed, links: Links, flow: Flow) -> Bo
 // The margins in each gap are just those of the blocks whose edges are there.
 spec fn Walk.has_margins(self) -> Bool {
   opaque
-  (every at in 0..=@flow.bands.size {
-    every margin in @flow.margins_at(at) { @gap_of(margin) == at }
+  (every at in 0..=@flows[0].bands.size {
+    every margin in @flows[0].margins_at(at) { @gap_of(margin) == at }
   })
     and every id, visit in @visits {
-      holds(@flow.margins_at(visit.gap_above), id, :top, visit.sizes.margin.top)
-        and if visit.exit is some((span, _)) {
-          holds(@flow.margins_at(span.bottom_edge.gap), id, :bottom, visit.sizes.margin.bottom)
+      holds(@flows[0].margins_at(visit.gap_above), id, :top, visit.sizes.margin.top)
+        and if visit.exit is some((some(span), _)) {
+          holds(@flows[0].margins_at(span.bottom_edge.gap), id, :bottom, visit.sizes.margin.bottom)
         }
     }
 }
@@ -170,7 +173,7 @@ spec fn Walk.gap_of(self, margin: Margin) -> Int? {
   match margin.side {
     :top => if margin.size == visit.sizes.margin.top { visit.gap_above } else { none }
     :bottom => if margin.size == visit.sizes.margin.bottom {
-      (try visit.exit).0.bottom_edge.gap
+      (try visit.exit).0?.bottom_edge.gap
     } else {
       none
     }
@@ -187,8 +190,8 @@ proof fn adding_keeps_margins(
   at: Int,
 ) {
   require before.has_margins(),
-    0 <= at <= walk.flow.bands.size,
-    walk.flow.extends(before.flow, named(id, side, size), at)
+    0 <= at <= walk.flows[0].bands.size,
+    walk.flows[0].extends(before.flows[0], named(id, side, size), at)
   require size == 0 or walk.gap_of(Margin { block: id, side, size }) == at
   require if side is :top {
     walk.visits.size == id + 1
@@ -202,7 +205,7 @@ proof fn adding_keeps_margins(
       and before.visits[id].exit is none
       and walk.visits
         == before.visits.with_item_at(id, Visit { ..before.visits[id], exit: walk.visits[id].exit })
-      and walk.visits[id].exit is some((span, _))
+      and walk.visits[id].exit is some((some(span), _))
       and span.bottom_edge.gap == at
       and walk.visits[id].sizes.margin.bottom == size
   }
@@ -211,7 +214,9 @@ proof fn adding_keeps_margins(
 }
 
 proof fn moving_keeps_margins(before: Walk, walk: Walk) {
-  require before.has_margins(), walk.visits == before.visits, walk.flow.extends(before.flow, [], 0)
+  require before.has_margins(),
+    walk.visits == before.visits,
+    walk.flows[0].extends(before.flows[0], [], 0)
   claim walk.has_margins()
 }
 
@@ -223,7 +228,7 @@ spec fn is_layout_of(visits: [Visit], flow: Flow, layout: Layout, links: [Links]
 }
 
 proof fn finish_keeps_margins(walk: Walk, layout: Layout, links: [Links]) {
-  require walk.has_margins(), is_layout_of(walk.visits, walk.flow, layout, links)
+  require walk.has_margins(), is_layout_of(walk.visits, walk.flows[0], layout, links)
   claim layout.has_margins()
 }
 

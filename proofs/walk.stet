@@ -33,7 +33,7 @@ spec fn Visit.opened(self) -> Open {
 
 spec fn Walk.is_at(self, state: State) -> Bool {
   state.fits
-    and state.cursor == @flow.cursor()
+    and state.cursor == @flows[0].cursor()
     and state.open.size == @open.size
     and every depth, id in @open {
       id < @visits.size and state.open[depth] == @visits[id].opened()
@@ -64,7 +64,7 @@ spec fn Walk.has_entered_items(self) -> Bool {
 
 spec fn Walk.has_left_items(self) -> Bool {
   @items.size == @visits.size and every id, visit in @visits {
-    if visit.exit is some((span, end)) {
+    if visit.exit is some((some(span), end)) {
       depth = @items[id].depth
       id < end <= @items.size
         and (every inner in id + 1..end { @items[inner].depth > depth })
@@ -112,7 +112,7 @@ proof fn is_settled(walk: Walk, id: Int) {
   spec depth = walk.items[id].depth
 
   claim (visit.parent else -1) == parent_of(walk.items, id, depth)
-  claim visit.exit is some((span, end))
+  claim visit.exit is some((some(span), end))
     and end == end_of(walk.items, id + 1, depth)
     and is_like(span, exit_of(walk.items, id, walk.page.room()))
 }
@@ -130,7 +130,7 @@ proof fn enter_keeps_valid(before: Walk, walk: Walk, item: Item) {
   require walk.visits[id].name == item.name, walk.visits[id].exit is none
   require is_parent(before.items, id, item.depth, walk.visits[id].parent)
   require walk.visits[id].opened() == before.state().next(item.style)
-  require entered.fits, walk.flow.cursor() == entered.cursor
+  require entered.fits, walk.flows[0].cursor() == entered.cursor
 
   require walk.has_edges(), walk.has_margins()
 

@@ -1,5 +1,5 @@
 import blockflow { Layout, Margin, Offset, Padding, Sides, Style }
-import ./helpers { body, frame, group, id_of, leaf, rows, spaced }
+import ./helpers { body, frame, group, id_of, leaf, reasons, rows, spaced }
 
 fn article() -> Layout {
   card = Style {
@@ -68,12 +68,6 @@ test "there's no distance to a block that's earlier, the same or inside" {
   layout = article()
   card = id_of(layout, "card")
   expect layout.between(card, id_of(layout, each("title", "body", "card", "text"))) is none
-}
-
-// What's named for the distance between two blocks, in words.
-fn reasons(layout: Layout, upper: Str, lower: Str) -> List<Text>? {
-  bands = try layout.between(id_of(layout, upper), id_of(layout, lower))
-  bands.map(band => layout.explain(band))
 }
 
 test "an empty block divides the gap that it lies in" {

@@ -1,6 +1,9 @@
 // Shorthand for documents whose leaves are just their heights.
 
-import blockflow { Block, BlockId, Layout, Margin, Margins, Offset, Rect, Space, Style, lay_out }
+import blockflow {
+  Align, Block, BlockId, Column, Layout, Length, Margin, Margins, Offset, Rect, Space, Style,
+  lay_out,
+}
 
 pub fn spaced(top: Offset, bottom: Offset) -> Style {
   Style { margin: Margins.vertical(top, bottom) }
@@ -31,4 +34,32 @@ pub fn rows(layout: Layout) -> List<(Int, Int)> {
 pub fn merged(margins: [Margin]) -> Int {
   sizes = margins.map(margin => Int(margin.size)) + [0]
   (sizes.max() else 0) + (sizes.min() else 0)
+}
+
+pub fn row(name: Text, columns: List<Column<Int>>, style: Style = Style {}) -> Block<Int> {
+  Block.row(name, style, columns)
+}
+
+pub fn column(
+  name: Text,
+  children: List<Block<Int>> = [],
+  style: Style = Style {},
+  align: Align = :top,
+) -> Column<Int> {
+  Column.new(name, style, children, align)
+}
+
+// Lays out a plain group named "body" that holds these.
+pub fn page_of(children: List<Block<Int>>, width: Length = 300) -> Layout {
+  lay_out(group("body", children), Space { width }, (height, _) => height)
+}
+
+// What's named for the distance between two blocks, in words.
+pub fn reasons(layout: Layout, upper: Str, lower: Str) -> List<Text>? {
+  bands = try layout.between(id_of(layout, upper), id_of(layout, lower))
+  bands.map(band => layout.explain(band))
+}
+
+pub fn page_in_words(layout: Layout) -> List<Text> {
+  layout.bands().map(band => layout.explain(band))
 }

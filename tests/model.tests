@@ -95,6 +95,7 @@ fn lay(block: Block<Int>, id: Int, parent_x: Int, whole: Int, whole_height: Int?
       y += measure(area, width)
       if y > 0 { is_at_top = false }
     }
+    :columns(_) => panic("the random documents have no rows")
     :children(children) => for child in children {
       piece = lay(child, id + 1 + frames.size, x + left, width, given)
       if is_at_top { above += piece.above } else { pending += piece.above }

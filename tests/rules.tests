@@ -20,6 +20,30 @@ fn comes_before(layout: Layout, a: (BlockId, Side), b: (BlockId, Side)) -> Bool 
   a.0 < b.0
 }
 
+fn is_within(layout: Layout, block: BlockId, outer: BlockId) -> Bool {
+  block == outer or is_inside(layout, block, outer)
+}
+
+// The ids of a document's columns.
+fn columns_of<Leaf: Owned>(root: Block<Leaf>) -> List<BlockId> {
+  var columns = List<BlockId>()
+  for id, entry in root.in_order() {
+    if entry.seat is not none { columns.push(id) }
+  }
+
+  columns
+}
+
+// Whether two blocks are, or are inside, different columns of one row.
+fn are_side_by_side(layout: Layout, columns: [BlockId], a: BlockId, b: BlockId) -> Bool {
+  columns.any(
+    column => is_within(layout, a, column)
+      and not is_within(layout, b, column)
+      and layout.blocks[column].parent is some(row)
+      and is_inside(layout, b, row)
+  )
+}
+
 fn expect_no_merge_through_edges(layout: Layout) {
   for band in layout.bands() {
     :margins(gap) = band.cause else continue
@@ -101,7 +125,7 @@ fn expect_path(bands: [Band], top: Int, bottom: Int) {
   expect y == bottom
 }
 
-fn expect_gaps_add_up(layout: Layout) {
+fn expect_gaps_add_up(layout: Layout, columns: [BlockId]) {
   whole = layout.bands()
   end = whole.last()?.bottom else 0
   expect_path(whole, 0, end)
@@ -110,20 +134,29 @@ fn expect_gaps_add_up(layout: Layout) {
   for upper, above in layout.blocks {
     for lower, below in layout.blocks {
       bands = layout.between(upper, lower)
-      expect (bands is not none) == comes_before(layout, (upper, :bottom), (lower, :top))
-      if bands is some(found) {
-        expect_path(found, above.frame.bottom(), below.frame.y)
+      is_above = comes_before(layout, (upper, :bottom), (lower, :top))
+      expect (bands is not none)
+        == (is_above and not are_side_by_side(layout, columns, upper, lower))
+      found = bands else continue
+      expect_path(found, above.frame.bottom(), below.frame.y)
+
+      // The page's own bands only go through one column of each row.
+      if not columns.any(each => is_within(layout, upper, each) or is_within(layout, lower, each)) {
         expect_parts_of_page(whole, found)
-        if above.frame.height > 0 and below.frame.height > 0 {
-          expect_margins_are_named(layout, upper, lower, found)
-        }
+      }
+
+      if above.frame.height > 0 and below.frame.height > 0 {
+        expect_margins_are_named(layout, columns, upper, lower, found)
       }
     }
   }
 }
 
 test "what's named for a gap adds up to the distance between the rectangles" (seed: u64) {
-  for_documents(seed, (root, page) => expect_gaps_add_up(lay_out(root, page, measure)))
+  for_documents(
+    seed,
+    (root, page) => expect_gaps_add_up(lay_out(root, page, measure), columns_of(root)),
+  )
 }
 
 // The total that the page's bands put down to one cause.
@@ -202,9 +235,20 @@ fn expect_parts_of_page(whole: [Band], bands: [Band]) {
   }
 }
 
-// Expects the bands to name every margin from the bottom of `upper` to the top of `lower`.
-fn expect_margins_are_named(layout: Layout, upper: BlockId, lower: BlockId, bands: [Band]) {
+// Expects the bands to name every margin from the bottom of `upper` to the top of `lower`, apart
+// from those in columns that hold neither.
+fn expect_margins_are_named(
+  layout: Layout,
+  columns: [BlockId],
+  upper: BlockId,
+  lower: BlockId,
+  bands: [Band],
+) {
+  aside = columns.filter(
+    each => not is_within(layout, upper, each) and not is_within(layout, lower, each)
+  )
   for id, block in layout.blocks {
+    if aside.any(column => is_within(layout, id, column)) { continue }
     for side in Side.all {
       size = if side is :top { block.margin.top } else { block.margin.bottom }
       is_outside = comes_before(layout, (id, side), (upper, :bottom))
@@ -234,14 +278,22 @@ test "a block's margins are in the gaps above and below it" (seed: u64) {
   )
 }
 
-fn expect_widths_add_up(layout: Layout, page: Space) {
-  for block in layout.blocks {
+fn expect_widths_add_up(layout: Layout, columns: [BlockId], page: Space) {
+  for id, block in layout.blocks {
     around = block.parent.map(parent => layout.blocks[parent].content)
       else Rect { x: 0, y: 0, width: page.width, height: 0 }
-    expect around.x + block.margin.left == block.frame.x
+
+    // A column starts where the one before it ends, and only the last reaches its parent's right.
+    beside = columns.filter(column => layout.blocks[column].parent == block.parent)
+    previous = beside.last_where(column => column < id).map(column => layout.blocks[column])
+    left = previous.map(column => column.frame.right() + column.margin.right) else around.x
+    expect left + block.margin.left == block.frame.x
     expect block.frame.x + block.border.left + block.padding.left == block.content.x
     expect block.content.right() + block.padding.right + block.border.right == block.frame.right()
-    expect block.frame.right() + block.margin.right == around.right()
+    if beside.all(column => column <= id) {
+      expect block.frame.right() + block.margin.right == around.right()
+    }
+
     expect block.frame.y + block.border.top + block.padding.top == block.content.y
     expect block.content.bottom() + block.padding.bottom + block.border.bottom
       == block.frame.bottom()
@@ -249,7 +301,10 @@ fn expect_widths_add_up(layout: Layout, page: Space) {
 }
 
 test "a block's parts fill its parent's width and its own frame" (seed: u64) {
-  for_documents(seed, (root, page) => expect_widths_add_up(lay_out(root, page, measure), page))
+  for_documents(
+    seed,
+    (root, page) => expect_widths_add_up(lay_out(root, page, measure), columns_of(root), page),
+  )
 }
 
 // These documents have values from the whole range of each type.
@@ -260,7 +315,7 @@ test "any document is laid out by the rules, or is too large" (root: Block<Lengt
   }
 
   expect_no_merge_through_edges(layout)
-  expect_gaps_add_up(layout)
+  expect_gaps_add_up(layout, columns_of(root))
   expect_margins_are_in_their_gaps(layout)
-  expect_widths_add_up(layout, page)
+  expect_widths_add_up(layout, columns_of(root), page)
 }

@@ -1,0 +1,99 @@
+// Gives each block its place on the page, in document order, once the walk has left them all.
+
+part of walk
+
+// The parts of a Layout, for the blocks so far.
+data Sheet {
+  blocks: List<Placed> = [],
+  links: List<Links> = [],
+  lanes: List<Lane>,
+  tallest: Map<(Size, Size), Size> = Map(),
+}
+
+fn Sheet.placed(self, id: BlockId) -> read Placed {
+  @blocks.get(id) else panic("a parent comes before its children")
+}
+
+fn Sheet.links_of(self, id: BlockId) -> Links {
+  @links.get(id) else panic("a parent comes before its children")
+}
+
+fn Sheet.lane(self, lane: Size) -> read Lane {
+  @lanes.get(lane) else panic("a column comes before the blocks in it")
+}
+
+fn Sheet.add_stacked(edit self, visit: Visit) fails TooLarge {
+  some((some(span), end)) = visit.exit else panic("every block has been left")
+  lane = @lane(visit.lane)
+  own_edge = lane.edge(span.top_edge)
+
+  // A block whose top margin merged with its parent's starts where the parent does. If it's empty,
+  // the flow had left it before that was known.
+  (top, top_edge) = if visit.parent is some(parent) and @links_of(parent).top.gap == own_edge.gap {
+    (@placed(parent).frame.y, @links_of(parent).top)
+  } else {
+    (to_offset(lane.origin + span.top), own_edge)
+  }
+
+  bottom_edge = if span.bottom_edge == span.top_edge {
+    top_edge
+  } else {
+    lane.edge(span.bottom_edge)
+  }
+
+  @blocks.push(place(visit, top, span.content_height))
+  @links.push(Links { lane: visit.lane, top: top_edge, bottom: bottom_edge, end })
+}
+
+// `content` is the flow of all that the column holds.
+fn Sheet.add_column(edit self, visit: Visit, align: Align, content: Flow, row: Row) fails TooLarge {
+  (_, end) = visit.exit else panic("every block has been left")
+  parent = visit.parent else panic("a column has a parent")
+  column = @blocks.size
+  room = @placed(parent).content
+  bay = Bay {
+    column,
+    sizes: visit.sizes,
+    align,
+    row: parent,
+    row_top: room.y,
+    row_height: room.height,
+  }
+
+  Passage { flow, top, height, top_edge, bottom_edge, origin, skipped } =
+    take bay.lead_through(content)
+
+  outer = @links_of(parent).lane
+  band = row.band.map(at => Size(@lane(outer).skipped + at))
+  if band is some(at) and row.tallest?.0 == column { @tallest[(outer, at)] = @lanes.size }
+
+  @blocks.push(place(visit, top, height))
+  @links.push(Links { lane: @lanes.size, top: top_edge, bottom: bottom_edge, end })
+  @lanes.push(Lane { flow, origin, skipped, fork: Fork { column, row: parent, band } })
+}
+
+fn place(visit: Visit, top: Offset, content_height: Length) -> Placed fails TooLarge {
+  spec spot = Spot { shape: visit.sizes.shape(), x: visit.content_x, top, height: content_height }
+
+  claim succeeds == spot.fits()
+  claim if succeeds {
+    lies_at(result, spot) and result.name == visit.name and result.parent == visit.parent
+  }
+
+  Sizes { margin, border, padding, width, .. } = visit.sizes
+  content = Rect {
+    x: visit.content_x,
+    y: to_offset(top + visit.sizes.top_inset()),
+    width,
+    height: content_height,
+  }
+
+  frame = Rect {
+    x: to_offset(content.x - padding.left - border.left),
+    y: top,
+    width: to_length(border.left + padding.left + width + padding.right + border.right),
+    height: to_length(visit.sizes.top_inset() + content_height + visit.sizes.bottom_inset()),
+  }
+
+  Placed { name: visit.name, parent: visit.parent, frame, content, margin, border, padding }
+}
