@@ -2,34 +2,47 @@
 // blocks, ties and long runs of touching margins are common.
 
 import blockflow {
-  Block, Extent, Length, MarginSize, Margins, Padding, PaddingSize, Sides, SignedPercent, Space,
-  Style,
+  Align, Block, Column, Extent, Length, MarginSize, Margins, Padding, PaddingSize, Sides,
+  SignedPercent, Space, Style,
 }
 import random { Rng }
 
 // A leaf is an area of text, which gets taller as it gets narrower.
 pub fn measure(area: Int, width: Length) -> Int { area.ceil_div(max(width, 1)) }
 
-// Calls `check` with many documents, each with its page.
+// Calls `check` with many documents, each with its page. The first half have no rows.
 pub fn for_documents(seed: u64, check: fn(Block<Int>, Space)) {
   var rng = random.new(seed)
-  for _ in 0..20 {
+  for count in 0..40 {
     page = Space {
       width: rng.below(200),
       height: if rng.below(2) == 0 { none } else { rng.below(100) },
     }
 
-    check(random_block(edit rng, 4), page)
+    check(random_block(edit rng, 4, count >= 20), page)
   }
 }
 
-fn random_block(edit rng: Rng, levels: Int) -> Block<Int> {
+fn random_block(edit rng: Rng, levels: Int, has_rows: Bool) -> Block<Int> {
   style = random_style(edit rng)
   if levels == 0 or rng.below(levels + 1) == 0 {
     return Block.leaf("", style, max(rng.below(3000) - 1500, 0))
   }
 
-  Block.group("", style, List.filled_by(rng.below(4), _ => random_block(edit rng, levels - 1)))
+  count = rng.below(4)
+  if has_rows and rng.below(2) == 0 {
+    return Block.row("", style, List.filled_by(count, _ => random_column(edit rng, levels - 1)))
+  }
+
+  Block.group("", style, List.filled_by(count, _ => random_block(edit rng, levels - 1, has_rows)))
+}
+
+// Half the columns have no margins, since a row is seldom empty otherwise.
+fn random_column(edit rng: Rng, levels: Int) -> Column<Int> {
+  var style = random_style(edit rng)
+  if rng.below(2) == 0 { style.margin = Margins {} }
+  children = List.filled_by(rng.below(3), _ => random_block(edit rng, levels, true))
+  Column.new("", style, children, Align.all[rng.below(3)])
 }
 
 fn random_style(edit rng: Rng) -> Style {

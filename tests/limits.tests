@@ -87,11 +87,35 @@ fn moved(root: Block<Int>, page: Space, distance: Offset) -> Layout {
   )
 }
 
+// Every position in a layout that `moved` made. Its own bands only go through one column of each
+// row, so the others' come from the distances to each block, from before the document and after it.
+fn positions_in(root: Block<Int>, page: Space, layout: Layout) -> List<Int> {
+  var positions = layout.bands().map(band => Int(band.bottom))
+  for block in layout.blocks { positions += [Int(block.frame.y), block.frame.bottom()] }
+
+  edged = Style { border: Sides { top: 1 } }
+  marked = lay_out(group("", [leaf("", 0), root, leaf("", 0)], edged), page, measure)
+  for at, entry in root.in_order() {
+    if entry.block.content is :leaf(area) {
+      room = layout.blocks[at + 1].content
+      positions.push(room.y + measure(area, room.width))
+    }
+
+    id = at + 2
+    ways = (marked.between(1, id) else []) + (marked.between(id, marked.blocks.size - 1) else [])
+    positions += ways
+      .filter(band => band.cause is not :rest_of_gap(_, _))
+      .map(band => Int(band.bottom))
+  }
+
+  positions
+}
+
 test "a document can reach the limit at either end, and go no further" (seed: u64, is_up: Bool) {
   direction = if is_up { -1 } else { 1 }
   for_documents(seed, (root, page) => {
     layout = moved(root, page, 0)
-    positions = layout.bands().map(band => band.bottom) + layout.blocks.map(block => block.frame.y)
+    positions = positions_in(root, page, layout)
     reach = positions.map(y => y * direction).max() else 0
     distance = (max_length - reach) * direction
 

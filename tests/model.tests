@@ -1,8 +1,10 @@
 // Compares the package with a plain version, which calls none of its code. That's written from the
-// rules of CSS 2.1 (sections 8.3.1 and 10) and NOTES.md. It works from the inside out, where the
-// package works from top to bottom.
+// rules of CSS 2.1 (sections 8.3.1 and 10) and NOTES.md, and from the ticket's words for rows. It
+// works from the inside out, where the package works from top to bottom.
 
-import blockflow { Block, Extent, Margin, MarginSize, PaddingSize, SignedPercent, Style, lay_out }
+import blockflow {
+  Align, Block, Column, Extent, Margin, MarginSize, PaddingSize, SignedPercent, Style, lay_out,
+}
 import ./documents { for_documents, measure }
 import ./helpers { merged }
 
@@ -18,7 +20,13 @@ data Piece {
   above: List<Margin>,
   below: List<Margin>,
   gaps: List<List<Margin>>,
+
+  // The sets that have merged in columns which the page's explanation doesn't follow.
+  aside: List<List<Margin>>,
 }
+
+// What a column's row decides for it. It has no `fill` until the row's height is known.
+data Given { width: Int, align: Align, fill: Int? = none }
 
 fn share(percent: SignedPercent, whole: Int) -> Int { whole * percent.units / 1_000_000 }
 
@@ -71,13 +79,91 @@ fn horizontal(style: Style, whole: Int, edges: Int) -> (Int, Int) {
   (if right is none { (room - width) / 2 } else { room - width }, width)
 }
 
-fn lay(block: Block<Int>, id: Int, parent_x: Int, whole: Int, whole_height: Int?) -> Piece {
+fn edges_across(style: Style, whole: Int) -> Int {
+  style.border.left
+    + padding_size(style.padding.left, whole)
+    + padding_size(style.padding.right, whole)
+    + style.border.right
+}
+
+fn side_margins(style: Style, whole: Int) -> Int {
+  (margin_size(style.margin.left, whole) else 0) + (margin_size(style.margin.right, whole) else 0)
+}
+
+// The content widths of a row's columns, if the automatic ones are offered this share.
+fn widths_at(styles: [Style], whole: Int, offer: Int) -> List<Int> {
+  styles.map(style => {
+    edges = edges_across(style, whole)
+    limited(
+      inner(style.width, style, whole, edges) else offer,
+      inner(style.min_width, style, whole, edges),
+      inner(style.max_width, style, whole, edges),
+    )
+  })
+}
+
+// Tries each share in turn. One that's larger than all the room can't widen a column and still fit.
+fn column_widths(styles: [Style], whole: Int) -> List<Int> {
+  room = whole - styles.sum(style => edges_across(style, whole) + side_margins(style, whole))
+  var offer = 0
+  while offer < room and widths_at(styles, whole, offer + 1).sum() <= room { offer += 1 }
+
+  var widths = widths_at(styles, whole, offer)
+  for at, wider in widths_at(styles, whole, offer + 1) {
+    if widths.sum() < room { widths[at] = wider }
+  }
+
+  widths
+}
+
+fn outer_height(column: Piece) -> Int {
+  merged(column.above) + column.frames[0].height + merged(column.below)
+}
+
+// Lays out a row's columns, in a row that's `fill` high, or else without letting them grow.
+fn lay_columns(
+  columns: [Column<Int>],
+  row: Int,
+  row_x: Int,
+  whole: Int,
+  whole_height: Int?,
+  fill: Int?,
+) -> List<Piece> {
+  var pieces = List<Piece>(), id = row + 1, x = row_x
+  for at, width in column_widths(columns.map(column => column.block.style), whole) {
+    Column { block, align } = columns[at]
+    piece = lay(block, id, x, whole, whole_height, Given { width, align, fill })
+    x += side_margins(block.style, whole) + piece.frames[0].width
+    id += piece.frames.size
+    pieces.push(piece)
+  }
+
+  pieces
+}
+
+fn moved(frames: [Frame], distance: Int) -> List<Frame> {
+  frames.map(frame => Frame { ..frame, y: frame.y + distance })
+}
+
+fn lay(
+  block: Block<Int>,
+  id: Int,
+  parent_x: Int,
+  whole: Int,
+  whole_height: Int?,
+  as_column: Given? = none,
+) -> Piece {
   style = block.style
   left = style.border.left + padding_size(style.padding.left, whole)
   right = style.border.right + padding_size(style.padding.right, whole)
   top = style.border.top + padding_size(style.padding.top, whole)
   bottom = style.border.bottom + padding_size(style.padding.bottom, whole)
-  (margin_left, width) = horizontal(style, whole, left + right)
+  (margin_left, width) = if as_column is some(column) {
+    (margin_size(style.margin.left, whole) else 0, column.width)
+  } else {
+    horizontal(style, whole, left + right)
+  }
+
   x = parent_x + margin_left
 
   minimum = inner(style.min_height, style, whole_height, top + bottom)
@@ -88,44 +174,85 @@ fn lay(block: Block<Int>, id: Int, parent_x: Int, whole: Int, whole_height: Int?
   var above: List<Margin> = [
     Margin { block: id, side: :top, size: margin_size(style.margin.top, whole) else 0 },
   ]
-  var frames = List<Frame>(), gaps = List<List<Margin>>(), pending = List<Margin>()
-  var y = top, is_at_top = top == 0
+  var below: List<Margin> = [
+    Margin { block: id, side: :bottom, size: margin_size(style.margin.bottom, whole) else 0 },
+  ]
+  var frames = List<Frame>(), pending = List<Margin>()
+  var gaps = List<List<Margin>>(), aside = List<List<Margin>>()
+  var y = top, is_at_top = top == 0 and as_column is none, is_hollow = true
   match block.content {
     :leaf(area) => {
       y += measure(area, width)
-      if y > 0 { is_at_top = false }
+      if y > 0 { (is_at_top, is_hollow) = (false, false) }
     }
-    :columns(_) => panic("the random documents have no rows")
+    :columns(columns) => {
+      heights =
+        lay_columns(columns, id, x + left, width, given, none).map(piece => outer_height(piece))
+      tallest = heights.max() else 0
+      fill = given else limited(tallest, minimum, maximum)
+      pieces = lay_columns(columns, id, x + left, width, given, fill)
+      is_hollow = top + fill + bottom == 0 and pieces.all(piece => piece.is_empty)
+      for at, piece in pieces {
+        frames += moved(piece.frames, top + merged(piece.above))
+        own = [piece.above, piece.below] + piece.gaps
+        if at == heights.find(tallest) and not is_hollow { gaps += own } else { aside += own }
+        aside += piece.aside
+      }
+
+      y += fill
+    }
     :children(children) => for child in children {
       piece = lay(child, id + 1 + frames.size, x + left, width, given)
       if is_at_top { above += piece.above } else { pending += piece.above }
       child_y = y + merged(pending)
-      frames += piece.frames.map(frame => Frame { ..frame, y: frame.y + child_y })
+      frames += moved(piece.frames, child_y)
       gaps += piece.gaps
+      aside += piece.aside
       if not piece.is_empty {
         gaps.push(pending)
         pending = []
         y = child_y + piece.frames[0].height
-        is_at_top = false
+        (is_at_top, is_hollow) = (false, false)
       }
 
       if is_at_top { above += piece.below } else { pending += piece.below }
     }
   }
 
-  automatic = y - top + if bottom > 0 { merged(pending) } else { 0 }
-  height = given else limited(automatic, minimum, maximum)
-  var below: List<Margin> = [
-    Margin { block: id, side: :bottom, size: margin_size(style.margin.bottom, whole) else 0 },
-  ]
-  if bottom == 0 and given is none and height == automatic {
+  keeps_margins = bottom > 0 or as_column is not none
+  automatic = y - top + if keeps_margins { merged(pending) } else { 0 }
+  var height = given else limited(automatic, minimum, maximum)
+  if as_column is some(column) and column.fill is some(fill) {
+    wanted = fill - merged(above) - top - bottom - merged(below)
+    if given is none and wanted > height { height = limited(wanted, minimum, maximum) }
+
+    spare = max(height - automatic, 0)
+    frames = moved(frames, match column.align {
+      :top => 0
+      :middle => spare / 2
+      :bottom => spare
+    })
+  }
+
+  if not keeps_margins and given is none and height == automatic {
     below = pending + below
   } else {
     gaps.push(pending)
   }
 
   own = Frame { x, y: 0, width: left + width + right, height: top + height + bottom }
-  Piece { frames: [own] + frames, is_empty: is_at_top and own.height == 0, above, below, gaps }
+  Piece {
+    frames: [own] + frames,
+    is_empty: is_hollow and own.height == 0,
+    above,
+    below,
+    gaps,
+    aside,
+  }
+}
+
+fn without_zeros(gaps: [List<Margin>]) -> List<List<Margin>> {
+  gaps.map(gap => gap.filter(margin => margin.size != 0)).filter(gap => not gap.is_empty())
 }
 
 test "rectangles, gaps and the page's height agree with the plain version" (seed: u64) {
@@ -149,11 +276,15 @@ test "rectangles, gaps and the page's height agree with the plain version" (seed
 
     expect layout.height == max(outer.sum(gap => merged(gap)) + piece.frames[0].height, 0)
 
-    expected = (outer + piece.gaps)
-      .map(gap => gap.filter(margin => margin.size != 0))
-      .filter(gap => not gap.is_empty())
+    expected = without_zeros(outer + piece.gaps)
     actual = layout.bands()
       .filter_map(band => if band.cause is :margins(gap) { copy gap.margins } else { none })
     expect actual.size == expected.size and expected.all(gap => actual.has(gap))
+
+    for gap in without_zeros(piece.aside) {
+      Margin { block, side, .. } = gap[0]
+      found = if side is :top { layout.gap_above(block) } else { layout.gap_below(block) }
+      expect found.margins == gap
+    }
   })
 }

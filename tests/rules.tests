@@ -1,8 +1,8 @@
 // Checks the rules in NOTES.md on whole documents, without reference to how they're laid out.
 
 import blockflow {
-  Band, Block, BlockId, Cause, Placed, Layout, LayoutError, Length, Margin, Rect, Side, Space,
-  Style, lay_out,
+  Band, Block, BlockId, Cause, Column, Content, Placed, Layout, LayoutError, Length, Margin, Rect,
+  Side, Space, Style, lay_out,
 }
 import ./documents { for_documents, measure }
 import ./helpers { merged }
@@ -68,8 +68,17 @@ test "margins never merge through padding or a border" (seed: u64) {
 
 // Returns a copy of the tree for each place where `extra` could go.
 fn insertions(root: Block<Int>, extra: Block<Int>) -> List<Block<Int>> {
-  :children(children) = root.content else return []
   var trees = List<Block<Int>>()
+  if root.content is :columns(columns) {
+    for at, column in columns {
+      for block in insertions(column.block, extra) {
+        changed = Column { ..column, block }
+        trees.push(Block.row(root.name, root.style, columns[..at] + [changed] + columns[at + 1..]))
+      }
+    }
+  }
+
+  :children(children) = root.content else return trees
   for at in 0..=children.size {
     trees.push(Block.group(root.name, root.style, children[..at] + [extra] + children[at..]))
   }
@@ -91,15 +100,17 @@ fn rectangles(layout: Layout) -> List<(Rect, Rect)> {
 
 fn empty_blocks() -> List<Block<Int>> {
   plain = Block<Int>.group("extra", Style {}, [])
+  spacer = Column.new("extra", Style {}, [plain], :middle)
   [
     plain,
     Block.leaf("extra", Style {}, 0),
     Block.group("extra", Style { height: :fixed(0), width: :percent(150) }, [plain, plain]),
+    Block.row("extra", Style {}, [spacer, spacer]),
   ]
 }
 
 test "inserting an empty block anywhere moves nothing else" (seed: u64, kind: u8) {
-  extra = empty_blocks()[kind % 3]
+  extra = empty_blocks()[kind % 4]
   for_documents(seed, (root, page) => {
     before = lay_out(root, page, measure)
     for changed in insertions(root, extra) {
@@ -168,17 +179,40 @@ test "borders, padding and content are put down to the blocks that have them" (s
   for_documents(seed, (root, page) => {
     layout = lay_out(root, page, measure)
     bands = layout.bands()
+    columns = columns_of(root)
     for id, entry in root.in_order() {
       Placed { border, padding, content, .. } = layout.blocks[id]
+      expect total(bands, :content(id)) == 0 or entry.block.content is :leaf(_)
+      if not is_followed(layout, columns, bands, id) { continue }
+
       expect total(bands, :border(id, :top)) == border.top
       expect total(bands, :border(id, :bottom)) == border.bottom
       expect total(bands, :padding(id, :top)) == padding.top
       expect total(bands, :padding(id, :bottom)) == padding.bottom
       expect total(bands, :content(id))
         == if entry.block.content is :leaf(area) { measure(area, content.width) } else { 0 }
-      expect bands.all(band => band.cause != :spare(id) or band.bottom == content.bottom())
+      expect bands.all(
+        band => band.cause != :spare(id)
+          or band.bottom == content.bottom()
+          or (columns.has(id) and band.top == content.y)
+      )
     }
   })
+}
+
+// Whether the bands go through every column that a block is in, judging by the blocks they name.
+fn is_followed(layout: Layout, columns: [BlockId], bands: [Band], block: BlockId) -> Bool {
+  named = bands.flat_map(band => blocks_named(band))
+  columns.all(
+    column => not is_within(layout, block, column) or named.any(id => is_within(layout, id, column))
+  )
+}
+
+fn blocks_named(band: Band) -> List<BlockId> {
+  match band.cause {
+    :margins(gap) | :rest_of_gap(gap, _) => gap.margins.map(margin => margin.block)
+    :border(id, _) | :padding(id, _) | :content(id) | :cut_off(id) | :spare(id) => [id]
+  }
 }
 
 test "an overflow or unfilled height can be seen in the rectangles" (seed: u64) {
@@ -194,9 +228,12 @@ test "an overflow or unfilled height can be seen in the rectangles" (seed: u64) 
         layout.blocks.filter(block => block.parent == id).map(block => block.frame)
       }
 
+      is_above = entries[id].seat?.align is :middle | :bottom and band.top == room.y
       if band.size() < 0 {
         expect inside.any(rect => rect.bottom() >= room.bottom() - band.size())
-      } else if inside.last() is some(rect) and rect.height > 0 {
+      } else if entries[id].block.content is :columns(_) {
+        expect inside.is_empty() or inside.any(rect => rect.bottom() <= room.bottom() - band.size())
+      } else if not is_above and inside.last() is some(rect) and rect.height > 0 {
         expect rect.bottom() <= room.bottom() - band.size()
       }
     }
@@ -305,6 +342,32 @@ test "a block's parts fill its parent's width and its own frame" (seed: u64) {
     seed,
     (root, page) => expect_widths_add_up(lay_out(root, page, measure), columns_of(root), page),
   )
+}
+
+// The same document with every column emptied.
+fn emptied(root: Block<Int>) -> Block<Int> {
+  content: Content<Int> = match root.content {
+    :leaf(area) => :leaf(area)
+    :children(children) => :children(children.map(child => emptied(child)))
+    :columns(columns) => :columns(columns.map(column => Column.new("", column.block.style, [])))
+  }
+
+  Block { ..root, content }
+}
+
+// The left and the width of each column that isn't inside another.
+fn outer_columns(root: Block<Int>, page: Space) -> List<(Int, Int)> {
+  layout = lay_out(root, page, measure)
+  columns = columns_of(root)
+  columns
+    .filter(id => not columns.any(outer => is_inside(layout, id, outer)))
+    .map(id => (Int(layout.blocks[id].frame.x), Int(layout.blocks[id].frame.width)))
+}
+
+test "no content changes a column's width" (seed: u64) {
+  for_documents(seed, (root, page) => {
+    expect outer_columns(emptied(root), page) == outer_columns(root, page)
+  })
 }
 
 // These documents have values from the whole range of each type.
