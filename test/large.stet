@@ -1,15 +1,16 @@
-// Lays out documents of a million blocks, in the shapes that could be slow or exhaust the stack.
+// Lays out documents of up to a million blocks, in the shapes that could be slow or exhaust the
+// stack.
 
-import blockflow { Block, Layout, Margins, Padding, Space, Style, lay_out }
+import blockflow { Block, Column, Layout, Length, Margins, Padding, Space, Style, lay_out }
 
 const count = 1_000_000
 const spaced = Style { margin: Margins.vertical(3, 5) }
 
 data Mismatch { shape: Text, height: Int }
 
-fn check(shape: Str, root: Block<Int>, height: Int) -> Layout {
+fn check(shape: Str, root: Block<Int>, height: Int, width: Length = 600) -> Layout {
   start = Clock.monotonic()
-  layout = lay_out(root, Space { width: 600 }, (lines, _) => lines)
+  layout = lay_out(root, Space { width }, (lines, _) => lines)
   Console.print("{shape}: {(Clock.monotonic() - start).ms()} ms")
   if layout.height != height { fail Mismatch { shape, height: layout.height } }
   layout
@@ -25,7 +26,45 @@ fn nested(style: Style) -> Block<Int> {
   root
 }
 
+// Each row has one column, which is 2 higher than its content and sets that in the middle.
+fn check_nested_rows(depth: Size) {
+  var rows = Block.leaf("text", Style {}, 10)
+  for level in 1..=depth {
+    style = Style { min_height: :fixed(10 + 2 * level) }
+    rows = Block.row("row", Style {}, [Column.new("column", style, [rows], :middle)])
+  }
+
+  marker = Block.leaf("marker", Style {}, 0)
+  layout = check(
+    "{depth} nested rows",
+    Block.group("body", Style {}, [marker, rows, marker]),
+    10 + 2 * depth,
+  )
+  text = layout.find("text") else panic("the leaf is in the layout")
+  if layout.blocks[text].frame.y != depth { panic("each column should move the leaf down by 1") }
+
+  ways = [layout.between(1, text), layout.between(text, text + 1)]
+  if ways.any(bands => bands?.size != depth) or layout.bands().size != 2 * depth + 1 {
+    panic("each column should have a band above the leaf, and one below it")
+  }
+}
+
+fn check_wide_row(width: Size) {
+  columns =
+    List.filled_by(width, at => Column<Int>.new("column", Style { max_width: :fixed(at + 1) }, []))
+  layout = check("{width} columns", Block.row("row", Style {}, columns), 0, 1_000_000_000_000)
+  for id in 1..=width {
+    if layout.blocks[id].frame.width != id { panic("each column should get its maximum") }
+    if layout.between(id - 1, id) is not none { panic("there's no distance between columns") }
+  }
+}
+
 fn main() {
+  check_nested_rows(100_000)
+  check_wide_row(100_000)
+  check_nested_rows(count / 2)
+  check_wide_row(count)
+
   _ = check("paragraphs", siblings(10), 3 + 15 * count)
   _ = check("nested margins", nested(spaced), 18)
   _ = check("nested padding", nested(Style { ..spaced, padding: Padding.all(1) }), 10 + 10 * count)
