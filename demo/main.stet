@@ -1,11 +1,26 @@
 // Lays out a short mail in a terminal's cells, draws it, and says where its gaps came from.
 
-import blockflow { Block, Layout, Margins, Padding, Rect, Sides, Space, Style, lay_out }
+import blockflow { Block, Column, Layout, Margins, Padding, Rect, Sides, Space, Style, lay_out }
 
 const page_width = 48
 
 fn paragraph(name: Text, text: Text) -> Block<Text> {
   Block.leaf(name, Style { margin: Margins.vertical(1, 1) }, text)
+}
+
+// A logo, with an address beside it that's set in the middle.
+fn footer() -> Block<Text> {
+  logo = Style {
+    margin: Margins { right: :fixed(2) },
+    border: Sides.all(1),
+    padding: Padding.all(1),
+    width: :fixed(7),
+  }
+
+  Block.row("footer", Style { margin: Margins.vertical(1, 0) }, [
+    Column.new("left", logo, [Block.leaf("logo", Style {}, "Bo & Co")]),
+    Column.new("right", Style {}, [paragraph("address", "12 Harbor Road, Portsmouth")], :middle),
+  ])
 }
 
 fn mail() -> Block<Text> {
@@ -27,6 +42,7 @@ fn mail() -> Block<Text> {
     ),
     Block.group("leftover", Style { margin: Margins.vertical(0, 4) }, []),
     Block.leaf("signature", Style { margin: Margins.vertical(-1, 0) }, "Bo"),
+    footer(),
   ])
 }
 
@@ -84,6 +100,13 @@ fn main() {
 
   Console.print("")
   for band in layout.bands() {
-    if band.cause is :margins(_) { Console.print("At row {band.top}: {layout.explain(band)}") }
+    if band.cause is :margins(_) { Console.print("At line {band.top}: {layout.explain(band)}") }
+  }
+
+  signature = layout.find("signature") else panic("the mail has a signature")
+  address = layout.find("address") else panic("the mail has an address")
+  Console.print("\nFrom the signature to the address:")
+  for band in layout.between(signature, address) else panic("the address is below the signature") {
+    Console.print("  {layout.explain(band)}")
   }
 }
