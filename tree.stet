@@ -2,7 +2,10 @@
 
 must only panic explicitly
 
-import ./exact/outline { Line, children_of, is_parent, line_of, lists, outline, outline_all }
+import ./exact/outline {
+  Line, children_of, columns_of, has_column, is_parent, is_seated, line_of, lists, outline,
+  outline_all, outline_at, outline_columns,
+}
 import ./style { Align, Style }
 import ./units { BlockId }
 
@@ -49,6 +52,8 @@ pub data Entry<Leaf: Owned> { block: read Block<Leaf>, parent: BlockId?, seat: S
 
 // The styles of a row's columns. Any other block has none.
 internal fn Block.column_styles(self) -> List<Style> {
+  claim result == line_of(self, 0, none).columns
+
   if @content is :columns(columns) { columns.map(column => column.block.style) } else { [] }
 }
 
@@ -57,6 +62,9 @@ pub fn Block.in_order(self) -> List<Entry<Leaf>> {
   claim terminates
   claim never panics
   claim lists(result, outline(self, 0))
+  claim every row, line in outline(self, 0) {
+    every index in 0..line.columns.size { has_column(result, row, index) }
+  }
 
   // This doesn't recurse, since a stranger's mail can be nested to any depth.
   var entries = List<Entry<Leaf>>()
@@ -66,20 +74,23 @@ pub fn Block.in_order(self) -> List<Entry<Leaf>> {
   while waiting.pop() is some(entry) {
     invariant lists(entries, done) and can_follow(waiting, depths, done)
     invariant identical(done + still_to_list(waiting, depths), outline(self, 0))
+    invariant has_columns(done, entries, waiting)
 
     // By the invariants, there is exactly one pass for each block. `stet add` doesn't read those,
     // so the measure is one that it can check by itself.
     decreases Size.max_items() - entries.size
 
     spec depth = depths[waiting.size]
-    spec done += [line_of(entry.block, depth)]
+    spec done += [line_of(entry.block, depth, entry.seat)]
     spec depths = depths[..waiting.size]
     id = entries.size
     entries.push(entry)
-    if entry.block.content is :children(children) {
-      spec later = still_to_list(waiting, depths)
-      for at, child in reverse children {
+    spec later = still_to_list(waiting, depths)
+    match entry.block.content {
+      :leaf(_) => {}
+      :children(children) => for at, child in reverse children {
         invariant can_follow(waiting, depths, done) and every each in depths { each <= depth + 1 }
+        invariant has_columns(done[..id], entries, waiting)
         invariant identical(
           still_to_list(waiting, depths),
           outline_all(children_of(entry.block)[at..], depth + 1) + later,
@@ -88,12 +99,24 @@ pub fn Block.in_order(self) -> List<Entry<Leaf>> {
         waiting.push(Entry { block: child, parent: id })
         spec depths += [depth + 1]
       }
-    }
+      :columns(columns) => for index, column in reverse columns {
+        invariant can_follow(waiting, depths, done) and every each in depths { each <= depth + 1 }
+        invariant has_columns(done[..id], entries, waiting)
+        invariant every listed in index..columns_of(entry.block).size {
+          has_column(waiting, id, listed)
+        }
 
-    if entry.block.content is :columns(columns) {
-      for index, column in reverse columns {
-        seat = Seat { index, align: column.align }
-        waiting.push(Entry { block: column.block, parent: id, seat })
+        invariant identical(
+          still_to_list(waiting, depths),
+          outline_columns(columns_of(entry.block), index, depth + 1) + later,
+        )
+
+        waiting.push(Entry {
+          block: column.block,
+          parent: id,
+          seat: Seat { index, align: column.align },
+        })
+
         spec depths += [depth + 1]
       }
     }
@@ -109,12 +132,28 @@ spec fn can_follow<Leaf: Owned>(waiting: [Entry<Leaf>], depths: [Int], done: [Li
       every i in 0..j { 0 < depths[i] <= depths[j] }
     })
     and every at, entry in waiting {
-      depths[at] >= 0 and is_parent(done, done.size, depths[at], entry.parent)
+      depths[at] >= 0
+        and is_parent(done, done.size, depths[at], entry.parent)
+        and is_seated(done, line_of(entry.block, depths[at], entry.seat), entry.parent)
     }
+}
+
+// Whether each column of the rows so far is listed or waiting.
+spec fn has_columns<Leaf: Owned>(
+  done: [Line<Leaf>],
+  entries: [Entry<Leaf>],
+  waiting: [Entry<Leaf>],
+) -> Bool {
+  every row, line in done {
+    every index in 0..line.columns.size {
+      has_column(entries, row, index) or has_column(waiting, row, index)
+    }
+  }
 }
 
 spec fn still_to_list<Leaf: Owned>(waiting: [Entry<Leaf>], depths: [Int]) -> [Line<Leaf>] {
   last = waiting.size - 1
   if not 0 <= last < depths.size { return [] }
-  outline(waiting[last].block, depths[last]) + still_to_list(waiting[..last], depths[..last])
+  outline_at(waiting[last].block, depths[last], waiting[last].seat)
+    + still_to_list(waiting[..last], depths[..last])
 }

@@ -95,7 +95,15 @@ internal fn Walk.enter(
   seat: Seat?,
   columns: [Style],
 ) -> Length fails LayoutError | ColumnTooLarge {
-  spec item = Item { depth: depth_under(old @items, parent), name, style, leaf: none }
+  spec item = Item {
+    depth: depth_under(old @items, parent),
+    name,
+    style,
+    leaf: none,
+    seat,
+    columns,
+  }
+
   spec state = after(old @items, (old @page).room()).leave_to(item.depth)
 
   proved require @is_ready() and is_parent(@items, @items.size, item.depth, parent)
