@@ -6,7 +6,7 @@ pub module
 must only panic explicitly
 
 import ./exact/document { has_outline, opens_as_before }
-import ./exact/outline { outline }
+import ./exact/outline { has_column, outline }
 import ./exact/refusal { is_start_of, is_too_large, shows_too_large }
 import ./flow
 import ./gap
@@ -85,7 +85,7 @@ pub fn lay_out<Leaf: Owned, E>(
 
   // The bands agree with the rectangles, and each gap has the margins that belong in it.
   claim if succeeds {
-    result.has_edges() and result.has_margins() and result.is_in_order()
+    result.has_edges() and result.has_margins() and result.is_in_order() and result.has_lanes()
   }
 
   // An error names a block of the document, and is deserved.
@@ -134,6 +134,10 @@ pub fn lay_out<Leaf: Owned, E>(
 
 // A row's width is divided before any of its columns is reached, so the id has to be looked for.
 fn blame_column<Leaf: Owned>(entries: [Entry<Leaf>], row: BlockId, index: Size) -> LayoutError {
+  proved require has_column(entries, row, index)
+  claim never panics
+  claim entries.get(result.block)?.block.name == result.name and result.problem is :too_large
+
   id = entries.find_where(entry => entry.parent == row and entry.seat?.index == index)
     else panic("every column has an entry")
   LayoutError { block: id, name: entries[id].block.name, problem: :too_large }

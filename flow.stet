@@ -15,7 +15,7 @@ import ./exact/shape { is_in_range }
 import ./gap { Gap, Margin, Side, highest, lowest, merged_size, named }
 import ./sizing { Sizes }
 import ./style { Align }
-import ./units { BlockId, Length, Offset, TooLarge, to_length, to_offset }
+import ./units { BlockId, Length, Offset, TooLarge, max_length, to_length, to_offset }
 
 // What takes up a stretch of the page. `spare` is the part of a block's height that its content
 // doesn't fill, and is negative if the content overflows. `cut_off` takes back the part of the gap
@@ -80,9 +80,12 @@ fn Band.end_of(self, part: Gap) -> Offset {
 // of its margins. Only an empty block can have margins of one gap on both sides of an edge.
 pub data Edge { gap: Size, passed: Size }
 
+// A position with a gap added to it.
+pub type Reach = Int where -2 * max_length <= it <= 2 * max_length
+
 // Where a block came to lie. The top of an empty block isn't held to the limit on lengths yet,
 // since it may still move to its parent's.
-pub data Span { top: Int, content_height: Length, top_edge: Edge, bottom_edge: Edge }
+pub data Span { top: Reach, content_height: Length, top_edge: Edge, bottom_edge: Edge }
 
 pub type Flow {
   pub readonly start: Offset,
@@ -110,7 +113,7 @@ pub fn Flow.new(start: Offset = 0) -> Flow {
 }
 
 // How far the flow reaches, with the margins that are still merging.
-pub fn Flow.reach(self) -> Int { @y + @open_gap.size() }
+pub fn Flow.reach(self) -> Reach { @y + @open_gap.size() }
 
 // Passes a block's top margin, border and padding. Returns the gap that its top margin is in.
 pub fn Flow.enter(edit self, block: BlockId, sizes: Sizes) -> Size fails TooLarge {
@@ -120,7 +123,9 @@ pub fn Flow.enter(edit self, block: BlockId, sizes: Sizes) -> Size fails TooLarg
 
   claim succeeds == next.fits()
   claim if succeeds { @cursor() == next and result == old @bands.size }
-  claim if succeeds { @extends(old self, own, result) }
+  claim if succeeds {
+    @extends(old self, own, result) and @has_just_entered(sizes, result)
+  }
 
   // A border or padding keeps the margins so far from any that follow. Without one, they go on
   // merging.
@@ -171,6 +176,16 @@ pub fn Flow.add_content(edit self, block: BlockId, height: Length) fails TooLarg
 
 // Passes a row's columns in one band, even if they have no height, and returns its position.
 internal fn Flow.add_columns(edit self, row: BlockId, height: Length) -> Size fails TooLarge {
+  spec closed = (old self).cursor().close_gap()
+  spec next = Cursor { ..closed, stops: closed.stops + [closed.y() + height] }
+
+  claim succeeds == next.fits()
+  claim if succeeds {
+    @cursor() == next and @extends(old self, [], 0) and result == old @bands.size + 1
+  }
+
+  claim if succeeds { @has_row_at(result, closed.y(), closed.y() + height) }
+
   @close_gap()
   bottom = to_offset(@y + height)
   @bands.push(Band { top: @y, bottom, cause: :content(row) })

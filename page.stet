@@ -2,12 +2,12 @@
 
 must only panic explicitly
 
-part exact/layout, route
+part exact/layout, proofs/route, route
 
 import ./exact/document { Item, Spot, end_of, exit_of, foot_of, is_nested, opened, spot_of }
-import ./exact/outline { is_parent }
+import ./exact/outline { is_parent, is_seated }
 import ./flow { Band, Edge, Flow, is_path }
-import ./gap { Gap, Margin, Side, holds }
+import ./gap { Gap, Margin, Side, holds, merged_size }
 import ./sizing { Space, UsedMargins, around }
 import ./style { Sides }
 import ./units { BlockId, Length, Offset }
@@ -45,7 +45,11 @@ pub data Lane { flow: Flow, origin: Offset = 0, skipped: Size = 0, fork: Fork? =
 pub data Fork { column: BlockId, row: BlockId, band: Size? }
 
 // Finds an edge that was noted when the lane only had the blocks that it holds.
-pub fn Lane.edge(self, noted: Edge) -> Edge { Edge { ..noted, gap: @skipped + noted.gap } }
+pub fn Lane.edge(self, noted: Edge) -> Edge {
+  proved require @skipped + noted.gap <= @flow.bands.size
+
+  Edge { ..noted, gap: @skipped + noted.gap }
+}
 
 pub type Layout {
   // Every block, by its id.
@@ -105,11 +109,11 @@ pub fn Layout.gap_below(self, block: BlockId) -> read Gap {
 // Accounts for the whole page from top to bottom. Each band starts where the one before it ends.
 // In a row, they follow the column that was tallest before any grew.
 pub fn Layout.bands(self) -> List<Band> {
-  claim is_path(result, 0, @foot())
+  claim if @has_edges() { is_path(result, 0, @foot()) }
   claim every band in result { @has_band(band) }
-  claim every band in @lane(0).flow.bands {
-    result.has(band) or (band.cause is :margins(gap) and gap.margins.is_empty())
-  }
+
+  // They're all the bands that aren't blank, with each row's replaced by those of one column.
+  claim if @has_edges() { result == @rest_of(0, 0) }
 
   @bands_of_lane(0)
 }
@@ -122,13 +126,20 @@ pub fn Layout.between(self, upper: BlockId, lower: BlockId) -> List<Band>? {
   spec start = @blocks.get(upper)?.frame.bottom() else 0
   spec end = @blocks.get(lower)?.frame.y else 0
 
-  claim (result is not none) == @is_before(upper, lower)
+  claim if @has_lanes() {
+    (result is not none) == (@is_before(upper, lower) and not @are_side_by_side(upper, lower))
+  }
+
   claim if @has_edges() and result is some(bands) { is_path(bands, start, end) }
 
-  // Nothing is left out, even if it comes to 0, as margins that cancel do.
-  claim if result is some(bands) {
-    (first, last) = (@links[upper].bottom, @links[lower].top)
-    every at in first.gap..=last.gap { @includes(bands, at, first, last) }
+  // Nothing on the way is left out, even if it comes to 0, as margins that cancel do.
+  claim if @has_edges() and result is some(bands) {
+    (first, last) = (@links[upper], @links[lower])
+    if first.lane == last.lane {
+      @covers(bands, Stretch { lane: first.lane, from: first.bottom, to: last.top })
+    } else {
+      @route(upper, lower) is some(route) and every stretch in route { @covers(bands, stretch) }
+    }
   }
 
   above = @links_of(upper)
@@ -136,11 +147,32 @@ pub fn Layout.between(self, upper: BlockId, lower: BlockId) -> List<Band>? {
   if lower < above.end { return none }
 
   if above.lane == below.lane {
+    proof if @has_lanes() { share_a_column(self, upper, lower) }
+    proof if @has_edges() {
+      has_both_edges(self, upper)
+      has_both_edges(self, lower)
+    }
+
     return @bands_along(Stretch { lane: above.lane, from: above.bottom, to: below.top })
   }
 
+  route = try @route(upper, lower)
   var bands = List<Band>()
-  for stretch in try @route(upper, lower) { bands.append(@bands_along(stretch)) }
+  for at, stretch in route {
+    invariant if @has_edges() {
+      is_path(bands, start, @reached(route, at, start))
+        and every done in 0..at { @covers(bands, route[done]) }
+    }
+
+    more = @bands_along(stretch)
+    proof {
+      paths_join(bands, more, start, @top_of(stretch), @bottom_of(stretch))
+      stays_covered(self, bands, more)
+    }
+
+    bands.append(more)
+  }
+
   bands
 }
 

@@ -6,15 +6,16 @@ part proofs/gaps, proofs/insertion, proofs/sizes
 
 import ./blockflow { lay_out }
 import ./exact/cursor { Cursor }
+import ./exact/division { Division }
 import ./exact/document {
-  Open, Item, Spot, State, after, end_of, exit_of, foot_of, last_item_is_open, parent_of, top_of,
-  has_outline, is_nested, opened, spot_of, stays_open,
+  Open, Item, Spot, State, after, end_of, exit_of, foot_of, last_item_is_open, parent_of,
+  has_outline, is_nested, opened, site_of, spot_of, stays_open,
 }
 import ./exact/outline { Line, is_parent, outline }
 import ./exact/shape { Room, Shape, extent_of, margin_of, padding_of, shape_of }
 import ./flow { Band, is_path }
-import ./gap { Margin, holds }
-import ./page { Layout, Placed, is_margin_of, lies_at }
+import ./gap { Margin, Side, holds }
+import ./page { Layout, Placed, Stop, is_margin_of, is_nested_in, lies_at, owner_is_nearest }
 import ./sizing { Space }
 import ./style { Extent, MarginSize, PaddingSize, Style }
 import ./tree { Block }
@@ -22,7 +23,7 @@ import ./units { BlockId, Length }
 
 // Rules 1 and 2. A band's own claims say how tall its margins make it. These say that the margins
 // are the blocks' own, and that those of one gap are all on the same side of any padding, border or
-// text.
+// text, and of any column's edges.
 pub fn gaps(
   root: Block<Int>,
   page: Space,
@@ -50,7 +51,9 @@ spec fn is_one_gap(layout: Layout, margins: [Margin]) -> Bool {
   opaque
   every a in margins {
     is_margin_of(layout.blocks, a) and every b in margins {
-      every id in 0..layout.blocks.size { are_on_one_side(layout, a, b, id) }
+      every id in 0..layout.blocks.size {
+        are_on_one_side(layout, a, b, id) and are_in_one_column(layout, a, b, id)
+      }
     }
   }
 }
@@ -63,6 +66,13 @@ spec fn are_on_one_side(layout: Layout, a: Margin, b: Margin, id: Int) -> Bool {
       layout.comes_before(a.block, a.side, id, :bottom)
         == layout.comes_before(b.block, b.side, id, :bottom)
     }
+}
+
+// A column's margins merge with nothing, and those inside it stay inside.
+spec fn are_in_one_column(layout: Layout, a: Margin, b: Margin, id: Int) -> Bool {
+  if layout.is_column(id) {
+    layout.is_within(a.block, id) == layout.is_within(b.block, id) and (a.block != id or a == b)
+  }
 }
 
 // No margin is left out. Each is in the gap above or below its block, which also keeps rule 2.
@@ -111,19 +121,21 @@ pub fn touching_margins_merge(
 }
 
 // A block's margins are in one gap with those of its next sibling, its first and last children, and
-// each other if it has nothing inside.
+// each other if it has nothing inside. That leaves out columns, and so a row's children.
 spec fn merges_where_it_touches(layout: Layout, id: Int) -> Bool {
   opaque
   items = layout.document()
   if not 0 <= id < min(items.size, layout.blocks.size) { return false }
-  Item { depth, style, leaf, .. } = items[id]
+  Item { depth, style, leaf, seat, columns, .. } = items[id]
+  if seat is not none { return true }
   end = end_of(items, id + 1, depth)
   (above, below) = (layout.gap_of(id, :top), layout.gap_of(id, :bottom))
-  is_open_above = not layout.is_closed(id, :top) and (leaf else 0) == 0
+  is_open_above = not layout.is_closed(id, :top) and (leaf else 0) == 0 and columns.is_empty()
   is_open_below = not layout.is_closed(id, :bottom)
     and style.height is :auto
     and style.min_height is :auto
     and style.max_height is :auto
+    and columns.is_empty()
 
   (if items.get(end)?.depth == depth { layout.gap_of(end, :top) == below })
     and (if is_open_above and id + 1 < end { layout.gap_of(id + 1, :top) == above })
@@ -149,13 +161,31 @@ pub fn distance_is_explained(
   (above, below) = (layout.blocks[upper].frame, layout.blocks[lower].frame)
   bands = layout.between(upper, lower)
   spec lines = outline(root, 0)
+  proof side_by_side_in_outline(layout, lines, upper, lower)
   proof_only(
     if bands is some(found) {
       is_path(found, above.y + above.height, below.y)
     } else {
-      lower <= upper or every id in upper + 1..=lower { lines[id].depth > lines[upper].depth }
+      lower <= upper or is_within_line(lines, lower, upper) or are_side_by_side(lines, upper, lower)
     }
   )
+}
+
+// Whether a block is `outer`, or is inside it.
+spec fn is_within_line(lines: [Line<Int>], id: Int, outer: Int) -> Bool {
+  0 <= outer <= id < lines.size
+    and every inner in outer + 1..=id { lines[inner].depth > lines[outer].depth }
+}
+
+// Whether `upper` is in a column that ends before `lower`, though its row doesn't.
+spec fn are_side_by_side(lines: [Line<Int>], upper: Int, lower: Int) -> Bool {
+  any column, line in lines {
+    line.seat is not none
+      and is_within_line(lines, upper, column)
+      and not is_within_line(lines, lower, column)
+      and column < lower < lines.size
+      and every inner in column..=lower { lines[inner].depth >= line.depth }
+  }
 }
 
 // Rule 4, for the whole page.
@@ -171,19 +201,19 @@ pub fn page_is_explained(
   proof_only(layout.height == max(bands.sum(band => band.size()), 0))
 }
 
-// Rules 5 and 6, for every block of every document.
+// Rules 5, 6 and 8, for every block of every document.
 pub fn sized(root: Block<Int>, page: Space, measure: fn(Int, Length) -> Int) -> Layout {
   spec lines = outline(root, 0)
 
   claim if succeeds {
     result.blocks.size == lines.size and every id, block in result.blocks {
-      is_sized(block, lines[id].style, offer_to(result.blocks, lines, id, page))
+      is_sized(block, lines[id], offer_to(result.blocks, lines, id, page))
     }
   }
 
   layout = lay_out(root, page, measure)
   prove every id, block in layout.blocks {
-    is_sized(block, lines[id].style, offer_to(layout.blocks, lines, id, page))
+    is_sized(block, lines[id], offer_to(layout.blocks, lines, id, page))
   } by {
     block_is_sized(layout, lines, id, page)
   }
@@ -192,7 +222,8 @@ pub fn sized(root: Block<Int>, page: Space, measure: fn(Int, Length) -> Int) -> 
 }
 
 // The content of a block's parent, or else the page. It has no height if that isn't set by a style.
-spec data Offer { left: Int, width: Int, height: Int? }
+// If it's a row, `columns` has the styles of its columns.
+spec data Offer { left: Int, width: Int, height: Int?, columns: [Style] = [] }
 
 spec fn offer_to(blocks: [Placed], lines: [Line<Int>], id: Int, page: Space) -> Offer {
   decreases id
@@ -208,14 +239,55 @@ spec fn offer_to(blocks: [Placed], lines: [Line<Int>], id: Int, page: Space) -> 
     left: content.x,
     width: content.width,
     height: if asked is none { none } else { content.height },
+    columns: lines[parent].columns,
   }
 }
 
-spec fn is_sized(block: Placed, style: Style, offer: Offer) -> Bool {
+spec fn is_sized(block: Placed, line: Line<Int>, offer: Offer) -> Bool {
   opaque
-  fills(block, offer.left, offer.width)
-    and has_asked_widths(block, style, offer.width)
-    and keeps_limits(block, style, offer.width, offer.height)
+  keeps_limits(block, line.style, offer.width, offer.height)
+    and if line.seat is some(seat) {
+      has_its_part(block, line.style, seat.index, offer)
+    } else {
+      fills(block, offer.left, offer.width) and has_asked_widths(block, line.style, offer.width)
+    }
+}
+
+// A column fills its part of the row, which depends on nothing but the row's width and its columns'
+// styles. A width that it asks for is only changed by its limits, and so is any margin but the
+// last.
+spec fn has_its_part(block: Placed, style: Style, index: Int, offer: Offer) -> Bool {
+  (left, right) = (left_of_column(offer, index), left_of_column(offer, index + 1))
+  has_limit = style.min_width is not :auto or style.max_width is not :auto
+  fills(block, left, right - left)
+    and block.content.width == division_of(offer).width(index)
+    and has_asked_edges(block, style, offer.width)
+    and block.margin.left == margin_of(style.margin.left, offer.width)
+    and (index + 1 == offer.columns.size
+      or block.margin.right == margin_of(style.margin.right, offer.width))
+    and if not has_limit and extent_of(style.width, offer.width) is some(asked) {
+      measured_size(block, style).0 == max(asked, least_size(block, style).0)
+    }
+}
+
+// The first column's part starts where the row does, and the last one's ends where the row does.
+spec fn left_of_column(offer: Offer, index: Int) -> Int {
+  if index == offer.columns.size { return offer.left + offer.width }
+  if index == 0 { offer.left } else { division_of(offer).left_of(index) }
+}
+
+spec fn division_of(offer: Offer) -> Division {
+  Division {
+    styles: offer.columns,
+    room: Room { width: offer.width, height: offer.height },
+    x: offer.left,
+  }
+}
+
+spec fn has_asked_edges(block: Placed, style: Style, whole: Int) -> Bool {
+  block.border == style.border
+    and block.padding.left == padding_of(style.padding.left, whole)
+    and block.padding.right == padding_of(style.padding.right, whole)
 }
 
 spec fn fills(block: Placed, left: Int, width: Int) -> Bool {
@@ -233,9 +305,7 @@ spec fn has_asked_widths(block: Placed, style: Style, whole: Int) -> Bool {
   (width, _) = measured_size(block, style)
   (edges, _) = least_size(block, style)
   right = margin_of(style.margin.right, whole)
-  block.border == style.border
-    and block.padding.left == padding_of(style.padding.left, whole)
-    and block.padding.right == padding_of(style.padding.right, whole)
+  has_asked_edges(block, style, whole)
     and (style.margin.left is :auto or block.margin.left == margin_of(style.margin.left, whole))
     and (has_limit
       or if extent_of(style.width, whole) is some(asked) {
@@ -291,7 +361,7 @@ pub fn with_and_without(
   spec is_insertion = at < lines.size
     and lines.without(at) == outline(root, 0)
     and (at + 1 == lines.size or lines[at + 1].depth <= lines[at].depth)
-    and is_bare(lines[at].style)
+    and is_bare(lines[at])
 
   claim if succeeds and is_insertion {
     (first, second) = result
@@ -311,8 +381,10 @@ pub fn with_and_without(
   (first, second)
 }
 
-// Whether a style has no margins, padding or border above or below, and asks for no height.
-spec fn is_bare(style: Style) -> Bool {
+// Whether a block has no margins, padding or border above or below, asks for no height, and neither
+// is a column nor holds any.
+spec fn is_bare(line: Line<Int>) -> Bool {
+  style = line.style
   no_margins: [MarginSize] = [:auto, :fixed(0), :percent(0)]
   no_padding: [PaddingSize] = [:fixed(0), :percent(0)]
   no_height: [Extent] = [:auto, :fixed(0), :percent(0)]
@@ -324,6 +396,8 @@ spec fn is_bare(style: Style) -> Bool {
     and style.border.bottom == 0
     and no_height.has(style.height)
     and no_height.has(style.min_height)
+    and line.seat is none
+    and line.columns.is_empty()
 }
 
 spec fn is_unmoved(first: Layout, second: Layout, at: Int) -> Bool {

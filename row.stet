@@ -2,9 +2,11 @@
 
 must only panic explicitly
 
-import ./flow { Flow, grown_height }
+import ./exact/column { Tally }
+import ./exact/shape { is_in_range }
+import ./flow { Flow, Span, grown_height }
 import ./sizing { Sizes }
-import ./units { BlockId, to_length }
+import ./units { BlockId, TooLarge, to_length }
 import ./widths { Slot }
 
 pub data Row {
@@ -22,6 +24,12 @@ pub data Row {
 
 // Notes a column, once all that it holds is in `content`.
 pub fn Row.add_column(edit self, column: BlockId, sizes: Sizes, content: Flow) {
+  claim @tally() == (old self).tally().add(sizes.shape(), content.cursor())
+  claim @slots == old @slots and @band == old @band
+  claim if @is_hollow {
+    old @is_hollow and content.bands.is_empty() and sizes.top_inset() + sizes.bottom_inset() == 0
+  }
+
   height = sizes.above_and_below() + sizes.height.choose(content.reach())
   if @tallest.map(((_, most)) => height > most) else true { @tallest = (column, height) }
 
@@ -31,9 +39,44 @@ pub fn Row.add_column(edit self, column: BlockId, sizes: Sizes, content: Flow) {
   }
 }
 
-// Passes all the columns at once, as if they were a leaf's content.
-pub fn Row.pass_columns(edit self, edit flow: Flow, row: BlockId, sizes: Sizes) {
+// Passes all the columns at once, as if they were a leaf's content, and then the row's bottom
+// edges.
+internal fn Row.leave(
+  edit self,
+  edit flow: Flow,
+  id: BlockId,
+  sizes: Sizes,
+  gap_above: Size,
+) -> Span fails TooLarge {
+  spec tally = (old self).tally()
+  spec inside = tally.pass(sizes.shape(), (old flow).cursor())
+  spec exit = inside.leave(sizes.shape(), gap_above)
+
+  proved require flow.is_gap(gap_above)
+    and flow.has_just_entered(sizes, gap_above)
+    and @band is none
+  claim never panics
+  claim succeeds == (is_in_range(tally.height(sizes.shape())) and inside.fits() and exit.fits())
+  claim self == Row { ..old self, band: @band }
+  claim if succeeds {
+    flow.cursor() == exit.cursor and result.top == exit.top and result.content_height == exit.height
+  }
+
+  claim if succeeds { flow.has_left(old flow, id, sizes, gap_above, result) }
+  claim if succeeds { @is_in(flow, sizes, result) }
+
   height = to_length(sizes.height.choose(@tallest?.1 else 0))
-  if @is_hollow and height == 0 and sizes.top_inset() == 0 and sizes.bottom_inset() == 0 { return }
-  @band = flow.add_columns(row, height)
+  is_empty = @is_hollow and sizes.top_inset() + height + sizes.bottom_inset() == 0
+  if not is_empty { @band = flow.add_columns(id, height) }
+  prove flow.cursor() == inside
+  flow.leave(id, sizes, gap_above)
+}
+
+pub spec fn Row.tally(self) -> Tally { Tally { tallest: @tallest?.1, is_hollow: @is_hollow } }
+
+// Whether a row that has been left is empty, or else has a band just where its content is.
+pub spec fn Row.is_in(self, flow: Flow, sizes: Sizes, span: Span) -> Bool {
+  at = @band else return @is_hollow and span.top_edge == span.bottom_edge
+  top = span.top + sizes.top_inset()
+  span.top_edge != span.bottom_edge and flow.has_row_at(at, top, top + span.content_height)
 }

@@ -22,7 +22,19 @@ fn Sheet.lane(self, lane: Size) -> read Lane {
   @lanes.get(lane) else panic("a column comes before the blocks in it")
 }
 
-fn Sheet.add_stacked(edit self, visit: Visit) fails TooLarge {
+fn Sheet.add_stacked(edit self, visit: Visit, walk: ProofOnly<Walk>) fails TooLarge {
+  spec id = old @blocks.size
+
+  proved require walk.is_over() and @is_start_of(walk)
+  proved require walk.visits.get(@blocks.size) == visit and visit.align is none
+  claim never panics
+  claim if succeeds {
+    @is_start_of(walk) and @blocks.size == id + 1 and @lanes[0] == old @lanes[0]
+  }
+
+  claim if fails { not spot_of(walk.items, id, walk.page.room()).fits() }
+
+  proof can_add_stacked(self, walk)
   some((some(span), end)) = visit.exit else panic("every block has been left")
   lane = @lane(visit.lane)
   own_edge = lane.edge(span.top_edge)
@@ -35,6 +47,7 @@ fn Sheet.add_stacked(edit self, visit: Visit) fails TooLarge {
     (to_offset(lane.origin + span.top), own_edge)
   }
 
+  prove top == spot_of(walk.items, id, walk.page.room()).top
   bottom_edge = if span.bottom_edge == span.top_edge {
     top_edge
   } else {
@@ -43,10 +56,34 @@ fn Sheet.add_stacked(edit self, visit: Visit) fails TooLarge {
 
   @blocks.push(place(visit, top, span.content_height))
   @links.push(Links { lane: visit.lane, top: top_edge, bottom: bottom_edge, end })
+  proof stacked_keeps_sheet(old self, self, walk)
 }
 
 // `content` is the flow of all that the column holds.
-fn Sheet.add_column(edit self, visit: Visit, align: Align, content: Flow, row: Row) fails TooLarge {
+fn Sheet.add_column(
+  edit self,
+  visit: Visit,
+  align: Align,
+  content: Flow,
+  row: Row,
+  walk: ProofOnly<Walk>,
+) fails TooLarge {
+  spec id = old @blocks.size
+  spec site = site_of(walk.items, id, walk.page.room())
+
+  proved require walk.is_over() and @is_start_of(walk)
+  proved require walk.visits.get(@blocks.size) == visit and visit.align == align
+  proved require walk.flows.get(visit.lane) == content
+    and visit.parent is some(row_id)
+    and walk.rows.get(row_id) == row
+  claim never panics
+  claim if succeeds {
+    @is_start_of(walk) and @blocks.size == id + 1 and @lanes[0] == old @lanes[0]
+  }
+
+  claim if fails { not (site.fits and site.spot.fits()) }
+
+  proof can_add_column(self, walk)
   (_, end) = visit.exit else panic("every block has been left")
   parent = visit.parent else panic("a column has a parent")
   column = @blocks.size
@@ -70,6 +107,7 @@ fn Sheet.add_column(edit self, visit: Visit, align: Align, content: Flow, row: R
   @blocks.push(place(visit, top, height))
   @links.push(Links { lane: @lanes.size, top: top_edge, bottom: bottom_edge, end })
   @lanes.push(Lane { flow, origin, skipped, fork: Fork { column, row: parent, band } })
+  proof column_keeps_sheet(old self, self, walk)
 }
 
 fn place(visit: Visit, top: Offset, content_height: Length) -> Placed fails TooLarge {

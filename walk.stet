@@ -2,23 +2,28 @@
 
 must only panic explicitly
 
-part sheet, proofs/edges, proofs/walk
+part sheet, proofs/edges, proofs/lanes, proofs/sheet, proofs/steps, proofs/walk
 
+import ./exact/column { Stand }
 import ./exact/cursor { Exit }
 import ./exact/document {
-  Open, Item, State, Spot, after, document_fits, end_of, exit_of, is_nested, opened, parent_of,
-  spot_of, top_of,
+  Open, Item, Site, State, Spot, after, document_fits, end_of, exit_of, foot_of, is_nested,
+  last_item_is_open, opened, parent_of, site_of, spot_of,
 }
-import ./exact/outline { is_parent }
-import ./flow { Bay, Flow, Passage, Span }
+import ./exact/outline { is_parent, is_seated }
+import ./exact/division { Division }
+import ./flow { Bay, Edge, Flow, Passage, Span }
 import ./gap { Margin, Side, holds, named }
-import ./page { Fork, Lane, Layout, Links, Placed, Rect, is_linked, is_placed, lies_at }
+import ./page {
+  Fork, Lane, Layout, Links, Placed, Rect, Stop, is_followed, is_forked, is_linked, is_placed,
+  lies_at,
+}
 import ./row { Row }
 import ./sizing { Sizes, Space, resolve }
 import ./style { Align, Style }
 import ./tree { Seat }
 import ./units { BlockId, Length, Offset, TooLarge, max_length, to_length, to_offset }
-import ./widths { ColumnTooLarge, Slot, divide }
+import ./widths { ColumnTooLarge, Slot, are_slots, divide }
 
 pub type Problem = too_large | negative_height(Int)
 
@@ -62,6 +67,9 @@ pub type Walk {
 
   // The document so far, for claims.
   pub readonly items: ProofOnly<List<Item>> = proof_only([]),
+
+  // The column that each lane belongs to. The page's has none.
+  owners: ProofOnly<List<Int>> = proof_only([-1]),
 }
   claim every method except [visit, flow, row] { @page == old @page }
 
@@ -107,14 +115,17 @@ internal fn Walk.enter(
   spec state = after(old @items, (old @page).room()).leave_to(item.depth)
 
   proved require @is_ready() and is_parent(@items, @items.size, item.depth, parent)
+  proved require is_seated(@items, item, parent)
   claim never panics
   claim if succeeds { @items == old @items + [item] }
-  claim if succeeds { @is_ready() and result == state.next(style).shape.width }
-  claim if fails LayoutError(error) {
-    is_refusal(error, old @items + [item]) and not state.enter(style).fits
-  }
+  claim if succeeds { @is_ready() and result == state.next(item).shape.width }
+  claim if fails { not state.enter(item).fits }
+  claim if fails LayoutError(error) { is_refusal(error, old @items + [item]) }
+  claim if fails ColumnTooLarge(error) { error.index < columns.size }
 
   @leave_up_to(parent)
+  spec before = self
+  proof is_at_parent(before, parent)
 
   id = @visits.size
   visit = if seat is some(taken) {
@@ -133,11 +144,28 @@ internal fn Walk.enter(
   @visits.push(visit)
   @open.push(id)
   @items = proof_only(@items + [item])
+  proof enter_keeps_valid(before, self, item)
   width
 }
 
 fn Walk.enter_stacked(edit self, name: Str, style: Style, parent: BlockId?) -> Visit
     fails TooLarge {
+  spec state = (old self).state()
+  spec item = Item { depth: 0, name, style, leaf: none, seat: none, columns: [] }
+
+  proved require @is_valid() and @open.last() == parent
+  claim never panics
+  claim identical(self, Walk { ..old self, flows: @flows })
+  claim succeeds == state.enter(item).fits
+  claim if succeeds {
+    result.is_opened(item, state.next(item))
+      and (result.name == name and result.parent == parent)
+      and (result.align is none and result.exit is none)
+      and @has_passed_top(old self, result)
+      and @flows[result.lane].cursor() == state.enter(item).cursor
+  }
+
+  proof is_at_parent(self, parent)
   (space, parent_x, lane) = if parent is some(id) {
     outer = @visit(id)
     (outer.sizes.inner_space(), outer.content_x, outer.lane)
@@ -145,6 +173,7 @@ fn Walk.enter_stacked(edit self, name: Str, style: Style, parent: BlockId?) -> V
     (@page, 0, 0)
   }
 
+  prove space.room() == state.room() and parent_x == (state.open.last()?.x else 0)
   sizes = resolve(style, space)
   content_x = to_offset(parent_x + sizes.margin.left + sizes.border.left + sizes.padding.left)
   Visit { name, parent, sizes, content_x, lane, gap_above: @flow(lane).enter(@visits.size, sizes) }
@@ -155,6 +184,7 @@ fn Walk.enter_column(edit self, name: Str, parent: BlockId?, seat: Seat) -> Visi
     @row(parent).slots.get(seat.index) else panic("every column has a slot")
   lane = @flows.size
   @flows.push(Flow.new())
+  @owners = proof_only(@owners + [@visits.size])
   Visit { name, parent, sizes, content_x, lane, gap_above: 0, align: seat.align }
 }
 
@@ -163,6 +193,7 @@ internal fn Walk.add_content(edit self, leaf: BlockId, measured: Int) fails Layo
   spec items = with_height(old @items, measured)
 
   proved require @is_ready() and leaf == @items.size - 1 and @items[leaf].leaf is none
+  proved require @items[leaf].seat is none and @items[leaf].columns.is_empty()
   claim never panics
   claim if succeeds { @items == items }
   claim if succeeds { @is_ready() }
@@ -176,14 +207,12 @@ internal fn Walk.add_content(edit self, leaf: BlockId, measured: Int) fails Layo
       }
   }
 
+  proof is_at_parent(self, leaf)
   if measured < 0 { fail @error(leaf, :negative_height(measured)) }
   height = Length.of(measured) else fail @error(leaf, :too_large)
   @flow(@visit(leaf).lane).add_content(leaf, height) catch _ { fail @error(leaf, :too_large) }
   @items = proof_only(items)
-  proof {
-    content_keeps_edges(old self, self, height)
-    moving_keeps_margins(old self, self)
-  }
+  proof content_keeps_valid(old self, self, height)
 }
 
 // Leaves every block that's open inside `outer`, or every block at all if that's none.
@@ -198,27 +227,42 @@ fn Walk.leave_up_to(edit self, outer: BlockId?) {
     is_refusal(error, @items) and not after(@items, @page.room()).leave_to(depth).fits
   }
 
-  while @open.last() != outer and @open.pop() is some(id) {
-    invariant @is_valid() and @is_open(outer)
+  while @open.last() != outer and @open.last() is some(id) {
+    invariant @is_valid() and @is_open(outer) and @items == old @items
+    decreases @open.size
 
-    proof stays_too_large(after(@items, @page.room()), @open.size, depth)
-
-    span = @leave(id) catch _ { fail @error(id, :too_large) }
-    @visit(id).exit = (span, @visits.size)
+    proof stays_too_large(after(@items, @page.room()), @open.size - 1, depth)
+    @leave(id) catch _ { fail @error(id, :too_large) }
   }
 }
 
-fn Walk.leave(edit self, id: BlockId) -> Span? fails TooLarge {
+// Leaves the innermost block.
+fn Walk.leave(edit self, id: BlockId) fails TooLarge {
+  proved require @is_valid() and @open.last() == id
+  claim never panics
+  claim @items == old @items
+    and id < @visits.size
+    and id < @items.size
+    and @visits[id].name == @items[id].name
+  claim if succeeds { @is_valid() and @open == (old @open)[..old @open.size - 1] }
+  claim if fails { not (old self).state().leave().fits }
+
+  proof is_at_parent(self, id)
   Visit { parent, sizes, lane, gap_above, align, .. } = @visit(id)
   edit flow = @flows.get(lane) else panic("every lane has a flow")
-  if align is not none {
-    edit row = @rows.get(parent else panic("a column has a parent")) else panic("it's in a row")
+  span: Span? = if align is not none {
+    edit row = @rows.get(parent else panic("a column has a parent")) else panic("that's a row")
     row.add_column(id, sizes, flow)
-    return none
+    none
+  } else if edit @rows.get(id) is some(row) {
+    row.leave(edit flow, id, sizes, gap_above)
+  } else {
+    flow.leave(id, sizes, gap_above)
   }
 
-  if edit @rows.get(id) is some(row) { row.pass_columns(edit flow, id, sizes) }
-  flow.leave(id, sizes, gap_above)
+  @visit(id).exit = (span, @visits.size)
+  _ = @open.pop()
+  proof leave_keeps_valid(old self, self, id)
 }
 
 internal fn Walk.finish(take self) -> Layout fails LayoutError {
@@ -228,7 +272,7 @@ internal fn Walk.finish(take self) -> Layout fails LayoutError {
   claim never panics
   claim if succeeds { result.document() == items and result.is_exact(old @page) }
   claim if succeeds {
-    result.has_edges() and result.has_margins() and result.is_in_order()
+    result.has_edges() and result.has_margins() and result.is_in_order() and result.has_lanes()
   }
 
   claim if fails error {
@@ -236,21 +280,38 @@ internal fn Walk.finish(take self) -> Layout fails LayoutError {
   }
 
   @leave_up_to(none)
+  spec settled = self
+  proof is_at_parent(self, none)
   @flow(0).close_gap() catch _ { fail @error(0, :too_large) }
 
   var sheet = Sheet { lanes: [Lane { flow: replace(edit @flow(0), Flow.new()) }] }
+  proof starts_sheet(sheet, settled)
   for id, visit in @visits {
+    invariant sheet.blocks.size == id and sheet.is_start_of(settled)
+    invariant sheet.lanes.first()?.flow.y == foot_of(items, @page.room()).y()
+
+    proof has_lane_and_row(settled, id)
     {
       if visit.align is some(align) {
-        sheet.add_column(visit, align, @flow(visit.lane), @row(visit.parent))
+        sheet.add_column(visit, align, @flow(visit.lane), @row(visit.parent), proof_only(settled))
       } else {
-        sheet.add_stacked(visit)
+        sheet.add_stacked(visit, proof_only(settled))
       }
     } catch _ {
       fail @error(id, :too_large)
     }
   }
 
+  spec whole = sheet
   Sheet { blocks, links, lanes, tallest } = take sheet
-  Layout.new(blocks, links, lanes, tallest, proof_only(items))
+  layout = Layout.new(blocks, links, lanes, tallest, proof_only(items))
+  proof {
+    finish_keeps_edges(whole, settled, layout)
+    finish_keeps_margins(whole, settled, layout)
+    finish_keeps_order(whole, settled, layout)
+    finish_keeps_lanes(whole, settled, layout)
+    finish_is_exact(whole, settled, layout)
+  }
+
+  layout
 }

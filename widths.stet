@@ -3,7 +3,7 @@
 
 must only panic explicitly
 
-import ./exact/widths as exact { Division }
+import ./exact/division { Division, fits_up_to_share }
 import ./sizing { Request, Sizes, Space }
 import ./style { Style }
 import ./units { Length, Offset, max_length, to_offset }
@@ -77,7 +77,7 @@ fn largest_share(requests: [Request], whole: Length, division: ProofOnly<Divisio
     decreases high - low
 
     middle = high - (high - low) / 2
-    proof exact.fits_up_to_share(division, middle)
+    proof fits_up_to_share(division, middle)
     if width_taken(requests, middle, division) <= whole { low = middle } else { high = middle - 1 }
   }
 

@@ -69,6 +69,36 @@ pub spec fn Flow.has_span(self, span: Span, sizes: Sizes, gap_above: Size) -> Bo
     }
 }
 
+// Whether nothing has been passed since the top edges of a block whose top margin is in this gap.
+pub spec fn Flow.has_just_entered(self, sizes: Sizes, gap_above: Size) -> Bool {
+  if sizes.top_inset() == 0 { return gap_above == @bands.size }
+  gap_above < @bands.size
+    and @open_gap.margins.is_empty()
+    and @y == @bands[gap_above].bottom + sizes.top_inset()
+}
+
+// Whether the band at this position lies between two gaps, and can stand for a row's columns.
+pub spec fn Flow.has_row_at(self, at: Int, top: Int, bottom: Int) -> Bool {
+  0 < at < @bands.size
+    and (@is_gap(at - 1) and not @is_gap(at) and @is_gap(at + 1))
+    and (@y_at(at) == top and @y_at(at + 1) == bottom)
+}
+
+// Whether this flow is an earlier one that has left a block, and says where that lies.
+pub spec fn Flow.has_left(
+  self,
+  earlier: Flow,
+  block: BlockId,
+  sizes: Sizes,
+  gap_above: Size,
+  span: Span,
+) -> Bool {
+  @extends(earlier, named(block, :bottom, sizes.margin.bottom), @bands.size)
+    and @has_span(span, sizes, gap_above)
+    and span.bottom_edge.gap == @bands.size
+    and (sizes.bottom_inset() == 0 or earlier.bands.size < @bands.size)
+}
+
 // Whether this flow has all of another's gaps, after `skipped` bands and moved down by `distance`.
 pub spec fn Flow.has_copy(self, other: Flow, skipped: Int, distance: Int) -> Bool {
   0 <= skipped and skipped + other.bands.size <= @bands.size and every at in 0..=other.bands.size {
@@ -79,21 +109,26 @@ pub spec fn Flow.has_copy(self, other: Flow, skipped: Int, distance: Int) -> Boo
 }
 
 // Whether a column's own margins are each alone in a gap, with none but its content's between them.
-pub spec fn Passage.has_margins(self, column: BlockId, sizes: Sizes, content: Flow) -> Bool {
-  last = @skipped + content.bands.size
-  @top_edge.gap == 0
-    and 0 < @skipped <= last < @bottom_edge.gap < @flow.bands.size
-    and every at in 0..=@flow.bands.size {
-      @skipped <= at <= last
-        or @flow.margins_at(at)
-          == if at == 0 {
-            named(column, :top, sizes.margin.top)
-          } else if at == @bottom_edge.gap {
-            named(column, :bottom, sizes.margin.bottom)
-          } else {
-            []
-          }
-    }
+pub spec fn Flow.has_column_margins(
+  self,
+  column: BlockId,
+  sizes: Sizes,
+  content: Flow,
+  skipped: Int,
+  bottom_gap: Int,
+) -> Bool {
+  last = skipped + content.bands.size
+  0 < skipped <= last < bottom_gap < @bands.size and every at in 0..=@bands.size {
+    skipped <= at <= last
+      or @margins_at(at)
+        == if at == 0 {
+          named(column, :top, sizes.margin.top)
+        } else if at == bottom_gap {
+          named(column, :bottom, sizes.margin.bottom)
+        } else {
+          []
+        }
+  }
 }
 
 // Whether a flow starts and ends with a gap, and has nothing after that.
@@ -123,5 +158,6 @@ pub spec fn Passage.is_through(self, bay: Bay, content: Flow) -> Bool {
     and @flow.has_edge(@top_edge, @top)
     and @flow.has_edge(@bottom_edge, @top + sizes.top_inset() + @height + sizes.bottom_inset())
     and @flow.has_copy(content, @skipped, @origin)
-    and @has_margins(bay.column, sizes, content)
+    and @top_edge.gap == 0
+    and @flow.has_column_margins(bay.column, sizes, content, @skipped, @bottom_edge.gap)
 }

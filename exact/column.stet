@@ -1,5 +1,5 @@
 // Says how a column stands in its row, in numbers that have no limit. This is only for claims, and
-// passage.stet is proved to agree with it.
+// row.stet and passage.stet are proved to agree with it.
 
 import ./cursor { Cursor }
 import ./shape { Shape, is_in_range }
@@ -7,6 +7,35 @@ import ../style { Align }
 
 pub spec fn outer_height(shape: Shape, content: Int) -> Int {
   shape.margin.top + shape.above() + content + shape.below() + shape.margin.bottom
+}
+
+// The height of a column's content box, once it has grown to fill a row of this height.
+pub spec fn grown_height(shape: Shape, content: Cursor, row_height: Int) -> Int {
+  max(shape.height.used(content.reach()), shape.height.used(row_height - outer_height(shape, 0)))
+}
+
+// The height of the tallest of a row's columns so far, and whether all would be empty in a row that
+// has no height.
+pub spec data Tally { tallest: Int? = none, is_hollow: Bool = true }
+
+// Counts another column, all of whose blocks `content` has passed.
+pub spec fn Tally.add(self, shape: Shape, content: Cursor) -> Tally {
+  opaque
+  height = outer_height(shape, shape.height.used(content.reach()))
+  is_empty = content.stops.is_empty()
+    and shape.above() + grown_height(shape, content, 0) + shape.below() == 0
+  Tally { tallest: max(@tallest else height, height), is_hollow: @is_hollow and is_empty }
+}
+
+// The height of the row's content.
+pub spec fn Tally.height(self, row: Shape) -> Int { row.height.used(@tallest else 0) }
+
+// Moves a cursor past the columns. It stays where it is if the row is empty.
+pub spec fn Tally.pass(self, row: Shape, cursor: Cursor) -> Cursor {
+  opaque
+  if @is_hollow and row.above() + @height(row) + row.below() == 0 { return cursor }
+  closed = cursor.close_gap()
+  Cursor { ..closed, stops: closed.stops + [closed.y() + @height(row)] }
 }
 
 // `content` has passed all that the column holds, starting from 0. The last two are the top and the
@@ -17,10 +46,7 @@ pub spec data Stand { shape: Shape, align: Align, content: Cursor, row_top: Int,
 pub spec fn Stand.top(self) -> Int { @row_top + @shape.margin.top }
 
 // The height of the column's content box, once it has grown.
-pub spec fn Stand.height(self) -> Int {
-  before = @shape.height.used(@content.reach())
-  max(before, @shape.height.used(@row_height - outer_height(@shape, 0)))
-}
+pub spec fn Stand.height(self) -> Int { grown_height(@shape, @content, @row_height) }
 
 // Where all that the column holds starts.
 pub spec fn Stand.origin(self) -> Int {

@@ -1,10 +1,13 @@
 // Says where each block of a whole document lies, in numbers that have no limit. This is only for
 // claims, and `lay_out` is proved to agree with it.
 
+import ./column { Stand, Tally }
 import ./cursor { Cursor, Exit }
 import ./outline { Line }
 import ./shape { Room, Shape, is_in_range, shape_of, style_fits }
+import ./division { Division }
 import ../style { Style }
+import ../tree { Seat }
 
 // A line of an outline whose leaves have been replaced by their heights.
 pub type Item = Line<Int>
@@ -16,6 +19,8 @@ pub spec fn has_outline<Leaf: Owned>(items: [Item], lines: [Line<Leaf>]) -> Bool
     item.depth == line.depth
       and item.name == line.name
       and item.style == line.style
+      and item.seat == line.seat
+      and item.columns == line.columns
       and (item.leaf is none) == (line.leaf is none)
   }
 }
@@ -28,32 +33,64 @@ pub spec fn is_nested(items: [Item]) -> Bool {
 }
 
 // A block that has been entered. `x` is where its content starts, and `start` is the number of
-// stops that came before it.
-pub spec data Open { shape: Shape, x: Int, start: Int }
+// stops that came before it. A column starts a cursor of its own, and `aside` keeps its row's.
+pub spec data Open {
+  shape: Shape,
+  x: Int,
+  start: Int,
+  columns: [Style] = [],
+  seat: Seat? = none,
+  aside: Aside? = none,
+}
+
+pub spec data Aside { cursor: Cursor, tally: Tally }
+
+pub spec fn Open.division(self) -> Division {
+  Division { styles: @columns, room: @shape.room(), x: @x }
+}
 
 // All that the blocks so far pass on to those that follow. `open` has the innermost block last, and
-// `fits` says that no size or position has been beyond the limit.
-pub spec data State { page: Room, cursor: Cursor = Cursor {}, open: [Open] = [], fits: Bool = true }
+// `fits` says that no size or position has been beyond the limit. The tally only matters while that
+// block is a row.
+pub spec data State {
+  page: Room,
+  cursor: Cursor = Cursor {},
+  tally: Tally = Tally {},
+  open: [Open] = [],
+  fits: Bool = true,
+}
 
 pub spec fn State.room(self) -> Room {
   if @open.last() is some(parent) { parent.shape.room() } else { @page }
 }
 
-// What a block with this style would be, if it were entered next.
-pub spec fn State.next(self, style: Style) -> Open {
-  shape = shape_of(style, @room())
+// What a block would be, if it were entered next.
+pub spec fn State.next(self, item: Item) -> Open {
+  if item.seat is some(seat) and @open.last() is some(row) {
+    (shape, x) = (row.division().shape(seat.index), row.division().content_x(seat.index))
+    return Open { shape, x, start: 0, seat, aside: Aside { cursor: @cursor, tally: @tally } }
+  }
+
+  shape = shape_of(item.style, @room())
   Open {
     shape,
     x: (@open.last()?.x else 0) + shape.margin.left + shape.before(),
     start: @cursor.stops.size,
+    columns: item.columns,
   }
 }
 
-pub spec fn State.enter(self, style: Style) -> State {
-  block = @next(style)
+pub spec fn State.enter(self, item: Item) -> State {
+  block = @next(item)
+  if block.seat is not none {
+    return State { ..self, cursor: Cursor {}, open: @open + [block] }
+  }
+
   cursor = @cursor.enter(block.shape)
-  fits = @fits and style_fits(style, @room()) and is_in_range(block.x) and cursor.fits()
-  State { ..self, cursor, open: @open + [block], fits }
+  fits = @fits and style_fits(item.style, @room()) and is_in_range(block.x) and cursor.fits()
+  entered = State { ..self, cursor, open: @open + [block], fits }
+  if block.columns.is_empty() { return entered }
+  State { ..entered, tally: Tally {}, fits: fits and block.division().fits() }
 }
 
 pub spec fn State.add_content(self, height: Int) -> State {
@@ -62,10 +99,26 @@ pub spec fn State.add_content(self, height: Int) -> State {
   State { ..self, cursor, fits: @fits and is_in_range(height) and cursor.fits() }
 }
 
-// How the innermost block would be left.
+// How the innermost block would be left. A column has no place of its own yet, so it only has the
+// cursor that passed its blocks.
 pub spec fn State.exit(self) -> Exit {
   block = @open.last() else return Exit { top: 0, height: 0, cursor: @cursor }
-  @cursor.leave(block.shape, block.start)
+  if block.seat is not none { return Exit { top: 0, height: 0, cursor: @cursor } }
+  inside = if block.columns.is_empty() { @cursor } else { @tally.pass(block.shape, @cursor) }
+  inside.leave(block.shape, block.start)
+}
+
+// Leaves the innermost block.
+pub spec fn State.leave(self) -> State {
+  block = @open.last() else return self
+  open = @open[..@open.size - 1]
+  if block.aside is some(row) {
+    return State { ..self, cursor: row.cursor, tally: row.tally.add(block.shape, @cursor), open }
+  }
+
+  columns_fit = block.columns.is_empty()
+    or (is_in_range(@tally.height(block.shape)) and @tally.pass(block.shape, @cursor).fits())
+  State { ..self, cursor: @exit().cursor, open, fits: @fits and columns_fit and @exit().fits() }
 }
 
 // Leaves blocks until only `depth` of them are open.
@@ -74,14 +127,7 @@ pub spec fn State.leave_to(self, depth: Int) -> State {
   claim if 0 <= depth <= @open.size { result.open == @open[..depth] }
   decreases @open.size - depth
 
-  if not 0 <= depth < @open.size { return self }
-  inside = @leave_to(depth + 1)
-  State {
-    ..self,
-    cursor: inside.exit().cursor,
-    open: @open[..depth],
-    fits: inside.fits and inside.exit().fits(),
-  }
+  if 0 <= depth < @open.size { @leave_to(depth + 1).leave() } else { self }
 }
 
 // The state after the top edges and the content of all these items.
@@ -91,14 +137,14 @@ pub spec fn after(items: [Item], page: Room) -> State {
   item = items.last() else return State { page }
   after(items[..items.size - 1], page)
     .leave_to(item.depth)
-    .enter(item.style)
+    .enter(item)
     .add_content(item.leaf else 0)
 }
 
 pub spec fn opened(items: [Item], id: Int, page: Room) -> Open {
   require 0 <= id < items.size
 
-  after(items[..id], page).leave_to(items[id].depth).next(items[id].style)
+  after(items[..id], page).leave_to(items[id].depth).next(items[id])
 }
 
 // The first item from `from` on that's no deeper than `depth`, or else the end of the document.
@@ -135,28 +181,57 @@ pub spec fn exit_of(items: [Item], id: Int, page: Room) -> Exit {
   after(items[..end_of(items, id + 1, depth)], page).leave_to(depth + 1).exit()
 }
 
-// A block whose top margin merges with its parent's starts where the parent does.
-pub spec fn top_of(items: [Item], id: Int, page: Room) -> Int {
-  require 0 <= id < items.size
-  decreases id
-
-  parent = parent_of(items, id, items[id].depth)
-  if parent >= 0 and opened(items, parent, page).start == opened(items, id, page).start {
-    top_of(items, parent, page)
-  } else {
-    exit_of(items, id, page).top
-  }
-}
-
 // Where a block lies. `x` is the left of its content, `top` is the top of its frame, and `height`
 // is the height of its content.
 pub spec data Spot { shape: Shape, x: Int, top: Int, height: Int }
 
+// A block's spot, and what its children need to know. Their cursor counts from `origin`, and one
+// whose `start` is the same has its top margin in the same gap. `fits` is about a column's insides.
+pub spec data Site { spot: Spot, origin: Int, start: Int?, fits: Bool = true }
+
+// Places a block that was entered and left like this, in its parent.
+pub spec fn site_in(parent: Site?, own: Open, exit: Exit) -> Site {
+  Open { shape, x, start, .. } = own
+  if own.seat is some(seat) and parent?.spot is some(row) {
+    row_top = row.top + row.shape.above()
+    stand = Stand {
+      shape,
+      align: seat.align,
+      content: exit.cursor,
+      row_top,
+      row_height: row.height,
+    }
+
+    spot = Spot { shape, x, top: stand.top(), height: stand.height() }
+    return Site { spot, origin: stand.origin(), start: none, fits: stand.fits() }
+  }
+
+  // A block whose top margin merges with its parent's starts where the parent does.
+  origin = parent?.origin else 0
+  top = if parent is some(outer) and outer.start == start {
+    outer.spot.top
+  } else {
+    origin + exit.top
+  }
+
+  Site { spot: Spot { shape, x, top, height: exit.height }, origin, start }
+}
+
+pub spec fn site_of(items: [Item], id: Int, page: Room) -> Site {
+  require 0 <= id < items.size
+  claim result.spot.shape == opened(items, id, page).shape
+    and result.spot.x == opened(items, id, page).x
+  decreases id
+
+  parent = parent_of(items, id, items[id].depth)
+  outer: Site? = if parent >= 0 { site_of(items, parent, page) } else { none }
+  site_in(outer, opened(items, id, page), exit_of(items, id, page))
+}
+
 pub spec fn spot_of(items: [Item], id: Int, page: Room) -> Spot {
   require 0 <= id < items.size
 
-  Open { shape, x, .. } = opened(items, id, page)
-  Spot { shape, x, top: top_of(items, id, page), height: exit_of(items, id, page).height }
+  site_of(items, id, page).spot
 }
 
 pub spec fn Spot.fits(self) -> Bool {
@@ -176,7 +251,9 @@ pub spec fn foot_of(items: [Item], page: Room) -> Cursor {
 pub spec fn document_fits(items: [Item], page: Room) -> Bool {
   after(items, page).leave_to(0).fits
     and foot_of(items, page).fits()
-    and every id in 0..items.size { spot_of(items, id, page).fits() }
+    and every id in 0..items.size {
+      spot_of(items, id, page).fits() and site_of(items, id, page).fits
+    }
 }
 
 pub proof fn last_item_is_open(items: [Item], count: Int, page: Room) {
@@ -204,5 +281,5 @@ pub proof fn opens_as_before(items: [Item], longer: [Item], page: Room) {
   require longer.size == items.size + 1, longer[..items.size] == items
   claim every id in 0..items.size { opened(longer, id, page) == opened(items, id, page) }
   claim opened(longer, items.size, page)
-    == after(items, page).leave_to(longer[items.size].depth).next(longer[items.size].style)
+    == after(items, page).leave_to(longer[items.size].depth).next(longer[items.size])
 }

@@ -38,7 +38,10 @@ pub spec fn is_start_of<Leaf: Owned, E>(
 // Whether the limit has been passed by the time that the next block is entered, or the page ends.
 pub spec fn goes_too_far<Leaf: Owned>(items: [Item], lines: [Line<Leaf>], page: Room) -> Bool {
   next = lines.get(items.size) else return not document_fits(items, page)
-  not after(items, page).leave_to(next.depth).enter(next.style).fits
+  Line { depth, name, style, seat, columns, .. } = next
+  not after(items, page)
+    .leave_to(depth)
+    .enter(Item { depth, name, style, leaf: none, seat, columns }).fits
 }
 
 pub proof fn shows_too_large<Leaf: Owned, E>(

@@ -1,15 +1,19 @@
-// Where the walk's blocks are among the bands. Rules 2 and 4 rest on this.
+// Where the walk's stacked blocks are among the bands of their lanes. Rules 2 and 4 rest on this.
+// A column's own edges are in no flow until the walk is over.
 
 part of walk
 
 spec fn Walk.has_edges(self) -> Bool {
   opaque
-  (every id, visit in @visits {
-    is_in_flow(visit, @flows[0]) and @first_inside(id) <= @flows[0].bands.size
-  })
-    and every a in 0..@visits.size {
-      every b in 0..@visits.size { @are_in_order(a, b) }
-    }
+  (every id in 0..@visits.size { @is_in_its_flow(id) }) and every a in 0..@visits.size {
+    every b in 0..@visits.size { @are_in_order(a, b) }
+  }
+}
+
+spec fn Walk.is_in_its_flow(self, id: Int) -> Bool {
+  visit = @visits.get(id) else return false
+  flow = @flows.get(visit.lane) else return false
+  visit.align is not none or (is_in_flow(visit, flow) and @first_inside(id) <= flow.bands.size)
 }
 
 spec fn is_in_flow(visit: Visit, flow: Flow) -> Bool {
@@ -33,6 +37,10 @@ spec fn Walk.are_in_order(self, a: Int, b: Int) -> Bool {
   require 0 <= a < @visits.size, 0 <= b < @visits.size
 
   (first, second) = (@visits[a], @visits[b])
+  if first.lane != second.lane or first.align is not none or second.align is not none {
+    return true
+  }
+
   (a >= b or @first_inside(a) <= second.gap_above)
     and (if first.exit is some((some(span), end)) and end <= b {
       span.bottom_edge.gap <= second.gap_above
@@ -51,75 +59,59 @@ proof fn stays_in_flow(visit: Visit, earlier: Flow, later: Flow, added: [Margin]
   claim is_in_flow(visit, later)
 }
 
-proof fn all_stay_in_flow(before: Walk, later: Flow, added: [Margin], gap: Int) {
-  require before.has_edges(), later.extends(before.flows[0], added, gap)
-  claim every visit in before.visits { is_in_flow(visit, later) } by {
-    stays_in_flow(visit, before.flows[0], later, added, gap)
+proof fn all_stay_in_flow(before: Walk, walk: Walk, lane: Int, added: [Margin], gap: Int) {
+  require before.has_edges(), walk.follows(before, lane, added, gap)
+  claim every id, visit in before.visits {
+    visit.lane < walk.flows.size
+      and before.flows[visit.lane].bands.size <= walk.flows[visit.lane].bands.size
+      and (visit.align is not none or is_in_flow(visit, walk.flows[visit.lane]))
+  } by {
+    prove before.is_in_its_flow(id)
+    if visit.lane == lane and visit.align is none {
+      stays_in_flow(visit, before.flows[lane], walk.flows[lane], added, gap)
+    }
   }
 }
 
-proof fn enter_keeps_edges(before: Walk, walk: Walk) {
-  spec id = before.visits.size
-
-  require before.is_valid(), walk.visits.size == id + 1, walk.visits[..id] == before.visits
-  require walk.items.size == id + 1, walk.items[..id] == before.items
-  require walk.visits[id].exit is none, walk.visits[id].gap_above == before.flows[0].bands.size
-  require walk.first_inside(id) <= walk.flows[0].bands.size
-  require walk.flows[0].extends(
-    before.flows[0],
-    named(id, :top, walk.visits[id].sizes.margin.top),
-    before.flows[0].bands.size,
-  )
-
+proof fn enter_keeps_edges(before: Walk, walk: Walk, item: Item) {
+  require before.is_tree(),
+    before.has_left_items(),
+    before.has_edges(),
+    walk.has_entered(before, item)
   claim walk.has_edges()
 
-  all_stay_in_flow(
-    before,
-    walk.flows[0],
-    named(id, :top, walk.visits[id].sizes.margin.top),
-    before.flows[0].bands.size,
-  )
+  id = before.visits.size
+  visit = walk.visits[id]
+  if visit.align is none {
+    all_stay_in_flow(
+      before,
+      walk,
+      visit.lane,
+      named(id, :top, visit.sizes.margin.top),
+      visit.gap_above,
+    )
+  }
 }
 
 proof fn content_keeps_edges(before: Walk, walk: Walk, height: Length) {
-  require before.is_ready(),
-    walk.visits == before.visits,
-    walk.flows[0].extends(before.flows[0], [], 0)
-  require before.items.last() is some(item) and item.leaf is none
-  require walk.items == with_height(before.items, height),
-    height == 0 or before.flows[0].bands.size < walk.flows[0].bands.size
+  require before.is_tree(),
+    before.has_left_items(),
+    before.has_edges(),
+    walk.has_filled(before, height)
   claim walk.has_edges()
 
-  all_stay_in_flow(before, walk.flows[0], [], 0)
+  all_stay_in_flow(before, walk, before.lane_of(before.open.last()), [], 0)
 }
 
 proof fn leave_keeps_edges(before: Walk, walk: Walk, id: BlockId) {
-  require before.is_valid(),
-    before.open.last() == id,
-    id < walk.visits.size,
-    id < before.visits.size
-  require walk.visits
-    == before.visits.with_item_at(id, Visit { ..before.visits[id], exit: walk.visits[id].exit })
-  require walk.visits[id].exit is some((some(span), end))
-    and end == walk.visits.size
-    and walk.flows[0].has_span(span, walk.visits[id].sizes, walk.visits[id].gap_above)
-    and span.bottom_edge.gap == walk.flows[0].bands.size
-  require walk.items == before.items
-  require walk.visits[id].sizes.bottom_inset() == 0
-    or before.flows[0].bands.size < walk.flows[0].bands.size
-  require walk.flows[0].extends(
-    before.flows[0],
-    named(id, :bottom, walk.visits[id].sizes.margin.bottom),
-    walk.flows[0].bands.size,
-  )
+  require before.is_tree(), before.has_left_items(), before.has_edges(), walk.has_left(before, id)
   claim walk.has_edges()
 
-  all_stay_in_flow(
-    before,
-    walk.flows[0],
-    named(id, :bottom, walk.visits[id].sizes.margin.bottom),
-    walk.flows[0].bands.size,
-  )
+  visit = walk.visits[id]
+  if visit.exit is some((some(span), _)) {
+    own = named(id, :bottom, visit.sizes.margin.bottom)
+    all_stay_in_flow(before, walk, visit.lane, own, span.bottom_edge.gap)
+  }
 }
 
 // A block that isn't empty has the same top as a parent whose top margin is in the same gap.
@@ -129,6 +121,7 @@ proof fn starts_with_parent(walk: Walk, id: Int) {
   spec visit = walk.visits[id]
 
   claim if visit.parent is some(parent)
+      and walk.visits[parent].align is none
       and walk.visits[parent].gap_above == visit.gap_above
       and visit.exit is some((some(span), _))
       and span.top_edge != span.bottom_edge {
@@ -137,104 +130,56 @@ proof fn starts_with_parent(walk: Walk, id: Int) {
       and outer.top == span.top
   }
 
-  if visit.parent is some(parent) { prove walk.are_in_order(id, parent) }
-}
-
-// What `finish` makes of a visit. Only an empty block moves, and it stays in the same gap.
-spec fn is_finished(visit: Visit, block: Placed, links: Links, flow: Flow) -> Bool {
-  visit.exit is some((some(span), end))
-    and is_linked(flow, block, links)
-    and block.margin == visit.sizes.margin
-    and block.border == visit.sizes.border
-    and block.padding == visit.sizes.padding
-    and links.top.gap == visit.gap_above
-    and links.bottom.gap == span.bottom_edge.gap
-    and links.end == end
-    and (span.top_edge == span.bottom_edge or block.frame.y == span.top)
+  if visit.parent is some(parent) {
+    prove walk.is_in_lane(id) and walk.has_left_item(id) and walk.has_left_item(parent)
+    prove walk.is_in_its_flow(id) and walk.is_in_its_flow(parent)
+    prove walk.are_in_order(id, parent)
+  }
 }
 
 // The margins in each gap are just those of the blocks whose edges are there.
 spec fn Walk.has_margins(self) -> Bool {
   opaque
-  (every at in 0..=@flows[0].bands.size {
-    every margin in @flows[0].margins_at(at) { @gap_of(margin) == at }
+  (every lane, flow in @flows {
+    every at in 0..=flow.bands.size {
+      every margin in flow.margins_at(at) { @belongs(margin, lane, at) }
+    }
   })
     and every id, visit in @visits {
-      holds(@flows[0].margins_at(visit.gap_above), id, :top, visit.sizes.margin.top)
-        and if visit.exit is some((some(span), _)) {
-          holds(@flows[0].margins_at(span.bottom_edge.gap), id, :bottom, visit.sizes.margin.bottom)
-        }
+      @flows.get(visit.lane) is some(flow)
+        and (visit.align is not none or holds_both(flow, id, visit))
     }
 }
 
-// The gap that a margin belongs in, or none if no block has that margin.
-spec fn Walk.gap_of(self, margin: Margin) -> Int? {
-  visit = try @visits.get(margin.block)
-  match margin.side {
-    :top => if margin.size == visit.sizes.margin.top { visit.gap_above } else { none }
-    :bottom => if margin.size == visit.sizes.margin.bottom {
-      (try visit.exit).0?.bottom_edge.gap
-    } else {
-      none
+spec fn holds_both(flow: Flow, id: BlockId, visit: Visit) -> Bool {
+  holds(flow.margins_at(visit.gap_above), id, :top, visit.sizes.margin.top)
+    and if visit.exit is some((some(span), _)) {
+      holds(flow.margins_at(span.bottom_edge.gap), id, :bottom, visit.sizes.margin.bottom)
     }
+}
+
+// Whether a stacked block has this margin, in this gap.
+spec fn Walk.belongs(self, margin: Margin, lane: Int, at: Int) -> Bool {
+  visit = @visits.get(margin.block) else return false
+  visit.align is none and visit.lane == lane and match margin.side {
+    :top => margin.size == visit.sizes.margin.top and at == visit.gap_above
+    :bottom => margin.size == visit.sizes.margin.bottom
+      and visit.exit is some((some(span), _))
+      and at == span.bottom_edge.gap
   }
 }
 
-// Adding a block's margin to the flow keeps that true, if the walk notes which gap it went into.
-proof fn adding_keeps_margins(
-  before: Walk,
-  walk: Walk,
-  id: BlockId,
-  side: Side,
-  size: Offset,
-  at: Int,
-) {
-  require before.has_margins(),
-    0 <= at <= walk.flows[0].bands.size,
-    walk.flows[0].extends(before.flows[0], named(id, side, size), at)
-  require size == 0 or walk.gap_of(Margin { block: id, side, size }) == at
-  require if side is :top {
-    walk.visits.size == id + 1
-      and walk.visits[..id] == before.visits
-      and walk.visits[id].exit is none
-      and walk.visits[id].gap_above == at
-      and walk.visits[id].sizes.margin.top == size
-  } else {
-    id < before.visits.size
-      and id < walk.visits.size
-      and before.visits[id].exit is none
-      and walk.visits
-        == before.visits.with_item_at(id, Visit { ..before.visits[id], exit: walk.visits[id].exit })
-      and walk.visits[id].exit is some((some(span), _))
-      and span.bottom_edge.gap == at
-      and walk.visits[id].sizes.margin.bottom == size
-  }
-
+proof fn enter_keeps_margins(before: Walk, walk: Walk, item: Item) {
+  require before.has_margins(), walk.has_entered(before, item)
   claim walk.has_margins()
 }
 
-proof fn moving_keeps_margins(before: Walk, walk: Walk) {
-  require before.has_margins(),
-    walk.visits == before.visits,
-    walk.flows[0].extends(before.flows[0], [], 0)
+proof fn leave_keeps_margins(before: Walk, walk: Walk, id: BlockId) {
+  require before.has_margins(), walk.has_left(before, id), before.visits[id].exit is none
   claim walk.has_margins()
 }
 
-spec fn is_layout_of(visits: [Visit], flow: Flow, layout: Layout, links: [Links]) -> Bool {
-  layout.is_made_of(links, flow)
-    and layout.blocks.size == visits.size
-    and links.size == visits.size
-    and every id, visit in visits { is_finished(visit, layout.blocks[id], links[id], flow) }
-}
-
-proof fn finish_keeps_margins(walk: Walk, layout: Layout, links: [Links]) {
-  require walk.has_margins(), is_layout_of(walk.visits, walk.flows[0], layout, links)
-  claim layout.has_margins()
-}
-
-proof fn finish_keeps_order(walk: Walk, flow: Flow, layout: Layout, links: [Links]) {
-  require walk.is_valid(),
-    layout.document() == walk.items,
-    is_layout_of(walk.visits, flow, layout, links)
-  claim layout.is_in_order()
+proof fn moving_keeps_margins(before: Walk, walk: Walk, lane: Int) {
+  require before.has_margins(), walk.visits == before.visits, walk.follows(before, lane, [], 0)
+  claim walk.has_margins()
 }

@@ -3,31 +3,202 @@
 part of proved
 
 proof fn band_is_one_gap(layout: Layout, band: Band) {
-  require layout.has_margins(), layout.is_in_order(), layout.has_band(band)
+  require layout.has_margins(), layout.is_in_order(), layout.has_lanes(), layout.has_band(band)
   claim if band.cause is :margins(gap) { is_one_gap(layout, gap.margins) }
 
-  if band.cause is :margins(_) { margins_are_one_gap(layout, layout.position_of(band)) }
+  if band.cause is :margins(_) { margins_are_one_gap(layout, layout.stop_of(band)) }
 }
 
-proof fn margins_are_one_gap(layout: Layout, gap: Int) {
-  require layout.has_margins(), layout.is_in_order()
+proof fn margins_are_one_gap(layout: Layout, gap: Stop) {
+  require layout.has_margins(), layout.is_in_order(), layout.has_lanes()
   claim is_one_gap(layout, layout.margins_at(gap))
 
+  prove every a in layout.margins_at(gap) { layout.has_margin(a, gap) }
   prove every a in layout.margins_at(gap) {
-    is_margin_of(layout.blocks, a) and layout.gap_of(a.block, a.side) == gap
+    every b in layout.margins_at(gap) {
+      every id in 0..layout.blocks.size {
+        are_on_one_side(layout, a, b, id) and are_in_one_column(layout, a, b, id)
+      }
+    }
+  } by {
+    stay_on_one_side(layout, a, b, id, gap)
+    stay_in_one_column(layout, a, b, id, gap)
+  }
+}
+
+proof fn stay_on_one_side(layout: Layout, a: Margin, b: Margin, id: Int, gap: Stop) {
+  require layout.is_in_order(), layout.has_lanes(), 0 <= id < layout.blocks.size
+  require layout.has_margin(a, gap), layout.has_margin(b, gap)
+  claim are_on_one_side(layout, a, b, id)
+
+  if layout.gap_of(id, :top).lane == gap.lane {
+    prove layout.are_ordered(a.block, id) and layout.are_ordered(id, a.block)
+    prove layout.are_ordered(b.block, id) and layout.are_ordered(id, b.block)
+  } else if layout.is_closed(id, :top) or layout.is_closed(id, :bottom) {
+    prove layout.are_ordered(id, id)
+    is_not_between(layout, a, b, id, gap)
+    is_not_between(layout, b, a, id, gap)
+  }
+}
+
+// Whether one of a block's edges comes after one margin and before another.
+spec fn is_between(layout: Layout, a: Margin, b: Margin, id: Int, side: Side) -> Bool {
+  layout.comes_before(a.block, a.side, id, side) and layout.comes_before(id, side, b.block, b.side)
+}
+
+// A block that isn't empty keeps each row around it from being empty, and one of those would be in
+// the gap's own lane.
+proof fn is_not_between(layout: Layout, a: Margin, b: Margin, id: Int, gap: Stop) {
+  require layout.is_in_order(), layout.has_lanes(), 0 <= id < layout.blocks.size
+  require layout.has_margin(a, gap), layout.has_margin(b, gap)
+  require layout.gap_of(id, :top).lane != gap.lane, layout.is_solid(id)
+  claim not is_between(layout, a, b, id, :top) and not is_between(layout, a, b, id, :bottom)
+  decreases id
+
+  if is_between(layout, a, b, id, :top) or is_between(layout, a, b, id, :bottom) {
+    row = row_around(layout, id)
+    is_in_a_row_between(layout, a, b, id, gap)
+    if layout.gap_of(row, :top).lane == gap.lane {
+      prove layout.are_ordered(a.block, row) and layout.are_ordered(row, b.block)
+    } else {
+      prove layout.is_in_tree(row) and layout.is_in_tree(a.block) and layout.is_in_tree(b.block)
+      is_not_between(layout, a, b, row, gap)
+    }
+  }
+}
+
+spec fn row_around(layout: Layout, id: Int) -> Int {
+  layout.blocks.get(layout.owner_of(id))?.parent else -1
+}
+
+proof fn is_in_a_row_between(layout: Layout, a: Margin, b: Margin, id: Int, gap: Stop) {
+  spec row = row_around(layout, id)
+
+  require layout.has_lanes(), 0 <= id < layout.blocks.size
+  require layout.has_margin(a, gap), layout.has_margin(b, gap)
+  require layout.gap_of(id, :top).lane != gap.lane, layout.is_solid(id)
+  require is_between(layout, a, b, id, :top) or is_between(layout, a, b, id, :bottom)
+
+  claim 0 <= row < id and not layout.is_column(row) and layout.is_solid(row)
+  claim (a.block == row and a.side is :top) or layout.comes_before(a.block, a.side, row, :top)
+  claim (b.block == row and b.side is :bottom) or layout.comes_before(row, :bottom, b.block, b.side)
+
+  (outer, inner) = (layout.owner_of(a.block), layout.owner_of(id))
+  owner_is_nearest(layout, a.block)
+  owner_is_nearest(layout, b.block)
+  owner_is_nearest(layout, id)
+  owners_differ(layout, a.block, id)
+  prove layout.is_in_tree(a.block) and layout.is_in_tree(b.block) and layout.is_in_tree(id)
+  if outer >= 0 {
+    is_nested_in(layout, a.block, outer)
+    is_nested_in(layout, b.block, outer)
+    prove layout.is_in_tree(outer)
+    prove layout.is_within(id, outer)
+  }
+
+  prove inner > outer
+  row_holds(layout, id)
+  prove layout.is_in_tree(inner) and layout.is_in_tree(row)
+  prove row > outer
+  is_in_a_column_of(layout, a.block, row)
+  is_in_a_column_of(layout, b.block, row)
+  is_nested_in(layout, id, row)
+}
+
+proof fn owners_differ(layout: Layout, a: Int, b: Int) {
+  require layout.has_lanes(), 0 <= a < layout.blocks.size, 0 <= b < layout.blocks.size
+  claim (layout.owner_of(a) == layout.owner_of(b))
+    == (layout.gap_of(a, :top).lane == layout.gap_of(b, :top).lane)
+
+  prove layout.is_in_lane(a) and layout.has_owner(layout.gap_of(a, :top).lane)
+  prove layout.is_in_lane(b) and layout.has_owner(layout.gap_of(b, :top).lane)
+}
+
+proof fn row_holds(layout: Layout, id: Int) {
+  spec row = row_around(layout, id)
+
+  require layout.has_lanes(), 0 <= id < layout.blocks.size, layout.owner_of(id) >= 0
+
+  claim row < layout.owner_of(id) and layout.is_within(id, row) and not layout.is_column(row)
+  claim layout.document().get(row) is some(item) and not item.columns.is_empty()
+  claim if layout.is_solid(id) { layout.is_solid(row) }
+
+  column = layout.owner_of(id)
+  owner_is_nearest(layout, id)
+  prove layout.is_in_lane(id) and layout.has_owner(layout.gap_of(id, :top).lane)
+  prove layout.is_in_lane(column) and layout.is_in_tree(column) and layout.is_in_tree(row)
+  is_nested_in(layout, column, row)
+}
+
+// All that's inside a row is in one of its columns.
+proof fn is_in_a_column_of(layout: Layout, id: Int, row: Int) {
+  require layout.has_lanes(), 0 <= id < layout.blocks.size
+  require layout.document().get(row) is some(item) and not item.columns.is_empty()
+  claim if row < id and layout.is_within(id, row) { layout.owner_of(id) > row }
+  decreases id
+
+  prove layout.is_in_tree(id) and layout.is_in_lane(id) and layout.is_in_tree(row)
+
+  if layout.blocks[id].parent is some(parent) { is_in_a_column_of(layout, parent, row) }
+}
+
+proof fn stay_in_one_column(layout: Layout, a: Margin, b: Margin, id: Int, gap: Stop) {
+  require layout.has_lanes(), layout.is_in_order(), 0 <= id < layout.blocks.size
+  require layout.has_margin(a, gap), layout.has_margin(b, gap)
+  claim are_in_one_column(layout, a, b, id)
+
+  owner = layout.owner_of(a.block)
+  owner_is_nearest(layout, a.block)
+  owner_is_nearest(layout, b.block)
+  prove layout.is_in_tree(id) and layout.is_in_lane(a.block) and layout.is_in_lane(b.block)
+  prove layout.are_ordered(b.block, b.block)
+  if layout.is_within(owner, id) { is_nested_in(layout, owner, id) }
+}
+
+proof fn side_by_side_in_outline(layout: Layout, lines: [Line<Int>], upper: Int, lower: Int) {
+  require layout.has_lanes(), has_outline(layout.document(), lines)
+  require 0 <= upper < layout.blocks.size, 0 <= lower < layout.blocks.size
+  claim layout.is_before(upper, lower) or lower <= upper or is_within_line(lines, lower, upper)
+  claim if layout.are_side_by_side(upper, lower) { are_side_by_side(lines, upper, lower) }
+
+  prove layout.is_in_tree(upper)
+  prove every column in 0..layout.blocks.size {
+    if layout.divides(column, upper, lower) { are_side_by_side(lines, upper, lower) }
+  } by {
+    prove layout.is_in_tree(column) and layout.is_in_tree(layout.blocks[column].parent else -1)
+    prove is_within_line(lines, upper, column) and not is_within_line(lines, lower, column)
   }
 }
 
 proof fn block_merges(layout: Layout, id: Int, page: Space) {
-  require layout.is_exact(page), 0 <= id < layout.blocks.size
+  require layout.is_exact(page), layout.has_lanes(), 0 <= id < layout.blocks.size
   claim merges_where_it_touches(layout, id)
 
   items = layout.document()
   end = end_of(items, id + 1, items[id].depth)
-  if items.get(end)?.depth == items[id].depth { sibling_starts_there(items, id, page.room()) }
-  top_stays_open(items, id, page.room())
-  bottom_stays_open(items, id, page.room())
-  if id + 1 < end { last_child_ends_there(items, id, page.room()) }
+  prove layout.is_in_tree(id) and layout.is_in_lane(id)
+  if items[id].seat is none {
+    if items.get(end)?.depth == items[id].depth {
+      prove layout.is_in_tree(end) and layout.is_in_lane(end)
+      prove layout.blocks[end].parent == layout.blocks[id].parent
+      sibling_starts_there(items, id, page.room())
+    }
+
+    if items[id].columns.is_empty() {
+      top_stays_open(items, id, page.room())
+      bottom_stays_open(items, id, page.room())
+      if id + 1 < end {
+        child = parent_of(items, end, items[id].depth + 2)
+        prove layout.is_in_tree(id + 1)
+          and layout.is_in_lane(id + 1)
+          and layout.blocks[id + 1].parent == id
+        prove layout.is_in_tree(child)
+          and layout.is_in_lane(child)
+          and layout.blocks[child].parent == id
+        last_child_ends_there(items, id, page.room())
+      }
+    }
+  }
 }
 
 // The cursor just before a block's bottom edge.
@@ -42,15 +213,16 @@ proof fn sibling_starts_there(items: [Item], id: Int, page: Room) {
 
   spec end = end_of(items, id + 1, items[id].depth)
 
-  require items.get(end)?.depth == items[id].depth
+  require items.get(end)?.depth == items[id].depth, items[id].seat is none, items[end].seat is none
 
   claim opened(items, end, page).start == exit_of(items, id, page).cursor.stops.size
 
+  stays_open(items, id, end, page)
   last_item_is_open(items, end, page)
 }
 
 proof fn top_stays_open(items: [Item], id: Int, page: Room) {
-  require is_nested(items), 0 <= id < items.size
+  require is_nested(items), 0 <= id < items.size, items[id].seat is none
 
   spec block = opened(items, id, page)
 
@@ -60,7 +232,10 @@ proof fn top_stays_open(items: [Item], id: Int, page: Room) {
 }
 
 proof fn bottom_stays_open(items: [Item], id: Int, page: Room) {
-  require is_nested(items), 0 <= id < items.size
+  require is_nested(items),
+    0 <= id < items.size,
+    items[id].seat is none,
+    items[id].columns.is_empty()
 
   spec block = opened(items, id, page)
   spec style = items[id].style
@@ -83,9 +258,10 @@ proof fn last_child_ends_there(items: [Item], id: Int, page: Room) {
   spec end = end_of(items, id + 1, items[id].depth)
   spec child = parent_of(items, end, items[id].depth + 2)
 
-  require id + 1 < end
+  require id + 1 < end, items[child].seat is none
 
   claim id < child and exit_of(items, child, page).cursor == inside_end(items, id, page)
 
+  stays_open(items, child, end, page)
   last_item_is_open(items, end, page)
 }

@@ -11,12 +11,15 @@ spec fn Pair.is_insertion(self) -> Bool {
     and is_nested(@longer)
     and @longer.size == @items.size + 1
     and 0 <= @at <= @items.size
-    and is_bare(@longer[@at].style)
+    and is_bare(@longer[@at])
     and (@longer[@at].leaf else 0) == 0
     and (@at == @items.size or @items[@at].depth <= @longer[@at].depth)
     and (every id, item in @items {
       other = @longer[new_id(id, @at)]
-      other.depth == item.depth and other.style == item.style
+      other.depth == item.depth
+        and other.style == item.style
+        and other.seat == item.seat
+        and other.columns == item.columns
     })
     and every id in 0..@items.size { @measures_alike(id) }
 }
@@ -32,7 +35,7 @@ spec fn Pair.measures_alike(self, id: Int) -> Bool {
 }
 
 spec fn is_alike(a: State, b: State) -> Bool {
-  a.page == b.page and a.cursor == b.cursor and a.open == b.open
+  a.page == b.page and a.cursor == b.cursor and a.tally == b.tally and a.open == b.open
 }
 
 // Whether the two documents are in the same state after these many items, once they're at `depth`.
@@ -57,9 +60,9 @@ proof fn leave_alike(a: State, b: State, inner: Int, outer: Int) {
   if outer < inner { leave_alike(a, b, inner, outer + 1) }
 }
 
-proof fn bare_block_changes_nothing(state: State, style: Style) {
-  require is_bare(style)
-  claim is_alike(state.enter(style).leave_to(state.open.size), state)
+proof fn bare_block_changes_nothing(state: State, item: Item) {
+  require is_bare(item)
+  claim is_alike(state.enter(item).leave_to(state.open.size), state)
 }
 
 // The states meet again just after the empty block.
@@ -75,7 +78,7 @@ proof fn meets_across(pair: Pair, depth: Int) {
   last_item_is_open(pair.items, at, pair.page)
 
   // This is the only place where it matters that the block is empty.
-  bare_block_changes_nothing(after(pair.longer[..at], pair.page).leave_to(extra.depth), extra.style)
+  bare_block_changes_nothing(after(pair.longer[..at], pair.page).leave_to(extra.depth), extra)
   leave_alike(
     after(pair.items[..at], pair.page),
     after(pair.longer[..at + 1], pair.page),
@@ -148,16 +151,16 @@ proof fn exits_alike(pair: Pair, id: Int) {
   always_meets(pair, end, other, depth + 1)
 }
 
-proof fn tops_alike(pair: Pair, id: Int) {
+proof fn sites_alike(pair: Pair, id: Int) {
   require pair.is_insertion(), 0 <= id < pair.items.size
-  claim top_of(pair.items, id, pair.page) == top_of(pair.longer, new_id(id, pair.at), pair.page)
+  claim site_of(pair.items, id, pair.page) == site_of(pair.longer, new_id(id, pair.at), pair.page)
   decreases id
 
   depths_alike(pair)
   parent = parent_of(pair.items, id, pair.items[id].depth)
   opens_alike(pair, id)
   exits_alike(pair, id)
-  if parent >= 0 { tops_alike(pair, parent) }
+  if parent >= 0 { sites_alike(pair, parent) }
 }
 
 proof fn nothing_moves(first: Layout, second: Layout, at: Int, page: Space) {
@@ -172,8 +175,6 @@ proof fn nothing_moves(first: Layout, second: Layout, at: Int, page: Space) {
   prove every id in 0..pair.items.size {
     spot_of(pair.items, id, pair.page) == spot_of(pair.longer, new_id(id, at), pair.page)
   } by {
-    opens_alike(pair, id)
-    exits_alike(pair, id)
-    tops_alike(pair, id)
+    sites_alike(pair, id)
   }
 }

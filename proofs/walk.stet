@@ -13,30 +13,50 @@ spec fn is_refusal(error: LayoutError, items: [Item]) -> Bool {
   error.problem is :too_large and items.get(error.block)?.name == error.name
 }
 
+// Whether the walk's blocks are nested as its items are.
+spec fn Walk.is_tree(self) -> Bool {
+  @items.size == @visits.size and is_nested(@items) and @has_open_items() and @has_entered_items()
+}
+
 // Whether the walk is where exact/document.stet says that it should be after its items.
 spec fn Walk.is_valid(self) -> Bool {
-  @items.size == @visits.size
-    and is_nested(@items)
-    and @has_open_items()
-    and @has_entered_items()
+  @is_tree()
+    and @has_opened_items()
     and @has_left_items()
     and @is_at(@state())
+    and @has_lanes()
+    and @has_rows()
     and @has_edges()
     and @has_margins()
 }
 
 spec fn Walk.state(self) -> State { after(@items, @page.room()).leave_to(@open.size) }
 
-spec fn Visit.opened(self) -> Open {
-  Open { shape: @sizes.shape(), x: @content_x, start: @gap_above }
+spec fn Visit.is_opened(self, item: Item, open: Open) -> Bool {
+  (open.shape == @sizes.shape() and open.x == @content_x and open.start == @gap_above)
+    and (open.seat == item.seat and open.columns == item.columns)
+    and (open.aside is none) == (item.seat is none)
 }
 
 spec fn Walk.is_at(self, state: State) -> Bool {
+  opaque
   state.fits
-    and state.cursor == @flows[0].cursor()
+    and @flows.get(@lane_of(@open.last())) is some(flow)
+    and state.cursor == flow.cursor()
+    and (if @open.last() is some(id) and @rows.get(id) is some(row) { state.tally == row.tally() })
     and state.open.size == @open.size
-    and every depth, id in @open {
-      id < @visits.size and state.open[depth] == @visits[id].opened()
+    and every depth, id in @open { @is_open_as(id, state.open[depth]) }
+}
+
+spec fn Walk.is_open_as(self, id: BlockId, open: Open) -> Bool {
+  id < min(@visits.size, @items.size)
+    and @visits[id].is_opened(@items[id], open)
+    and if open.aside is some(aside) {
+      @visits[id].parent is some(parent)
+        and @rows.get(parent) is some(row)
+        and aside.tally == row.tally()
+        and @flows.get(@lane_of(parent)) is some(flow)
+        and aside.cursor == flow.cursor()
     }
 }
 
@@ -56,21 +76,44 @@ spec fn Walk.has_open_items(self) -> Bool {
 
 spec fn Walk.has_entered_items(self) -> Bool {
   @items.size == @visits.size and every id, visit in @visits {
-    visit.name == @items[id].name
-      and is_parent(@items, id, @items[id].depth, visit.parent)
-      and visit.opened() == opened(@items, id, @page.room())
+    item = @items[id]
+    visit.name == item.name
+      and visit.align == item.seat?.align
+      and is_parent(@items, id, item.depth, visit.parent)
+      and is_seated(@items, item, visit.parent)
+  }
+}
+
+spec fn Walk.has_opened_items(self) -> Bool {
+  opaque
+  @items.size == @visits.size and every id, visit in @visits {
+    visit.is_opened(@items[id], opened(@items, id, @page.room()))
   }
 }
 
 spec fn Walk.has_left_items(self) -> Bool {
-  @items.size == @visits.size and every id, visit in @visits {
-    if visit.exit is some((some(span), end)) {
-      depth = @items[id].depth
-      id < end <= @items.size
-        and (every inner in id + 1..end { @items[inner].depth > depth })
-        and (@items.get(end)?.depth else @open.size) <= depth
-        and is_like(span, after(@items[..end], @page.room()).leave_to(depth + 1).exit())
-    }
+  opaque
+  @items.size == @visits.size and every id in 0..@visits.size { @has_left_item(id) }
+}
+
+spec fn Walk.has_left_item(self, id: Int) -> Bool {
+  require 0 <= id < @visits.size, id < @items.size
+
+  (span, end) = @visits[id].exit else return true
+  depth = @items[id].depth
+  id < end <= @items.size
+    and (every inner in id + 1..end { @items[inner].depth > depth })
+    and (@items.get(end)?.depth else @open.size) <= depth
+    and @is_exit(@visits[id], span, after(@items[..end], @page.room()).leave_to(depth + 1).exit())
+}
+
+// A column has no span, but its flow stays as it was left.
+spec fn Walk.is_exit(self, visit: Visit, span: Span?, exit: Exit) -> Bool {
+  match span {
+    some(known) => visit.align is none and is_like(known, exit)
+    none => visit.align is not none
+      and @flows.get(visit.lane) is some(flow)
+      and exit.cursor == flow.cursor()
   }
 }
 
@@ -104,6 +147,26 @@ pub spec fn with_height(items: [Item], height: Int) -> [Item] {
   items[..items.size - 1] + [Item { ..item, leaf: height }]
 }
 
+// What's known of the innermost block, which is the parent of any that comes next.
+proof fn is_at_parent(walk: Walk, parent: BlockId?) {
+  spec state = walk.state()
+
+  require walk.is_valid(), walk.open.last() == parent
+
+  claim state.fits and state.page == walk.page.room() and state.open.size == walk.open.size
+  claim walk.flows.get(walk.lane_of(parent)) is some(flow) and state.cursor == flow.cursor()
+  claim if parent is some(id) {
+    state.open.last() is some(open)
+      and walk.is_open_as(id, open)
+      and walk.visits[id].exit is none
+      and walk.has_row(id)
+      and walk.is_in_its_flow(id)
+      and if walk.rows.get(id) is some(row) { state.tally == row.tally() }
+  }
+
+  claim not walk.rows.has(walk.visits.size)
+}
+
 // Once every block has been left, what was noted of each is what the whole document gives it.
 proof fn is_settled(walk: Walk, id: Int) {
   require walk.is_valid(), walk.open.is_empty(), 0 <= id < walk.visits.size
@@ -112,31 +175,8 @@ proof fn is_settled(walk: Walk, id: Int) {
   spec depth = walk.items[id].depth
 
   claim (visit.parent else -1) == parent_of(walk.items, id, depth)
-  claim visit.exit is some((some(span), end))
+  claim visit.is_opened(walk.items[id], opened(walk.items, id, walk.page.room()))
+  claim visit.exit is some((span, end))
     and end == end_of(walk.items, id + 1, depth)
-    and is_like(span, exit_of(walk.items, id, walk.page.room()))
-}
-
-proof fn enter_keeps_valid(before: Walk, walk: Walk, item: Item) {
-  spec id = before.items.size
-  spec entered = before.state().enter(item.style)
-
-  require before.is_valid(), walk.page == before.page
-  require walk.items == before.items + [item], item.depth == before.open.size, item.leaf is none
-  require walk.open.size == item.depth + 1,
-    walk.open[..item.depth] == before.open,
-    walk.open[item.depth] == id
-  require walk.visits.size == id + 1, walk.visits[..id] == before.visits
-  require walk.visits[id].name == item.name, walk.visits[id].exit is none
-  require is_parent(before.items, id, item.depth, walk.visits[id].parent)
-  require walk.visits[id].opened() == before.state().next(item.style)
-  require entered.fits, walk.flows[0].cursor() == entered.cursor
-
-  require walk.has_edges(), walk.has_margins()
-
-  claim walk.is_ready()
-
-  prove walk.items[..id] == before.items
-  prove walk.state() == entered
-  prove walk.has_open_items()
+    and walk.is_exit(visit, span, exit_of(walk.items, id, walk.page.room()))
 }

@@ -1,0 +1,306 @@
+// What each step of a walk changes, and why that keeps it valid.
+
+part of walk
+
+// Whether the flows are an earlier walk's, apart from one that has carried on.
+spec fn Walk.follows(self, before: Walk, lane: Int, added: [Margin], gap: Int) -> Bool {
+  0 <= lane < before.flows.size
+    and @flows.size == before.flows.size
+    and @owners == before.owners
+    and @flows[lane].extends(before.flows[lane], added, gap)
+    and every other in 0..@flows.size { other == lane or @flows[other] == before.flows[other] }
+}
+
+// Whether the flows are an earlier walk's, once they've passed the top of its next stacked block.
+spec fn Walk.has_passed_top(self, before: Walk, visit: Visit) -> Bool {
+  own = named(before.visits.size, :top, visit.sizes.margin.top)
+  visit.lane == before.lane_of(visit.parent)
+    and @follows(before, visit.lane, own, visit.gap_above)
+    and visit.gap_above == before.flows[visit.lane].bands.size
+    and @flows[visit.lane].has_just_entered(visit.sizes, visit.gap_above)
+}
+
+// Whether a walk is an earlier one that has entered this item.
+spec fn Walk.has_entered(self, before: Walk, item: Item) -> Bool {
+  id = before.visits.size
+  visit = @visits.get(id) else return false
+  @page == before.page
+    and (@items == before.items + [item] and @visits == before.visits + [visit])
+    and (@open.size == before.open.size + 1
+      and @open[..before.open.size] == before.open
+      and @open.last() == id)
+    and (item.depth == before.open.size and item.leaf is none)
+    and (visit.name == item.name and visit.align == item.seat?.align and visit.exit is none)
+    and visit.parent == before.open.last()
+    and is_parent(before.items, id, item.depth, visit.parent)
+    and is_seated(before.items, item, visit.parent)
+    and (every other: BlockId { other == id or @rows.get(other) == before.rows.get(other) })
+    and (if @rows.get(id) is some(row) {
+      division = Division {
+        styles: item.columns,
+        room: visit.sizes.shape().room(),
+        x: visit.content_x,
+      }
+
+      not item.columns.is_empty()
+        and row == Row { slots: row.slots }
+        and are_slots(row.slots, division)
+    } else {
+      item.columns.is_empty()
+    })
+    and if visit.align is none {
+      @has_passed_top(before, visit)
+    } else {
+      (visit.lane == before.flows.size and visit.gap_above == 0)
+        and (@flows == before.flows + [Flow.new()] and @owners == before.owners + [id])
+    }
+}
+
+proof fn enter_keeps_valid(before: Walk, walk: Walk, item: Item) {
+  spec visit = walk.visits[before.visits.size]
+  spec entered = before.state().enter(item)
+
+  require before.is_valid(), walk.has_entered(before, item)
+  require visit.is_opened(item, before.state().next(item)), entered.fits
+  require walk.flows[visit.lane].cursor() == entered.cursor
+
+  claim walk.is_ready()
+
+  enter_keeps_tree(before, walk, item)
+  enter_keeps_lanes(before, walk, item)
+  enter_keeps_rows(before, walk, item)
+  enter_keeps_edges(before, walk, item)
+  enter_keeps_margins(before, walk, item)
+  enter_keeps_exits(before, walk, item)
+  enter_keeps_state(before, walk, item, before.state())
+  prove walk.items[..before.items.size] == before.items
+  prove walk.state() == entered
+  prove walk.has_opened_items()
+}
+
+proof fn enter_keeps_tree(before: Walk, walk: Walk, item: Item) {
+  require before.is_tree(), walk.has_entered(before, item)
+  claim walk.is_tree()
+}
+
+proof fn enter_keeps_lanes(before: Walk, walk: Walk, item: Item) {
+  require before.is_tree(), before.has_lanes(), walk.has_entered(before, item)
+  claim walk.has_lanes()
+
+  if before.open.last() is some(parent) { lane_is_free(before, parent) }
+}
+
+proof fn enter_keeps_rows(before: Walk, walk: Walk, item: Item) {
+  require before.is_tree(), before.has_lanes(), before.has_rows(), walk.has_entered(before, item)
+  claim walk.has_rows()
+
+  if before.open.last() is some(parent) { lane_is_free(before, parent) }
+  prove every id in 0..before.visits.size { walk.has_row(id) } by { prove before.has_row(id) }
+}
+
+proof fn enter_keeps_exits(before: Walk, walk: Walk, item: Item) {
+  require before.is_tree(),
+    before.has_lanes(),
+    before.has_left_items(),
+    walk.has_entered(before, item)
+  claim walk.has_left_items()
+
+  if before.open.last() is some(parent) { lane_is_free(before, parent) }
+  prove every id in 0..before.visits.size { walk.has_left_item(id) } by {
+    prove before.has_left_item(id)
+    if before.visits[id].exit is some((_, end)) { prove walk.items[..end] == before.items[..end] }
+  }
+}
+
+proof fn enter_keeps_state(before: Walk, walk: Walk, item: Item, state: State) {
+  spec visit = walk.visits[before.visits.size]
+
+  require before.is_tree(), before.has_lanes(), before.has_rows(), before.is_at(state)
+  require walk.has_entered(before, item), visit.is_opened(item, state.next(item))
+  require state.enter(item).fits, walk.flows[visit.lane].cursor() == state.enter(item).cursor
+
+  claim walk.is_at(state.enter(item))
+
+  if before.open.last() is some(parent) {
+    lane_is_free(before, parent)
+    prove before.has_row(parent)
+  }
+
+  prove every depth, id in before.open { walk.is_open_as(id, state.open[depth]) }
+}
+
+// Whether a walk is an earlier one whose last block has been given a height.
+spec fn Walk.has_filled(self, before: Walk, height: Length) -> Bool {
+  lane = before.lane_of(before.open.last())
+  before.items.last() is some(item)
+    and (item.leaf is none and item.seat is none and item.columns.is_empty())
+    and before.open.last() == before.items.size - 1
+    and (@page == before.page and @visits == before.visits and @open == before.open)
+    and identical(@rows, before.rows)
+    and @items == with_height(before.items, height)
+    and @follows(before, lane, [], 0)
+    and (height == 0 or before.flows[lane].bands.size < @flows[lane].bands.size)
+}
+
+proof fn content_keeps_valid(before: Walk, walk: Walk, height: Length) {
+  spec filled = before.state().add_content(height)
+
+  require before.is_ready(), walk.has_filled(before, height), filled.fits
+  require walk.flows[walk.lane_of(walk.open.last())].cursor() == filled.cursor
+
+  claim walk.is_ready()
+
+  content_keeps_lanes(before, walk, height)
+  content_keeps_exits(before, walk, height)
+  content_keeps_state(before, walk, height, before.state())
+  content_keeps_edges(before, walk, height)
+  moving_keeps_margins(before, walk, before.lane_of(before.open.last()))
+  prove walk.items[..walk.items.size - 1] == before.items[..walk.items.size - 1]
+  prove walk.state() == filled
+  prove walk.has_opened_items()
+}
+
+proof fn content_keeps_lanes(before: Walk, walk: Walk, height: Length) {
+  require before.is_tree(), before.has_lanes(), before.has_rows(), walk.has_filled(before, height)
+  claim walk.is_tree() and walk.has_lanes() and walk.has_rows()
+
+  lane_is_free(before, before.open[before.open.size - 1])
+  prove every id in 0..before.visits.size { walk.has_row(id) } by { prove before.has_row(id) }
+}
+
+proof fn content_keeps_exits(before: Walk, walk: Walk, height: Length) {
+  require before.is_tree(),
+    before.has_lanes(),
+    before.has_left_items(),
+    walk.has_filled(before, height)
+  claim walk.has_left_items()
+
+  lane_is_free(before, before.open[before.open.size - 1])
+  prove every id in 0..before.visits.size { walk.has_left_item(id) } by {
+    prove before.has_left_item(id)
+    if before.visits[id].exit is some((_, end)) { prove walk.items[..end] == before.items[..end] }
+  }
+}
+
+proof fn content_keeps_state(before: Walk, walk: Walk, height: Length, state: State) {
+  require before.is_tree(), before.has_lanes(), before.is_at(state), walk.has_filled(before, height)
+  require state.add_content(height).fits
+  require walk.flows[walk.lane_of(walk.open.last())].cursor() == state.add_content(height).cursor
+  claim walk.is_at(state.add_content(height))
+
+  lane_is_free(before, before.open[before.open.size - 1])
+  prove every depth, id in before.open { walk.is_open_as(id, state.open[depth]) }
+}
+
+// Whether a walk is an earlier one that has left its innermost block.
+spec fn Walk.has_left(self, before: Walk, id: BlockId) -> Bool {
+  visit = before.visits.get(id) else return false
+  (span, end) = @visits.get(id)?.exit else return false
+  changed = if visit.align is none { id } else { visit.parent else id }
+  (@page == before.page and @items == before.items and end == before.visits.size)
+    and (before.open.last() == id and @open == before.open[..before.open.size - 1])
+    and @visits == before.visits.with_item_at(id, Visit { ..visit, exit: (span, end) })
+    and (every other: BlockId {
+      other == changed or @rows.get(other) == before.rows.get(other)
+    })
+    and @rows.get(changed)?.slots == before.rows.get(changed)?.slots
+    and if span is some(known) {
+      own = named(id, :bottom, visit.sizes.margin.bottom)
+      visit.align is none
+        and @follows(before, visit.lane, own, known.bottom_edge.gap)
+        and @flows[visit.lane].has_left(
+          before.flows[visit.lane],
+          id,
+          visit.sizes,
+          visit.gap_above,
+          known,
+        )
+        and if @rows.get(id) is some(row) {
+          before.rows.get(id)?.is_hollow == row.is_hollow
+            and row.is_in(@flows[visit.lane], visit.sizes, known)
+        }
+    } else {
+      visit.align is not none
+        and (@flows == before.flows and @owners == before.owners and visit.lane < @flows.size)
+        and before.rows.get(changed) is some(earlier)
+        and @rows.get(changed) is some(row)
+        and row.band == earlier.band
+        and row.tally() == earlier.tally().add(visit.sizes.shape(), @flows[visit.lane].cursor())
+        and if row.is_hollow {
+          earlier.is_hollow
+            and @flows[visit.lane].bands.is_empty()
+            and visit.sizes.top_inset() + visit.sizes.bottom_inset() == 0
+        }
+    }
+}
+
+// Whether a block that isn't a column was left as the state says, and within the limit.
+spec fn Walk.has_left_as(self, id: BlockId, state: State) -> Bool {
+  visit = @visits.get(id) else return false
+  some((some(span), _)) = visit.exit else return true
+  state.leave().fits
+    and is_like(span, state.exit())
+    and @flows.get(visit.lane) is some(flow)
+    and flow.cursor() == state.exit().cursor
+}
+
+proof fn leave_keeps_valid(before: Walk, walk: Walk, id: BlockId) {
+  require before.is_valid(), walk.has_left(before, id), walk.has_left_as(id, before.state())
+  claim walk.is_valid()
+
+  is_at_parent(before, id)
+  leave_keeps_lanes(before, walk, id)
+  leave_keeps_rows(before, walk, id)
+  leave_keeps_edges(before, walk, id)
+  leave_keeps_margins(before, walk, id)
+  leave_keeps_exits(before, walk, id)
+  leave_keeps_state(before, walk, id, before.state())
+  last_item_is_open(before.items, before.items.size, before.page.room())
+  prove walk.state() == before.state().leave()
+  prove walk.has_opened_items()
+}
+
+proof fn leave_keeps_lanes(before: Walk, walk: Walk, id: BlockId) {
+  require before.is_tree(), before.has_lanes(), walk.has_left(before, id)
+  claim walk.is_tree() and walk.has_lanes()
+
+  lane_is_free(before, id)
+}
+
+proof fn leave_keeps_rows(before: Walk, walk: Walk, id: BlockId) {
+  require before.is_tree(), before.has_lanes(), before.has_rows(), walk.has_left(before, id)
+  claim walk.has_rows()
+
+  lane_is_free(before, id)
+  prove before.has_row(id)
+  prove every other in 0..before.visits.size { walk.has_row(other) } by {
+    prove before.has_row(other)
+  }
+}
+
+proof fn leave_keeps_exits(before: Walk, walk: Walk, id: BlockId) {
+  require before.is_tree(), before.has_lanes(), before.has_left_items(), walk.has_left(before, id)
+  require walk.visits[id].exit is some((span, _))
+    and walk.is_exit(walk.visits[id], span, before.state().exit())
+  claim walk.has_left_items()
+
+  lane_is_free(before, id)
+  prove before.items[..before.items.size] == before.items
+  prove every other in 0..before.visits.size { walk.has_left_item(other) } by {
+    prove before.has_left_item(other)
+  }
+}
+
+proof fn leave_keeps_state(before: Walk, walk: Walk, id: BlockId, state: State) {
+  require before.is_tree(), before.has_lanes(), before.has_rows(), before.is_at(state)
+  require walk.has_left(before, id), walk.has_left_as(id, state)
+  claim walk.is_at(state.leave())
+
+  lane_is_free(before, id)
+  prove before.is_open_as(id, state.open[state.open.size - 1])
+  prove before.visits[id].parent == walk.open.last()
+  if walk.open.last() is some(parent) { prove before.has_row(parent) }
+  prove every depth, outer in walk.open { walk.is_open_as(outer, state.open[depth]) } by {
+    prove before.is_open_as(outer, state.open[depth])
+  }
+}
