@@ -70,6 +70,8 @@ pub type Layout {
   // The document that was laid out, with each leaf's height. Only claims can read it.
   items: ProofOnly<List<Item>>,
 }
+  claim @lanes.size > 0
+  claim every key, column in @tallest { key.0 < column < @lanes.size }
 
 internal fn Layout.new(
   take blocks: List<Placed>,
@@ -78,8 +80,9 @@ internal fn Layout.new(
   take tallest: Map<(Size, Size), Size>,
   items: ProofOnly<List<Item>>,
 ) -> Layout {
-  page = lanes.first() else panic("the page has a lane")
-  Layout { blocks, height: max(page.flow.y, 0), links, lanes, tallest, items }
+  proved require lanes.size > 0 and every key, column in tallest { key.0 < column < lanes.size }
+
+  Layout { blocks, height: max(lanes[0].flow.y, 0), links, lanes, tallest, items }
 }
 
 // Returns the first block that has this name.
@@ -109,6 +112,8 @@ pub fn Layout.gap_below(self, block: BlockId) -> read Gap {
 // Accounts for the whole page from top to bottom. Each band starts where the one before it ends.
 // In a row, they follow the column that was tallest before any grew.
 pub fn Layout.bands(self) -> List<Band> {
+  claim terminates
+  claim never panics
   claim if @has_edges() { is_path(result, 0, @foot()) }
   claim every band in result { @has_band(band) }
 

@@ -35,12 +35,11 @@ fn Layout.route(self, upper: BlockId, lower: BlockId) -> List<Stretch>? {
       climbs_out(self, left, upper, lower, fork)
     }
 
-    row = @links_of(fork.row)
-    if lower < row.end { return none }
+    if lower < @links_of(fork.row).end { return none }
     leaving.push(Stretch { lane, from, to: @lane(lane).flow.last_edge() })
     proof if @has_edges() { has_both_ends(self, lane) }
     from = @below_columns(fork)
-    lane = row.lane
+    lane = @lane_around(lane, fork)
     spec left = fork.row
   }
 
@@ -66,7 +65,7 @@ fn Layout.route(self, upper: BlockId, lower: BlockId) -> List<Stretch>? {
     prove (entering + [stretch]).reversed() == [stretch] + entering.reversed()
     entering.push(stretch)
     to = @above_columns(fork)
-    inner = @links_of(fork.row).lane
+    inner = @lane_around(inner, fork)
   }
 
   middle = Stretch { lane, from, to }
@@ -76,6 +75,13 @@ fn Layout.route(self, upper: BlockId, lower: BlockId) -> List<Stretch>? {
   }
 
   leaving + [middle] + entering.reversed()
+}
+
+// The lane that another branches off from.
+fn Layout.lane_around(self, lane: Size, fork: Fork) -> Size {
+  outer = @links_of(fork.row).lane
+  if outer >= lane { panic("a row's lane comes before its columns'") }
+  outer
 }
 
 // The top of a row's content, in the row's own lane.
@@ -151,13 +157,16 @@ fn Layout.bands_along(self, stretch: Stretch) -> List<Band> {
 
 // All of a lane's bands, with each row's replaced by those of its tallest column.
 fn Layout.bands_of_lane(self, outermost: Size) -> List<Band> {
+  proved require outermost < @lanes.size
+  claim terminates
+  claim never panics
   claim every band in result { @has_band(band) }
   claim if @has_edges() { result == @rest_of(outermost, 0) }
   claim if @has_edges() and @lanes.get(outermost)?.flow is some(flow) {
     is_path(result, flow.start, flow.y)
   }
 
-  proof if @has_edges() and outermost < @lanes.size { rest_is_path(self, outermost, 0) }
+  proof if @has_edges() { rest_is_path(self, outermost, 0) }
   var bands = List<Band>()
 
   // Each lane that's been started, and the position of its next band. The innermost is last.
@@ -165,11 +174,14 @@ fn Layout.bands_of_lane(self, outermost: Size) -> List<Band> {
   while waiting.pop() is some((lane, at)) {
     invariant every each in bands { @has_band(each) }
     invariant if @has_edges() { bands + @still_to_follow(waiting) == @rest_of(outermost, 0) }
+    invariant every next in waiting { next.0 < @lanes.size }
+    decreases @steps_left(waiting)
 
     band = @lane(lane).flow.bands.get(at) else continue
     spec others = waiting
     waiting.push((lane, at + 1))
     prove @still_to_follow(waiting) == @rest_of(lane, at + 1) + @still_to_follow(others)
+    prove @steps_left(waiting) == @steps_from(lane, at + 1) + @steps_left(others)
     if @tallest.get((lane, at)) is some(column) {
       waiting.push((column, 0))
     } else if not band.is_blank() {

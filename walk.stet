@@ -227,27 +227,26 @@ fn Walk.leave_up_to(edit self, outer: BlockId?) {
     is_refusal(error, @items) and not after(@items, @page.room()).leave_to(depth).fits
   }
 
-  while @open.last() != outer and @open.last() is some(id) {
+  while @open.last() != outer and @open.pop() is some(id) {
     invariant @is_valid() and @is_open(outer) and @items == old @items
-    decreases @open.size
 
-    proof stays_too_large(after(@items, @page.room()), @open.size - 1, depth)
+    proof stays_too_large(after(@items, @page.room()), @open.size, depth)
     @leave(id) catch _ { fail @error(id, :too_large) }
   }
 }
 
-// Leaves the innermost block.
+// Leaves the block that has just been taken off `open`.
 fn Walk.leave(edit self, id: BlockId) fails TooLarge {
-  proved require @is_valid() and @open.last() == id
-  claim never panics
-  claim @items == old @items
-    and id < @visits.size
-    and id < @items.size
-    and @visits[id].name == @items[id].name
-  claim if succeeds { @is_valid() and @open == (old @open)[..old @open.size - 1] }
-  claim if fails { not (old self).state().leave().fits }
+  spec before = Walk { ..old self, open: old @open + [id] }
 
-  proof is_at_parent(self, id)
+  proved require Walk { ..self, open: @open + [id] }.is_valid()
+  claim never panics
+  claim @items == old @items and @open == old @open
+  claim id < min(@visits.size, @items.size) and @visits[id].name == @items[id].name
+  claim if succeeds { @is_valid() }
+  claim if fails { not before.state().leave().fits }
+
+  proof is_at_parent(before, id)
   Visit { parent, sizes, lane, gap_above, align, .. } = @visit(id)
   edit flow = @flows.get(lane) else panic("every lane has a flow")
   span: Span? = if align is not none {
@@ -261,8 +260,7 @@ fn Walk.leave(edit self, id: BlockId) fails TooLarge {
   }
 
   @visit(id).exit = (span, @visits.size)
-  _ = @open.pop()
-  proof leave_keeps_valid(old self, self, id)
+  proof leave_keeps_valid(before, self, id)
 }
 
 internal fn Walk.finish(take self) -> Layout fails LayoutError {

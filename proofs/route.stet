@@ -7,6 +7,28 @@ spec fn Layout.still_to_follow(self, waiting: [(Size, Size)]) -> [Band] {
   @rest_of(lane, at) + @still_to_follow(waiting[..waiting.size - 1])
 }
 
+// How many passes it takes to follow a lane from this position on.
+spec fn Layout.steps_from(self, lane: Int, at: Int) -> Int {
+  claim result > 0
+  decreases (@lanes.size - lane, (@lanes.get(lane)?.flow.bands.size else 0) - at)
+
+  if @band_at(Stop { lane, at }) is none { return 1 }
+  inside = if @column_at(lane, at) is some(column) and lane < column < @lanes.size {
+    @steps_from(column, 0)
+  } else {
+    0
+  }
+
+  1 + inside + @steps_from(lane, at + 1)
+}
+
+spec fn Layout.steps_left(self, waiting: [(Size, Size)]) -> Int {
+  claim result >= 0
+
+  (lane, at) = waiting.last() else return 0
+  @steps_from(lane, at) + @steps_left(waiting[..waiting.size - 1])
+}
+
 proof fn paths_join(first: [Band], second: [Band], top: Int, middle: Int, bottom: Int) {
   claim if is_path(first, top, middle) and is_path(second, middle, bottom) {
     is_path(first + second, top, bottom)
