@@ -2,9 +2,10 @@
 // proofs, and the package's users can't import it. Each function makes the real calls, and a
 // leaf is an Int, which `measure` may turn into any height.
 
-part proofs/gaps, proofs/insertion, proofs/sizes
+part proofs/columns, proofs/gaps, proofs/insertion, proofs/sizes
 
 import ./blockflow { lay_out }
+import ./exact/column { Tally, grown_height, outer_height }
 import ./exact/cursor { Cursor }
 import ./exact/division { Division }
 import ./exact/document {
@@ -347,6 +348,40 @@ spec fn least_size(block: Placed, style: Style) -> (Int, Int) {
   (width, height) = measured_size(block, style)
   (width - block.content.width, height - block.content.height)
 }
+
+// How each column stands in its row, from the top down.
+pub fn columns_in_rows(root: Block<Int>, page: Space, measure: fn(Int, Length) -> Int) -> Layout {
+  spec lines = outline(root, 0)
+
+  claim if succeeds {
+    every id, line in lines { line.seat is none or stands_in_row(result.blocks, lines, id) }
+  }
+
+  layout = lay_out(root, page, measure)
+  prove every id, line in lines {
+    line.seat is none or stands_in_row(layout.blocks, lines, id)
+  } by {
+    if line.seat is not none { column_stands(layout, lines, id, page) }
+  }
+
+  layout
+}
+
+// A column starts at the top of its row. It only ends short of the bottom if its own style holds it
+// back, and only sticks out if the row's does.
+spec fn stands_in_row(blocks: [Placed], lines: [Line<Int>], id: Int) -> Bool {
+  opaque
+  Placed { frame, margin, parent, .. } = blocks.get(id) else return false
+  row = parent else return false
+  if max(id, row) >= min(blocks.size, lines.size) { return false }
+  room = blocks[row].content
+  short = room.y + room.height - (frame.y + frame.height + margin.bottom)
+  frame.y == room.y + margin.top
+    and (short <= 0 or not can_grow(lines[id].style))
+    and (short >= 0 or not can_grow(lines[row].style))
+}
+
+spec fn can_grow(style: Style) -> Bool { style.height is :auto and style.max_height is :auto }
 
 // Rule 3. The second tree is the first with an empty block inserted, whose id is `at`. To insert
 // one that has other empty blocks inside it, insert them one at a time.

@@ -109,3 +109,29 @@ proof fn takes_no_less(division: Division, count: Int, smaller: Int, larger: Int
 
   if count > 0 { takes_no_less(division, count - 1, smaller, larger) }
 }
+
+// No room is wasted and no column sticks out, unless no share fits or every share does. The last
+// right margin is then the one that was asked for.
+pub proof fn uses_all_its_room(division: Division) {
+  require division.has_room_for(0), not division.has_room_for(1_000_000_000_000_001)
+  claim division.left_of(division.styles.size) == division.x + division.room.width
+
+  share = division.share()
+  prove division.has_room_for(share) and not division.has_room_for(share + 1)
+  prove division.odd_units(0) == division.room.width - division.taken(division.styles.size, share)
+  hands_out_odd_units(division, division.styles.size)
+}
+
+proof fn hands_out_odd_units(division: Division, count: Int) {
+  spec share = division.share()
+  spec odd_units = division.odd_units(0)
+  spec widened = division.taken(count, share + 1) - division.taken(count, share)
+
+  require odd_units >= 0, count >= 0
+
+  claim division.odd_units(count) == max(odd_units - widened, 0)
+  claim division.left_of(count)
+    == division.x + division.taken(count, share) + odd_units - division.odd_units(count)
+
+  if count > 0 { hands_out_odd_units(division, count - 1) }
+}
