@@ -31,8 +31,9 @@ pub fn Block.row(take name: Text, style: Style, take columns: List<Column<Leaf>>
   Block { name, style, content: :columns(columns) }
 }
 
-// A group of stacked blocks that stands in a row.
-pub data Column<Leaf: Owned> { block: Block<Leaf>, align: Align }
+// A group of stacked blocks that stands in a row. The block comes last, since `==` then needs less
+// stack for each level, so that an optimized build can compare trees a million deep.
+pub data Column<Leaf: Owned> { align: Align, block: Block<Leaf> }
   where block.content is :children(_)
 
 pub fn Column.new(

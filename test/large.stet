@@ -34,6 +34,9 @@ fn check_nested_rows(depth: Size) {
     rows = Block.row("row", Style {}, [Column.new("column", style, [rows], :middle)])
   }
 
+  // Stet's own `==` recurses, so it's only tried at a depth that every kind of build has room for.
+  if depth <= 100_000 and rows != copy rows { panic("a copy should equal its original") }
+
   marker = Block.leaf("marker", Style {}, 0)
   layout = check(
     "{depth} nested rows",
