@@ -12,14 +12,17 @@ These are cases that the rules for rows leave open. Each says what was decided.
 - **Is a row empty if its columns have margins?** Yes, if it still has no height, and no column has
   any once it has grown. An explanation that passes such a row is the one gap that it lies in, so it
   doesn't name the margins inside. One that starts or ends inside the row does.
+- **May a column's content reach further than `max_length` from its own start?** No. That counts as
+  a size, and is refused even if negative margins would keep it all within the limit on the page. To
+  allow it, a band's positions would need a wider type than `Offset`.
 
 ## Rules that must always hold
 1. Merged margins equal the largest positive one plus the most negative one.
 2. Margins never merge through padding or a border.
 3. Inserting an empty block with no margins, padding or border moves nothing else. Adding a column
    doesn't count as that.
-4. Every gap is explained: what's named for it adds up to exactly the distance that I see. There's no
-   gap between two columns of one row, or between the blocks in them.
+4. Every gap is explained: what's named for it adds up to exactly the distance that I see. There's
+   no gap between two columns of one row, or between the blocks in them.
 5. A block's margins, borders, padding and content fill its parent's width exactly. A row's columns
    do that together, and lie edge to edge.
 6. A block is never smaller than its minimum, nor larger than its maximum unless the minimum is
@@ -35,9 +38,9 @@ Where nothing else is said, stacked blocks follow CSS 2.1's normal flow.
 
 - If negative margins pull a last child above its parent's top, the parent's height stops at 0 and
   the child's bottom margin is cut off. CSS would still merge it.
-- A last child's bottom margin only escapes a block with a height limit if the limit changes nothing.
-  Otherwise it stays inside and adds nothing to the height, so raising a minimum can move what
-  follows up.
+- A last child's bottom margin only escapes a block with a height limit if the limit changes
+  nothing. Otherwise it stays inside and adds nothing to the height, so raising a minimum can move
+  what follows up.
 - A block is empty when it has no height, no padding or border above or below, and only empty blocks
   inside. A height or a minimum that comes to 0 is no height, and a leaf that measures 0 is nothing.
 - Padding and borders never shrink, so with `:border_box` they count as a minimum for rule 6.
@@ -58,9 +61,10 @@ Where nothing else is said, stacked blocks follow CSS 2.1's normal flow.
 - A column with a fixed or percentage width gets it, within its limits, even with nothing in it.
 - Automatic columns share what's left after those and all the columns' side margins, borders and
   padding. Each gets the same content width, held within its own limits: the largest that fits, or 0
-  if none does. Odd units go one each, from the left, to the columns that a larger share would widen.
-- Side margins never merge, and a column's automatic margins are 0. The last column's right margin is
-  whatever is left, and is negative if the columns stick out.
+  if none does. Odd units go one each, from the left, to the columns that a larger share would
+  widen.
+- Side margins never merge, and a column's automatic margins are 0. The last column's right margin
+  is whatever is left, and is negative if the columns stick out.
 - A row's top and bottom margins merge as any block's do, and through it if it's empty. A column's
   merge with nothing. Those inside a column stay inside it, and count toward its height.
 - Every column starts at the top of the row's content, after its own top margin. A row's automatic
@@ -74,5 +78,3 @@ Where nothing else is said, stacked blocks follow CSS 2.1's normal flow.
 - Room above or below a column's content is that column's unfilled height. What a column leaves of
   its row, or sticks out of it, is explained as for any last child.
 - A row with no columns is laid out as a group with no children.
-- A position inside a column is held to `max_length` from the start of the column's content, as well
-  as from the top of the page.

@@ -63,3 +63,36 @@ pub fn reasons(layout: Layout, upper: Str, lower: Str) -> List<Text>? {
 pub fn page_in_words(layout: Layout) -> List<Text> {
   layout.bands().map(band => layout.explain(band))
 }
+
+// Returns a copy of the tree for each place where `extra` could go.
+pub fn insertions(root: Block<Int>, extra: Block<Int>) -> List<Block<Int>> {
+  var trees = List<Block<Int>>()
+  if root.content is :columns(columns) {
+    for at, column in columns {
+      for block in insertions(column.block, extra) {
+        changed = Column { ..column, block }
+        trees.push(Block.row(root.name, root.style, columns[..at] + [changed] + columns[at + 1..]))
+      }
+    }
+  }
+
+  :children(children) = root.content else return trees
+  for at in 0..=children.size {
+    trees.push(Block.group(root.name, root.style, children[..at] + [extra] + children[at..]))
+  }
+
+  for at, child in children {
+    for changed in insertions(child, extra) {
+      trees.push(
+        Block.group(root.name, root.style, children[..at] + [changed] + children[at + 1..])
+      )
+    }
+  }
+
+  trees
+}
+
+// The rectangles of every block that isn't named "extra".
+pub fn rectangles(layout: Layout) -> List<(Rect, Rect)> {
+  layout.blocks.filter(block => block.name != "extra").map(block => (block.frame, block.content))
+}

@@ -1,7 +1,10 @@
 import blockflow {
   Block, Layout, LayoutError, Margins, Padding, Rect, Space, Style, lay_out, max_length,
 }
-import ./helpers { column, frame, group, id_of, leaf, page_in_words, page_of, reasons, row, spaced }
+import ./helpers {
+  column, frame, group, id_of, insertions, leaf, page_in_words, page_of, reasons, rectangles, row,
+  spaced,
+}
 
 fn tops(layout: Layout, names: [Str]) -> List<Int> { names.map(name => Int(frame(layout, name).y)) }
 
@@ -153,6 +156,37 @@ test "a row inside a column moves with that column's content" {
   expect frame(layout, "inner") == Rect { x: 100, y: 15, width: 300, height: 30 }
   expect frame(layout, "c") == Rect { x: 100, y: 35, width: 150, height: 10 }
   expect frame(layout, "d") == Rect { x: 250, y: 15, width: 150, height: 30 }
+}
+
+test "an empty block moves nothing, wherever it's put in a column" {
+  children: List<Block<Int>> = each(
+    copy [letterhead()][..],
+    between_paragraphs(),
+    aligned(),
+    too_short(),
+    around([row("row", [column("A"), column("B", [group("b", [])])])]),
+    nested(),
+  )
+
+  for changed in insertions(group("body", children), group("extra", [])) {
+    layout = lay_out(changed, Space { width: 300 }, (height, _) => height)
+    expect rectangles(layout) == rectangles(page_of(children))
+  }
+}
+
+test "content that's less than 0 high still ends at its column's bottom" {
+  pulled = column("A", [leaf("a", 10, spaced(-30, 0))], align: :bottom)
+  expect frame(page_of([row("row", [pulled, column("B", [leaf("b", 50)])])]), "a").bottom() == 50
+}
+
+test "a column's content can't reach further than the limit from its start" {
+  high = leaf("p", 1, spaced(0, -max_length))
+  spilling = column("A", [leaf("a", max_length), leaf("b", 1)], Style { height: :fixed(1) })
+  expect page_of([high, row("row", [spilling])]) fails LayoutError {
+    name: "b",
+    problem: :too_large,
+    ..,
+  }
 }
 
 test "an error in a row names the block that it's about" {

@@ -5,7 +5,7 @@ import blockflow {
   Side, Space, Style, lay_out,
 }
 import ./documents { for_documents, measure }
-import ./helpers { merged }
+import ./helpers { insertions, merged, rectangles }
 
 fn is_inside(layout: Layout, block: BlockId, outer: BlockId) -> Bool {
   layout.blocks[block].parent is some(parent)
@@ -64,38 +64,6 @@ fn expect_no_merge_through_edges(layout: Layout) {
 
 test "margins never merge through padding or a border" (seed: u64) {
   for_documents(seed, (root, page) => expect_no_merge_through_edges(lay_out(root, page, measure)))
-}
-
-// Returns a copy of the tree for each place where `extra` could go.
-fn insertions(root: Block<Int>, extra: Block<Int>) -> List<Block<Int>> {
-  var trees = List<Block<Int>>()
-  if root.content is :columns(columns) {
-    for at, column in columns {
-      for block in insertions(column.block, extra) {
-        changed = Column { ..column, block }
-        trees.push(Block.row(root.name, root.style, columns[..at] + [changed] + columns[at + 1..]))
-      }
-    }
-  }
-
-  :children(children) = root.content else return trees
-  for at in 0..=children.size {
-    trees.push(Block.group(root.name, root.style, children[..at] + [extra] + children[at..]))
-  }
-
-  for at, child in children {
-    for changed in insertions(child, extra) {
-      trees.push(
-        Block.group(root.name, root.style, children[..at] + [changed] + children[at + 1..])
-      )
-    }
-  }
-
-  trees
-}
-
-fn rectangles(layout: Layout) -> List<(Rect, Rect)> {
-  layout.blocks.filter(block => block.name != "extra").map(block => (block.frame, block.content))
 }
 
 fn empty_blocks() -> List<Block<Int>> {
