@@ -90,7 +90,6 @@ fn Flow.append(edit self, other: Flow) fails TooLarge {
   origin = @y
   for at, band in other.bands {
     invariant @y == origin + other.y_at(at) and @bands.size == old @bands.size + at
-    invariant (old @bands).is_prefix_of(@bands)
     invariant every done in 0..at {
       moved = @bands[old @bands.size + done]
       moved.cause == other.bands[done].cause

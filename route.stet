@@ -21,7 +21,6 @@ fn Layout.route(self, upper: BlockId, lower: BlockId) -> List<Stretch>? {
   var leaving = List<Stretch>()
   var lane = @links_of(upper).lane, from = @links_of(upper).bottom
   spec var left: Int = upper
-  proof if @has_edges() { has_both_edges(self, upper) }
   while @lane(lane).fork is some(fork) and @links_of(fork.column).end <= lower {
     invariant if @has_lanes() and @is_before(upper, lower) {
       @has_climbed(left, upper, lower) and @links.get(left)?.lane == lane
@@ -48,7 +47,6 @@ fn Layout.route(self, upper: BlockId, lower: BlockId) -> List<Stretch>? {
   // The way in is found backward, from `lower` out to the same lane.
   var entering = List<Stretch>()
   var inner = @links_of(lower).lane, to = @links_of(lower).top
-  proof if @has_edges() { has_both_edges(self, lower) }
   while inner != lane {
     invariant if @has_edges() {
       @has_edge(inner, to, @y_of(inner, to))
@@ -62,18 +60,12 @@ fn Layout.route(self, upper: BlockId, lower: BlockId) -> List<Stretch>? {
       routes_join(self, [stretch], entering.reversed(), @top_of(stretch), @bottom_of(stretch), end)
     }
 
-    prove (entering + [stretch]).reversed() == [stretch] + entering.reversed()
     entering.push(stretch)
     to = @above_columns(fork)
     inner = @lane_around(inner, fork)
   }
 
   middle = Stretch { lane, from, to }
-  proof if @has_edges() {
-    routes_join(self, leaving, [middle], start, @top_of(middle), @bottom_of(middle))
-    routes_join(self, leaving + [middle], entering.reversed(), start, @bottom_of(middle), end)
-  }
-
   leaving + [middle] + entering.reversed()
 }
 

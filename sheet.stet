@@ -47,7 +47,6 @@ fn Sheet.add_stacked(edit self, visit: Visit, walk: ProofOnly<Walk>) fails TooLa
     (to_offset(lane.origin + span.top), own_edge)
   }
 
-  prove top == spot_of(walk.items, id, walk.page.room()).top
   bottom_edge = if span.bottom_edge == span.top_edge {
     top_edge
   } else {

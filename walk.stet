@@ -286,7 +286,6 @@ internal fn Walk.finish(take self) -> Layout fails LayoutError {
   proof starts_sheet(sheet, settled)
   for id, visit in @visits {
     invariant sheet.blocks.size == id and sheet.is_start_of(settled)
-    invariant sheet.lanes.first()?.flow.y == foot_of(items, @page.room()).y()
 
     proof has_lane_and_row(settled, id)
     {

@@ -41,7 +41,6 @@ pub fn divide(styles: [Style], space: Space, row_x: Offset) -> List<Slot> fails 
     }
 
     invariant x == division.left_of(index) and odd_units == division.odd_units(index)
-    invariant -9 * max_length <= x <= 9 * max_length
 
     var width = asked.width.choose(share)
     if odd_units > 0 and asked.width.choose(share + 1) > width {
@@ -77,6 +76,8 @@ fn largest_share(requests: [Request], whole: Length, division: ProofOnly<Divisio
     decreases high - low
 
     middle = high - (high - low) / 2
+
+    // This is why one test rules out half of the shares.
     proof fits_up_to_share(division, middle)
     if width_taken(requests, middle, division) <= whole { low = middle } else { high = middle - 1 }
   }
@@ -91,12 +92,7 @@ fn width_taken(requests: [Request], share: Length, division: ProofOnly<Division>
   claim result == division.taken(requests.size, share)
 
   var total: i128 = 0
-  for index, asked in requests {
-    invariant total == division.taken(index, share)
-    invariant -9 * max_length * index <= total <= 9 * max_length * index
-
-    total += asked.beside() + asked.width.choose(share)
-  }
+  for asked in requests { total += asked.beside() + asked.width.choose(share) }
 
   total
 }

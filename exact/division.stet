@@ -98,6 +98,7 @@ pub proof fn fits_up_to_share(division: Division, share: Int) {
   require 0 < share <= 1_000_000_000_000_000
   claim division.has_room_for(share) == (share <= division.share())
 
+  // A smaller share never takes more room.
   if share <= division.share() {
     takes_no_less(division, division.styles.size, share, division.share())
   }
@@ -117,6 +118,8 @@ pub proof fn uses_all_its_room(division: Division) {
   claim division.left_of(division.styles.size) == division.x + division.room.width
 
   share = division.share()
+
+  // There are fewer odd units than columns that a larger share would widen.
   prove division.has_room_for(share) and not division.has_room_for(share + 1)
   prove division.odd_units(0) == division.room.width - division.taken(division.styles.size, share)
   hands_out_odd_units(division, division.styles.size)

@@ -29,8 +29,6 @@ proof fn column_stands(layout: Layout, lines: [Line<Int>], id: Int, page: Space)
     is_in_row_site(items, row, id, room)
     (spot, around) = (spot_of(items, id, room), spot_of(items, row, room))
     prove lies_at(layout.blocks[id], spot) and lies_at(layout.blocks[row], around)
-    prove not can_grow(lines[id].style) or outer_height(spot.shape, spot.height) >= around.height
-    prove not can_grow(lines[row].style) or outer_height(spot.shape, spot.height) <= around.height
   }
 }
 
@@ -46,7 +44,6 @@ proof fn is_in_row_site(items: [Item], row: Int, column: Int, page: Room) {
   claim spot.top == around.top + around.shape.above() + spot.shape.margin.top
   claim spot.height == grown_height(spot.shape, exit_of(items, column, page).cursor, around.height)
 
-  last_item_is_open(items, column, page)
   prove opened(items, column, page).seat is not none and opened(items, row, page).seat is none
 }
 
@@ -77,8 +74,6 @@ proof fn leaves_column(items: [Item], row: Int, column: Int, page: Room) {
     == before.tally.add(opened(items, column, page).shape, exit_of(items, column, page).cursor)
 
   end = end_of(items, column + 1, items[column].depth)
-  last_item_is_open(items, column, page)
-  last_item_is_open(items, end, page)
   stays_open(items, column, end, page)
 }
 
@@ -105,7 +100,6 @@ proof fn is_tallied(items: [Item], row: Int, column: Int, end: Int, page: Room) 
   decreases end
 
   last = parent_of(items, end, items[row].depth + 2)
-  prove end_of(items, last + 1, items[last].depth) == end
   leaves_column(items, row, last, page)
   if last > column { is_tallied(items, row, column, last, page) }
 }
@@ -118,7 +112,6 @@ proof fn row_waits(items: [Item], row: Int, end: Int, page: Room) {
 
   if end > row + 1 {
     last = parent_of(items, end, items[row].depth + 2)
-    prove last > row and end_of(items, last + 1, items[last].depth) == end
     leaves_column(items, row, last, page)
     row_waits(items, row, last, page)
   }
@@ -140,9 +133,7 @@ proof fn row_has_tallied_height(items: [Item], row: Int, page: Room) {
 
   row_waits(items, row, end, page)
   stays_open(items, row, end, page)
-  last_item_is_open(items, row + 1, page)
   before = after(items[..row], page).leave_to(items[row].depth).cursor
-  prove inside_row(items, row, row + 1, page).cursor == before.enter(shape)
   passes_columns(before, shape, inside_row(items, row, end, page).tally)
 }
 

@@ -54,11 +54,6 @@ spec fn Walk.are_in_order(self, a: Int, b: Int) -> Bool {
     }
 }
 
-proof fn stays_in_flow(visit: Visit, earlier: Flow, later: Flow, added: [Margin], gap: Int) {
-  require is_in_flow(visit, earlier), later.extends(earlier, added, gap)
-  claim is_in_flow(visit, later)
-}
-
 proof fn all_stay_in_flow(before: Walk, walk: Walk, lane: Int, added: [Margin], gap: Int) {
   require before.has_edges(), walk.follows(before, lane, added, gap)
   claim every id, visit in before.visits {
@@ -67,9 +62,6 @@ proof fn all_stay_in_flow(before: Walk, walk: Walk, lane: Int, added: [Margin], 
       and (visit.align is not none or is_in_flow(visit, walk.flows[visit.lane]))
   } by {
     prove before.is_in_its_flow(id)
-    if visit.lane == lane and visit.align is none {
-      stays_in_flow(visit, before.flows[lane], walk.flows[lane], added, gap)
-    }
   }
 }
 
@@ -131,7 +123,6 @@ proof fn starts_with_parent(walk: Walk, id: Int) {
   }
 
   if visit.parent is some(parent) {
-    prove walk.is_in_lane(id) and walk.has_left_item(id) and walk.has_left_item(parent)
     prove walk.is_in_its_flow(id) and walk.is_in_its_flow(parent)
     prove walk.are_in_order(id, parent)
   }

@@ -13,7 +13,6 @@ proof fn margins_are_one_gap(layout: Layout, gap: Stop) {
   require layout.has_margins(), layout.is_in_order(), layout.has_lanes()
   claim is_one_gap(layout, layout.margins_at(gap))
 
-  prove every a in layout.margins_at(gap) { layout.has_margin(a, gap) }
   prove every a in layout.margins_at(gap) {
     every b in layout.margins_at(gap) {
       every id in 0..layout.blocks.size {
@@ -35,7 +34,6 @@ proof fn stay_on_one_side(layout: Layout, a: Margin, b: Margin, id: Int, gap: St
     prove layout.are_ordered(a.block, id) and layout.are_ordered(id, a.block)
     prove layout.are_ordered(b.block, id) and layout.are_ordered(id, b.block)
   } else if layout.is_closed(id, :top) or layout.is_closed(id, :bottom) {
-    prove layout.are_ordered(id, id)
     is_not_between(layout, a, b, id, gap)
     is_not_between(layout, b, a, id, gap)
   }
@@ -58,12 +56,7 @@ proof fn is_not_between(layout: Layout, a: Margin, b: Margin, id: Int, gap: Stop
   if is_between(layout, a, b, id, :top) or is_between(layout, a, b, id, :bottom) {
     row = row_around(layout, id)
     is_in_a_row_between(layout, a, b, id, gap)
-    if layout.gap_of(row, :top).lane == gap.lane {
-      prove layout.are_ordered(a.block, row) and layout.are_ordered(row, b.block)
-    } else {
-      prove layout.is_in_tree(row) and layout.is_in_tree(a.block) and layout.is_in_tree(b.block)
-      is_not_between(layout, a, b, row, gap)
-    }
+    if layout.gap_of(row, :top).lane != gap.lane { is_not_between(layout, a, b, row, gap) }
   }
 }
 
@@ -90,44 +83,19 @@ proof fn is_in_a_row_between(layout: Layout, a: Margin, b: Margin, id: Int, gap:
   owners_differ(layout, a.block, id)
   prove layout.is_in_tree(a.block) and layout.is_in_tree(b.block) and layout.is_in_tree(id)
   if outer >= 0 {
-    is_nested_in(layout, a.block, outer)
-    is_nested_in(layout, b.block, outer)
     prove layout.is_in_tree(outer)
     prove layout.is_within(id, outer)
   }
 
-  prove inner > outer
-  row_holds(layout, id)
   prove layout.is_in_tree(inner) and layout.is_in_tree(row)
-  prove row > outer
   is_in_a_column_of(layout, a.block, row)
   is_in_a_column_of(layout, b.block, row)
-  is_nested_in(layout, id, row)
 }
 
 proof fn owners_differ(layout: Layout, a: Int, b: Int) {
   require layout.has_lanes(), 0 <= a < layout.blocks.size, 0 <= b < layout.blocks.size
   claim (layout.owner_of(a) == layout.owner_of(b))
     == (layout.gap_of(a, :top).lane == layout.gap_of(b, :top).lane)
-
-  prove layout.is_in_lane(a) and layout.has_owner(layout.gap_of(a, :top).lane)
-  prove layout.is_in_lane(b) and layout.has_owner(layout.gap_of(b, :top).lane)
-}
-
-proof fn row_holds(layout: Layout, id: Int) {
-  spec row = row_around(layout, id)
-
-  require layout.has_lanes(), 0 <= id < layout.blocks.size, layout.owner_of(id) >= 0
-
-  claim row < layout.owner_of(id) and layout.is_within(id, row) and not layout.is_column(row)
-  claim layout.document().get(row) is some(item) and not item.columns.is_empty()
-  claim if layout.is_solid(id) { layout.is_solid(row) }
-
-  column = layout.owner_of(id)
-  owner_is_nearest(layout, id)
-  prove layout.is_in_lane(id) and layout.has_owner(layout.gap_of(id, :top).lane)
-  prove layout.is_in_lane(column) and layout.is_in_tree(column) and layout.is_in_tree(row)
-  is_nested_in(layout, column, row)
 }
 
 // All that's inside a row is in one of its columns.
@@ -136,8 +104,6 @@ proof fn is_in_a_column_of(layout: Layout, id: Int, row: Int) {
   require layout.document().get(row) is some(item) and not item.columns.is_empty()
   claim if row < id and layout.is_within(id, row) { layout.owner_of(id) > row }
   decreases id
-
-  prove layout.is_in_tree(id) and layout.is_in_lane(id) and layout.is_in_tree(row)
 
   if layout.blocks[id].parent is some(parent) { is_in_a_column_of(layout, parent, row) }
 }
@@ -150,7 +116,6 @@ proof fn stay_in_one_column(layout: Layout, a: Margin, b: Margin, id: Int, gap: 
   owner = layout.owner_of(a.block)
   owner_is_nearest(layout, a.block)
   owner_is_nearest(layout, b.block)
-  prove layout.is_in_tree(id) and layout.is_in_lane(a.block) and layout.is_in_lane(b.block)
   prove layout.are_ordered(b.block, b.block)
   if layout.is_within(owner, id) { is_nested_in(layout, owner, id) }
 }
@@ -161,12 +126,10 @@ proof fn side_by_side_in_outline(layout: Layout, lines: [Line<Int>], upper: Int,
   claim layout.is_before(upper, lower) or lower <= upper or is_within_line(lines, lower, upper)
   claim if layout.are_side_by_side(upper, lower) { are_side_by_side(lines, upper, lower) }
 
-  prove layout.is_in_tree(upper)
   prove every column in 0..layout.blocks.size {
     if layout.divides(column, upper, lower) { are_side_by_side(lines, upper, lower) }
   } by {
     prove layout.is_in_tree(column) and layout.is_in_tree(layout.blocks[column].parent else -1)
-    prove is_within_line(lines, upper, column) and not is_within_line(lines, lower, column)
   }
 }
 
@@ -218,7 +181,6 @@ proof fn sibling_starts_there(items: [Item], id: Int, page: Room) {
   claim opened(items, end, page).start == exit_of(items, id, page).cursor.stops.size
 
   stays_open(items, id, end, page)
-  last_item_is_open(items, end, page)
 }
 
 proof fn top_stays_open(items: [Item], id: Int, page: Room) {
@@ -263,5 +225,4 @@ proof fn last_child_ends_there(items: [Item], id: Int, page: Room) {
   claim id < child and exit_of(items, child, page).cursor == inside_end(items, id, page)
 
   stays_open(items, child, end, page)
-  last_item_is_open(items, end, page)
 }

@@ -70,9 +70,7 @@ proof fn rest_is_path(layout: Layout, lane: Int, at: Int) {
     rest = layout.rest_of(lane, at + 1)
     rest_is_path(layout, lane, at + 1)
     if layout.column_at(lane, at) is some(column) {
-      prove is_followed(layout.lanes, lane, at, column)
       rest_is_path(layout, column, 0)
-      paths_join(layout.rest_of(column, 0), rest, band.top, band.bottom, flow.y)
     } else {
       paths_join([band], rest, band.top, band.bottom, flow.y)
     }
@@ -106,8 +104,6 @@ internal proof fn is_nested_in(layout: Layout, inner: Int, outer: Int) {
   claim every id in inner..layout.blocks.size {
     not layout.is_within(id, inner) or layout.is_within(id, outer)
   }
-
-  prove layout.is_in_tree(outer) and layout.is_in_tree(inner)
 }
 
 // The column whose lane a block is in is the nearest one around it.
@@ -119,18 +115,12 @@ internal proof fn owner_is_nearest(layout: Layout, id: Int) {
   claim owner == -1 or (layout.is_column(owner) and layout.is_within(id, owner))
   claim every column in owner + 1..=id {
     not (layout.is_column(column) and layout.is_within(id, column))
-  } by {
-    prove layout.is_in_tree(column)
   }
 
   decreases id
 
   prove layout.is_in_lane(id) and layout.is_in_tree(id) and layout.has_owner(0)
-  if layout.blocks[id].parent is some(parent) {
-    owner_is_nearest(layout, parent)
-    prove layout.is_in_tree(parent) and layout.is_within(id, parent)
-    if layout.owner_of(parent) >= 0 { is_nested_in(layout, parent, layout.owner_of(parent)) }
-  }
+  if layout.blocks[id].parent is some(parent) { owner_is_nearest(layout, parent) }
 }
 
 // Whether the way down from `upper` has left this block, with no column so far beside `lower`.
@@ -154,13 +144,6 @@ proof fn climbs_out(layout: Layout, left: Int, upper: Int, lower: Int, fork: For
 
   owner_is_nearest(layout, left)
   prove layout.has_owner(layout.links[left].lane) and layout.is_in_lane(fork.column)
-  prove layout.is_in_tree(fork.column) and layout.is_in_tree(fork.row)
-  is_nested_in(layout, left, fork.column)
-  is_nested_in(layout, fork.column, fork.row)
-  prove layout.is_before(fork.row, lower) != layout.divides(fork.column, upper, lower)
-  prove every column in fork.row + 1..fork.column { not layout.is_within(upper, column) } by {
-    prove layout.is_in_tree(column)
-  }
 }
 
 proof fn stops_climbing(layout: Layout, left: Int, upper: Int, lower: Int) {
@@ -169,13 +152,6 @@ proof fn stops_climbing(layout: Layout, left: Int, upper: Int, lower: Int) {
   claim not layout.are_side_by_side(upper, lower)
 
   owner_is_nearest(layout, left)
-  owner = layout.owner_of(left)
-  prove every column in 0..layout.blocks.size { not layout.divides(column, upper, lower) } by {
-    if layout.is_within(owner, column) {
-      is_nested_in(layout, owner, column)
-      prove layout.is_in_tree(owner) and layout.is_in_tree(column)
-    }
-  }
 }
 
 proof fn share_a_column(layout: Layout, upper: Int, lower: Int) {
@@ -184,6 +160,5 @@ proof fn share_a_column(layout: Layout, upper: Int, lower: Int) {
   claim not layout.are_side_by_side(upper, lower)
 
   owner_is_nearest(layout, lower)
-  prove layout.is_in_tree(upper)
   stops_climbing(layout, upper, upper, lower)
 }

@@ -182,17 +182,11 @@ spec fn Sheet.has_added(self, before: Sheet, walk: Walk) -> Bool {
 proof fn keeps_sheet(before: Sheet, sheet: Sheet, walk: Walk) {
   require before.is_start_of(walk), before.blocks.is_prefix_of(sheet.blocks)
   require before.links.is_prefix_of(sheet.links), before.lanes.is_prefix_of(sheet.lanes)
-  claim every id in 0..before.blocks.size { sheet.has_block(walk, id) } by {
-    prove before.has_block(walk, id)
-  }
+  claim every id in 0..before.blocks.size { sheet.has_block(walk, id) }
 
-  claim every id in 0..before.blocks.size { sheet.has_site(walk, id) } by {
-    prove before.has_site(walk, id)
-  }
+  claim every id in 0..before.blocks.size { sheet.has_site(walk, id) }
 
-  claim every lane in 0..before.lanes.size { sheet.has_lane(walk, lane) } by {
-    prove before.has_lane(walk, lane)
-  }
+  claim every lane in 0..before.lanes.size { sheet.has_lane(walk, lane) }
 }
 
 spec fn Sheet.has_stacked_edges(self, visit: Visit) -> Bool {
@@ -232,7 +226,6 @@ proof fn stacked_keeps_sheet(before: Sheet, sheet: Sheet, walk: Walk) {
   keeps_sheet(before, sheet, walk)
   stacked_is_linked(before, sheet, walk)
   prove sheet.has_site(walk, id)
-  prove sheet.has_sizes(walk)
 }
 
 proof fn stacked_is_linked(before: Sheet, sheet: Sheet, walk: Walk) {
@@ -327,7 +320,6 @@ proof fn row_is_on_sheet(sheet: Sheet, walk: Walk, id: BlockId) {
   require walk.is_over(), sheet.is_start_of(walk), id < sheet.blocks.size, walk.rows.has(id)
   claim sheet.has_row(walk, id)
 
-  prove sheet.has_block(walk, id)
   prove walk.has_row(id) and walk.is_in_its_flow(id) and sheet.has_lane(walk, walk.visits[id].lane)
 }
 
@@ -349,7 +341,6 @@ proof fn column_keeps_sheet(before: Sheet, sheet: Sheet, walk: Walk) {
 
   claim sheet.is_start_of(walk)
 
-  can_add_column(before, walk)
   keeps_sheet(before, sheet, walk)
   prove sheet.has_sizes(walk)
 }
@@ -367,17 +358,6 @@ spec fn Sheet.became(self, walk: Walk, layout: Layout) -> Bool {
 proof fn finish_keeps_edges(sheet: Sheet, walk: Walk, layout: Layout) {
   require sheet.became(walk, layout)
   claim layout.has_edges()
-
-  prove sheet.has_lane(walk, 0)
-  prove every id, block in sheet.blocks { is_linked(sheet.lanes, block, sheet.links[id]) } by {
-    prove sheet.has_block(walk, id)
-  }
-
-  prove every number, lane in sheet.lanes {
-    is_forked(sheet.lanes, sheet.blocks, sheet.links, lane)
-  } by {
-    prove sheet.has_lane(walk, number)
-  }
 }
 
 proof fn finish_keeps_margins(sheet: Sheet, walk: Walk, layout: Layout) {
@@ -427,7 +407,6 @@ proof fn gap_has_margins(sheet: Sheet, walk: Walk, layout: Layout, number: Int, 
   prove sheet.has_lane(walk, number) and walk.has_margins()
   content = walk.flows[number]
   if lane.skipped <= at <= lane.skipped + content.bands.size {
-    prove lane.flow.margins_at(at) == content.margins_at(at - lane.skipped)
     prove every margin in content.margins_at(at - lane.skipped) {
       layout.has_margin(margin, Stop { lane: number, at })
     } by {
@@ -453,11 +432,6 @@ proof fn finish_keeps_order(sheet: Sheet, walk: Walk, layout: Layout) {
   require sheet.became(walk, layout)
   claim layout.is_in_order()
 
-  prove every a in 0..sheet.blocks.size { a < sheet.links[a].end } by {
-    is_settled(walk, a)
-    prove sheet.has_block(walk, a)
-  }
-
   prove every a in 0..sheet.blocks.size {
     every b in 0..sheet.blocks.size { layout.are_ordered(a, b) }
   } by {
@@ -478,7 +452,6 @@ proof fn is_inside_owner(walk: Walk, id: Int) {
 
   decreases id
 
-  prove walk.is_in_lane(id)
   if walk.visits[id].parent is some(parent) { is_inside_owner(walk, parent) }
 }
 
@@ -502,17 +475,11 @@ proof fn finish_keeps_lanes(sheet: Sheet, walk: Walk, layout: Layout) {
   require sheet.became(walk, layout)
   claim layout.has_lanes()
 
-  prove every id in 0..sheet.blocks.size { layout.is_in_tree(id) } by {
-    is_settled(walk, id)
-    prove sheet.has_block(walk, id)
-  }
-
   prove every id in 0..sheet.blocks.size { layout.is_in_lane(id) } by {
     block_is_in_lane(sheet, walk, layout, id)
   }
 
   prove every number, lane in sheet.lanes { layout.has_owner(number) } by {
-    prove sheet.has_lane(walk, number)
     if lane.fork is some(fork) { prove sheet.has_block(walk, fork.column) }
   }
 }

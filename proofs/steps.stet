@@ -108,7 +108,6 @@ proof fn enter_keeps_exits(before: Walk, walk: Walk, item: Item) {
   if before.open.last() is some(parent) { lane_is_free(before, parent) }
   prove every id in 0..before.visits.size { walk.has_left_item(id) } by {
     prove before.has_left_item(id)
-    if before.visits[id].exit is some((_, end)) { prove walk.items[..end] == before.items[..end] }
   }
 }
 
@@ -174,12 +173,6 @@ proof fn content_keeps_exits(before: Walk, walk: Walk, height: Length) {
     before.has_left_items(),
     walk.has_filled(before, height)
   claim walk.has_left_items()
-
-  lane_is_free(before, before.open[before.open.size - 1])
-  prove every id in 0..before.visits.size { walk.has_left_item(id) } by {
-    prove before.has_left_item(id)
-    if before.visits[id].exit is some((_, end)) { prove walk.items[..end] == before.items[..end] }
-  }
 }
 
 proof fn content_keeps_state(before: Walk, walk: Walk, height: Length, state: State) {
@@ -255,7 +248,6 @@ proof fn leave_keeps_valid(before: Walk, walk: Walk, id: BlockId) {
   leave_keeps_margins(before, walk, id)
   leave_keeps_exits(before, walk, id)
   leave_keeps_state(before, walk, id, before.state())
-  last_item_is_open(before.items, before.items.size, before.page.room())
   prove walk.state() == before.state().leave()
   prove walk.has_opened_items()
 }
@@ -263,8 +255,6 @@ proof fn leave_keeps_valid(before: Walk, walk: Walk, id: BlockId) {
 proof fn leave_keeps_lanes(before: Walk, walk: Walk, id: BlockId) {
   require before.is_tree(), before.has_lanes(), walk.has_left(before, id)
   claim walk.is_tree() and walk.has_lanes()
-
-  lane_is_free(before, id)
 }
 
 proof fn leave_keeps_rows(before: Walk, walk: Walk, id: BlockId) {
@@ -285,7 +275,6 @@ proof fn leave_keeps_exits(before: Walk, walk: Walk, id: BlockId) {
   claim walk.has_left_items()
 
   lane_is_free(before, id)
-  prove before.items[..before.items.size] == before.items
   prove every other in 0..before.visits.size { walk.has_left_item(other) } by {
     prove before.has_left_item(other)
   }
