@@ -117,7 +117,7 @@ pub fn Layout.bands(self) -> List<Band> {
   claim if @has_edges() { is_path(result, 0, @foot()) }
   claim every band in result { @has_band(band) }
 
-  // They're all the bands that aren't blank, with each row's replaced by those of one column.
+  // Only gaps with no margins are left out, and each row's band is replaced by one column's.
   claim if @has_edges() { result == @rest_of(0, 0) }
 
   @bands_of_lane(0)

@@ -91,7 +91,7 @@ spec fn Layout.rest_of(self, lane: Int, at: Int) -> [Band] {
   band = @band_at(Stop { lane, at }) else return []
   own: [Band] = if @column_at(lane, at) is some(column) and lane < column < @lanes.size {
     @rest_of(column, 0)
-  } else if band.is_blank() {
+  } else if band.cause is :margins(gap) and gap.margins.is_empty() {
     []
   } else {
     [band]

@@ -145,6 +145,9 @@ proof fn block_merges(layout: Layout, id: Int, page: Space) {
       prove layout.is_in_tree(end) and layout.is_in_lane(end)
       prove layout.blocks[end].parent == layout.blocks[id].parent
       sibling_starts_there(items, id, page.room())
+
+      // Siblings are in one lane, so the same position is the same gap.
+      prove layout.gap_of(end, :top) == layout.gap_of(id, :bottom)
     }
 
     if items[id].columns.is_empty() {
@@ -159,6 +162,11 @@ proof fn block_merges(layout: Layout, id: Int, page: Space) {
           and layout.is_in_lane(child)
           and layout.blocks[child].parent == id
         last_child_ends_there(items, id, page.room())
+
+        // So are a block and its children, since it isn't a row.
+        prove items[id + 1].seat is none
+          and layout.gap_of(id + 1, :top).lane == layout.gap_of(id, :top).lane
+        prove layout.gap_of(child, :bottom).lane == layout.gap_of(id, :top).lane
       }
     }
   }
