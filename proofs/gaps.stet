@@ -139,37 +139,74 @@ proof fn block_merges(layout: Layout, id: Int, page: Space) {
 
   items = layout.document()
   end = end_of(items, id + 1, items[id].depth)
-  prove layout.is_in_tree(id) and layout.is_in_lane(id)
   if items[id].seat is none {
-    if items.get(end)?.depth == items[id].depth {
-      prove layout.is_in_tree(end) and layout.is_in_lane(end)
-      prove layout.blocks[end].parent == layout.blocks[id].parent
-      sibling_starts_there(items, id, page.room())
-
-      // Siblings are in one lane, so the same position is the same gap.
-      prove layout.gap_of(end, :top) == layout.gap_of(id, :bottom)
-    }
-
-    if items[id].columns.is_empty() {
-      top_stays_open(items, id, page.room())
-      bottom_stays_open(items, id, page.room())
-      if id + 1 < end {
-        child = parent_of(items, end, items[id].depth + 2)
-        prove layout.is_in_tree(id + 1)
-          and layout.is_in_lane(id + 1)
-          and layout.blocks[id + 1].parent == id
-        prove layout.is_in_tree(child)
-          and layout.is_in_lane(child)
-          and layout.blocks[child].parent == id
-        last_child_ends_there(items, id, page.room())
-
-        // So are a block and its children, since it isn't a row.
-        prove items[id + 1].seat is none
-          and layout.gap_of(id + 1, :top).lane == layout.gap_of(id, :top).lane
-        prove layout.gap_of(child, :bottom).lane == layout.gap_of(id, :top).lane
-      }
-    }
+    if items.get(end)?.depth == items[id].depth { sibling_merges(layout, id, end, page) }
+    if items[id].columns.is_empty() { children_merge(layout, id, page) }
   }
+}
+
+// Siblings are in one lane, so the same position is the same gap.
+proof fn sibling_merges(layout: Layout, id: Int, next: Int, page: Space) {
+  spec items = layout.document()
+
+  require layout.is_exact(page), layout.has_lanes(), 0 <= id < items.size, items[id].seat is none
+  require next == end_of(items, id + 1, items[id].depth), items.get(next)?.depth == items[id].depth
+
+  claim layout.gap_of(next, :top) == layout.gap_of(id, :bottom)
+
+  prove layout.is_in_tree(id) and layout.is_in_lane(id)
+  prove layout.is_in_tree(next) and layout.is_in_lane(next)
+  prove layout.blocks[next].parent == layout.blocks[id].parent
+  sibling_starts_there(items, id, page.room())
+}
+
+proof fn children_merge(layout: Layout, id: Int, page: Space) {
+  spec items = layout.document()
+
+  require layout.is_exact(page), layout.has_lanes(), 0 <= id < items.size
+  require items[id].seat is none, items[id].columns.is_empty()
+
+  spec end = end_of(items, id + 1, items[id].depth)
+  spec style = items[id].style
+  spec is_open_above = not layout.is_closed(id, :top) and (items[id].leaf else 0) == 0
+  spec is_open_below =
+    not layout.is_closed(id, :bottom) and can_grow(style) and style.min_height is :auto
+  spec last_child = parent_of(items, end, items[id].depth + 2)
+
+  claim if is_open_above and id + 1 < end {
+    layout.gap_of(id + 1, :top) == layout.gap_of(id, :top)
+  } by {
+    is_in_parents_lane(layout, id + 1, id)
+    top_stays_open(items, id, page.room())
+  }
+
+  claim if is_open_above and is_open_below and id + 1 == end {
+    layout.gap_of(id, :top) == layout.gap_of(id, :bottom)
+  } by {
+    top_stays_open(items, id, page.room())
+    bottom_stays_open(items, id, page.room())
+  }
+
+  claim if is_open_below and id + 1 < end and layout.blocks[id].content.height > 0 {
+    layout.gap_of(last_child, :bottom) == layout.gap_of(id, :bottom)
+  } by {
+    is_in_parents_lane(layout, last_child, id)
+    bottom_stays_open(items, id, page.room())
+    last_child_ends_there(items, id, page.room())
+  }
+}
+
+proof fn is_in_parents_lane(layout: Layout, child: Int, parent: Int) {
+  spec items = layout.document()
+
+  require layout.has_lanes(), 0 <= parent < child < items.size, items[parent].columns.is_empty()
+  require child < end_of(items, parent + 1, items[parent].depth),
+    items[child].depth == items[parent].depth + 1
+
+  claim items[child].seat is none
+    and layout.gap_of(child, :top).lane == layout.gap_of(parent, :top).lane
+
+  prove layout.is_in_tree(child) and layout.is_in_lane(child)
 }
 
 // The cursor just before a block's bottom edge.
