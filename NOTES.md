@@ -1,28 +1,22 @@
 # Notes
 
 ## Open questions
-These are cases that the rules for rows leave open. Each says what was decided.
-
-- **Is a negative margin under a column's last block part of the room below it?** No. It's cut off,
-  as in any block, so that unfilled height is room that can be seen. A line of 40 with a bottom
-  margin of -10, in a column that's 60 high, leaves 10 cut off and 20 unfilled. The alternative is
-  30 unfilled.
-- **Where is content set if negative margins make it less than 0 high?** By that negative height. At
-  a column's bottom, its last margin still ends at the bottom. The alternative is to count it as 0.
-- **Is a row empty if its columns have margins?** Yes, if it still has no height, and no column has
-  any once it has grown. An explanation that passes such a row is the one gap that it lies in, so it
-  doesn't name the margins inside. One that starts or ends inside the row does.
-- **May a column's content reach further than `max_length` from its own start?** No. That counts as
-  a size, and is refused even if negative margins would keep it all within the limit on the page. To
-  allow it, a band's positions would need a wider type than `Offset`.
+- **Does a blank block get a spacing?** A block is blank if it's empty, and neither it nor any block
+  stacked inside it has a top or bottom margin. The ticket puts a spacing between all the blocks
+  that a group holds, but then inserting a blank one first or last would move the others, against
+  rule 3. Rule 3 wins: there's no spacing above the first block that isn't blank, or below the last.
+  The alternative is to make spaced groups an exception to rule 3.
+- **Does an empty block that has a margin get a spacing?** Yes, since rule 3 doesn't cover it. As a
+  group's first or last block, it brings a spacing that can merge with the group's own margin. The
+  alternative is to pass over every empty block.
 
 ## Rules that must always hold
 1. Merged margins equal the largest positive one plus the most negative one.
 2. Margins never merge through padding or a border.
 3. Inserting an empty block with no margins, padding or border moves nothing else. Adding a column
    doesn't count as that.
-4. Every gap is explained: what's named for it adds up to exactly the distance that I see. There's
-   no gap between two columns of one row, or between the blocks in them.
+4. Every gap is explained: what's named for it, spacings included, adds up to exactly the distance
+   that I see. There's no gap between two columns of one row, or between the blocks in them.
 5. A block's margins, borders, padding and content fill its parent's width exactly. A row's columns
    do that together, and lie edge to edge.
 6. A block is never smaller than its minimum, nor larger than its maximum unless the minimum is
@@ -32,6 +26,7 @@ These are cases that the rules for rows leave open. Each says what was decided.
 8. No content changes any column's width.
 9. Each leaf is measured once, in document order, and time stays nearly in proportion to the number
    of blocks, however wide or deeply nested the rows are.
+10. A spacing changes no block's width, and moves nothing sideways.
 
 ## Other rules
 Where nothing else is said, stacked blocks follow CSS 2.1's normal flow.
@@ -56,6 +51,14 @@ Where nothing else is said, stacked blocks follow CSS 2.1's normal flow.
 - A last child's margin that sticks out of a block's height is explained as cut off, and not as an
   overflow. So is a negative one, as far as it ends above both the child and the block's bottom.
 
+### Spacing
+- A group or a column puts its spacing between the blocks that it directly holds, and none above the
+  first or below the last. It isn't inherited, and has no effect on a leaf or a row.
+- A spacing is one more positive margin in its gap, after the upper block's bottom margin and before
+  the lower block's top one. It counts toward heights, alignment and `max_length` as they do.
+- It's named as the group's, and is no part of the margins that are reported for any block.
+- Blank blocks between two others share the one spacing that's between those, and lie below it.
+
 ### Rows
 - A row is sized as any block is, and is the parent for its columns' percentages.
 - A column with a fixed or percentage width gets it, within its limits, even with nothing in it.
@@ -78,3 +81,13 @@ Where nothing else is said, stacked blocks follow CSS 2.1's normal flow.
 - Room above or below a column's content is that column's unfilled height. What a column leaves of
   its row, or sticks out of it, is explained as for any last child.
 - A row with no columns is laid out as a group with no children.
+- A negative margin under a column's last block is cut off, as in any block, and isn't part of the
+  unfilled height. A line of 40 with a bottom margin of -10, in a column that's 60 high, leaves 10
+  cut off and 20 unfilled.
+- Content that negative margins make less than 0 high is aligned by that negative height. At a
+  column's bottom, its last margin still ends at the bottom.
+- A row is empty if it has no height, and no column has any once it has grown, even if its columns
+  have margins. An explanation that passes it is the one gap that it lies in, and doesn't name the
+  margins inside. One that starts or ends inside the row does.
+- How far a column's content reaches from its own start counts as a size. Beyond `max_length` it's
+  refused, even if negative margins would keep it all within the limit on the page.
