@@ -49,6 +49,7 @@ pub type Rect = page.Rect
 pub type UsedMargins = sizing.UsedMargins
 pub type Gap = gap.Gap
 pub type Margin = gap.Margin
+pub type MarginSide = gap.MarginSide
 pub type Side = gap.Side
 pub type Band = flow.Band
 pub type Cause = flow.Cause

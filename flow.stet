@@ -4,6 +4,9 @@
 // padding, content, or a bottom edge that isn't where the content ends. That closes the gap. Every
 // move is recorded as a band, and positions come from those bands, so the explanation can't differ
 // from the layout.
+//
+// A block is blank if it leaves the flow as it found it, with no new margin or band. Inserting one
+// must move nothing, so a group's spacing is held back until a block that isn't blank follows it.
 
 must only panic explicitly
 
@@ -92,6 +95,9 @@ pub type Flow {
   pub readonly bands: List<Band>,
   pub readonly y: Offset,
   pub readonly open_gap: Gap,
+
+  // A spacing that joins the open gap if any margin or band follows it inside its group.
+  pub readonly held: Margin? = none,
 }
   // The bands account for every move since the start.
   claim every i in 0..@bands.size { @bands[i].top == reached(@start, @bands, i) }
@@ -114,6 +120,21 @@ pub fn Flow.new(start: Offset = 0) -> Flow {
 
 // How far the flow reaches, with the margins that are still merging.
 pub fn Flow.reach(self) -> Reach { @y + @open_gap.size() }
+
+// The edge after all that has been passed.
+pub fn Flow.here(self) -> Edge { Edge { gap: @bands.size, passed: @open_gap.margins.size } }
+
+// Holds back a group's spacing, below one of its blocks.
+internal fn Flow.hold_spacing(edit self, group: BlockId, size: Length) {
+  if size > 0 { @held = Margin { block: group, side: :spacing, size } }
+}
+
+// Forgets the spacing below a group's last block.
+internal fn Flow.drop_spacing(edit self) { @held = none }
+
+fn Flow.release_spacing(edit self) {
+  if @held.take() is some(spacing) { @open_gap.add(spacing) }
+}
 
 // Passes a block's top margin, border and padding. Returns the gap that its top margin is in.
 pub fn Flow.enter(edit self, block: BlockId, sizes: Sizes) -> Size fails TooLarge {
@@ -141,6 +162,7 @@ pub fn Flow.enter(edit self, block: BlockId, sizes: Sizes) -> Size fails TooLarg
   }
 
   gap_above = @bands.size
+  if sizes.margin.top != 0 or sizes.top_inset() > 0 { @release_spacing() }
   @open_gap.add(Margin { block, side: :top, size: sizes.margin.top })
   if sizes.top_inset() > 0 {
     @close_gap()
@@ -170,6 +192,7 @@ pub fn Flow.add_content(edit self, block: BlockId, height: Length) fails TooLarg
   }
 
   if height == 0 { return }
+  @release_spacing()
   @close_gap()
   @move_to(@y + height, :content(block))
 }
@@ -186,6 +209,7 @@ internal fn Flow.add_columns(edit self, row: BlockId, height: Length) -> Size fa
 
   claim if succeeds { @has_row_at(result, closed.y(), closed.y() + height) }
 
+  @release_spacing()
   @close_gap()
   bottom = to_offset(@y + height)
   @bands.push(Band { top: @y, bottom, cause: :content(row) })
@@ -224,9 +248,10 @@ internal fn Flow.leave(edit self, block: BlockId, sizes: Sizes, gap_above: Size)
 
   is_hollow = gap_above == @bands.size
   is_empty = is_hollow and sizes.bottom_inset() == 0 and sizes.height.choose(0) == 0
+  if not is_empty or sizes.margin.bottom != 0 { @release_spacing() }
   span = if is_empty {
     // An empty block lies inside a gap, after the margins that have merged so far.
-    edge = Edge { gap: gap_above, passed: @open_gap.margins.size }
+    edge = @here()
     Span { top: @reach(), content_height: 0, top_edge: edge, bottom_edge: edge }
   } else {
     if is_hollow { @close_gap() }

@@ -6,8 +6,11 @@ import ./units { BlockId, Offset }
 
 pub type Side = top | bottom
 
-// One block's top or bottom margin, with any percentage resolved.
-pub data Margin { block: BlockId, side: Side, size: Offset }
+// A `spacing` is the margin that a group or a column puts between two of the blocks that it holds.
+pub type MarginSide = top | bottom | spacing
+
+// One block's top or bottom margin, with any percentage resolved, or its spacing.
+pub data Margin { block: BlockId, side: MarginSide, size: Offset }
 
 // Vertical margins that have merged into one.
 pub type Gap {
@@ -65,12 +68,12 @@ internal fn Gap.first(self, count: Size) -> Gap {
 pub spec fn merged_size(margins: [Margin]) -> Int { highest(margins) + lowest(margins) }
 
 // What a gap lists for a block's margin.
-pub spec fn named(block: BlockId, side: Side, size: Offset) -> [Margin] {
+pub spec fn named(block: BlockId, side: MarginSide, size: Offset) -> [Margin] {
   if size == 0 { [] } else { [Margin { block, side, size }] }
 }
 
 // Whether a gap's margins include a block's, unless that's 0.
-pub spec fn holds(margins: [Margin], block: BlockId, side: Side, size: Offset) -> Bool {
+pub spec fn holds(margins: [Margin], block: BlockId, side: MarginSide, size: Offset) -> Bool {
   size == 0 or margins.has(Margin { block, side, size })
 }
 

@@ -7,7 +7,7 @@ part exact/layout, proofs/route, route
 import ./exact/document { Item, Spot, end_of, exit_of, foot_of, is_nested, opened, spot_of }
 import ./exact/outline { is_parent, is_seated }
 import ./flow { Band, Edge, Flow, is_path }
-import ./gap { Gap, Margin, Side, holds, merged_size }
+import ./gap { Gap, Margin, MarginSide, Side, holds, merged_size }
 import ./sizing { Space, UsedMargins, around }
 import ./style { Sides }
 import ./units { BlockId, Length, Offset }
@@ -205,15 +205,27 @@ fn Layout.reasons_for(self, gap: Gap) -> Text {
   if gap.margins.is_empty() { return "no margins" }
 
   responsible = [gap.largest_positive, gap.most_negative].filter_map(margin => margin)
-  absorbed = gap.margins.filter(margin => not responsible.has(margin))
+
+  // A group's spacing can be in a gap more than once, and only the first is responsible.
+  var absorbed = copy gap.margins
+  for margin in responsible {
+    _ = absorbed.remove(absorbed.find(margin) else panic("a gap has the margins that it names"))
+  }
+
   sum = @list_margins(responsible, " + ")
   if absorbed.is_empty() { sum } else { "{sum}, absorbing {@list_margins(absorbed, ", ")}" }
 }
 
 fn Layout.list_margins(self, margins: [Margin], separator: Str) -> Text {
   margins
-    .map(margin => "{@name_of(margin.block)}'s {margin.side.name} margin ({margin.size})")
+    .map(margin => "{@name_of(margin.block)}'s {in_words(margin.side)} ({margin.size})")
     .join(separator)
+}
+
+table in_words(side: MarginSide) -> Str {
+  :top     => "top margin"
+  :bottom  => "bottom margin"
+  :spacing => "spacing"
 }
 
 fn Layout.name_of(self, block: BlockId) -> Text {

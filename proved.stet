@@ -16,15 +16,15 @@ import ./exact/outline { Line, is_parent, outline }
 import ./exact/shape { Room, Shape, extent_of, margin_of, padding_of, shape_of }
 import ./flow { Band, is_path }
 import ./gap { Margin, Side, holds }
-import ./page { Layout, Placed, Stop, is_margin_of, is_nested_in, lies_at, owner_is_nearest }
+import ./page { Layout, Place, Placed, Stop, is_nested_in, lies_at, owner_is_nearest }
 import ./sizing { Space }
 import ./style { Extent, MarginSize, PaddingSize, Style }
 import ./tree { Block }
 import ./units { BlockId, Length }
 
 // Rules 1 and 2. A band's own claims say how tall its margins make it. These say that the margins
-// are the blocks' own, and that those of one gap are all on the same side of any padding, border or
-// text, and of any column's edges.
+// are the blocks' own, or spacings between a group's blocks, and that those of one gap are all on
+// the same side of any padding, border or text, and of any column's edges.
 pub fn gaps(
   root: Block<Int>,
   page: Space,
@@ -33,14 +33,14 @@ pub fn gaps(
   claim if succeeds {
     (layout, bands) = result
     every band in bands {
-      if band.cause is :margins(gap) { is_one_gap(layout, gap.margins) }
+      if band.cause is :margins(gap) { is_one_gap(layout, gap.margins, layout.stop_of(band)) }
     }
   }
 
   layout = lay_out(root, page, measure)
   bands = layout.bands()
   prove every band in bands {
-    if band.cause is :margins(gap) { is_one_gap(layout, gap.margins) }
+    if band.cause is :margins(gap) { is_one_gap(layout, gap.margins, layout.stop_of(band)) }
   } by {
     band_is_one_gap(layout, band)
   }
@@ -48,18 +48,22 @@ pub fn gaps(
   (layout, bands)
 }
 
-spec fn is_one_gap(layout: Layout, margins: [Margin]) -> Bool {
+spec fn is_one_gap(layout: Layout, margins: [Margin], gap: Stop) -> Bool {
   opaque
   every a in margins {
-    is_margin_of(layout.blocks, a) and every b in margins {
+    layout.has_margin(a, gap) and every b in margins {
       every id in 0..layout.blocks.size {
-        are_on_one_side(layout, a, b, id) and are_in_one_column(layout, a, b, id)
+        are_together(layout, layout.place_of(a, gap), layout.place_of(b, gap), id)
       }
     }
   }
 }
 
-spec fn are_on_one_side(layout: Layout, a: Margin, b: Margin, id: Int) -> Bool {
+spec fn are_together(layout: Layout, a: Place, b: Place, id: Int) -> Bool {
+  are_on_one_side(layout, a, b, id) and are_in_one_column(layout, a, b, id)
+}
+
+spec fn are_on_one_side(layout: Layout, a: Place, b: Place, id: Int) -> Bool {
   (if layout.is_closed(id, :top) {
     layout.comes_before(id, :top, a.block, a.side) == layout.comes_before(id, :top, b.block, b.side)
   })
@@ -70,7 +74,7 @@ spec fn are_on_one_side(layout: Layout, a: Margin, b: Margin, id: Int) -> Bool {
 }
 
 // A column's margins merge with nothing, and those inside it stay inside.
-spec fn are_in_one_column(layout: Layout, a: Margin, b: Margin, id: Int) -> Bool {
+spec fn are_in_one_column(layout: Layout, a: Place, b: Place, id: Int) -> Bool {
   if layout.is_column(id) {
     layout.is_within(a.block, id) == layout.is_within(b.block, id) and (a.block != id or a == b)
   }
@@ -97,9 +101,9 @@ pub fn margins_are_in_their_gaps(
 
   proof_only(
     holds(above.margins, id, :top, block.margin.top)
-      and is_one_gap(layout, above.margins)
+      and is_one_gap(layout, above.margins, layout.gap_of(id, :top))
       and holds(below.margins, id, :bottom, block.margin.bottom)
-      and is_one_gap(layout, below.margins)
+      and is_one_gap(layout, below.margins, layout.gap_of(id, :bottom))
   )
 }
 

@@ -55,6 +55,9 @@ pub data Style {
   min_height: Extent = :auto,
   max_height: Extent = :auto,
   box_sizing: BoxSizing = :content_box,
+
+  // A margin that a group or a column puts between the blocks that it directly holds.
+  spacing: Length = 0,
 }
 
 pub fn Margins.vertical(top: Offset, bottom: Offset) -> Margins {

@@ -47,12 +47,19 @@ type Visit {
   name: Text,
   parent: BlockId?,
   sizes: Sizes,
+  spacing: Length,
   content_x: Offset,
   lane: Size,
+
+  // The gap that its top margin is in, and how many margins were there before it was entered.
   gap_above: Size,
+  margins_above: Size,
+
   align: Align? = none,
   exit: (Span?, BlockId)? = none,
 }
+
+fn Visit.start(self) -> Edge { Edge { gap: @gap_above, passed: @margins_above } }
 
 // `open` has the blocks that haven't been left, with the innermost last.
 pub type Walk {
@@ -129,7 +136,7 @@ internal fn Walk.enter(
 
   id = @visits.size
   visit = if seat is some(taken) {
-    @enter_column(name, parent, taken)
+    @enter_column(name, style.spacing, parent, taken)
   } else {
     @enter_stacked(name, style, parent) catch _ {
       fail LayoutError { block: id, name, problem: :too_large }
@@ -176,16 +183,28 @@ fn Walk.enter_stacked(edit self, name: Str, style: Style, parent: BlockId?) -> V
   prove space.room() == state.room() and parent_x == (state.open.last()?.x else 0)
   sizes = resolve(style, space)
   content_x = to_offset(parent_x + sizes.margin.left + sizes.border.left + sizes.padding.left)
-  Visit { name, parent, sizes, content_x, lane, gap_above: @flow(lane).enter(@visits.size, sizes) }
+  margins_above = @flow(lane).here().passed
+  gap_above = @flow(lane).enter(@visits.size, sizes)
+  Visit { name, parent, sizes, spacing: style.spacing, content_x, lane, gap_above, margins_above }
 }
 
-fn Walk.enter_column(edit self, name: Str, parent: BlockId?, seat: Seat) -> Visit {
+fn Walk.enter_column(edit self, name: Str, spacing: Length, parent: BlockId?, seat: Seat) -> Visit {
   Slot { sizes, content_x } =
     @row(parent).slots.get(seat.index) else panic("every column has a slot")
   lane = @flows.size
   @flows.push(Flow.new())
   @owners = proof_only(@owners + [@visits.size])
-  Visit { name, parent, sizes, content_x, lane, gap_above: 0, align: seat.align }
+  Visit {
+    name,
+    parent,
+    sizes,
+    spacing,
+    content_x,
+    lane,
+    gap_above: 0,
+    margins_above: 0,
+    align: seat.align,
+  }
 }
 
 // Gives a leaf the height that the caller measured.
@@ -248,15 +267,24 @@ fn Walk.leave(edit self, id: BlockId) fails TooLarge {
 
   proof is_at_parent(before, id)
   Visit { parent, sizes, lane, gap_above, align, .. } = @visit(id)
+  start = @visit(id).start()
+  spacing = if parent is some(group) { @visit(group).spacing } else { 0 }
   edit flow = @flows.get(lane) else panic("every lane has a flow")
   span: Span? = if align is not none {
     edit row = @rows.get(parent else panic("a column has a parent")) else panic("that's a row")
     row.add_column(id, sizes, flow)
     none
-  } else if edit @rows.get(id) is some(row) {
-    row.leave(edit flow, id, sizes, gap_above)
   } else {
-    flow.leave(id, sizes, gap_above)
+    // Once the flow has moved inside a block, any spacing that's held is that block's own.
+    if flow.here() != start { flow.drop_spacing() }
+    own = if edit @rows.get(id) is some(row) {
+      row.leave(edit flow, id, sizes, gap_above)
+    } else {
+      flow.leave(id, sizes, gap_above)
+    }
+
+    if flow.here() != start and parent is some(group) { flow.hold_spacing(group, spacing) }
+    own
   }
 
   @visit(id).exit = (span, @visits.size)

@@ -170,7 +170,40 @@ internal spec fn Layout.has_margins(self) -> Bool {
 }
 
 internal spec fn Layout.has_margin(self, margin: Margin, gap: Stop) -> Bool {
-  is_margin_of(@blocks, margin) and @gap_of(margin.block, margin.side) == gap
+  @is_real(margin) and @has_place(@place_of(margin, gap), gap)
+}
+
+// A block's top or bottom edge.
+pub spec data Place { block: Int, side: Side }
+
+internal spec fn Layout.has_place(self, place: Place, gap: Stop) -> Bool {
+  0 <= place.block < @blocks.size and @gap_of(place.block, place.side) == gap
+}
+
+// Where one of a gap's margins is in the document. A spacing is above one of its group's blocks.
+internal spec fn Layout.place_of(self, margin: Margin, gap: Stop) -> Place {
+  match margin.side {
+    :top => Place { block: margin.block, side: :top }
+    :bottom => Place { block: margin.block, side: :bottom }
+    :spacing => Place { block: @last_spaced(margin.block, gap, @blocks.size), side: :top }
+  }
+}
+
+// Whether a block is stacked directly inside `group`, isn't its first, and starts in this gap.
+internal spec fn Layout.is_spaced(self, id: Int, group: Int, gap: Stop) -> Bool {
+  @blocks.get(id)?.parent == group
+    and id > group + 1
+    and not @is_column(id)
+    and @gap_of(id, :top) == gap
+}
+
+// The last such block before `end`, or else -1.
+spec fn Layout.last_spaced(self, group: Int, gap: Stop, end: Int) -> Int {
+  claim result == -1 or @is_spaced(result, group, gap)
+  claim result >= 0 or every id in 0..end { not @is_spaced(id, group, gap) }
+
+  if end <= 0 { return -1 }
+  if @is_spaced(end - 1, group, gap) { end - 1 } else { @last_spaced(group, gap, end - 1) }
 }
 
 internal spec fn Layout.holds_margins(self, id: BlockId) -> Bool {
@@ -179,9 +212,13 @@ internal spec fn Layout.holds_margins(self, id: BlockId) -> Bool {
     and holds(@margins_at(@gap_of(id, :bottom)), id, :bottom, block.margin.bottom)
 }
 
-pub spec fn is_margin_of(blocks: [Placed], margin: Margin) -> Bool {
-  blocks.get(margin.block) is some(block)
-    and margin.size == if margin.side is :top { block.margin.top } else { block.margin.bottom }
+// Whether a margin has the size that its block has for it.
+internal spec fn Layout.is_real(self, margin: Margin) -> Bool {
+  @blocks.get(margin.block) is some(block) and match margin.side {
+    :top => margin.size == block.margin.top
+    :bottom => margin.size == block.margin.bottom
+    :spacing => @items.get(margin.block) is some(item) and margin.size == item.style.spacing
+  }
 }
 
 // Whether someone who reads the document meets the first edge before the second.

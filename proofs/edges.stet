@@ -149,14 +149,20 @@ spec fn holds_both(flow: Flow, id: BlockId, visit: Visit) -> Bool {
     }
 }
 
-// Whether a stacked block has this margin, in this gap.
+// Whether a stacked block has this margin in this gap, or a group or a column has this spacing.
 spec fn Walk.belongs(self, margin: Margin, lane: Int, at: Int) -> Bool {
   visit = @visits.get(margin.block) else return false
-  visit.align is none and visit.lane == lane and match margin.side {
-    :top => margin.size == visit.sizes.margin.top and at == visit.gap_above
-    :bottom => margin.size == visit.sizes.margin.bottom
+  visit.lane == lane and match margin.side {
+    :top => visit.align is none and margin.size == visit.sizes.margin.top and at == visit.gap_above
+    :bottom => visit.align is none
+      and margin.size == visit.sizes.margin.bottom
       and visit.exit is some((some(span), _))
       and at == span.bottom_edge.gap
+    :spacing => margin.size == visit.spacing and any id, lower in @visits {
+      lower.parent == margin.block
+        and id > margin.block + 1
+        and (lower.align is none and lower.lane == lane and lower.gap_above == at)
+    }
   }
 }
 

@@ -4,30 +4,30 @@ part of proved
 
 proof fn band_is_one_gap(layout: Layout, band: Band) {
   require layout.has_margins(), layout.is_in_order(), layout.has_lanes(), layout.has_band(band)
-  claim if band.cause is :margins(gap) { is_one_gap(layout, gap.margins) }
+  claim if band.cause is :margins(gap) { is_one_gap(layout, gap.margins, layout.stop_of(band)) }
 
   if band.cause is :margins(_) { margins_are_one_gap(layout, layout.stop_of(band)) }
 }
 
 proof fn margins_are_one_gap(layout: Layout, gap: Stop) {
   require layout.has_margins(), layout.is_in_order(), layout.has_lanes()
-  claim is_one_gap(layout, layout.margins_at(gap))
+  claim is_one_gap(layout, layout.margins_at(gap), gap)
 
   prove every a in layout.margins_at(gap) {
     every b in layout.margins_at(gap) {
       every id in 0..layout.blocks.size {
-        are_on_one_side(layout, a, b, id) and are_in_one_column(layout, a, b, id)
+        are_together(layout, layout.place_of(a, gap), layout.place_of(b, gap), id)
       }
     }
   } by {
-    stay_on_one_side(layout, a, b, id, gap)
-    stay_in_one_column(layout, a, b, id, gap)
+    stay_on_one_side(layout, layout.place_of(a, gap), layout.place_of(b, gap), id, gap)
+    stay_in_one_column(layout, layout.place_of(a, gap), layout.place_of(b, gap), id, gap)
   }
 }
 
-proof fn stay_on_one_side(layout: Layout, a: Margin, b: Margin, id: Int, gap: Stop) {
+proof fn stay_on_one_side(layout: Layout, a: Place, b: Place, id: Int, gap: Stop) {
   require layout.is_in_order(), layout.has_lanes(), 0 <= id < layout.blocks.size
-  require layout.has_margin(a, gap), layout.has_margin(b, gap)
+  require layout.has_place(a, gap), layout.has_place(b, gap)
   claim are_on_one_side(layout, a, b, id)
 
   if layout.gap_of(id, :top).lane == gap.lane {
@@ -40,15 +40,15 @@ proof fn stay_on_one_side(layout: Layout, a: Margin, b: Margin, id: Int, gap: St
 }
 
 // Whether one of a block's edges comes after one margin and before another.
-spec fn is_between(layout: Layout, a: Margin, b: Margin, id: Int, side: Side) -> Bool {
+spec fn is_between(layout: Layout, a: Place, b: Place, id: Int, side: Side) -> Bool {
   layout.comes_before(a.block, a.side, id, side) and layout.comes_before(id, side, b.block, b.side)
 }
 
 // A block that isn't empty keeps each row around it from being empty, and one of those would be in
 // the gap's own lane.
-proof fn is_not_between(layout: Layout, a: Margin, b: Margin, id: Int, gap: Stop) {
+proof fn is_not_between(layout: Layout, a: Place, b: Place, id: Int, gap: Stop) {
   require layout.is_in_order(), layout.has_lanes(), 0 <= id < layout.blocks.size
-  require layout.has_margin(a, gap), layout.has_margin(b, gap)
+  require layout.has_place(a, gap), layout.has_place(b, gap)
   require layout.gap_of(id, :top).lane != gap.lane, layout.is_solid(id)
   claim not is_between(layout, a, b, id, :top) and not is_between(layout, a, b, id, :bottom)
   decreases id
@@ -64,11 +64,11 @@ spec fn row_around(layout: Layout, id: Int) -> Int {
   layout.blocks.get(layout.owner_of(id))?.parent else -1
 }
 
-proof fn is_in_a_row_between(layout: Layout, a: Margin, b: Margin, id: Int, gap: Stop) {
+proof fn is_in_a_row_between(layout: Layout, a: Place, b: Place, id: Int, gap: Stop) {
   spec row = row_around(layout, id)
 
   require layout.has_lanes(), 0 <= id < layout.blocks.size
-  require layout.has_margin(a, gap), layout.has_margin(b, gap)
+  require layout.has_place(a, gap), layout.has_place(b, gap)
   require layout.gap_of(id, :top).lane != gap.lane, layout.is_solid(id)
   require is_between(layout, a, b, id, :top) or is_between(layout, a, b, id, :bottom)
 
@@ -108,9 +108,9 @@ proof fn is_in_a_column_of(layout: Layout, id: Int, row: Int) {
   if layout.blocks[id].parent is some(parent) { is_in_a_column_of(layout, parent, row) }
 }
 
-proof fn stay_in_one_column(layout: Layout, a: Margin, b: Margin, id: Int, gap: Stop) {
+proof fn stay_in_one_column(layout: Layout, a: Place, b: Place, id: Int, gap: Stop) {
   require layout.has_lanes(), layout.is_in_order(), 0 <= id < layout.blocks.size
-  require layout.has_margin(a, gap), layout.has_margin(b, gap)
+  require layout.has_place(a, gap), layout.has_place(b, gap)
   claim are_in_one_column(layout, a, b, id)
 
   owner = layout.owner_of(a.block)

@@ -25,6 +25,10 @@ pub fn body(children: List<Block<Int>>, style: Style = Style {}) -> Layout {
 pub fn id_of(layout: Layout, name: Str) -> BlockId { layout.find(name) else panic("no such block") }
 pub fn frame(layout: Layout, name: Str) -> Rect { layout.blocks[id_of(layout, name)].frame }
 
+pub fn tops(layout: Layout, names: [Str]) -> List<Int> {
+  names.map(name => Int(frame(layout, name).y))
+}
+
 // The top and the height of each block, in document order.
 pub fn rows(layout: Layout) -> List<(Int, Int)> {
   layout.blocks.map(block => (Int(block.frame.y), Int(block.frame.height)))

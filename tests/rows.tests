@@ -3,10 +3,8 @@ import blockflow {
 }
 import ./helpers {
   column, frame, group, id_of, insertions, leaf, page_in_words, page_of, reasons, rectangles, row,
-  spaced,
+  spaced, tops,
 }
-
-fn tops(layout: Layout, names: [Str]) -> List<Int> { names.map(name => Int(frame(layout, name).y)) }
 
 fn heights(layout: Layout, names: [Str]) -> List<Int> {
   names.map(name => Int(frame(layout, name).height))

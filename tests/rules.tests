@@ -1,8 +1,8 @@
 // Checks the rules in NOTES.md on whole documents, without reference to how they're laid out.
 
 import blockflow {
-  Band, Block, BlockId, Cause, Column, Content, Placed, Layout, LayoutError, Length, Margin, Rect,
-  Side, Space, Style, lay_out,
+  Band, Block, BlockId, Cause, Column, Content, Gap, Placed, Layout, LayoutError, Length, Margin,
+  Rect, Side, Space, Style, lay_out,
 }
 import ./documents { for_documents, measure }
 import ./helpers { insertions, merged, rectangles }
@@ -44,10 +44,26 @@ fn are_side_by_side(layout: Layout, columns: [BlockId], a: BlockId, b: BlockId) 
   )
 }
 
+// Where one of a gap's margins is in the document. A spacing is above one of its group's blocks,
+// and never above the first.
+fn edge_of(layout: Layout, gap: Gap, margin: Margin) -> (BlockId, Side) {
+  if margin.side is not :spacing {
+    return (margin.block, if margin.side is :top { :top } else { :bottom })
+  }
+
+  for id in margin.block + 2..layout.blocks.size {
+    if layout.blocks[id].parent == margin.block and layout.gap_above(id) == gap {
+      return (id, :top)
+    }
+  }
+
+  panic("a spacing lies between two of its group's blocks")
+}
+
 fn expect_no_merge_through_edges(layout: Layout) {
   for band in layout.bands() {
     :margins(gap) = band.cause else continue
-    edges = gap.margins.map(margin => (margin.block, margin.side))
+    edges = gap.margins.map(margin => edge_of(layout, gap, margin))
     for id, block in layout.blocks {
       if block.border.top + block.padding.top > 0 {
         expect edges.count(edge => comes_before(layout, (id, :top), edge)) is 0
@@ -259,7 +275,7 @@ fn expect_margins_are_named(
       is_outside = comes_before(layout, (id, side), (upper, :bottom))
         or comes_before(layout, (lower, :top), (id, side))
       if size == 0 or is_outside { continue }
-      margin = Margin { block: id, side, size }
+      margin = Margin { block: id, side: if side is :top { :top } else { :bottom }, size }
       expect bands.any(band => band.cause is :margins(gap) and gap.margins.has(margin))
     }
   }

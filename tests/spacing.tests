@@ -1,0 +1,138 @@
+import blockflow { Block, LayoutError, Length, Margin, Padding, Style, max_length }
+import ./helpers {
+  column, frame, group, id_of, insertions, leaf, page_in_words, page_of, reasons, rectangles, row,
+  spaced, tops,
+}
+
+const padded = Style { padding: Padding.all(12) }
+
+fn list(children: List<Block<Int>>, style: Style = Style {}, spacing: Length = 8) -> Block<Int> {
+  group("list", children, Style { ..style, spacing })
+}
+
+test "a spacing lies between a group's blocks, and not above the first or below the last" {
+  layout = page_of([list([leaf("a", 10), leaf("b", 10), leaf("c", 10)], padded)])
+  expect tops(layout, ["a", "b", "c"]) == [12, 30, 48] and frame(layout, "list").height == 70
+  expect try reasons(layout, "a", "b") == ["8 = list's spacing (8)"]
+  expect layout.blocks[id_of(layout, "a")].margin.bottom == 0
+  expect frame(page_of([list([leaf("a", 10)], padded)]), "list").height == 34
+}
+
+test "a spacing merges with the margins in its gap" {
+  layout = page_of([
+    list([
+      leaf("a", 10, spaced(0, 5)),
+      leaf("b", 10),
+      leaf("c", 10, spaced(20, 0)),
+      leaf("d", 10, spaced(-3, 0)),
+    ]),
+  ])
+
+  expect tops(layout, ["a", "b", "c", "d"]) == [0, 18, 48, 63]
+  expect try reasons(layout, "a", "b")
+    == ["8 = list's spacing (8), absorbing a's bottom margin (5)"]
+  expect try reasons(layout, "b", "c") == ["20 = c's top margin (20), absorbing list's spacing (8)"]
+  expect try reasons(layout, "c", "d") == ["5 = list's spacing (8) + d's top margin (-3)"]
+}
+
+test "in a tie, a spacing comes after the upper block's margin and before the lower block's" {
+  layout =
+    page_of([list([leaf("a", 10, spaced(0, 8)), leaf("b", 10), leaf("c", 10, spaced(8, 0))])])
+  b = id_of(layout, "b")
+  expect layout.explain_gap(layout.gap_above(b))
+    == "8 = a's bottom margin (8), absorbing list's spacing (8)"
+  expect layout.explain_gap(layout.gap_below(b))
+    == "8 = list's spacing (8), absorbing c's top margin (8)"
+}
+
+fn nested(spacing: Length) -> List<Block<Int>> {
+  inner = group("inner", [leaf("a", 10), leaf("b", 10, spaced(0, 25))], Style { spacing })
+  [group("outer", [leaf("p", 10), inner, leaf("q", 10)], Style { spacing: 20 })]
+}
+
+test "each group has a spacing of its own" {
+  layout = page_of(nested(4))
+  expect tops(layout, ["p", "a", "b", "q"]) == [0, 30, 44, 79]
+  expect try reasons(layout, "b", "q")
+    == ["25 = b's bottom margin (25), absorbing outer's spacing (20)"]
+  expect frame(page_of(nested(0)), "b").y == 40
+}
+
+fn beside(height: Int) -> Block<Int> {
+  row(
+    "row",
+    [
+      column("A", [leaf("a", 10), leaf("b", 10)], Style { spacing: 6 }, :middle),
+      column("B", [leaf("c", height)]),
+    ],
+    Style { spacing: 50 },
+  )
+}
+
+test "a column's spacing counts toward its height and alignment, and a row's has no effect" {
+  layout = page_of([beside(40)])
+  expect frame(layout, each("A", "B")).width == 150 and tops(layout, ["a", "b"]) == [7, 23]
+
+  lower = page_of([beside(20)])
+  expect frame(lower, "row").height == 26
+  expect page_in_words(lower) == ["10 = a's content", "6 = A's spacing (6)", "10 = b's content"]
+}
+
+test "a leaf's spacing has no effect" {
+  expect page_of([leaf("a", 10, Style { spacing: 8 }), leaf("b", 10)]).height == 20
+}
+
+test "a spacing can make a group's blocks overflow" {
+  layout =
+    page_of([list([leaf("a", 10), leaf("b", 10)], Style { height: :fixed(20) }), leaf("q", 10)])
+  expect tops(layout, ["b", "q"]) == [18, 20]
+  expect try reasons(layout, "b", "q") == ["-8 = list's overflow"]
+}
+
+test "a spacing counts toward the limit on lengths only where it's used" {
+  expect page_of([list([leaf("a", 10)], spacing: max_length)]).height == 10
+  expect page_of([list([leaf("a", 10), leaf("b", 10)], spacing: max_length)]) fails LayoutError {
+    problem: :too_large,
+    ..,
+  }
+}
+
+test "a program can tell a spacing from its group's own margins, even in one gap" {
+  layout = page_of([list([leaf("a", 0, spaced(1, 0)), leaf("b", 0, spaced(0, 2))], spaced(8, 8))])
+  id = id_of(layout, "list")
+  expect layout.gap_above(id).margins.filter(margin => margin.block == id) == [
+    Margin { block: id, side: :top, size: 8 },
+    Margin { block: id, side: :spacing, size: 8 },
+    Margin { block: id, side: :bottom, size: 8 },
+  ]
+}
+
+test "a blank block moves nothing, even as the first or the last in a spaced group" {
+  plain = leaf("extra", 0)
+  extra = each(
+    plain,
+    group("extra", [plain, plain], Style { spacing: 30 }),
+    row("extra", [column("extra", [plain], spaced(5, -5))]),
+  )
+
+  items = [leaf("a", 10), leaf("empty", 0), leaf("b", 10)]
+  root =
+    group("all", [leaf("p", 10), list(items, each(Style {}, padded)), beside(20), leaf("q", 10)])
+  before = page_of([root])
+  for changed in insertions(root, extra) {
+    after = page_of([changed])
+    expect rectangles(after) == rectangles(before) and page_in_words(after) == page_in_words(before)
+  }
+}
+
+test "an empty block that has a margin is spaced as any other" {
+  rule = each(leaf("rule", 0, spaced(2, 0)), group("rule", [leaf("", 0, spaced(0, 2))]))
+  expect frame(page_of([list([rule, leaf("a", 10)], padded)]), "a").y == 20
+  expect frame(page_of([list([leaf("a", 10), rule], padded)]), "list").height == 42
+}
+
+test "a spacing that's in a gap twice is named twice" {
+  layout = page_of([list([leaf("a", 10), leaf("rule", 0, spaced(2, 0)), leaf("b", 10)])])
+  expect try reasons(layout, "a", "b")
+    == ["8 = list's spacing (8), absorbing rule's top margin (2), list's spacing (8)"]
+}
