@@ -87,8 +87,24 @@ pub data Edge { gap: Size, passed: Size }
 pub type Reach = Int where -2 * max_length <= it <= 2 * max_length
 
 // Where a block came to lie. The top of an empty block isn't held to the limit on lengths yet,
-// since it may still move to its parent's.
-pub data Span { top: Reach, content_height: Length, top_edge: Edge, bottom_edge: Edge }
+// since it may still move to its parent's. If it's blank and a spacing was being held, `spaced_top`
+// is where it would be below that.
+pub data Span {
+  top: Reach,
+  content_height: Length,
+  top_edge: Edge,
+  bottom_edge: Edge,
+  spaced_top: Reach? = none,
+}
+
+// A blank block lies below the spacing that was held, unless its group's blocks ended right there.
+pub fn Span.settle(self, group_end: Edge) -> Span {
+  top = @spaced_top else return self
+  if @top_edge == group_end { return self }
+  passed = Size.of(@top_edge.passed + 1) else panic("the spacing is in the gap")
+  edge = Edge { ..@top_edge, passed }
+  Span { top, content_height: 0, top_edge: edge, bottom_edge: edge }
+}
 
 pub type Flow {
   pub readonly start: Offset,
@@ -252,7 +268,8 @@ internal fn Flow.leave(edit self, block: BlockId, sizes: Sizes, gap_above: Size)
   span = if is_empty {
     // An empty block lies inside a gap, after the margins that have merged so far.
     edge = @here()
-    Span { top: @reach(), content_height: 0, top_edge: edge, bottom_edge: edge }
+    spaced_top = @held.map(spacing => Reach(@y + @open_gap.size_with(spacing)))
+    Span { top: @reach(), content_height: 0, top_edge: edge, bottom_edge: edge, spaced_top }
   } else {
     if is_hollow { @close_gap() }
     above = @bands.get(gap_above) else panic("gap_above comes from enter")

@@ -41,6 +41,13 @@ pub fn Gap.size(self) -> Offset {
   size_of(@largest_positive) + size_of(@most_negative)
 }
 
+// The size that it would have with one more margin.
+internal fn Gap.size_with(self, margin: Margin) -> Offset {
+  claim result == merged_size(@margins + [margin])
+
+  max(size_of(@largest_positive), margin.size) + min(size_of(@most_negative), margin.size)
+}
+
 internal fn Gap.add(edit self, margin: Margin) {
   claim if margin.size == 0 {
     identical(self, old self)

@@ -22,7 +22,9 @@ fn Sheet.lane(self, lane: Size) -> read Lane {
   @lanes.get(lane) else panic("a column comes before the blocks in it")
 }
 
-fn Sheet.add_stacked(edit self, visit: Visit, walk: ProofOnly<Walk>) fails TooLarge {
+// `group_end` is its parent's `inner_end`.
+fn Sheet.add_stacked(edit self, visit: Visit, group_end: Edge, walk: ProofOnly<Walk>)
+    fails TooLarge {
   spec id = old @blocks.size
 
   proved require walk.is_over() and @is_start_of(walk)
@@ -35,7 +37,8 @@ fn Sheet.add_stacked(edit self, visit: Visit, walk: ProofOnly<Walk>) fails TooLa
   claim if fails { not spot_of(walk.items, id, walk.page.room()).fits() }
 
   proof can_add_stacked(self, walk)
-  some((some(span), end)) = visit.exit else panic("every block has been left")
+  some((some(noted), end)) = visit.exit else panic("every block has been left")
+  span = noted.settle(group_end)
   lane = @lane(visit.lane)
   own_edge = lane.edge(span.top_edge)
 

@@ -55,6 +55,9 @@ type Visit {
   gap_above: Size,
   margins_above: Size,
 
+  // Where the flow was after all that it holds, once it has been left.
+  inner_end: Edge = Edge { gap: 0, passed: 0 },
+
   align: Align? = none,
   exit: (Span?, BlockId)? = none,
 }
@@ -270,13 +273,14 @@ fn Walk.leave(edit self, id: BlockId) fails TooLarge {
   start = @visit(id).start()
   spacing = if parent is some(group) { @visit(group).spacing } else { 0 }
   edit flow = @flows.get(lane) else panic("every lane has a flow")
+  inner_end = flow.here()
   span: Span? = if align is not none {
     edit row = @rows.get(parent else panic("a column has a parent")) else panic("that's a row")
     row.add_column(id, sizes, flow)
     none
   } else {
     // Once the flow has moved inside a block, any spacing that's held is that block's own.
-    if flow.here() != start { flow.drop_spacing() }
+    if inner_end != start { flow.drop_spacing() }
     own = if edit @rows.get(id) is some(row) {
       row.leave(edit flow, id, sizes, gap_above)
     } else {
@@ -287,6 +291,7 @@ fn Walk.leave(edit self, id: BlockId) fails TooLarge {
     own
   }
 
+  @visit(id).inner_end = inner_end
   @visit(id).exit = (span, @visits.size)
   proof leave_keeps_valid(before, self, id)
 }
@@ -320,7 +325,7 @@ internal fn Walk.finish(take self) -> Layout fails LayoutError {
       if visit.align is some(align) {
         sheet.add_column(visit, align, @flow(visit.lane), @row(visit.parent), proof_only(settled))
       } else {
-        sheet.add_stacked(visit, proof_only(settled))
+        sheet.add_stacked(visit, @visit(visit.parent else id).inner_end, proof_only(settled))
       }
     } catch _ {
       fail @error(id, :too_large)

@@ -125,6 +125,24 @@ test "a blank block moves nothing, even as the first or the last in a spaced gro
   }
 }
 
+test "blank blocks between two others share their spacing, and lie below it" {
+  inside = group("inside", [leaf("deep", 0)])
+  items = [leaf("a", 10, spaced(0, -3)), leaf("blank", 0), inside, leaf("b", 10, spaced(20, 0))]
+  layout = page_of([each(list(items), row("row", [column("list", items, Style { spacing: 8 })]))])
+  expect tops(layout, ["blank", "inside", "deep", "b"]) == [15, 15, 15, 27]
+  expect try reasons(layout, "a", "blank") == ["5 = list's spacing (8) + a's bottom margin (-3)"]
+  expect (try reasons(layout, "blank", "inside")).is_empty()
+  expect try reasons(layout, "a", "b")
+    == ["17 = b's top margin (20) + a's bottom margin (-3), absorbing list's spacing (8)"]
+}
+
+test "there's no spacing beside a blank block that's first or last" {
+  items = [leaf("first", 0), leaf("a", 10), leaf("last", 0)]
+  layout = page_of([group("outer", [list(items), leaf("q", 10)], Style { spacing: 3 })])
+  expect tops(layout, ["first", "a", "last", "q"]) == [0, 0, 10, 13]
+  expect try reasons(layout, "a", "q") == ["3 = outer's spacing (3)"]
+}
+
 test "an empty block that has a margin is spaced as any other" {
   rule = each(leaf("rule", 0, spaced(2, 0)), group("rule", [leaf("", 0, spaced(0, 2))]))
   expect frame(page_of([list([rule, leaf("a", 10)], padded)]), "a").y == 20
