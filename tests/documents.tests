@@ -2,7 +2,7 @@
 // blocks, ties and long runs of touching margins are common.
 
 import blockflow {
-  Align, Block, Column, Extent, Length, MarginSize, Margins, Padding, PaddingSize, Sides,
+  Align, Block, Column, Content, Extent, Length, MarginSize, Margins, Padding, PaddingSize, Sides,
   SignedPercent, Space, Style,
 }
 import random { Rng }
@@ -10,7 +10,8 @@ import random { Rng }
 // A leaf is an area of text, which gets taller as it gets narrower.
 pub fn measure(area: Int, width: Length) -> Int { area.ceil_div(max(width, 1)) }
 
-// Calls `check` with many documents, each with its page. The first half have no rows.
+// Calls `check` with many documents, each with its page. The first half have no rows, and every
+// other one is checked again with spacings.
 pub fn for_documents(seed: u64, check: fn(Block<Int>, Space)) {
   var rng = random.new(seed)
   for count in 0..40 {
@@ -19,8 +20,26 @@ pub fn for_documents(seed: u64, check: fn(Block<Int>, Space)) {
       height: if rng.below(2) == 0 { none } else { rng.below(100) },
     }
 
-    check(random_block(edit rng, 4, count >= 20), page)
+    root = random_block(edit rng, 4, count >= 20)
+    check(root, page)
+    if count % 2 == 0 { check(with_spacings(edit rng, root), page) }
   }
+}
+
+// Gives most blocks a spacing. A third lose their margins, since few are blank otherwise.
+fn with_spacings(edit rng: Rng, block: Block<Int>) -> Block<Int> {
+  var style = Style { ..block.style, spacing: 5 * rng.below(5) }
+  if rng.below(3) == 0 { style.margin = Margins {} }
+  content: Content<Int> = match block.content {
+    :leaf(area) => :leaf(area)
+    :children(children) => :children(children.map(child => with_spacings(edit rng, child)))
+    :columns(columns) => :columns(columns.map(column => Column {
+      ..column,
+      block: with_spacings(edit rng, column.block),
+    }))
+  }
+
+  Block { name: block.name, style, content }
 }
 
 fn random_block(edit rng: Rng, levels: Int, has_rows: Bool) -> Block<Int> {

@@ -1,6 +1,6 @@
 // Compares the package with a plain version, which calls none of its code. That's written from the
-// rules of CSS 2.1 (sections 8.3.1 and 10) and NOTES.md, and from the ticket's words for rows. It
-// works from the inside out, where the package works from top to bottom.
+// rules of CSS 2.1 (sections 8.3.1 and 10) and NOTES.md, and from the tickets' words for rows and
+// spacing. It works from the inside out, where the package works from top to bottom.
 
 import blockflow {
   Align, Block, Column, Extent, Margin, MarginSize, PaddingSize, SignedPercent, Style, lay_out,
@@ -141,6 +141,35 @@ fn lay_columns(
   pieces
 }
 
+fn is_blank(piece: Piece) -> Bool {
+  piece.is_empty and (piece.above + piece.below).all(margin => margin.size == 0)
+}
+
+// Lays out a group's blocks. Its spacing follows each that isn't blank, but for the last of those.
+fn lay_stack(
+  children: [Block<Int>],
+  group: Int,
+  style: Style,
+  x: Int,
+  whole: Int,
+  whole_height: Int?,
+) -> List<Piece> {
+  var pieces = List<Piece>()
+  for child in children {
+    pieces.push(
+      lay(child, group + 1 + pieces.sum(piece => piece.frames.size), x, whole, whole_height)
+    )
+  }
+
+  for at in 0..(pieces.find_last_where(piece => not is_blank(piece)) else 0) {
+    if not is_blank(pieces[at]) {
+      pieces[at].below.push(Margin { block: group, side: :spacing, size: style.spacing })
+    }
+  }
+
+  pieces
+}
+
 fn moved(frames: [Frame], distance: Int) -> List<Frame> {
   frames.map(frame => Frame { ..frame, y: frame.y + distance })
 }
@@ -201,8 +230,7 @@ fn lay(
 
       y += fill
     }
-    :children(children) => for child in children {
-      piece = lay(child, id + 1 + frames.size, x + left, width, given)
+    :children(children) => for piece in lay_stack(children, id, style, x + left, width, given) {
       if is_at_top { above += piece.above } else { pending += piece.above }
       child_y = y + merged(pending)
       frames += moved(piece.frames, child_y)
@@ -282,7 +310,13 @@ test "rectangles, gaps and the page's height agree with the plain version" (seed
     expect actual.size == expected.size and expected.all(gap => actual.has(gap))
 
     for gap in without_zeros(piece.aside) {
-      Margin { block, side, .. } = gap[0]
+      // A gap that has only spacings can't be looked up by its margins.
+      Margin { block, side, .. } = gap.first_where(margin => margin.side is not :spacing) else {
+        above = List.filled_by(layout.blocks.size, id => copy layout.gap_above(id).margins)
+        expect above.has(gap)
+        continue
+      }
+
       found = if side is :top { layout.gap_above(block) } else { layout.gap_below(block) }
       expect found.margins == gap
     }

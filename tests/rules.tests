@@ -231,7 +231,7 @@ test "margins are cut off by the block that they're in, and by no more than thei
     for at, band in bands {
       :cut_off(id) = band.cause else continue
       :margins(gap) = bands[at - 1].cause else panic("only a gap can be cut off")
-      expect gap.margins.all(margin => is_inside(layout, margin.block, id))
+      expect gap.margins.all(margin => is_inside(layout, edge_of(layout, gap, margin).0, id))
       expect band.size().sign() == -gap.size().sign() and band.size().abs() <= gap.size().abs()
 
       // It keeps all of the gap that fits.
@@ -351,6 +351,29 @@ fn outer_columns(root: Block<Int>, page: Space) -> List<(Int, Int)> {
 test "no content changes a column's width" (seed: u64) {
   for_documents(seed, (root, page) => {
     expect outer_columns(emptied(root), page) == outer_columns(root, page)
+  })
+}
+
+fn without_spacings(root: Block<Int>) -> Block<Int> {
+  content: Content<Int> = match root.content {
+    :leaf(area) => :leaf(area)
+    :children(children) => :children(children.map(child => without_spacings(child)))
+    :columns(columns) =>
+      :columns(columns.map(column => Column { ..column, block: without_spacings(column.block) }))
+  }
+
+  Block { ..root, style: Style { ..root.style, spacing: 0 }, content }
+}
+
+test "a spacing changes no width or reported margin, and moves nothing sideways" (seed: u64) {
+  for_documents(seed, (root, page) => {
+    plain = lay_out(without_spacings(root), page, measure)
+    for id, block in lay_out(root, page, measure).blocks {
+      Placed { frame, content, margin, .. } = plain.blocks[id]
+      expect block.frame.x == frame.x and block.frame.width == frame.width
+      expect block.content.x == content.x and block.content.width == content.width
+      expect block.margin == margin
+    }
   })
 }
 
