@@ -62,6 +62,29 @@ fn check_wide_row(width: Size) {
   }
 }
 
+fn check_spacing() {
+  list = Style { spacing: 8 }
+  (line, blank) = (Block<Int>.leaf("line", Style {}, 10), Block<Int>.leaf("blank", Style {}, 0))
+  _ = check("spaced list", Block.group("list", list, List.filled(count, line)), 17_999_992)
+
+  // All the blank blocks lie below one spacing, which only the last line shows to be needed.
+  blanks = Block.group("list", list, [line] + List.filled(count, blank) + [line])
+  if check("spaced blanks", blanks, 28).blocks[2].frame.y != 18 {
+    panic("a blank block should lie below the spacing")
+  }
+
+  // Here every spacing is in one gap.
+  rules = Block.group("list", list, List.filled(count, Block.leaf("rule", spaced, 0)))
+  layout = check("spaced empty blocks", rules, 8)
+  if layout.explain_gap(layout.gap_above(0)).count("spacing") != count - 1 {
+    panic("the gap should name every spacing")
+  }
+
+  var nest = line
+  for _ in 0..count / 2 { nest = Block.group("list", list, [line, nest]) }
+  _ = check("nested lists", nest, 10 + 9 * count)
+}
+
 fn main() {
   check_nested_rows(100_000)
   check_wide_row(100_000)
@@ -69,6 +92,7 @@ fn main() {
   check_wide_row(count)
 
   _ = check("paragraphs", siblings(10), 3 + 15 * count)
+  check_spacing()
   _ = check("nested margins", nested(spaced), 18)
   _ = check("nested padding", nested(Style { ..spaced, padding: Padding.all(1) }), 10 + 10 * count)
 
