@@ -89,6 +89,8 @@ pub fn lay_out<Leaf: Owned, E>(
     result.has_edges() and result.has_margins() and result.is_in_order() and result.has_lanes()
   }
 
+  claim if succeeds { result.has_spacings() }
+
   // An error names a block of the document, and is deserved.
   claim if fails LayoutError(error) {
     lines.get(error.block) is some(line) and line.name == error.name and match error.problem {

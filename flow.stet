@@ -13,7 +13,7 @@ must only panic explicitly
 part exact/bands, passage
 
 import ./exact/column { Stand }
-import ./exact/cursor { Cursor }
+import ./exact/cursor { Cursor, Mark }
 import ./exact/shape { is_in_range }
 import ./gap { Gap, Margin, Side, highest, lowest, merged_size, named }
 import ./sizing { Sizes }
@@ -122,6 +122,8 @@ pub type Flow {
   // Its gaps are whole.
   claim every band in @bands { band.cause is not :rest_of_gap(_, _) }
 
+  claim if @held is some(spacing) { spacing.side is :spacing and spacing.size > 0 }
+
   // A gap that has closed never gets another margin.
   claim every method { @start == old @start and (old @bands).is_prefix_of(@bands) }
 
@@ -142,26 +144,41 @@ pub fn Flow.here(self) -> Edge { Edge { gap: @bands.size, passed: @open_gap.marg
 
 // Holds back a group's spacing, below one of its blocks.
 internal fn Flow.hold_spacing(edit self, group: BlockId, size: Length) {
+  claim @cursor() == Cursor {
+    ..(old self).cursor(),
+    held: if size > 0 { size } else { (old self).cursor().held },
+  }
+
   if size > 0 { @held = Margin { block: group, side: :spacing, size } }
 }
 
 // Forgets the spacing below a group's last block.
-internal fn Flow.drop_spacing(edit self) { @held = none }
+internal fn Flow.drop_spacing(edit self) {
+  claim @cursor() == Cursor { ..(old self).cursor(), held: 0 }
+
+  @held = none
+}
 
 fn Flow.release_spacing(edit self) {
+  claim @cursor() == (old self).cursor().release() and @held is none
+  claim @open_gap.margins == old @open_gap.margins + (old self).spacing()
+
   if @held.take() is some(spacing) { @open_gap.add(spacing) }
 }
 
 // Passes a block's top margin, border and padding. Returns the gap that its top margin is in.
 pub fn Flow.enter(edit self, block: BlockId, sizes: Sizes) -> Size fails TooLarge {
   spec own = named(block, :top, sizes.margin.top)
-  spec touching = old @open_gap.margins + own
+  spec is_blank = sizes.margin.top == 0 and sizes.top_inset() == 0
+  spec touching = old @open_gap.margins + (if is_blank { [] } else { (old self).spacing() }) + own
   spec next = (old self).cursor().enter(sizes.shape())
 
   claim succeeds == next.fits()
   claim if succeeds { @cursor() == next and result == old @bands.size }
   claim if succeeds {
-    @extends(old self, own, result) and @has_just_entered(sizes, result)
+    @extends(old self, @released(old self), own, result)
+      and @holds_as(old self)
+      and @has_just_entered(sizes, result)
   }
 
   // A border or padding keeps the margins so far from any that follow. Without one, they go on
@@ -194,7 +211,10 @@ pub fn Flow.add_content(edit self, block: BlockId, height: Length) fails TooLarg
   spec next = (old self).cursor().add_content(height)
 
   claim succeeds == next.fits()
-  claim if succeeds { @cursor() == next and @extends(old self, [], 0) }
+  claim if succeeds {
+    @cursor() == next and @extends(old self, @released(old self), [], 0) and @holds_as(old self)
+  }
+
   claim if height == 0 { identical(self, old self) }
 
   // Content keeps the margins above it from any that follow.
@@ -202,7 +222,7 @@ pub fn Flow.add_content(edit self, block: BlockId, height: Length) fails TooLarg
     @open_gap.margins.is_empty()
       and @bands.size == closed_at + 2
       and @bands[closed_at].cause is :margins(gap)
-      and gap.margins == old @open_gap.margins
+      and gap.margins == old @open_gap.margins + (old self).spacing()
       and @bands[closed_at + 1].cause == :content(block)
       and @bands[closed_at + 1].size() == height
   }
@@ -215,12 +235,13 @@ pub fn Flow.add_content(edit self, block: BlockId, height: Length) fails TooLarg
 
 // Passes a row's columns in one band, even if they have no height, and returns its position.
 internal fn Flow.add_columns(edit self, row: BlockId, height: Length) -> Size fails TooLarge {
-  spec closed = (old self).cursor().close_gap()
+  spec closed = (old self).cursor().release().close_gap()
   spec next = Cursor { ..closed, stops: closed.stops + [closed.y() + height] }
 
   claim succeeds == next.fits()
   claim if succeeds {
-    @cursor() == next and @extends(old self, [], 0) and result == old @bands.size + 1
+    (@cursor() == next and result == old @bands.size + 1)
+      and (@extends(old self, (old self).spacing(), [], 0) and @held is none)
   }
 
   claim if succeeds { @has_row_at(result, closed.y(), closed.y() + height) }
@@ -252,15 +273,14 @@ internal fn Flow.leave(edit self, block: BlockId, sizes: Sizes, gap_above: Size)
     @open_gap.margins == own
       and closed_at < @bands.size
       and @bands[closed_at].cause is :margins(gap)
-      and gap.margins == old @open_gap.margins
+      and gap.margins == old @open_gap.margins + (old self).spacing()
   }
 
   claim if succeeds { sizes.height.allows(result.content_height) }
+  claim if succeeds { result.spaced_top == exit.spaced_top and @holds_as(old self) }
   claim if succeeds {
-    @extends(old self, own, @bands.size) and result.bottom_edge.gap == @bands.size
+    @has_left(old self, @released(old self), block, sizes, gap_above, result)
   }
-
-  claim if succeeds { @has_span(result, sizes, gap_above) }
 
   is_hollow = gap_above == @bands.size
   is_empty = is_hollow and sizes.bottom_inset() == 0 and sizes.height.choose(0) == 0
@@ -289,7 +309,7 @@ fn Flow.end_box(edit self, block: BlockId, sizes: Sizes, top: Offset) -> Length 
   claim succeeds == exit.fits()
   claim if succeeds { @cursor() == exit.cursor and result == exit.height }
   claim if succeeds {
-    @extends(old self, [], 0) and @y == top + sizes.top_inset() + result + sizes.bottom_inset()
+    @extends(old self, [], [], 0) and @y == top + sizes.top_inset() + result + sizes.bottom_inset()
   }
 
   // An overflow or unfilled height is really there, between the end of the content and the end of
@@ -347,7 +367,7 @@ pub fn Flow.close_gap(edit self) fails TooLarge {
 
   claim succeeds == next.fits()
   claim if succeeds {
-    @cursor() == next and @extends(old self, [], 0) and @bands.size == old @bands.size + 1
+    @cursor() == next and @extends(old self, [], [], 0) and @bands.size == old @bands.size + 1
   }
 
   bottom = to_offset(@reach())

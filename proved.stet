@@ -10,7 +10,7 @@ import ./exact/cursor { Cursor }
 import ./exact/division { Division }
 import ./exact/document {
   Open, Item, Spot, State, after, end_of, exit_of, foot_of, last_item_is_open, parent_of,
-  has_outline, is_nested, opened, site_of, spot_of, stays_open,
+  has_outline, inner_end_of, is_nested, opened, site_of, spot_of, stays_open,
 }
 import ./exact/outline { Line, is_parent, outline }
 import ./exact/shape { Room, Shape, extent_of, margin_of, padding_of, shape_of }

@@ -62,7 +62,14 @@ internal fn Row.leave(
     flow.cursor() == exit.cursor and result.top == exit.top and result.content_height == exit.height
   }
 
-  claim if succeeds { flow.has_left(old flow, id, sizes, gap_above, result) }
+  claim if succeeds {
+    result.spaced_top == exit.spaced_top and flow.holds_as(old flow)
+  }
+
+  claim if succeeds {
+    flow.has_left(old flow, flow.released(old flow), id, sizes, gap_above, result)
+  }
+
   claim if succeeds { @is_in(flow, sizes, result) }
 
   height = to_length(sizes.height.choose(@tallest?.1 else 0))

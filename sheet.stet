@@ -29,6 +29,7 @@ fn Sheet.add_stacked(edit self, visit: Visit, group_end: Edge, walk: ProofOnly<W
 
   proved require walk.is_over() and @is_start_of(walk)
   proved require walk.visits.get(@blocks.size) == visit and visit.align is none
+  proved require walk.visits.get(visit.parent else @blocks.size)?.inner_end == group_end
   claim never panics
   claim if succeeds {
     @is_start_of(walk) and @blocks.size == id + 1 and @lanes[0] == old @lanes[0]

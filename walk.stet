@@ -2,13 +2,13 @@
 
 must only panic explicitly
 
-part sheet, proofs/edges, proofs/lanes, proofs/sheet, proofs/steps, proofs/walk
+part sheet, proofs/edges, proofs/lanes, proofs/sheet, proofs/spacing, proofs/steps, proofs/walk
 
 import ./exact/column { Stand }
-import ./exact/cursor { Exit }
+import ./exact/cursor { Exit, Mark }
 import ./exact/document {
-  Open, Item, Site, State, Spot, after, document_fits, end_of, exit_of, foot_of, is_nested,
-  last_item_is_open, opened, parent_of, site_of, spot_of,
+  Open, Item, Site, State, Spot, after, document_fits, end_of, exit_of, foot_of, inner_end_of,
+  is_nested, last_item_is_open, opened, parent_of, site_of, spot_of,
 }
 import ./exact/outline { is_parent, is_seated }
 import ./exact/division { Division }
@@ -269,9 +269,11 @@ fn Walk.leave(edit self, id: BlockId) fails TooLarge {
   claim if fails { not before.state().leave().fits }
 
   proof is_at_parent(before, id)
+  proof held_belongs(before, id)
   Visit { parent, sizes, lane, gap_above, align, .. } = @visit(id)
   start = @visit(id).start()
   spacing = if parent is some(group) { @visit(group).spacing } else { 0 }
+  proof has_parents_spacing(before, id)
   edit flow = @flows.get(lane) else panic("every lane has a flow")
   inner_end = flow.here()
   span: Span? = if align is not none {
@@ -281,13 +283,17 @@ fn Walk.leave(edit self, id: BlockId) fails TooLarge {
   } else {
     // Once the flow has moved inside a block, any spacing that's held is that block's own.
     if inner_end != start { flow.drop_spacing() }
+    spec ended = flow
+    prove flow.cursor() == before.state().ended()
     own = if edit @rows.get(id) is some(row) {
       row.leave(edit flow, id, sizes, gap_above)
     } else {
       flow.leave(id, sizes, gap_above)
     }
 
+    spec left = flow
     if flow.here() != start and parent is some(group) { flow.hold_spacing(group, spacing) }
+    proof leaves_either_way(before.flows[lane], ended, left, flow, id, before.visits[id], own)
     own
   }
 
@@ -306,6 +312,8 @@ internal fn Walk.finish(take self) -> Layout fails LayoutError {
     result.has_edges() and result.has_margins() and result.is_in_order() and result.has_lanes()
   }
 
+  claim if succeeds { result.has_spacings() }
+
   claim if fails error {
     is_refusal(error, items) and not document_fits(items, (old @page).room())
   }
@@ -313,6 +321,7 @@ internal fn Walk.finish(take self) -> Layout fails LayoutError {
   @leave_up_to(none)
   spec settled = self
   proof is_at_parent(self, none)
+  proof page_holds_nothing(self)
   @flow(0).close_gap() catch _ { fail @error(0, :too_large) }
 
   var sheet = Sheet { lanes: [Lane { flow: replace(edit @flow(0), Flow.new()) }] }
@@ -338,6 +347,7 @@ internal fn Walk.finish(take self) -> Layout fails LayoutError {
   proof {
     finish_keeps_edges(whole, settled, layout)
     finish_keeps_margins(whole, settled, layout)
+    finish_keeps_spacings(whole, settled, layout)
     finish_keeps_order(whole, settled, layout)
     finish_keeps_lanes(whole, settled, layout)
     finish_is_exact(whole, settled, layout)

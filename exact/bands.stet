@@ -19,10 +19,34 @@ pub spec fn Flow.cursor(self) -> Cursor {
   Cursor {
     start: @start,
     stops: @bands.map(band => Int(band.bottom)),
+    merged: @open_gap.margins.size,
     highest: highest(@open_gap.margins),
     lowest: lowest(@open_gap.margins),
+    held: @held?.size else 0,
   }
 }
+
+pub spec fn Edge.mark(self) -> Mark { Mark { stops: @gap, merged: @passed } }
+
+pub spec fn Flow.mark(self) -> Mark { Mark { stops: @bands.size, merged: @open_gap.margins.size } }
+
+// What the open gap gains if the spacing that's held is released.
+pub spec fn Flow.spacing(self) -> [Margin] {
+  if @held is some(spacing) { [spacing] } else { [] }
+}
+
+// The spacing that an earlier flow held, if this one has moved on since.
+pub spec fn Flow.released(self, earlier: Flow) -> [Margin] {
+  if @mark() == earlier.mark() { [] } else { earlier.spacing() }
+}
+
+// Whether this flow holds what an earlier one did, or else has moved on and holds nothing.
+pub spec fn Flow.holds_as(self, earlier: Flow) -> Bool {
+  if @mark() == earlier.mark() { @held == earlier.held } else { @held is none }
+}
+
+// Where the flow would reach if the spacing that's held were released.
+pub spec fn Flow.spaced_reach(self) -> Int { @y + merged_size(@open_gap.margins + @spacing()) }
 
 // The margins of the gap whose band has this position, or will have once it's closed.
 pub spec fn Flow.margins_at(self, at: Int) -> [Margin] {
@@ -46,13 +70,31 @@ pub spec fn Flow.has_edge(self, edge: Edge, y: Int) -> Bool {
     and y == @y_at(edge.gap) + merged_size(margins[..edge.passed])
 }
 
-// Whether this flow carries on from an earlier one, with no new margins but these, in that gap.
-pub spec fn Flow.extends(self, earlier: Flow, added: [Margin], gap: Int) -> Bool {
+// Whether the edge that's one margin after this one is at `y`.
+pub spec fn Flow.has_edge_after(self, edge: Edge, y: Int) -> Bool {
+  margins = @margins_at(edge.gap)
+  @is_gap(edge.gap)
+    and edge.passed < margins.size
+    and y == @y_at(edge.gap) + merged_size(margins[..edge.passed + 1])
+}
+
+// Whether this flow carries on from an earlier one, with no new margins but `spacing`, in the gap
+// that was open, and then `added`, in that gap.
+pub spec fn Flow.extends(
+  self,
+  earlier: Flow,
+  spacing: [Margin],
+  added: [Margin],
+  gap: Int,
+) -> Bool {
   @start == earlier.start
     and earlier.bands.is_prefix_of(@bands)
     and @is_gap(earlier.bands.size)
     and every at in 0..=@bands.size {
-      @margins_at(at) == earlier.margins_at(at) + if at == gap { added } else { [] }
+      @margins_at(at)
+        == earlier.margins_at(at)
+          + (if at == earlier.bands.size { spacing } else { [] })
+          + if at == gap { added } else { [] }
     }
 }
 
@@ -73,7 +115,7 @@ pub spec fn Flow.has_span(self, span: Span, sizes: Sizes, gap_above: Size) -> Bo
 pub spec fn Flow.has_just_entered(self, sizes: Sizes, gap_above: Size) -> Bool {
   if sizes.top_inset() == 0 { return gap_above == @bands.size }
   gap_above < @bands.size
-    and @open_gap.margins.is_empty()
+    and (@open_gap.margins.is_empty() and @held is none)
     and @y == @bands[gap_above].bottom + sizes.top_inset()
 }
 
@@ -88,15 +130,21 @@ pub spec fn Flow.has_row_at(self, at: Int, top: Int, bottom: Int) -> Bool {
 pub spec fn Flow.has_left(
   self,
   earlier: Flow,
+  spacing: [Margin],
   block: BlockId,
   sizes: Sizes,
   gap_above: Size,
   span: Span,
 ) -> Bool {
-  @extends(earlier, named(block, :bottom, sizes.margin.bottom), @bands.size)
+  @extends(earlier, spacing, named(block, :bottom, sizes.margin.bottom), @bands.size)
     and @has_span(span, sizes, gap_above)
     and span.bottom_edge.gap == @bands.size
     and (sizes.bottom_inset() == 0 or earlier.bands.size < @bands.size)
+    and if span.spaced_top is some(top) {
+      (span.top_edge == span.bottom_edge and span.top_edge.mark() == earlier.mark())
+        and (@mark() == earlier.mark() and earlier.held is not none)
+        and top == earlier.spaced_reach()
+    }
 }
 
 // Whether this flow has all of another's gaps, after `skipped` bands and moved down by `distance`.

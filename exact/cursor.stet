@@ -3,9 +3,22 @@
 
 import ./shape { Shape, is_in_range }
 
-// `stops` has where each band so far ends. The others are the largest positive and the most
-// negative of the margins that are still merging.
-pub spec data Cursor { start: Int = 0, stops: [Int] = [], highest: Int = 0, lowest: Int = 0 }
+// `stops` has where each band so far ends. `merged` counts the margins that are still merging, and
+// `highest` and `lowest` are the largest positive and the most negative of them. `held` is a
+// spacing that only merges if something follows it.
+pub spec data Cursor {
+  start: Int = 0,
+  stops: [Int] = [],
+  merged: Int = 0,
+  highest: Int = 0,
+  lowest: Int = 0,
+  held: Int = 0,
+}
+
+// How much a cursor has passed. A block is blank if that's the same after it as before.
+pub spec data Mark { stops: Int = 0, merged: Int = 0 }
+
+pub spec fn Cursor.mark(self) -> Mark { Mark { stops: @stops.size, merged: @merged } }
 
 pub spec fn Cursor.y(self) -> Int { @stops.last() else @start }
 pub spec fn Cursor.reach(self) -> Int { @y() + @highest + @lowest }
@@ -15,13 +28,21 @@ pub spec fn Cursor.fits(self) -> Bool {
 }
 
 pub spec fn Cursor.merge(self, margin: Int) -> Cursor {
-  if margin > 0 { return Cursor { ..self, highest: max(@highest, margin) } }
-  if margin < 0 { return Cursor { ..self, lowest: min(@lowest, margin) } }
+  if margin > 0 {
+    return Cursor { ..self, merged: @merged + 1, highest: max(@highest, margin) }
+  }
+
+  if margin < 0 {
+    return Cursor { ..self, merged: @merged + 1, lowest: min(@lowest, margin) }
+  }
+
   self
 }
 
+pub spec fn Cursor.release(self) -> Cursor { Cursor { ..@merge(@held), held: 0 } }
+
 pub spec fn Cursor.close_gap(self) -> Cursor {
-  Cursor { start: @start, stops: @stops + [@reach()] }
+  Cursor { start: @start, stops: @stops + [@reach()], held: @held }
 }
 
 pub spec fn Cursor.move(self, distance: Int) -> Cursor {
@@ -29,26 +50,35 @@ pub spec fn Cursor.move(self, distance: Int) -> Cursor {
 }
 
 pub spec fn Cursor.enter(self, shape: Shape) -> Cursor {
-  merged = @merge(shape.margin.top)
+  if shape.margin.top == 0 and shape.above() == 0 { return self }
+  merged = @release().merge(shape.margin.top)
   if shape.above() == 0 { return merged }
   merged.close_gap().move(shape.border.top).move(shape.padding.top)
 }
 
 pub spec fn Cursor.add_content(self, height: Int) -> Cursor {
-  if height == 0 { self } else { @close_gap().move(height) }
+  if height == 0 { self } else { @release().close_gap().move(height) }
 }
 
-// The top of a block, the height of its content, and the cursor after it.
-pub spec data Exit { top: Int, height: Int, cursor: Cursor }
+// The top of a block, the height of its content, and the cursor after it. A blank block has its top
+// at `spaced_top` instead, if the spacing that's held goes on to merge.
+pub spec data Exit { top: Int, height: Int, cursor: Cursor, spaced_top: Int? = none }
 
 // `start` is the number of stops that there were before the block.
 pub spec fn Cursor.leave(self, shape: Shape, start: Int) -> Exit {
   opaque
   is_hollow = start == @stops.size
-  exit = if is_hollow and shape.below() == 0 and shape.height.used(0) == 0 {
-    Exit { top: @reach(), height: 0, cursor: self }
+  is_empty = is_hollow and shape.below() == 0 and shape.height.used(0) == 0
+  if is_empty and shape.margin.bottom == 0 {
+    spaced_top: Int? = if @held == 0 { none } else { @release().reach() }
+    return Exit { top: @reach(), height: 0, cursor: self, spaced_top }
+  }
+
+  spaced = @release()
+  exit = if is_empty {
+    Exit { top: spaced.reach(), height: 0, cursor: spaced }
   } else {
-    inside = if is_hollow { @close_gap() } else { self }
+    inside = if is_hollow { spaced.close_gap() } else { spaced }
     inside.end_box(shape, inside.stops.get(start) else 0)
   }
 

@@ -2,7 +2,7 @@
 // claims, and `lay_out` is proved to agree with it.
 
 import ./column { Stand, Tally }
-import ./cursor { Cursor, Exit }
+import ./cursor { Cursor, Exit, Mark }
 import ./outline { Line }
 import ./shape { Room, Shape, is_in_range, shape_of, style_fits }
 import ./division { Division }
@@ -32,18 +32,23 @@ pub spec fn is_nested(items: [Item]) -> Bool {
   }
 }
 
-// A block that has been entered. `x` is where its content starts, and `start` is the number of
-// stops that came before it. A column starts a cursor of its own, and `aside` keeps its row's.
+// A block that has been entered. `x` is where its content starts, and `start` and `merged` count
+// the stops and the open margins that came before it. A column starts a cursor of its own, and
+// `aside` keeps its row's.
 pub spec data Open {
   shape: Shape,
   x: Int,
   start: Int,
+  merged: Int,
+  spacing: Int,
   columns: [Style] = [],
   seat: Seat? = none,
   aside: Aside? = none,
 }
 
 pub spec data Aside { cursor: Cursor, tally: Tally }
+
+pub spec fn Open.mark(self) -> Mark { Mark { stops: @start, merged: @merged } }
 
 pub spec fn Open.division(self) -> Division {
   Division { styles: @columns, room: @shape.room(), x: @x }
@@ -68,7 +73,8 @@ pub spec fn State.room(self) -> Room {
 pub spec fn State.next(self, item: Item) -> Open {
   if item.seat is some(seat) and @open.last() is some(row) {
     (shape, x) = (row.division().shape(seat.index), row.division().content_x(seat.index))
-    return Open { shape, x, start: 0, seat, aside: Aside { cursor: @cursor, tally: @tally } }
+    aside = Aside { cursor: @cursor, tally: @tally }
+    return Open { shape, x, start: 0, merged: 0, spacing: item.style.spacing, seat, aside }
   }
 
   shape = shape_of(item.style, @room())
@@ -76,6 +82,8 @@ pub spec fn State.next(self, item: Item) -> Open {
     shape,
     x: (@open.last()?.x else 0) + shape.margin.left + shape.before(),
     start: @cursor.stops.size,
+    merged: @cursor.merged,
+    spacing: item.style.spacing,
     columns: item.columns,
   }
 }
@@ -99,13 +107,24 @@ pub spec fn State.add_content(self, height: Int) -> State {
   State { ..self, cursor, fits: @fits and is_in_range(height) and cursor.fits() }
 }
 
+// The cursor at the end of all that the innermost block holds. There's no spacing below the last of
+// those, but one from outside is still held if they were all blank.
+pub spec fn State.ended(self) -> Cursor {
+  if @open.last()?.mark() == @cursor.mark() { @cursor } else { Cursor { ..@cursor, held: 0 } }
+}
+
 // How the innermost block would be left. A column has no place of its own yet, so it only has the
 // cursor that passed its blocks.
 pub spec fn State.exit(self) -> Exit {
   block = @open.last() else return Exit { top: 0, height: 0, cursor: @cursor }
   if block.seat is not none { return Exit { top: 0, height: 0, cursor: @cursor } }
-  inside = if block.columns.is_empty() { @cursor } else { @tally.pass(block.shape, @cursor) }
-  inside.leave(block.shape, block.start)
+  inside = if block.columns.is_empty() { @ended() } else { @tally.pass(block.shape, @ended()) }
+  exit = inside.leave(block.shape, block.start)
+
+  // Unless it's blank, its parent's spacing is held below it.
+  spacing = @open.get(@open.size - 2)?.spacing else 0
+  if spacing == 0 or exit.cursor.mark() == block.mark() { return exit }
+  Exit { ..exit, cursor: Cursor { ..exit.cursor, held: spacing } }
 }
 
 // Leaves the innermost block.
@@ -117,7 +136,7 @@ pub spec fn State.leave(self) -> State {
   }
 
   columns_fit = block.columns.is_empty()
-    or (is_in_range(@tally.height(block.shape)) and @tally.pass(block.shape, @cursor).fits())
+    or (is_in_range(@tally.height(block.shape)) and @tally.pass(block.shape, @ended()).fits())
   State { ..self, cursor: @exit().cursor, open, fits: @fits and columns_fit and @exit().fits() }
 }
 
@@ -181,16 +200,24 @@ pub spec fn exit_of(items: [Item], id: Int, page: Room) -> Exit {
   after(items[..end_of(items, id + 1, depth)], page).leave_to(depth + 1).exit()
 }
 
+// How much had been passed at the end of all that a block holds.
+pub spec fn inner_end_of(items: [Item], id: Int, page: Room) -> Mark {
+  require 0 <= id < items.size
+
+  depth = items[id].depth
+  after(items[..end_of(items, id + 1, depth)], page).leave_to(depth + 1).cursor.mark()
+}
+
 // Where a block lies. `x` is the left of its content, `top` is the top of its frame, and `height`
 // is the height of its content.
 pub spec data Spot { shape: Shape, x: Int, top: Int, height: Int }
 
 // A block's spot, and what its children need to know. Their cursor counts from `origin`, and one
 // whose `start` is the same has its top margin in the same gap. `fits` is about a column's insides.
-pub spec data Site { spot: Spot, origin: Int, start: Int?, fits: Bool = true }
+pub spec data Site { spot: Spot, origin: Int, start: Int?, inner_end: Mark, fits: Bool = true }
 
 // Places a block that was entered and left like this, in its parent.
-pub spec fn site_in(parent: Site?, own: Open, exit: Exit) -> Site {
+pub spec fn site_in(parent: Site?, own: Open, inner_end: Mark, exit: Exit) -> Site {
   Open { shape, x, start, .. } = own
   if own.seat is some(seat) and parent?.spot is some(row) {
     row_top = row.top + row.shape.above()
@@ -203,18 +230,23 @@ pub spec fn site_in(parent: Site?, own: Open, exit: Exit) -> Site {
     }
 
     spot = Spot { shape, x, top: stand.top(), height: stand.height() }
-    return Site { spot, origin: stand.origin(), start: none, fits: stand.fits() }
+    return Site { spot, origin: stand.origin(), start: none, inner_end, fits: stand.fits() }
   }
 
-  // A block whose top margin merges with its parent's starts where the parent does.
+  // A block whose top margin merges with its parent's starts where the parent does. A blank one
+  // lies below a spacing if anything but blank blocks follows it in its parent.
   origin = parent?.origin else 0
   top = if parent is some(outer) and outer.start == start {
     outer.spot.top
+  } else if exit.spaced_top is some(spaced)
+      and parent is some(outer)
+      and outer.inner_end != inner_end {
+    origin + spaced
   } else {
     origin + exit.top
   }
 
-  Site { spot: Spot { shape, x, top, height: exit.height }, origin, start }
+  Site { spot: Spot { shape, x, top, height: exit.height }, origin, start, inner_end }
 }
 
 pub spec fn site_of(items: [Item], id: Int, page: Room) -> Site {
@@ -225,7 +257,7 @@ pub spec fn site_of(items: [Item], id: Int, page: Room) -> Site {
 
   parent = parent_of(items, id, items[id].depth)
   outer: Site? = if parent >= 0 { site_of(items, parent, page) } else { none }
-  site_in(outer, opened(items, id, page), exit_of(items, id, page))
+  site_in(outer, opened(items, id, page), inner_end_of(items, id, page), exit_of(items, id, page))
 }
 
 pub spec fn spot_of(items: [Item], id: Int, page: Room) -> Spot {

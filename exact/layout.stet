@@ -212,6 +212,30 @@ internal spec fn Layout.holds_margins(self, id: BlockId) -> Bool {
     and holds(@margins_at(@gap_of(id, :bottom)), id, :bottom, block.margin.bottom)
 }
 
+// Whether each block that shows has its parent's spacing in the gap below it, if a later one in
+// that parent shows too.
+internal spec fn Layout.has_spacings(self) -> Bool {
+  opaque
+  every lower in 0..@blocks.size {
+    every upper in 0..lower { @are_spaced(upper, lower) }
+  }
+}
+
+internal spec fn Layout.are_spaced(self, upper: Int, lower: Int) -> Bool {
+  first = @blocks.get(upper) else return false
+  second = @blocks.get(lower) else return false
+  group = first.parent else return true
+  if second.parent == group and not @is_column(upper) and shows(first) and shows(second) {
+    @items.get(group) is some(item)
+      and holds(@margins_at(@gap_of(upper, :bottom)), group, :spacing, item.style.spacing)
+  }
+}
+
+// Whether a block has a height, or a margin above or below.
+pub spec fn shows(block: Placed) -> Bool {
+  block.frame.height > 0 or block.margin.top != 0 or block.margin.bottom != 0
+}
+
 // Whether a margin has the size that its block has for it.
 internal spec fn Layout.is_real(self, margin: Margin) -> Bool {
   @blocks.get(margin.block) is some(block) and match margin.side {

@@ -54,8 +54,15 @@ spec fn Walk.are_in_order(self, a: Int, b: Int) -> Bool {
     }
 }
 
-proof fn all_stay_in_flow(before: Walk, walk: Walk, lane: Int, added: [Margin], gap: Int) {
-  require before.has_edges(), walk.follows(before, lane, added, gap)
+proof fn all_stay_in_flow(
+  before: Walk,
+  walk: Walk,
+  lane: Int,
+  spacing: [Margin],
+  added: [Margin],
+  gap: Int,
+) {
+  require before.has_edges(), walk.follows(before, lane, spacing, added, gap)
   claim every id, visit in before.visits {
     visit.lane < walk.flows.size
       and before.flows[visit.lane].bands.size <= walk.flows[visit.lane].bands.size
@@ -79,6 +86,7 @@ proof fn enter_keeps_edges(before: Walk, walk: Walk, item: Item) {
       before,
       walk,
       visit.lane,
+      walk.released(before, visit.lane),
       named(id, :top, visit.sizes.margin.top),
       visit.gap_above,
     )
@@ -92,7 +100,8 @@ proof fn content_keeps_edges(before: Walk, walk: Walk, height: Length) {
     walk.has_filled(before, height)
   claim walk.has_edges()
 
-  all_stay_in_flow(before, walk, before.lane_of(before.open.last()), [], 0)
+  lane = before.lane_of(before.open.last())
+  all_stay_in_flow(before, walk, lane, walk.released(before, lane), [], 0)
 }
 
 proof fn leave_keeps_edges(before: Walk, walk: Walk, id: BlockId) {
@@ -102,7 +111,14 @@ proof fn leave_keeps_edges(before: Walk, walk: Walk, id: BlockId) {
   visit = walk.visits[id]
   if visit.exit is some((some(span), _)) {
     own = named(id, :bottom, visit.sizes.margin.bottom)
-    all_stay_in_flow(before, walk, visit.lane, own, span.bottom_edge.gap)
+    all_stay_in_flow(
+      before,
+      walk,
+      visit.lane,
+      walk.released_by(before, visit),
+      own,
+      span.bottom_edge.gap,
+    )
   }
 }
 
@@ -167,16 +183,29 @@ spec fn Walk.belongs(self, margin: Margin, lane: Int, at: Int) -> Bool {
 }
 
 proof fn enter_keeps_margins(before: Walk, walk: Walk, item: Item) {
+  require before.is_tree(), before.has_lanes(), before.has_held()
   require before.has_margins(), walk.has_entered(before, item)
   claim walk.has_margins()
+
+  if before.open.last() is some(parent) {
+    held_belongs(before, parent)
+  } else {
+    page_holds_nothing(before)
+  }
 }
 
 proof fn leave_keeps_margins(before: Walk, walk: Walk, id: BlockId) {
-  require before.has_margins(), walk.has_left(before, id), before.visits[id].exit is none
+  require before.is_tree(), before.has_lanes(), before.has_held()
+  require before.has_margins(), walk.has_left(before, id)
   claim walk.has_margins()
+
+  held_belongs(before, id)
 }
 
-proof fn moving_keeps_margins(before: Walk, walk: Walk, lane: Int) {
-  require before.has_margins(), walk.visits == before.visits, walk.follows(before, lane, [], 0)
+proof fn content_keeps_margins(before: Walk, walk: Walk, height: Length) {
+  require before.is_tree(), before.has_lanes(), before.has_held()
+  require before.has_margins(), walk.has_filled(before, height)
   claim walk.has_margins()
+
+  held_belongs(before, before.open[before.open.size - 1])
 }

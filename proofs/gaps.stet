@@ -190,10 +190,19 @@ proof fn children_merge(layout: Layout, id: Int, page: Space) {
   claim if is_open_below and id + 1 < end and layout.blocks[id].content.height > 0 {
     layout.gap_of(last_child, :bottom) == layout.gap_of(id, :bottom)
   } by {
+    has_exits_height(layout, id, page)
     is_in_parents_lane(layout, last_child, id)
     bottom_stays_open(items, id, page.room())
     last_child_ends_there(items, id, page.room())
   }
+}
+
+proof fn has_exits_height(layout: Layout, id: Int, page: Space) {
+  spec items = layout.document()
+
+  require layout.is_exact(page), 0 <= id < items.size, items[id].seat is none
+
+  claim layout.blocks[id].content.height == exit_of(items, id, page.room()).height
 }
 
 proof fn is_in_parents_lane(layout: Layout, child: Int, parent: Int) {

@@ -142,6 +142,8 @@ proof fn depths_alike(pair: Pair) {
 proof fn exits_alike(pair: Pair, id: Int) {
   require pair.is_insertion(), 0 <= id < pair.items.size
   claim exit_of(pair.items, id, pair.page) == exit_of(pair.longer, new_id(id, pair.at), pair.page)
+  claim inner_end_of(pair.items, id, pair.page)
+    == inner_end_of(pair.longer, new_id(id, pair.at), pair.page)
 
   depths_alike(pair)
   depth = pair.items[id].depth

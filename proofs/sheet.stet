@@ -61,6 +61,7 @@ spec fn Sheet.has_site(self, walk: Walk, id: Int) -> Bool {
   @blocks.get(id) is some(block)
     and lies_at(block, site.spot)
     and @lanes.get(visit.lane)?.origin == site.origin
+    and site.inner_end == visit.inner_end.mark()
     and if visit.align is none { site.start == visit.gap_above } else { site.start is none }
 }
 
@@ -94,7 +95,7 @@ proof fn starts_sheet(sheet: Sheet, walk: Walk) {
     sheet.links.is_empty(),
     sheet.tallest.is_empty()
   require sheet.lanes.size == 1, sheet.lanes[0] == Lane { flow: sheet.lanes[0].flow }
-  require walk.flows.size > 0, sheet.lanes[0].flow.extends(walk.flows[0], [], 0)
+  require walk.flows.size > 0, sheet.lanes[0].flow.extends(walk.flows[0], [], [], 0)
   require sheet.lanes[0].flow.bands.size == walk.flows[0].bands.size + 1
   claim sheet.is_start_of(walk) and walk.is_over()
 
@@ -129,6 +130,40 @@ proof fn moves_edge(
   claim flow.has_edge(edge, origin + y)
 }
 
+// A stacked block's span, once it's known whether a spacing lies above it.
+spec fn Walk.span_of(self, visit: Visit) -> Span? {
+  some((some(span), _)) = visit.exit else return none
+  group = @visits.get(visit.parent else -1) else return span
+  if span.spaced_top is some(top) and span.top_edge != group.inner_end {
+    edge = Edge { ..span.top_edge, passed: try Size.of(span.top_edge.passed + 1) }
+    return Span { top, content_height: 0, top_edge: edge, bottom_edge: edge }
+  }
+
+  span
+}
+
+// That span is in the flow too, and differs from the one that was noted only if the block is empty.
+proof fn settles_in_flow(walk: Walk, id: Int) {
+  spec visit = walk.visits[id]
+
+  require walk.is_over(), 0 <= id < walk.visits.size, visit.align is none
+
+  claim visit.exit is some((some(noted), _))
+    and walk.span_of(visit) is some(span)
+    and walk.flows.get(visit.lane) is some(flow)
+    and flow.has_span(span, visit.sizes, visit.gap_above)
+    and (span.bottom_edge.gap == noted.bottom_edge.gap
+      and span.content_height == noted.content_height)
+    and (span == noted
+      or (span.top_edge == span.bottom_edge and noted.top_edge == noted.bottom_edge))
+    and (noted.spaced_top is none
+      or (visit.parent is not none and noted.top_edge == visit.inner_end))
+
+  is_settled(walk, id)
+  prove walk.is_in_its_flow(id) and walk.has_blank(id)
+  if visit.parent is some(parent) { is_settled(walk, parent) }
+}
+
 // What's known of the next block, if it's a stacked one.
 proof fn can_add_stacked(sheet: Sheet, walk: Walk) {
   spec id = sheet.blocks.size
@@ -138,7 +173,8 @@ proof fn can_add_stacked(sheet: Sheet, walk: Walk) {
   require walk.is_over(), sheet.is_start_of(walk), id < walk.visits.size, visit.align is none
 
   claim id < walk.items.size and sheet.links.size == id and (visit.parent else -1) < id
-  claim visit.exit is some((some(span), _))
+  claim site.inner_end == visit.inner_end.mark()
+  claim walk.span_of(visit) is some(span)
     and sheet.lanes.get(visit.lane) is some(lane)
     and lane.skipped + span.top_edge.gap
       <= lane.skipped + span.bottom_edge.gap
@@ -157,6 +193,7 @@ proof fn can_add_stacked(sheet: Sheet, walk: Walk) {
           }
 
   is_settled(walk, id)
+  settles_in_flow(walk, id)
   prove walk.is_in_lane(id) and walk.is_in_its_flow(id)
   prove sheet.has_lane(walk, visit.lane)
   if visit.parent is some(parent) {
@@ -189,10 +226,10 @@ proof fn keeps_sheet(before: Sheet, sheet: Sheet, walk: Walk) {
   claim every lane in 0..before.lanes.size { sheet.has_lane(walk, lane) }
 }
 
-spec fn Sheet.has_stacked_edges(self, visit: Visit) -> Bool {
+spec fn Sheet.has_stacked_edges(self, walk: Walk, visit: Visit) -> Bool {
   links = @links.last() else return false
   lane = @lanes.get(visit.lane) else return false
-  some((some(span), _)) = visit.exit else return false
+  span = walk.span_of(visit) else return false
   (if visit.parent is some(parent)
       and @links.get(parent) is some(outer)
       and outer.top.gap == lane.skipped + visit.gap_above {
@@ -218,7 +255,7 @@ proof fn stacked_keeps_sheet(before: Sheet, sheet: Sheet, walk: Walk) {
     visit.align is none
   require sheet.lanes == before.lanes,
     identical(sheet.tallest, before.tallest),
-    sheet.has_stacked_edges(visit)
+    sheet.has_stacked_edges(walk, visit)
 
   claim sheet.is_start_of(walk)
 
@@ -236,11 +273,12 @@ proof fn stacked_is_linked(before: Sheet, sheet: Sheet, walk: Walk) {
     before.is_start_of(walk),
     sheet.has_added(before, walk),
     visit.align is none
-  require sheet.lanes == before.lanes, sheet.has_stacked_edges(visit)
+  require sheet.lanes == before.lanes, sheet.has_stacked_edges(walk, visit)
 
   claim sheet.has_block(walk, id)
 
   can_add_stacked(before, walk)
+  settles_in_flow(walk, id)
   starts_with_parent(walk, id)
   prove walk.is_in_lane(id) and walk.is_in_its_flow(id) and before.has_lane(walk, visit.lane)
   if visit.parent is some(parent) {
@@ -248,7 +286,7 @@ proof fn stacked_is_linked(before: Sheet, sheet: Sheet, walk: Walk) {
     prove walk.is_in_lane(parent) and before.has_block(walk, parent)
   }
 
-  if visit.exit is some((some(span), _)) {
+  if walk.span_of(visit) is some(span) {
     (lane, content, links) = (sheet.lanes[visit.lane], walk.flows[visit.lane], sheet.links[id])
     frame = sheet.blocks[id].frame
     if links.top.passed == span.top_edge.passed {
@@ -295,7 +333,13 @@ proof fn can_add_column(sheet: Sheet, walk: Walk) {
     }
 
     spot = Spot { shape: stand.shape, x: visit.content_x, top: stand.top(), height: stand.height() }
-    site == Site { spot, origin: stand.origin(), start: none, fits: stand.fits() }
+    site == Site {
+      spot,
+      origin: stand.origin(),
+      start: none,
+      inner_end: visit.inner_end.mark(),
+      fits: stand.fits(),
+    }
   }
 
   is_settled(walk, id)
@@ -413,6 +457,20 @@ proof fn gap_has_margins(sheet: Sheet, walk: Walk, layout: Layout, number: Int, 
       prove walk.belongs(margin, number, at - lane.skipped)
       is_settled(walk, margin.block)
       prove sheet.has_block(walk, margin.block)
+      if margin.side is :spacing {
+        prove every id, lower in walk.visits {
+          if lower.parent == margin.block
+              and id > margin.block + 1
+              and lower.align is none
+              and lower.lane == number
+              and lower.gap_above == at - lane.skipped {
+            layout.is_spaced(id, margin.block, Stop { lane: number, at })
+          }
+        } by {
+          is_settled(walk, id)
+          prove sheet.has_block(walk, id)
+        }
+      }
     }
   } else if lane.fork is some(fork) {
     prove sheet.has_block(walk, fork.column) and walk.visits[fork.column].lane == number
@@ -426,6 +484,29 @@ proof fn block_has_margins(sheet: Sheet, walk: Walk, layout: Layout, id: BlockId
   is_settled(walk, id)
   prove sheet.has_block(walk, id) and walk.is_in_lane(id) and walk.is_in_its_flow(id)
   prove sheet.has_lane(walk, walk.visits[id].lane) and walk.has_margins()
+}
+
+proof fn finish_keeps_spacings(sheet: Sheet, walk: Walk, layout: Layout) {
+  require sheet.became(walk, layout)
+  claim layout.has_spacings()
+
+  prove every lower in 0..sheet.blocks.size {
+    every upper in 0..lower { layout.are_spaced(upper, lower) }
+  } by {
+    pair_is_spaced(sheet, walk, layout, upper, lower)
+  }
+}
+
+proof fn pair_is_spaced(sheet: Sheet, walk: Walk, layout: Layout, upper: Int, lower: Int) {
+  require sheet.became(walk, layout), 0 <= upper < lower < sheet.blocks.size
+  claim layout.are_spaced(upper, lower)
+
+  is_settled(walk, upper)
+  is_settled(walk, lower)
+  prove sheet.has_block(walk, upper) and sheet.has_block(walk, lower)
+  prove walk.is_in_its_flow(upper) and walk.is_in_its_flow(lower)
+  prove walk.are_spaced(upper, lower) and sheet.has_lane(walk, walk.visits[upper].lane)
+  if walk.visits[upper].parent is some(group) { is_settled(walk, group) }
 }
 
 proof fn finish_keeps_order(sheet: Sheet, walk: Walk, layout: Layout) {

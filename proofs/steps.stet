@@ -3,20 +3,40 @@
 part of walk
 
 // Whether the flows are an earlier walk's, apart from one that has carried on.
-spec fn Walk.follows(self, before: Walk, lane: Int, added: [Margin], gap: Int) -> Bool {
+spec fn Walk.follows(
+  self,
+  before: Walk,
+  lane: Int,
+  spacing: [Margin],
+  added: [Margin],
+  gap: Int,
+) -> Bool {
   0 <= lane < before.flows.size
     and @flows.size == before.flows.size
     and @owners == before.owners
-    and @flows[lane].extends(before.flows[lane], added, gap)
+    and @flows[lane].extends(before.flows[lane], spacing, added, gap)
     and every other in 0..@flows.size { other == lane or @flows[other] == before.flows[other] }
+}
+
+// The spacing that one of an earlier walk's flows has released since.
+spec fn Walk.released(self, before: Walk, lane: Int) -> [Margin] {
+  earlier = before.flows.get(lane) else return []
+  flow = @flows.get(lane) else return []
+  flow.released(earlier)
+}
+
+// The same, if this block has just been left. Its own spacing is dropped instead.
+spec fn Walk.released_by(self, before: Walk, visit: Visit) -> [Margin] {
+  if visit.inner_end == visit.start() { @released(before, visit.lane) } else { [] }
 }
 
 // Whether the flows are an earlier walk's, once they've passed the top of its next stacked block.
 spec fn Walk.has_passed_top(self, before: Walk, visit: Visit) -> Bool {
   own = named(before.visits.size, :top, visit.sizes.margin.top)
   visit.lane == before.lane_of(visit.parent)
-    and @follows(before, visit.lane, own, visit.gap_above)
-    and visit.gap_above == before.flows[visit.lane].bands.size
+    and @follows(before, visit.lane, @released(before, visit.lane), own, visit.gap_above)
+    and @flows[visit.lane].holds_as(before.flows[visit.lane])
+    and visit.start().mark() == before.flows[visit.lane].mark()
     and @flows[visit.lane].has_just_entered(visit.sizes, visit.gap_above)
 }
 
@@ -71,6 +91,9 @@ proof fn enter_keeps_valid(before: Walk, walk: Walk, item: Item) {
   enter_keeps_rows(before, walk, item)
   enter_keeps_edges(before, walk, item)
   enter_keeps_margins(before, walk, item)
+  enter_keeps_held(before, walk, item)
+  enter_keeps_blanks(before, walk, item)
+  enter_keeps_spacings(before, walk, item)
   enter_keeps_exits(before, walk, item)
   enter_keeps_state(before, walk, item, before.state())
   prove walk.items[..before.items.size] == before.items
@@ -137,7 +160,8 @@ spec fn Walk.has_filled(self, before: Walk, height: Length) -> Bool {
     and (@page == before.page and @visits == before.visits and @open == before.open)
     and identical(@rows, before.rows)
     and @items == with_height(before.items, height)
-    and @follows(before, lane, [], 0)
+    and @follows(before, lane, @released(before, lane), [], 0)
+    and @flows[lane].holds_as(before.flows[lane])
     and (height == 0 or before.flows[lane].bands.size < @flows[lane].bands.size)
 }
 
@@ -153,7 +177,10 @@ proof fn content_keeps_valid(before: Walk, walk: Walk, height: Length) {
   content_keeps_exits(before, walk, height)
   content_keeps_state(before, walk, height, before.state())
   content_keeps_edges(before, walk, height)
-  moving_keeps_margins(before, walk, before.lane_of(before.open.last()))
+  content_keeps_margins(before, walk, height)
+  content_keeps_held(before, walk, height)
+  content_keeps_blanks(before, walk, height)
+  content_keeps_spacings(before, walk, height)
   prove walk.items[..walk.items.size - 1] == before.items[..walk.items.size - 1]
   prove walk.state() == filled
   prove walk.has_opened_items()
@@ -185,14 +212,32 @@ proof fn content_keeps_state(before: Walk, walk: Walk, height: Length, state: St
   prove every depth, id in before.open { walk.is_open_as(id, state.open[depth]) }
 }
 
+// What a flow holds once it has left this stacked block.
+spec fn Walk.held_below(self, before: Walk, visit: Visit) -> Margin? {
+  if (try @flows.get(visit.lane)).mark() == visit.start().mark() {
+    return (try before.flows.get(visit.lane)).held
+  }
+
+  group = try visit.parent
+  size = (try before.visits.get(group)).spacing
+  if size == 0 { none } else { Margin { block: group, side: :spacing, size } }
+}
+
 // Whether a walk is an earlier one that has left its innermost block.
 spec fn Walk.has_left(self, before: Walk, id: BlockId) -> Bool {
   visit = before.visits.get(id) else return false
-  (span, end) = @visits.get(id)?.exit else return false
+  left = @visits.get(id) else return false
+  (span, end) = left.exit else return false
   changed = if visit.align is none { id } else { visit.parent else id }
   (@page == before.page and @items == before.items and end == before.visits.size)
     and (before.open.last() == id and @open == before.open[..before.open.size - 1])
-    and @visits == before.visits.with_item_at(id, Visit { ..visit, exit: (span, end) })
+    and @visits == before.visits.with_item_at(id, Visit {
+      ..visit,
+      inner_end: left.inner_end,
+      exit: (span, end),
+    })
+    and before.flows.get(visit.lane) is some(inside)
+    and left.inner_end.mark() == inside.mark()
     and (every other: BlockId {
       other == changed or @rows.get(other) == before.rows.get(other)
     })
@@ -200,9 +245,12 @@ spec fn Walk.has_left(self, before: Walk, id: BlockId) -> Bool {
     and if span is some(known) {
       own = named(id, :bottom, visit.sizes.margin.bottom)
       visit.align is none
-        and @follows(before, visit.lane, own, known.bottom_edge.gap)
+        and @follows(before, visit.lane, @released_by(before, left), own, known.bottom_edge.gap)
+        and @flows[visit.lane].held == @held_below(before, left)
+        and (known.spaced_top is none or left.inner_end == visit.start())
         and @flows[visit.lane].has_left(
           before.flows[visit.lane],
+          @released_by(before, left),
           id,
           visit.sizes,
           visit.gap_above,
@@ -246,6 +294,9 @@ proof fn leave_keeps_valid(before: Walk, walk: Walk, id: BlockId) {
   leave_keeps_rows(before, walk, id)
   leave_keeps_edges(before, walk, id)
   leave_keeps_margins(before, walk, id)
+  leave_keeps_held(before, walk, id)
+  leave_keeps_blanks(before, walk, id)
+  leave_keeps_spacings(before, walk, id)
   leave_keeps_exits(before, walk, id)
   leave_keeps_state(before, walk, id, before.state())
   prove walk.state() == before.state().leave()
@@ -272,6 +323,7 @@ proof fn leave_keeps_exits(before: Walk, walk: Walk, id: BlockId) {
   require before.is_tree(), before.has_lanes(), before.has_left_items(), walk.has_left(before, id)
   require walk.visits[id].exit is some((span, _))
     and walk.is_exit(walk.visits[id], span, before.state().exit())
+  require walk.visits[id].inner_end.mark() == before.state().cursor.mark()
   claim walk.has_left_items()
 
   lane_is_free(before, id)

@@ -28,12 +28,18 @@ spec fn Walk.is_valid(self) -> Bool {
     and @has_rows()
     and @has_edges()
     and @has_margins()
+    and @has_held()
+    and @has_blanks()
+    and @has_spacings()
 }
 
 spec fn Walk.state(self) -> State { after(@items, @page.room()).leave_to(@open.size) }
 
 spec fn Visit.is_opened(self, item: Item, open: Open) -> Bool {
   (open.shape == @sizes.shape() and open.x == @content_x and open.start == @gap_above)
+    and (open.merged == @margins_above
+      and open.spacing == @spacing
+      and @spacing == item.style.spacing)
     and (open.seat == item.seat and open.columns == item.columns)
     and (open.aside is none) == (item.seat is none)
 }
@@ -105,6 +111,8 @@ spec fn Walk.has_left_item(self, id: Int) -> Bool {
     and (every inner in id + 1..end { @items[inner].depth > depth })
     and (@items.get(end)?.depth else @open.size) <= depth
     and @is_exit(@visits[id], span, after(@items[..end], @page.room()).leave_to(depth + 1).exit())
+    and @visits[id].inner_end.mark()
+      == after(@items[..end], @page.room()).leave_to(depth + 1).cursor.mark()
 }
 
 // A column has no span, but its flow stays as it was left.
@@ -118,7 +126,7 @@ spec fn Walk.is_exit(self, visit: Visit, span: Span?, exit: Exit) -> Bool {
 }
 
 spec fn is_like(span: Span, exit: Exit) -> Bool {
-  span.top == exit.top
+  (span.top == exit.top and span.spaced_top == exit.spaced_top)
     and span.content_height == exit.height
     and span.bottom_edge.gap == exit.cursor.stops.size
 }
@@ -167,6 +175,18 @@ proof fn is_at_parent(walk: Walk, parent: BlockId?) {
   claim not walk.rows.has(walk.visits.size)
 }
 
+proof fn has_parents_spacing(walk: Walk, id: BlockId) {
+  spec open = walk.state().open
+
+  require walk.is_valid(), walk.open.last() == id
+
+  claim (open.get(open.size - 2)?.spacing else 0)
+    == (walk.visits.get(walk.visits[id].parent else -1)?.spacing else 0)
+
+  lane_is_free(walk, id)
+  if walk.visits[id].parent is some(parent) { prove walk.is_open_as(parent, open[open.size - 2]) }
+}
+
 // Once every block has been left, what was noted of each is what the whole document gives it.
 proof fn is_settled(walk: Walk, id: Int) {
   require walk.is_valid(), walk.open.is_empty(), 0 <= id < walk.visits.size
@@ -179,4 +199,5 @@ proof fn is_settled(walk: Walk, id: Int) {
   claim visit.exit is some((span, end))
     and end == end_of(walk.items, id + 1, depth)
     and walk.is_exit(visit, span, exit_of(walk.items, id, walk.page.room()))
+  claim visit.inner_end.mark() == inner_end_of(walk.items, id, walk.page.room())
 }
