@@ -2,21 +2,21 @@
 // proofs, and the package's users can't import it. Each function makes the real calls, and a
 // leaf is an Int, which `measure` may turn into any height.
 
-part proofs/columns, proofs/gaps, proofs/insertion, proofs/sizes
+part proofs/columns, proofs/gaps, proofs/insertion, proofs/sideways, proofs/sizes
 
 import ./blockflow { lay_out }
 import ./exact/column { Tally, grown_height, outer_height }
 import ./exact/cursor { Cursor }
-import ./exact/division { Division }
+import ./exact/division { Division, divides_alike }
 import ./exact/document {
   Open, Item, Spot, State, after, end_of, exit_of, foot_of, last_item_is_open, parent_of,
   has_outline, inner_end_of, is_nested, opened, site_of, spot_of, stays_open,
 }
 import ./exact/outline { Line, is_parent, outline }
-import ./exact/shape { Room, Shape, extent_of, margin_of, padding_of, shape_of }
+import ./exact/shape { Room, Shape, extent_of, margin_of, padding_of, shape_of, wish_of }
 import ./flow { Band, is_path }
 import ./gap { Margin, Side, holds }
-import ./page { Layout, Place, Placed, Stop, is_nested_in, lies_at, owner_is_nearest }
+import ./page { Layout, Place, Placed, Stop, is_nested_in, lies_at, owner_is_nearest, shows }
 import ./sizing { Space }
 import ./style { Extent, MarginSize, PaddingSize, Style }
 import ./tree { Block }
@@ -149,6 +149,75 @@ spec fn merges_where_it_touches(layout: Layout, id: Int) -> Bool {
       last_child = parent_of(items, end, depth + 2)
       layout.gap_of(last_child, :bottom) == below
     }
+}
+
+// No spacing is left out. If two of a group's or a column's blocks each have a height, or a margin
+// above or below, its spacing is in the gap below the upper one.
+pub fn spacing_is_in_its_gap(
+  root: Block<Int>,
+  page: Space,
+  measure: fn(Int, Length) -> Int,
+  upper: BlockId,
+  lower: BlockId,
+) -> ProofOnly<Bool> {
+  spec lines = outline(root, 0)
+
+  claim if succeeds { result }
+
+  layout = lay_out(root, page, measure)
+  if not upper < lower < layout.blocks.size { return proof_only(true) }
+  (first, second) = (layout.blocks[upper], layout.blocks[lower])
+  group = first.parent else return proof_only(true)
+  gap = layout.gap_below(upper)
+  prove layout.are_spaced(upper, lower) and layout.is_in_tree(upper)
+  proof_only(
+    if second.parent == group and lines[upper].seat is none and shows(first) and shows(second) {
+      holds(gap.margins, group, :spacing, lines[group].style.spacing)
+    }
+  )
+}
+
+// Rule 10. The two trees differ only in their spacings, and perhaps in their names and leaves.
+pub fn with_other_spacings(
+  root: Block<Int>,
+  other: Block<Int>,
+  page: Space,
+  measure: fn(Int, Length) -> Int,
+) -> (Layout, Layout) {
+  claim if succeeds and differ_in_spacing(outline(root, 0), outline(other, 0)) {
+    (first, second) = result
+    first.blocks.size == second.blocks.size
+      and every id, block in first.blocks { is_in_line_with(block, second.blocks[id]) }
+  }
+
+  first = lay_out(root, page, measure)
+  second = lay_out(other, page, measure)
+  proof if differ_in_spacing(outline(root, 0), outline(other, 0)) {
+    nothing_moves_sideways(first, second, page)
+  }
+
+  (first, second)
+}
+
+spec fn differ_in_spacing(lines: [Line<Int>], others: [Line<Int>]) -> Bool {
+  lines.size == others.size and every id, line in lines {
+    other = others[id]
+    (line.depth == other.depth and line.seat == other.seat)
+      and is_respaced(line.style, other.style)
+      and line.columns.size == other.columns.size
+      and every index, style in line.columns { is_respaced(style, other.columns[index]) }
+  }
+}
+
+spec fn is_respaced(style: Style, other: Style) -> Bool {
+  other == Style { ..style, spacing: other.spacing }
+}
+
+// Whether two blocks have the same left edges, the same widths and the same margins.
+spec fn is_in_line_with(block: Placed, other: Placed) -> Bool {
+  (block.frame.x == other.frame.x and block.frame.width == other.frame.width)
+    and (block.content.x == other.content.x and block.content.width == other.content.width)
+    and block.margin == other.margin
 }
 
 // Rule 4, for any two blocks. A band's own claims say that a gap is as tall as its margins make it.

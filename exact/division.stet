@@ -138,3 +138,37 @@ proof fn hands_out_odd_units(division: Division, count: Int) {
 
   if count > 0 { hands_out_odd_units(division, count - 1) }
 }
+
+// Whether two rows offer the same room to columns that ask for the same sizes.
+pub spec fn Division.is_like(self, other: Division) -> Bool {
+  (@room == other.room and @x == other.x and @styles.size == other.styles.size)
+    and every index in 0..@styles.size { @wish(index) == other.wish(index) }
+}
+
+pub proof fn divides_alike(a: Division, b: Division, index: Int) {
+  require a.is_like(b), 0 <= index < a.styles.size
+  claim a.shape(index) == b.shape(index) and a.content_x(index) == b.content_x(index)
+
+  takes_alike(a, b, a.styles.size, a.share())
+  takes_alike(a, b, a.styles.size, b.share())
+  prove a.share() == b.share()
+  starts_alike(a, b, index)
+}
+
+proof fn takes_alike(a: Division, b: Division, count: Int, share: Int) {
+  require a.is_like(b), count <= a.styles.size
+  claim a.taken(count, share) == b.taken(count, share)
+
+  if count > 0 { takes_alike(a, b, count - 1, share) }
+}
+
+proof fn starts_alike(a: Division, b: Division, count: Int) {
+  require a.is_like(b), a.share() == b.share(), count <= a.styles.size
+  claim a.odd_units(count) == b.odd_units(count) and a.left_of(count) == b.left_of(count)
+
+  if count > 0 {
+    starts_alike(a, b, count - 1)
+  } else {
+    takes_alike(a, b, a.styles.size, a.share())
+  }
+}
