@@ -72,6 +72,7 @@ fn largest_share(requests: [Request], whole: Length, division: ProofOnly<Divisio
 
   var low: Length = 0, high: Length = max_length
   while low < high {
+    // The share that's sought stays between the two.
     invariant low <= division.share() <= high
     decreases high - low
 

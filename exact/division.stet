@@ -150,8 +150,6 @@ pub proof fn divides_alike(a: Division, b: Division, index: Int) {
   claim a.shape(index) == b.shape(index) and a.content_x(index) == b.content_x(index)
 
   takes_alike(a, b, a.styles.size, a.share())
-  takes_alike(a, b, a.styles.size, b.share())
-  prove a.share() == b.share()
   starts_alike(a, b, index)
 }
 
@@ -166,9 +164,5 @@ proof fn starts_alike(a: Division, b: Division, count: Int) {
   require a.is_like(b), a.share() == b.share(), count <= a.styles.size
   claim a.odd_units(count) == b.odd_units(count) and a.left_of(count) == b.left_of(count)
 
-  if count > 0 {
-    starts_alike(a, b, count - 1)
-  } else {
-    takes_alike(a, b, a.styles.size, a.share())
-  }
+  if count > 0 { starts_alike(a, b, count - 1) }
 }

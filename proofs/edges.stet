@@ -138,10 +138,7 @@ proof fn starts_with_parent(walk: Walk, id: Int) {
       and outer.top == span.top
   }
 
-  if visit.parent is some(parent) {
-    prove walk.is_in_its_flow(id) and walk.is_in_its_flow(parent)
-    prove walk.are_in_order(id, parent)
-  }
+  if visit.parent is some(parent) { prove walk.are_in_order(id, parent) }
 }
 
 // The margins in each gap are just those of the blocks whose edges are there.

@@ -113,6 +113,7 @@ proof fn stay_in_one_column(layout: Layout, a: Place, b: Place, id: Int, gap: St
   require layout.has_place(a, gap), layout.has_place(b, gap)
   claim are_in_one_column(layout, a, b, id)
 
+  // Both margins have the same nearest column, and any other that holds one holds that column.
   owner = layout.owner_of(a.block)
   owner_is_nearest(layout, a.block)
   owner_is_nearest(layout, b.block)
@@ -160,6 +161,7 @@ proof fn sibling_merges(layout: Layout, id: Int, next: Int, page: Space) {
   sibling_starts_there(items, id, page.room())
 }
 
+// Each claim has the same two reasons: the blocks are in one lane, and no gap closes between them.
 proof fn children_merge(layout: Layout, id: Int, page: Space) {
   spec items = layout.document()
 

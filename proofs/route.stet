@@ -119,7 +119,6 @@ internal proof fn owner_is_nearest(layout: Layout, id: Int) {
 
   decreases id
 
-  prove layout.is_in_lane(id) and layout.is_in_tree(id) and layout.has_owner(0)
   if layout.blocks[id].parent is some(parent) { owner_is_nearest(layout, parent) }
 }
 

@@ -289,6 +289,8 @@ proof fn stacked_is_linked(before: Sheet, sheet: Sheet, walk: Walk) {
   if walk.span_of(visit) is some(span) {
     (lane, content, links) = (sheet.lanes[visit.lane], walk.flows[visit.lane], sheet.links[id])
     frame = sheet.blocks[id].frame
+
+    // Unless the block has moved to its parent's top, that edge is the flow's own.
     if links.top.passed == span.top_edge.passed {
       moves_edge(lane.flow, content, lane.skipped, lane.origin, span.top_edge, links.top, span.top)
     }
@@ -385,6 +387,7 @@ proof fn column_keeps_sheet(before: Sheet, sheet: Sheet, walk: Walk) {
 
   claim sheet.is_start_of(walk)
 
+  // The new column is given, and the earlier blocks and lanes are as they were.
   keeps_sheet(before, sheet, walk)
   prove sheet.has_sizes(walk)
 }

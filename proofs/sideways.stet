@@ -34,14 +34,11 @@ proof fn opens_in_line(layout: Layout, others: [Item], id: Int, page: Room) {
     prove layout.is_in_tree(parent)
     (outer, other) = (opened(items, parent, page), opened(others, parent, page))
     if items[id].seat is some(seat) {
-      prove outer.columns == items[parent].columns and other.columns == others[parent].columns
       wishes_alike(outer.division(), other.division())
       divides_alike(outer.division(), other.division(), seat.index)
     } else {
       shapes_alike(items[id].style, others[id].style, outer.shape.room())
     }
-  } else {
-    shapes_alike(items[id].style, others[id].style, page)
   }
 }
 
@@ -52,7 +49,6 @@ proof fn is_innermost(items: [Item], parent: BlockId, id: Int, page: Room) {
     == opened(items, parent, page)
 
   stays_open(items, parent, id, page)
-  last_item_is_open(items, id, page)
 }
 
 proof fn shapes_alike(style: Style, other: Style, room: Room) {
@@ -65,7 +61,5 @@ proof fn wishes_alike(a: Division, b: Division) {
   require a.room == b.room, a.styles.size == b.styles.size
   require every index, style in a.styles { is_respaced(style, b.styles[index]) }
 
-  claim every index in 0..a.styles.size { a.wish(index) == b.wish(index) } by {
-    shapes_alike(a.styles[index], b.styles[index], a.room)
-  }
+  claim every index in 0..a.styles.size { a.wish(index) == b.wish(index) }
 }

@@ -83,7 +83,6 @@ proof fn spot_keeps_bounds(items: [Item], id: Int, page: Room) {
 
   end = end_of(items, id + 1, items[id].depth)
   stays_open(items, id, end, page)
-  last_item_is_open(items, id, page)
   own = opened(items, id, page)
   inside = after(items[..end], page).leave_to(items[id].depth + 1)
   leave_keeps_bounds(inside.ended(), own)

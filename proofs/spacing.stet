@@ -60,22 +60,17 @@ proof fn held_belongs(walk: Walk, id: BlockId) {
         and walk.belongs(spacing, visit.lane, walk.flows[visit.lane].bands.size))
   }
 
-  lane_is_free(walk, id)
   prove walk.holds_for_group(visit.lane)
   if walk.flows[visit.lane].held is some(spacing) and spacing.block != id {
     prove walk.visits[spacing.block].exit is none
     child = walk.open[walk.items[spacing.block].depth + 1]
     prove walk.visits[child].parent == spacing.block and spacing.block + 1 < child <= id
-    prove walk.is_in_lane(child) and walk.visits[child].lane == visit.lane
-    prove walk.has_started(child)
   }
 }
 
 proof fn page_holds_nothing(walk: Walk) {
   require walk.is_tree(), walk.has_lanes(), walk.has_held(), walk.open.is_empty()
   claim walk.flows.size > 0 and walk.flows[0].held is none
-
-  prove walk.holds_for_group(0)
 }
 
 proof fn enter_keeps_held(before: Walk, walk: Walk, item: Item) {
@@ -255,9 +250,6 @@ proof fn leave_keeps_spacings(before: Walk, walk: Walk, id: BlockId) {
   require walk.has_left(before, id)
   claim walk.has_spacings()
 
-  held_belongs(before, id)
-  lane_is_free(before, id)
-  prove before.is_in_lane(id)
   prove every other in 0..before.visits.size { walk.awaits_spacing(other) } by {
     leave_keeps_awaiting(before, walk, id, other)
   }

@@ -299,7 +299,6 @@ proof fn leave_keeps_valid(before: Walk, walk: Walk, id: BlockId) {
   leave_keeps_spacings(before, walk, id)
   leave_keeps_exits(before, walk, id)
   leave_keeps_state(before, walk, id, before.state())
-  prove walk.state() == before.state().leave()
   prove walk.has_opened_items()
 }
 
