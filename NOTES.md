@@ -1,11 +1,11 @@
 # Notes
 
 ## Open questions
-- **Does a blank block get a spacing?** A block is blank if it's empty, and neither it nor any block
-  stacked inside it has a top or bottom margin. The ticket puts a spacing between all the blocks
-  that a group holds, but then inserting a blank one first or last would move the others, against
-  rule 3. Rule 3 wins: there's no spacing above the first block that isn't blank, or below the last.
-  The alternative is to make spaced groups an exception to rule 3.
+- **Does a blank block get a spacing?** A block is blank if it's empty, and has no top or bottom
+  margin on it or inside it, not counting what's inside a row. The ticket puts a spacing between all
+  the blocks that a group holds, but then inserting a blank one first or last would move the others,
+  against rule 3. Rule 3 wins: there's no spacing above the first block that isn't blank, or below
+  the last. The alternative is to make spaced groups an exception to rule 3.
 - **Does an empty block that has a margin get a spacing?** Yes, since rule 3 doesn't cover it. As a
   group's first or last block, it brings a spacing that can merge with the group's own margin. The
   alternative is to pass over every empty block.
