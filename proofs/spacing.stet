@@ -235,6 +235,17 @@ proof fn enter_keeps_spacings(before: Walk, walk: Walk, item: Item) {
   } else {
     page_holds_nothing(before)
   }
+
+  // One block and one pair at a time, since the whole takes a long search.
+  prove every id in 0..before.visits.size { walk.awaits_spacing(id) } by {
+    prove before.awaits_spacing(id)
+  }
+
+  prove every lower in 0..before.visits.size {
+    every upper in 0..lower { walk.are_spaced(upper, lower) }
+  } by {
+    prove before.are_spaced(upper, lower)
+  }
 }
 
 proof fn content_keeps_spacings(before: Walk, walk: Walk, height: Length) {
@@ -243,6 +254,17 @@ proof fn content_keeps_spacings(before: Walk, walk: Walk, height: Length) {
   claim walk.has_spacings()
 
   held_belongs(before, before.open[before.open.size - 1])
+
+  // One block and one pair at a time, since the whole takes a long search.
+  prove every id in 0..before.visits.size { walk.awaits_spacing(id) } by {
+    prove before.awaits_spacing(id)
+  }
+
+  prove every lower in 0..before.visits.size {
+    every upper in 0..lower { walk.are_spaced(upper, lower) }
+  } by {
+    prove before.are_spaced(upper, lower)
+  }
 }
 
 proof fn leave_keeps_spacings(before: Walk, walk: Walk, id: BlockId) {
