@@ -30,7 +30,7 @@ README.md or NOTES.md allows each of these, but each could hurt a user.
    them out takes about 10 ms. Each call copies the whole gap, so a stranger's mail could stall a
    viewer that explains its blocks in that way.
 3. **Raising a minimum height can move what follows up.** A group holds a (10 high, bottom margin
-   30), and q follows it. With a minimum height of 10 on the group, q is at y 40. With 11, it's at 11.
+   30), and q follows it. If the group's minimum height is 10, q is at y 40. If 11, it's at 11.
 4. **`==` on two very deep trees ends the program.** It worked at a million levels, and ran out of
    stack at two million. Copying and laying out that tree both worked. Rule 7 says that no document
    crashes the program.
