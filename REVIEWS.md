@@ -36,3 +36,44 @@ README.md or NOTES.md allows each of these, but each could hurt a user.
    crashes the program.
 5. **A `:too_large` error can name an ordinary block.** Take a (10 high), e (0 high, top margin
    10^15), another empty block, and b (10 high). The error names b, though the margin is e's.
+
+## 2027-01-08, a second look (at 17f0e8d)
+**No bug found.** The last review checked frames and totals, so this one checked what the
+explanations say, and other ways of calling the package. It too used a separate program.
+
+- 99,000 random documents, with rows, spacings, percentages, empty blocks and many ties, were
+  compared with a new model in Python, written from NOTES.md after reading the code. They agreed on
+  both rectangles and the margins of every block, and on the order of each gap's margins. They also
+  agreed word for word on `bands()` and on 4.2 million answers from `between`. That covers whose
+  each band is, which margin wins a tie, and which column is followed.
+- Leaves that can't be copied, a leaf of 100 MB, a `measure` that prints, changes things or lays out
+  another document, and heights at both ends of an Int all behaved as README.md says.
+- Trees 500,000 groups or rows deep were laid out, copied, refused at their deepest leaf, and laid
+  out in two tasks at once, in a plain build and a development one. As JavaScript and as Wasm,
+  100,000 nested groups and 50,000 nested rows were laid out.
+- With 200,000 blocks, `between` for each neighbor in a list, a table or nested rows took under
+  0.1 s, and so did `gap_above` for each block in one huge gap. A name of a megabyte on their parent
+  didn't slow the layout. A million blocks took at most 1.7 GB, with rows or without.
+
+### For the owner to decide
+These are in addition to the five above.
+
+1. **NOTES.md has two rules for an empty row, and they disagree about a hidden column.** Take p (10
+   high, bottom margin 20), a row, and q (top margin 15). The row's one column has a maximum height
+   of 0, and holds a leaf 10 high, as a mail's hidden preview text might. Row and column are both 0
+   high, so the rule under "Rows" makes the row empty, with q at y 30. The program puts q at 45,
+   since the row has more than empty blocks inside. That's the rule for any block, and what the
+   ticket for rows asked for, so it's the line under "Rows" that looks wrong.
+2. **A hidden block is spaced.** A list with a spacing of 8 holds h (measured as 10, with a maximum
+   height of 0) and a. h is 0 high and has no margins, but it isn't empty, so a is at y 8, and the
+   list seems to have a spacing above its first block.
+3. **The page's `height` can leave out blocks that are in plain view.** If the only leaf is 10 high
+   with a bottom margin of -30, `height` is 0, and `bands()` add up to -20. If a (100 high) is
+   followed by b (10 high, top margin -100), `height` is 10. A viewer that sizes its canvas by
+   `height`, as the demo does, has no room for the rest.
+4. **An inner document's error can pass for the outer one's.** README.md warns of this. The compiler
+   refuses a `catch e` right on such a call, but accepts one a function further out. There, a
+   document of two blocks failed with "block 3 (z)", and looking up that id ended the program.
+5. **`==` on trees runs out of stack far sooner as JavaScript or Wasm.** It worked at 1,000 levels,
+   and stopped at 3,000, which a stranger's mail could reach. README.md gives only the figure for a
+   native build, of over a million.
