@@ -1,4 +1,4 @@
-import blockflow { Block, LayoutError, Length, Margin, Padding, Style, max_length }
+import blockflow { Block, Layout, LayoutError, Length, Margin, Padding, Style, max_length }
 import ./helpers {
   column, frame, group, id_of, insertions, leaf, page_in_words, page_of, reasons, rectangles, row,
   spaced, tops,
@@ -97,14 +97,12 @@ test "a spacing counts toward the limit on lengths only where it's used" {
   }
 }
 
-test "a program can tell a spacing from its group's own margins, even in one gap" {
-  layout = page_of([list([leaf("a", 0, spaced(1, 0)), leaf("b", 0, spaced(0, 2))], spaced(8, 8))])
+test "a program can tell a spacing from its group's own margins" {
+  layout = page_of([list([leaf("a", 10), leaf("b", 10)], spaced(8, 8))])
   id = id_of(layout, "list")
-  expect layout.gap_above(id).margins.filter(margin => margin.block == id) == [
-    Margin { block: id, side: :top, size: 8 },
-    Margin { block: id, side: :spacing, size: 8 },
-    Margin { block: id, side: :bottom, size: 8 },
-  ]
+  expect layout.gap_above(id).margins == [Margin { block: id, side: :top, size: 8 }]
+  expect layout.gap_below(id + 1).margins == [Margin { block: id, side: :spacing, size: 8 }]
+  expect layout.gap_below(id).margins == [Margin { block: id, side: :bottom, size: 8 }]
 }
 
 test "a blank block moves nothing, even as the first or the last in a spaced group" {
@@ -143,14 +141,52 @@ test "there's no spacing beside a blank block that's first or last" {
   expect try reasons(layout, "a", "q") == ["3 = outer's spacing (3)"]
 }
 
-test "an empty block that has a margin is spaced as any other" {
-  rule = each(leaf("rule", 0, spaced(2, 0)), group("rule", [leaf("", 0, spaced(0, 2))]))
-  expect frame(page_of([list([rule, leaf("a", 10)], padded)]), "a").y == 20
-  expect frame(page_of([list([leaf("a", 10), rule], padded)]), "list").height == 42
+test "an empty block that has a margin leaves no spacing over at the end of a list" {
+  e = leaf("e", 0, spaced(0, 1))
+  layout = page_of([list([leaf("a", 10), e], padded)])
+  expect tops(layout, ["a", "e"]) == [12, 22] and frame(layout, "list").height == 35
+  expect frame(page_of([list([e, leaf("f", 0, spaced(2, 0))], padded)]), "list").height == 26
 }
 
-test "a spacing that's in a gap twice is named twice" {
-  layout = page_of([list([leaf("a", 10), leaf("rule", 0, spaced(2, 0)), leaf("b", 10)])])
+test "an empty block that has a margin puts no spacing above a list" {
+  layout = page_of([leaf("p", 10), list([leaf("e", 0, spaced(0, 1)), leaf("a", 10)])])
+  expect tops(layout, ["list", "e", "a"]) == [11, 11, 11]
+  expect layout.explain_gap(layout.gap_above(id_of(layout, "a"))) == "1 = e's bottom margin (1)"
+}
+
+test "a spacing passes over an empty block, whether its margin is on it or inside it" {
+  rule = each(leaf("rule", 0, spaced(2, 0)), group("rule", [leaf("", 0, spaced(0, 2))]))
+  expect frame(page_of([list([rule, leaf("a", 10)], padded)]), "a").y == 14
+  expect frame(page_of([list([leaf("a", 10), rule], padded)]), "list").height == 36
+}
+
+fn around_empty(style: Style) -> Layout {
+  page_of([list([leaf("a", 10), leaf("e", 0, style), leaf("b", 10)])])
+}
+
+test "an empty block between two others lies below their one spacing, and its margins merge" {
+  layout = around_empty(spaced(0, 1))
+  expect tops(layout, ["e", "b"]) == [18, 18]
   expect try reasons(layout, "a", "b")
-    == ["8 = list's spacing (8), absorbing rule's top margin (2), list's spacing (8)"]
+    == ["8 = list's spacing (8), absorbing e's bottom margin (1)"]
+  expect tops(around_empty(spaced(0, 20)), ["e", "b"]) == [18, 30]
+  expect tops(around_empty(spaced(-3, 20)), ["e", "b"]) == [15, 27]
+}
+
+test "in a tie, a spacing comes before an empty block's margin" {
+  expect try reasons(around_empty(spaced(8, 0)), "a", "b")
+    == ["8 = list's spacing (8), absorbing e's top margin (8)"]
+}
+
+test "a block that hides its content is spaced, and so is a row with such a column" {
+  flat = Style { max_height: :fixed(0) }
+  hidden = each(leaf("h", 10, flat), row("h", [column("H", [leaf("", 10)], flat)]))
+  layout = page_of([list([hidden, leaf("a", 10)])])
+  expect frame(layout, "h").height == 0 and frame(layout, "a").y == 8
+}
+
+test "an empty block leaves no spacing over at the bottom of a column" {
+  items = [leaf("a", 10), leaf("e", 0, spaced(0, 2))]
+  columns = [column("A", items, Style { spacing: 8 }, :bottom), column("B", [leaf("b", 40)])]
+  expect tops(page_of([row("row", columns)]), ["a", "e"]) == [28, 38]
 }
