@@ -141,11 +141,7 @@ fn lay_columns(
   pieces
 }
 
-fn is_blank(piece: Piece) -> Bool {
-  piece.is_empty and (piece.above + piece.below).all(margin => margin.size == 0)
-}
-
-// Lays out a group's blocks. Its spacing follows each that isn't blank, but for the last of those.
+// Lays out a group's blocks. Its spacing follows each that isn't empty, but for the last of those.
 fn lay_stack(
   children: [Block<Int>],
   group: Int,
@@ -161,8 +157,8 @@ fn lay_stack(
     )
   }
 
-  for at in 0..(pieces.find_last_where(piece => not is_blank(piece)) else 0) {
-    if not is_blank(pieces[at]) {
+  for at in 0..(pieces.find_last_where(piece => not piece.is_empty) else 0) {
+    if not pieces[at].is_empty {
       pieces[at].below.push(Margin { block: group, side: :spacing, size: style.spacing })
     }
   }

@@ -377,6 +377,59 @@ test "a spacing changes no width or reported margin, and moves nothing sideways"
   })
 }
 
+// Whether each block is empty: neither it nor anything in it has a height, or content that has one.
+fn emptiness(root: Block<Int>, layout: Layout) -> List<Bool> {
+  var is_empty = layout.blocks.map(block => block.frame.height == 0)
+  for id, entry in reverse root.in_order() {
+    if entry.block.content is :leaf(area) and measure(area, layout.blocks[id].content.width) > 0 {
+      is_empty[id] = false
+    }
+
+    if not is_empty[id] and entry.parent is some(parent) { is_empty[parent] = false }
+  }
+
+  is_empty
+}
+
+test "a spacing is only ever between two blocks that aren't empty, and is there once" (seed: u64) {
+  for_documents(seed, (root, page) => {
+    layout = lay_out(root, page, measure)
+    (entries, is_empty) = (root.in_order(), emptiness(root, layout))
+
+    var is_spaced_below = List.filled(entries.size, false), last = Map<BlockId, BlockId>()
+    for id, entry in entries {
+      group = entry.parent else continue
+      if is_empty[id] or entry.seat is not none or entries[group].block.style.spacing == 0 {
+        continue
+      }
+
+      if last.get(group) is some(upper) { is_spaced_below[upper] = true }
+      last[group] = id
+    }
+
+    var expected = List<Gap>()
+    for id, block in layout.blocks {
+      if not is_spaced_below[id] { continue }
+      gap = layout.gap_below(id)
+      at = gap.margins.find_where(margin => margin.side is :spacing) else panic("it has no spacing")
+      expect gap.margins[at].block == block.parent
+      expect gap.margins[..at].all(margin => is_within(layout, margin.block, id))
+      expect gap.margins[at + 1..].all(
+        margin => margin.side is not :spacing and not is_within(layout, margin.block, id)
+      )
+
+      expected.push(gap)
+    }
+
+    // Every other gap is above or below some block too.
+    for id in 0..entries.size {
+      for gap in [layout.gap_above(id), layout.gap_below(id)] {
+        expect expected.has(gap) or gap.margins.all(margin => margin.side is not :spacing)
+      }
+    }
+  })
+}
+
 // These documents have values from the whole range of each type.
 test "any document is laid out by the rules, or is too large" (root: Block<Length>, page: Space) {
   layout = lay_out(root, page, (height, _) => height) catch LayoutError(error) {
