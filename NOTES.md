@@ -1,15 +1,5 @@
 # Notes
 
-## Open questions
-- **Does a blank block get a spacing?** A block is blank if it's empty, and has no top or bottom
-  margin on it or inside it, not counting what's inside a row. The ticket puts a spacing between all
-  the blocks that a group holds, but then inserting a blank one first or last would move the others,
-  against rule 3. Rule 3 wins: there's no spacing above the first block that isn't blank, or below
-  the last. The alternative is to make spaced groups an exception to rule 3.
-- **Does an empty block that has a margin get a spacing?** Yes, since rule 3 doesn't cover it. As a
-  group's first or last block, it brings a spacing that can merge with the group's own margin. The
-  alternative is to pass over every empty block.
-
 ## Rules that must always hold
 1. Merged margins equal the largest positive one plus the most negative one.
 2. Margins never merge through padding or a border.
@@ -52,12 +42,14 @@ Where nothing else is said, stacked blocks follow CSS 2.1's normal flow.
   overflow. So is a negative one, as far as it ends above both the child and the block's bottom.
 
 ### Spacing
-- A group or a column puts its spacing between the blocks that it directly holds, and none above the
-  first or below the last. It isn't inherited, and has no effect on a leaf or a row.
-- A spacing is one more positive margin in its gap, after the upper block's bottom margin and before
-  the lower block's top one. It counts toward heights, alignment and `max_length` as they do.
+- A group or a column puts exactly one spacing between each block that it directly holds that isn't
+  empty and the next such block, and none anywhere else. It isn't inherited, and has no effect on a
+  leaf or a row.
+- A spacing is one more positive margin in its gap, right after the upper block's bottom margin. It
+  counts toward heights, alignment and `max_length` as they do.
 - It's named as the group's, and is no part of the margins that are reported for any block.
-- Blank blocks between two others share the one spacing that's between those, and lie below it.
+- Empty blocks between two others lie below the spacing, whatever their margins, and those merge as
+  usual. A block that hides content under a height of 0 isn't empty, so it's spaced.
 
 ### Rows
 - A row is sized as any block is, and is the parent for its columns' percentages.
@@ -86,8 +78,9 @@ Where nothing else is said, stacked blocks follow CSS 2.1's normal flow.
   cut off and 20 unfilled.
 - Content that negative margins make less than 0 high is aligned by that negative height. At a
   column's bottom, its last margin still ends at the bottom.
-- A row is empty if it has no height, and no column has any once it has grown, even if its columns
-  have margins. An explanation that passes it is the one gap that it lies in, and doesn't name the
+- A row is empty if it has no height, no column has any once it has grown, and they hold only empty
+  blocks, even if its columns have margins. So it isn't if a column hides content under a height of
+  0. An explanation that passes an empty row is the one gap that it lies in, and doesn't name the
   margins inside. One that starts or ends inside the row does.
 - How far a column's content reaches from its own start counts as a size. Beyond `max_length` it's
   refused, even if negative margins would keep it all within the limit on the page.

@@ -5,8 +5,8 @@
 // move is recorded as a band, and positions come from those bands, so the explanation can't differ
 // from the layout.
 //
-// A block is blank if it leaves the flow as it found it, with no new margin or band. Inserting one
-// must move nothing, so a group's spacing is held back until a block that isn't blank follows it.
+// An empty block closes no gap, and every other block does. So a group's spacing is held back below
+// a block that isn't empty, and only joins the gap if that closes before the group ends.
 
 must only panic explicitly
 
@@ -15,7 +15,7 @@ part exact/bands, passage
 import ./exact/column { Stand }
 import ./exact/cursor { Cursor, Mark }
 import ./exact/shape { is_in_range }
-import ./gap { Gap, Margin, Side, highest, lowest, merged_size, named }
+import ./gap { Gap, Margin, Side, highest, inserted, lowest, merged_size, named }
 import ./sizing { Sizes }
 import ./style { Align }
 import ./units { BlockId, Length, Offset, TooLarge, max_length, to_length, to_offset }
@@ -87,8 +87,8 @@ pub data Edge { gap: Size, passed: Size }
 pub type Reach = Int where -2 * max_length <= it <= 2 * max_length
 
 // Where a block came to lie. The top of an empty block isn't held to the limit on lengths yet,
-// since it may still move to its parent's. If it's blank and a spacing was being held, `spaced_top`
-// is where it would be below that.
+// since it may still move to its parent's. If a spacing was being held above it, `spaced_top` is
+// where it would be below that.
 pub data Span {
   top: Reach,
   content_height: Length,
@@ -97,23 +97,24 @@ pub data Span {
   spaced_top: Reach? = none,
 }
 
-// A blank block lies below the spacing that was held, unless its group's blocks ended right there.
+// An empty block lies below the spacing that was held, unless its group's blocks ended in that gap.
 pub fn Span.settle(self, group_end: Edge) -> Span {
   top = @spaced_top else return self
-  if @top_edge == group_end { return self }
+  if @top_edge.gap == group_end.gap { return self }
   passed = Size.of(@top_edge.passed + 1) else panic("the spacing is in the gap")
   edge = Edge { ..@top_edge, passed }
   Span { top, content_height: 0, top_edge: edge, bottom_edge: edge }
 }
+
+// A group's spacing, which belongs in the open gap after `passed` of its margins.
+pub data Held { spacing: Margin, passed: Size }
 
 pub type Flow {
   pub readonly start: Offset,
   pub readonly bands: List<Band>,
   pub readonly y: Offset,
   pub readonly open_gap: Gap,
-
-  // A spacing that joins the open gap if any margin or band follows it inside its group.
-  pub readonly held: Margin? = none,
+  pub readonly held: Held? = none,
 }
   // The bands account for every move since the start.
   claim every i in 0..@bands.size { @bands[i].top == reached(@start, @bands, i) }
@@ -122,7 +123,11 @@ pub type Flow {
   // Its gaps are whole.
   claim every band in @bands { band.cause is not :rest_of_gap(_, _) }
 
-  claim if @held is some(spacing) { spacing.side is :spacing and spacing.size > 0 }
+  claim if @held is some(held) {
+    held.spacing.side is :spacing
+      and held.spacing.size > 0
+      and held.passed <= @open_gap.margins.size
+  }
 
   // A gap that has closed never gets another margin.
   claim every method { @start == old @start and (old @bands).is_prefix_of(@bands) }
@@ -149,28 +154,13 @@ internal fn Flow.hold_spacing(edit self, group: BlockId, size: Length) {
     held: if size > 0 { size } else { (old self).cursor().held },
   }
 
-  if size > 0 { @held = Margin { block: group, side: :spacing, size } }
-}
-
-// Forgets the spacing below a group's last block.
-internal fn Flow.drop_spacing(edit self) {
-  claim @cursor() == Cursor { ..(old self).cursor(), held: 0 }
-
-  @held = none
-}
-
-fn Flow.release_spacing(edit self) {
-  claim @cursor() == (old self).cursor().release() and @held is none
-  claim @open_gap.margins == old @open_gap.margins + (old self).spacing()
-
-  if @held.take() is some(spacing) { @open_gap.add(spacing) }
+  spacing = Margin { block: group, side: :spacing, size }
+  if size > 0 { @held = Held { spacing, passed: @open_gap.margins.size } }
 }
 
 // Passes a block's top margin, border and padding. Returns the gap that its top margin is in.
 pub fn Flow.enter(edit self, block: BlockId, sizes: Sizes) -> Size fails TooLarge {
   spec own = named(block, :top, sizes.margin.top)
-  spec is_blank = sizes.margin.top == 0 and sizes.top_inset() == 0
-  spec touching = old @open_gap.margins + (if is_blank { [] } else { (old self).spacing() }) + own
   spec next = (old self).cursor().enter(sizes.shape())
 
   claim succeeds == next.fits()
@@ -187,15 +177,14 @@ pub fn Flow.enter(edit self, block: BlockId, sizes: Sizes) -> Size fails TooLarg
     @open_gap.margins.is_empty()
       and result < @bands.size
       and @bands[result].cause is :margins(gap)
-      and gap.margins == touching
+      and gap.margins == (old self).spaced_margins() + own
   }
 
   claim if sizes.border.top == 0 and sizes.padding.top == 0 {
-    succeeds and @open_gap.margins == touching and @bands == old @bands
+    succeeds and @open_gap.margins == old @open_gap.margins + own and @bands == old @bands
   }
 
   gap_above = @bands.size
-  if sizes.margin.top != 0 or sizes.top_inset() > 0 { @release_spacing() }
   @open_gap.add(Margin { block, side: :top, size: sizes.margin.top })
   if sizes.top_inset() > 0 {
     @close_gap()
@@ -222,31 +211,29 @@ pub fn Flow.add_content(edit self, block: BlockId, height: Length) fails TooLarg
     @open_gap.margins.is_empty()
       and @bands.size == closed_at + 2
       and @bands[closed_at].cause is :margins(gap)
-      and gap.margins == old @open_gap.margins + (old self).spacing()
+      and gap.margins == (old self).spaced_margins()
       and @bands[closed_at + 1].cause == :content(block)
       and @bands[closed_at + 1].size() == height
   }
 
   if height == 0 { return }
-  @release_spacing()
   @close_gap()
   @move_to(@y + height, :content(block))
 }
 
 // Passes a row's columns in one band, even if they have no height, and returns its position.
 internal fn Flow.add_columns(edit self, row: BlockId, height: Length) -> Size fails TooLarge {
-  spec closed = (old self).cursor().release().close_gap()
+  spec closed = (old self).cursor().close_gap()
   spec next = Cursor { ..closed, stops: closed.stops + [closed.y() + height] }
 
   claim succeeds == next.fits()
   claim if succeeds {
     (@cursor() == next and result == old @bands.size + 1)
-      and (@extends(old self, (old self).spacing(), [], 0) and @held is none)
+      and (@extends(old self, old @held, [], 0) and @held is none)
   }
 
   claim if succeeds { @has_row_at(result, closed.y(), closed.y() + height) }
 
-  @release_spacing()
   @close_gap()
   bottom = to_offset(@y + height)
   @bands.push(Band { top: @y, bottom, cause: :content(row) })
@@ -273,25 +260,27 @@ internal fn Flow.leave(edit self, block: BlockId, sizes: Sizes, gap_above: Size)
     @open_gap.margins == own
       and closed_at < @bands.size
       and @bands[closed_at].cause is :margins(gap)
-      and gap.margins == old @open_gap.margins + (old self).spacing()
+      and gap.margins
+        == if gap_above == closed_at { (old self).spaced_margins() } else { old @open_gap.margins }
   }
 
   claim if succeeds { sizes.height.allows(result.content_height) }
-  claim if succeeds { result.spaced_top == exit.spaced_top and @holds_as(old self) }
   claim if succeeds {
-    @has_left(old self, @released(old self), block, sizes, gap_above, result)
+    result.spaced_top == exit.spaced_top and @holds_after(old self, gap_above)
   }
+
+  claim if succeeds { @has_left(old self, block, sizes, gap_above, result) }
 
   is_hollow = gap_above == @bands.size
   is_empty = is_hollow and sizes.bottom_inset() == 0 and sizes.height.choose(0) == 0
-  if not is_empty or sizes.margin.bottom != 0 { @release_spacing() }
   span = if is_empty {
     // An empty block lies inside a gap, after the margins that have merged so far.
     edge = @here()
-    spaced_top = @held.map(spacing => Reach(@y + @open_gap.size_with(spacing)))
+    spaced_top = @held.map(held => Reach(@y + @open_gap.size_with(held.spacing)))
     Span { top: @reach(), content_height: 0, top_edge: edge, bottom_edge: edge, spaced_top }
   } else {
-    if is_hollow { @close_gap() }
+    // Once a gap has closed inside a block, a spacing that's held is its own, below its last child.
+    if is_hollow { @close_gap() } else { @held = none }
     above = @bands.get(gap_above) else panic("gap_above comes from enter")
     (top, top_edge) = (above.bottom, Edge { gap: gap_above, passed: above.gap().margins.size })
     content_height = @end_box(block, sizes, top)
@@ -306,10 +295,12 @@ internal fn Flow.leave(edit self, block: BlockId, sizes: Sizes, gap_above: Size)
 fn Flow.end_box(edit self, block: BlockId, sizes: Sizes, top: Offset) -> Length {
   spec exit = (old self).cursor().end_box(sizes.shape(), top)
 
+  proved require @held is none
   claim succeeds == exit.fits()
   claim if succeeds { @cursor() == exit.cursor and result == exit.height }
   claim if succeeds {
-    @extends(old self, [], [], 0) and @y == top + sizes.top_inset() + result + sizes.bottom_inset()
+    @extends(old self, none, [], 0)
+      and @y == top + sizes.top_inset() + result + sizes.bottom_inset()
   }
 
   // An overflow or unfilled height is really there, between the end of the content and the end of
@@ -367,9 +358,11 @@ pub fn Flow.close_gap(edit self) fails TooLarge {
 
   claim succeeds == next.fits()
   claim if succeeds {
-    @cursor() == next and @extends(old self, [], [], 0) and @bands.size == old @bands.size + 1
+    (@cursor() == next and @held is none)
+      and (@extends(old self, old @held, [], 0) and @bands.size == old @bands.size + 1)
   }
 
+  if @held.take() is some(held) { @open_gap.insert(held.passed, held.spacing) }
   bottom = to_offset(@reach())
   @bands.push(Band { top: @y, bottom, cause: :margins(replace(edit @open_gap, Gap.new())) })
   @y = bottom

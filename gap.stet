@@ -61,6 +61,17 @@ internal fn Gap.add(edit self, margin: Margin) {
   if margin.size < size_of(@most_negative) { @most_negative = margin }
 }
 
+// Adds a positive margin that comes after only the first `passed` of those that have merged.
+internal fn Gap.insert(edit self, passed: Size, margin: Margin) {
+  proved require passed <= @margins.size and margin.size > 0
+  claim @margins == inserted(old @margins, passed, margin)
+
+  is_first_largest = margin.size >= size_of(@largest_positive)
+    and @margins[..passed].all(earlier => earlier.size < margin.size)
+  @margins.insert(passed, margin)
+  if is_first_largest { @largest_positive = margin }
+}
+
 // The gap as it was when only its first `count` margins had merged.
 internal fn Gap.first(self, count: Size) -> Gap {
   claim count <= @margins.size and result.margins == @margins[..count]
@@ -73,6 +84,10 @@ internal fn Gap.first(self, count: Size) -> Gap {
 
 // Merged margins equal the largest positive one plus the most negative one.
 pub spec fn merged_size(margins: [Margin]) -> Int { highest(margins) + lowest(margins) }
+
+pub spec fn inserted(margins: [Margin], at: Int, margin: Margin) -> [Margin] {
+  if 0 <= at <= margins.size { margins[..at] + [margin] + margins[at..] } else { margins }
+}
 
 // What a gap lists for a block's margin.
 pub spec fn named(block: BlockId, side: MarginSide, size: Offset) -> [Margin] {

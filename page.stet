@@ -205,13 +205,7 @@ fn Layout.reasons_for(self, gap: Gap) -> Text {
   if gap.margins.is_empty() { return "no margins" }
 
   responsible = [gap.largest_positive, gap.most_negative].filter_map(margin => margin)
-
-  // A group's spacing can be in a gap more than once, and only the first is responsible.
-  var absorbed = copy gap.margins
-  for margin in responsible {
-    _ = absorbed.remove(absorbed.find(margin) else panic("a gap has the margins that it names"))
-  }
-
+  absorbed = gap.margins.filter(margin => not responsible.has(margin))
   sum = @list_margins(responsible, " + ")
   if absorbed.is_empty() { sum } else { "{sum}, absorbing {@list_margins(absorbed, ", ")}" }
 }

@@ -63,13 +63,10 @@ internal fn Row.leave(
   }
 
   claim if succeeds {
-    result.spaced_top == exit.spaced_top and flow.holds_as(old flow)
+    result.spaced_top == exit.spaced_top and flow.holds_after(old flow, gap_above)
   }
 
-  claim if succeeds {
-    flow.has_left(old flow, flow.released(old flow), id, sizes, gap_above, result)
-  }
-
+  claim if succeeds { flow.has_left(old flow, id, sizes, gap_above, result) }
   claim if succeeds { @is_in(flow, sizes, result) }
 
   height = to_length(sizes.height.choose(@tallest?.1 else 0))

@@ -12,7 +12,7 @@ import ./exact/document {
 }
 import ./exact/outline { is_parent, is_seated }
 import ./exact/division { Division }
-import ./flow { Bay, Edge, Flow, Passage, Span }
+import ./flow { Bay, Edge, Flow, Held, Passage, Span }
 import ./gap { Margin, Side, holds, named }
 import ./page {
   Fork, Lane, Layout, Links, Placed, Rect, Stop, is_followed, is_forked, is_linked, is_placed,
@@ -271,7 +271,6 @@ fn Walk.leave(edit self, id: BlockId) fails TooLarge {
   proof is_at_parent(before, id)
   proof held_belongs(before, id)
   Visit { parent, sizes, lane, gap_above, align, .. } = @visit(id)
-  start = @visit(id).start()
   spacing = if parent is some(group) { @visit(group).spacing } else { 0 }
   proof has_parents_spacing(before, id)
   edit flow = @flows.get(lane) else panic("every lane has a flow")
@@ -281,10 +280,6 @@ fn Walk.leave(edit self, id: BlockId) fails TooLarge {
     row.add_column(id, sizes, flow)
     none
   } else {
-    // Once the flow has moved inside a block, any spacing that's held is that block's own.
-    if inner_end != start { flow.drop_spacing() }
-    spec ended = flow
-    prove flow.cursor() == before.state().ended()
     own = if edit @rows.get(id) is some(row) {
       row.leave(edit flow, id, sizes, gap_above)
     } else {
@@ -292,8 +287,9 @@ fn Walk.leave(edit self, id: BlockId) fails TooLarge {
     }
 
     spec left = flow
-    if flow.here() != start and parent is some(group) { flow.hold_spacing(group, spacing) }
-    proof leaves_either_way(before.flows[lane], ended, left, flow, id, before.visits[id], own)
+    is_empty = flow.here().gap == gap_above
+    if not is_empty and parent is some(group) { flow.hold_spacing(group, spacing) }
+    proof holding_moves_nothing(before.flows[lane], left, flow, id, before.visits[id], own)
     own
   }
 

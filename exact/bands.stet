@@ -22,7 +22,7 @@ pub spec fn Flow.cursor(self) -> Cursor {
     merged: @open_gap.margins.size,
     highest: highest(@open_gap.margins),
     lowest: lowest(@open_gap.margins),
-    held: @held?.size else 0,
+    held: @held?.spacing.size else 0,
   }
 }
 
@@ -30,23 +30,32 @@ pub spec fn Edge.mark(self) -> Mark { Mark { stops: @gap, merged: @passed } }
 
 pub spec fn Flow.mark(self) -> Mark { Mark { stops: @bands.size, merged: @open_gap.margins.size } }
 
-// What the open gap gains if the spacing that's held is released.
-pub spec fn Flow.spacing(self) -> [Margin] {
-  if @held is some(spacing) { [spacing] } else { [] }
+// The margins of the open gap, with this spacing in its place among them.
+pub spec fn Flow.margins_with(self, held: Held?) -> [Margin] {
+  Held { spacing, passed } = held else return @open_gap.margins
+  inserted(@open_gap.margins, passed, spacing)
 }
 
-// The spacing that an earlier flow held, if this one has moved on since.
-pub spec fn Flow.released(self, earlier: Flow) -> [Margin] {
-  if @mark() == earlier.mark() { [] } else { earlier.spacing() }
+// The margins that the open gap would have if it closed now.
+pub spec fn Flow.spaced_margins(self) -> [Margin] { @margins_with(@held) }
+
+// The spacing that an earlier flow held, if this one has closed its gap since.
+pub spec fn Flow.released(self, earlier: Flow) -> Held? {
+  if @bands.size == earlier.bands.size { none } else { earlier.held }
 }
 
-// Whether this flow holds what an earlier one did, or else has moved on and holds nothing.
-pub spec fn Flow.holds_as(self, earlier: Flow) -> Bool {
-  if @mark() == earlier.mark() { @held == earlier.held } else { @held is none }
+// The same, if it has left a block whose top margin is in this gap. The block's own is dropped.
+pub spec fn Flow.released_by(self, earlier: Flow, gap_above: Size) -> Held? {
+  if gap_above == earlier.bands.size { @released(earlier) } else { none }
 }
 
-// Where the flow would reach if the spacing that's held were released.
-pub spec fn Flow.spaced_reach(self) -> Int { @y + merged_size(@open_gap.margins + @spacing()) }
+// Whether this flow holds what an earlier one did, or else has closed its gap and holds nothing.
+pub spec fn Flow.holds_as(self, earlier: Flow) -> Bool { @holds_after(earlier, earlier.bands.size) }
+
+// Whether it holds what an earlier one did if this gap is still open, and otherwise nothing.
+pub spec fn Flow.holds_after(self, earlier: Flow, gap: Int) -> Bool {
+  if @bands.size == gap { @held == earlier.held } else { @held is none }
+}
 
 // The margins of the gap whose band has this position, or will have once it's closed.
 pub spec fn Flow.margins_at(self, at: Int) -> [Margin] {
@@ -80,21 +89,17 @@ pub spec fn Flow.has_edge_after(self, edge: Edge, y: Int) -> Bool {
 
 // Whether this flow carries on from an earlier one, with no new margins but `spacing`, in the gap
 // that was open, and then `added`, in that gap.
-pub spec fn Flow.extends(
-  self,
-  earlier: Flow,
-  spacing: [Margin],
-  added: [Margin],
-  gap: Int,
-) -> Bool {
+pub spec fn Flow.extends(self, earlier: Flow, spacing: Held?, added: [Margin], gap: Int) -> Bool {
   @start == earlier.start
     and earlier.bands.is_prefix_of(@bands)
     and @is_gap(earlier.bands.size)
     and every at in 0..=@bands.size {
       @margins_at(at)
-        == earlier.margins_at(at)
-          + (if at == earlier.bands.size { spacing } else { [] })
-          + if at == gap { added } else { [] }
+        == (if at == earlier.bands.size {
+          earlier.margins_with(spacing)
+        } else {
+          earlier.margins_at(at)
+        }) + if at == gap { added } else { [] }
     }
 }
 
@@ -130,20 +135,20 @@ pub spec fn Flow.has_row_at(self, at: Int, top: Int, bottom: Int) -> Bool {
 pub spec fn Flow.has_left(
   self,
   earlier: Flow,
-  spacing: [Margin],
   block: BlockId,
   sizes: Sizes,
   gap_above: Size,
   span: Span,
 ) -> Bool {
-  @extends(earlier, spacing, named(block, :bottom, sizes.margin.bottom), @bands.size)
+  own = named(block, :bottom, sizes.margin.bottom)
+  @extends(earlier, @released_by(earlier, gap_above), own, @bands.size)
     and @has_span(span, sizes, gap_above)
     and span.bottom_edge.gap == @bands.size
     and (sizes.bottom_inset() == 0 or earlier.bands.size < @bands.size)
     and if span.spaced_top is some(top) {
       (span.top_edge == span.bottom_edge and span.top_edge.mark() == earlier.mark())
-        and (@mark() == earlier.mark() and earlier.held is not none)
-        and top == earlier.spaced_reach()
+        and earlier.held is not none
+        and top == earlier.y + merged_size(earlier.spaced_margins())
     }
 }
 

@@ -5,7 +5,7 @@ import ./shape { Shape, is_in_range }
 
 // `stops` has where each band so far ends. `merged` counts the margins that are still merging, and
 // `highest` and `lowest` are the largest positive and the most negative of them. `held` is a
-// spacing that only merges if something follows it.
+// spacing that only merges when the gap closes.
 pub spec data Cursor {
   start: Int = 0,
   stops: [Int] = [],
@@ -39,10 +39,11 @@ pub spec fn Cursor.merge(self, margin: Int) -> Cursor {
   self
 }
 
-pub spec fn Cursor.release(self) -> Cursor { Cursor { ..@merge(@held), held: 0 } }
+// How far it would reach with the spacing that's held.
+pub spec fn Cursor.spaced_reach(self) -> Int { @y() + max(@highest, @held) + @lowest }
 
 pub spec fn Cursor.close_gap(self) -> Cursor {
-  Cursor { start: @start, stops: @stops + [@reach()], held: @held }
+  Cursor { start: @start, stops: @stops + [@spaced_reach()] }
 }
 
 pub spec fn Cursor.move(self, distance: Int) -> Cursor {
@@ -50,18 +51,17 @@ pub spec fn Cursor.move(self, distance: Int) -> Cursor {
 }
 
 pub spec fn Cursor.enter(self, shape: Shape) -> Cursor {
-  if shape.margin.top == 0 and shape.above() == 0 { return self }
-  merged = @release().merge(shape.margin.top)
+  merged = @merge(shape.margin.top)
   if shape.above() == 0 { return merged }
   merged.close_gap().move(shape.border.top).move(shape.padding.top)
 }
 
 pub spec fn Cursor.add_content(self, height: Int) -> Cursor {
-  if height == 0 { self } else { @release().close_gap().move(height) }
+  if height == 0 { self } else { @close_gap().move(height) }
 }
 
-// The top of a block, the height of its content, and the cursor after it. A blank block has its top
-// at `spaced_top` instead, if the spacing that's held goes on to merge.
+// The top of a block, the height of its content, and the cursor after it. An empty block has its
+// top at `spaced_top` instead, if the spacing that's held goes on to merge.
 pub spec data Exit { top: Int, height: Int, cursor: Cursor, spaced_top: Int? = none }
 
 // `start` is the number of stops that there were before the block.
@@ -69,16 +69,12 @@ pub spec fn Cursor.leave(self, shape: Shape, start: Int) -> Exit {
   opaque
   is_hollow = start == @stops.size
   is_empty = is_hollow and shape.below() == 0 and shape.height.used(0) == 0
-  if is_empty and shape.margin.bottom == 0 {
-    spaced_top: Int? = if @held == 0 { none } else { @release().reach() }
-    return Exit { top: @reach(), height: 0, cursor: self, spaced_top }
-  }
-
-  spaced = @release()
   exit = if is_empty {
-    Exit { top: spaced.reach(), height: 0, cursor: spaced }
+    spaced_top: Int? = if @held == 0 { none } else { @spaced_reach() }
+    Exit { top: @reach(), height: 0, cursor: self, spaced_top }
   } else {
-    inside = if is_hollow { spaced.close_gap() } else { spaced }
+    // There's no spacing below the last block that it holds.
+    inside = if is_hollow { @close_gap() } else { Cursor { ..self, held: 0 } }
     inside.end_box(shape, inside.stops.get(start) else 0)
   }
 

@@ -107,23 +107,17 @@ pub spec fn State.add_content(self, height: Int) -> State {
   State { ..self, cursor, fits: @fits and is_in_range(height) and cursor.fits() }
 }
 
-// The cursor at the end of all that the innermost block holds. There's no spacing below the last of
-// those, but one from outside is still held if they were all blank.
-pub spec fn State.ended(self) -> Cursor {
-  if @open.last()?.mark() == @cursor.mark() { @cursor } else { Cursor { ..@cursor, held: 0 } }
-}
-
 // How the innermost block would be left. A column has no place of its own yet, so it only has the
 // cursor that passed its blocks.
 pub spec fn State.exit(self) -> Exit {
   block = @open.last() else return Exit { top: 0, height: 0, cursor: @cursor }
   if block.seat is not none { return Exit { top: 0, height: 0, cursor: @cursor } }
-  inside = if block.columns.is_empty() { @ended() } else { @tally.pass(block.shape, @ended()) }
+  inside = if block.columns.is_empty() { @cursor } else { @tally.pass(block.shape, @cursor) }
   exit = inside.leave(block.shape, block.start)
 
-  // Unless it's blank, its parent's spacing is held below it.
+  // Unless it's empty, its parent's spacing is held below it.
   spacing = @open.get(@open.size - 2)?.spacing else 0
-  if spacing == 0 or exit.cursor.mark() == block.mark() { return exit }
+  if spacing == 0 or exit.cursor.stops.size == block.start { return exit }
   Exit { ..exit, cursor: Cursor { ..exit.cursor, held: spacing } }
 }
 
@@ -136,7 +130,7 @@ pub spec fn State.leave(self) -> State {
   }
 
   columns_fit = block.columns.is_empty()
-    or (is_in_range(@tally.height(block.shape)) and @tally.pass(block.shape, @ended()).fits())
+    or (is_in_range(@tally.height(block.shape)) and @tally.pass(block.shape, @cursor).fits())
   State { ..self, cursor: @exit().cursor, open, fits: @fits and columns_fit and @exit().fits() }
 }
 
@@ -233,14 +227,14 @@ pub spec fn site_in(parent: Site?, own: Open, inner_end: Mark, exit: Exit) -> Si
     return Site { spot, origin: stand.origin(), start: none, inner_end, fits: stand.fits() }
   }
 
-  // A block whose top margin merges with its parent's starts where the parent does. A blank one
-  // lies below a spacing if anything but blank blocks follows it in its parent.
+  // A block whose top margin merges with its parent's starts where the parent does. An empty one
+  // lies below a spacing if anything but empty blocks follows it in its parent.
   origin = parent?.origin else 0
   top = if parent is some(outer) and outer.start == start {
     outer.spot.top
   } else if exit.spaced_top is some(spaced)
       and parent is some(outer)
-      and outer.inner_end != inner_end {
+      and outer.inner_end.stops != inner_end.stops {
     origin + spaced
   } else {
     origin + exit.top

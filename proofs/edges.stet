@@ -58,7 +58,7 @@ proof fn all_stay_in_flow(
   before: Walk,
   walk: Walk,
   lane: Int,
-  spacing: [Margin],
+  spacing: Held?,
   added: [Margin],
   gap: Int,
 ) {

@@ -95,7 +95,7 @@ proof fn starts_sheet(sheet: Sheet, walk: Walk) {
     sheet.links.is_empty(),
     sheet.tallest.is_empty()
   require sheet.lanes.size == 1, sheet.lanes[0] == Lane { flow: sheet.lanes[0].flow }
-  require walk.flows.size > 0, sheet.lanes[0].flow.extends(walk.flows[0], [], [], 0)
+  require walk.flows.size > 0, sheet.lanes[0].flow.extends(walk.flows[0], none, [], 0)
   require sheet.lanes[0].flow.bands.size == walk.flows[0].bands.size + 1
   claim sheet.is_start_of(walk) and walk.is_over()
 
@@ -134,7 +134,7 @@ proof fn moves_edge(
 spec fn Walk.span_of(self, visit: Visit) -> Span? {
   some((some(span), _)) = visit.exit else return none
   group = @visits.get(visit.parent else -1) else return span
-  if span.spaced_top is some(top) and span.top_edge != group.inner_end {
+  if span.spaced_top is some(top) and span.top_edge.gap != group.inner_end.gap {
     edge = Edge { ..span.top_edge, passed: try Size.of(span.top_edge.passed + 1) }
     return Span { top, content_height: 0, top_edge: edge, bottom_edge: edge }
   }

@@ -85,8 +85,8 @@ proof fn spot_keeps_bounds(items: [Item], id: Int, page: Room) {
   stays_open(items, id, end, page)
   own = opened(items, id, page)
   inside = after(items[..end], page).leave_to(items[id].depth + 1)
-  leave_keeps_bounds(inside.ended(), own)
-  leave_keeps_bounds(inside.tally.pass(own.shape, inside.ended()), own)
+  leave_keeps_bounds(inside.cursor, own)
+  leave_keeps_bounds(inside.tally.pass(own.shape, inside.cursor), own)
 }
 
 proof fn leave_keeps_bounds(cursor: Cursor, block: Open) {

@@ -27,7 +27,7 @@ spec fn Walk.has_held(self) -> Bool {
 // A spacing is held for a group that has left its first block. The open blocks that are blank so
 // far are just those inside that group. A column is never left by its own flow.
 spec fn Walk.holds_for_group(self, lane: Int) -> Bool {
-  spacing = @flows.get(lane)?.held else return true
+  spacing = @flows.get(lane)?.held?.spacing else return true
   group = @visits.get(spacing.block) else return false
   (group.lane == lane and group.spacing == spacing.size)
     and (group.exit is none or group.align is not none)
@@ -41,7 +41,7 @@ spec fn Walk.has_started(self, id: Int) -> Bool {
   if visit.is_open_in(visit.lane) {
     is_up_to(visit.start().mark(), flow.mark())
       and (visit.sizes.margin.top == 0 or not is_blank)
-      and if flow.held is some(spacing) { is_blank == (spacing.block < id) }
+      and if flow.held?.spacing is some(spacing) { is_blank == (spacing.block < id) }
   }
 }
 
@@ -53,7 +53,7 @@ proof fn held_belongs(walk: Walk, id: BlockId) {
 
   claim id < walk.visits.size and visit.exit is none and visit.lane < walk.flows.size
   claim walk.has_started(id) and walk.holds_for_group(visit.lane)
-  claim if walk.flows[visit.lane].held is some(spacing) {
+  claim if walk.flows[visit.lane].held?.spacing is some(spacing) {
     spacing.block == id
       or (spacing.block <= (visit.parent else -1)
         and visit.align is none
@@ -61,7 +61,7 @@ proof fn held_belongs(walk: Walk, id: BlockId) {
   }
 
   prove walk.holds_for_group(visit.lane)
-  if walk.flows[visit.lane].held is some(spacing) and spacing.block != id {
+  if walk.flows[visit.lane].held?.spacing is some(spacing) and spacing.block != id {
     prove walk.visits[spacing.block].exit is none
     child = walk.open[walk.items[spacing.block].depth + 1]
     prove walk.visits[child].parent == spacing.block and spacing.block + 1 < child <= id
@@ -131,8 +131,7 @@ spec fn Walk.has_blank(self, id: Int) -> Bool {
     and if end != span.top_edge.mark() {
       flow.has_edge_after(span.top_edge, top)
     } else {
-      group.exit is not none
-        or (flow.held is some(spacing) and spacing.block <= parent and top == flow.spaced_reach())
+      group.exit is not none or flow.held?.spacing.block == parent
     }
 }
 
@@ -210,7 +209,7 @@ spec fn Walk.awaits_spacing(self, id: Int) -> Bool {
   if visit.shows() and visit.parent is some(parent) and @visits.get(parent)?.exit is none {
     @has_spacing_below(visit)
       or (@flows.get(visit.lane) is some(flow)
-        and flow.held?.block == parent
+        and flow.held?.spacing.block == parent
         and visit.exit is some((some(span), _))
         and span.bottom_edge.gap == flow.bands.size)
   }
@@ -308,24 +307,15 @@ spec fn has_same_moves(a: Flow, b: Flow) -> Bool {
   a.start == b.start and a.bands == b.bands and a.y == b.y and a.open_gap == b.open_gap
 }
 
-// Dropping a spacing before a block is left, and holding one after it, don't change how it was
-// left.
-proof fn leaves_either_way(
+// Holding a spacing below a block doesn't change how it was left.
+proof fn holding_moves_nothing(
   before: Flow,
-  ended: Flow,
   left: Flow,
   flow: Flow,
   id: BlockId,
   visit: Visit,
   span: Span,
 ) {
-  spec is_blank = before.mark() == visit.start().mark()
-  spec spacing = if is_blank { flow.released(before) } else { [] }
-
-  require has_same_moves(before, ended), has_same_moves(left, flow)
-  require if is_blank { ended.held == before.held } else { ended.held is none }
-  require left.has_left(ended, left.released(ended), id, visit.sizes, visit.gap_above, span)
-
-  claim flow.has_left(before, spacing, id, visit.sizes, visit.gap_above, span)
-  claim is_up_to(before.mark(), flow.mark())
+  require has_same_moves(left, flow), left.has_left(before, id, visit.sizes, visit.gap_above, span)
+  claim flow.has_left(before, id, visit.sizes, visit.gap_above, span)
 }

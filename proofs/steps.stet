@@ -7,7 +7,7 @@ spec fn Walk.follows(
   self,
   before: Walk,
   lane: Int,
-  spacing: [Margin],
+  spacing: Held?,
   added: [Margin],
   gap: Int,
 ) -> Bool {
@@ -19,15 +19,13 @@ spec fn Walk.follows(
 }
 
 // The spacing that one of an earlier walk's flows has released since.
-spec fn Walk.released(self, before: Walk, lane: Int) -> [Margin] {
-  earlier = before.flows.get(lane) else return []
-  flow = @flows.get(lane) else return []
-  flow.released(earlier)
+spec fn Walk.released(self, before: Walk, lane: Int) -> Held? {
+  (try @flows.get(lane)).released(try before.flows.get(lane))
 }
 
 // The same, if this block has just been left. Its own spacing is dropped instead.
-spec fn Walk.released_by(self, before: Walk, visit: Visit) -> [Margin] {
-  if visit.inner_end == visit.start() { @released(before, visit.lane) } else { [] }
+spec fn Walk.released_by(self, before: Walk, visit: Visit) -> Held? {
+  (try @flows.get(visit.lane)).released_by(try before.flows.get(visit.lane), visit.gap_above)
 }
 
 // Whether the flows are an earlier walk's, once they've passed the top of its next stacked block.
@@ -213,14 +211,14 @@ proof fn content_keeps_state(before: Walk, walk: Walk, height: Length, state: St
 }
 
 // What a flow holds once it has left this stacked block.
-spec fn Walk.held_below(self, before: Walk, visit: Visit) -> Margin? {
-  if (try @flows.get(visit.lane)).mark() == visit.start().mark() {
-    return (try before.flows.get(visit.lane)).held
-  }
+spec fn Walk.held_below(self, before: Walk, visit: Visit) -> Held? {
+  flow = try @flows.get(visit.lane)
+  if flow.bands.size == visit.gap_above { return (try before.flows.get(visit.lane)).held }
 
   group = try visit.parent
   size = (try before.visits.get(group)).spacing
-  if size == 0 { none } else { Margin { block: group, side: :spacing, size } }
+  spacing = Margin { block: group, side: :spacing, size }
+  if size == 0 { none } else { Held { spacing, passed: flow.open_gap.margins.size } }
 }
 
 // Whether a walk is an earlier one that has left its innermost block.
@@ -247,10 +245,8 @@ spec fn Walk.has_left(self, before: Walk, id: BlockId) -> Bool {
       visit.align is none
         and @follows(before, visit.lane, @released_by(before, left), own, known.bottom_edge.gap)
         and @flows[visit.lane].held == @held_below(before, left)
-        and (known.spaced_top is none or left.inner_end == visit.start())
         and @flows[visit.lane].has_left(
           before.flows[visit.lane],
-          @released_by(before, left),
           id,
           visit.sizes,
           visit.gap_above,

@@ -64,21 +64,20 @@ fn check_wide_row(width: Size) {
 
 fn check_spacing() {
   list = Style { spacing: 8 }
-  (line, blank) = (Block<Int>.leaf("line", Style {}, 10), Block<Int>.leaf("blank", Style {}, 0))
+  (line, rule) = (Block<Int>.leaf("line", Style {}, 10), Block<Int>.leaf("rule", spaced, 0))
   _ = check("spaced list", Block.group("list", list, List.filled(count, line)), 17_999_992)
 
-  // All the blank blocks lie below one spacing, which only the last line shows to be needed.
-  blanks = Block.group("list", list, [line] + List.filled(count, blank) + [line])
-  if check("spaced blanks", blanks, 28).blocks[2].frame.y != 18 {
-    panic("a blank block should lie below the spacing")
+  // All the empty blocks lie below one spacing, which only the last line shows to be needed.
+  for empty in [Block<Int>.leaf("blank", Style {}, 0), rule] {
+    root = Block.group("list", list, [line] + List.filled(count, empty) + [line])
+    layout = check("spaced {empty.name}s", root, 28)
+    if layout.blocks[2].frame.y != 18 { panic("an empty block should lie below the spacing") }
+    if layout.explain_gap(layout.gap_above(2)).count("spacing") != 1 {
+      panic("the gap should name one spacing")
+    }
   }
 
-  // Here every spacing is in one gap.
-  rules = Block.group("list", list, List.filled(count, Block.leaf("rule", spaced, 0)))
-  layout = check("spaced empty blocks", rules, 8)
-  if layout.explain_gap(layout.gap_above(0)).count("spacing") != count - 1 {
-    panic("the gap should name every spacing")
-  }
+  _ = check("spaced empty blocks", Block.group("list", list, List.filled(count, rule)), 5)
 
   var nest = line
   for _ in 0..count / 2 { nest = Block.group("list", list, [line, nest]) }

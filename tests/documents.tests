@@ -26,7 +26,7 @@ pub fn for_documents(seed: u64, check: fn(Block<Int>, Space)) {
   }
 }
 
-// Gives most blocks a spacing. A third lose their margins, since few are blank otherwise.
+// Gives most blocks a spacing. A third lose their margins, since few empty ones have none.
 fn with_spacings(edit rng: Rng, block: Block<Int>) -> Block<Int> {
   var style = Style { ..block.style, spacing: 5 * rng.below(5) }
   if rng.below(3) == 0 { style.margin = Margins {} }

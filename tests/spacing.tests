@@ -105,7 +105,7 @@ test "a program can tell a spacing from its group's own margins" {
   expect layout.gap_below(id).margins == [Margin { block: id, side: :bottom, size: 8 }]
 }
 
-test "a blank block moves nothing, even as the first or the last in a spaced group" {
+test "an empty block with no margins moves nothing, even as the first or the last in a spaced group" {
   plain = leaf("extra", 0)
   extra = each(
     plain,
@@ -123,7 +123,7 @@ test "a blank block moves nothing, even as the first or the last in a spaced gro
   }
 }
 
-test "blank blocks between two others share their spacing, and lie below it" {
+test "empty blocks between two others share their spacing, and lie below it" {
   inside = group("inside", [leaf("deep", 0)])
   items = [leaf("a", 10, spaced(0, -3)), leaf("blank", 0), inside, leaf("b", 10, spaced(20, 0))]
   layout = page_of([each(list(items), row("row", [column("list", items, Style { spacing: 8 })]))])
@@ -134,7 +134,7 @@ test "blank blocks between two others share their spacing, and lie below it" {
     == ["17 = b's top margin (20) + a's bottom margin (-3), absorbing list's spacing (8)"]
 }
 
-test "there's no spacing beside a blank block that's first or last" {
+test "there's no spacing beside an empty block that's first or last" {
   items = [leaf("first", 0), leaf("a", 10), leaf("last", 0)]
   layout = page_of([group("outer", [list(items), leaf("q", 10)], Style { spacing: 3 })])
   expect tops(layout, ["first", "a", "last", "q"]) == [0, 0, 10, 13]
