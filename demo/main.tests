@@ -11,3 +11,16 @@ test "the demo draws the mail and blames the empty block" {
   expect lines.contains("  | Bo & Co |  12 Harbor Road, Portsmouth\n")
   expect lines.contains("  1 = right's unfilled height\n  1 = address's top margin (1)\n")
 }
+
+// What the demo prints for a document, without the numbers of its lines.
+fn drawn(root: Block<Text>) -> List<Text> {
+  var stdout = FakeStdout.new()
+  layout = lay_out(root, Space { width: page_width }, (text, width) => wrap(text, width).size)
+  with Console = edit stdout { draw(root, layout) }
+  stdout.out.utf8_lossy().lines().map(line => Text(line.last_bytes(max(line.size - 4, 0))))
+}
+
+test "a footer with a negative bottom margin is drawn whole" {
+  raised = Block { ..footer(), style: Style { margin: Margins.vertical(0, -1) } }
+  expect drawn(raised).size == 5 and drawn(raised).last() == "+---------+"
+}

@@ -1,0 +1,37 @@
+// Checks the edges that a viewer sizes its canvas by.
+
+import blockflow { Layout, Margins, Style }
+import ./helpers { frame, leaf, page_of, spaced }
+
+// The left, top, right and bottom edges. So far, a viewer only has the page to go by.
+fn edges(layout: Layout) -> (Int, Int, Int, Int) {
+  root = layout.blocks[0]
+  (0, 0, root.frame.right() + root.margin.right, layout.height)
+}
+
+test "the canvas holds a leaf that a negative margin leaves out of the page's height" {
+  layout = page_of([leaf("a", 40, spaced(0, -8))])
+  expect layout.height == 32 and edges(layout) == (0, 0, 300, 40)
+}
+
+test "the canvas holds a leaf that ends below a later one" {
+  layout = page_of([leaf("a", 100), leaf("b", 10, spaced(-100, 0))])
+  expect layout.height == 10 and edges(layout) == (0, 0, 300, 100)
+}
+
+test "the canvas holds the page's outer margins" {
+  layout = page_of([leaf("a", 10, spaced(0, 20))])
+  expect layout.height == 30 and edges(layout) == (0, 0, 300, 30)
+}
+
+test "the canvas holds what sticks out on any side, and content that overflows" {
+  margin = Margins { top: :fixed(-8), left: :fixed(-5) }
+  layout = page_of([leaf("a", 40, Style { margin, width: :fixed(400), height: :fixed(10) })])
+  expect layout.height == 2 and edges(layout) == (-5, -8, 395, 32)
+}
+
+test "an empty block doesn't stretch the canvas" {
+  layout = page_of([leaf("a", 10), leaf("e", 0, spaced(50, -50)), leaf("b", 10)])
+  expect frame(layout, "e").y == 60
+  expect layout.height == 20 and edges(layout) == (0, 0, 300, 20)
+}
