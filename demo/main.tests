@@ -24,3 +24,20 @@ test "a footer with a negative bottom margin is drawn whole" {
   raised = Block { ..footer(), style: Style { margin: Margins.vertical(0, -1) } }
   expect drawn(raised).size == 5 and drawn(raised).last() == "+---------+"
 }
+
+test "no letter is lost, wherever a paragraph lies and however narrow it is" (
+  top: i8,
+  bottom: i8,
+  left: i8,
+  width: u8,
+  height: u8,
+) {
+  style = Style {
+    margin: Margins { top: :fixed(top), bottom: :fixed(bottom), left: :fixed(left) },
+    width: :fixed(1 + Int(width) % 60),
+    height: :fixed(height % 4),
+  }
+
+  lines = drawn(Block.leaf("text", style, "Greetings from Llanfairpwllgwyngyll"))
+  expect lines.join("").replace(" ", "") == "GreetingsfromLlanfairpwllgwyngyll"
+}

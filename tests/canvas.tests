@@ -1,6 +1,7 @@
 // Checks the edges that a viewer sizes its canvas by.
 
-import blockflow { Layout, Margins, Style }
+import blockflow { Layout, Margins, Rect, Style, lay_out }
+import ./documents { for_documents, measure }
 import ./helpers { frame, leaf, page_of, spaced }
 
 // The left, top, right and bottom edges. So far, a viewer only has the page to go by.
@@ -34,4 +35,24 @@ test "an empty block doesn't stretch the canvas" {
   layout = page_of([leaf("a", 10), leaf("e", 0, spaced(50, -50)), leaf("b", 10)])
   expect frame(layout, "e").y == 60
   expect layout.height == 20 and edges(layout) == (0, 0, 300, 20)
+}
+
+test "the canvas holds the page and all that has a height, and is no larger" (seed: u64) {
+  for_documents(seed, (root, page) => {
+    layout = lay_out(root, page, measure)
+    var shown = layout.blocks.map(block => block.frame)
+    for id, entry in root.in_order() {
+      :leaf(area) = entry.block.content else continue
+      room = layout.blocks[id].content
+      shown.push(Rect { ..room, height: measure(area, room.width) })
+    }
+
+    shown.retain(rect => rect.height > 0)
+    shown.push(Rect { x: 0, y: 0, width: page.width, height: layout.height })
+    (left, top, right, bottom) = edges(layout)
+    expect shown.map(rect => Int(rect.x)).min() == left
+    expect shown.map(rect => Int(rect.y)).min() == top
+    expect shown.map(rect => rect.right()).max() == right
+    expect shown.map(rect => rect.bottom()).max() == bottom
+  })
 }
