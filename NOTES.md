@@ -3,8 +3,8 @@
 ## Rules that must always hold
 1. Merged margins equal the largest positive one plus the most negative one.
 2. Margins never merge through padding or a border.
-3. Inserting an empty block with no margins, padding or border moves nothing else. Adding a column
-   doesn't count as that.
+3. Inserting an empty block with no margins, padding or border moves nothing else, and changes none
+   of the canvas's edges. Adding a column doesn't count as that.
 4. Every gap is explained: what's named for it, spacings included, adds up to exactly the distance
    that I see. There's no gap between two columns of one row, or between the blocks in them.
 5. A block's margins, borders, padding and content fill its parent's width exactly. A row's columns
@@ -17,6 +17,8 @@
 9. Each leaf is measured once, in document order, and time stays nearly in proportion to the number
    of blocks, however wide or deeply nested the rows are.
 10. A spacing changes no block's width, and moves nothing sideways.
+11. No frame that has a height, and no leaf's content, lies outside the canvas's four edges, and
+    they're no further out than that and the page need.
 
 ## Other rules
 Where nothing else is said, stacked blocks follow CSS 2.1's normal flow.

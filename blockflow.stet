@@ -5,6 +5,7 @@ pub module
 
 must only panic explicitly
 
+import ./canvas
 import ./exact/document { has_outline, opens_as_before }
 import ./exact/outline { has_column, outline }
 import ./exact/refusal { is_start_of, is_too_large, shows_too_large }
@@ -21,6 +22,7 @@ import ./widths { ColumnTooLarge }
 pub const max_length = units.max_length
 pub type Length = units.Length
 pub type Offset = units.Offset
+pub type Reach = units.Reach
 pub type BlockId = units.BlockId
 
 // What goes in.
@@ -46,6 +48,7 @@ pub type SignedPercent = style.SignedPercent
 pub type Layout = page.Layout
 pub type Placed = page.Placed
 pub type Rect = page.Rect
+pub type Canvas = canvas.Canvas
 pub type UsedMargins = sizing.UsedMargins
 pub type Gap = gap.Gap
 pub type Margin = gap.Margin

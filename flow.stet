@@ -18,7 +18,7 @@ import ./exact/shape { is_in_range }
 import ./gap { Gap, Margin, Side, highest, inserted, lowest, merged_size, named }
 import ./sizing { Sizes }
 import ./style { Align }
-import ./units { BlockId, Length, Offset, TooLarge, max_length, to_length, to_offset }
+import ./units { BlockId, Length, Offset, Reach, TooLarge, to_length, to_offset }
 
 // What takes up a stretch of the page. `spare` is the part of a block's height that its content
 // doesn't fill, and is negative if the content overflows. `cut_off` takes back the part of the gap
@@ -82,9 +82,6 @@ fn Band.end_of(self, part: Gap) -> Offset {
 // Where a block's top or bottom edge lies: in the gap whose band has this position, after that many
 // of its margins. Only an empty block can have margins of one gap on both sides of an edge.
 pub data Edge { gap: Size, passed: Size }
-
-// A position with a gap added to it.
-pub type Reach = Int where -2 * max_length <= it <= 2 * max_length
 
 // Where a block came to lie. The top of an empty block isn't held to the limit on lengths yet,
 // since it may still move to its parent's. If a spacing was being held above it, `spaced_top` is

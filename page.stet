@@ -4,6 +4,7 @@ must only panic explicitly
 
 part exact/layout, proofs/route, route
 
+import ./canvas { Canvas }
 import ./exact/document { Item, Spot, end_of, exit_of, foot_of, is_nested, opened, spot_of }
 import ./exact/outline { is_parent, is_seated }
 import ./flow { Band, Edge, Flow, is_path }
@@ -56,8 +57,12 @@ pub type Layout {
   pub readonly blocks: List<Placed>,
 
   // How far down the page the document reaches, with its outer margins. Content that overflows a
-  // block's height doesn't count.
+  // block's height doesn't count, and negative margins take from it, so draw within `canvas`.
   pub readonly height: Length,
+
+  // The smallest rectangle that holds the page, every frame that has a height, and each leaf's
+  // content, even where that overflows.
+  pub readonly canvas: Canvas,
 
   links: List<Links>,
 
@@ -74,6 +79,8 @@ pub type Layout {
   claim every key, column in @tallest { key.0 < column < @lanes.size }
 
 internal fn Layout.new(
+  width: Length,
+  measured: [Length],
   take blocks: List<Placed>,
   take links: List<Links>,
   take lanes: List<Lane>,
@@ -81,8 +88,11 @@ internal fn Layout.new(
   items: ProofOnly<List<Item>>,
 ) -> Layout {
   proved require lanes.size > 0 and every key, column in tallest { key.0 < column < lanes.size }
+  proved require measured.size == blocks.size
 
-  Layout { blocks, height: max(lanes[0].flow.y, 0), links, lanes, tallest, items }
+  height = max(lanes[0].flow.y, 0)
+  canvas = Canvas.around(Rect { x: 0, y: 0, width, height }, blocks, measured)
+  Layout { blocks, height, canvas, links, lanes, tallest, items }
 }
 
 // Returns the first block that has this name.

@@ -11,6 +11,9 @@ pub type Length = Int where 0 <= it <= max_length
 // A margin or a position, which may be negative.
 pub type Offset = Int where -max_length <= it <= max_length
 
+// A position with a gap or a size added to it.
+pub type Reach = Int where -2 * max_length <= it <= 2 * max_length
+
 // A block's position in the document, counting from 0 for the root, with each block before its
 // children.
 pub type BlockId = Size

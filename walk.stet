@@ -75,6 +75,9 @@ pub type Walk {
   rows: Map<BlockId, Row> = Map(),
   open: List<BlockId> = [],
 
+  // The height that was measured for each block, which is 0 unless it's a leaf.
+  measured: List<Length> = [],
+
   // The document so far, for claims.
   pub readonly items: ProofOnly<List<Item>> = proof_only([]),
 
@@ -152,6 +155,7 @@ internal fn Walk.enter(
 
   width = visit.sizes.width
   @visits.push(visit)
+  @measured.push(0)
   @open.push(id)
   @items = proof_only(@items + [item])
   proof enter_keeps_valid(before, self, item)
@@ -233,6 +237,7 @@ internal fn Walk.add_content(edit self, leaf: BlockId, measured: Int) fails Layo
   if measured < 0 { fail @error(leaf, :negative_height(measured)) }
   height = Length.of(measured) else fail @error(leaf, :too_large)
   @flow(@visit(leaf).lane).add_content(leaf, height) catch _ { fail @error(leaf, :too_large) }
+  @measured[leaf] = height
   @items = proof_only(items)
   proof content_keeps_valid(old self, self, height)
 }
@@ -339,7 +344,7 @@ internal fn Walk.finish(take self) -> Layout fails LayoutError {
 
   spec whole = sheet
   Sheet { blocks, links, lanes, tallest } = take sheet
-  layout = Layout.new(blocks, links, lanes, tallest, proof_only(items))
+  layout = Layout.new(@page.width, @measured, blocks, links, lanes, tallest, proof_only(items))
   proof {
     finish_keeps_edges(whole, settled, layout)
     finish_keeps_margins(whole, settled, layout)

@@ -1,6 +1,8 @@
 // Lays out a short mail in a terminal's cells, draws it, and says where its gaps came from.
 
-import blockflow { Block, Column, Layout, Margins, Padding, Rect, Sides, Space, Style, lay_out }
+import blockflow {
+  Block, Canvas, Column, Layout, Margins, Padding, Rect, Sides, Space, Style, lay_out,
+}
 
 const page_width = 48
 
@@ -46,50 +48,59 @@ fn mail() -> Block<Text> {
   ])
 }
 
-// Breaks ASCII text at spaces. A word that's wider than a line sticks out.
+// Breaks ASCII text at spaces, and inside a word that's wider than a line.
 fn wrap(text: Str, width: Int) -> List<Text> {
   var lines = List<Text>()
+  if width == 0 { return lines }
   for word in text.words() {
     if edit lines.last() is some(line) and line.size + 1 + word.size <= width {
       line.add(" {word}")
     } else {
-      lines.push(word)
+      for part in word.bytes.chunks(width) { lines.push(part.utf8_lossy()) }
     }
   }
 
   lines
 }
 
-fn draw_border(edit rows: List<List<u8>>, frame: Rect) {
+// A cell for each point of a canvas, which may start above the page or to the left of it.
+type Screen { canvas: Canvas, rows: List<List<u8>> }
+
+fn Screen.new(canvas: Canvas) -> Screen {
+  Screen { canvas, rows: List.filled(canvas.height(), List.filled(canvas.width(), u8(' '))) }
+}
+
+fn Screen.write(edit self, x: Int, y: Int, text: Str) {
+  for at, byte in text.bytes { @rows[y - @canvas.top][x - @canvas.left + at] = byte }
+}
+
+fn Screen.draw_border(edit self, frame: Rect) {
+  if frame.width == 0 { return }
   for y in frame.y..frame.bottom() {
     is_end = y == frame.y or y == frame.bottom() - 1
-    if is_end { write(edit rows, frame.x, y, "-".repeat(frame.width)) }
+    if is_end { @write(frame.x, y, "-".repeat(frame.width)) }
     for x in [frame.x, frame.right() - 1] {
-      write(edit rows, x, y, if is_end { "+" } else { "|" })
+      @write(x, y, if is_end { "+" } else { "|" })
     }
   }
 }
 
-fn write(edit rows: List<List<u8>>, x: Int, y: Int, text: Str) {
-  for at, byte in text.bytes { rows[y][x + at] = byte }
-}
-
 fn draw(root: Block<Text>, layout: Layout) {
-  var rows = List.filled(layout.height, List.filled(page_width, u8(' ')))
+  var screen = Screen.new(layout.canvas)
 
   // The layout lists its blocks in the same order as `in_order` does.
   for id, entry in root.in_order() {
     placed = layout.blocks[id]
-    if placed.border.top > 0 { draw_border(edit rows, placed.frame) }
+    if placed.border.top > 0 { screen.draw_border(placed.frame) }
     if entry.block.content is :leaf(text) {
       for at, line in wrap(text, placed.content.width) {
-        write(edit rows, placed.content.x, placed.content.y + at, line)
+        screen.write(placed.content.x, placed.content.y + at, line)
       }
     }
   }
 
-  for y, row in rows {
-    Console.print("{"{y}".pad_start(2)}  {row.utf8_lossy()}".trim_end())
+  for at, row in screen.rows {
+    Console.print("{"{layout.canvas.top + at}".pad_start(2)}  {row.utf8_lossy()}".trim_end())
   }
 }
 

@@ -12,12 +12,12 @@ test "the demo draws the mail and blames the empty block" {
   expect lines.contains("  1 = right's unfilled height\n  1 = address's top margin (1)\n")
 }
 
-// What the demo prints for a document, without the numbers of its lines.
+// What the demo prints for a document, without the numbers of its lines or their indents.
 fn drawn(root: Block<Text>) -> List<Text> {
   var stdout = FakeStdout.new()
   layout = lay_out(root, Space { width: page_width }, (text, width) => wrap(text, width).size)
   with Console = edit stdout { draw(root, layout) }
-  stdout.out.utf8_lossy().lines().map(line => Text(line.last_bytes(max(line.size - 4, 0))))
+  stdout.out.utf8_lossy().lines().map(line => Text(line.trim_start().cut(' ').1?.trim() else ""))
 }
 
 test "a footer with a negative bottom margin is drawn whole" {
@@ -40,4 +40,9 @@ test "no letter is lost, wherever a paragraph lies and however narrow it is" (
 
   lines = drawn(Block.leaf("text", style, "Greetings from Llanfairpwllgwyngyll"))
   expect lines.join("").replace(" ", "") == "GreetingsfromLlanfairpwllgwyngyll"
+}
+
+test "a block with no width has no room for its border or its text" {
+  expect drawn(Block.leaf("text", Style { border: Sides { top: 1 }, width: :fixed(0) }, "Bo"))
+    == [""]
 }

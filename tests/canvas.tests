@@ -1,13 +1,12 @@
 // Checks the edges that a viewer sizes its canvas by.
 
-import blockflow { Layout, Margins, Rect, Style, lay_out }
+import blockflow { Canvas, Layout, Margins, Rect, Style, lay_out, max_length }
 import ./documents { for_documents, measure }
 import ./helpers { frame, leaf, page_of, spaced }
 
-// The left, top, right and bottom edges. So far, a viewer only has the page to go by.
 fn edges(layout: Layout) -> (Int, Int, Int, Int) {
-  root = layout.blocks[0]
-  (0, 0, root.frame.right() + root.margin.right, layout.height)
+  Canvas { left, top, right, bottom } = layout.canvas
+  (left, top, right, bottom)
 }
 
 test "the canvas holds a leaf that a negative margin leaves out of the page's height" {
@@ -29,12 +28,18 @@ test "the canvas holds what sticks out on any side, and content that overflows" 
   margin = Margins { top: :fixed(-8), left: :fixed(-5) }
   layout = page_of([leaf("a", 40, Style { margin, width: :fixed(400), height: :fixed(10) })])
   expect layout.height == 2 and edges(layout) == (-5, -8, 395, 32)
+  expect layout.canvas.width() == 400 and layout.canvas.height() == 40
 }
 
 test "an empty block doesn't stretch the canvas" {
   layout = page_of([leaf("a", 10), leaf("e", 0, spaced(50, -50)), leaf("b", 10)])
   expect frame(layout, "e").y == 60
   expect layout.height == 20 and edges(layout) == (0, 0, 300, 20)
+}
+
+test "the canvas can reach past the limit on lengths" {
+  far = Style { margin: Margins { left: :fixed(max_length) }, width: :fixed(max_length) }
+  expect edges(page_of([leaf("a", 10, far)], max_length)) == (0, 0, 2 * max_length, 10)
 }
 
 test "the canvas holds the page and all that has a height, and is no larger" (seed: u64) {

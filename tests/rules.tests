@@ -100,6 +100,7 @@ test "inserting an empty block anywhere moves nothing else" (seed: u64, kind: u8
     for changed in insertions(root, extra) {
       after = lay_out(changed, page, measure)
       expect rectangles(after) == rectangles(before) and after.height == before.height
+      expect after.canvas == before.canvas
     }
   })
 }
