@@ -529,3 +529,12 @@ pub fn never_crashes(root: Block<List<Int>>, page: Space) -> Layout {
 
   lay_out(root, page, (heights, width) => heights.get(width) else 0)
 }
+
+// Rule 7, for a program that compares a document with the last one. Running out of stack is a
+// panic too.
+pub fn comparing_never_crashes(root: Block<Int>, other: Block<Int>) -> Bool {
+  claim terminates
+  claim never panics
+
+  root.equals(other)
+}

@@ -45,6 +45,13 @@ pub fn Column.new(
   Column { block: Block.group(name, style, children), align }
 }
 
+// Whether two documents are equal.
+pub fn Block.equals<Leaf: Owned + Equal>(self, other: Block<Leaf>) -> Bool {
+  claim result == (self == other)
+
+  self == other
+}
+
 // A column's position in its row, and where it sets its content.
 pub data Seat { index: Size, align: Align }
 

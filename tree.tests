@@ -18,3 +18,39 @@ test "a row is followed by each column and what it holds" {
   expect entries.map(entry => entry.seat)
     == [none, Seat { index: 0, align: :top }, none, Seat { index: 1, align: :bottom }]
 }
+
+// Documents that each differ from another in just one way, at the top or further down.
+fn variants() -> List<Block<Int>> {
+  (plain, wide) = (Style {}, Style { width: :fixed(1) })
+  a = leaf("a")
+  inner: List<Block<Int>> = [
+    a,
+    leaf("b"),
+    Block.leaf("a", wide, 0),
+    Block.leaf("a", plain, 1),
+    Block.group("a", plain, []),
+    Block.group("a", plain, [a]),
+    Block.group("a", plain, [a, a]),
+    Block.group("a", plain, [a, leaf("b")]),
+    Block.group("a", plain, [Block.group("a", plain, [a])]),
+    Block.row("a", plain, []),
+    Block.row("a", plain, [Column.new("a", plain, [])]),
+    Block.row("a", plain, [Column.new("b", plain, [])]),
+    Block.row("a", plain, [Column.new("a", wide, [])]),
+    Block.row("a", plain, [Column.new("a", plain, [], :bottom)]),
+    Block.row("a", plain, [Column.new("a", plain, [a])]),
+    Block.row("a", plain, [Column.new("a", plain, []), Column.new("a", plain, [])]),
+  ]
+
+  inner + inner.map(block => Block.row("row", plain, [Column.new("A", plain, [a, block, a])]))
+}
+
+test "documents are equal only if nothing in them differs" {
+  for at, document in variants() {
+    for other_at, other in variants() { expect document.equals(other) == (at == other_at) }
+  }
+}
+
+test "comparing gives the same answers as ==" (a: Block<F64>, b: Block<F64>) {
+  expect a.equals(b) == (a == b) and a.equals(copy a) == (a == copy a)
+}

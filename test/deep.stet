@@ -21,8 +21,8 @@ fn rows(depth: Int, height: Int) -> Block<Int> {
 // `nest` builds a document around one leaf of this height.
 fn check(shape: Str, nest: fn(Int) -> Block<Int>) {
   document = nest(10)
-  if document != nest(10) { panic("documents that are built alike should be equal") }
-  if document == nest(11) { panic("documents whose leaves differ shouldn't be equal") }
+  if not document.equals(nest(10)) { panic("documents that are built alike should be equal") }
+  if document.equals(nest(11)) { panic("documents whose leaves differ shouldn't be equal") }
   Console.print("compared {shape}")
 }
 
