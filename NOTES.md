@@ -12,7 +12,7 @@
 6. A block is never smaller than its minimum, nor larger than its maximum unless the minimum is
    larger still.
 7. No document crashes my program, however deep or large it is. It's laid out, or I get an error
-   that names the block.
+   that names the block. Comparing two with `equals` always gives an answer.
 8. No content changes any column's width.
 9. Each leaf is measured once, in document order, and time stays nearly in proportion to the number
    of blocks, however wide or deeply nested the rows are.

@@ -45,11 +45,43 @@ pub fn Column.new(
   Column { block: Block.group(name, style, children), align }
 }
 
-// Whether two documents are equal.
+// Gives the same answer as `==`, which recurses, and so runs out of stack on deep documents.
 pub fn Block.equals<Leaf: Owned + Equal>(self, other: Block<Leaf>) -> Bool {
   claim result == (self == other)
 
-  self == other
+  // The pairs from `next` on are still to be compared.
+  var pairs: List<Pair<Leaf>> = [Pair { a: self, b: other }], next: Size = 0
+  while pairs.get(next) is some(Pair { a, b }) {
+    invariant next <= pairs.size and (self == other) == are_equal(pairs[next..])
+    decreases Size.max_items() - next
+
+    next += 1
+    if a.name != b.name or a.style != b.style { return false }
+    match a.content {
+      :leaf(leaf) => if not (b.content is :leaf(its) and leaf == its) { return false }
+      :children(children) => {
+        :children(others) = b.content else return false
+        if children.size != others.size { return false }
+        for at, child in children { pairs.push(Pair { a: child, b: others[at] }) }
+      }
+      :columns(columns) => {
+        :columns(others) = b.content else return false
+        if columns.size != others.size { return false }
+        for at, column in columns {
+          if column.align != others[at].align { return false }
+          pairs.push(Pair { a: column.block, b: others[at].block })
+        }
+      }
+    }
+  }
+
+  true
+}
+
+data Pair<Leaf: Owned> { a: read Block<Leaf>, b: read Block<Leaf> }
+
+spec fn are_equal<Leaf: Owned + Equal>(pairs: [Pair<Leaf>]) -> Bool {
+  every pair in pairs { pair.a == pair.b }
 }
 
 // A column's position in its row, and where it sets its content.
