@@ -4,7 +4,7 @@ import blockflow {
   Block, Layout, LayoutError, Margins, Offset, Padding, Sides, Space, Style, lay_out, max_length,
 }
 import ./documents { for_documents, measure }
-import ./helpers { body, frame, group, leaf, spaced }
+import ./helpers { body, column, frame, group, id_of, leaf, page_of, reasons, row, spaced, tops }
 
 expect max_length == 1_000_000_000_000_000
 
@@ -56,6 +56,71 @@ test "an empty block that does lie beyond the limit is named" {
     problem: :too_large,
     ..,
   }
+}
+
+fn distance(layout: Layout, upper: Str, lower: Str) -> Int? {
+  (try layout.between(id_of(layout, upper), id_of(layout, lower))).sum(band => band.size())
+}
+
+test "an empty block with no style can lie between margins that cancel beyond the limit" {
+  (empty, b) = (group("empty", []), leaf("b", 10, spaced(-max_length, 0)))
+  layout = page_of(
+    each(
+      [leaf("a", 10, spaced(0, max_length)), empty, b],
+      [group("list", [leaf("a", 10), empty, b], Style { spacing: max_length })],
+    )
+  )
+
+  expect tops(layout, ["empty", "b"]) == [10, 10] and layout.height == 20
+  expect distance(layout, "a", "empty") == 0 and distance(layout, "empty", "b") == 0
+  expect (try reasons(layout, "empty", "b")) == try reasons(layout, "a", "b")
+}
+
+test "the same goes for the limit above the page" {
+  a = leaf("a", 10, spaced(-20, -max_length))
+  layout = page_of([a, group("empty", []), leaf("b", 10, spaced(max_length, 0))])
+  expect tops(layout, ["a", "empty", "b"]) == [-20, -10, -10]
+}
+
+test "such a block lies after as many of the margins above it as leave it within the limit" {
+  layout = page_of([
+    group("outer", [leaf("a", 10, spaced(0, 5)), group("near", [])], spaced(0, max_length)),
+    group("far", [leaf("inside", 0)]),
+    leaf("back", 0, spaced(-30, 0)),
+    group("own", []),
+    leaf("b", 10, spaced(-max_length, 0)),
+  ])
+
+  expect tops(layout, ["near", "far", "inside", "own"]) == [15, 15, 15, max_length - 20]
+  expect distance(layout, "near", "far") == 0
+  expect distance(layout, "far", "own") == max_length - 35
+}
+
+test "in a column, such a block is judged by where it lies on the page" {
+  blocks = [
+    leaf("a", 10, spaced(0, max_length)),
+    group("empty", []),
+    leaf("b", 10, spaced(-max_length, 0)),
+  ]
+  expect frame(page_of([row("row", [column("A", blocks)])]), "empty").y == 10
+  raised = row("row", [column("A", blocks)], spaced(-10, 0))
+  expect frame(page_of([raised]), "empty").y == max_length
+}
+
+test "an empty block that has a margin on it or inside it still has to lie within the limit" {
+  expect page_of([
+    leaf("a", 10),
+    leaf("e", 0, spaced(max_length, 0)),
+    leaf("b", 10),
+  ]) fails LayoutError { problem: :too_large, .. }
+
+  e = each(
+    leaf("e", 0, spaced(1, 0)),
+    leaf("e", 0, spaced(0, 1)),
+    group("e", [leaf("", 0, spaced(0, 1))]),
+  )
+  (a, b) = (leaf("a", 10, spaced(0, max_length)), leaf("b", 10, spaced(-max_length, 0)))
+  expect page_of([a, e, b]) fails LayoutError { name: "e", problem: :too_large, .. }
 }
 
 test "the block that's named is the one whose own size or position is too large" {
