@@ -3,7 +3,7 @@
 
 import blockflow {
   Align, Block, Column, Content, Extent, Length, MarginSize, Margins, Padding, PaddingSize, Sides,
-  SignedPercent, Space, Style,
+  SignedPercent, Space, Style, max_length,
 }
 import random { Rng }
 
@@ -40,6 +40,38 @@ fn with_spacings(edit rng: Rng, block: Block<Int>) -> Block<Int> {
   }
 
   Block { name: block.name, style, content }
+}
+
+// The same, with margins and spacings about as large as the limit. They mostly come in pairs that
+// cancel, so that many of the documents can still be laid out.
+pub fn for_extreme_documents(seed: u64, check: fn(Block<Int>, Space)) {
+  var rng = random.new(seed)
+  for_documents(seed, (root, page) => check(with_extremes(edit rng, root), page))
+}
+
+fn with_extremes(edit rng: Rng, block: Block<Int>) -> Block<Int> {
+  match block.content {
+    :leaf(_) => block
+    :columns(columns) => Block.row("", block.style, columns.map(column => Column {
+      ..column,
+      block: with_extremes(edit rng, column.block),
+    }))
+    :children(children) => {
+      var style = block.style, blocks = children.map(child => with_extremes(edit rng, child))
+      if rng.below(8) == 0 { style.spacing = max_length }
+      for at in 1..blocks.size {
+        size = (max_length - 5 * rng.below(4)) * (rng.below(3) - 1)
+        if style.spacing == max_length {
+          blocks[at].style.margin.top = :fixed(-max_length)
+        } else if size != 0 {
+          blocks[at - 1].style.margin.bottom = :fixed(size)
+          blocks[at].style.margin.top = :fixed(-size)
+        }
+      }
+
+      Block.group("", style, blocks)
+    }
+  }
 }
 
 fn random_block(edit rng: Rng, levels: Int, has_rows: Bool) -> Block<Int> {

@@ -4,7 +4,7 @@ import blockflow {
   Band, Block, BlockId, Cause, Column, Content, Gap, Placed, Layout, LayoutError, Length, Margin,
   Rect, Side, Space, Style, lay_out,
 }
-import ./documents { for_documents, measure }
+import ./documents { for_documents, for_extreme_documents, measure }
 import ./helpers { insertions, merged, rectangles }
 
 fn is_inside(layout: Layout, block: BlockId, outer: BlockId) -> Bool {
@@ -153,6 +153,45 @@ test "what's named for a gap adds up to the distance between the rectangles" (se
     seed,
     (root, page) => expect_gaps_add_up(lay_out(root, page, measure), columns_of(root)),
   )
+}
+
+// The same document, with `extra` in every place where it could go.
+fn stuffed(root: Block<Int>, extra: Block<Int>) -> Block<Int> {
+  content: Content<Int> = match root.content {
+    :leaf(area) => :leaf(area)
+    :children(children) =>
+      :children([extra] + children.flat_map(child => [stuffed(child, extra), extra]))
+    :columns(columns) =>
+      :columns(columns.map(column => Column { ..column, block: stuffed(column.block, extra) }))
+  }
+
+  Block { ..root, content }
+}
+
+test "inserting empty blocks never gets a document refused, even at the limit" (
+  seed: u64,
+  kind: u8,
+) {
+  for_extreme_documents(seed, (root, page) => {
+    before = lay_out(root, page, measure) catch LayoutError(_) { return }
+
+    // The first ones don't move the document, and the second ones don't move the first.
+    once = stuffed(root, Block.group("first", Style {}, []))
+    middle = lay_out(once, page, measure)
+    expect middle.blocks.filter(block => block.name != "first").map(block => block.frame)
+      == before.blocks.map(block => block.frame)
+
+    after = lay_out(stuffed(once, empty_blocks()[kind % 4]), page, measure)
+    expect rectangles(after) == rectangles(middle)
+    expect after.height == before.height and after.canvas == before.canvas
+
+    for upper, above in middle.blocks {
+      for lower, below in middle.blocks {
+        bands = middle.between(upper, lower) else continue
+        expect_path(bands, above.frame.bottom(), below.frame.y)
+      }
+    }
+  })
 }
 
 // The total that the page's bands put down to one cause.
