@@ -79,6 +79,22 @@ fn Band.end_of(self, part: Gap) -> Offset {
   Offset.of(@top + part.size()) else panic("a gap is only divided where a block lies")
 }
 
+// A point in a gap that's within the limit on lengths, after `passed` of its margins.
+pub data Ledge { passed: Size, y: Offset }
+
+// For each number of a gap's margins, the last ledge that comes after no more than that many.
+internal fn Band.ledges(self) -> List<Ledge> {
+  var ledge = Ledge { passed: 0, y: @top }, part = Gap.new()
+  var ledges: List<Ledge> = [ledge]
+  for margin in @gap().margins {
+    part.add(margin)
+    if Offset.of(@top + part.size()) is some(y) { ledge = Ledge { passed: part.margins.size, y } }
+    ledges.push(ledge)
+  }
+
+  ledges
+}
+
 // Where a block's top or bottom edge lies: in the gap whose band has this position, after that many
 // of its margins. Only an empty block can have margins of one gap on both sides of an edge.
 pub data Edge { gap: Size, passed: Size }

@@ -8,6 +8,10 @@ data Sheet {
   links: List<Links> = [],
   lanes: List<Lane>,
   tallest: Map<(Size, Size), Size> = Map(),
+
+  // The ledges of each gap that needed them, by its lane and its band, since it may have many
+  // blocks.
+  ledges: Map<(Size, Size), List<Ledge>> = Map(),
 }
 
 fn Sheet.placed(self, id: BlockId) -> read Placed {
@@ -20,6 +24,15 @@ fn Sheet.links_of(self, id: BlockId) -> Links {
 
 fn Sheet.lane(self, lane: Size) -> read Lane {
   @lanes.get(lane) else panic("a column comes before the blocks in it")
+}
+
+// The last point in a gap that's within the limit, and comes no later than this edge. Any other
+// would put some blocks' edges out of order, and leave no bands to lead from one to the next.
+fn Sheet.ledge_above(edit self, lane: Size, edge: Edge) -> (Offset, Edge) {
+  band = @lane(lane).flow.bands.get(edge.gap) else panic("every gap was closed")
+  ledges = @ledges.get_or_insert_by((lane, edge.gap), () => band.ledges())
+  Ledge { passed, y } = ledges.get(edge.passed) else panic("an edge is in its gap")
+  (y, Edge { ..edge, passed })
 }
 
 // `group_end` is its parent's `inner_end`.
@@ -41,22 +54,21 @@ fn Sheet.add_stacked(edit self, visit: Visit, group_end: Edge, walk: ProofOnly<W
   some((some(noted), end)) = visit.exit else panic("every block has been left")
   span = noted.settle(group_end)
   lane = @lane(visit.lane)
-  own_edge = lane.edge(span.top_edge)
+  (own_edge, own_bottom) = (lane.edge(span.top_edge), lane.edge(span.bottom_edge))
 
   // A block whose top margin merged with its parent's starts where the parent does. If it's empty,
   // the flow had left it before that was known.
   (top, top_edge) = if visit.parent is some(parent) and @links_of(parent).top.gap == own_edge.gap {
     (@placed(parent).frame.y, @links_of(parent).top)
+  } else if Offset.of(lane.origin + span.top) is some(y) {
+    (y, own_edge)
   } else {
-    (to_offset(lane.origin + span.top), own_edge)
+    // Inserting a blank block mustn't get a document refused.
+    if not visit.is_blank(span) { fail TooLarge {} }
+    @ledge_above(visit.lane, own_edge)
   }
 
-  bottom_edge = if span.bottom_edge == span.top_edge {
-    top_edge
-  } else {
-    lane.edge(span.bottom_edge)
-  }
-
+  bottom_edge = if span.bottom_edge == span.top_edge { top_edge } else { own_bottom }
   @blocks.push(place(visit, top, span.content_height))
   @links.push(Links { lane: visit.lane, top: top_edge, bottom: bottom_edge, end })
   proof stacked_keeps_sheet(old self, self, walk)

@@ -12,7 +12,7 @@ import ./exact/document {
 }
 import ./exact/outline { is_parent, is_seated }
 import ./exact/division { Division }
-import ./flow { Bay, Edge, Flow, Held, Passage, Span }
+import ./flow { Bay, Edge, Flow, Held, Ledge, Passage, Span }
 import ./gap { Margin, Side, holds, named }
 import ./page {
   Fork, Lane, Layout, Links, Placed, Rect, Stop, is_followed, is_forked, is_linked, is_placed,
@@ -63,6 +63,11 @@ type Visit {
 }
 
 fn Visit.start(self) -> Edge { Edge { gap: @gap_above, passed: @margins_above } }
+
+// Whether a block that has been left is empty, with no top or bottom margin on it or inside it.
+fn Visit.is_blank(self, span: Span) -> Bool {
+  span.bottom_edge.gap == @gap_above and @inner_end == @start() and @sizes.margin.bottom == 0
+}
 
 // `open` has the blocks that haven't been left, with the innermost last.
 pub type Walk {
@@ -343,7 +348,7 @@ internal fn Walk.finish(take self) -> Layout fails LayoutError {
   }
 
   spec whole = sheet
-  Sheet { blocks, links, lanes, tallest } = take sheet
+  Sheet { blocks, links, lanes, tallest, .. } = take sheet
   layout = Layout.new(@page.width, @measured, blocks, links, lanes, tallest, proof_only(items))
   proof {
     finish_keeps_edges(whole, settled, layout)

@@ -1,7 +1,9 @@
 // Lays out documents of up to a million blocks, in the shapes that could be slow or exhaust the
 // stack.
 
-import blockflow { Block, Column, Layout, Length, Margins, Padding, Space, Style, lay_out }
+import blockflow {
+  Block, Column, Layout, Length, Margins, Padding, Space, Style, lay_out, max_length,
+}
 
 const count = 1_000_000
 const spaced = Style { margin: Margins.vertical(3, 5) }
@@ -69,8 +71,9 @@ fn check_spacing() {
 
   // All the empty blocks lie below one spacing, which only the last line shows to be needed.
   for empty in [Block<Int>.leaf("blank", Style {}, 0), rule] {
-    root = Block.group("list", list, [line] + List.filled(count, empty) + [line])
-    layout = check("spaced {empty.name}s", root, 28)
+    var blocks = List.filled(count + 2, empty)
+    (blocks[0], blocks[count + 1]) = (copy line, copy line)
+    layout = check("spaced {empty.name}s", Block.group("list", list, blocks), 28)
     if layout.blocks[2].frame.y != 18 { panic("an empty block should lie below the spacing") }
     if layout.explain_gap(layout.gap_above(2)).count("spacing") != 1 {
       panic("the gap should name one spacing")
@@ -84,6 +87,20 @@ fn check_spacing() {
   _ = check("nested lists", nest, 10 + 9 * count)
 }
 
+// Every blank block would be beyond the limit, and half a million margins are above each in its
+// gap.
+fn check_blanks_at_the_limit() {
+  var upper = Block.leaf("line", Style {}, 10)
+  far = Style { margin: Margins.vertical(0, max_length) }
+  for _ in 0..count / 2 { upper = Block.group("quote", far, [upper]) }
+  blanks = List.filled(count / 2, Block<Int>.leaf("blank", Style {}, 0))
+  lower = Block.leaf("line", Style { margin: Margins.vertical(-max_length, 0) }, 10)
+  root = Block.group("body", Style {}, [upper] + blanks + [lower])
+  if check("blanks at the limit", root, 20).blocks.any(block => block.frame.y > 10) {
+    panic("each blank block should lie above the margins")
+  }
+}
+
 fn main() {
   check_nested_rows(100_000)
   check_wide_row(100_000)
@@ -92,6 +109,7 @@ fn main() {
 
   _ = check("paragraphs", siblings(10), 3 + 15 * count)
   check_spacing()
+  check_blanks_at_the_limit()
   _ = check("nested margins", nested(spaced), 18)
   _ = check("nested padding", nested(Style { ..spaced, padding: Padding.all(1) }), 10 + 10 * count)
 

@@ -2,13 +2,27 @@
 // blocks, ties and long runs of touching margins are common.
 
 import blockflow {
-  Align, Block, Column, Content, Extent, Length, MarginSize, Margins, Padding, PaddingSize, Sides,
-  SignedPercent, Space, Style, max_length,
+  Align, Block, Column, Content, Extent, Layout, Length, MarginSize, Margins, Padding, PaddingSize,
+  Sides, SignedPercent, Space, Style, max_length,
 }
 import random { Rng }
 
 // A leaf is an area of text, which gets taller as it gets narrower.
 pub fn measure(area: Int, width: Length) -> Int { area.ceil_div(max(width, 1)) }
+
+// Whether each block is empty: neither it nor anything in it has a height, or content that has one.
+pub fn emptiness(root: Block<Int>, layout: Layout) -> List<Bool> {
+  var is_empty = layout.blocks.map(block => block.frame.height == 0)
+  for id, entry in reverse root.in_order() {
+    if entry.block.content is :leaf(area) and measure(area, layout.blocks[id].content.width) > 0 {
+      is_empty[id] = false
+    }
+
+    if not is_empty[id] and entry.parent is some(parent) { is_empty[parent] = false }
+  }
+
+  is_empty
+}
 
 // Calls `check` with many documents, each with its page. The first half have no rows, and every
 // other one is checked again with spacings.

@@ -1,9 +1,10 @@
 // Checks that a document is only refused if something in it really is too large.
 
 import blockflow {
-  Block, Layout, LayoutError, Margins, Offset, Padding, Sides, Space, Style, lay_out, max_length,
+  Block, BlockId, Column, Layout, LayoutError, Margins, Offset, Padding, Sides, Space, Style,
+  lay_out, max_length,
 }
-import ./documents { for_documents, measure }
+import ./documents { emptiness, for_documents, measure }
 import ./helpers { body, column, frame, group, id_of, leaf, page_of, reasons, row, spaced, tops }
 
 expect max_length == 1_000_000_000_000_000
@@ -123,6 +124,16 @@ test "an empty block that has a margin on it or inside it still has to lie withi
   expect page_of([a, e, b]) fails LayoutError { name: "e", problem: :too_large, .. }
 }
 
+test "an empty row's columns still have to start within the limit" {
+  far = Style { margin: Margins { left: :fixed(max_length) }, width: :fixed(2) }
+  expect page_of([group("far", [row("row", [column("A")])], far)]) succeeds
+  expect page_of([group("far", [row("row", [column("A"), column("B")])], far)]) fails LayoutError {
+    name: "B",
+    problem: :too_large,
+    ..,
+  }
+}
+
 test "the block that's named is the one whose own size or position is too large" {
   far = Style { margin: Margins { left: :fixed(max_length) } }
   expect body([group("outer", [leaf("a", 1), leaf("inner", 1, far)], far)]) fails LayoutError {
@@ -176,18 +187,68 @@ fn positions_in(root: Block<Int>, page: Space, layout: Layout) -> List<Int> {
   positions
 }
 
+// Whether each block is empty, with no top or bottom margin on it or inside it, apart from what's
+// inside a row. Columns aren't counted as blank.
+fn blankness(root: Block<Int>, page: Space) -> List<Bool> {
+  layout = lay_out(root, page, measure)
+  var is_blank = emptiness(root, layout)
+  for id, entry in reverse root.in_order() {
+    margin = layout.blocks[id].margin
+    if margin.top != 0 or margin.bottom != 0 or entry.seat is not none { is_blank[id] = false }
+    if not is_blank[id] and entry.seat is none and entry.parent is some(parent) {
+      is_blank[parent] = false
+    }
+  }
+
+  is_blank
+}
+
+// Takes the blocks with these ids out of the one whose id is `id`.
+fn without(block: Block<Int>, id: BlockId, unwanted: [BlockId]) -> Block<Int> {
+  var content = block.content, next = id + 1
+  if edit content is :children(children) {
+    for child in replace(edit children, []) {
+      if not unwanted.has(next) { children.push(without(child, next, unwanted)) }
+      next += child.in_order().size
+    }
+  }
+
+  if block.content is :columns(columns) {
+    content = :columns(columns.map(column => {
+      kept = without(column.block, next, unwanted)
+      next += column.block.in_order().size
+      Column { ..column, block: kept }
+    }))
+  }
+
+  Block { ..block, content }
+}
+
+fn reach_of(root: Block<Int>, page: Space, direction: Int) -> Int {
+  positions_in(root, page, moved(root, page, 0)).map(y => y * direction).max() else 0
+}
+
 test "a document can reach the limit at either end, and go no further" (seed: u64, is_up: Bool) {
   direction = if is_up { -1 } else { 1 }
   for_documents(seed, (root, page) => {
     layout = moved(root, page, 0)
-    positions = positions_in(root, page, layout)
-    reach = positions.map(y => y * direction).max() else 0
+    reach = reach_of(root, page, direction)
     distance = (max_length - reach) * direction
 
     expect moved(root, page, distance).blocks.map(block => block.frame.y - distance)
       == layout.blocks.map(block => Int(block.frame.y))
-    if Offset.of(distance + direction) is some(further) {
+
+    // It only goes further if nothing but blank blocks had reached the limit.
+    further = Offset.of(distance + direction) else return
+    var outermost = List<BlockId>()
+    for id, is_blank in blankness(root, page) {
+      if is_blank and layout.blocks[id + 1].frame.y * direction == reach { outermost.push(id) }
+    }
+
+    if reach_of(without(root, 0, outermost), page, direction) == reach {
       expect moved(root, page, further) fails LayoutError { problem: :too_large, .. }
+    } else {
+      expect moved(root, page, further) succeeds
     }
   })
 }

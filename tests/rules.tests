@@ -4,7 +4,7 @@ import blockflow {
   Band, Block, BlockId, Cause, Column, Content, Gap, Placed, Layout, LayoutError, Length, Margin,
   Rect, Side, Space, Style, lay_out,
 }
-import ./documents { for_documents, for_extreme_documents, measure }
+import ./documents { emptiness, for_documents, for_extreme_documents, measure }
 import ./helpers { insertions, merged, rectangles }
 
 fn is_inside(layout: Layout, block: BlockId, outer: BlockId) -> Bool {
@@ -415,20 +415,6 @@ test "a spacing changes no width or reported margin, and moves nothing sideways"
       expect block.margin == margin
     }
   })
-}
-
-// Whether each block is empty: neither it nor anything in it has a height, or content that has one.
-fn emptiness(root: Block<Int>, layout: Layout) -> List<Bool> {
-  var is_empty = layout.blocks.map(block => block.frame.height == 0)
-  for id, entry in reverse root.in_order() {
-    if entry.block.content is :leaf(area) and measure(area, layout.blocks[id].content.width) > 0 {
-      is_empty[id] = false
-    }
-
-    if not is_empty[id] and entry.parent is some(parent) { is_empty[parent] = false }
-  }
-
-  is_empty
 }
 
 test "a spacing is only ever between two blocks that aren't empty, and is there once" (seed: u64) {
