@@ -14,8 +14,9 @@ part exact/bands, passage
 
 import ./exact/column { Stand }
 import ./exact/cursor { Cursor, Mark }
+import ./exact/ledge { last_in_range, least, most }
 import ./exact/shape { is_in_range }
-import ./gap { Gap, Margin, Side, highest, inserted, lowest, merged_size, named }
+import ./gap { Gap, Margin, Side, highest, inserted, lowest, merged_size, named, sizes_in }
 import ./sizing { Sizes }
 import ./style { Align }
 import ./units { BlockId, Length, Offset, Reach, TooLarge, to_length, to_offset }
@@ -84,10 +85,18 @@ pub data Ledge { passed: Size, y: Offset }
 
 // For each number of a gap's margins, the last ledge that comes after no more than that many.
 internal fn Band.ledges(self) -> List<Ledge> {
+  proved require @cause is :margins(_)
+  claim never panics
+  claim @has_ledges(result)
+
   var ledge = Ledge { passed: 0, y: @top }, part = Gap.new()
   var ledges: List<Ledge> = [ledge]
-  for margin in @gap().margins {
+  for at, margin in @gap().margins {
+    invariant part.margins == @margins()[..at] and ledges.size == at + 1 and ledges[at] == ledge
+    invariant every count, each in ledges { @has_ledge(count, each) }
+
     part.add(margin)
+    proof merges_alike(part.margins)
     if Offset.of(@top + part.size()) is some(y) { ledge = Ledge { passed: part.margins.size, y } }
     ledges.push(ledge)
   }
@@ -162,10 +171,7 @@ pub fn Flow.here(self) -> Edge { Edge { gap: @bands.size, passed: @open_gap.marg
 
 // Holds back a group's spacing, below one of its blocks.
 internal fn Flow.hold_spacing(edit self, group: BlockId, size: Length) {
-  claim @cursor() == Cursor {
-    ..(old self).cursor(),
-    held: if size > 0 { size } else { (old self).cursor().held },
-  }
+  claim @cursor() == (old self).cursor().hold(size)
 
   spacing = Margin { block: group, side: :spacing, size }
   if size > 0 { @held = Held { spacing, passed: @open_gap.margins.size } }
@@ -237,7 +243,7 @@ pub fn Flow.add_content(edit self, block: BlockId, height: Length) fails TooLarg
 // Passes a row's columns in one band, even if they have no height, and returns its position.
 internal fn Flow.add_columns(edit self, row: BlockId, height: Length) -> Size fails TooLarge {
   spec closed = (old self).cursor().close_gap()
-  spec next = Cursor { ..closed, stops: closed.stops + [closed.y() + height] }
+  spec next = closed.step(height)
 
   claim succeeds == next.fits()
   claim if succeeds {

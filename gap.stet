@@ -86,8 +86,14 @@ internal fn Gap.first(self, count: Size) -> Gap {
 pub spec fn merged_size(margins: [Margin]) -> Int { highest(margins) + lowest(margins) }
 
 pub spec fn inserted(margins: [Margin], at: Int, margin: Margin) -> [Margin] {
+  claim every each in margins { result.has(each) }
+  claim every each in result { each == margin or margins.has(each) }
+  claim result.has(margin) or not 0 <= at <= margins.size
+
   if 0 <= at <= margins.size { margins[..at] + [margin] + margins[at..] } else { margins }
 }
+
+pub spec fn sizes_in(margins: [Margin]) -> [Int] { margins.map(margin => Int(margin.size)) }
 
 // What a gap lists for a block's margin.
 pub spec fn named(block: BlockId, side: MarginSide, size: Offset) -> [Margin] {

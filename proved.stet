@@ -16,15 +16,16 @@ import ./exact/outline { Line, is_parent, outline }
 import ./exact/shape { Room, Shape, extent_of, margin_of, padding_of, shape_of, wish_of }
 import ./flow { Band, is_path }
 import ./gap { Margin, Side, holds }
-import ./page { Layout, Place, Placed, Stop, is_nested_in, lies_at, owner_is_nearest, shows }
+import ./page { Layout, Place, Placed, Stop, is_nested_in, lies_at, owner_is_nearest }
 import ./sizing { Space }
 import ./style { Extent, MarginSize, PaddingSize, Style }
 import ./tree { Block }
 import ./units { BlockId, Length }
 
 // Rules 1 and 2. A band's own claims say how tall its margins make it. These say that the margins
-// are the blocks' own, or spacings between a group's blocks, and that those of one gap are all on
-// the same side of any padding, border or text, and of any column's edges.
+// are the blocks' own, or spacings between two of a group's blocks that aren't empty, and that
+// those of one gap are all on the same side of any padding, border or text, and of any column's
+// edges.
 pub fn gaps(
   root: Block<Int>,
   page: Space,
@@ -151,8 +152,8 @@ spec fn merges_where_it_touches(layout: Layout, id: Int) -> Bool {
     }
 }
 
-// No spacing is left out. If two of a group's or a column's blocks each have a height, or a margin
-// above or below, its spacing is in the gap below the upper one.
+// No spacing is left out. If two of a group's or a column's blocks aren't empty, its spacing is in
+// the gap below the upper one.
 pub fn spacing_is_in_its_gap(
   root: Block<Int>,
   page: Space,
@@ -171,7 +172,10 @@ pub fn spacing_is_in_its_gap(
   gap = layout.gap_below(upper)
   prove layout.are_spaced(upper, lower) and layout.is_in_tree(upper)
   proof_only(
-    if second.parent == group and lines[upper].seat is none and shows(first) and shows(second) {
+    if second.parent == group
+        and lines[upper].seat is none
+        and layout.shows(upper)
+        and layout.shows(lower) {
       holds(gap.margins, group, :spacing, lines[group].style.spacing)
     }
   )

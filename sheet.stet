@@ -29,6 +29,15 @@ fn Sheet.lane(self, lane: Size) -> read Lane {
 // The last point in a gap that's within the limit, and comes no later than this edge. Any other
 // would put some blocks' edges out of order, and leave no bands to lead from one to the next.
 fn Sheet.ledge_above(edit self, lane: Size, edge: Edge) -> (Offset, Edge) {
+  proved require @has_ledges()
+    and @lanes.get(lane) is some(own)
+    and own.flow.has_room_for(edge.gap, edge.passed)
+  claim never panics
+  claim identical(self, Sheet { ..old self, ledges: @ledges }) and @has_ledges()
+  claim @lanes.get(lane)?.flow is some(flow)
+    and (result.1.gap == edge.gap and flow.has_edge(result.1, result.0))
+    and result.0 == flow.ledge_at(edge.gap, edge.passed)
+
   band = @lane(lane).flow.bands.get(edge.gap) else panic("every gap was closed")
   ledges = @ledges.get_or_insert_by((lane, edge.gap), () => band.ledges())
   Ledge { passed, y } = ledges.get(edge.passed) else panic("an edge is in its gap")

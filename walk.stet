@@ -8,12 +8,14 @@ import ./exact/column { Stand }
 import ./exact/cursor { Exit, Mark }
 import ./exact/document {
   Open, Item, Site, State, Spot, after, document_fits, end_of, exit_of, foot_of, inner_end_of,
-  is_nested, last_item_is_open, opened, parent_of, site_of, spot_of,
+  is_nested, last_item_is_open, opened, own_top, parent_of, site_of, spot_of,
 }
+import ./exact/ledge { ledge_above }
 import ./exact/outline { is_parent, is_seated }
+import ./exact/shape { is_in_range }
 import ./exact/division { Division }
 import ./flow { Bay, Edge, Flow, Held, Ledge, Passage, Span }
-import ./gap { Margin, Side, holds, named }
+import ./gap { Margin, Side, holds, inserted, named, sizes_in }
 import ./page {
   Fork, Lane, Layout, Links, Placed, Rect, Stop, is_followed, is_forked, is_linked, is_placed,
   lies_at,
@@ -90,6 +92,7 @@ pub type Walk {
   owners: ProofOnly<List<Int>> = proof_only([-1]),
 }
   claim every method except [visit, flow, row] { @page == old @page }
+  claim @measured == @items.map(item => item.leaf else 0)
 
 internal fn Walk.new(page: Space) -> Walk {
   claim result.is_ready() and result.items.is_empty() and result.page == page

@@ -19,11 +19,33 @@ pub spec fn Flow.cursor(self) -> Cursor {
   Cursor {
     start: @start,
     stops: @bands.map(band => Int(band.bottom)),
-    merged: @open_gap.margins.size,
+    gaps: @bands.map(band => sizes_in(band.margins())),
+    margins: sizes_in(@open_gap.margins),
     highest: highest(@open_gap.margins),
     lowest: lowest(@open_gap.margins),
     held: @held?.spacing.size else 0,
+    held_at: @held?.passed else 0,
   }
+}
+
+internal spec fn Band.margins(self) -> [Margin] {
+  if @cause is :margins(gap) { gap.margins } else { [] }
+}
+
+// Whether this is the last ledge that comes after no more than `count` of the band's margins.
+internal spec fn Band.has_ledge(self, count: Int, ledge: Ledge) -> Bool {
+  ledge.passed <= count <= @margins().size
+    and ledge.y == @top + merged_size(@margins()[..ledge.passed])
+    and ledge.y == last_in_range(@top, sizes_in(@margins()[..count]))
+}
+
+internal spec fn Band.has_ledges(self, ledges: [Ledge]) -> Bool {
+  opaque
+  ledges.size == @margins().size + 1 and every count, ledge in ledges { @has_ledge(count, ledge) }
+}
+
+proof fn merges_alike(margins: [Margin]) {
+  claim most(sizes_in(margins)) == highest(margins) and least(sizes_in(margins)) == lowest(margins)
 }
 
 pub spec fn Edge.mark(self) -> Mark { Mark { stops: @gap, merged: @passed } }
@@ -81,10 +103,35 @@ pub spec fn Flow.has_edge(self, edge: Edge, y: Int) -> Bool {
 
 // Whether the edge that's one margin after this one is at `y`.
 pub spec fn Flow.has_edge_after(self, edge: Edge, y: Int) -> Bool {
+  opaque
   margins = @margins_at(edge.gap)
   @is_gap(edge.gap)
     and edge.passed < margins.size
     and y == @y_at(edge.gap) + merged_size(margins[..edge.passed + 1])
+}
+
+// Whether a gap has closed, and has at least this many margins.
+pub spec fn Flow.has_room_for(self, gap: Int, passed: Int) -> Bool {
+  gap < @bands.size and @is_gap(gap) and 0 <= passed <= @margins_at(gap).size
+}
+
+// The last position in a gap that's in range, after no more than this many of its margins.
+pub spec fn Flow.ledge_at(self, gap: Int, passed: Int) -> Int {
+  last_in_range(@y_at(gap), sizes_in(@margins_at(gap).first_items(max(passed, 0))))
+}
+
+// Whether the spacing that's held would leave an edge where it is.
+pub spec fn Flow.keeps(self, edge: Edge) -> Bool {
+  if @held is some(held) and edge.gap == @bands.size { edge.passed <= held.passed }
+}
+
+// Whether a group's spacing is held above an edge in the open gap, and would move it to `y`.
+pub spec fn Flow.holds_above(self, edge: Edge, group: BlockId, y: Int) -> Bool {
+  opaque
+  Held { spacing, passed } = @held else return false
+  (spacing.block == group and edge.gap == @bands.size)
+    and passed <= edge.passed <= @open_gap.margins.size
+    and y == @y + merged_size(inserted(@open_gap.margins[..edge.passed], passed, spacing))
 }
 
 // Whether this flow carries on from an earlier one, with no new margins but `spacing`, in the gap
@@ -104,15 +151,17 @@ pub spec fn Flow.extends(self, earlier: Flow, spacing: Held?, added: [Margin], g
 }
 
 // Whether a block's edges are where its span says. One that isn't empty is below all of its gap.
+// An empty one is somewhere in its gap, where a spacing may yet move it.
 pub spec fn Flow.has_span(self, span: Span, sizes: Sizes, gap_above: Size) -> Bool {
   height = sizes.top_inset() + span.content_height + sizes.bottom_inset()
-  @has_edge(span.top_edge, span.top)
-    and @has_edge(span.bottom_edge, span.top + height)
-    and span.top_edge.gap == gap_above
+  span.top_edge.gap == gap_above
     and if span.top_edge == span.bottom_edge {
-      height == 0
+      height == 0 and @is_gap(gap_above) and span.top_edge.passed <= @margins_at(gap_above).size
     } else {
-      gap_above < span.bottom_edge.gap <= @bands.size and span.top == @bands[gap_above].bottom
+      (@has_edge(span.top_edge, span.top) and @has_edge(span.bottom_edge, span.top + height))
+        and (gap_above < span.bottom_edge.gap <= @bands.size
+          and span.top == @bands[gap_above].bottom)
+        and (span.bottom_edge.passed == 0 and span.spaced_top is none)
     }
 }
 
@@ -145,11 +194,14 @@ pub spec fn Flow.has_left(
     and @has_span(span, sizes, gap_above)
     and span.bottom_edge.gap == @bands.size
     and (sizes.bottom_inset() == 0 or earlier.bands.size < @bands.size)
-    and if span.spaced_top is some(top) {
-      (span.top_edge == span.bottom_edge and span.top_edge.mark() == earlier.mark())
-        and earlier.held is not none
-        and top == earlier.y + merged_size(earlier.spaced_margins())
-    }
+    and if span.top_edge == span.bottom_edge { earlier.ends_at(span) }
+}
+
+// Whether an empty block lies after all that this flow has passed.
+pub spec fn Flow.ends_at(self, span: Span) -> Bool {
+  (span.top_edge.mark() == @mark() and span.top == @y + merged_size(@open_gap.margins))
+    and (span.spaced_top is none) == (@held is none)
+    and if span.spaced_top is some(top) { top == @y + merged_size(@spaced_margins()) }
 }
 
 // Whether this flow has all of another's gaps, after `skipped` bands and moved down by `distance`.

@@ -34,8 +34,7 @@ pub spec fn Tally.height(self, row: Shape) -> Int { row.height.used(@tallest els
 pub spec fn Tally.pass(self, row: Shape, cursor: Cursor) -> Cursor {
   opaque
   if @is_hollow and row.above() + @height(row) + row.below() == 0 { return cursor }
-  closed = cursor.close_gap()
-  Cursor { ..closed, stops: closed.stops + [closed.y() + @height(row)] }
+  cursor.close_gap().step(@height(row))
 }
 
 // `content` has passed all that the column holds, starting from 0. The last two are the top and the

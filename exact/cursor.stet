@@ -3,22 +3,24 @@
 
 import ./shape { Shape, is_in_range }
 
-// `stops` has where each band so far ends. `merged` counts the margins that are still merging, and
-// `highest` and `lowest` are the largest positive and the most negative of them. `held` is a
-// spacing that only merges when the gap closes.
+// `stops` has where each band so far ends, and `gaps` has the margins in each. `margins` are those
+// that are still merging, and `highest` and `lowest` are the largest positive and the most negative
+// of them. `held` is a spacing that only merges when the gap closes, after `held_at` of them.
 pub spec data Cursor {
   start: Int = 0,
   stops: [Int] = [],
-  merged: Int = 0,
+  gaps: [[Int]] = [],
+  margins: [Int] = [],
   highest: Int = 0,
   lowest: Int = 0,
   held: Int = 0,
+  held_at: Int = 0,
 }
 
-// How much a cursor has passed. A block is blank if that's the same after it as before.
+// How much a cursor has passed.
 pub spec data Mark { stops: Int = 0, merged: Int = 0 }
 
-pub spec fn Cursor.mark(self) -> Mark { Mark { stops: @stops.size, merged: @merged } }
+pub spec fn Cursor.mark(self) -> Mark { Mark { stops: @stops.size, merged: @margins.size } }
 
 pub spec fn Cursor.y(self) -> Int { @stops.last() else @start }
 pub spec fn Cursor.reach(self) -> Int { @y() + @highest + @lowest }
@@ -29,11 +31,11 @@ pub spec fn Cursor.fits(self) -> Bool {
 
 pub spec fn Cursor.merge(self, margin: Int) -> Cursor {
   if margin > 0 {
-    return Cursor { ..self, merged: @merged + 1, highest: max(@highest, margin) }
+    return Cursor { ..self, margins: @margins + [margin], highest: max(@highest, margin) }
   }
 
   if margin < 0 {
-    return Cursor { ..self, merged: @merged + 1, lowest: min(@lowest, margin) }
+    return Cursor { ..self, margins: @margins + [margin], lowest: min(@lowest, margin) }
   }
 
   self
@@ -42,12 +44,27 @@ pub spec fn Cursor.merge(self, margin: Int) -> Cursor {
 // How far it would reach with the spacing that's held.
 pub spec fn Cursor.spaced_reach(self) -> Int { @y() + max(@highest, @held) + @lowest }
 
+pub spec fn Cursor.hold(self, spacing: Int) -> Cursor {
+  if spacing == 0 { self } else { Cursor { ..self, held: spacing, held_at: @margins.size } }
+}
+
+pub spec fn Cursor.spaced_margins(self) -> [Int] {
+  if @held == 0 or not 0 <= @held_at <= @margins.size { return @margins }
+  @margins[..@held_at] + [@held] + @margins[@held_at..]
+}
+
 pub spec fn Cursor.close_gap(self) -> Cursor {
-  Cursor { start: @start, stops: @stops + [@spaced_reach()] }
+  Cursor { start: @start, stops: @stops + [@spaced_reach()], gaps: @gaps + [@spaced_margins()] }
+}
+
+// Passes a band that isn't a gap, even if it has no height.
+pub spec fn Cursor.step(self, distance: Int) -> Cursor {
+  no_margins: [Int] = []
+  Cursor { ..self, stops: @stops + [@y() + distance], gaps: @gaps + [no_margins] }
 }
 
 pub spec fn Cursor.move(self, distance: Int) -> Cursor {
-  if distance == 0 { self } else { Cursor { ..self, stops: @stops + [@y() + distance] } }
+  if distance == 0 { self } else { @step(distance) }
 }
 
 pub spec fn Cursor.enter(self, shape: Shape) -> Cursor {
@@ -74,7 +91,7 @@ pub spec fn Cursor.leave(self, shape: Shape, start: Int) -> Exit {
     Exit { top: @reach(), height: 0, cursor: self, spaced_top }
   } else {
     // There's no spacing below the last block that it holds.
-    inside = if is_hollow { @close_gap() } else { Cursor { ..self, held: 0 } }
+    inside = if is_hollow { @close_gap() } else { Cursor { ..self, held: 0, held_at: 0 } }
     inside.end_box(shape, inside.stops.get(start) else 0)
   }
 

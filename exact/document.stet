@@ -3,6 +3,7 @@
 
 import ./column { Stand, Tally }
 import ./cursor { Cursor, Exit, Mark }
+import ./ledge { ledge_above }
 import ./outline { Line }
 import ./shape { Room, Shape, is_in_range, shape_of, style_fits }
 import ./division { Division }
@@ -82,7 +83,7 @@ pub spec fn State.next(self, item: Item) -> Open {
     shape,
     x: (@open.last()?.x else 0) + shape.margin.left + shape.before(),
     start: @cursor.stops.size,
-    merged: @cursor.merged,
+    merged: @cursor.margins.size,
     spacing: item.style.spacing,
     columns: item.columns,
   }
@@ -117,8 +118,8 @@ pub spec fn State.exit(self) -> Exit {
 
   // Unless it's empty, its parent's spacing is held below it.
   spacing = @open.get(@open.size - 2)?.spacing else 0
-  if spacing == 0 or exit.cursor.stops.size == block.start { return exit }
-  Exit { ..exit, cursor: Cursor { ..exit.cursor, held: spacing } }
+  if exit.cursor.stops.size == block.start { return exit }
+  Exit { ..exit, cursor: exit.cursor.hold(spacing) }
 }
 
 // Leaves the innermost block.
@@ -206,12 +207,20 @@ pub spec fn inner_end_of(items: [Item], id: Int, page: Room) -> Mark {
 // is the height of its content.
 pub spec data Spot { shape: Shape, x: Int, top: Int, height: Int }
 
-// A block's spot, and what its children need to know. Their cursor counts from `origin`, and one
-// whose `start` is the same has its top margin in the same gap. `fits` is about a column's insides.
-pub spec data Site { spot: Spot, origin: Int, start: Int?, inner_end: Mark, fits: Bool = true }
+// A block's spot, and what its children need to know. Their cursor counts from `origin` and ends up
+// as `lane`, and one whose `start` is the same has its top margin in the same gap. `fits` is about
+// a column's insides.
+pub spec data Site {
+  spot: Spot,
+  origin: Int,
+  lane: Cursor,
+  start: Int?,
+  inner_end: Mark,
+  fits: Bool = true,
+}
 
-// Places a block that was entered and left like this, in its parent.
-pub spec fn site_in(parent: Site?, own: Open, inner_end: Mark, exit: Exit) -> Site {
+// Places a block that was entered and left like this, in its parent. `page` has passed every block.
+pub spec fn site_in(parent: Site?, own: Open, inner_end: Mark, exit: Exit, page: Cursor) -> Site {
   Open { shape, x, start, .. } = own
   if own.seat is some(seat) and parent?.spot is some(row) {
     row_top = row.top + row.shape.above()
@@ -224,23 +233,46 @@ pub spec fn site_in(parent: Site?, own: Open, inner_end: Mark, exit: Exit) -> Si
     }
 
     spot = Spot { shape, x, top: stand.top(), height: stand.height() }
-    return Site { spot, origin: stand.origin(), start: none, inner_end, fits: stand.fits() }
+    return Site {
+      spot,
+      origin: stand.origin(),
+      lane: exit.cursor,
+      start: none,
+      inner_end,
+      fits: stand.fits(),
+    }
   }
 
-  // A block whose top margin merges with its parent's starts where the parent does. An empty one
-  // lies below a spacing if anything but empty blocks follows it in its parent.
-  origin = parent?.origin else 0
+  // A block whose top margin merges with its parent's starts where the parent does.
+  (origin, lane) = (parent?.origin else 0, parent?.lane else page)
   top = if parent is some(outer) and outer.start == start {
     outer.spot.top
-  } else if exit.spaced_top is some(spaced)
-      and parent is some(outer)
-      and outer.inner_end.stops != inner_end.stops {
-    origin + spaced
   } else {
-    origin + exit.top
+    own_top(own, inner_end, exit, parent?.inner_end else inner_end, origin, lane)
   }
 
-  Site { spot: Spot { shape, x, top, height: exit.height }, origin, start, inner_end }
+  Site { spot: Spot { shape, x, top, height: exit.height }, origin, lane, start, inner_end }
+}
+
+// The top of any other stacked block. `group_end` is its parent's `inner_end`.
+pub spec fn own_top(
+  own: Open,
+  inner_end: Mark,
+  exit: Exit,
+  group_end: Mark,
+  origin: Int,
+  lane: Cursor,
+) -> Int {
+  // An empty block lies below a spacing if anything but empty blocks follows it in its parent.
+  (top, mark) = if exit.spaced_top is some(spaced) and group_end.stops != inner_end.stops {
+    (origin + spaced, Mark { ..inner_end, merged: inner_end.merged + 1 })
+  } else {
+    (origin + exit.top, inner_end)
+  }
+
+  is_blank =
+    exit.cursor.stops.size == own.start and inner_end == own.mark() and own.shape.margin.bottom == 0
+  if is_blank and not is_in_range(top) { ledge_above(lane, origin, mark) } else { top }
 }
 
 pub spec fn site_of(items: [Item], id: Int, page: Room) -> Site {
@@ -251,7 +283,8 @@ pub spec fn site_of(items: [Item], id: Int, page: Room) -> Site {
 
   parent = parent_of(items, id, items[id].depth)
   outer: Site? = if parent >= 0 { site_of(items, parent, page) } else { none }
-  site_in(outer, opened(items, id, page), inner_end_of(items, id, page), exit_of(items, id, page))
+  (own, exit) = (opened(items, id, page), exit_of(items, id, page))
+  site_in(outer, own, inner_end_of(items, id, page), exit, after(items, page).leave_to(0).cursor)
 }
 
 pub spec fn spot_of(items: [Item], id: Int, page: Room) -> Spot {

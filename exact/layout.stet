@@ -189,12 +189,21 @@ internal spec fn Layout.place_of(self, margin: Margin, gap: Stop) -> Place {
   }
 }
 
-// Whether a block is stacked directly inside `group`, isn't its first, and starts in this gap.
+// Whether a block is stacked directly inside `group` and starts in this gap, where an earlier one
+// of the group's ends, and neither is empty.
 internal spec fn Layout.is_spaced(self, id: Int, group: Int, gap: Stop) -> Bool {
-  @blocks.get(id)?.parent == group
-    and id > group + 1
-    and not @is_column(id)
-    and @gap_of(id, :top) == gap
+  @is_solid_in(id, group) and @gap_of(id, :top) == gap and @ends_in(group, gap)
+}
+
+internal spec fn Layout.ends_in(self, group: Int, gap: Stop) -> Bool {
+  opaque
+  any upper in 0..@blocks.size {
+    @is_solid_in(upper, group) and @gap_of(upper, :bottom) == gap
+  }
+}
+
+internal spec fn Layout.is_solid_in(self, id: Int, group: Int) -> Bool {
+  @blocks.get(id)?.parent == group and not @is_column(id) and @is_solid(id)
 }
 
 // The last such block before `end`, or else -1.
@@ -212,8 +221,8 @@ internal spec fn Layout.holds_margins(self, id: BlockId) -> Bool {
     and holds(@margins_at(@gap_of(id, :bottom)), id, :bottom, block.margin.bottom)
 }
 
-// Whether each block that shows has its parent's spacing in the gap below it, if a later one in
-// that parent shows too.
+// Whether each block that isn't empty has its parent's spacing in the gap below it, if a later one
+// in that parent isn't empty either.
 internal spec fn Layout.has_spacings(self) -> Bool {
   opaque
   every lower in 0..@blocks.size {
@@ -225,15 +234,15 @@ internal spec fn Layout.are_spaced(self, upper: Int, lower: Int) -> Bool {
   first = @blocks.get(upper) else return false
   second = @blocks.get(lower) else return false
   group = first.parent else return true
-  if second.parent == group and not @is_column(upper) and shows(first) and shows(second) {
+  if second.parent == group and not @is_column(upper) and @shows(upper) and @shows(lower) {
     @items.get(group) is some(item)
       and holds(@margins_at(@gap_of(upper, :bottom)), group, :spacing, item.style.spacing)
   }
 }
 
-// Whether a block has a height, or a margin above or below.
-pub spec fn shows(block: Placed) -> Bool {
-  block.frame.height > 0 or block.margin.top != 0 or block.margin.bottom != 0
+// Whether a block has a height, or else hides something that keeps its margins apart.
+internal spec fn Layout.shows(self, id: Int) -> Bool {
+  (@blocks.get(id)?.frame.height else 0) > 0 or @is_solid(id)
 }
 
 // Whether a margin has the size that its block has for it.

@@ -162,6 +162,7 @@ proof fn sites_alike(pair: Pair, id: Int) {
   parent = parent_of(pair.items, id, pair.items[id].depth)
   opens_alike(pair, id)
   exits_alike(pair, id)
+  always_meets(pair, pair.items.size, pair.longer.size, 0)
   if parent >= 0 { sites_alike(pair, parent) }
 }
 

@@ -18,7 +18,16 @@ spec fn Sheet.is_start_of(self, walk: Walk) -> Bool {
   @has_sizes(walk)
     and (every id in 0..@blocks.size { @has_block(walk, id) and @has_site(walk, id) })
     and (every lane in 0..@lanes.size { @has_lane(walk, lane) })
-    and every key, column in @tallest { is_followed(@lanes, key.0, key.1, column) }
+    and (every key, column in @tallest { is_followed(@lanes, key.0, key.1, column) })
+    and @has_ledges()
+}
+
+spec fn Sheet.has_ledges(self) -> Bool {
+  every key, ledges in @ledges {
+    @lanes.get(key.0) is some(lane)
+      and lane.flow.bands.get(key.1) is some(band)
+      and band.has_ledges(ledges)
+  }
 }
 
 spec fn Sheet.has_sizes(self, walk: Walk) -> Bool {
@@ -61,7 +70,8 @@ spec fn Sheet.has_site(self, walk: Walk, id: Int) -> Bool {
   @blocks.get(id) is some(block)
     and lies_at(block, site.spot)
     and @lanes.get(visit.lane)?.origin == site.origin
-    and site.inner_end == visit.inner_end.mark()
+    and walk.flows.get(visit.lane) is some(flow)
+    and (site.lane == flow.cursor() and site.inner_end == visit.inner_end.mark())
     and if visit.align is none { site.start == visit.gap_above } else { site.start is none }
 }
 
@@ -93,7 +103,8 @@ proof fn starts_sheet(sheet: Sheet, walk: Walk) {
     walk.open.is_empty(),
     sheet.blocks.is_empty(),
     sheet.links.is_empty(),
-    sheet.tallest.is_empty()
+    sheet.tallest.is_empty(),
+    sheet.ledges.is_empty()
   require sheet.lanes.size == 1, sheet.lanes[0] == Lane { flow: sheet.lanes[0].flow }
   require walk.flows.size > 0, sheet.lanes[0].flow.extends(walk.flows[0], none, [], 0)
   require sheet.lanes[0].flow.bands.size == walk.flows[0].bands.size + 1
@@ -142,7 +153,8 @@ spec fn Walk.span_of(self, visit: Visit) -> Span? {
   span
 }
 
-// That span is in the flow too, and differs from the one that was noted only if the block is empty.
+// That span differs from the one that was noted only if the block is empty, and is in the flow
+// unless the block lies at its parent's top.
 proof fn settles_in_flow(walk: Walk, id: Int) {
   spec visit = walk.visits[id]
 
@@ -151,17 +163,69 @@ proof fn settles_in_flow(walk: Walk, id: Int) {
   claim visit.exit is some((some(noted), _))
     and walk.span_of(visit) is some(span)
     and walk.flows.get(visit.lane) is some(flow)
-    and flow.has_span(span, visit.sizes, visit.gap_above)
-    and (span.bottom_edge.gap == noted.bottom_edge.gap
-      and span.content_height == noted.content_height)
+    and flow.has_span(noted, visit.sizes, visit.gap_above)
+    and (span.top_edge.gap == visit.gap_above and span.bottom_edge.gap == noted.bottom_edge.gap)
+    and (span.content_height == noted.content_height and span.bottom_edge.gap <= flow.bands.size)
     and (span == noted
       or (span.top_edge == span.bottom_edge and noted.top_edge == noted.bottom_edge))
-    and (noted.spaced_top is none
-      or (visit.parent is not none and noted.top_edge == visit.inner_end))
+    and (noted.top_edge != noted.bottom_edge or noted.top_edge == visit.inner_end)
+    and (noted.spaced_top is none or visit.parent is not none)
+    and (walk.starts_with_group(visit) or flow.has_edge(span.top_edge, span.top))
 
   is_settled(walk, id)
-  prove walk.is_in_its_flow(id) and walk.has_blank(id)
+  prove walk.is_in_its_flow(id) and walk.has_empty(id)
   if visit.parent is some(parent) { is_settled(walk, parent) }
+}
+
+// A lane has the same ledges as the cursor that passed its blocks.
+proof fn moves_ledge(flow: Flow, content: Flow, skipped: Size, origin: Int, edge: Edge, y: Int) {
+  require flow.has_copy(content, skipped, origin), content.has_edge(edge, y)
+  require skipped + content.bands.size < flow.bands.size
+  claim flow.has_room_for(skipped + edge.gap, edge.passed)
+  claim flow.ledge_at(skipped + edge.gap, edge.passed)
+    == ledge_above(content.cursor(), origin, edge.mark())
+
+  cursor = content.cursor()
+  prove (cursor.gaps.get(edge.gap) else cursor.margins) == sizes_in(content.margins_at(edge.gap))
+  prove sizes_in(content.margins_at(edge.gap)).first_items(edge.passed)
+    == sizes_in(flow.margins_at(skipped + edge.gap).first_items(edge.passed))
+}
+
+// The top of a stacked block that doesn't start with its parent.
+spec fn top_in(lane: Lane, visit: Visit, span: Span) -> Int {
+  top = lane.origin + span.top
+  if is_in_range(top) or not visit.is_blank(span) { return top }
+  lane.flow.ledge_at(lane.skipped + span.top_edge.gap, span.top_edge.passed)
+}
+
+proof fn has_own_top(sheet: Sheet, walk: Walk, id: Int) {
+  spec visit = walk.visits[id]
+  spec page = walk.page.room()
+
+  require walk.is_over(), 0 <= id < walk.visits.size, visit.align is none
+  require sheet.has_lane(walk, visit.lane), not walk.starts_with_group(visit)
+
+  claim id < walk.items.size
+    and walk.span_of(visit) is some(span)
+    and sheet.lanes.get(visit.lane) is some(lane)
+    and walk.flows.get(visit.lane) is some(content)
+    and walk.visits.get(visit.parent else id) is some(group)
+    and lane.flow.has_room_for(lane.skipped + span.top_edge.gap, span.top_edge.passed)
+    and top_in(lane, visit, span) == own_top(
+      opened(walk.items, id, page),
+      visit.inner_end.mark(),
+      exit_of(walk.items, id, page),
+      group.inner_end.mark(),
+      lane.origin,
+      content.cursor(),
+    )
+
+  is_settled(walk, id)
+  settles_in_flow(walk, id)
+  if walk.span_of(visit) is some(span) {
+    (lane, content) = (sheet.lanes[visit.lane], walk.flows[visit.lane])
+    moves_ledge(lane.flow, content, lane.skipped, lane.origin, span.top_edge, span.top)
+  }
 }
 
 // What's known of the next block, if it's a stacked one.
@@ -173,7 +237,10 @@ proof fn can_add_stacked(sheet: Sheet, walk: Walk) {
   require walk.is_over(), sheet.is_start_of(walk), id < walk.visits.size, visit.align is none
 
   claim id < walk.items.size and sheet.links.size == id and (visit.parent else -1) < id
-  claim site.inner_end == visit.inner_end.mark()
+  claim site.inner_end == visit.inner_end.mark() and sheet.has_ledges()
+  claim walk.flows.get(visit.lane) is some(flow) and site.lane == flow.cursor()
+  claim visit.exit is some((some(noted), _))
+    and (noted.spaced_top is none or noted.top_edge.passed <= Size.max_items())
   claim walk.span_of(visit) is some(span)
     and sheet.lanes.get(visit.lane) is some(lane)
     and lane.skipped + span.top_edge.gap
@@ -184,21 +251,24 @@ proof fn can_add_stacked(sheet: Sheet, walk: Walk) {
     and (site.spot.height == span.content_height
       and site.origin == lane.origin
       and site.start == visit.gap_above)
-    and site.spot.top
-      == if visit.parent is some(parent)
-          and sheet.links[parent].top.gap == lane.skipped + visit.gap_above {
-            sheet.blocks[parent].frame.y
-          } else {
-            lane.origin + span.top
-          }
+    and if visit.parent is some(parent)
+        and sheet.links[parent].top.gap == lane.skipped + visit.gap_above {
+          walk.starts_with_group(visit) and site.spot.top == sheet.blocks[parent].frame.y
+        } else {
+          (not walk.starts_with_group(visit) and site.spot.top == top_in(lane, visit, span))
+            and lane.flow.has_room_for(lane.skipped + span.top_edge.gap, span.top_edge.passed)
+        }
 
   is_settled(walk, id)
   settles_in_flow(walk, id)
-  prove walk.is_in_lane(id) and walk.is_in_its_flow(id)
+  prove walk.is_in_lane(id)
   prove sheet.has_lane(walk, visit.lane)
+  if not walk.starts_with_group(visit) { has_own_top(sheet, walk, id) }
   if visit.parent is some(parent) {
     is_settled(walk, parent)
     prove walk.is_in_lane(parent) and sheet.has_block(walk, parent) and sheet.has_site(walk, parent)
+  } else {
+    is_at_parent(walk, none)
   }
 }
 
@@ -230,12 +300,14 @@ spec fn Sheet.has_stacked_edges(self, walk: Walk, visit: Visit) -> Bool {
   links = @links.last() else return false
   lane = @lanes.get(visit.lane) else return false
   span = walk.span_of(visit) else return false
-  (if visit.parent is some(parent)
-      and @links.get(parent) is some(outer)
-      and outer.top.gap == lane.skipped + visit.gap_above {
-    links.top == outer.top
-  } else {
+  (if walk.starts_with_group(visit) {
+    links.top == @links.get(visit.parent else -1)?.top
+  } else if is_in_range(lane.origin + span.top) {
     links.top.gap == lane.skipped + span.top_edge.gap and links.top.passed == span.top_edge.passed
+  } else {
+    (links.top.gap == lane.skipped + span.top_edge.gap and visit.is_blank(span))
+      and @blocks.last() is some(block)
+      and lane.flow.has_edge(links.top, block.frame.y)
   })
     and if span.bottom_edge == span.top_edge {
       links.bottom == links.top
@@ -255,6 +327,7 @@ proof fn stacked_keeps_sheet(before: Sheet, sheet: Sheet, walk: Walk) {
     visit.align is none
   require sheet.lanes == before.lanes,
     identical(sheet.tallest, before.tallest),
+    sheet.has_ledges(),
     sheet.has_stacked_edges(walk, visit)
 
   claim sheet.is_start_of(walk)
@@ -290,8 +363,8 @@ proof fn stacked_is_linked(before: Sheet, sheet: Sheet, walk: Walk) {
     (lane, content, links) = (sheet.lanes[visit.lane], walk.flows[visit.lane], sheet.links[id])
     frame = sheet.blocks[id].frame
 
-    // Unless the block has moved to its parent's top, that edge is the flow's own.
-    if links.top.passed == span.top_edge.passed {
+    // Unless the block has moved to its parent's top or to a ledge, that edge is the flow's own.
+    if not walk.starts_with_group(visit) and is_in_range(lane.origin + span.top) {
       moves_edge(lane.flow, content, lane.skipped, lane.origin, span.top_edge, links.top, span.top)
     }
 
@@ -338,6 +411,7 @@ proof fn can_add_column(sheet: Sheet, walk: Walk) {
     site == Site {
       spot,
       origin: stand.origin(),
+      lane: stand.content,
       start: none,
       inner_end: visit.inner_end.mark(),
       fits: stand.fits(),
@@ -378,6 +452,7 @@ proof fn column_keeps_sheet(before: Sheet, sheet: Sheet, walk: Walk) {
     sheet.has_added(before, walk),
     visit.align is not none
   require sheet.lanes.size == before.lanes.size + 1, before.lanes.is_prefix_of(sheet.lanes)
+  require identical(sheet.ledges, before.ledges)
   require sheet.has_block(walk, id),
     sheet.has_site(walk, id),
     sheet.has_lane(walk, before.lanes.size)
@@ -461,23 +536,40 @@ proof fn gap_has_margins(sheet: Sheet, walk: Walk, layout: Layout, number: Int, 
       is_settled(walk, margin.block)
       prove sheet.has_block(walk, margin.block)
       if margin.side is :spacing {
-        prove every id, lower in walk.visits {
-          if lower.parent == margin.block
-              and id > margin.block + 1
-              and lower.align is none
-              and lower.lane == number
-              and lower.gap_above == at - lane.skipped {
-            layout.is_spaced(id, margin.block, Stop { lane: number, at })
-          }
-        } by {
-          is_settled(walk, id)
-          prove sheet.has_block(walk, id)
-        }
+        lies_between_blocks(sheet, walk, layout, margin.block, at - lane.skipped)
       }
     }
   } else if lane.fork is some(fork) {
     prove sheet.has_block(walk, fork.column) and walk.visits[fork.column].lane == number
   }
+}
+
+proof fn lies_between_blocks(sheet: Sheet, walk: Walk, layout: Layout, group: BlockId, at: Int) {
+  spec lane = walk.visits[group].lane
+
+  require sheet.became(walk, layout), group < sheet.blocks.size, lane < sheet.lanes.size
+  require walk.ends_in(group, at), walk.starts_in(group, at)
+
+  spec gap = Stop { lane, at: sheet.lanes[lane].skipped + at }
+
+  claim any id in 0..sheet.blocks.size { layout.is_spaced(id, group, gap) }
+
+  prove every id, visit in walk.visits {
+    if visit.parent == group and visit.align is none {
+      (visit.exit is not none and layout.gap_of(id, :top).lane == lane)
+        and layout.gap_of(id, :top).at == sheet.lanes[lane].skipped + visit.gap_above
+        and layout.gap_of(id, :bottom).at == sheet.lanes[lane].skipped + visit.gap_below()
+        and layout.is_solid_in(id, group) == (visit.gap_below() > visit.gap_above)
+        and visit.is_solid() == (visit.gap_below() > visit.gap_above)
+    } else {
+      visit.parent != group or not visit.is_solid()
+    }
+  } by {
+    is_settled(walk, id)
+    prove sheet.has_block(walk, id) and walk.is_in_lane(id) and walk.is_in_its_flow(id)
+  }
+
+  prove layout.ends_in(group, gap)
 }
 
 proof fn block_has_margins(sheet: Sheet, walk: Walk, layout: Layout, id: BlockId) {

@@ -2,10 +2,6 @@
 
 part of walk
 
-spec fn is_up_to(a: Mark, b: Mark) -> Bool {
-  a.stops < b.stops or (a.stops == b.stops and a.merged <= b.merged)
-}
-
 spec fn Visit.is_open_in(self, lane: Int) -> Bool {
   @exit is none and @align is none and @lane == lane
 }
@@ -18,34 +14,34 @@ spec fn Walk.has_held(self) -> Bool {
     and every b, inner in @visits {
       every a in 0..b {
         if inner.is_open_in(inner.lane) and @visits[a].is_open_in(inner.lane) {
-          is_up_to(@visits[a].start().mark(), inner.start().mark())
+          @visits[a].gap_above <= inner.gap_above
         }
       }
     }
 }
 
-// A spacing is held for a group that has left its first block. The open blocks that are blank so
-// far are just those inside that group. A column is never left by its own flow.
+// A spacing is held for a group that has left a block that isn't empty. The open blocks that are
+// empty so far are just those inside that group. A column is never left by its own flow.
 spec fn Walk.holds_for_group(self, lane: Int) -> Bool {
   spacing = @flows.get(lane)?.held?.spacing else return true
   group = @visits.get(spacing.block) else return false
   (group.lane == lane and group.spacing == spacing.size)
     and (group.exit is none or group.align is not none)
     and @visits.get(spacing.block + 1)?.exit is not none
+    and @ends_in(spacing.block, @flows[lane].bands.size)
 }
 
 spec fn Walk.has_started(self, id: Int) -> Bool {
   visit = @visits.get(id) else return false
   flow = @flows.get(visit.lane) else return false
-  is_blank = visit.start().mark() == flow.mark()
+  is_hollow = visit.gap_above == flow.bands.size
   if visit.is_open_in(visit.lane) {
-    is_up_to(visit.start().mark(), flow.mark())
-      and (visit.sizes.margin.top == 0 or not is_blank)
-      and if flow.held?.spacing is some(spacing) { is_blank == (spacing.block < id) }
+    visit.gap_above <= flow.bands.size
+      and if flow.held is some(held) { is_hollow == (held.spacing.block < id) }
   }
 }
 
-// A spacing that's held is the innermost block's own, or else lies above one that's still blank.
+// A spacing that's held is the innermost block's own, or else lies above one that's still empty.
 proof fn held_belongs(walk: Walk, id: BlockId) {
   spec visit = walk.visits[id]
 
@@ -78,6 +74,7 @@ proof fn enter_keeps_held(before: Walk, walk: Walk, item: Item) {
   require walk.has_entered(before, item)
   claim walk.has_held()
 
+  entering_keeps_owners(before, walk)
   if before.open.last() is some(parent) {
     held_belongs(before, parent)
   } else {
@@ -90,6 +87,7 @@ proof fn content_keeps_held(before: Walk, walk: Walk, height: Length) {
   require walk.has_filled(before, height)
   claim walk.has_held()
 
+  entering_keeps_owners(before, walk)
   held_belongs(before, before.open[before.open.size - 1])
 }
 
@@ -100,6 +98,12 @@ proof fn leave_keeps_held(before: Walk, walk: Walk, id: BlockId) {
 
   held_belongs(before, id)
   lane_is_free(before, id)
+  leaving_keeps_owners(before, walk, id)
+  visit = walk.visits[id]
+  prove if visit.is_solid() and visit.parent is some(group) {
+    walk.ends_in(group, visit.gap_below())
+  }
+
   prove every lane in 0..walk.flows.size { walk.holds_for_group(lane) } by {
     prove before.holds_for_group(lane)
   }
@@ -109,75 +113,182 @@ proof fn leave_keeps_held(before: Walk, walk: Walk, id: BlockId) {
   }
 }
 
-spec fn Walk.has_blanks(self) -> Bool {
+spec fn Walk.has_empties(self) -> Bool {
   opaque
-  every id in 0..@visits.size { @has_blank(id) }
+  every id in 0..@visits.size { @has_empty(id) }
 }
 
-// A spacing that was held when a blank block was left is the next margin in its gap, once the flow
-// has moved on inside its parent. Until then, it's still held.
-spec fn Walk.has_blank(self, id: Int) -> Bool {
+// Whether a stacked block's top margin is in the same gap as its parent's.
+spec fn Walk.starts_with_group(self, visit: Visit) -> Bool {
+  @visits.get(visit.parent else -1) is some(group)
+    and (group.align is none and group.gap_above == visit.gap_above)
+}
+
+// Where an empty block lies, unless that's its parent's top. If its parent's spacing was being
+// held, that comes before it once the gap has closed inside its parent.
+spec fn Walk.has_empty(self, id: Int) -> Bool {
   opaque
   visit = @visits.get(id) else return false
   some((some(span), _)) = visit.exit else return true
-  top = span.spaced_top else return true
+  if span.top_edge != span.bottom_edge { return true }
   flow = @flows.get(visit.lane) else return false
+  edge = span.top_edge
+  if edge != visit.inner_end { return false }
+  if @starts_with_group(visit) { return true }
+
+  top = span.spaced_top else return flow.has_edge(edge, span.top) and flow.keeps(edge)
   parent = visit.parent else return false
   group = @visits.get(parent) else return false
-  end = if group.exit is none { flow.mark() } else { group.inner_end.mark() }
-  (span.top_edge == visit.inner_end
-      and span.bottom_edge == visit.inner_end
-      and group.lane == visit.lane)
-    and if end != span.top_edge.mark() {
-      flow.has_edge_after(span.top_edge, top)
+  end = if group.exit is none { flow.bands.size } else { group.inner_end.gap }
+  group.lane == visit.lane
+    and if end != edge.gap {
+      edge.gap < flow.bands.size and flow.has_edge_after(edge, top)
+    } else if group.exit is none {
+      flow.has_edge(edge, span.top) and flow.holds_above(edge, parent, top)
     } else {
-      group.exit is not none or flow.held?.spacing.block == parent
+      flow.has_edge(edge, span.top) and (group.align is not none or flow.keeps(edge))
     }
 }
 
-proof fn enter_keeps_blanks(before: Walk, walk: Walk, item: Item) {
-  require before.is_tree(), before.has_lanes(), before.has_held(), before.has_blanks()
+// What becomes of an empty block's edge when its flow carries on.
+proof fn carries_edge(
+  earlier: Flow,
+  flow: Flow,
+  spacing: Held?,
+  added: [Margin],
+  gap: Int,
+  span: Span,
+  group: BlockId,
+) {
+  spec edge = span.top_edge
+  spec top = span.spaced_top else 0
+
+  require flow.extends(earlier, spacing, added, gap), spacing is none or spacing == earlier.held
+
+  claim if earlier.has_edge(edge, span.top) and (spacing is none or earlier.keeps(edge)) {
+    flow.has_edge(edge, span.top)
+  }
+
+  claim if earlier.has_edge_after(edge, top) and edge.gap < earlier.bands.size {
+    flow.has_edge_after(edge, top)
+  }
+
+  claim if earlier.holds_above(edge, group, top) {
+    (earlier.held?.spacing.block == group and edge.gap == earlier.bands.size)
+      and (spacing is none or flow.has_edge_after(edge, top))
+      and if spacing is none
+          and flow.bands.size == earlier.bands.size
+          and flow.held == earlier.held {
+            flow.holds_above(edge, group, top)
+          }
+  }
+
+  claim if earlier.has_edge(edge, span.top) {
+    edge.gap <= earlier.bands.size and edge.passed <= earlier.margins_at(edge.gap).size
+  }
+
+  margins = earlier.open_gap.margins
+  if earlier.holds_above(edge, group, top) and spacing is some(held) {
+    prove flow.margins_at(edge.gap)[..edge.passed + 1]
+      == inserted(margins[..edge.passed], held.passed, held.spacing)
+  }
+}
+
+// A flow that only passes a top edge or content leaves each empty block where it should be.
+proof fn passing_keeps_empty(
+  before: Walk,
+  walk: Walk,
+  lane: Int,
+  added: [Margin],
+  gap: Int,
+  id: Int,
+) {
+  require before.has_empty(id), before.visits.is_prefix_of(walk.visits)
+  require (before.visits[id].parent else -1) < id
+  require walk.follows(before, lane, walk.released(before, lane), added, gap)
+  require walk.flows[lane].holds_as(before.flows[lane])
+  require every visit in before.visits {
+    visit.lane != lane or visit.exit is none or visit.align is none
+  }
+
+  claim walk.has_empty(id)
+
+  visit = before.visits[id]
+  if visit.lane == lane and visit.exit is some((some(span), _)) {
+    spacing = walk.released(before, lane)
+    carries_edge(
+      before.flows[lane],
+      walk.flows[lane],
+      spacing,
+      added,
+      gap,
+      span,
+      visit.parent else 0,
+    )
+  }
+}
+
+proof fn enter_keeps_empties(before: Walk, walk: Walk, item: Item) {
+  require before.is_tree(), before.has_lanes(), before.has_held(), before.has_empties()
   require walk.has_entered(before, item)
-  claim walk.has_blanks()
+  claim walk.has_empties()
 
-  if before.open.last() is some(parent) {
-    held_belongs(before, parent)
-  } else {
-    page_holds_nothing(before)
+  if before.open.last() is some(parent) { lane_is_free(before, parent) }
+  visit = walk.visits[before.visits.size]
+  own = named(before.visits.size, :top, visit.sizes.margin.top)
+  prove every id in 0..before.visits.size { walk.has_empty(id) } by {
+    prove before.has_empty(id)
+    if visit.align is none {
+      passing_keeps_empty(before, walk, visit.lane, own, visit.gap_above, id)
+    }
   }
-
-  prove every id in 0..before.visits.size { walk.has_blank(id) } by { prove before.has_blank(id) }
 }
 
-proof fn content_keeps_blanks(before: Walk, walk: Walk, height: Length) {
-  require before.is_tree(), before.has_lanes(), before.has_held(), before.has_blanks()
+proof fn content_keeps_empties(before: Walk, walk: Walk, height: Length) {
+  require before.is_tree(), before.has_lanes(), before.has_held(), before.has_empties()
   require walk.has_filled(before, height)
-  claim walk.has_blanks()
+  claim walk.has_empties()
 
-  held_belongs(before, before.open[before.open.size - 1])
-  prove every id in 0..before.visits.size { walk.has_blank(id) } by { prove before.has_blank(id) }
-}
-
-proof fn leave_keeps_blanks(before: Walk, walk: Walk, id: BlockId) {
-  require before.is_tree(), before.has_lanes(), before.has_held(), before.has_blanks()
-  require walk.has_left(before, id)
-  claim walk.has_blanks()
-
-  held_belongs(before, id)
-  lane_is_free(before, id)
-  prove walk.has_blank(id) by { prove before.is_in_lane(id) }
-  prove every other in 0..before.visits.size { walk.has_blank(other) } by {
-    if other != id { leave_keeps_blank(before, walk, id, other) }
+  lane_is_free(before, before.open[before.open.size - 1])
+  prove every id in 0..before.visits.size { walk.has_empty(id) } by {
+    passing_keeps_empty(before, walk, before.lane_of(before.open.last()), [], 0, id)
   }
 }
 
-proof fn leave_keeps_blank(before: Walk, walk: Walk, id: BlockId, other: Int) {
-  require before.is_tree(), before.has_lanes(), before.has_held(), before.has_blank(other)
-  require walk.has_left(before, id), other != id
-  claim walk.has_blank(other)
+proof fn leave_keeps_empties(before: Walk, walk: Walk, id: BlockId) {
+  require before.is_tree(), before.has_lanes(), before.has_held(), before.has_empties()
+  require walk.has_left(before, id)
+  claim walk.has_empties()
 
   held_belongs(before, id)
   lane_is_free(before, id)
+  prove walk.has_empty(id) by { prove before.is_in_lane(id) }
+  prove every other in 0..before.visits.size { walk.has_empty(other) } by {
+    if other != id { leave_keeps_empty(before, walk, id, other) }
+  }
+}
+
+proof fn leave_keeps_empty(before: Walk, walk: Walk, id: BlockId, other: Int) {
+  require before.is_tree(), before.has_lanes(), before.has_held(), before.has_empty(other)
+  require walk.has_left(before, id), other != id
+  claim walk.has_empty(other)
+
+  held_belongs(before, id)
+  lane_is_free(before, id)
+  (left, visit) = (walk.visits[id], before.visits[other])
+  if visit.lane == left.lane
+      and visit.exit is some((some(span), _))
+      and left.exit is some((some(known), _)) {
+    carries_edge(
+      before.flows[left.lane],
+      walk.flows[left.lane],
+      walk.released_by(before, left),
+      named(id, :bottom, left.sizes.margin.bottom),
+      known.bottom_edge.gap,
+      span,
+      visit.parent else 0,
+    )
+  }
 }
 
 spec fn Walk.has_spacings(self) -> Bool {
@@ -187,10 +298,9 @@ spec fn Walk.has_spacings(self) -> Bool {
   }
 }
 
-// Whether a stacked block has been left, and isn't empty or has a margin above or below.
-spec fn Visit.shows(self) -> Bool {
-  @exit is some((some(span), _))
-    and (span.top_edge != span.bottom_edge or @sizes.margin.top != 0 or @sizes.margin.bottom != 0)
+// Whether a stacked block has been left, and isn't empty.
+spec fn Visit.is_solid(self) -> Bool {
+  @exit is some((some(span), _)) and span.top_edge != span.bottom_edge
 }
 
 // Whether a block's parent's spacing is in the gap below it.
@@ -202,11 +312,12 @@ spec fn Walk.has_spacing_below(self, visit: Visit) -> Bool {
     and holds(flow.margins_at(span.bottom_edge.gap), parent, :spacing, group.spacing)
 }
 
-// Until its parent is left, the spacing below a block that shows is in that gap, or is held for it.
+// Until its parent is left, the spacing below a block that isn't empty is in that gap, or is held
+// for it.
 spec fn Walk.awaits_spacing(self, id: Int) -> Bool {
   opaque
   visit = @visits.get(id) else return false
-  if visit.shows() and visit.parent is some(parent) and @visits.get(parent)?.exit is none {
+  if visit.is_solid() and visit.parent is some(parent) and @visits.get(parent)?.exit is none {
     @has_spacing_below(visit)
       or (@flows.get(visit.lane) is some(flow)
         and flow.held?.spacing.block == parent
@@ -219,7 +330,7 @@ spec fn Walk.are_spaced(self, upper: Int, lower: Int) -> Bool {
   opaque
   first = @visits.get(upper) else return false
   second = @visits.get(lower) else return false
-  if first.parent == second.parent and first.shows() and second.shows() {
+  if first.parent == second.parent and first.is_solid() and second.is_solid() {
     @has_spacing_below(first)
   }
 }

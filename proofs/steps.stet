@@ -90,7 +90,7 @@ proof fn enter_keeps_valid(before: Walk, walk: Walk, item: Item) {
   enter_keeps_edges(before, walk, item)
   enter_keeps_margins(before, walk, item)
   enter_keeps_held(before, walk, item)
-  enter_keeps_blanks(before, walk, item)
+  enter_keeps_empties(before, walk, item)
   enter_keeps_spacings(before, walk, item)
   enter_keeps_exits(before, walk, item)
   enter_keeps_state(before, walk, item, before.state())
@@ -177,7 +177,7 @@ proof fn content_keeps_valid(before: Walk, walk: Walk, height: Length) {
   content_keeps_edges(before, walk, height)
   content_keeps_margins(before, walk, height)
   content_keeps_held(before, walk, height)
-  content_keeps_blanks(before, walk, height)
+  content_keeps_empties(before, walk, height)
   content_keeps_spacings(before, walk, height)
   prove walk.items[..walk.items.size - 1] == before.items[..walk.items.size - 1]
   prove walk.state() == filled
@@ -291,7 +291,7 @@ proof fn leave_keeps_valid(before: Walk, walk: Walk, id: BlockId) {
   leave_keeps_edges(before, walk, id)
   leave_keeps_margins(before, walk, id)
   leave_keeps_held(before, walk, id)
-  leave_keeps_blanks(before, walk, id)
+  leave_keeps_empties(before, walk, id)
   leave_keeps_spacings(before, walk, id)
   leave_keeps_exits(before, walk, id)
   leave_keeps_state(before, walk, id, before.state())

@@ -29,7 +29,7 @@ spec fn Walk.is_valid(self) -> Bool {
     and @has_edges()
     and @has_margins()
     and @has_held()
-    and @has_blanks()
+    and @has_empties()
     and @has_spacings()
 }
 
