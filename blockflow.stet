@@ -94,6 +94,9 @@ pub fn lay_out<Leaf: Owned, E>(
 
   claim if succeeds { result.has_spacings() }
 
+  // Rule 11: nothing with a height lies outside the canvas, which is no larger than it has to be.
+  claim if succeeds { result.has_canvas(space.width) }
+
   // An error names a block of the document, and is deserved.
   claim if fails LayoutError(error) {
     lines.get(error.block) is some(line) and line.name == error.name and match error.problem {

@@ -2,6 +2,7 @@
 
 must only panic explicitly
 
+import ./exact/scene { Scene }
 import ./page { Placed, Rect }
 import ./units { Length, Offset, Reach }
 
@@ -14,11 +15,21 @@ pub fn Canvas.height(self) -> Int { @bottom - @top }
 
 // The smallest canvas that holds the page, each frame that has a height, and each leaf's content.
 // `measured` has the height of that content for every block, which is 0 unless it's a leaf.
-internal fn Canvas.around(page: Rect, blocks: [Placed], measured: [Length]) -> Canvas {
-  proved require measured.size == blocks.size
+internal fn Canvas.around(
+  width: Length,
+  height: Length,
+  blocks: [Placed],
+  measured: [Length],
+) -> Canvas {
+  spec scene = Scene { width, height, blocks, measured: measured.map(each => Int(each)) }
 
-  var canvas = Canvas { left: page.x, top: page.y, right: page.right(), bottom: page.bottom() }
+  proved require measured.size == blocks.size
+  claim scene.just_fits(result, blocks.size)
+
+  var canvas = Canvas { left: 0, top: 0, right: width, bottom: height }
   for id, block in blocks {
+    invariant scene.just_fits(canvas, id)
+
     canvas.include(block.frame)
     canvas.include(Rect { ..block.content, height: measured[id] })
   }

@@ -7,6 +7,7 @@ part exact/layout, proofs/route, route
 import ./canvas { Canvas }
 import ./exact/document { Item, Spot, end_of, exit_of, foot_of, is_nested, opened, spot_of }
 import ./exact/outline { is_parent, is_seated }
+import ./exact/scene { Scene }
 import ./flow { Band, Edge, Flow, is_path }
 import ./gap { Gap, Margin, MarginSide, Side, holds, merged_size }
 import ./sizing { Space, UsedMargins, around }
@@ -88,10 +89,11 @@ internal fn Layout.new(
   items: ProofOnly<List<Item>>,
 ) -> Layout {
   proved require lanes.size > 0 and every key, column in tallest { key.0 < column < lanes.size }
-  proved require measured.size == blocks.size
+  proved require measured.size == blocks.size and measured == items.map(item => item.leaf else 0)
+  claim result.has_canvas(width)
 
   height = max(lanes[0].flow.y, 0)
-  canvas = Canvas.around(Rect { x: 0, y: 0, width, height }, blocks, measured)
+  canvas = Canvas.around(width, height, blocks, measured)
   Layout { blocks, height, canvas, links, lanes, tallest, items }
 }
 

@@ -5,6 +5,7 @@
 part proofs/columns, proofs/gaps, proofs/insertion, proofs/sideways, proofs/sizes
 
 import ./blockflow { lay_out }
+import ./canvas { Canvas }
 import ./exact/column { Tally, grown_height, outer_height }
 import ./exact/cursor { Cursor }
 import ./exact/division { Division, divides_alike }
@@ -481,13 +482,16 @@ pub fn with_and_without(
       measure(leaf, second.blocks[at].content.width) == 0
     }
 
-    if is_empty { is_unmoved(first, second, at) }
+    if is_empty {
+      is_unmoved(first, second, at) and second.canvas == first.canvas
+    }
   }
 
   first = lay_out(root, page, measure)
   second = lay_out(longer, page, measure)
   proof if is_insertion and (second.document()[at].leaf else 0) == 0 {
     nothing_moves(first, second, at, page)
+    canvas_stays(first, second, at, page)
   }
 
   (first, second)

@@ -32,7 +32,7 @@ pub fn Block.row(take name: Text, style: Style, take columns: List<Column<Leaf>>
 }
 
 // A group of stacked blocks that stands in a row. The block comes last, since `==` then needs less
-// stack for each level, so that an optimized build can compare trees a million deep.
+// stack for each level.
 pub data Column<Leaf: Owned> { align: Align, block: Block<Leaf> }
   where block.content is :children(_)
 

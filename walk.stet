@@ -321,7 +321,7 @@ internal fn Walk.finish(take self) -> Layout fails LayoutError {
     result.has_edges() and result.has_margins() and result.is_in_order() and result.has_lanes()
   }
 
-  claim if succeeds { result.has_spacings() }
+  claim if succeeds { result.has_spacings() and result.has_canvas(old @page.width) }
 
   claim if fails error {
     is_refusal(error, items) and not document_fits(items, (old @page).room())

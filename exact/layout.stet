@@ -17,6 +17,16 @@ internal spec fn Layout.is_made_of(
 
 internal spec fn Layout.foot(self) -> Int { @lanes.first()?.flow.y else 0 }
 
+internal spec fn Layout.scene(self, width: Int) -> Scene {
+  Scene { width, height: @height, blocks: @blocks, measured: @items.map(item => item.leaf else 0) }
+}
+
+// Whether the canvas is the smallest that holds a page this wide, and all that's on it.
+internal spec fn Layout.has_canvas(self, width: Int) -> Bool {
+  opaque
+  @scene(width).just_fits(@canvas, @blocks.size)
+}
+
 // Whether `lower` comes after the end of `upper`.
 internal spec fn Layout.is_before(self, upper: Int, lower: Int) -> Bool {
   @links.get(upper) is some(links) and links.end <= lower

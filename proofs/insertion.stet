@@ -181,3 +181,44 @@ proof fn nothing_moves(first: Layout, second: Layout, at: Int, page: Space) {
     sites_alike(pair, id)
   }
 }
+
+proof fn bare_block_has_no_height(pair: Pair) {
+  spec spot = spot_of(pair.longer, pair.at, pair.page)
+
+  require pair.is_insertion()
+
+  claim spot.shape.above() + spot.height + spot.shape.below() == 0
+
+  extra = pair.longer[pair.at]
+  depths_alike(pair)
+  prove end_of(pair.longer, pair.at + 1, extra.depth) == pair.at + 1
+  last_item_is_open(pair.longer, pair.at, pair.page)
+  prove exit_of(pair.longer, pair.at, pair.page)
+    == after(pair.longer[..pair.at], pair.page).leave_to(extra.depth).enter(extra).exit()
+}
+
+// A canvas holds both documents or neither, so the smallest is the same.
+proof fn canvas_stays(first: Layout, second: Layout, at: Int, page: Space) {
+  spec pair = Pair { items: first.document(), longer: second.document(), at, page: page.room() }
+
+  require first.is_exact(page), second.is_exact(page), pair.is_insertion()
+  require first.has_canvas(page.width), second.has_canvas(page.width), is_unmoved(first, second, at)
+
+  claim second.canvas == first.canvas
+
+  (scene, longer) = (first.scene(page.width), second.scene(page.width))
+  bare_block_has_no_height(pair)
+  prove second.blocks[at].frame.height == 0
+  prove every id, item in pair.items { item.leaf == pair.longer[new_id(id, at)].leaf } by {
+    opens_alike(pair, id)
+    prove pair.measures_alike(id)
+  }
+
+  prove every id in 0..first.blocks.size { scene.has_block_inside(second.canvas, id) } by {
+    prove longer.has_block_inside(second.canvas, new_id(id, at))
+  }
+
+  prove every id in 0..second.blocks.size { longer.has_block_inside(first.canvas, id) } by {
+    prove id == at or scene.has_block_inside(first.canvas, if id < at { id } else { id - 1 })
+  }
+}
