@@ -28,6 +28,7 @@ internal fn Canvas.around(
 
   var canvas = Canvas { left: 0, top: 0, right: width, bottom: height }
   for id, block in blocks {
+    // The canvas is the smallest that holds the page and the blocks so far.
     invariant scene.just_fits(canvas, id)
 
     canvas.include(block.frame)

@@ -166,6 +166,9 @@ internal fn Walk.enter(
   @measured.push(0)
   @open.push(id)
   @items = proof_only(@items + [item])
+
+  // Without this step, the next takes a long search.
+  prove @visits.last() is some(last) and (last.align is not none or @has_passed_top(before, last))
   proof enter_keeps_valid(before, self, item)
   width
 }

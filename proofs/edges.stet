@@ -305,7 +305,5 @@ proof fn content_keeps_margins(before: Walk, walk: Walk, height: Length) {
   gains_margins(before.flows[own], walk.flows[own], walk.released(before, own), [], 0)
   prove every lane, flow in walk.flows {
     every at in 0..=flow.bands.size { walk.has_gap(lane, at) }
-  } by {
-    prove at > before.flows[lane].bands.size or before.has_gap(lane, at)
   }
 }

@@ -209,14 +209,9 @@ proof fn canvas_stays(first: Layout, second: Layout, at: Int, page: Space) {
   (scene, longer) = (first.scene(page.width), second.scene(page.width))
   bare_block_has_no_height(pair)
   prove second.blocks[at].frame.height == 0
-  prove every id, item in pair.items { item.leaf == pair.longer[new_id(id, at)].leaf } by {
-    opens_alike(pair, id)
-    prove pair.measures_alike(id)
-  }
+  prove every id, item in pair.items { item.leaf == pair.longer[new_id(id, at)].leaf }
 
-  prove every id in 0..first.blocks.size { scene.has_block_inside(second.canvas, id) } by {
-    prove longer.has_block_inside(second.canvas, new_id(id, at))
-  }
+  prove every id in 0..first.blocks.size { scene.has_block_inside(second.canvas, id) }
 
   prove every id in 0..second.blocks.size { longer.has_block_inside(first.canvas, id) } by {
     prove id == at or scene.has_block_inside(first.canvas, if id < at { id } else { id - 1 })

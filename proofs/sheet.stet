@@ -122,8 +122,6 @@ proof fn has_lane_and_row(walk: Walk, id: Int) {
   claim if visit.align is not none {
     0 < visit.lane < walk.flows.size and visit.parent is some(row) and walk.rows.has(row)
   }
-
-  prove walk.is_in_lane(id) and walk.has_row(id)
 }
 
 // An edge that the walk noted is in the same place among the lane's gaps.
@@ -174,7 +172,6 @@ proof fn settles_in_flow(walk: Walk, id: Int) {
 
   is_settled(walk, id)
   prove walk.is_in_its_flow(id) and walk.has_empty(id)
-  if visit.parent is some(parent) { is_settled(walk, parent) }
 }
 
 // A lane has the same ledges as the cursor that passed its blocks.
@@ -187,8 +184,6 @@ proof fn moves_ledge(flow: Flow, content: Flow, skipped: Size, origin: Int, edge
 
   cursor = content.cursor()
   prove (cursor.gaps.get(edge.gap) else cursor.margins) == sizes_in(content.margins_at(edge.gap))
-  prove sizes_in(content.margins_at(edge.gap)).first_items(edge.passed)
-    == sizes_in(flow.margins_at(skipped + edge.gap).first_items(edge.passed))
 }
 
 // The top of a stacked block that doesn't start with its parent.
@@ -355,7 +350,6 @@ proof fn stacked_is_linked(before: Sheet, sheet: Sheet, walk: Walk) {
   starts_with_parent(walk, id)
   prove walk.is_in_lane(id) and walk.is_in_its_flow(id) and before.has_lane(walk, visit.lane)
   if visit.parent is some(parent) {
-    is_settled(walk, parent)
     prove walk.is_in_lane(parent) and before.has_block(walk, parent)
   }
 
@@ -370,7 +364,6 @@ proof fn stacked_is_linked(before: Sheet, sheet: Sheet, walk: Walk) {
 
     prove lane.flow.has_edge(links.top, frame.y)
     if span.top_edge != span.bottom_edge {
-      prove frame.y == lane.origin + span.top
       moves_edge(
         lane.flow,
         content,
@@ -568,8 +561,6 @@ proof fn lies_between_blocks(sheet: Sheet, walk: Walk, layout: Layout, group: Bl
     is_settled(walk, id)
     prove sheet.has_block(walk, id) and walk.is_in_lane(id) and walk.is_in_its_flow(id)
   }
-
-  prove layout.ends_in(group, gap)
 }
 
 proof fn block_has_margins(sheet: Sheet, walk: Walk, layout: Layout, id: BlockId) {
@@ -637,6 +628,8 @@ proof fn pair_is_ordered(sheet: Sheet, walk: Walk, layout: Layout, a: Int, b: In
 
   is_settled(walk, a)
   is_settled(walk, b)
+
+  // Each block is inside the column that owns its lane.
   is_inside_owner(walk, a)
   is_inside_owner(walk, b)
   prove sheet.has_block(walk, a) and sheet.has_block(walk, b)

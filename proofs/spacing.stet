@@ -75,11 +75,7 @@ proof fn enter_keeps_held(before: Walk, walk: Walk, item: Item) {
   claim walk.has_held()
 
   entering_keeps_owners(before, walk)
-  if before.open.last() is some(parent) {
-    held_belongs(before, parent)
-  } else {
-    page_holds_nothing(before)
-  }
+  if before.open.last() is some(parent) { held_belongs(before, parent) }
 }
 
 proof fn content_keeps_held(before: Walk, walk: Walk, height: Length) {
@@ -88,7 +84,6 @@ proof fn content_keeps_held(before: Walk, walk: Walk, height: Length) {
   claim walk.has_held()
 
   entering_keeps_owners(before, walk)
-  held_belongs(before, before.open[before.open.size - 1])
 }
 
 proof fn leave_keeps_held(before: Walk, walk: Walk, id: BlockId) {
@@ -233,11 +228,9 @@ proof fn enter_keeps_empties(before: Walk, walk: Walk, item: Item) {
   require walk.has_entered(before, item)
   claim walk.has_empties()
 
-  if before.open.last() is some(parent) { lane_is_free(before, parent) }
   visit = walk.visits[before.visits.size]
   own = named(before.visits.size, :top, visit.sizes.margin.top)
   prove every id in 0..before.visits.size { walk.has_empty(id) } by {
-    prove before.has_empty(id)
     if visit.align is none {
       passing_keeps_empty(before, walk, visit.lane, own, visit.gap_above, id)
     }
@@ -249,7 +242,6 @@ proof fn content_keeps_empties(before: Walk, walk: Walk, height: Length) {
   require walk.has_filled(before, height)
   claim walk.has_empties()
 
-  lane_is_free(before, before.open[before.open.size - 1])
   prove every id in 0..before.visits.size { walk.has_empty(id) } by {
     passing_keeps_empty(before, walk, before.lane_of(before.open.last()), [], 0, id)
   }
