@@ -327,46 +327,72 @@ spec fn Walk.are_spaced(self, upper: Int, lower: Int) -> Bool {
   }
 }
 
-proof fn enter_keeps_spacings(before: Walk, walk: Walk, item: Item) {
-  require before.is_tree(), before.has_lanes(), before.has_held(), before.has_spacings()
-  require walk.has_entered(before, item)
-  claim walk.has_spacings()
+// A flow that only passes a top edge or content keeps each spacing, or puts it in its gap.
+proof fn passing_keeps_spacings(before: Walk, walk: Walk, lane: Int, added: [Margin], gap: Int) {
+  spec spacing = walk.released(before, lane)
 
-  if before.open.last() is some(parent) {
-    held_belongs(before, parent)
-  } else {
-    page_holds_nothing(before)
+  require before.is_tree(), before.has_held(), before.has_spacings()
+  require before.visits.is_prefix_of(walk.visits)
+  require walk.follows(before, lane, spacing, added, gap)
+  require walk.flows[lane].holds_as(before.flows[lane])
+
+  claim every id in 0..before.visits.size { walk.awaits_spacing(id) } by {
+    prove before.awaits_spacing(id) and before.holds_for_group(lane)
+    keeps_spacing_below(before, walk, lane, added, gap, id)
   }
 
-  // One block and one pair at a time, since the whole takes a long search.
-  prove every id in 0..before.visits.size { walk.awaits_spacing(id) } by {
-    prove before.awaits_spacing(id)
-  }
-
-  prove every lower in 0..before.visits.size {
+  claim every lower in 0..before.visits.size {
     every upper in 0..lower { walk.are_spaced(upper, lower) }
   } by {
     prove before.are_spaced(upper, lower)
+    keeps_spacing_below(before, walk, lane, added, gap, upper)
+  }
+}
+
+proof fn keeps_spacing_below(
+  before: Walk,
+  walk: Walk,
+  lane: Int,
+  added: [Margin],
+  gap: Int,
+  id: Int,
+) {
+  spec visit = before.visits[id]
+  spec spacing = walk.released(before, lane)
+
+  require 0 <= id < before.visits.size, before.visits.is_prefix_of(walk.visits)
+  require walk.follows(before, lane, spacing, added, gap)
+
+  claim not before.has_spacing_below(visit) or walk.has_spacing_below(visit)
+  claim if spacing is some(held) {
+    walk.flows[lane].margins_at(before.flows[lane].bands.size).has(held.spacing)
+  }
+
+  gains_margins(before.flows[lane], walk.flows[lane], spacing, added, gap)
+}
+
+proof fn enter_keeps_spacings(before: Walk, walk: Walk, item: Item) {
+  require before.is_tree(), before.has_held(), before.has_spacings(), walk.has_entered(before, item)
+  claim walk.has_spacings()
+
+  id = before.visits.size
+  visit = walk.visits[id]
+  if visit.align is none {
+    own = named(id, :top, visit.sizes.margin.top)
+    passing_keeps_spacings(before, walk, visit.lane, own, visit.gap_above)
+  } else {
+    prove every other in 0..id { walk.awaits_spacing(other) } by {
+      prove before.awaits_spacing(other)
+    }
   }
 }
 
 proof fn content_keeps_spacings(before: Walk, walk: Walk, height: Length) {
-  require before.is_tree(), before.has_lanes(), before.has_held(), before.has_spacings()
+  require before.is_tree(), before.has_held(), before.has_spacings()
   require walk.has_filled(before, height)
   claim walk.has_spacings()
 
-  held_belongs(before, before.open[before.open.size - 1])
-
-  // One block and one pair at a time, since the whole takes a long search.
-  prove every id in 0..before.visits.size { walk.awaits_spacing(id) } by {
-    prove before.awaits_spacing(id)
-  }
-
-  prove every lower in 0..before.visits.size {
-    every upper in 0..lower { walk.are_spaced(upper, lower) }
-  } by {
-    prove before.are_spaced(upper, lower)
-  }
+  passing_keeps_spacings(before, walk, before.lane_of(before.open.last()), [], 0)
 }
 
 proof fn leave_keeps_spacings(before: Walk, walk: Walk, id: BlockId) {
