@@ -336,6 +336,7 @@ proof fn passing_keeps_spacings(before: Walk, walk: Walk, lane: Int, added: [Mar
   require walk.follows(before, lane, spacing, added, gap)
   require walk.flows[lane].holds_as(before.flows[lane])
 
+  // One block and one pair at a time, since the whole takes a long search.
   claim every id in 0..before.visits.size { walk.awaits_spacing(id) } by {
     prove before.awaits_spacing(id) and before.holds_for_group(lane)
     keeps_spacing_below(before, walk, lane, added, gap, id)
