@@ -1,17 +1,12 @@
 # Notes
 
-## Open questions
-- **May an empty row with several columns get a document refused?** A block's right edge may be
-  beyond `max_length`. If such a row is inserted into it, a later column can start beyond the limit,
-  and the document is too large. Rule 5 wins over rule 3 there, since columns have to lie edge to
-  edge. The alternative is to pile those columns up at the limit.
-
 ## Rules that must always hold
 1. Merged margins equal the largest positive one plus the most negative one.
 2. Margins never merge through padding or a border.
 3. Inserting an empty block with no margins, padding or border moves nothing else, and changes none
-   of the canvas's edges. If it has no style, it never gets a document refused. Adding a column
-   doesn't count as that.
+   of the canvas's edges. If its style is `Style {}`, it never gets a document refused, except that
+   an empty row's columns have to start within the limit. Adding a column doesn't count as inserting
+   a block.
 4. Every gap is explained: what's named for it, spacings included, adds up to exactly the distance
    that I see. There's no gap between two columns of one row, or between the blocks in them.
 5. A block's margins, borders, padding and content fill its parent's width exactly. A row's columns
