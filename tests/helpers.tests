@@ -1,8 +1,8 @@
 // Shorthand for documents whose leaves are just their heights.
 
 import blockflow {
-  Align, Block, BlockId, Column, Layout, Length, Margin, Margins, Offset, Rect, Space, Style,
-  lay_out,
+  Align, Block, BlockId, Canvas, Column, Layout, Length, Margin, Margins, Offset, Rect, Space,
+  Style, lay_out,
 }
 
 pub fn spaced(top: Offset, bottom: Offset) -> Style {
@@ -32,6 +32,12 @@ pub fn tops(layout: Layout, names: [Str]) -> List<Int> {
 // The top and the height of each block, in document order.
 pub fn rows(layout: Layout) -> List<(Int, Int)> {
   layout.blocks.map(block => (Int(block.frame.y), Int(block.frame.height)))
+}
+
+// The canvas's left, top, right and bottom.
+pub fn canvas_edges(layout: Layout) -> (Int, Int, Int, Int) {
+  Canvas { left, top, right, bottom } = layout.canvas
+  (left, top, right, bottom)
 }
 
 // The largest positive margin plus the most negative one.
