@@ -119,10 +119,13 @@ pub data Span {
   spaced_top: Reach? = none,
 }
 
+// Only an empty block has its top and bottom edges at the same point in one gap.
+pub fn Span.is_empty(self) -> Bool { @top_edge == @bottom_edge }
+
 // An empty block lies below the spacing that was held, unless its group's blocks ended in that gap.
-pub fn Span.settle(self, group_end: Edge) -> Span {
+pub fn Span.settle(self, group_end: Edge?) -> Span {
   top = @spaced_top else return self
-  if @top_edge.gap == group_end.gap { return self }
+  if @top_edge.gap == group_end?.gap { return self }
   passed = Size.of(@top_edge.passed + 1) else panic("the spacing is in the gap")
   edge = Edge { ..@top_edge, passed }
   Span { top, content_height: 0, top_edge: edge, bottom_edge: edge }
@@ -177,25 +180,25 @@ internal fn Flow.hold_spacing(edit self, group: BlockId, size: Length) {
   if size > 0 { @held = Held { spacing, passed: @open_gap.margins.size } }
 }
 
-// Passes a block's top margin, border and padding. Returns the gap that its top margin is in.
-pub fn Flow.enter(edit self, block: BlockId, sizes: Sizes) -> Size fails TooLarge {
+// Passes a block's top margin, border and padding. Returns the edge just before that margin.
+pub fn Flow.enter(edit self, block: BlockId, sizes: Sizes) -> Edge fails TooLarge {
   spec own = named(block, :top, sizes.margin.top)
   spec next = (old self).cursor().enter(sizes.shape())
 
   claim succeeds == next.fits()
-  claim if succeeds { @cursor() == next and result == old @bands.size }
+  claim if succeeds { @cursor() == next and result.mark() == (old self).mark() }
   claim if succeeds {
-    @extends(old self, @released(old self), own, result)
+    @extends(old self, @released(old self), own, result.gap)
       and @holds_as(old self)
-      and @has_just_entered(sizes, result)
+      and @has_just_entered(sizes, result.gap)
   }
 
   // A border or padding keeps the margins so far from any that follow. Without one, they go on
   // merging.
   claim if succeeds and (sizes.border.top > 0 or sizes.padding.top > 0) {
     @open_gap.margins.is_empty()
-      and result < @bands.size
-      and @bands[result].cause is :margins(gap)
+      and result.gap < @bands.size
+      and @bands[result.gap].cause is :margins(gap)
       and gap.margins == (old self).spaced_margins() + own
   }
 
@@ -203,14 +206,14 @@ pub fn Flow.enter(edit self, block: BlockId, sizes: Sizes) -> Size fails TooLarg
     succeeds and @open_gap.margins == old @open_gap.margins + own and @bands == old @bands
   }
 
-  gap_above = @bands.size
+  start = @here()
   @open_gap.add(Margin { block, side: :top, size: sizes.margin.top })
   if sizes.top_inset() > 0 {
     @close_gap()
     @pass_top_inset(block, sizes)
   }
 
-  gap_above
+  start
 }
 
 // Passes a leaf's content. Margins merge through content that has no height.
@@ -260,7 +263,7 @@ internal fn Flow.add_columns(edit self, row: BlockId, height: Length) -> Size fa
   @bands.size - 1
 }
 
-// Passes a block's bottom padding, border and margin. `gap_above` is what `enter` returned for it.
+// Passes a block's bottom padding, border and margin. `gap_above` is the one its top margin is in.
 internal fn Flow.leave(edit self, block: BlockId, sizes: Sizes, gap_above: Size) -> Span
     fails TooLarge {
   spec own = named(block, :bottom, sizes.margin.bottom)

@@ -9,8 +9,8 @@ fn around_leaf(style: Style) -> (Flow, Span) {
   inner = sizes_of(Style { margin: Margins.vertical(10, 30) })
 
   var flow = Flow.new()
-  outer_gap = flow.enter(0, outer)
-  inner_gap = flow.enter(1, inner)
+  outer_gap = flow.enter(0, outer).gap
+  inner_gap = flow.enter(1, inner).gap
   flow.add_content(1, 20)
   _ = flow.leave(1, inner, inner_gap)
   span = flow.leave(0, outer, outer_gap)
@@ -50,7 +50,7 @@ test "a limit keeps the last child's bottom margin inside only if it changes the
 test "an empty block's margins merge with each other, and leave the gap open" {
   sizes = sizes_of(Style { margin: Margins.vertical(10, 25) })
   var flow = Flow.new()
-  gap_above = flow.enter(0, sizes)
+  gap_above = flow.enter(0, sizes).gap
   flow.add_content(0, 0)
   expect flow.leave(0, sizes, gap_above)
     == Span { top: 10, content_height: 0, top_edge: edge(0, 1), bottom_edge: edge(0, 1) }
@@ -61,7 +61,7 @@ test "an empty block's margins merge with each other, and leave the gap open" {
 fn through_column(style: Style, align: Align, row_height: Length) -> Passage {
   inner = sizes_of(Style { margin: Margins.vertical(3, 5) })
   var content = Flow.new()
-  gap_above = content.enter(2, inner)
+  gap_above = content.enter(2, inner).gap
   content.add_content(2, 20)
   _ = content.leave(2, inner, gap_above)
 

@@ -45,13 +45,20 @@ fn Sheet.ledge_above(edit self, lane: Size, edge: Edge) -> (Offset, Edge) {
 }
 
 // `group_end` is its parent's `inner_end`.
-fn Sheet.add_stacked(edit self, visit: Visit, group_end: Edge, walk: ProofOnly<Walk>)
-    fails TooLarge {
+fn Sheet.add_stacked(
+  edit self,
+  visit: Visit,
+  noted: Span,
+  end: BlockId,
+  group_end: Edge?,
+  walk: ProofOnly<Walk>,
+) fails TooLarge {
   spec id = old @blocks.size
 
   proved require walk.is_over() and @is_start_of(walk)
-  proved require walk.visits.get(@blocks.size) == visit and visit.align is none
-  proved require walk.visits.get(visit.parent else @blocks.size)?.inner_end == group_end
+  proved require walk.visits.get(@blocks.size) == visit
+  proved require visit.span() == noted and visit.ending()?.end == end
+  proved require walk.visits.get(visit.parent else -1)?.ending()?.inner_end == group_end
   claim never panics
   claim if succeeds {
     @is_start_of(walk) and @blocks.size == id + 1 and @lanes[0] == old @lanes[0]
@@ -60,7 +67,6 @@ fn Sheet.add_stacked(edit self, visit: Visit, group_end: Edge, walk: ProofOnly<W
   claim if fails { not spot_of(walk.items, id, walk.page.room()).fits() }
 
   proof can_add_stacked(self, walk)
-  some((some(noted), end)) = visit.exit else panic("every block has been left")
   span = noted.settle(group_end)
   lane = @lane(visit.lane)
   (own_edge, own_bottom) = (lane.edge(span.top_edge), lane.edge(span.bottom_edge))
@@ -73,7 +79,7 @@ fn Sheet.add_stacked(edit self, visit: Visit, group_end: Edge, walk: ProofOnly<W
     (y, own_edge)
   } else {
     // Inserting a blank block mustn't get a document refused.
-    if not visit.is_blank(span) { fail TooLarge {} }
+    if not visit.is_blank() { fail TooLarge {} }
     @ledge_above(visit.lane, own_edge)
   }
 
@@ -88,6 +94,7 @@ fn Sheet.add_column(
   edit self,
   visit: Visit,
   align: Align,
+  end: BlockId,
   content: Flow,
   row: Row,
   walk: ProofOnly<Walk>,
@@ -96,7 +103,8 @@ fn Sheet.add_column(
   spec site = site_of(walk.items, id, walk.page.room())
 
   proved require walk.is_over() and @is_start_of(walk)
-  proved require walk.visits.get(@blocks.size) == visit and visit.align == align
+  proved require walk.visits.get(@blocks.size) == visit
+  proved require visit.align() == align and visit.ending()?.end == end
   proved require walk.flows.get(visit.lane) == content
     and visit.parent is some(row_id)
     and walk.rows.get(row_id) == row
@@ -108,7 +116,6 @@ fn Sheet.add_column(
   claim if fails { not (site.fits and site.spot.fits()) }
 
   proof can_add_column(self, walk)
-  (_, end) = visit.exit else panic("every block has been left")
   parent = visit.parent else panic("a column has a parent")
   column = @blocks.size
   room = @placed(parent).content

@@ -2,7 +2,8 @@
 
 must only panic explicitly
 
-part sheet, proofs/edges, proofs/lanes, proofs/sheet, proofs/spacing, proofs/steps, proofs/walk
+part sheet, visit
+part proofs/edges, proofs/lanes, proofs/sheet, proofs/spacing, proofs/steps, proofs/walk
 
 import ./exact/column { Stand }
 import ./exact/cursor { Exit, Mark }
@@ -43,34 +44,6 @@ LayoutError is Shown {
   }
 }
 
-// A block that has been entered. Its span, and the id that follows its last descendant, are known
-// once it has been left. A column has an `align`, and no span, since its place depends on its row.
-type Visit {
-  name: Text,
-  parent: BlockId?,
-  sizes: Sizes,
-  spacing: Length,
-  content_x: Offset,
-  lane: Size,
-
-  // The gap that its top margin is in, and how many margins were there before it was entered.
-  gap_above: Size,
-  margins_above: Size,
-
-  // Where the flow was after all that it holds, once it has been left.
-  inner_end: Edge = Edge { gap: 0, passed: 0 },
-
-  align: Align? = none,
-  exit: (Span?, BlockId)? = none,
-}
-
-fn Visit.start(self) -> Edge { Edge { gap: @gap_above, passed: @margins_above } }
-
-// Whether a block that has been left is empty, with no top or bottom margin on it or inside it.
-fn Visit.is_blank(self, span: Span) -> Bool {
-  span.bottom_edge.gap == @gap_above and @inner_end == @start() and @sizes.margin.bottom == 0
-}
-
 // `open` has the blocks that haven't been left, with the innermost last.
 pub type Walk {
   pub readonly page: Space,
@@ -91,7 +64,7 @@ pub type Walk {
   // The column that each lane belongs to. The page's has none.
   owners: ProofOnly<List<Int>> = proof_only([-1]),
 }
-  claim every method except [visit, flow, row] { @page == old @page }
+  claim every method except [visit] { @page == old @page }
   claim @measured == @items.map(item => item.leaf else 0)
 
 internal fn Walk.new(page: Space) -> Walk {
@@ -104,10 +77,13 @@ fn Walk.visit(self, id: BlockId) -> edit Visit {
   @visits.get(id) else panic("an id is that of a block that was entered")
 }
 
-fn Walk.flow(self, lane: Size) -> edit Flow { @flows.get(lane) else panic("every lane has a flow") }
+// These two take a field and not the whole walk, so that a row and a flow can be used together.
+fn flow_of(flows: [Flow], lane: Size) -> edit Flow {
+  flows.get(lane) else panic("every lane has a flow")
+}
 
-fn Walk.row(self, id: BlockId?) -> edit Row {
-  @rows.get(id else panic("a column has a parent")) else panic("a column's parent is a row")
+fn row_of(rows: Map<BlockId, Row>, parent: BlockId?) -> edit Row {
+  rows.get(parent else panic("a column has a parent")) else panic("a column's parent is a row")
 }
 
 fn Walk.error(self, block: BlockId, problem: Problem) -> LayoutError {
@@ -168,7 +144,7 @@ internal fn Walk.enter(
   @items = proof_only(@items + [item])
 
   // Without this step, the next takes a long search.
-  prove @visits.last() is some(last) and (last.align is not none or @has_passed_top(before, last))
+  prove @visits.last() is some(last) and (last.is_column() or @has_passed_top(before, last))
   proof enter_keeps_valid(before, self, item)
   width
 }
@@ -185,7 +161,7 @@ fn Walk.enter_stacked(edit self, name: Str, style: Style, parent: BlockId?) -> V
   claim if succeeds {
     result.is_opened(item, state.next(item))
       and (result.name == name and result.parent == parent)
-      and (result.align is none and result.exit is none)
+      and result.stage is :open_stacked(_)
       and @has_passed_top(old self, result)
       and @flows[result.lane].cursor() == state.enter(item).cursor
   }
@@ -201,28 +177,25 @@ fn Walk.enter_stacked(edit self, name: Str, style: Style, parent: BlockId?) -> V
   prove space.room() == state.room() and parent_x == (state.open.last()?.x else 0)
   sizes = resolve(style, space)
   content_x = to_offset(parent_x + sizes.margin.left + sizes.border.left + sizes.padding.left)
-  margins_above = @flow(lane).here().passed
-  gap_above = @flow(lane).enter(@visits.size, sizes)
-  Visit { name, parent, sizes, spacing: style.spacing, content_x, lane, gap_above, margins_above }
-}
-
-fn Walk.enter_column(edit self, name: Str, spacing: Length, parent: BlockId?, seat: Seat) -> Visit {
-  Slot { sizes, content_x } =
-    @row(parent).slots.get(seat.index) else panic("every column has a slot")
-  lane = @flows.size
-  @flows.push(Flow.new())
-  @owners = proof_only(@owners + [@visits.size])
+  start = flow_of(edit @flows, lane).enter(@visits.size, sizes)
   Visit {
     name,
     parent,
     sizes,
-    spacing,
+    spacing: style.spacing,
     content_x,
     lane,
-    gap_above: 0,
-    margins_above: 0,
-    align: seat.align,
+    stage: :open_stacked(start),
   }
+}
+
+fn Walk.enter_column(edit self, name: Str, spacing: Length, parent: BlockId?, seat: Seat) -> Visit {
+  Slot { sizes, content_x } =
+    row_of(@rows, parent).slots.get(seat.index) else panic("every column has a slot")
+  lane = @flows.size
+  @flows.push(Flow.new())
+  @owners = proof_only(@owners + [@visits.size])
+  Visit { name, parent, sizes, spacing, content_x, lane, stage: :open_column(seat.align) }
 }
 
 // Gives a leaf the height that the caller measured.
@@ -247,7 +220,10 @@ internal fn Walk.add_content(edit self, leaf: BlockId, measured: Int) fails Layo
   proof is_at_parent(self, leaf)
   if measured < 0 { fail @error(leaf, :negative_height(measured)) }
   height = Length.of(measured) else fail @error(leaf, :too_large)
-  @flow(@visit(leaf).lane).add_content(leaf, height) catch _ { fail @error(leaf, :too_large) }
+  flow_of(edit @flows, @visit(leaf).lane).add_content(leaf, height) catch _ {
+    fail @error(leaf, :too_large)
+  }
+
   @measured[leaf] = height
   @items = proof_only(items)
   proof content_keeps_valid(old self, self, height)
@@ -286,32 +262,65 @@ fn Walk.leave(edit self, id: BlockId) fails TooLarge {
 
   proof is_at_parent(before, id)
   proof held_belongs(before, id)
-  Visit { parent, sizes, lane, gap_above, align, .. } = @visit(id)
-  spacing = if parent is some(group) { @visit(group).spacing } else { 0 }
   proof has_parents_spacing(before, id)
-  edit flow = @flows.get(lane) else panic("every lane has a flow")
-  inner_end = flow.here()
-  span: Span? = if align is not none {
-    edit row = @rows.get(parent else panic("a column has a parent")) else panic("that's a row")
-    row.add_column(id, sizes, flow)
-    none
-  } else {
-    own = if edit @rows.get(id) is some(row) {
-      row.leave(edit flow, id, sizes, gap_above)
-    } else {
-      flow.leave(id, sizes, gap_above)
+  Visit { lane, stage, .. } = @visit(id)
+  ending = Ending { inner_end: flow_of(@flows, lane).here(), end: @visits.size }
+  match stage {
+    :open_column(align) => {
+      @add_to_row(id)
+      @visit(id).stage = :left_column(align, ending)
     }
-
-    spec left = flow
-    is_empty = flow.here().gap == gap_above
-    if not is_empty and parent is some(group) { flow.hold_spacing(group, spacing) }
-    proof holding_moves_nothing(before.flows[lane], left, flow, id, before.visits[id], own)
-    own
+    :open_stacked(start) => {
+      span = @pass_bottom(id, start.gap)
+      spec passed = @flows[lane]
+      if not span.is_empty() { @hold_spacing_below(id) }
+      proof holding_moves_nothing(
+        before.flows[lane],
+        passed,
+        @flows[lane],
+        id,
+        before.visits[id],
+        span,
+      )
+      @visit(id).stage = :left_stacked(start, span, ending)
+    }
+    :left_column(_, _) | :left_stacked(_, _, _) => panic("a block is only left once")
   }
 
-  @visit(id).inner_end = inner_end
-  @visit(id).exit = (span, @visits.size)
   proof leave_keeps_valid(before, self, id)
+}
+
+fn Walk.add_to_row(edit self, column: BlockId) {
+  Visit { parent, sizes, lane, .. } = @visit(column)
+  row_of(edit @rows, parent).add_column(column, sizes, flow_of(@flows, lane))
+}
+
+// Takes a stacked block's flow past its columns, if it's a row, and past its bottom edges.
+fn Walk.pass_bottom(edit self, id: BlockId, gap_above: Size) -> Span fails TooLarge {
+  proved require @visits.get(id) is some(visit)
+    and visit.is_open()
+    and visit.gap_above() == gap_above
+  proved require @is_in_its_flow(id) and @has_row(id)
+
+  Visit { sizes, lane, .. } = @visit(id)
+  edit flow = flow_of(edit @flows, lane)
+  if edit @rows.get(id) is some(row) {
+    row.leave(edit flow, id, sizes, gap_above)
+  } else {
+    flow.leave(id, sizes, gap_above)
+  }
+}
+
+fn Walk.hold_spacing_below(edit self, id: BlockId) {
+  Visit { parent, lane, .. } = @visit(id)
+  group = parent else return
+  flow_of(edit @flows, lane).hold_spacing(group, @visit(group).spacing)
+}
+
+// Where all the blocks in this one's parent end, once the walk is over. The root has no parent.
+fn Walk.group_end(self, visit: Visit) -> Edge? {
+  ending = @visit(try visit.parent).ending() else panic("every block has been left")
+  ending.inner_end
 }
 
 internal fn Walk.finish(take self) -> Layout fails LayoutError {
@@ -334,19 +343,24 @@ internal fn Walk.finish(take self) -> Layout fails LayoutError {
   spec settled = self
   proof is_at_parent(self, none)
   proof page_holds_nothing(self)
-  @flow(0).close_gap() catch _ { fail @error(0, :too_large) }
+  flow_of(edit @flows, 0).close_gap() catch _ { fail @error(0, :too_large) }
 
-  var sheet = Sheet { lanes: [Lane { flow: replace(edit @flow(0), Flow.new()) }] }
+  var sheet = Sheet { lanes: [Lane { flow: replace(edit flow_of(edit @flows, 0), Flow.new()) }] }
   proof starts_sheet(sheet, settled)
   for id, visit in @visits {
     invariant sheet.blocks.size == id and sheet.is_start_of(settled)
 
     proof has_lane_and_row(settled, id)
     {
-      if visit.align is some(align) {
-        sheet.add_column(visit, align, @flow(visit.lane), @row(visit.parent), proof_only(settled))
-      } else {
-        sheet.add_stacked(visit, @visit(visit.parent else id).inner_end, proof_only(settled))
+      match visit.stage {
+        :left_stacked(_, span, ending) =>
+          sheet.add_stacked(visit, span, ending.end, @group_end(visit), proof_only(settled))
+        :left_column(align, ending) => {
+          content = flow_of(@flows, visit.lane)
+          row = row_of(@rows, visit.parent)
+          sheet.add_column(visit, align, ending.end, content, row, proof_only(settled))
+        }
+        :open_stacked(_) | :open_column(_) => panic("every block has been left")
       }
     } catch _ {
       fail @error(id, :too_large)

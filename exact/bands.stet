@@ -67,7 +67,7 @@ pub spec fn Flow.released(self, earlier: Flow) -> Held? {
 }
 
 // The same, if it has left a block whose top margin is in this gap. The block's own is dropped.
-pub spec fn Flow.released_by(self, earlier: Flow, gap_above: Size) -> Held? {
+pub spec fn Flow.released_by(self, earlier: Flow, gap_above: Int) -> Held? {
   if gap_above == earlier.bands.size { @released(earlier) } else { none }
 }
 
@@ -152,7 +152,7 @@ pub spec fn Flow.extends(self, earlier: Flow, spacing: Held?, added: [Margin], g
 
 // Whether a block's edges are where its span says. One that isn't empty is below all of its gap.
 // An empty one is somewhere in its gap, where a spacing may yet move it.
-pub spec fn Flow.has_span(self, span: Span, sizes: Sizes, gap_above: Size) -> Bool {
+pub spec fn Flow.has_span(self, span: Span, sizes: Sizes, gap_above: Int) -> Bool {
   height = sizes.top_inset() + span.content_height + sizes.bottom_inset()
   span.top_edge.gap == gap_above
     and if span.top_edge == span.bottom_edge {
@@ -166,7 +166,7 @@ pub spec fn Flow.has_span(self, span: Span, sizes: Sizes, gap_above: Size) -> Bo
 }
 
 // Whether nothing has been passed since the top edges of a block whose top margin is in this gap.
-pub spec fn Flow.has_just_entered(self, sizes: Sizes, gap_above: Size) -> Bool {
+pub spec fn Flow.has_just_entered(self, sizes: Sizes, gap_above: Int) -> Bool {
   if sizes.top_inset() == 0 { return gap_above == @bands.size }
   gap_above < @bands.size
     and (@open_gap.margins.is_empty() and @held is none)
@@ -186,7 +186,7 @@ pub spec fn Flow.has_left(
   earlier: Flow,
   block: BlockId,
   sizes: Sizes,
-  gap_above: Size,
+  gap_above: Int,
   span: Span,
 ) -> Bool {
   own = named(block, :bottom, sizes.margin.bottom)

@@ -13,14 +13,15 @@ spec fn Walk.has_edges(self) -> Bool {
 spec fn Walk.is_in_its_flow(self, id: Int) -> Bool {
   visit = @visits.get(id) else return false
   flow = @flows.get(visit.lane) else return false
-  visit.align is not none or (is_in_flow(visit, flow) and @first_inside(id) <= flow.bands.size)
+  visit.is_column() or (is_in_flow(visit, flow) and @first_inside(id) <= flow.bands.size)
 }
 
 spec fn is_in_flow(visit: Visit, flow: Flow) -> Bool {
-  flow.is_gap(visit.gap_above)
-    and (visit.sizes.top_inset() == 0 or visit.gap_above < flow.bands.size)
-    and if visit.exit is some((some(span), _)) {
-      flow.has_span(span, visit.sizes, visit.gap_above) and span.bottom_edge.gap <= flow.bands.size
+  flow.is_gap(visit.gap_above())
+    and (visit.sizes.top_inset() == 0 or visit.gap_above() < flow.bands.size)
+    and if visit.span() is some(span) {
+      flow.has_span(span, visit.sizes, visit.gap_above())
+        and span.bottom_edge.gap <= flow.bands.size
     }
 }
 
@@ -28,7 +29,7 @@ spec fn is_in_flow(visit: Visit, flow: Flow) -> Bool {
 spec fn Walk.first_inside(self, id: Int) -> Int {
   visit = @visits.get(id) else return 0
   is_closed = visit.sizes.top_inset() > 0 or (@items.get(id)?.leaf else 0) > 0
-  visit.gap_above + if is_closed { 1 } else { 0 }
+  visit.gap_above() + if is_closed { 1 } else { 0 }
 }
 
 // If one of block a's edges comes before one of block b's, it's in the same gap or an earlier one.
@@ -37,20 +38,19 @@ spec fn Walk.are_in_order(self, a: Int, b: Int) -> Bool {
   require 0 <= a < @visits.size, 0 <= b < @visits.size
 
   (first, second) = (@visits[a], @visits[b])
-  if first.lane != second.lane or first.align is not none or second.align is not none {
-    return true
-  }
+  if first.lane != second.lane or first.is_column() or second.is_column() { return true }
 
-  (a >= b or @first_inside(a) <= second.gap_above)
-    and (if first.exit is some((some(span), end)) and end <= b {
-      span.bottom_edge.gap <= second.gap_above
+  (a >= b or @first_inside(a) <= second.gap_above())
+    and (if first.stage is :left_stacked(_, span, Ending { end, .. }) and end <= b {
+      span.bottom_edge.gap <= second.gap_above()
     })
-    and if second.exit is some((some(outer), outer_end)) {
+    and if second.stage is :left_stacked(_, outer, Ending { end: outer_end, .. }) {
       last_inside = outer.bottom_edge.gap - min(second.sizes.bottom_inset(), 1)
       (a >= outer_end or @first_inside(a) <= last_inside)
-        and if first.exit is some((some(span), end)) and (end <= b or b < a < outer_end) {
-          span.bottom_edge.gap <= last_inside
-        }
+        and if first.stage is :left_stacked(_, span, Ending { end, .. })
+            and (end <= b or b < a < outer_end) {
+              span.bottom_edge.gap <= last_inside
+            }
     }
 }
 
@@ -66,7 +66,7 @@ proof fn all_stay_in_flow(
   claim every id, visit in before.visits {
     visit.lane < walk.flows.size
       and before.flows[visit.lane].bands.size <= walk.flows[visit.lane].bands.size
-      and (visit.align is not none or is_in_flow(visit, walk.flows[visit.lane]))
+      and (visit.is_column() or is_in_flow(visit, walk.flows[visit.lane]))
   } by {
     prove before.is_in_its_flow(id)
   }
@@ -81,14 +81,14 @@ proof fn enter_keeps_edges(before: Walk, walk: Walk, item: Item) {
 
   id = before.visits.size
   visit = walk.visits[id]
-  if visit.align is none {
+  if visit.is_stacked() {
     all_stay_in_flow(
       before,
       walk,
       visit.lane,
       walk.released(before, visit.lane),
       named(id, :top, visit.sizes.margin.top),
-      visit.gap_above,
+      visit.gap_above(),
     )
   }
 }
@@ -109,7 +109,7 @@ proof fn leave_keeps_edges(before: Walk, walk: Walk, id: BlockId) {
   claim walk.has_edges()
 
   visit = walk.visits[id]
-  if visit.exit is some((some(span), _)) {
+  if visit.span() is some(span) {
     own = named(id, :bottom, visit.sizes.margin.bottom)
     all_stay_in_flow(
       before,
@@ -129,11 +129,11 @@ proof fn starts_with_parent(walk: Walk, id: Int) {
   spec visit = walk.visits[id]
 
   claim if visit.parent is some(parent)
-      and walk.visits[parent].align is none
-      and walk.visits[parent].gap_above == visit.gap_above
-      and visit.exit is some((some(span), _))
+      and walk.visits[parent].is_stacked()
+      and walk.visits[parent].gap_above() == visit.gap_above()
+      and visit.span() is some(span)
       and span.top_edge != span.bottom_edge {
-    walk.visits[parent].exit is some((some(outer), _))
+    walk.visits[parent].span() is some(outer)
       and outer.top_edge != outer.bottom_edge
       and outer.top == span.top
   }
@@ -148,8 +148,7 @@ spec fn Walk.has_margins(self) -> Bool {
     every at in 0..=flow.bands.size { @has_gap(lane, at) }
   })
     and every id, visit in @visits {
-      @flows.get(visit.lane) is some(flow)
-        and (visit.align is not none or holds_both(flow, id, visit))
+      @flows.get(visit.lane) is some(flow) and (visit.is_column() or holds_both(flow, id, visit))
     }
 }
 
@@ -162,8 +161,8 @@ spec fn Walk.has_gap(self, lane: Int, at: Int) -> Bool {
 }
 
 spec fn holds_both(flow: Flow, id: BlockId, visit: Visit) -> Bool {
-  holds(flow.margins_at(visit.gap_above), id, :top, visit.sizes.margin.top)
-    and if visit.exit is some((some(span), _)) {
+  holds(flow.margins_at(visit.gap_above()), id, :top, visit.sizes.margin.top)
+    and if visit.span() is some(span) {
       holds(flow.margins_at(span.bottom_edge.gap), id, :bottom, visit.sizes.margin.bottom)
     }
 }
@@ -172,10 +171,10 @@ spec fn holds_both(flow: Flow, id: BlockId, visit: Visit) -> Bool {
 spec fn Walk.belongs(self, margin: Margin, lane: Int, at: Int) -> Bool {
   visit = @visits.get(margin.block) else return false
   visit.lane == lane and match margin.side {
-    :top => visit.align is none and margin.size == visit.sizes.margin.top and at == visit.gap_above
-    :bottom => visit.align is none
+    :top => visit.is_stacked() and margin.size == visit.sizes.margin.top and at == visit.gap_above()
+    :bottom => visit.is_stacked()
       and margin.size == visit.sizes.margin.bottom
-      and visit.exit is some((some(span), _))
+      and visit.span() is some(span)
       and at == span.bottom_edge.gap
     :spacing =>
       margin.size == visit.spacing and @ends_in(margin.block, at) and @starts_in(margin.block, at)
@@ -194,13 +193,9 @@ spec fn Walk.ends_in(self, group: BlockId, at: Int) -> Bool {
 spec fn Walk.starts_in(self, group: BlockId, at: Int) -> Bool {
   opaque
   any lower in @visits {
-    (lower.parent == group and lower.align is none and lower.gap_above == at)
-      and (lower.exit is none or lower.gap_below() > at)
+    (lower.parent == group and lower.is_stacked() and lower.gap_above() == at)
+      and (lower.is_open() or lower.gap_below() > at)
   }
-}
-
-spec fn Visit.gap_below(self) -> Int {
-  if @exit is some((some(span), _)) { span.bottom_edge.gap } else { -1 }
 }
 
 // A flow that carries on keeps its margins, and gains no others but these.
@@ -227,7 +222,7 @@ proof fn entering_keeps_owners(before: Walk, walk: Walk) {
 }
 
 proof fn leaving_keeps_owners(before: Walk, walk: Walk, id: BlockId) {
-  require walk.has_left(before, id), before.visits[id].exit is none
+  require walk.has_left(before, id), before.visits[id].is_open()
   claim every group: BlockId {
     every at: Int {
       (not before.ends_in(group, at) or walk.ends_in(group, at))
@@ -235,7 +230,7 @@ proof fn leaving_keeps_owners(before: Walk, walk: Walk, id: BlockId) {
           walk.starts_in(group, at)
             or (before.visits[id].parent == group
               and walk.visits[id].gap_below() == at
-              and before.visits[id].align is none)
+              and before.visits[id].is_stacked())
         }
     }
   }
@@ -255,11 +250,11 @@ proof fn enter_keeps_margins(before: Walk, walk: Walk, item: Item) {
     page_holds_nothing(before)
   }
 
-  if visit.align is none {
+  if visit.is_stacked() {
     spacing = walk.released(before, visit.lane)
     own = named(id, :top, visit.sizes.margin.top)
-    gains_margins(before.flows[visit.lane], walk.flows[visit.lane], spacing, own, visit.gap_above)
-    prove if spacing is some(held) { walk.belongs(held.spacing, visit.lane, visit.gap_above) }
+    gains_margins(before.flows[visit.lane], walk.flows[visit.lane], spacing, own, visit.gap_above())
+    prove if spacing is some(held) { walk.belongs(held.spacing, visit.lane, visit.gap_above()) }
   }
 
   prove every lane, flow in walk.flows {
@@ -280,11 +275,11 @@ proof fn leave_keeps_margins(before: Walk, walk: Walk, id: BlockId) {
   held_belongs(before, id)
   leaving_keeps_owners(before, walk, id)
   prove before.is_in_lane(id)
-  if visit.align is none {
+  if visit.is_stacked() {
     spacing = walk.released_by(before, visit)
     own = named(id, :bottom, visit.sizes.margin.bottom)
     gains_margins(before.flows[visit.lane], walk.flows[visit.lane], spacing, own, visit.gap_below())
-    prove if spacing is some(held) { walk.belongs(held.spacing, visit.lane, visit.gap_above) }
+    prove if spacing is some(held) { walk.belongs(held.spacing, visit.lane, visit.gap_above()) }
   }
 
   prove every lane, flow in walk.flows {

@@ -13,9 +13,7 @@ spec fn Walk.has_lanes(self) -> Bool {
     and @owners.first() == -1
     and (every flow in @flows { flow.start == 0 })
     and (every lane in 1..@owners.size {
-      @visits.get(@owners[lane]) is some(column)
-        and column.align is not none
-        and column.lane == lane
+      @visits.get(@owners[lane]) is some(column) and column.is_column() and column.lane == lane
     })
     and (every later in 0..@owners.size {
       every lane in 0..later { @owners[lane] < @owners[later] }
@@ -31,11 +29,11 @@ spec fn Walk.has_lanes(self) -> Bool {
 spec fn Walk.is_in_lane(self, id: Int) -> Bool {
   visit = @visits.get(id) else return false
   owner = @owners.get(visit.lane) else return false
-  (if visit.align is none {
+  (if visit.is_stacked() {
     owner < id and visit.lane == @lane_of(visit.parent)
   } else {
-    owner == id and visit.lane > @lane_of(visit.parent) and visit.gap_above == 0
-  }) and (visit.exit is not none or @visits.get(owner)?.exit is none)
+    owner == id and visit.lane > @lane_of(visit.parent)
+  }) and (visit.is_left() or @visits.get(owner)?.ending() is none)
 }
 
 // No block that's open inside a row is in the row's own lane.
@@ -43,7 +41,7 @@ spec fn Walk.waits_for(self, outer: Int, inner: Int) -> Bool {
   require 0 <= outer < inner < @visits.size
 
   is_row = @items.get(outer) is some(item) and not item.columns.is_empty()
-  if @visits[outer].exit is none and @visits[inner].exit is none {
+  if @visits[outer].is_open() and @visits[inner].is_open() {
     @visits[outer].lane + (if is_row { 1 } else { 0 }) <= @visits[inner].lane
   }
 }
@@ -60,11 +58,11 @@ spec fn Walk.has_row(self, id: Int) -> Bool {
   item = @items.get(id) else return false
   flow = @flows.get(visit.lane) else return false
   key = BlockId.of(id) else return false
-  if visit.align is not none {
+  if visit.is_column() {
     return not @rows.has(key)
       and visit.parent is some(parent)
       and @rows.get(parent) is some(row)
-      and if row.is_hollow and visit.exit is not none {
+      and if row.is_hollow and visit.is_left() {
         flow.bands.is_empty() and visit.sizes.top_inset() + visit.sizes.bottom_inset() == 0
       }
   }
@@ -73,29 +71,29 @@ spec fn Walk.has_row(self, id: Int) -> Bool {
   division = Division { styles: item.columns, room: visit.sizes.shape().room(), x: visit.content_x }
   not item.columns.is_empty()
     and are_slots(row.slots, division)
-    and if visit.exit is some((span, _)) {
-      span is some(known) and row.is_in(flow, visit.sizes, known)
+    and if visit.span() is some(span) {
+      row.is_in(flow, visit.sizes, span)
     } else {
-      row.band is none and flow.has_just_entered(visit.sizes, visit.gap_above)
+      row.band is none and flow.has_just_entered(visit.sizes, visit.gap_above())
     }
 }
 
 // The innermost block's lane belongs to no column that has been left, and no other row waits in it.
 proof fn lane_is_free(walk: Walk, id: BlockId) {
   require walk.is_tree(), walk.has_lanes(), walk.open.last() == id
-  claim id < walk.visits.size and walk.visits[id].exit is none
+  claim id < walk.visits.size and walk.visits[id].is_open()
   claim every other, visit in walk.visits {
-    if visit.exit is none {
+    if visit.is_open() {
       other <= id and visit.parent == walk.open.get(walk.items[other].depth - 1)
     }
   }
 
   claim every other, visit in walk.visits {
     if visit.lane == walk.visits[id].lane {
-      if visit.exit is none {
+      if visit.is_open() {
         other == id or walk.items[other].columns.is_empty()
       } else {
-        visit.align is none
+        visit.is_stacked()
       }
     }
   }

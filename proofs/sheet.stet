@@ -44,15 +44,15 @@ spec fn Sheet.has_block(self, walk: Walk, id: Int) -> Bool {
   block = @blocks.get(id) else return false
   links = @links.get(id) else return false
   lane = @lanes.get(visit.lane) else return false
-  (span, end) = visit.exit else return false
+  end = visit.ending()?.end else return false
   is_linked(@lanes, block, links)
     and (block.name == visit.name
       and block.parent == visit.parent
       and block.margin == visit.sizes.margin)
     and (block.border == visit.sizes.border and block.padding == visit.sizes.padding)
     and (links.lane == visit.lane and links.end == end)
-    and if span is some(known) {
-      links.top.gap == lane.skipped + visit.gap_above
+    and if visit.span() is some(known) {
+      links.top.gap == lane.skipped + visit.gap_above()
         and links.bottom.gap == lane.skipped + known.bottom_edge.gap
         and block.content.y == block.frame.y + visit.sizes.top_inset()
         and block.content.height == known.content_height
@@ -71,8 +71,8 @@ spec fn Sheet.has_site(self, walk: Walk, id: Int) -> Bool {
     and lies_at(block, site.spot)
     and @lanes.get(visit.lane)?.origin == site.origin
     and walk.flows.get(visit.lane) is some(flow)
-    and (site.lane == flow.cursor() and site.inner_end == visit.inner_end.mark())
-    and if visit.align is none { site.start == visit.gap_above } else { site.start is none }
+    and (site.lane == flow.cursor() and site.inner_end == visit.ending()?.inner_end.mark())
+    and if visit.is_stacked() { site.start == visit.gap_above() } else { site.start is none }
 }
 
 // A lane has the gaps that the walk made for it, and no others but its column's own.
@@ -119,7 +119,7 @@ proof fn has_lane_and_row(walk: Walk, id: Int) {
   spec visit = walk.visits[id]
 
   claim id < walk.items.size and visit.name == walk.items[id].name
-  claim if visit.align is not none {
+  claim if visit.is_column() {
     0 < visit.lane < walk.flows.size and visit.parent is some(row) and walk.rows.has(row)
   }
 }
@@ -141,9 +141,9 @@ proof fn moves_edge(
 
 // A stacked block's span, once it's known whether a spacing lies above it.
 spec fn Walk.span_of(self, visit: Visit) -> Span? {
-  some((some(span), _)) = visit.exit else return none
-  group = @visits.get(visit.parent else -1) else return span
-  if span.spaced_top is some(top) and span.top_edge.gap != group.inner_end.gap {
+  span = visit.span() else return none
+  group_end = @visits.get(visit.parent else -1)?.ending()?.inner_end else return span
+  if span.spaced_top is some(top) and span.top_edge.gap != group_end.gap {
     edge = Edge { ..span.top_edge, passed: try Size.of(span.top_edge.passed + 1) }
     return Span { top, content_height: 0, top_edge: edge, bottom_edge: edge }
   }
@@ -156,17 +156,17 @@ spec fn Walk.span_of(self, visit: Visit) -> Span? {
 proof fn settles_in_flow(walk: Walk, id: Int) {
   spec visit = walk.visits[id]
 
-  require walk.is_over(), 0 <= id < walk.visits.size, visit.align is none
+  require walk.is_over(), 0 <= id < walk.visits.size, visit.is_stacked()
 
-  claim visit.exit is some((some(noted), _))
+  claim visit.span() is some(noted)
     and walk.span_of(visit) is some(span)
     and walk.flows.get(visit.lane) is some(flow)
-    and flow.has_span(noted, visit.sizes, visit.gap_above)
-    and (span.top_edge.gap == visit.gap_above and span.bottom_edge.gap == noted.bottom_edge.gap)
+    and flow.has_span(noted, visit.sizes, visit.gap_above())
+    and (span.top_edge.gap == visit.gap_above() and span.bottom_edge.gap == noted.bottom_edge.gap)
     and (span.content_height == noted.content_height and span.bottom_edge.gap <= flow.bands.size)
     and (span == noted
       or (span.top_edge == span.bottom_edge and noted.top_edge == noted.bottom_edge))
-    and (noted.top_edge != noted.bottom_edge or noted.top_edge == visit.inner_end)
+    and (noted.top_edge != noted.bottom_edge or noted.top_edge == visit.ending()?.inner_end)
     and (noted.spaced_top is none or visit.parent is not none)
     and (walk.starts_with_group(visit) or flow.has_edge(span.top_edge, span.top))
 
@@ -189,7 +189,7 @@ proof fn moves_ledge(flow: Flow, content: Flow, skipped: Size, origin: Int, edge
 // The top of a stacked block that doesn't start with its parent.
 spec fn top_in(lane: Lane, visit: Visit, span: Span) -> Int {
   top = lane.origin + span.top
-  if is_in_range(top) or not visit.is_blank(span) { return top }
+  if is_in_range(top) or not visit.is_blank() { return top }
   lane.flow.ledge_at(lane.skipped + span.top_edge.gap, span.top_edge.passed)
 }
 
@@ -197,18 +197,19 @@ proof fn has_own_top(sheet: Sheet, walk: Walk, id: Int) {
   spec visit = walk.visits[id]
   spec page = walk.page.room()
 
-  require walk.is_over(), 0 <= id < walk.visits.size, visit.align is none
+  require walk.is_over(), 0 <= id < walk.visits.size, visit.is_stacked()
   require sheet.has_lane(walk, visit.lane), not walk.starts_with_group(visit)
 
   claim id < walk.items.size
     and walk.span_of(visit) is some(span)
     and sheet.lanes.get(visit.lane) is some(lane)
     and walk.flows.get(visit.lane) is some(content)
-    and walk.visits.get(visit.parent else id) is some(group)
+    and visit.ending() is some(ending)
+    and walk.visits.get(visit.parent else id)?.ending() is some(group)
     and lane.flow.has_room_for(lane.skipped + span.top_edge.gap, span.top_edge.passed)
     and top_in(lane, visit, span) == own_top(
       opened(walk.items, id, page),
-      visit.inner_end.mark(),
+      ending.inner_end.mark(),
       exit_of(walk.items, id, page),
       group.inner_end.mark(),
       lane.origin,
@@ -229,25 +230,25 @@ proof fn can_add_stacked(sheet: Sheet, walk: Walk) {
   spec visit = walk.visits[id]
   spec site = site_of(walk.items, id, walk.page.room())
 
-  require walk.is_over(), sheet.is_start_of(walk), id < walk.visits.size, visit.align is none
+  require walk.is_over(), sheet.is_start_of(walk), id < walk.visits.size, visit.is_stacked()
 
   claim id < walk.items.size and sheet.links.size == id and (visit.parent else -1) < id
-  claim site.inner_end == visit.inner_end.mark() and sheet.has_ledges()
+  claim site.inner_end == visit.ending()?.inner_end.mark() and sheet.has_ledges()
   claim walk.flows.get(visit.lane) is some(flow) and site.lane == flow.cursor()
-  claim visit.exit is some((some(noted), _))
+  claim visit.span() is some(noted)
     and (noted.spaced_top is none or noted.top_edge.passed <= Size.max_items())
   claim walk.span_of(visit) is some(span)
     and sheet.lanes.get(visit.lane) is some(lane)
     and lane.skipped + span.top_edge.gap
       <= lane.skipped + span.bottom_edge.gap
       <= lane.flow.bands.size
-    and span.top_edge.gap == visit.gap_above
+    and span.top_edge.gap == visit.gap_above()
     and (site.spot.shape == visit.sizes.shape() and site.spot.x == visit.content_x)
     and (site.spot.height == span.content_height
       and site.origin == lane.origin
-      and site.start == visit.gap_above)
+      and site.start == visit.gap_above())
     and if visit.parent is some(parent)
-        and sheet.links[parent].top.gap == lane.skipped + visit.gap_above {
+        and sheet.links[parent].top.gap == lane.skipped + visit.gap_above() {
           walk.starts_with_group(visit) and site.spot.top == sheet.blocks[parent].frame.y
         } else {
           (not walk.starts_with_group(visit) and site.spot.top == top_in(lane, visit, span))
@@ -277,7 +278,7 @@ spec fn Sheet.has_added(self, before: Sheet, walk: Walk) -> Bool {
     and (block.name == visit.name and block.parent == visit.parent)
     and lies_at(block, spot_of(walk.items, id, walk.page.room()))
     and spot_of(walk.items, id, walk.page.room()).shape == visit.sizes.shape()
-    and (links.lane == visit.lane and links.end == visit.exit?.1)
+    and (links.lane == visit.lane and links.end == visit.ending()?.end)
 }
 
 // What's true of the blocks and lanes so far stays true when more are added.
@@ -300,7 +301,7 @@ spec fn Sheet.has_stacked_edges(self, walk: Walk, visit: Visit) -> Bool {
   } else if is_in_range(lane.origin + span.top) {
     links.top.gap == lane.skipped + span.top_edge.gap and links.top.passed == span.top_edge.passed
   } else {
-    (links.top.gap == lane.skipped + span.top_edge.gap and visit.is_blank(span))
+    (links.top.gap == lane.skipped + span.top_edge.gap and visit.is_blank())
       and @blocks.last() is some(block)
       and lane.flow.has_edge(links.top, block.frame.y)
   })
@@ -319,7 +320,7 @@ proof fn stacked_keeps_sheet(before: Sheet, sheet: Sheet, walk: Walk) {
   require walk.is_over(),
     before.is_start_of(walk),
     sheet.has_added(before, walk),
-    visit.align is none
+    visit.is_stacked()
   require sheet.lanes == before.lanes,
     identical(sheet.tallest, before.tallest),
     sheet.has_ledges(),
@@ -340,7 +341,7 @@ proof fn stacked_is_linked(before: Sheet, sheet: Sheet, walk: Walk) {
   require walk.is_over(),
     before.is_start_of(walk),
     sheet.has_added(before, walk),
-    visit.align is none
+    visit.is_stacked()
   require sheet.lanes == before.lanes, sheet.has_stacked_edges(walk, visit)
 
   claim sheet.has_block(walk, id)
@@ -383,14 +384,14 @@ proof fn can_add_column(sheet: Sheet, walk: Walk) {
   spec visit = walk.visits[id]
   spec site = site_of(walk.items, id, walk.page.room())
 
-  require walk.is_over(), sheet.is_start_of(walk), id < walk.visits.size, visit.align is not none
+  require walk.is_over(), sheet.is_start_of(walk), id < walk.visits.size, visit.is_column()
 
-  claim id < walk.items.size and sheet.links.size == id and visit.exit is some((none, _))
+  claim id < walk.items.size and sheet.links.size == id and visit.is_left()
   claim visit.lane == sheet.lanes.size
     and walk.owners.get(visit.lane) == id
     and walk.flows.get(visit.lane)?.start == 0
   claim visit.parent is some(parent) and parent < id and sheet.has_row(walk, parent)
-  claim visit.parent is some(parent) and visit.align is some(align) and {
+  claim visit.parent is some(parent) and visit.stage is :left_column(align, ending) and {
     room = sheet.blocks[parent].content
     stand = Stand {
       shape: visit.sizes.shape(),
@@ -406,7 +407,7 @@ proof fn can_add_column(sheet: Sheet, walk: Walk) {
       origin: stand.origin(),
       lane: stand.content,
       start: none,
-      inner_end: visit.inner_end.mark(),
+      inner_end: ending.inner_end.mark(),
       fits: stand.fits(),
     }
   }
@@ -440,10 +441,7 @@ proof fn column_keeps_sheet(before: Sheet, sheet: Sheet, walk: Walk) {
   spec id = before.blocks.size
   spec visit = walk.visits[id]
 
-  require walk.is_over(),
-    before.is_start_of(walk),
-    sheet.has_added(before, walk),
-    visit.align is not none
+  require walk.is_over(), before.is_start_of(walk), sheet.has_added(before, walk), visit.is_column()
   require sheet.lanes.size == before.lanes.size + 1, before.lanes.is_prefix_of(sheet.lanes)
   require identical(sheet.ledges, before.ledges)
   require sheet.has_block(walk, id),
@@ -548,12 +546,12 @@ proof fn lies_between_blocks(sheet: Sheet, walk: Walk, layout: Layout, group: Bl
   claim any id in 0..sheet.blocks.size { layout.is_spaced(id, group, gap) }
 
   prove every id, visit in walk.visits {
-    if visit.parent == group and visit.align is none {
-      (visit.exit is not none and layout.gap_of(id, :top).lane == lane)
-        and layout.gap_of(id, :top).at == sheet.lanes[lane].skipped + visit.gap_above
+    if visit.parent == group and visit.is_stacked() {
+      (visit.is_left() and layout.gap_of(id, :top).lane == lane)
+        and layout.gap_of(id, :top).at == sheet.lanes[lane].skipped + visit.gap_above()
         and layout.gap_of(id, :bottom).at == sheet.lanes[lane].skipped + visit.gap_below()
-        and layout.is_solid_in(id, group) == (visit.gap_below() > visit.gap_above)
-        and visit.is_solid() == (visit.gap_below() > visit.gap_above)
+        and layout.is_solid_in(id, group) == (visit.gap_below() > visit.gap_above())
+        and visit.is_solid() == (visit.gap_below() > visit.gap_above())
     } else {
       visit.parent != group or not visit.is_solid()
     }

@@ -2,9 +2,7 @@
 
 part of walk
 
-spec fn Visit.is_open_in(self, lane: Int) -> Bool {
-  @exit is none and @align is none and @lane == lane
-}
+spec fn Visit.is_open_in(self, lane: Int) -> Bool { @is_open() and @is_stacked() and @lane == lane }
 
 // Whether the open blocks started in order, and each spacing that's held is where it should be.
 spec fn Walk.has_held(self) -> Bool {
@@ -14,7 +12,7 @@ spec fn Walk.has_held(self) -> Bool {
     and every b, inner in @visits {
       every a in 0..b {
         if inner.is_open_in(inner.lane) and @visits[a].is_open_in(inner.lane) {
-          @visits[a].gap_above <= inner.gap_above
+          @visits[a].gap_above() <= inner.gap_above()
         }
       }
     }
@@ -26,17 +24,17 @@ spec fn Walk.holds_for_group(self, lane: Int) -> Bool {
   spacing = @flows.get(lane)?.held?.spacing else return true
   group = @visits.get(spacing.block) else return false
   (group.lane == lane and group.spacing == spacing.size)
-    and (group.exit is none or group.align is not none)
-    and @visits.get(spacing.block + 1)?.exit is not none
+    and (group.is_open() or group.is_column())
+    and @visits.get(spacing.block + 1)?.ending() is not none
     and @ends_in(spacing.block, @flows[lane].bands.size)
 }
 
 spec fn Walk.has_started(self, id: Int) -> Bool {
   visit = @visits.get(id) else return false
   flow = @flows.get(visit.lane) else return false
-  is_hollow = visit.gap_above == flow.bands.size
+  is_hollow = visit.gap_above() == flow.bands.size
   if visit.is_open_in(visit.lane) {
-    visit.gap_above <= flow.bands.size
+    visit.gap_above() <= flow.bands.size
       and if flow.held is some(held) { is_hollow == (held.spacing.block < id) }
   }
 }
@@ -47,18 +45,18 @@ proof fn held_belongs(walk: Walk, id: BlockId) {
 
   require walk.is_tree(), walk.has_lanes(), walk.has_held(), walk.open.last() == id
 
-  claim id < walk.visits.size and visit.exit is none and visit.lane < walk.flows.size
+  claim id < walk.visits.size and visit.is_open() and visit.lane < walk.flows.size
   claim walk.has_started(id) and walk.holds_for_group(visit.lane)
   claim if walk.flows[visit.lane].held?.spacing is some(spacing) {
     spacing.block == id
       or (spacing.block <= (visit.parent else -1)
-        and visit.align is none
+        and visit.is_stacked()
         and walk.belongs(spacing, visit.lane, walk.flows[visit.lane].bands.size))
   }
 
   prove walk.holds_for_group(visit.lane)
   if walk.flows[visit.lane].held?.spacing is some(spacing) and spacing.block != id {
-    prove walk.visits[spacing.block].exit is none
+    prove walk.visits[spacing.block].is_open()
     child = walk.open[walk.items[spacing.block].depth + 1]
     prove walk.visits[child].parent == spacing.block and spacing.block + 1 < child <= id
   }
@@ -116,7 +114,7 @@ spec fn Walk.has_empties(self) -> Bool {
 // Whether a stacked block's top margin is in the same gap as its parent's.
 spec fn Walk.starts_with_group(self, visit: Visit) -> Bool {
   @visits.get(visit.parent else -1) is some(group)
-    and (group.align is none and group.gap_above == visit.gap_above)
+    and (group.is_stacked() and group.gap_above() == visit.gap_above())
 }
 
 // Where an empty block lies, unless that's its parent's top. If its parent's spacing was being
@@ -124,24 +122,24 @@ spec fn Walk.starts_with_group(self, visit: Visit) -> Bool {
 spec fn Walk.has_empty(self, id: Int) -> Bool {
   opaque
   visit = @visits.get(id) else return false
-  some((some(span), _)) = visit.exit else return true
+  span = visit.span() else return true
   if span.top_edge != span.bottom_edge { return true }
   flow = @flows.get(visit.lane) else return false
   edge = span.top_edge
-  if edge != visit.inner_end { return false }
+  if edge != visit.ending()?.inner_end { return false }
   if @starts_with_group(visit) { return true }
 
   top = span.spaced_top else return flow.has_edge(edge, span.top) and flow.keeps(edge)
   parent = visit.parent else return false
   group = @visits.get(parent) else return false
-  end = if group.exit is none { flow.bands.size } else { group.inner_end.gap }
+  end = group.ending()?.inner_end.gap else flow.bands.size
   group.lane == visit.lane
     and if end != edge.gap {
       edge.gap < flow.bands.size and flow.has_edge_after(edge, top)
-    } else if group.exit is none {
+    } else if group.is_open() {
       flow.has_edge(edge, span.top) and flow.holds_above(edge, parent, top)
     } else {
-      flow.has_edge(edge, span.top) and (group.align is not none or flow.keeps(edge))
+      flow.has_edge(edge, span.top) and (group.is_column() or flow.keeps(edge))
     }
 }
 
@@ -203,13 +201,13 @@ proof fn passing_keeps_empty(
   require walk.follows(before, lane, walk.released(before, lane), added, gap)
   require walk.flows[lane].holds_as(before.flows[lane])
   require every visit in before.visits {
-    visit.lane != lane or visit.exit is none or visit.align is none
+    visit.lane != lane or visit.is_open() or visit.is_stacked()
   }
 
   claim walk.has_empty(id)
 
   visit = before.visits[id]
-  if visit.lane == lane and visit.exit is some((some(span), _)) {
+  if visit.lane == lane and visit.span() is some(span) {
     spacing = walk.released(before, lane)
     carries_edge(
       before.flows[lane],
@@ -231,8 +229,8 @@ proof fn enter_keeps_empties(before: Walk, walk: Walk, item: Item) {
   visit = walk.visits[before.visits.size]
   own = named(before.visits.size, :top, visit.sizes.margin.top)
   prove every id in 0..before.visits.size { walk.has_empty(id) } by {
-    if visit.align is none {
-      passing_keeps_empty(before, walk, visit.lane, own, visit.gap_above, id)
+    if visit.is_stacked() {
+      passing_keeps_empty(before, walk, visit.lane, own, visit.gap_above(), id)
     }
   }
 }
@@ -268,9 +266,7 @@ proof fn leave_keeps_empty(before: Walk, walk: Walk, id: BlockId, other: Int) {
   held_belongs(before, id)
   lane_is_free(before, id)
   (left, visit) = (walk.visits[id], before.visits[other])
-  if visit.lane == left.lane
-      and visit.exit is some((some(span), _))
-      and left.exit is some((some(known), _)) {
+  if visit.lane == left.lane and visit.span() is some(span) and left.span() is some(known) {
     carries_edge(
       before.flows[left.lane],
       walk.flows[left.lane],
@@ -291,14 +287,12 @@ spec fn Walk.has_spacings(self) -> Bool {
 }
 
 // Whether a stacked block has been left, and isn't empty.
-spec fn Visit.is_solid(self) -> Bool {
-  @exit is some((some(span), _)) and span.top_edge != span.bottom_edge
-}
+spec fn Visit.is_solid(self) -> Bool { @span() is some(span) and span.top_edge != span.bottom_edge }
 
 // Whether a block's parent's spacing is in the gap below it.
 spec fn Walk.has_spacing_below(self, visit: Visit) -> Bool {
   parent = visit.parent else return true
-  some((some(span), _)) = visit.exit else return false
+  span = visit.span() else return false
   @visits.get(parent) is some(group)
     and @flows.get(visit.lane) is some(flow)
     and holds(flow.margins_at(span.bottom_edge.gap), parent, :spacing, group.spacing)
@@ -309,11 +303,11 @@ spec fn Walk.has_spacing_below(self, visit: Visit) -> Bool {
 spec fn Walk.awaits_spacing(self, id: Int) -> Bool {
   opaque
   visit = @visits.get(id) else return false
-  if visit.is_solid() and visit.parent is some(parent) and @visits.get(parent)?.exit is none {
+  if visit.is_solid() and visit.parent is some(parent) and @visits.get(parent)?.ending() is none {
     @has_spacing_below(visit)
       or (@flows.get(visit.lane) is some(flow)
         and flow.held?.spacing.block == parent
-        and visit.exit is some((some(span), _))
+        and visit.span() is some(span)
         and span.bottom_edge.gap == flow.bands.size)
   }
 }
@@ -378,9 +372,9 @@ proof fn enter_keeps_spacings(before: Walk, walk: Walk, item: Item) {
 
   id = before.visits.size
   visit = walk.visits[id]
-  if visit.align is none {
+  if visit.is_stacked() {
     own = named(id, :top, visit.sizes.margin.top)
-    passing_keeps_spacings(before, walk, visit.lane, own, visit.gap_above)
+    passing_keeps_spacings(before, walk, visit.lane, own, visit.gap_above())
   } else {
     prove every other in 0..id { walk.awaits_spacing(other) } by {
       prove before.awaits_spacing(other)
@@ -446,6 +440,7 @@ proof fn holding_moves_nothing(
   visit: Visit,
   span: Span,
 ) {
-  require has_same_moves(left, flow), left.has_left(before, id, visit.sizes, visit.gap_above, span)
-  claim flow.has_left(before, id, visit.sizes, visit.gap_above, span)
+  require has_same_moves(left, flow),
+    left.has_left(before, id, visit.sizes, visit.gap_above(), span)
+  claim flow.has_left(before, id, visit.sizes, visit.gap_above(), span)
 }

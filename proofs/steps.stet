@@ -25,17 +25,17 @@ spec fn Walk.released(self, before: Walk, lane: Int) -> Held? {
 
 // The same, if this block has just been left. Its own spacing is dropped instead.
 spec fn Walk.released_by(self, before: Walk, visit: Visit) -> Held? {
-  (try @flows.get(visit.lane)).released_by(try before.flows.get(visit.lane), visit.gap_above)
+  (try @flows.get(visit.lane)).released_by(try before.flows.get(visit.lane), visit.gap_above())
 }
 
 // Whether the flows are an earlier walk's, once they've passed the top of its next stacked block.
 spec fn Walk.has_passed_top(self, before: Walk, visit: Visit) -> Bool {
   own = named(before.visits.size, :top, visit.sizes.margin.top)
   visit.lane == before.lane_of(visit.parent)
-    and @follows(before, visit.lane, @released(before, visit.lane), own, visit.gap_above)
+    and @follows(before, visit.lane, @released(before, visit.lane), own, visit.gap_above())
     and @flows[visit.lane].holds_as(before.flows[visit.lane])
-    and visit.start().mark() == before.flows[visit.lane].mark()
-    and @flows[visit.lane].has_just_entered(visit.sizes, visit.gap_above)
+    and visit.start()?.mark() == before.flows[visit.lane].mark()
+    and @flows[visit.lane].has_just_entered(visit.sizes, visit.gap_above())
 }
 
 // Whether a walk is an earlier one that has entered this item.
@@ -48,7 +48,7 @@ spec fn Walk.has_entered(self, before: Walk, item: Item) -> Bool {
       and @open[..before.open.size] == before.open
       and @open.last() == id)
     and (item.depth == before.open.size and item.leaf is none)
-    and (visit.name == item.name and visit.align == item.seat?.align and visit.exit is none)
+    and (visit.name == item.name and visit.align() == item.seat?.align and visit.is_open())
     and visit.parent == before.open.last()
     and is_parent(before.items, id, item.depth, visit.parent)
     and is_seated(before.items, item, visit.parent)
@@ -66,10 +66,10 @@ spec fn Walk.has_entered(self, before: Walk, item: Item) -> Bool {
     } else {
       item.columns.is_empty()
     })
-    and if visit.align is none {
+    and if visit.is_stacked() {
       @has_passed_top(before, visit)
     } else {
-      (visit.lane == before.flows.size and visit.gap_above == 0)
+      visit.lane == before.flows.size
         and (@flows == before.flows + [Flow.new()] and @owners == before.owners + [id])
     }
 }
@@ -213,7 +213,7 @@ proof fn content_keeps_state(before: Walk, walk: Walk, height: Length, state: St
 // What a flow holds once it has left this stacked block.
 spec fn Walk.held_below(self, before: Walk, visit: Visit) -> Held? {
   flow = try @flows.get(visit.lane)
-  if flow.bands.size == visit.gap_above { return (try before.flows.get(visit.lane)).held }
+  if flow.bands.size == visit.gap_above() { return (try before.flows.get(visit.lane)).held }
 
   group = try visit.parent
   size = (try before.visits.get(group)).spacing
@@ -225,31 +225,28 @@ spec fn Walk.held_below(self, before: Walk, visit: Visit) -> Held? {
 spec fn Walk.has_left(self, before: Walk, id: BlockId) -> Bool {
   visit = before.visits.get(id) else return false
   left = @visits.get(id) else return false
-  (span, end) = left.exit else return false
-  changed = if visit.align is none { id } else { visit.parent else id }
+  Ending { inner_end, end } = left.ending() else return false
+  changed = if visit.is_stacked() { id } else { visit.parent else id }
   (@page == before.page and @items == before.items and end == before.visits.size)
     and (before.open.last() == id and @open == before.open[..before.open.size - 1])
-    and @visits == before.visits.with_item_at(id, Visit {
-      ..visit,
-      inner_end: left.inner_end,
-      exit: (span, end),
-    })
+    and @visits == before.visits.with_item_at(id, Visit { ..visit, stage: left.stage })
+    and (left.start() == visit.start() and left.align() == visit.align())
     and before.flows.get(visit.lane) is some(inside)
-    and left.inner_end.mark() == inside.mark()
+    and inner_end.mark() == inside.mark()
     and (every other: BlockId {
       other == changed or @rows.get(other) == before.rows.get(other)
     })
     and @rows.get(changed)?.slots == before.rows.get(changed)?.slots
-    and if span is some(known) {
+    and if left.span() is some(known) {
       own = named(id, :bottom, visit.sizes.margin.bottom)
-      visit.align is none
+      visit.is_stacked()
         and @follows(before, visit.lane, @released_by(before, left), own, known.bottom_edge.gap)
         and @flows[visit.lane].held == @held_below(before, left)
         and @flows[visit.lane].has_left(
           before.flows[visit.lane],
           id,
           visit.sizes,
-          visit.gap_above,
+          visit.gap_above(),
           known,
         )
         and if @rows.get(id) is some(row) {
@@ -257,7 +254,7 @@ spec fn Walk.has_left(self, before: Walk, id: BlockId) -> Bool {
             and row.is_in(@flows[visit.lane], visit.sizes, known)
         }
     } else {
-      visit.align is not none
+      visit.is_column()
         and (@flows == before.flows and @owners == before.owners and visit.lane < @flows.size)
         and before.rows.get(changed) is some(earlier)
         and @rows.get(changed) is some(row)
@@ -274,7 +271,7 @@ spec fn Walk.has_left(self, before: Walk, id: BlockId) -> Bool {
 // Whether a block that isn't a column was left as the state says, and within the limit.
 spec fn Walk.has_left_as(self, id: BlockId, state: State) -> Bool {
   visit = @visits.get(id) else return false
-  some((some(span), _)) = visit.exit else return true
+  span = visit.span() else return true
   state.leave().fits
     and is_like(span, state.exit())
     and @flows.get(visit.lane) is some(flow)
@@ -316,9 +313,8 @@ proof fn leave_keeps_rows(before: Walk, walk: Walk, id: BlockId) {
 
 proof fn leave_keeps_exits(before: Walk, walk: Walk, id: BlockId) {
   require before.is_tree(), before.has_lanes(), before.has_left_items(), walk.has_left(before, id)
-  require walk.visits[id].exit is some((span, _))
-    and walk.is_exit(walk.visits[id], span, before.state().exit())
-  require walk.visits[id].inner_end.mark() == before.state().cursor.mark()
+  require walk.is_exit(walk.visits[id], before.state().exit())
+  require walk.visits[id].ending()?.inner_end.mark() == before.state().cursor.mark()
   claim walk.has_left_items()
 
   lane_is_free(before, id)

@@ -36,10 +36,9 @@ spec fn Walk.is_valid(self) -> Bool {
 spec fn Walk.state(self) -> State { after(@items, @page.room()).leave_to(@open.size) }
 
 spec fn Visit.is_opened(self, item: Item, open: Open) -> Bool {
-  (open.shape == @sizes.shape() and open.x == @content_x and open.start == @gap_above)
-    and (open.merged == @margins_above
-      and open.spacing == @spacing
-      and @spacing == item.style.spacing)
+  (open.shape == @sizes.shape() and open.x == @content_x)
+    and (if @start() is some(start) { open.mark() == start.mark() })
+    and (open.spacing == @spacing and @spacing == item.style.spacing)
     and (open.seat == item.seat and open.columns == item.columns)
     and (open.aside is none) == (item.seat is none)
 }
@@ -72,11 +71,11 @@ spec fn Walk.has_open_items(self) -> Bool {
     and (every depth, id in @open {
       id < @items.size
         and @items[id].depth == depth
-        and @visits[id].exit is none
+        and @visits[id].is_open()
         and every later in id + 1..@items.size { @items[later].depth > depth }
     })
     and every id, visit in @visits {
-      @items[id].depth >= 0 and (visit.exit is not none or @open.get(@items[id].depth) == id)
+      @items[id].depth >= 0 and (visit.is_left() or @open.get(@items[id].depth) == id)
     }
 }
 
@@ -84,7 +83,7 @@ spec fn Walk.has_entered_items(self) -> Bool {
   @items.size == @visits.size and every id, visit in @visits {
     item = @items[id]
     visit.name == item.name
-      and visit.align == item.seat?.align
+      and visit.align() == item.seat?.align
       and is_parent(@items, id, item.depth, visit.parent)
       and is_seated(@items, item, visit.parent)
   }
@@ -105,23 +104,21 @@ spec fn Walk.has_left_items(self) -> Bool {
 spec fn Walk.has_left_item(self, id: Int) -> Bool {
   require 0 <= id < @visits.size, id < @items.size
 
-  (span, end) = @visits[id].exit else return true
+  Ending { inner_end, end } = @visits[id].ending() else return true
   depth = @items[id].depth
   id < end <= @items.size
     and (every inner in id + 1..end { @items[inner].depth > depth })
     and (@items.get(end)?.depth else @open.size) <= depth
-    and @is_exit(@visits[id], span, after(@items[..end], @page.room()).leave_to(depth + 1).exit())
-    and @visits[id].inner_end.mark()
-      == after(@items[..end], @page.room()).leave_to(depth + 1).cursor.mark()
+    and @is_exit(@visits[id], after(@items[..end], @page.room()).leave_to(depth + 1).exit())
+    and inner_end.mark() == after(@items[..end], @page.room()).leave_to(depth + 1).cursor.mark()
 }
 
 // A column has no span, but its flow stays as it was left.
-spec fn Walk.is_exit(self, visit: Visit, span: Span?, exit: Exit) -> Bool {
-  match span {
-    some(known) => visit.align is none and is_like(known, exit)
-    none => visit.align is not none
-      and @flows.get(visit.lane) is some(flow)
-      and exit.cursor == flow.cursor()
+spec fn Walk.is_exit(self, visit: Visit, exit: Exit) -> Bool {
+  match visit.stage {
+    :left_stacked(_, span, _) => is_like(span, exit)
+    :left_column(_, _) => @flows.get(visit.lane) is some(flow) and exit.cursor == flow.cursor()
+    :open_stacked(_) | :open_column(_) => false
   }
 }
 
@@ -166,7 +163,7 @@ proof fn is_at_parent(walk: Walk, parent: BlockId?) {
   claim if parent is some(id) {
     state.open.last() is some(open)
       and walk.is_open_as(id, open)
-      and walk.visits[id].exit is none
+      and walk.visits[id].is_open()
       and walk.has_row(id)
       and walk.is_in_its_flow(id)
       and if walk.rows.get(id) is some(row) { state.tally == row.tally() }
@@ -196,8 +193,8 @@ proof fn is_settled(walk: Walk, id: Int) {
 
   claim (visit.parent else -1) == parent_of(walk.items, id, depth)
   claim visit.is_opened(walk.items[id], opened(walk.items, id, walk.page.room()))
-  claim visit.exit is some((span, end))
+  claim walk.is_exit(visit, exit_of(walk.items, id, walk.page.room()))
+  claim visit.ending() is some(Ending { inner_end, end })
     and end == end_of(walk.items, id + 1, depth)
-    and walk.is_exit(visit, span, exit_of(walk.items, id, walk.page.room()))
-  claim visit.inner_end.mark() == inner_end_of(walk.items, id, walk.page.room())
+    and inner_end.mark() == inner_end_of(walk.items, id, walk.page.room())
 }
