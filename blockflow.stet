@@ -5,11 +5,11 @@ pub module
 
 must only panic explicitly
 
+import ./band
 import ./canvas
 import ./exact/document { has_outline, opens_as_before }
 import ./exact/outline { has_column, outline }
 import ./exact/refusal { is_start_of, is_too_large, shows_too_large }
-import ./flow
 import ./gap
 import ./page
 import ./sizing
@@ -54,8 +54,8 @@ pub type Gap = gap.Gap
 pub type Margin = gap.Margin
 pub type MarginSide = gap.MarginSide
 pub type Side = gap.Side
-pub type Band = flow.Band
-pub type Cause = flow.Cause
+pub type Band = band.Band
+pub type Cause = band.Cause
 pub type LayoutError = walk.LayoutError
 pub type Problem = walk.Problem
 

@@ -12,124 +12,16 @@ must only panic explicitly
 
 part exact/bands, passage
 
+import ./band { Band, Cause, Edge }
 import ./exact/column { Stand }
 import ./exact/cursor { Cursor, Mark }
-import ./exact/ledge { last_in_range, least, most }
+import ./exact/ledge { last_in_range }
 import ./exact/shape { is_in_range }
 import ./gap { Gap, Margin, Side, highest, inserted, lowest, merged_size, named, sizes_in }
 import ./sizing { Sizes }
+import ./span { Span }
 import ./style { Align }
 import ./units { BlockId, Length, Offset, Reach, TooLarge, to_length, to_offset }
-
-// What takes up a stretch of the page. `spare` is the part of a block's height that its content
-// doesn't fill, and is negative if the content overflows. `cut_off` takes back the part of the gap
-// under a block's content that the block's height leaves no room for.
-//
-// An empty block can lie inside a gap. `rest_of_gap` is the part below such a block, and its number
-// says how many of the gap's margins are above the block. Only `between` returns one.
-pub type Cause =
-  | margins(Gap)
-  | rest_of_gap(Gap, Size)
-  | border(BlockId, Side)
-  | padding(BlockId, Side)
-  | content(BlockId)
-  | cut_off(BlockId)
-  | spare(BlockId)
-
-// One move down the page. If it's a move back up, `bottom` is less than `top`.
-pub type Band { pub readonly top: Offset, pub readonly bottom: Offset, pub readonly cause: Cause }
-  claim if @cause is :margins(gap) { @bottom - @top == merged_size(gap.margins) }
-  claim if @cause is :rest_of_gap(gap, passed) {
-    passed <= gap.margins.size
-      and @bottom - @top == merged_size(gap.margins) - merged_size(gap.margins[..passed])
-  }
-
-Band is Equal
-
-pub fn Band.size(self) -> Int { @bottom - @top }
-
-internal fn Band.gap(self) -> read Gap {
-  :margins(gap) = @cause else panic("every margin is in a gap that was closed")
-  gap
-}
-
-// Whether this is a gap, or the rest of one, that has no margins to name.
-internal fn Band.is_blank(self) -> Bool {
-  claim if result { @top == @bottom }
-
-  match @cause {
-    :margins(gap) => gap.margins.is_empty()
-    :rest_of_gap(gap, passed) => passed == gap.margins.size
-    :border(_, _) | :padding(_, _) | :content(_) | :cut_off(_) | :spare(_) => false
-  }
-}
-
-// The part of a gap's band that's above a block's edge, which comes after `passed` margins.
-internal fn Band.above(self, passed: Size) -> Band {
-  gap = @gap().first(passed)
-  Band { top: @top, bottom: @end_of(gap), cause: :margins(gap) }
-}
-
-// The part that's below such an edge.
-internal fn Band.below(take self, passed: Size) -> Band {
-  if passed == 0 { return self }
-  Band { top: @end_of(@gap().first(passed)), bottom: @bottom, cause: :rest_of_gap(@gap(), passed) }
-}
-
-fn Band.end_of(self, part: Gap) -> Offset {
-  Offset.of(@top + part.size()) else panic("a gap is only divided where a block lies")
-}
-
-// A point in a gap that's within the limit on lengths, after `passed` of its margins.
-pub data Ledge { passed: Size, y: Offset }
-
-// For each number of a gap's margins, the last ledge that comes after no more than that many.
-internal fn Band.ledges(self) -> List<Ledge> {
-  proved require @cause is :margins(_)
-  claim never panics
-  claim @has_ledges(result)
-
-  var ledge = Ledge { passed: 0, y: @top }, part = Gap.new()
-  var ledges: List<Ledge> = [ledge]
-  for at, margin in @gap().margins {
-    invariant part.margins == @margins()[..at] and ledges.size == at + 1 and ledges[at] == ledge
-    invariant every count, each in ledges { @has_ledge(count, each) }
-
-    part.add(margin)
-    proof merges_alike(part.margins)
-    if Offset.of(@top + part.size()) is some(y) { ledge = Ledge { passed: part.margins.size, y } }
-    ledges.push(ledge)
-  }
-
-  ledges
-}
-
-// Where a block's top or bottom edge lies: in the gap whose band has this position, after that many
-// of its margins. Only an empty block can have margins of one gap on both sides of an edge.
-pub data Edge { gap: Size, passed: Size }
-
-// Where a block came to lie. The top of an empty block isn't held to the limit on lengths yet,
-// since it may still move to its parent's. If a spacing was being held above it, `spaced_top` is
-// where it would be below that.
-pub data Span {
-  top: Reach,
-  content_height: Length,
-  top_edge: Edge,
-  bottom_edge: Edge,
-  spaced_top: Reach? = none,
-}
-
-// Only an empty block has its top and bottom edges at the same point in one gap.
-pub fn Span.is_empty(self) -> Bool { @top_edge == @bottom_edge }
-
-// An empty block lies below the spacing that was held, unless its group's blocks ended in that gap.
-pub fn Span.settle(self, group_end: Edge?) -> Span {
-  top = @spaced_top else return self
-  if @top_edge.gap == group_end?.gap { return self }
-  passed = Size.of(@top_edge.passed + 1) else panic("the spacing is in the gap")
-  edge = Edge { ..@top_edge, passed }
-  Span { top, content_height: 0, top_edge: edge, bottom_edge: edge }
-}
 
 // A group's spacing, which belongs in the open gap after `passed` of its margins.
 pub data Held { spacing: Margin, passed: Size }
@@ -258,7 +150,7 @@ internal fn Flow.add_columns(edit self, row: BlockId, height: Length) -> Size fa
 
   @close_gap()
   bottom = to_offset(@y + height)
-  @bands.push(Band { top: @y, bottom, cause: :content(row) })
+  @bands.push(Band.new(@y, bottom, :content(row)))
   @y = bottom
   @bands.size - 1
 }
@@ -386,7 +278,7 @@ pub fn Flow.close_gap(edit self) fails TooLarge {
 
   if @held.take() is some(held) { @open_gap.insert(held.passed, held.spacing) }
   bottom = to_offset(@reach())
-  @bands.push(Band { top: @y, bottom, cause: :margins(replace(edit @open_gap, Gap.new())) })
+  @bands.push(Band.new(@y, bottom, :margins(replace(edit @open_gap, Gap.new()))))
   @y = bottom
 }
 
@@ -397,6 +289,6 @@ fn Flow.move_to(edit self, y: Int, take cause: Cause) {
 
   if y == @y { return }
   bottom = to_offset(y)
-  @bands.push(Band { top: @y, bottom, cause })
+  @bands.push(Band.new(@y, bottom, cause))
   @y = bottom
 }

@@ -4,11 +4,12 @@ must only panic explicitly
 
 part exact/layout, proofs/route, route
 
+import ./band { Band, Edge, is_path }
 import ./canvas { Canvas }
 import ./exact/document { Item, Spot, end_of, exit_of, foot_of, is_nested, opened, spot_of }
 import ./exact/outline { is_parent, is_seated }
 import ./exact/scene { Scene }
-import ./flow { Band, Edge, Flow, is_path }
+import ./flow { Flow }
 import ./gap { Gap, Margin, MarginSide, Side, holds, merged_size }
 import ./sizing { Space, UsedMargins, around }
 import ./style { Sides }

@@ -98,7 +98,7 @@ fn Flow.append(edit self, other: Flow) fails TooLarge {
     }
 
     bottom = to_offset(origin + band.bottom)
-    @bands.push(Band { top: @y, bottom, cause: band.cause })
+    @bands.push(Band.new(@y, bottom, band.cause))
     @y = bottom
   }
 

@@ -4,6 +4,7 @@
 
 part proofs/columns, proofs/gaps, proofs/insertion, proofs/sideways, proofs/sizes
 
+import ./band { Band, is_path }
 import ./blockflow { lay_out }
 import ./canvas { Canvas }
 import ./exact/column { Tally, grown_height, outer_height }
@@ -15,7 +16,6 @@ import ./exact/document {
 }
 import ./exact/outline { Line, is_parent, outline }
 import ./exact/shape { Room, Shape, extent_of, margin_of, padding_of, shape_of, wish_of }
-import ./flow { Band, is_path }
 import ./gap { Margin, Side, holds }
 import ./page { Layout, Place, Placed, Stop, is_nested_in, lies_at, owner_is_nearest }
 import ./sizing { Space }

@@ -4,8 +4,9 @@ must only panic explicitly
 
 import ./exact/column { Tally }
 import ./exact/shape { is_in_range }
-import ./flow { Flow, Span, grown_height }
+import ./flow { Flow, grown_height }
 import ./sizing { Sizes }
+import ./span { Span }
 import ./units { BlockId, TooLarge, to_length }
 import ./widths { Slot }
 

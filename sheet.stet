@@ -39,7 +39,7 @@ fn Sheet.ledge_above(edit self, lane: Size, edge: Edge) -> (Offset, Edge) {
     and result.0 == flow.ledge_at(edge.gap, edge.passed)
 
   band = @lane(lane).flow.bands.get(edge.gap) else panic("every gap was closed")
-  ledges = @ledges.get_or_insert_by((lane, edge.gap), () => band.ledges())
+  ledges = @ledges.get_or_insert_by((lane, edge.gap), () => ledges_in(band))
   Ledge { passed, y } = ledges.get(edge.passed) else panic("an edge is in its gap")
   (y, Edge { ..edge, passed })
 }

@@ -5,6 +5,7 @@ must only panic explicitly
 part sheet, visit
 part proofs/edges, proofs/lanes, proofs/sheet, proofs/spacing, proofs/steps, proofs/walk
 
+import ./band { Edge }
 import ./exact/column { Stand }
 import ./exact/cursor { Exit, Mark }
 import ./exact/document {
@@ -15,14 +16,16 @@ import ./exact/ledge { ledge_above }
 import ./exact/outline { is_parent, is_seated }
 import ./exact/shape { is_in_range }
 import ./exact/division { Division }
-import ./flow { Bay, Edge, Flow, Held, Ledge, Passage, Span }
+import ./flow { Bay, Flow, Held, Passage }
 import ./gap { Margin, Side, holds, inserted, named, sizes_in }
+import ./ledges { Ledge, are_ledges, ledges_in }
 import ./page {
   Fork, Lane, Layout, Links, Placed, Rect, Stop, is_followed, is_forked, is_linked, is_placed,
   lies_at,
 }
 import ./row { Row }
 import ./sizing { Sizes, Space, resolve }
+import ./span { Span }
 import ./style { Align, Style }
 import ./tree { Seat }
 import ./units { BlockId, Length, Offset, TooLarge, max_length, to_length, to_offset }

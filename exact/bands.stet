@@ -2,15 +2,6 @@
 
 part of flow
 
-// Whether the bands lead from `top` to `bottom`, and add up to that distance.
-pub spec fn is_path(bands: [Band], top: Int, bottom: Int) -> Bool {
-  (every i, band in bands {
-    band.top == if i == 0 { top } else { bands[i - 1].bottom }
-  })
-    and (bands.last()?.bottom else top) == bottom
-    and bands.sum(band => band.size()) == bottom - top
-}
-
 // The flow as claims describe it. Each step below claims to move as a Cursor does, and to fail only
 // if that takes it beyond the limit on lengths.
 pub spec fn Flow.cursor(self) -> Cursor {
@@ -27,28 +18,6 @@ pub spec fn Flow.cursor(self) -> Cursor {
     held_at: @held?.passed else 0,
   }
 }
-
-internal spec fn Band.margins(self) -> [Margin] {
-  if @cause is :margins(gap) { gap.margins } else { [] }
-}
-
-// Whether this is the last ledge that comes after no more than `count` of the band's margins.
-internal spec fn Band.has_ledge(self, count: Int, ledge: Ledge) -> Bool {
-  ledge.passed <= count <= @margins().size
-    and ledge.y == @top + merged_size(@margins()[..ledge.passed])
-    and ledge.y == last_in_range(@top, sizes_in(@margins()[..count]))
-}
-
-internal spec fn Band.has_ledges(self, ledges: [Ledge]) -> Bool {
-  opaque
-  ledges.size == @margins().size + 1 and every count, ledge in ledges { @has_ledge(count, ledge) }
-}
-
-proof fn merges_alike(margins: [Margin]) {
-  claim most(sizes_in(margins)) == highest(margins) and least(sizes_in(margins)) == lowest(margins)
-}
-
-pub spec fn Edge.mark(self) -> Mark { Mark { stops: @gap, merged: @passed } }
 
 pub spec fn Flow.mark(self) -> Mark { Mark { stops: @bands.size, merged: @open_gap.margins.size } }
 

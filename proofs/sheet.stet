@@ -26,7 +26,7 @@ spec fn Sheet.has_ledges(self) -> Bool {
   every key, ledges in @ledges {
     @lanes.get(key.0) is some(lane)
       and lane.flow.bands.get(key.1) is some(band)
-      and band.has_ledges(ledges)
+      and are_ledges(band, ledges)
   }
 }
 
