@@ -26,39 +26,17 @@ fn Sheet.lane(self, lane: Size) -> read Lane {
   @lanes.get(lane) else panic("a column comes before the blocks in it")
 }
 
-// The last point in a gap that's within the limit, and comes no later than this edge. Any other
-// would put some blocks' edges out of order, and leave no bands to lead from one to the next.
-fn Sheet.ledge_above(edit self, lane: Size, edge: Edge) -> (Offset, Edge) {
-  proved require @has_ledges()
-    and @lanes.get(lane) is some(own)
-    and own.flow.has_room_for(edge.gap, edge.passed)
-  claim never panics
-  claim identical(self, Sheet { ..old self, ledges: @ledges }) and @has_ledges()
-  claim @lanes.get(lane)?.flow is some(flow)
-    and (result.1.gap == edge.gap and flow.has_edge(result.1, result.0))
-    and result.0 == flow.ledge_at(edge.gap, edge.passed)
-
-  band = @lane(lane).flow.bands.get(edge.gap) else panic("every gap was closed")
-  ledges = @ledges.get_or_insert_by((lane, edge.gap), () => ledges_in(band))
-  Ledge { passed, y } = ledges.get(edge.passed) else panic("an edge is in its gap")
-  (y, Edge { ..edge, passed })
-}
-
-// `group_end` is its parent's `inner_end`.
 fn Sheet.add_stacked(
   edit self,
   visit: Visit,
-  noted: Span,
+  span: Span,
   end: BlockId,
   group_end: Edge?,
   walk: ProofOnly<Walk>,
 ) fails TooLarge {
   spec id = old @blocks.size
 
-  proved require walk.is_over() and @is_start_of(walk)
-  proved require walk.visits.get(@blocks.size) == visit
-  proved require visit.span() == noted and visit.ending()?.end == end
-  proved require walk.visits.get(visit.parent else -1)?.ending()?.inner_end == group_end
+  proved require @is_ready_for(walk, visit, span, group_end) and visit.ending()?.end == end
   claim never panics
   claim if succeeds {
     @is_start_of(walk) and @blocks.size == id + 1 and @lanes[0] == old @lanes[0]
@@ -67,23 +45,15 @@ fn Sheet.add_stacked(
   claim if fails { not spot_of(walk.items, id, walk.page.room()).fits() }
 
   proof can_add_stacked(self, walk)
-  span = noted.settle(group_end)
-  lane = @lane(visit.lane)
-  (own_edge, own_bottom) = (lane.edge(span.top_edge), lane.edge(span.bottom_edge))
-
-  // A block whose top margin merged with its parent's starts where the parent does. If it's empty,
-  // the flow had left it before that was known.
-  (top, top_edge) = if visit.parent is some(parent) and @links_of(parent).top.gap == own_edge.gap {
-    (@placed(parent).frame.y, @links_of(parent).top)
-  } else if Offset.of(lane.origin + span.top) is some(y) {
-    (y, own_edge)
+  (top, top_edge, bottom_edge) = if span.is_empty() {
+    (y, edge) = @place_empty(visit, span, group_end, walk)
+    (y, edge, edge)
   } else {
-    // Inserting a blank block mustn't get a document refused.
-    if not visit.is_blank() { fail TooLarge {} }
-    @ledge_above(visit.lane, own_edge)
+    proof lies_where_noted(self, walk)
+    lane = @lane(visit.lane)
+    (to_offset(lane.origin + span.top), lane.edge(span.top_edge), lane.edge(span.bottom_edge))
   }
 
-  bottom_edge = if span.bottom_edge == span.top_edge { top_edge } else { own_bottom }
   @blocks.push(place(visit, top, span.content_height))
   @links.push(Links { lane: visit.lane, top: top_edge, bottom: bottom_edge, end })
   proof stacked_keeps_sheet(old self, self, walk)

@@ -33,12 +33,6 @@ fn Visit.ending(self) -> Ending? {
   }
 }
 
-// Whether a block that has been left is empty, with no top or bottom margin on it or inside it.
-fn Visit.is_blank(self) -> Bool {
-  :left_stacked(start, span, ending) = @stage else return false
-  span.bottom_edge.gap == start.gap and ending.inner_end == start and @sizes.margin.bottom == 0
-}
-
 // The rest only reads a stage for claims.
 spec fn Visit.is_column(self) -> Bool { @stage is :open_column(_) | :left_column(_, _) }
 spec fn Visit.is_stacked(self) -> Bool { not @is_column() }

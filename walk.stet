@@ -2,7 +2,7 @@
 
 must only panic explicitly
 
-part sheet, visit
+part empty, sheet, visit
 part proofs/edges, proofs/lanes, proofs/sheet, proofs/spacing, proofs/steps, proofs/walk
 
 import ./band { Edge }
@@ -318,12 +318,6 @@ fn Walk.hold_spacing_below(edit self, id: BlockId) {
   Visit { parent, lane, .. } = @visit(id)
   group = parent else return
   flow_of(edit @flows, lane).hold_spacing(group, @visit(group).spacing)
-}
-
-// Where all the blocks in this one's parent end, once the walk is over. The root has no parent.
-fn Walk.group_end(self, visit: Visit) -> Edge? {
-  ending = @visit(try visit.parent).ending() else panic("every block has been left")
-  ending.inner_end
 }
 
 internal fn Walk.finish(take self) -> Layout fails LayoutError {

@@ -224,6 +224,13 @@ proof fn has_own_top(sheet: Sheet, walk: Walk, id: Int) {
   }
 }
 
+// Whether the sheet's next block is this stacked one. `group_end` is its parent's `inner_end`.
+spec fn Sheet.is_ready_for(self, walk: Walk, visit: Visit, span: Span, group_end: Edge?) -> Bool {
+  (walk.is_over() and @is_start_of(walk))
+    and (walk.visits.get(@blocks.size) == visit and visit.span() == span)
+    and walk.visits.get(visit.parent else -1)?.ending()?.inner_end == group_end
+}
+
 // What's known of the next block, if it's a stacked one.
 proof fn can_add_stacked(sheet: Sheet, walk: Walk) {
   spec id = sheet.blocks.size
@@ -268,6 +275,52 @@ proof fn can_add_stacked(sheet: Sheet, walk: Walk) {
   }
 }
 
+// A block that isn't empty lies just where its flow left it.
+proof fn lies_where_noted(sheet: Sheet, walk: Walk) {
+  spec id = sheet.blocks.size
+  spec visit = walk.visits[id]
+
+  require walk.is_over(), sheet.is_start_of(walk), id < walk.visits.size, visit.is_solid()
+
+  claim id < walk.items.size
+    and visit.span() is some(span)
+    and sheet.lanes.get(visit.lane) is some(lane)
+    and spot_of(walk.items, id, walk.page.room()).top == lane.origin + span.top
+
+  can_add_stacked(sheet, walk)
+  settles_in_flow(walk, id)
+  starts_with_parent(walk, id)
+  prove walk.is_in_lane(id)
+  if visit.parent is some(parent) { prove sheet.has_block(walk, parent) }
+}
+
+// The edge that an empty block starts from, its parent's or its own, is in its lane's flow.
+proof fn can_place_empty(sheet: Sheet, walk: Walk) {
+  spec id = sheet.blocks.size
+  spec visit = walk.visits[id]
+
+  require walk.is_over(), sheet.is_start_of(walk), id < walk.visits.size, visit.is_stacked()
+
+  claim walk.span_of(visit) is some(span)
+    and sheet.lanes.get(visit.lane) is some(lane)
+    and if walk.starts_with_group(visit) {
+      visit.parent is some(parent)
+        and parent < min(id, sheet.links.size)
+        and lane.flow.has_edge(sheet.links[parent].top, sheet.blocks[parent].frame.y)
+    } else {
+      every edge: Edge {
+        if edge.gap == lane.skipped + span.top_edge.gap and edge.passed == span.top_edge.passed {
+          lane.flow.has_edge(edge, lane.origin + span.top)
+        }
+      }
+    }
+
+  can_add_stacked(sheet, walk)
+  settles_in_flow(walk, id)
+  prove walk.is_in_lane(id) and sheet.has_lane(walk, visit.lane)
+  if visit.parent is some(parent) { prove sheet.has_block(walk, parent) }
+}
+
 // Whether the sheet is an earlier one with one more block, which is this visit's.
 spec fn Sheet.has_added(self, before: Sheet, walk: Walk) -> Bool {
   id = before.blocks.size
@@ -292,24 +345,19 @@ proof fn keeps_sheet(before: Sheet, sheet: Sheet, walk: Walk) {
   claim every lane in 0..before.lanes.size { sheet.has_lane(walk, lane) }
 }
 
-spec fn Sheet.has_stacked_edges(self, walk: Walk, visit: Visit) -> Bool {
+// Whether the last block has the edges that its flow noted. An empty one's may have moved in its
+// gap.
+spec fn Sheet.has_stacked_edges(self, visit: Visit) -> Bool {
+  block = @blocks.last() else return false
   links = @links.last() else return false
   lane = @lanes.get(visit.lane) else return false
-  span = walk.span_of(visit) else return false
-  (if walk.starts_with_group(visit) {
-    links.top == @links.get(visit.parent else -1)?.top
-  } else if is_in_range(lane.origin + span.top) {
-    links.top.gap == lane.skipped + span.top_edge.gap and links.top.passed == span.top_edge.passed
-  } else {
-    (links.top.gap == lane.skipped + span.top_edge.gap and visit.is_blank())
-      and @blocks.last() is some(block)
-      and lane.flow.has_edge(links.top, block.frame.y)
-  })
-    and if span.bottom_edge == span.top_edge {
-      links.bottom == links.top
+  span = visit.span() else return false
+  (links.top.gap == lane.skipped + span.top_edge.gap
+      and links.bottom.gap == lane.skipped + span.bottom_edge.gap)
+    and if span.is_empty() {
+      links.bottom == links.top and lane.flow.has_edge(links.top, block.frame.y)
     } else {
-      links.bottom.gap == lane.skipped + span.bottom_edge.gap
-        and links.bottom.passed == span.bottom_edge.passed
+      links.top.passed == span.top_edge.passed and links.bottom.passed == span.bottom_edge.passed
     }
 }
 
@@ -324,7 +372,7 @@ proof fn stacked_keeps_sheet(before: Sheet, sheet: Sheet, walk: Walk) {
   require sheet.lanes == before.lanes,
     identical(sheet.tallest, before.tallest),
     sheet.has_ledges(),
-    sheet.has_stacked_edges(walk, visit)
+    sheet.has_stacked_edges(visit)
 
   claim sheet.is_start_of(walk)
 
@@ -342,39 +390,21 @@ proof fn stacked_is_linked(before: Sheet, sheet: Sheet, walk: Walk) {
     before.is_start_of(walk),
     sheet.has_added(before, walk),
     visit.is_stacked()
-  require sheet.lanes == before.lanes, sheet.has_stacked_edges(walk, visit)
+  require sheet.lanes == before.lanes, sheet.has_stacked_edges(visit)
 
   claim sheet.has_block(walk, id)
 
   can_add_stacked(before, walk)
   settles_in_flow(walk, id)
-  starts_with_parent(walk, id)
   prove walk.is_in_lane(id) and walk.is_in_its_flow(id) and before.has_lane(walk, visit.lane)
-  if visit.parent is some(parent) {
-    prove walk.is_in_lane(parent) and before.has_block(walk, parent)
-  }
-
-  if walk.span_of(visit) is some(span) {
+  if visit.span() is some(span) and not span.is_empty() {
     (lane, content, links) = (sheet.lanes[visit.lane], walk.flows[visit.lane], sheet.links[id])
-    frame = sheet.blocks[id].frame
-
-    // Unless the block has moved to its parent's top or to a ledge, that edge is the flow's own.
-    if not walk.starts_with_group(visit) and is_in_range(lane.origin + span.top) {
-      moves_edge(lane.flow, content, lane.skipped, lane.origin, span.top_edge, links.top, span.top)
-    }
-
-    prove lane.flow.has_edge(links.top, frame.y)
-    if span.top_edge != span.bottom_edge {
-      moves_edge(
-        lane.flow,
-        content,
-        lane.skipped,
-        lane.origin,
-        span.bottom_edge,
-        links.bottom,
-        span.top + frame.height,
-      )
-    }
+    bottom = span.top + sheet.blocks[id].frame.height
+    lies_where_noted(before, walk)
+    moves_edge(lane.flow, content, lane.skipped, lane.origin, span.top_edge, links.top, span.top)
+    moves_edge(
+      lane.flow, content, lane.skipped, lane.origin, span.bottom_edge, links.bottom, bottom,
+    )
   }
 }
 
