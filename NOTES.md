@@ -30,8 +30,6 @@ Where nothing else is said, stacked blocks follow CSS 2.1's normal flow.
 - A last child's bottom margin only escapes a block with a height limit if the limit changes
   nothing. Otherwise it stays inside and adds nothing to the height, so raising a minimum can move
   what follows up.
-- A block is empty when it has no height, no padding or border above or below, and only empty blocks
-  inside. A height or a minimum that comes to 0 is no height, and a leaf that measures 0 is nothing.
 - Padding and borders never shrink, so with `:border_box` they count as a minimum for rule 6.
 - Padding that rounds to 0 doesn't keep margins apart.
 - Lengths are whole numbers of whatever unit the caller likes.
@@ -39,8 +37,6 @@ Where nothing else is said, stacked blocks follow CSS 2.1's normal flow.
 - A percentage that comes to more than `max_length` is refused, even on a maximum or a right margin
   that would have had no effect.
 - If margins tie for largest or most negative, the first in the document is named.
-- An empty block lies inside the gap that its margins are in, after all the margins that come before
-  its bottom one. If its top margin merges with its parent's, it lies at its parent's top instead.
 - A centered block that leaves an odd unit over has it on its right.
 - A last child's margin that sticks out of a block's height is explained as cut off, and not as an
   overflow. So is a negative one, as far as it ends above both the child and the block's bottom.
@@ -82,9 +78,7 @@ Where nothing else is said, stacked blocks follow CSS 2.1's normal flow.
   cut off and 20 unfilled.
 - Content that negative margins make less than 0 high is aligned by that negative height. At a
   column's bottom, its last margin still ends at the bottom.
-- A row is empty if it has no height, no column has any once it has grown, and they hold only empty
-  blocks, even if its columns have margins. So it isn't if a column hides content under a height of
-  0. An explanation that passes an empty row is the one gap that it lies in, and doesn't name the
+- An explanation that passes an empty row is the one gap that it lies in, and doesn't name the
   margins inside. One that starts or ends inside the row does.
 - How far a column's content reaches from its own start counts as a size. Beyond `max_length` it's
   refused, even if negative margins would keep it all within the limit on the page.

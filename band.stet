@@ -47,7 +47,7 @@ internal fn Band.gap(self) -> read Gap {
 }
 
 // Whether this is a gap, or the rest of one, that has no margins to name.
-internal fn Band.is_blank(self) -> Bool {
+internal fn Band.has_nothing_to_name(self) -> Bool {
   claim if result { @top == @bottom }
 
   match @cause {

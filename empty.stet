@@ -1,4 +1,4 @@
-// Decides where an empty block lies.
+// Decides where an empty block lies. README.md defines "empty" and "blank", under "Empty blocks".
 //
 // An empty block closes no gap, so the flow leaves it before that gap is complete. Its place has to
 // wait until the walk is over.

@@ -185,8 +185,8 @@ internal fn Flow.leave(edit self, block: BlockId, sizes: Sizes, gap_above: Size)
 
   claim if succeeds { @has_left(old self, block, sizes, gap_above, result) }
 
-  is_hollow = gap_above == @bands.size
-  is_empty = is_hollow and sizes.bottom_inset() == 0 and sizes.height.choose(0) == 0
+  is_empty_so_far = gap_above == @bands.size
+  is_empty = is_empty_so_far and sizes.bottom_inset() == 0 and sizes.height.choose(0) == 0
   span = if is_empty {
     // An empty block lies inside a gap, after the margins that have merged so far.
     edge = @here()
@@ -194,7 +194,7 @@ internal fn Flow.leave(edit self, block: BlockId, sizes: Sizes, gap_above: Size)
     Span { top: @reach(), content_height: 0, top_edge: edge, bottom_edge: edge, spaced_top }
   } else {
     // Once a gap has closed inside a block, a spacing that's held is its own, below its last child.
-    if is_hollow { @close_gap() } else { @held = none }
+    if is_empty_so_far { @close_gap() } else { @held = none }
     above = @bands.get(gap_above) else panic("gap_above comes from enter")
     (top, top_edge) = (above.bottom, Edge { gap: gap_above, passed: above.gap().margins.size })
     content_height = @end_box(block, sizes, top)

@@ -154,7 +154,7 @@ spec fn merges_where_it_touches(layout: Layout, id: Int) -> Bool {
 }
 
 // No spacing is left out. If two of a group's or a column's blocks aren't empty, its spacing is in
-// the gap below the upper one.
+// the gap below the upper one. Having a height is enough for that, whatever the gaps say.
 pub fn spacing_is_in_its_gap(
   root: Block<Int>,
   page: Space,
@@ -175,8 +175,8 @@ pub fn spacing_is_in_its_gap(
   proof_only(
     if second.parent == group
         and lines[upper].seat is none
-        and layout.shows(upper)
-        and layout.shows(lower) {
+        and (first.frame.height > 0 or layout.is_nonempty(upper))
+        and (second.frame.height > 0 or layout.is_nonempty(lower)) {
       holds(gap.margins, group, :spacing, lines[group].style.spacing)
     }
   )
@@ -474,7 +474,7 @@ pub fn with_and_without(
   spec is_insertion = at < lines.size
     and lines.without(at) == outline(root, 0)
     and (at + 1 == lines.size or lines[at + 1].depth <= lines[at].depth)
-    and is_bare(lines[at])
+    and would_be_blank(lines[at])
 
   claim if succeeds and is_insertion {
     (first, second) = result
@@ -497,9 +497,9 @@ pub fn with_and_without(
   (first, second)
 }
 
-// Whether a block has no margins, padding or border above or below, asks for no height, and neither
-// is a column nor holds any.
-spec fn is_bare(line: Line<Int>) -> Bool {
+// Whether a block would be blank on any page, if it held nothing. It has no margins, padding or
+// border above or below, asks for no height, and neither is a column nor holds any.
+spec fn would_be_blank(line: Line<Int>) -> Bool {
   style = line.style
   no_margins: [MarginSize] = [:auto, :fixed(0), :percent(0)]
   no_padding: [PaddingSize] = [:fixed(0), :percent(0)]

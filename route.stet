@@ -141,7 +141,7 @@ fn Layout.bands_along(self, stretch: Stretch) -> List<Band> {
     var band = if at == to.gap { flow.bands[at].above(to.passed) } else { flow.bands[at] }
     if at == from.gap { band = band.below(from.passed) }
     proof stays_covered(self, bands, [band])
-    if not band.is_blank() { bands.push(band) }
+    if not band.has_nothing_to_name() { bands.push(band) }
   }
 
   bands
@@ -176,7 +176,7 @@ fn Layout.bands_of_lane(self, outermost: Size) -> List<Band> {
     prove @steps_left(waiting) == @steps_from(lane, at + 1) + @steps_left(others)
     if @tallest.get((lane, at)) is some(column) {
       waiting.push((column, 0))
-    } else if not band.is_blank() {
+    } else if not band.has_nothing_to_name() {
       bands.push(band)
     }
   }

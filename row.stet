@@ -16,8 +16,8 @@ pub data Row {
   // The first of the tallest columns so far, and its height with its margins, before it grows.
   tallest: (BlockId, Int)? = none,
 
-  // Whether all those columns would be empty blocks, if the row had no height.
-  is_hollow: Bool = true,
+  // Whether all the columns so far would be empty, if the row had no height to make them grow.
+  are_columns_empty: Bool = true,
 
   // The band that stands for the columns in the flow around the row. An empty row never gets one.
   band: Size? = none,
@@ -27,8 +27,10 @@ pub data Row {
 pub fn Row.add_column(edit self, column: BlockId, sizes: Sizes, content: Flow) {
   claim @tally() == (old self).tally().add(sizes.shape(), content.cursor())
   claim @slots == old @slots and @band == old @band
-  claim if @is_hollow {
-    old @is_hollow and content.bands.is_empty() and sizes.top_inset() + sizes.bottom_inset() == 0
+  claim if @are_columns_empty {
+    old @are_columns_empty
+      and content.bands.is_empty()
+      and sizes.top_inset() + sizes.bottom_inset() == 0
   }
 
   height = sizes.above_and_below() + sizes.height.choose(content.reach())
@@ -36,7 +38,7 @@ pub fn Row.add_column(edit self, column: BlockId, sizes: Sizes, content: Flow) {
 
   has_inset = sizes.top_inset() > 0 or sizes.bottom_inset() > 0
   if has_inset or not content.bands.is_empty() or grown_height(sizes, content, 0) > 0 {
-    @is_hollow = false
+    @are_columns_empty = false
   }
 }
 
@@ -71,17 +73,19 @@ internal fn Row.leave(
   claim if succeeds { @is_in(flow, sizes, result) }
 
   height = to_length(sizes.height.choose(@tallest?.1 else 0))
-  is_empty = @is_hollow and sizes.top_inset() + height + sizes.bottom_inset() == 0
+  is_empty = @are_columns_empty and sizes.top_inset() + height + sizes.bottom_inset() == 0
   if not is_empty { @band = flow.add_columns(id, height) }
   prove flow.cursor() == inside
   flow.leave(id, sizes, gap_above)
 }
 
-pub spec fn Row.tally(self) -> Tally { Tally { tallest: @tallest?.1, is_hollow: @is_hollow } }
+pub spec fn Row.tally(self) -> Tally {
+  Tally { tallest: @tallest?.1, are_columns_empty: @are_columns_empty }
+}
 
 // Whether a row that has been left is empty, or else has a band just where its content is.
 pub spec fn Row.is_in(self, flow: Flow, sizes: Sizes, span: Span) -> Bool {
-  at = @band else return @is_hollow and span.top_edge == span.bottom_edge
+  at = @band else return @are_columns_empty and span.top_edge == span.bottom_edge
   top = span.top + sizes.top_inset()
   span.top_edge != span.bottom_edge and flow.has_row_at(at, top, top + span.content_height)
 }

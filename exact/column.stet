@@ -16,7 +16,7 @@ pub spec fn grown_height(shape: Shape, content: Cursor, row_height: Int) -> Int 
 
 // The height of the tallest of a row's columns so far, and whether all would be empty in a row that
 // has no height.
-pub spec data Tally { tallest: Int? = none, is_hollow: Bool = true }
+pub spec data Tally { tallest: Int? = none, are_columns_empty: Bool = true }
 
 // Counts another column, all of whose blocks `content` has passed.
 pub spec fn Tally.add(self, shape: Shape, content: Cursor) -> Tally {
@@ -24,7 +24,10 @@ pub spec fn Tally.add(self, shape: Shape, content: Cursor) -> Tally {
   height = outer_height(shape, shape.height.used(content.reach()))
   is_empty = content.stops.is_empty()
     and shape.above() + grown_height(shape, content, 0) + shape.below() == 0
-  Tally { tallest: max(@tallest else height, height), is_hollow: @is_hollow and is_empty }
+  Tally {
+    tallest: max(@tallest else height, height),
+    are_columns_empty: @are_columns_empty and is_empty,
+  }
 }
 
 // The height of the row's content.
@@ -33,7 +36,7 @@ pub spec fn Tally.height(self, row: Shape) -> Int { row.height.used(@tallest els
 // Moves a cursor past the columns. It stays where it is if the row is empty.
 pub spec fn Tally.pass(self, row: Shape, cursor: Cursor) -> Cursor {
   opaque
-  if @is_hollow and row.above() + @height(row) + row.below() == 0 { return cursor }
+  if @are_columns_empty and row.above() + @height(row) + row.below() == 0 { return cursor }
   cursor.close_gap().step(@height(row))
 }
 

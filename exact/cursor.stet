@@ -84,14 +84,14 @@ pub spec data Exit { top: Int, height: Int, cursor: Cursor, spaced_top: Int? = n
 // `start` is the number of stops that there were before the block.
 pub spec fn Cursor.leave(self, shape: Shape, start: Int) -> Exit {
   opaque
-  is_hollow = start == @stops.size
-  is_empty = is_hollow and shape.below() == 0 and shape.height.used(0) == 0
+  is_empty_so_far = start == @stops.size
+  is_empty = is_empty_so_far and shape.below() == 0 and shape.height.used(0) == 0
   exit = if is_empty {
     spaced_top: Int? = if @held == 0 { none } else { @spaced_reach() }
     Exit { top: @reach(), height: 0, cursor: self, spaced_top }
   } else {
     // There's no spacing below the last block that it holds.
-    inside = if is_hollow { @close_gap() } else { Cursor { ..self, held: 0, held_at: 0 } }
+    inside = if is_empty_so_far { @close_gap() } else { Cursor { ..self, held: 0, held_at: 0 } }
     inside.end_box(shape, inside.stops.get(start) else 0)
   }
 

@@ -202,18 +202,18 @@ internal spec fn Layout.place_of(self, margin: Margin, gap: Stop) -> Place {
 // Whether a block is stacked directly inside `group` and starts in this gap, where an earlier one
 // of the group's ends, and neither is empty.
 internal spec fn Layout.is_spaced(self, id: Int, group: Int, gap: Stop) -> Bool {
-  @is_solid_in(id, group) and @gap_of(id, :top) == gap and @ends_in(group, gap)
+  @is_nonempty_in(id, group) and @gap_of(id, :top) == gap and @ends_in(group, gap)
 }
 
 internal spec fn Layout.ends_in(self, group: Int, gap: Stop) -> Bool {
   opaque
   any upper in 0..@blocks.size {
-    @is_solid_in(upper, group) and @gap_of(upper, :bottom) == gap
+    @is_nonempty_in(upper, group) and @gap_of(upper, :bottom) == gap
   }
 }
 
-internal spec fn Layout.is_solid_in(self, id: Int, group: Int) -> Bool {
-  @blocks.get(id)?.parent == group and not @is_column(id) and @is_solid(id)
+internal spec fn Layout.is_nonempty_in(self, id: Int, group: Int) -> Bool {
+  @blocks.get(id)?.parent == group and not @is_column(id) and @is_nonempty(id)
 }
 
 // The last such block before `end`, or else -1.
@@ -244,15 +244,13 @@ internal spec fn Layout.are_spaced(self, upper: Int, lower: Int) -> Bool {
   first = @blocks.get(upper) else return false
   second = @blocks.get(lower) else return false
   group = first.parent else return true
-  if second.parent == group and not @is_column(upper) and @shows(upper) and @shows(lower) {
+  if second.parent == group
+      and not @is_column(upper)
+      and (first.frame.height > 0 or @is_nonempty(upper))
+      and (second.frame.height > 0 or @is_nonempty(lower)) {
     @items.get(group) is some(item)
       and holds(@margins_at(@gap_of(upper, :bottom)), group, :spacing, item.style.spacing)
   }
-}
-
-// Whether a block has a height, or else hides something that keeps its margins apart.
-internal spec fn Layout.shows(self, id: Int) -> Bool {
-  (@blocks.get(id)?.frame.height else 0) > 0 or @is_solid(id)
 }
 
 // Whether a margin has the size that its block has for it.
@@ -358,8 +356,9 @@ internal spec fn Layout.has_owner(self, lane: Int) -> Bool {
 
 internal spec fn Layout.is_column(self, id: Int) -> Bool { @items.get(id)?.seat is not none }
 
-// Whether a block is known not to be empty.
-internal spec fn Layout.is_solid(self, id: Int) -> Bool {
+// Whether a block is known not to be empty. A stacked one's top and bottom margins are then in
+// different gaps. A column's always are, so it's judged by its padding and borders.
+internal spec fn Layout.is_nonempty(self, id: Int) -> Bool {
   if @is_column(id) { return @is_closed(id, :top) or @is_closed(id, :bottom) }
   @gap_of(id, :top).at < @gap_of(id, :bottom).at
 }
@@ -376,7 +375,7 @@ internal spec fn Layout.is_in_lane(self, id: Int) -> Bool {
       @links.get(fork.row) is some(row)
         and @links.get(fork.column) is some(column)
         and not @is_column(fork.row)
-        and (not @is_solid(id) or row.top.gap < row.bottom.gap)
+        and (not @is_nonempty(id) or row.top.gap < row.bottom.gap)
         and if is_column {
           fork.column == id and block.parent == fork.row and links.top.gap < links.bottom.gap
         } else {

@@ -185,7 +185,7 @@ spec fn Walk.belongs(self, margin: Margin, lane: Int, at: Int) -> Bool {
 spec fn Walk.ends_in(self, group: BlockId, at: Int) -> Bool {
   opaque
   any upper in @visits {
-    upper.parent == group and upper.is_solid() and upper.gap_below() == at
+    upper.parent == group and upper.is_nonempty() and upper.gap_below() == at
   }
 }
 

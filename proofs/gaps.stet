@@ -49,7 +49,7 @@ spec fn is_between(layout: Layout, a: Place, b: Place, id: Int, side: Side) -> B
 proof fn is_not_between(layout: Layout, a: Place, b: Place, id: Int, gap: Stop) {
   require layout.is_in_order(), layout.has_lanes(), 0 <= id < layout.blocks.size
   require layout.has_place(a, gap), layout.has_place(b, gap)
-  require layout.gap_of(id, :top).lane != gap.lane, layout.is_solid(id)
+  require layout.gap_of(id, :top).lane != gap.lane, layout.is_nonempty(id)
   claim not is_between(layout, a, b, id, :top) and not is_between(layout, a, b, id, :bottom)
   decreases id
 
@@ -69,10 +69,10 @@ proof fn is_in_a_row_between(layout: Layout, a: Place, b: Place, id: Int, gap: S
 
   require layout.has_lanes(), 0 <= id < layout.blocks.size
   require layout.has_place(a, gap), layout.has_place(b, gap)
-  require layout.gap_of(id, :top).lane != gap.lane, layout.is_solid(id)
+  require layout.gap_of(id, :top).lane != gap.lane, layout.is_nonempty(id)
   require is_between(layout, a, b, id, :top) or is_between(layout, a, b, id, :bottom)
 
-  claim 0 <= row < id and not layout.is_column(row) and layout.is_solid(row)
+  claim 0 <= row < id and not layout.is_column(row) and layout.is_nonempty(row)
   claim (a.block == row and a.side is :top) or layout.comes_before(a.block, a.side, row, :top)
   claim (b.block == row and b.side is :bottom) or layout.comes_before(row, :bottom, b.block, b.side)
 

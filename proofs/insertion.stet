@@ -11,7 +11,7 @@ spec fn Pair.is_insertion(self) -> Bool {
     and is_nested(@longer)
     and @longer.size == @items.size + 1
     and 0 <= @at <= @items.size
-    and is_bare(@longer[@at])
+    and would_be_blank(@longer[@at])
     and (@longer[@at].leaf else 0) == 0
     and (@at == @items.size or @items[@at].depth <= @longer[@at].depth)
     and (every id, item in @items {
@@ -60,8 +60,8 @@ proof fn leave_alike(a: State, b: State, inner: Int, outer: Int) {
   if outer < inner { leave_alike(a, b, inner, outer + 1) }
 }
 
-proof fn bare_block_changes_nothing(state: State, item: Item) {
-  require is_bare(item)
+proof fn blank_block_changes_nothing(state: State, item: Item) {
+  require would_be_blank(item)
   claim is_alike(state.enter(item).leave_to(state.open.size), state)
 }
 
@@ -78,7 +78,7 @@ proof fn meets_across(pair: Pair, depth: Int) {
   last_item_is_open(pair.items, at, pair.page)
 
   // This is the only place where it matters that the block is empty.
-  bare_block_changes_nothing(after(pair.longer[..at], pair.page).leave_to(extra.depth), extra)
+  blank_block_changes_nothing(after(pair.longer[..at], pair.page).leave_to(extra.depth), extra)
   leave_alike(
     after(pair.items[..at], pair.page),
     after(pair.longer[..at + 1], pair.page),
@@ -182,7 +182,7 @@ proof fn nothing_moves(first: Layout, second: Layout, at: Int, page: Space) {
   }
 }
 
-proof fn bare_block_has_no_height(pair: Pair) {
+proof fn blank_block_has_no_height(pair: Pair) {
   spec spot = spot_of(pair.longer, pair.at, pair.page)
 
   require pair.is_insertion()
@@ -207,7 +207,7 @@ proof fn canvas_stays(first: Layout, second: Layout, at: Int, page: Space) {
   claim second.canvas == first.canvas
 
   (scene, longer) = (first.scene(page.width), second.scene(page.width))
-  bare_block_has_no_height(pair)
+  blank_block_has_no_height(pair)
   prove second.blocks[at].frame.height == 0
   prove every id, item in pair.items { item.leaf == pair.longer[new_id(id, at)].leaf }
 

@@ -51,7 +51,8 @@ spec fn Walk.has_rows(self) -> Bool {
   (every id, _ in @rows { id < @visits.size }) and every id in 0..@visits.size { @has_row(id) }
 }
 
-// A row's flow stays as it was until the row is left, and a hollow row has only empty columns.
+// A row's flow stays as it was until the row is left, and if it says that its columns are empty,
+// they are.
 spec fn Walk.has_row(self, id: Int) -> Bool {
   opaque
   visit = @visits.get(id) else return false
@@ -62,7 +63,7 @@ spec fn Walk.has_row(self, id: Int) -> Bool {
     return not @rows.has(key)
       and visit.parent is some(parent)
       and @rows.get(parent) is some(row)
-      and if row.is_hollow and visit.is_left() {
+      and if row.are_columns_empty and visit.is_left() {
         flow.bands.is_empty() and visit.sizes.top_inset() + visit.sizes.bottom_inset() == 0
       }
   }

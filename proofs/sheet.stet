@@ -280,7 +280,7 @@ proof fn lies_where_noted(sheet: Sheet, walk: Walk) {
   spec id = sheet.blocks.size
   spec visit = walk.visits[id]
 
-  require walk.is_over(), sheet.is_start_of(walk), id < walk.visits.size, visit.is_solid()
+  require walk.is_over(), sheet.is_start_of(walk), id < walk.visits.size, visit.is_nonempty()
 
   claim id < walk.items.size
     and visit.span() is some(span)
@@ -580,10 +580,10 @@ proof fn lies_between_blocks(sheet: Sheet, walk: Walk, layout: Layout, group: Bl
       (visit.is_left() and layout.gap_of(id, :top).lane == lane)
         and layout.gap_of(id, :top).at == sheet.lanes[lane].skipped + visit.gap_above()
         and layout.gap_of(id, :bottom).at == sheet.lanes[lane].skipped + visit.gap_below()
-        and layout.is_solid_in(id, group) == (visit.gap_below() > visit.gap_above())
-        and visit.is_solid() == (visit.gap_below() > visit.gap_above())
+        and layout.is_nonempty_in(id, group) == (visit.gap_below() > visit.gap_above())
+        and visit.is_nonempty() == (visit.gap_below() > visit.gap_above())
     } else {
-      visit.parent != group or not visit.is_solid()
+      visit.parent != group or not visit.is_nonempty()
     }
   } by {
     is_settled(walk, id)

@@ -32,10 +32,10 @@ spec fn Walk.holds_for_group(self, lane: Int) -> Bool {
 spec fn Walk.has_started(self, id: Int) -> Bool {
   visit = @visits.get(id) else return false
   flow = @flows.get(visit.lane) else return false
-  is_hollow = visit.gap_above() == flow.bands.size
+  is_empty_so_far = visit.gap_above() == flow.bands.size
   if visit.is_open_in(visit.lane) {
     visit.gap_above() <= flow.bands.size
-      and if flow.held is some(held) { is_hollow == (held.spacing.block < id) }
+      and if flow.held is some(held) { is_empty_so_far == (held.spacing.block < id) }
   }
 }
 
@@ -93,7 +93,7 @@ proof fn leave_keeps_held(before: Walk, walk: Walk, id: BlockId) {
   lane_is_free(before, id)
   leaving_keeps_owners(before, walk, id)
   visit = walk.visits[id]
-  prove if visit.is_solid() and visit.parent is some(group) {
+  prove if visit.is_nonempty() and visit.parent is some(group) {
     walk.ends_in(group, visit.gap_below())
   }
 
@@ -287,7 +287,9 @@ spec fn Walk.has_spacings(self) -> Bool {
 }
 
 // Whether a stacked block has been left, and isn't empty.
-spec fn Visit.is_solid(self) -> Bool { @span() is some(span) and span.top_edge != span.bottom_edge }
+spec fn Visit.is_nonempty(self) -> Bool {
+  @span() is some(span) and span.top_edge != span.bottom_edge
+}
 
 // Whether a block's parent's spacing is in the gap below it.
 spec fn Walk.has_spacing_below(self, visit: Visit) -> Bool {
@@ -303,7 +305,9 @@ spec fn Walk.has_spacing_below(self, visit: Visit) -> Bool {
 spec fn Walk.awaits_spacing(self, id: Int) -> Bool {
   opaque
   visit = @visits.get(id) else return false
-  if visit.is_solid() and visit.parent is some(parent) and @visits.get(parent)?.ending() is none {
+  if visit.is_nonempty()
+      and visit.parent is some(parent)
+      and @visits.get(parent)?.ending() is none {
     @has_spacing_below(visit)
       or (@flows.get(visit.lane) is some(flow)
         and flow.held?.spacing.block == parent
@@ -316,7 +320,7 @@ spec fn Walk.are_spaced(self, upper: Int, lower: Int) -> Bool {
   opaque
   first = @visits.get(upper) else return false
   second = @visits.get(lower) else return false
-  if first.parent == second.parent and first.is_solid() and second.is_solid() {
+  if first.parent == second.parent and first.is_nonempty() and second.is_nonempty() {
     @has_spacing_below(first)
   }
 }

@@ -250,7 +250,7 @@ spec fn Walk.has_left(self, before: Walk, id: BlockId) -> Bool {
           known,
         )
         and if @rows.get(id) is some(row) {
-          before.rows.get(id)?.is_hollow == row.is_hollow
+          before.rows.get(id)?.are_columns_empty == row.are_columns_empty
             and row.is_in(@flows[visit.lane], visit.sizes, known)
         }
     } else {
@@ -260,8 +260,8 @@ spec fn Walk.has_left(self, before: Walk, id: BlockId) -> Bool {
         and @rows.get(changed) is some(row)
         and row.band == earlier.band
         and row.tally() == earlier.tally().add(visit.sizes.shape(), @flows[visit.lane].cursor())
-        and if row.is_hollow {
-          earlier.is_hollow
+        and if row.are_columns_empty {
+          earlier.are_columns_empty
             and @flows[visit.lane].bands.is_empty()
             and visit.sizes.top_inset() + visit.sizes.bottom_inset() == 0
         }

@@ -63,7 +63,7 @@ fn distance(layout: Layout, upper: Str, lower: Str) -> Int? {
   (try layout.between(id_of(layout, upper), id_of(layout, lower))).sum(band => band.size())
 }
 
-test "an empty block with no style can lie between margins that cancel beyond the limit" {
+test "a blank block can lie between margins that cancel beyond the limit" {
   (empty, b) = (group("empty", []), leaf("b", 10, spaced(-max_length, 0)))
   layout = page_of(
     each(

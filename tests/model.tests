@@ -204,11 +204,11 @@ fn lay(
   ]
   var frames = List<Frame>(), pending = List<Margin>()
   var gaps = List<List<Margin>>(), aside = List<List<Margin>>()
-  var y = top, is_at_top = top == 0 and as_column is none, is_hollow = true
+  var y = top, is_at_top = top == 0 and as_column is none, is_empty_so_far = true
   match block.content {
     :leaf(area) => {
       y += measure(area, width)
-      if y > 0 { (is_at_top, is_hollow) = (false, false) }
+      if y > 0 { (is_at_top, is_empty_so_far) = (false, false) }
     }
     :columns(columns) => {
       heights =
@@ -216,11 +216,11 @@ fn lay(
       tallest = heights.max() else 0
       fill = given else limited(tallest, minimum, maximum)
       pieces = lay_columns(columns, id, x + left, width, given, fill)
-      is_hollow = top + fill + bottom == 0 and pieces.all(piece => piece.is_empty)
+      is_empty_so_far = top + fill + bottom == 0 and pieces.all(piece => piece.is_empty)
       for at, piece in pieces {
         frames += moved(piece.frames, top + merged(piece.above))
         own = [piece.above, piece.below] + piece.gaps
-        if at == heights.find(tallest) and not is_hollow { gaps += own } else { aside += own }
+        if at == heights.find(tallest) and not is_empty_so_far { gaps += own } else { aside += own }
         aside += piece.aside
       }
 
@@ -236,7 +236,7 @@ fn lay(
         gaps.push(pending)
         pending = []
         y = child_y + piece.frames[0].height
-        (is_at_top, is_hollow) = (false, false)
+        (is_at_top, is_empty_so_far) = (false, false)
       }
 
       if is_at_top { above += piece.below } else { pending += piece.below }
@@ -267,7 +267,7 @@ fn lay(
   own = Frame { x, y: 0, width: left + width + right, height: top + height + bottom }
   Piece {
     frames: [own] + frames,
-    is_empty: is_hollow and own.height == 0,
+    is_empty: is_empty_so_far and own.height == 0,
     above,
     below,
     gaps,

@@ -368,11 +368,11 @@ test "a block's parts fill its parent's width and its own frame" (seed: u64) {
   )
 }
 
-// The same document with every column emptied.
-fn emptied(root: Block<Int>) -> Block<Int> {
+// The same document with nothing in its columns.
+fn with_columns_cleared(root: Block<Int>) -> Block<Int> {
   content: Content<Int> = match root.content {
     :leaf(area) => :leaf(area)
-    :children(children) => :children(children.map(child => emptied(child)))
+    :children(children) => :children(children.map(child => with_columns_cleared(child)))
     :columns(columns) => :columns(columns.map(column => Column.new("", column.block.style, [])))
   }
 
@@ -390,7 +390,7 @@ fn outer_columns(root: Block<Int>, page: Space) -> List<(Int, Int)> {
 
 test "no content changes a column's width" (seed: u64) {
   for_documents(seed, (root, page) => {
-    expect outer_columns(emptied(root), page) == outer_columns(root, page)
+    expect outer_columns(with_columns_cleared(root), page) == outer_columns(root, page)
   })
 }
 
