@@ -6,7 +6,7 @@ import blockflow {
 }
 
 const count = 1_000_000
-const spaced = Style { margin: Margins.vertical(3, 5) }
+const with_margins = Style { margin: Margins.vertical(3, 5) }
 
 data Mismatch { shape: Text, height: Int }
 
@@ -19,7 +19,7 @@ fn check(shape: Str, root: Block<Int>, height: Int, width: Length = 600) -> Layo
 }
 
 fn siblings(height: Int) -> Block<Int> {
-  Block.group("body", Style {}, List.filled(count, Block.leaf("line", spaced, height)))
+  Block.group("body", Style {}, List.filled(count, Block.leaf("line", with_margins, height)))
 }
 
 fn nested(style: Style) -> Block<Int> {
@@ -66,7 +66,7 @@ fn check_wide_row(width: Size) {
 
 fn check_spacing() {
   list = Style { spacing: 8 }
-  (line, rule) = (Block<Int>.leaf("line", Style {}, 10), Block<Int>.leaf("rule", spaced, 0))
+  (line, rule) = (Block<Int>.leaf("line", Style {}, 10), Block<Int>.leaf("rule", with_margins, 0))
   _ = check("spaced list", Block.group("list", list, List.filled(count, line)), 17_999_992)
 
   // All the empty blocks lie below one spacing, which only the last line shows to be needed.
@@ -110,8 +110,12 @@ fn main() {
   _ = check("paragraphs", siblings(10), 3 + 15 * count)
   check_spacing()
   check_blanks_at_the_limit()
-  _ = check("nested margins", nested(spaced), 18)
-  _ = check("nested padding", nested(Style { ..spaced, padding: Padding.all(1) }), 10 + 10 * count)
+  _ = check("nested margins", nested(with_margins), 18)
+  _ = check(
+    "nested padding",
+    nested(Style { ..with_margins, padding: Padding.all(1) }),
+    10 + 10 * count,
+  )
 
   // All of these margins are in one gap.
   layout = check("empty blocks", siblings(0), 5)

@@ -2,20 +2,20 @@
 
 import blockflow { Margins, Rect, Style, lay_out, max_length }
 import ./documents { for_documents, measure }
-import ./helpers { canvas_edges, frame, leaf, page_of, spaced }
+import ./helpers { canvas_edges, frame, leaf, margins, page_of }
 
 test "the canvas holds a leaf that a negative margin leaves out of the page's height" {
-  layout = page_of([leaf("a", 40, spaced(0, -8))])
+  layout = page_of([leaf("a", 40, margins(0, -8))])
   expect layout.height == 32 and canvas_edges(layout) == (0, 0, 300, 40)
 }
 
 test "the canvas holds a leaf that ends below a later one" {
-  layout = page_of([leaf("a", 100), leaf("b", 10, spaced(-100, 0))])
+  layout = page_of([leaf("a", 100), leaf("b", 10, margins(-100, 0))])
   expect layout.height == 10 and canvas_edges(layout) == (0, 0, 300, 100)
 }
 
 test "the canvas holds the page's outer margins" {
-  layout = page_of([leaf("a", 10, spaced(0, 20))])
+  layout = page_of([leaf("a", 10, margins(0, 20))])
   expect layout.height == 30 and canvas_edges(layout) == (0, 0, 300, 30)
 }
 
@@ -27,7 +27,7 @@ test "the canvas holds what sticks out on any side, and content that overflows" 
 }
 
 test "an empty block doesn't stretch the canvas" {
-  layout = page_of([leaf("a", 10), leaf("e", 0, spaced(50, -50)), leaf("b", 10)])
+  layout = page_of([leaf("a", 10), leaf("e", 0, margins(50, -50)), leaf("b", 10)])
   expect frame(layout, "e").y == 60
   expect layout.height == 20 and canvas_edges(layout) == (0, 0, 300, 20)
 }

@@ -2,10 +2,11 @@
 // blocks, ties and long runs of touching margins are common.
 
 import blockflow {
-  Align, Block, Column, Content, Extent, Layout, Length, MarginSize, Margins, Padding, PaddingSize,
-  Sides, SignedPercent, Space, Style, max_length,
+  Align, Block, Column, Extent, Layout, Length, MarginSize, Margins, Padding, PaddingSize, Sides,
+  SignedPercent, Space, Style, max_length,
 }
 import random { Rng }
+import ./helpers { map_inner }
 
 // A leaf is an area of text, which gets taller as it gets narrower.
 pub fn measure(area: Int, width: Length) -> Int { area.ceil_div(max(width, 1)) }
@@ -44,48 +45,32 @@ pub fn for_documents(seed: u64, check: fn(Block<Int>, Space)) {
 fn with_spacings(edit rng: Rng, block: Block<Int>) -> Block<Int> {
   var style = Style { ..block.style, spacing: 5 * rng.below(5) }
   if rng.below(3) == 0 { style.margin = Margins {} }
-  content: Content<Int> = match block.content {
-    :leaf(area) => :leaf(area)
-    :children(children) => :children(children.map(child => with_spacings(edit rng, child)))
-    :columns(columns) => :columns(columns.map(column => Column {
-      ..column,
-      block: with_spacings(edit rng, column.block),
-    }))
-  }
-
-  Block { name: block.name, style, content }
+  Block { ..map_inner(block, inner => with_spacings(edit rng, inner)), style }
 }
 
-// The same, with margins and spacings about as large as the limit. They mostly come in pairs that
-// cancel, so that many of the documents can still be laid out.
+// Like `for_documents`, with margins and spacings about as large as the limit. They mostly come in
+// pairs that cancel, so that many of the documents can still be laid out.
 pub fn for_extreme_documents(seed: u64, check: fn(Block<Int>, Space)) {
   var rng = random.new(seed)
   for_documents(seed, (root, page) => check(with_extremes(edit rng, root), page))
 }
 
 fn with_extremes(edit rng: Rng, block: Block<Int>) -> Block<Int> {
-  match block.content {
-    :leaf(_) => block
-    :columns(columns) => Block.row("", block.style, columns.map(column => Column {
-      ..column,
-      block: with_extremes(edit rng, column.block),
-    }))
-    :children(children) => {
-      var style = block.style, blocks = children.map(child => with_extremes(edit rng, child))
-      if rng.below(8) == 0 { style.spacing = max_length }
-      for at in 1..blocks.size {
-        size = (max_length - 5 * rng.below(4)) * (rng.below(3) - 1)
-        if style.spacing == max_length {
-          blocks[at].style.margin.top = :fixed(-max_length)
-        } else if size != 0 {
-          blocks[at - 1].style.margin.bottom = :fixed(size)
-          blocks[at].style.margin.top = :fixed(-size)
-        }
+  var changed = map_inner(block, inner => with_extremes(edit rng, inner))
+  if edit changed.content is :children(blocks) {
+    if rng.below(8) == 0 { changed.style.spacing = max_length }
+    for at in 1..blocks.size {
+      size = (max_length - 5 * rng.below(4)) * (rng.below(3) - 1)
+      if changed.style.spacing == max_length {
+        blocks[at].style.margin.top = :fixed(-max_length)
+      } else if size != 0 {
+        blocks[at - 1].style.margin.bottom = :fixed(size)
+        blocks[at].style.margin.top = :fixed(-size)
       }
-
-      Block.group("", style, blocks)
     }
   }
+
+  changed
 }
 
 fn random_block(edit rng: Rng, levels: Int, has_rows: Bool) -> Block<Int> {

@@ -2,7 +2,7 @@
 
 import blockflow { LayoutError, Margins, Padding, Rect, Space, Style, lay_out, max_length }
 import ./helpers {
-  canvas_edges, column, frame, group, id_of, leaf, page_in_words, page_of, reasons, row, spaced,
+  canvas_edges, column, frame, group, id_of, leaf, margins, page_in_words, page_of, reasons, row,
   tops,
 }
 
@@ -28,7 +28,7 @@ test "a centered row with a minimum height and padding is filled by its columns"
 
 test "columns that stick out above and beside their row are on the canvas" {
   columns = [
-    column("A", [leaf("a", 10)], Style { ..spaced(-4, 0), width: :fixed(200) }),
+    column("A", [leaf("a", 10)], Style { ..margins(-4, 0), width: :fixed(200) }),
     column("B", [leaf("b", 20)], Style { width: :fixed(200) }),
   ]
   layout = page_of([row("row", columns)])
@@ -38,7 +38,7 @@ test "columns that stick out above and beside their row are on the canvas" {
 }
 
 test "a leaf that hides its content keeps its margins apart" {
-  layout = page_of([leaf("a", 10), leaf("h", 25, Style { ..spaced(3, 4), max_height: :fixed(0) })])
+  layout = page_of([leaf("a", 10), leaf("h", 25, Style { ..margins(3, 4), max_height: :fixed(0) })])
   expect frame(layout, "h") == Rect { x: 0, y: 13, width: 300, height: 0 }
   expect layout.height == 17 and canvas_edges(layout) == (0, 0, 300, 38)
   expect page_in_words(layout) == [
@@ -51,20 +51,20 @@ test "a leaf that hides its content keeps its margins apart" {
 }
 
 test "a document that's one empty block lies after its top margin" {
-  layout = lay_out(group("body", [], spaced(5, 20)), Space { width: 300 }, (height, _) => height)
+  layout = lay_out(group("body", [], margins(5, 20)), Space { width: 300 }, (height, _) => height)
   expect frame(layout, "body").y == 5 and layout.height == 20
   expect page_in_words(layout)
     == ["20 = body's bottom margin (20), absorbing body's top margin (5)"]
 }
 
 test "a document can be one leaf, on a page with no width" {
-  layout = lay_out(leaf("a", 10, spaced(5, 20)), Space { width: 0 }, (height, _) => height)
+  layout = lay_out(leaf("a", 10, margins(5, 20)), Space { width: 0 }, (height, _) => height)
   expect frame(layout, "a") == Rect { x: 0, y: 5, width: 0, height: 10 }
   expect canvas_edges(layout) == (0, 0, 0, 35)
 }
 
 test "an empty group lies below its parent's spacing, and its own has no effect" {
-  inner = group("inner", [leaf("e", 0, spaced(0, 2)), leaf("f", 0)], Style { spacing: 30 })
+  inner = group("inner", [leaf("e", 0, margins(0, 2)), leaf("f", 0)], Style { spacing: 30 })
   layout = page_of([group("outer", [leaf("a", 10), inner, leaf("b", 10)], Style { spacing: 8 })])
   expect tops(layout, ["inner", "e", "f", "b"]) == [18, 18, 18, 18]
   expect try reasons(layout, "a", "b")
@@ -73,7 +73,7 @@ test "an empty group lies below its parent's spacing, and its own has no effect"
 }
 
 test "a spacing merges with a row's margins, and not with its column's" {
-  middle = row("row", [column("A", [leaf("b", 10)], spaced(3, 0))], spaced(0, 12))
+  middle = row("row", [column("A", [leaf("b", 10)], margins(3, 0))], margins(0, 12))
   layout = page_of([group("list", [leaf("a", 10), middle, leaf("c", 10)], Style { spacing: 8 })])
   expect tops(layout, ["row", "b", "c"]) == [18, 21, 43]
   expect try reasons(layout, "a", "c") == [

@@ -1,18 +1,20 @@
 import blockflow { Layout, Margin, Offset, Padding, Sides, Style }
-import ./helpers { body, frame, group, id_of, leaf, reasons, rows, spaced }
+import ./helpers {
+  frame, group, id_of, leaf, margins, page_in_words, page_of, reasons, tops_and_heights,
+}
 
 fn article() -> Layout {
   card = Style {
-    ..spaced(6, 0),
+    ..margins(6, 0),
     border: Sides.all(1),
     padding: Padding.all(4),
     min_height: :fixed(50),
   }
 
-  body([
-    group("header", [leaf("title", 20, spaced(0, 30))], spaced(0, 10)),
-    group("anchor", [], spaced(-12, 0)),
-    group("card", [leaf("text", 15, spaced(5, 0))], card),
+  page_of([
+    group("header", [leaf("title", 20, margins(0, 30))], margins(0, 10)),
+    group("anchor", [], margins(-12, 0)),
+    group("card", [leaf("text", 15, margins(5, 0))], card),
     leaf("", 10),
   ])
 }
@@ -30,7 +32,7 @@ test "a gap names every margin in it, and the two that are responsible" {
 
 test "the whole page is put into words" {
   layout = article()
-  expect layout.bands().map(band => layout.explain(band)) == [
+  expect page_in_words(layout) == [
     "20 = title's content",
     "18 = title's bottom margin (30) + anchor's top margin (-12), absorbing header's bottom margin (10), card's top margin (6)",
     "1 = card's top border",
@@ -47,9 +49,8 @@ test "the whole page is put into words" {
 }
 
 test "content that overflows is a move back up the page" {
-  layout = body([leaf("clipped", 50, Style { max_height: :fixed(20) })])
-  expect layout.bands().map(band => layout.explain(band))
-    == ["50 = clipped's content", "-30 = clipped's overflow"]
+  layout = page_of([leaf("clipped", 50, Style { max_height: :fixed(20) })])
+  expect page_in_words(layout) == ["50 = clipped's content", "-30 = clipped's overflow"]
 }
 
 test "the distance between two blocks at different depths is accounted for" {
@@ -60,7 +61,7 @@ test "the distance between two blocks at different depths is accounted for" {
 }
 
 test "margins that cancel are still named" {
-  layout = body([leaf("a", 20, spaced(0, 15)), leaf("b", 20, spaced(-15, 0))])
+  layout = page_of([leaf("a", 20, margins(0, 15)), leaf("b", 20, margins(-15, 0))])
   expect try reasons(layout, "a", "b") == ["0 = a's bottom margin (15) + b's top margin (-15)"]
 }
 
@@ -71,8 +72,9 @@ test "there's no distance to a block that's earlier, the same or inside" {
 }
 
 test "an empty block divides the gap that it lies in" {
-  layout = body([leaf("a", 20, spaced(0, 10)), group("empty", []), leaf("b", 20, spaced(30, 0))])
-  expect rows(layout) == [(0, 70), (0, 20), (30, 0), (50, 20)]
+  layout =
+    page_of([leaf("a", 20, margins(0, 10)), group("empty", []), leaf("b", 20, margins(30, 0))])
+  expect tops_and_heights(layout) == [(0, 70), (0, 20), (30, 0), (50, 20)]
   expect try reasons(layout, "a", "empty") == ["10 = a's bottom margin (10)"]
   expect try reasons(layout, "empty", "b")
     == ["20 = b's top margin (30), absorbing a's bottom margin (10), less the 10 already passed"]
@@ -81,11 +83,11 @@ test "an empty block divides the gap that it lies in" {
 }
 
 test "the distance between two empty blocks comes from the margins between them" {
-  layout = body([
-    leaf("a", 20, spaced(0, 10)),
+  layout = page_of([
+    leaf("a", 20, margins(0, 10)),
     group("first", []),
     group("second", []),
-    group("third", [], spaced(-25, 99)),
+    group("third", [], margins(-25, 99)),
   ])
   expect (try reasons(layout, "first", "second")).is_empty()
   expect try reasons(layout, "second", "third")
@@ -93,16 +95,16 @@ test "the distance between two empty blocks comes from the margins between them"
 }
 
 test "an empty first child is below all of the gap that its parent is below" {
-  card = group("card", [group("empty", [], spaced(5, 20)), leaf("b", 10, spaced(30, 0))])
-  layout = body([leaf("a", 10), card])
+  card = group("card", [group("empty", [], margins(5, 20)), leaf("b", 10, margins(30, 0))])
+  layout = page_of([leaf("a", 10), card])
   expect try reasons(layout, "a", "empty") == try reasons(layout, "a", "b")
   expect (try reasons(layout, "empty", "b")).is_empty()
 }
 
 // What's named for the distance below a box's only paragraph, which is 40 high.
 fn reasons_below_text(margin: Offset, box: Style) -> List<Text>? {
-  text = leaf("text", 40, spaced(0, margin))
-  reasons(body([group("box", [text], box), leaf("next", 10)]), "text", "next")
+  text = leaf("text", 40, margins(0, margin))
+  reasons(page_of([group("box", [text], box), leaf("next", 10)]), "text", "next")
 }
 
 test "a block whose content fits isn't said to overflow" {
@@ -125,7 +127,7 @@ test "a margin doesn't add to an overflow" {
 }
 
 test "a name finds the first block that has it" {
-  layout = body([group("list", [leaf("item", 1), leaf("item", 2)]), leaf("item", 3)])
+  layout = page_of([group("list", [leaf("item", 1), leaf("item", 2)]), leaf("item", 3)])
   expect layout.find("item") == 2
   expect layout.find("items") is none
 }

@@ -1,11 +1,12 @@
 // Shorthand for documents whose leaves are just their heights.
 
 import blockflow {
-  Align, Block, BlockId, Canvas, Column, Layout, Length, Margin, Margins, Offset, Rect, Space,
-  Style, lay_out,
+  Align, Block, BlockId, Canvas, Column, Content, Layout, Length, Margin, Margins, Offset, Rect,
+  Space, Style, lay_out,
 }
 
-pub fn spaced(top: Offset, bottom: Offset) -> Style {
+// A style with just these top and bottom margins.
+pub fn margins(top: Offset, bottom: Offset) -> Style {
   Style { margin: Margins.vertical(top, bottom) }
 }
 
@@ -15,35 +16,6 @@ pub fn leaf(name: Text, height: Int, style: Style = Style {}) -> Block<Int> {
 
 pub fn group(name: Text, children: List<Block<Int>>, style: Style = Style {}) -> Block<Int> {
   Block.group(name, style, children)
-}
-
-// Lays out a block named "body" that holds these, on a page that's 200 wide.
-pub fn body(children: List<Block<Int>>, style: Style = Style {}) -> Layout {
-  lay_out(group("body", children, style), Space { width: 200 }, (height, _) => height)
-}
-
-pub fn id_of(layout: Layout, name: Str) -> BlockId { layout.find(name) else panic("no such block") }
-pub fn frame(layout: Layout, name: Str) -> Rect { layout.blocks[id_of(layout, name)].frame }
-
-pub fn tops(layout: Layout, names: [Str]) -> List<Int> {
-  names.map(name => Int(frame(layout, name).y))
-}
-
-// The top and the height of each block, in document order.
-pub fn rows(layout: Layout) -> List<(Int, Int)> {
-  layout.blocks.map(block => (Int(block.frame.y), Int(block.frame.height)))
-}
-
-// The canvas's left, top, right and bottom.
-pub fn canvas_edges(layout: Layout) -> (Int, Int, Int, Int) {
-  Canvas { left, top, right, bottom } = layout.canvas
-  (left, top, right, bottom)
-}
-
-// The largest positive margin plus the most negative one.
-pub fn merged(margins: [Margin]) -> Int {
-  sizes = margins.map(margin => Int(margin.size)) + [0]
-  (sizes.max() else 0) + (sizes.min() else 0)
 }
 
 pub fn row(name: Text, columns: List<Column<Int>>, style: Style = Style {}) -> Block<Int> {
@@ -59,9 +31,33 @@ pub fn column(
   Column.new(name, style, children, align)
 }
 
-// Lays out a plain group named "body" that holds these.
-pub fn page_of(children: List<Block<Int>>, width: Length = 300) -> Layout {
-  lay_out(group("body", children), Space { width }, (height, _) => height)
+// Lays out a group named "body" that holds these, on a page this wide.
+pub fn page_of(children: List<Block<Int>>, width: Length = 300, style: Style = Style {}) -> Layout {
+  lay_out(group("body", children, style), Space { width }, (height, _) => height)
+}
+
+pub fn id_of(layout: Layout, name: Str) -> BlockId { layout.find(name) else panic("no such block") }
+pub fn frame(layout: Layout, name: Str) -> Rect { layout.blocks[id_of(layout, name)].frame }
+
+pub fn tops(layout: Layout, names: [Str]) -> List<Int> {
+  names.map(name => Int(frame(layout, name).y))
+}
+
+// The top and the height of each block, in document order.
+pub fn tops_and_heights(layout: Layout) -> List<(Int, Int)> {
+  layout.blocks.map(block => (Int(block.frame.y), Int(block.frame.height)))
+}
+
+// The canvas's left, top, right and bottom.
+pub fn canvas_edges(layout: Layout) -> (Int, Int, Int, Int) {
+  Canvas { left, top, right, bottom } = layout.canvas
+  (left, top, right, bottom)
+}
+
+// The largest positive margin plus the most negative one.
+pub fn merged(touching: [Margin]) -> Int {
+  sizes = touching.map(margin => Int(margin.size)) + [0]
+  (sizes.max() else 0) + (sizes.min() else 0)
 }
 
 // What's named for the distance between two blocks, in words.
@@ -72,6 +68,17 @@ pub fn reasons(layout: Layout, upper: Str, lower: Str) -> List<Text>? {
 
 pub fn page_in_words(layout: Layout) -> List<Text> {
   layout.bands().map(band => layout.explain(band))
+}
+
+// The same block, with `change` applied to each child or column that it directly holds.
+pub fn map_inner(block: Block<Int>, change: fn(Block<Int>) -> Block<Int>) -> Block<Int> {
+  content: Content<Int> = match block.content {
+    :leaf(size) => :leaf(size)
+    :children(children) => :children(children.map(child => change(child)))
+    :columns(columns) => :columns(columns.map(each => Column { ..each, block: change(each.block) }))
+  }
+
+  Block { name: block.name, style: block.style, content }
 }
 
 // Returns a copy of the tree for each place where `extra` could go.

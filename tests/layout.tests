@@ -1,47 +1,47 @@
 import blockflow {
   Block, LayoutError, Margins, Padding, Rect, Sides, Space, Style, lay_out, max_length,
 }
-import ./helpers { body, frame, group, leaf, rows, spaced }
+import ./helpers { frame, group, leaf, margins, page_of, tops_and_heights }
 
 test "the margins of siblings merge" {
-  layout = body([
-    leaf("a", 10, spaced(0, 20)),
-    leaf("b", 10, spaced(30, 15)),
-    leaf("c", 10, spaced(-5, 0)),
+  layout = page_of([
+    leaf("a", 10, margins(0, 20)),
+    leaf("b", 10, margins(30, 15)),
+    leaf("c", 10, margins(-5, 0)),
   ])
-  expect rows(layout) == [(0, 70), (0, 10), (40, 10), (60, 10)]
+  expect tops_and_heights(layout) == [(0, 70), (0, 10), (40, 10), (60, 10)]
 }
 
 test "margins merge through any number of levels, but not with the page" {
-  inner = group("inner", [leaf("a", 10, spaced(30, 40))], spaced(-4, 5))
-  layout = body([inner], spaced(8, 8))
-  expect rows(layout) == [(26, 10), (26, 10), (26, 10)]
+  inner = group("inner", [leaf("a", 10, margins(30, 40))], margins(-4, 5))
+  layout = page_of([inner], style: margins(8, 8))
+  expect tops_and_heights(layout) == [(26, 10), (26, 10), (26, 10)]
   expect layout.height == 76
 }
 
 test "an empty block lies after the margins that come before its bottom one" {
-  empty = group("empty", [leaf("nothing", 0, spaced(0, 25))], spaced(15, 40))
-  layout = body([leaf("a", 10, spaced(0, 10)), empty, leaf("b", 10, spaced(-3, 0))])
-  expect rows(layout) == [(0, 57), (0, 10), (35, 0), (35, 0), (47, 10)]
+  empty = group("empty", [leaf("nothing", 0, margins(0, 25))], margins(15, 40))
+  layout = page_of([leaf("a", 10, margins(0, 10)), empty, leaf("b", 10, margins(-3, 0))])
+  expect tops_and_heights(layout) == [(0, 57), (0, 10), (35, 0), (35, 0), (47, 10)]
 }
 
 test "an empty first child starts where its parent does, and its margins push the parent down" {
-  layout = body([group("empty", [], spaced(5, 20)), leaf("a", 10, spaced(30, 0))])
-  expect rows(layout) == [(30, 10), (30, 0), (30, 10)]
+  layout = page_of([group("empty", [], margins(5, 20)), leaf("a", 10, margins(30, 0))])
+  expect tops_and_heights(layout) == [(30, 10), (30, 0), (30, 10)]
 }
 
 test "a block with a minimum height isn't empty, and one with a height of 0 can be" {
-  spacer = Style { ..spaced(10, 10), min_height: :fixed(1) }
-  expect frame(body([group("spacer", [], spacer), leaf("a", 5)]), "a").y == 21
+  spacer = Style { ..margins(10, 10), min_height: :fixed(1) }
+  expect frame(page_of([group("spacer", [], spacer), leaf("a", 5)]), "a").y == 21
 
-  flat = Style { ..spaced(10, 10), height: :fixed(0) }
-  expect frame(body([group("flat", [], flat), leaf("a", 5)]), "a").y == 10
-  expect frame(body([leaf("flat", 7, flat), leaf("a", 5)]), "a").y == 20
+  flat = Style { ..margins(10, 10), height: :fixed(0) }
+  expect frame(page_of([group("flat", [], flat), leaf("a", 5)]), "a").y == 10
+  expect frame(page_of([leaf("flat", 7, flat), leaf("a", 5)]), "a").y == 20
 }
 
 test "negative margins can pull content off the page, but make no height negative" {
-  layout = body([leaf("a", 10, spaced(-50, 0)), leaf("b", 10, spaced(-30, 7))])
-  expect rows(layout) == [(-50, 0), (-50, 10), (-70, 10)]
+  layout = page_of([leaf("a", 10, margins(-50, 0)), leaf("b", 10, margins(-30, 7))])
+  expect tops_and_heights(layout) == [(-50, 0), (-50, 10), (-70, 10)]
   expect layout.height == 0
 }
 
@@ -54,7 +54,7 @@ test "a child is placed inside its parent's border and padding" {
   }
 
   text = Style { margin: Margins { top: :percent(10), left: :fixed(7) } }
-  layout = body([group("card", [leaf("text", 20, text)], card)])
+  layout = page_of([group("card", [leaf("text", 20, text)], card)], 200)
   expect layout.blocks[1].frame == Rect { x: 37, y: 5, width: 126, height: 54 }
   expect layout.blocks[1].content == Rect { x: 51, y: 16, width: 100, height: 30 }
   expect layout.blocks[2].frame == Rect { x: 58, y: 26, width: 93, height: 20 }
@@ -64,7 +64,7 @@ test "percentage heights pass down from the page, and stop at an automatic heigh
   half = Style { height: :percent(50) }
   root = group("root", [leaf("a", 1, half), group("auto", [leaf("b", 1, half)])], half)
   layout = lay_out(root, Space { width: 200, height: 400 }, (height, _) => height)
-  expect rows(layout) == [(0, 200), (0, 100), (100, 1), (100, 1)]
+  expect tops_and_heights(layout) == [(0, 200), (0, 100), (100, 1), (100, 1)]
 }
 
 test "each leaf is measured once, in order, at the width of its content" {
@@ -91,19 +91,24 @@ test "a failure to measure is passed on" {
 
 test "a block that can't be laid out is named" {
   negative = LayoutError { block: 2, name: "b", problem: :negative_height(-1) }
-  expect body([leaf("a", 1), leaf("b", -1)]) fails LayoutError(error) and error == negative
+  expect page_of([leaf("a", 1), leaf("b", -1)]) fails LayoutError(error) and error == negative
   expect "{negative}" == "can't lay out block 2 (b): its height was measured as -1"
 
-  expect body([leaf("a", max_length)]).height == max_length
-  expect body([leaf("a", Int.max_value())]) fails LayoutError { name: "a", problem: :too_large, .. }
-  expect body([leaf("a", max_length), leaf("b", 1)]) fails LayoutError { name: "b", .. }
-  expect body([leaf("a", max_length, spaced(0, 1))]) fails LayoutError { name: "body", .. }
-  expect body([
-    leaf("a", 1, Style { ..spaced(1, 0), min_height: :fixed(max_length) }),
+  expect page_of([leaf("a", max_length)]).height == max_length
+  expect page_of([leaf("a", Int.max_value())]) fails LayoutError {
+    name: "a",
+    problem: :too_large,
+    ..,
+  }
+
+  expect page_of([leaf("a", max_length), leaf("b", 1)]) fails LayoutError { name: "b", .. }
+  expect page_of([leaf("a", max_length, margins(0, 1))]) fails LayoutError { name: "body", .. }
+  expect page_of([
+    leaf("a", 1, Style { ..margins(1, 0), min_height: :fixed(max_length) }),
   ]) fails LayoutError { name: "a", .. }
 
   wide = Style { width: :percent(100_000_000) }
-  expect body([group("a", [group("b", [leaf("c", 1, wide)], wide)], wide)]) fails LayoutError {
+  expect page_of([group("a", [group("b", [leaf("c", 1, wide)], wide)], wide)]) fails LayoutError {
     name: "c",
     ..,
   }
@@ -111,6 +116,6 @@ test "a block that can't be laid out is named" {
 
 test "nesting isn't limited by the stack" {
   var root = leaf("text", 10)
-  for _ in 0..100_000 { root = Block.group("quote", spaced(3, 3), [root]) }
+  for _ in 0..100_000 { root = Block.group("quote", margins(3, 3), [root]) }
   expect lay_out(root, Space { width: 200 }, (height, _) => height).height == 16
 }

@@ -5,17 +5,17 @@ import blockflow {
   lay_out, max_length,
 }
 import ./documents { emptiness, for_documents, measure }
-import ./helpers { body, column, frame, group, id_of, leaf, page_of, reasons, row, spaced, tops }
+import ./helpers { column, frame, group, id_of, leaf, margins, page_of, reasons, row, tops }
 
 expect max_length == 1_000_000_000_000_000
 
 test "any one length can be as large as the limit" {
   most = max_length
   style = each(
-    spaced(most, 0),
-    spaced(0, most),
-    spaced(-most, 0),
-    spaced(0, -most),
+    margins(most, 0),
+    margins(0, most),
+    margins(-most, 0),
+    margins(0, -most),
     Style { margin: Margins { left: :fixed(most) } },
     Style { margin: Margins { right: :fixed(most) } },
     Style { margin: Margins { left: :fixed(-most) }, width: :fixed(most) },
@@ -36,23 +36,23 @@ test "any one length can be as large as the limit" {
 }
 
 test "margins that are absorbed or canceled don't count toward the limit" {
-  huge = spaced(max_length, -max_length)
-  layout = body([
+  huge = margins(max_length, -max_length)
+  layout = page_of([
     leaf("a", 5),
-    group("huge", [group("same", [], spaced(-max_length, max_length))], huge),
+    group("huge", [group("same", [], margins(-max_length, max_length))], huge),
     leaf("b", 5),
   ])
   expect frame(layout, "b").y == 5
 }
 
 test "an empty first child is judged by where it ends up" {
-  card = group("card", [group("empty", [], spaced(20, 0)), leaf("b", 5, spaced(-20, 0))])
-  expect frame(body([leaf("a", max_length - 5), card]), "empty").y == max_length - 5
+  card = group("card", [group("empty", [], margins(20, 0)), leaf("b", 5, margins(-20, 0))])
+  expect frame(page_of([leaf("a", max_length - 5), card]), "empty").y == max_length - 5
 }
 
 test "an empty block that does lie beyond the limit is named" {
-  empty = group("empty", [], spaced(20, -20))
-  expect body([leaf("a", max_length - 5), empty]) fails LayoutError {
+  empty = group("empty", [], margins(20, -20))
+  expect page_of([leaf("a", max_length - 5), empty]) fails LayoutError {
     name: "empty",
     problem: :too_large,
     ..,
@@ -64,10 +64,10 @@ fn distance(layout: Layout, upper: Str, lower: Str) -> Int? {
 }
 
 test "a blank block can lie between margins that cancel beyond the limit" {
-  (empty, b) = (group("empty", []), leaf("b", 10, spaced(-max_length, 0)))
+  (empty, b) = (group("empty", []), leaf("b", 10, margins(-max_length, 0)))
   layout = page_of(
     each(
-      [leaf("a", 10, spaced(0, max_length)), empty, b],
+      [leaf("a", 10, margins(0, max_length)), empty, b],
       [group("list", [leaf("a", 10), empty, b], Style { spacing: max_length })],
     )
   )
@@ -78,18 +78,18 @@ test "a blank block can lie between margins that cancel beyond the limit" {
 }
 
 test "the same goes for the limit above the page" {
-  a = leaf("a", 10, spaced(-20, -max_length))
-  layout = page_of([a, group("empty", []), leaf("b", 10, spaced(max_length, 0))])
+  a = leaf("a", 10, margins(-20, -max_length))
+  layout = page_of([a, group("empty", []), leaf("b", 10, margins(max_length, 0))])
   expect tops(layout, ["a", "empty", "b"]) == [-20, -10, -10]
 }
 
 test "such a block lies after as many of the margins above it as leave it within the limit" {
   layout = page_of([
-    group("outer", [leaf("a", 10, spaced(0, 5)), group("near", [])], spaced(0, max_length)),
+    group("outer", [leaf("a", 10, margins(0, 5)), group("near", [])], margins(0, max_length)),
     group("far", [leaf("inside", 0)]),
-    leaf("back", 0, spaced(-30, 0)),
+    leaf("back", 0, margins(-30, 0)),
     group("own", []),
-    leaf("b", 10, spaced(-max_length, 0)),
+    leaf("b", 10, margins(-max_length, 0)),
   ])
 
   expect tops(layout, ["near", "far", "inside", "own"]) == [15, 15, 15, max_length - 20]
@@ -99,28 +99,28 @@ test "such a block lies after as many of the margins above it as leave it within
 
 test "in a column, such a block is judged by where it lies on the page" {
   blocks = [
-    leaf("a", 10, spaced(0, max_length)),
+    leaf("a", 10, margins(0, max_length)),
     group("empty", []),
-    leaf("b", 10, spaced(-max_length, 0)),
+    leaf("b", 10, margins(-max_length, 0)),
   ]
   expect frame(page_of([row("row", [column("A", blocks)])]), "empty").y == 10
-  raised = row("row", [column("A", blocks)], spaced(-10, 0))
+  raised = row("row", [column("A", blocks)], margins(-10, 0))
   expect frame(page_of([raised]), "empty").y == max_length
 }
 
 test "an empty block that has a margin on it or inside it still has to lie within the limit" {
   expect page_of([
     leaf("a", 10),
-    leaf("e", 0, spaced(max_length, 0)),
+    leaf("e", 0, margins(max_length, 0)),
     leaf("b", 10),
   ]) fails LayoutError { problem: :too_large, .. }
 
   e = each(
-    leaf("e", 0, spaced(1, 0)),
-    leaf("e", 0, spaced(0, 1)),
-    group("e", [leaf("", 0, spaced(0, 1))]),
+    leaf("e", 0, margins(1, 0)),
+    leaf("e", 0, margins(0, 1)),
+    group("e", [leaf("", 0, margins(0, 1))]),
   )
-  (a, b) = (leaf("a", 10, spaced(0, max_length)), leaf("b", 10, spaced(-max_length, 0)))
+  (a, b) = (leaf("a", 10, margins(0, max_length)), leaf("b", 10, margins(-max_length, 0)))
   expect page_of([a, e, b]) fails LayoutError { name: "e", problem: :too_large, .. }
 }
 
@@ -136,28 +136,29 @@ test "an empty row's columns still have to start within the limit" {
 
 test "the block that's named is the one whose own size or position is too large" {
   far = Style { margin: Margins { left: :fixed(max_length) } }
-  expect body([group("outer", [leaf("a", 1), leaf("inner", 1, far)], far)]) fails LayoutError {
+  expect page_of([group("outer", [leaf("a", 1), leaf("inner", 1, far)], far)]) fails LayoutError {
     block: 3,
     ..,
   }
 
   broad = Style { width: :fixed(max_length), border: Sides { right: 1 } }
-  expect body([leaf("a", 1), leaf("broad", 1, broad), leaf("b", 1)]) fails LayoutError {
+  expect page_of([leaf("a", 1), leaf("broad", 1, broad), leaf("b", 1)]) fails LayoutError {
     block: 2,
     ..,
   }
 
   tall = Style { height: :fixed(max_length) }
-  expect body([leaf("a", 1), group("tall", [leaf("b", 1)], tall), leaf("c", 1)]) fails LayoutError {
-    block: 2,
-    ..,
-  }
+  expect page_of([
+    leaf("a", 1),
+    group("tall", [leaf("b", 1)], tall),
+    leaf("c", 1),
+  ]) fails LayoutError { block: 2, .. }
 }
 
 // Lays out a document with everything in it moved down by `distance`.
 fn moved(root: Block<Int>, page: Space, distance: Offset) -> Layout {
   lay_out(
-    group("", [root], Style { ..spaced(distance, 0), border: Sides { top: 1 } }),
+    group("", [root], Style { ..margins(distance, 0), border: Sides { top: 1 } }),
     page,
     measure,
   )

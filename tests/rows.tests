@@ -2,8 +2,8 @@ import blockflow {
   Block, Layout, LayoutError, Margins, Padding, Rect, Space, Style, lay_out, max_length,
 }
 import ./helpers {
-  column, frame, group, id_of, insertions, leaf, page_in_words, page_of, reasons, rectangles, row,
-  spaced, tops,
+  column, frame, group, id_of, insertions, leaf, margins, page_in_words, page_of, reasons,
+  rectangles, row, tops,
 }
 
 fn heights(layout: Layout, names: [Str]) -> List<Int> {
@@ -58,8 +58,8 @@ test "a column keeps its width with nothing in it" {
 }
 
 fn between_paragraphs() -> List<Block<Int>> {
-  only = column("A", [leaf("a", 10, spaced(30, 6))], spaced(4, 0))
-  [leaf("p", 10, spaced(0, 20)), row("row", [only], spaced(15, 8)), leaf("q", 10, spaced(12, 0))]
+  only = column("A", [leaf("a", 10, margins(30, 6))], margins(4, 0))
+  [leaf("p", 10, margins(0, 20)), row("row", [only], margins(15, 8)), leaf("q", 10, margins(12, 0))]
 }
 
 test "a row's margins merge, and those of a column and inside it don't" {
@@ -109,7 +109,7 @@ test "a column's percentage height is of its row, and a column that grew has non
 }
 
 fn around(middle: List<Block<Int>>) -> List<Block<Int>> {
-  [leaf("p", 10, spaced(0, 20))] + middle + [leaf("q", 10, spaced(15, 0))]
+  [leaf("p", 10, margins(0, 20))] + middle + [leaf("q", 10, margins(15, 0))]
 }
 
 test "margins merge through an empty row" {
@@ -119,23 +119,23 @@ test "margins merge through an empty row" {
   expect frame(layout, "q").y == 30
   expect frame(page_of(around([])), "q").y == 30
   expect frame(page_of(around([row("row", [])])), "q").y == 30
-  expect frame(page_of(around([row("row", [column("A", [], spaced(5, -5))])])), "q").y == 30
+  expect frame(page_of(around([row("row", [column("A", [], margins(5, -5))])])), "q").y == 30
 }
 
 test "a row with no height isn't empty if one of its columns isn't" {
   inside = each(
     column("A", [leaf("a", 7)]),
-    column("A", [leaf("a", 7, spaced(0, -7))]),
+    column("A", [leaf("a", 7, margins(0, -7))]),
     column("A", [], Style { padding: Padding.all(1) }),
-    column("A", [group("a", [], spaced(3, 0))]),
-    column("A", [], spaced(-5, 0)),
+    column("A", [group("a", [], margins(3, 0))]),
+    column("A", [], margins(-5, 0)),
   )
   expect frame(page_of(around([row("row", [inside], Style { height: :fixed(0) })])), "q").y == 45
 }
 
 test "an empty row takes its columns along to its parent's top" {
   empty = row("row", [column("A", [group("a", [])])])
-  expect tops(page_of([empty, leaf("q", 10, spaced(30, 0))]), ["row", "A", "a"]) == [30, 30, 30]
+  expect tops(page_of([empty, leaf("q", 10, margins(30, 0))]), ["row", "A", "a"]) == [30, 30, 30]
 }
 
 fn nested(last: Int = 30) -> List<Block<Int>> {
@@ -173,12 +173,12 @@ test "an empty block moves nothing, wherever it's put in a column" {
 }
 
 test "content that's less than 0 high still ends at its column's bottom" {
-  pulled = column("A", [leaf("a", 10, spaced(-30, 0))], align: :bottom)
+  pulled = column("A", [leaf("a", 10, margins(-30, 0))], align: :bottom)
   expect frame(page_of([row("row", [pulled, column("B", [leaf("b", 50)])])]), "a").bottom() == 50
 }
 
 test "a column's content can't reach further than the limit from its start" {
-  high = leaf("p", 1, spaced(0, -max_length))
+  high = leaf("p", 1, margins(0, -max_length))
   spilling = column("A", [leaf("a", max_length), leaf("b", 1)], Style { height: :fixed(1) })
   expect page_of([high, row("row", [spilling])]) fails LayoutError {
     name: "b",
@@ -233,7 +233,7 @@ test "an explanation that passes a row follows the column that was tallest" {
   // B and C tie, with their margins.
   columns = [
     column("A", [leaf("a", 9)]),
-    column("B", [leaf("b", 5)], spaced(0, 5)),
+    column("B", [leaf("b", 5)], margins(0, 5)),
     column("C", [leaf("c", 10)]),
   ]
   expect try reasons(page_of([leaf("p", 1), row("row", columns), leaf("q", 1)]), "p", "q")
@@ -242,15 +242,15 @@ test "an explanation that passes a row follows the column that was tallest" {
 
 test "distances are explained through any number of rows" {
   layout =
-    page_of([leaf("p", 1)] + nested() + [row("next", [column("E", [leaf("e", 1, spaced(2, 0))])])])
+    page_of([leaf("p", 1)] + nested() + [row("next", [column("E", [leaf("e", 1, margins(2, 0))])])])
   expect try reasons(layout, "p", "c") == ["15 = B's unfilled height", "20 = C's unfilled height"]
   expect try reasons(layout, "c", "e") == ["15 = B's unfilled height", "2 = e's top margin (2)"]
 }
 
 test "an empty row divides the gap that it lies in" {
-  columns = [column("A", [group("a", [])], spaced(5, -5))]
+  columns = [column("A", [group("a", [])], margins(5, -5))]
   layout =
-    page_of([leaf("p", 10, spaced(0, 10)), row("row", columns), leaf("q", 10, spaced(30, 0))])
+    page_of([leaf("p", 10, margins(0, 10)), row("row", columns), leaf("q", 10, margins(30, 0))])
   expect try reasons(layout, "p", "a") == ["10 = p's bottom margin (10)", "5 = A's top margin (5)"]
   expect (try layout.between(id_of(layout, "a"), id_of(layout, "q"))).map(band => band.size())
     == [-5, 20]
@@ -259,7 +259,7 @@ test "an empty row divides the gap that it lies in" {
 }
 
 test "a margin under a column's last block is cut off as it is in any block" {
-  columns = [column("A", [leaf("a", 40, spaced(0, -10))]), column("B", [leaf("b", 60)])]
+  columns = [column("A", [leaf("a", 40, margins(0, -10))]), column("B", [leaf("b", 60)])]
   expect try reasons(page_of([row("row", columns), leaf("q", 1)]), "a", "q") == [
     "-10 = a's bottom margin (-10)",
     "10 = margins cut off by A's height",

@@ -1,11 +1,11 @@
 // Checks the rules in NOTES.md on whole documents, without reference to how they're laid out.
 
 import blockflow {
-  Band, Block, BlockId, Cause, Column, Content, Gap, Placed, Layout, LayoutError, Length, Margin,
-  Rect, Side, Space, Style, lay_out,
+  Band, Block, BlockId, Cause, Column, Gap, Placed, Layout, LayoutError, Length, Margin, Rect, Side,
+  Space, Style, lay_out,
 }
 import ./documents { emptiness, for_documents, for_extreme_documents, measure }
-import ./helpers { insertions, merged, rectangles }
+import ./helpers { insertions, map_inner, merged, rectangles }
 
 fn is_inside(layout: Layout, block: BlockId, outer: BlockId) -> Bool {
   layout.blocks[block].parent is some(parent)
@@ -157,15 +157,9 @@ test "what's named for a gap adds up to the distance between the rectangles" (se
 
 // The same document, with `extra` in every place where it could go.
 fn stuffed(root: Block<Int>, extra: Block<Int>) -> Block<Int> {
-  content: Content<Int> = match root.content {
-    :leaf(area) => :leaf(area)
-    :children(children) =>
-      :children([extra] + children.flat_map(child => [stuffed(child, extra), extra]))
-    :columns(columns) =>
-      :columns(columns.map(column => Column { ..column, block: stuffed(column.block, extra) }))
-  }
-
-  Block { ..root, content }
+  block = map_inner(root, inner => stuffed(inner, extra))
+  :children(children) = block.content else return block
+  Block.group(root.name, root.style, [extra] + children.flat_map(child => [child, extra]))
 }
 
 test "inserting empty blocks never gets a document refused, even at the limit" (
@@ -370,13 +364,8 @@ test "a block's parts fill its parent's width and its own frame" (seed: u64) {
 
 // The same document with nothing in its columns.
 fn with_columns_cleared(root: Block<Int>) -> Block<Int> {
-  content: Content<Int> = match root.content {
-    :leaf(area) => :leaf(area)
-    :children(children) => :children(children.map(child => with_columns_cleared(child)))
-    :columns(columns) => :columns(columns.map(column => Column.new("", column.block.style, [])))
-  }
-
-  Block { ..root, content }
+  :columns(columns) = root.content else return map_inner(root, with_columns_cleared)
+  Block.row(root.name, root.style, columns.map(column => Column.new("", column.block.style, [])))
 }
 
 // The left and the width of each column that isn't inside another.
@@ -395,14 +384,7 @@ test "no content changes a column's width" (seed: u64) {
 }
 
 fn without_spacings(root: Block<Int>) -> Block<Int> {
-  content: Content<Int> = match root.content {
-    :leaf(area) => :leaf(area)
-    :children(children) => :children(children.map(child => without_spacings(child)))
-    :columns(columns) =>
-      :columns(columns.map(column => Column { ..column, block: without_spacings(column.block) }))
-  }
-
-  Block { ..root, style: Style { ..root.style, spacing: 0 }, content }
+  Block { ..map_inner(root, without_spacings), style: Style { ..root.style, spacing: 0 } }
 }
 
 test "a spacing changes no width or reported margin, and moves nothing sideways" (seed: u64) {

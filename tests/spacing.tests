@@ -1,7 +1,7 @@
 import blockflow { Block, Layout, LayoutError, Length, Margin, Padding, Style, max_length }
 import ./helpers {
-  column, frame, group, id_of, insertions, leaf, page_in_words, page_of, reasons, rectangles, row,
-  spaced, tops,
+  column, frame, group, id_of, insertions, leaf, margins, page_in_words, page_of, reasons,
+  rectangles, row, tops,
 }
 
 const padded = Style { padding: Padding.all(12) }
@@ -21,10 +21,10 @@ test "a spacing lies between a group's blocks, and not above the first or below 
 test "a spacing merges with the margins in its gap" {
   layout = page_of([
     list([
-      leaf("a", 10, spaced(0, 5)),
+      leaf("a", 10, margins(0, 5)),
       leaf("b", 10),
-      leaf("c", 10, spaced(20, 0)),
-      leaf("d", 10, spaced(-3, 0)),
+      leaf("c", 10, margins(20, 0)),
+      leaf("d", 10, margins(-3, 0)),
     ]),
   ])
 
@@ -37,7 +37,7 @@ test "a spacing merges with the margins in its gap" {
 
 test "in a tie, a spacing comes after the upper block's margin and before the lower block's" {
   layout =
-    page_of([list([leaf("a", 10, spaced(0, 8)), leaf("b", 10), leaf("c", 10, spaced(8, 0))])])
+    page_of([list([leaf("a", 10, margins(0, 8)), leaf("b", 10), leaf("c", 10, margins(8, 0))])])
   b = id_of(layout, "b")
   expect layout.explain_gap(layout.gap_above(b))
     == "8 = a's bottom margin (8), absorbing list's spacing (8)"
@@ -46,7 +46,7 @@ test "in a tie, a spacing comes after the upper block's margin and before the lo
 }
 
 fn nested(spacing: Length) -> List<Block<Int>> {
-  inner = group("inner", [leaf("a", 10), leaf("b", 10, spaced(0, 25))], Style { spacing })
+  inner = group("inner", [leaf("a", 10), leaf("b", 10, margins(0, 25))], Style { spacing })
   [group("outer", [leaf("p", 10), inner, leaf("q", 10)], Style { spacing: 20 })]
 }
 
@@ -98,7 +98,7 @@ test "a spacing counts toward the limit on lengths only where it's used" {
 }
 
 test "a program can tell a spacing from its group's own margins" {
-  layout = page_of([list([leaf("a", 10), leaf("b", 10)], spaced(8, 8))])
+  layout = page_of([list([leaf("a", 10), leaf("b", 10)], margins(8, 8))])
   id = id_of(layout, "list")
   expect layout.gap_above(id).margins == [Margin { block: id, side: :top, size: 8 }]
   expect layout.gap_below(id + 1).margins == [Margin { block: id, side: :spacing, size: 8 }]
@@ -110,7 +110,7 @@ test "an empty block with no margins moves nothing, even as the first or the las
   extra = each(
     plain,
     group("extra", [plain, plain], Style { spacing: 30 }),
-    row("extra", [column("extra", [plain], spaced(5, -5))]),
+    row("extra", [column("extra", [plain], margins(5, -5))]),
   )
 
   items = [leaf("a", 10), leaf("empty", 0), leaf("b", 10)]
@@ -125,7 +125,7 @@ test "an empty block with no margins moves nothing, even as the first or the las
 
 test "empty blocks between two others share their spacing, and lie below it" {
   inside = group("inside", [leaf("deep", 0)])
-  items = [leaf("a", 10, spaced(0, -3)), leaf("blank", 0), inside, leaf("b", 10, spaced(20, 0))]
+  items = [leaf("a", 10, margins(0, -3)), leaf("blank", 0), inside, leaf("b", 10, margins(20, 0))]
   layout = page_of([each(list(items), row("row", [column("list", items, Style { spacing: 8 })]))])
   expect tops(layout, ["blank", "inside", "deep", "b"]) == [15, 15, 15, 27]
   expect try reasons(layout, "a", "blank") == ["5 = list's spacing (8) + a's bottom margin (-3)"]
@@ -142,20 +142,20 @@ test "there's no spacing beside an empty block that's first or last" {
 }
 
 test "an empty block that has a margin leaves no spacing over at the end of a list" {
-  e = leaf("e", 0, spaced(0, 1))
+  e = leaf("e", 0, margins(0, 1))
   layout = page_of([list([leaf("a", 10), e], padded)])
   expect tops(layout, ["a", "e"]) == [12, 22] and frame(layout, "list").height == 35
-  expect frame(page_of([list([e, leaf("f", 0, spaced(2, 0))], padded)]), "list").height == 26
+  expect frame(page_of([list([e, leaf("f", 0, margins(2, 0))], padded)]), "list").height == 26
 }
 
 test "an empty block that has a margin puts no spacing above a list" {
-  layout = page_of([leaf("p", 10), list([leaf("e", 0, spaced(0, 1)), leaf("a", 10)])])
+  layout = page_of([leaf("p", 10), list([leaf("e", 0, margins(0, 1)), leaf("a", 10)])])
   expect tops(layout, ["list", "e", "a"]) == [11, 11, 11]
   expect layout.explain_gap(layout.gap_above(id_of(layout, "a"))) == "1 = e's bottom margin (1)"
 }
 
 test "a spacing passes over an empty block, whether its margin is on it or inside it" {
-  rule = each(leaf("rule", 0, spaced(2, 0)), group("rule", [leaf("", 0, spaced(0, 2))]))
+  rule = each(leaf("rule", 0, margins(2, 0)), group("rule", [leaf("", 0, margins(0, 2))]))
   expect frame(page_of([list([rule, leaf("a", 10)], padded)]), "a").y == 14
   expect frame(page_of([list([leaf("a", 10), rule], padded)]), "list").height == 36
 }
@@ -165,16 +165,16 @@ fn around_empty(style: Style) -> Layout {
 }
 
 test "an empty block between two others lies below their one spacing, and its margins merge" {
-  layout = around_empty(spaced(0, 1))
+  layout = around_empty(margins(0, 1))
   expect tops(layout, ["e", "b"]) == [18, 18]
   expect try reasons(layout, "a", "b")
     == ["8 = list's spacing (8), absorbing e's bottom margin (1)"]
-  expect tops(around_empty(spaced(0, 20)), ["e", "b"]) == [18, 30]
-  expect tops(around_empty(spaced(-3, 20)), ["e", "b"]) == [15, 27]
+  expect tops(around_empty(margins(0, 20)), ["e", "b"]) == [18, 30]
+  expect tops(around_empty(margins(-3, 20)), ["e", "b"]) == [15, 27]
 }
 
 test "in a tie, a spacing comes before an empty block's margin" {
-  expect try reasons(around_empty(spaced(8, 0)), "a", "b")
+  expect try reasons(around_empty(margins(8, 0)), "a", "b")
     == ["8 = list's spacing (8), absorbing e's top margin (8)"]
 }
 
@@ -186,7 +186,7 @@ test "a block that hides its content is spaced, and so is a row with such a colu
 }
 
 test "an empty block leaves no spacing over at the bottom of a column" {
-  items = [leaf("a", 10), leaf("e", 0, spaced(0, 2))]
+  items = [leaf("a", 10), leaf("e", 0, margins(0, 2))]
   columns = [column("A", items, Style { spacing: 8 }, :bottom), column("B", [leaf("b", 40)])]
   expect tops(page_of([row("row", columns)]), ["a", "e"]) == [28, 38]
 }
