@@ -1,8 +1,12 @@
-import blockflow { Block, Layout, LayoutError, Length, Margin, Padding, Style, max_length }
+import blockflow {
+  Block, BlockId, Gap, Layout, LayoutError, Length, Margin, Padding, Style, lay_out, max_length,
+}
+import ./documents { emptiness, for_documents, measure }
 import ./helpers {
   column, frame, group, id_of, insertions, leaf, margins, page_in_words, page_of, reasons,
   rectangles, row, tops,
 }
+import ./relations { is_within }
 
 const padded = Style { padding: Padding.all(12) }
 
@@ -189,4 +193,43 @@ test "an empty block leaves no spacing over at the bottom of a column" {
   items = [leaf("a", 10), leaf("e", 0, margins(0, 2))]
   columns = [column("A", items, Style { spacing: 8 }, :bottom), column("B", [leaf("b", 40)])]
   expect tops(page_of([row("row", columns)]), ["a", "e"]) == [28, 38]
+}
+
+test "a spacing is only ever between two blocks that aren't empty, and is there once" (seed: u64) {
+  for_documents(seed, (root, page) => {
+    layout = lay_out(root, page, measure)
+    (entries, is_empty) = (root.in_order(), emptiness(root, layout))
+
+    var is_spaced_below = List.filled(entries.size, false), last = Map<BlockId, BlockId>()
+    for id, entry in entries {
+      group = entry.parent else continue
+      if is_empty[id] or entry.seat is not none or entries[group].block.style.spacing == 0 {
+        continue
+      }
+
+      if last.get(group) is some(upper) { is_spaced_below[upper] = true }
+      last[group] = id
+    }
+
+    var expected = List<Gap>()
+    for id, block in layout.blocks {
+      if not is_spaced_below[id] { continue }
+      gap = layout.gap_below(id)
+      at = gap.margins.find_where(margin => margin.side is :spacing) else panic("it has no spacing")
+      expect gap.margins[at].block == block.parent
+      expect gap.margins[..at].all(margin => is_within(layout, margin.block, id))
+      expect gap.margins[at + 1..].all(
+        margin => margin.side is not :spacing and not is_within(layout, margin.block, id)
+      )
+
+      expected.push(gap)
+    }
+
+    // Every other gap is above or below some block too.
+    for id in 0..entries.size {
+      for gap in [layout.gap_above(id), layout.gap_below(id)] {
+        expect expected.has(gap) or gap.margins.all(margin => margin.side is not :spacing)
+      }
+    }
+  })
 }
