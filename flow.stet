@@ -10,7 +10,7 @@
 
 must only panic explicitly
 
-part exact/bands, passage
+part exact/flow, passage
 
 import ./band { Band, Cause, Edge }
 import ./exact/column { Stand }

@@ -51,6 +51,11 @@ spec fn Visit.span(self) -> Span? {
   if @stage is :left_stacked(_, span, _) { span } else { none }
 }
 
+// Whether a stacked block has been left, and isn't empty.
+spec fn Visit.is_nonempty(self) -> Bool {
+  @span() is some(span) and span.top_edge != span.bottom_edge
+}
+
 // The gaps that a stacked block's top and bottom margins are in, or else -1.
 spec fn Visit.gap_above(self) -> Int { @start()?.gap else -1 }
 spec fn Visit.gap_below(self) -> Int { @span()?.bottom_edge.gap else -1 }

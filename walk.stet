@@ -3,7 +3,8 @@
 must only panic explicitly
 
 part empty, sheet, visit
-part proofs/edges, proofs/lanes, proofs/sheet, proofs/spacing, proofs/steps, proofs/walk
+part proofs/edges, proofs/empty, proofs/lanes, proofs/margins, proofs/sheet, proofs/spacing
+part proofs/steps, proofs/walk
 
 import ./band { Edge }
 import ./exact/column { Stand }

@@ -139,91 +139,6 @@ proof fn moves_edge(
   claim flow.has_edge(edge, origin + y)
 }
 
-// A stacked block's span, once it's known whether a spacing lies above it.
-spec fn Walk.span_of(self, visit: Visit) -> Span? {
-  span = visit.span() else return none
-  group_end = @visits.get(visit.parent else -1)?.ending()?.inner_end else return span
-  if span.spaced_top is some(top) and span.top_edge.gap != group_end.gap {
-    edge = Edge { ..span.top_edge, passed: try Size.of(span.top_edge.passed + 1) }
-    return Span { top, content_height: 0, top_edge: edge, bottom_edge: edge }
-  }
-
-  span
-}
-
-// That span differs from the one that was noted only if the block is empty, and is in the flow
-// unless the block lies at its parent's top.
-proof fn settles_in_flow(walk: Walk, id: Int) {
-  spec visit = walk.visits[id]
-
-  require walk.is_over(), 0 <= id < walk.visits.size, visit.is_stacked()
-
-  claim visit.span() is some(noted)
-    and walk.span_of(visit) is some(span)
-    and walk.flows.get(visit.lane) is some(flow)
-    and flow.has_span(noted, visit.sizes, visit.gap_above())
-    and (span.top_edge.gap == visit.gap_above() and span.bottom_edge.gap == noted.bottom_edge.gap)
-    and (span.content_height == noted.content_height and span.bottom_edge.gap <= flow.bands.size)
-    and (span == noted
-      or (span.top_edge == span.bottom_edge and noted.top_edge == noted.bottom_edge))
-    and (noted.top_edge != noted.bottom_edge or noted.top_edge == visit.ending()?.inner_end)
-    and (noted.spaced_top is none or visit.parent is not none)
-    and (walk.starts_with_group(visit) or flow.has_edge(span.top_edge, span.top))
-
-  is_settled(walk, id)
-  prove walk.is_in_its_flow(id) and walk.has_empty(id)
-}
-
-// A lane has the same ledges as the cursor that passed its blocks.
-proof fn moves_ledge(flow: Flow, content: Flow, skipped: Size, origin: Int, edge: Edge, y: Int) {
-  require flow.has_copy(content, skipped, origin), content.has_edge(edge, y)
-  require skipped + content.bands.size < flow.bands.size
-  claim flow.has_room_for(skipped + edge.gap, edge.passed)
-  claim flow.ledge_at(skipped + edge.gap, edge.passed)
-    == ledge_above(content.cursor(), origin, edge.mark())
-
-  cursor = content.cursor()
-  prove (cursor.gaps.get(edge.gap) else cursor.margins) == sizes_in(content.margins_at(edge.gap))
-}
-
-// The top of a stacked block that doesn't start with its parent.
-spec fn top_in(lane: Lane, visit: Visit, span: Span) -> Int {
-  top = lane.origin + span.top
-  if is_in_range(top) or not visit.is_blank() { return top }
-  lane.flow.ledge_at(lane.skipped + span.top_edge.gap, span.top_edge.passed)
-}
-
-proof fn has_own_top(sheet: Sheet, walk: Walk, id: Int) {
-  spec visit = walk.visits[id]
-  spec page = walk.page.room()
-
-  require walk.is_over(), 0 <= id < walk.visits.size, visit.is_stacked()
-  require sheet.has_lane(walk, visit.lane), not walk.starts_with_group(visit)
-
-  claim id < walk.items.size
-    and walk.span_of(visit) is some(span)
-    and sheet.lanes.get(visit.lane) is some(lane)
-    and walk.flows.get(visit.lane) is some(content)
-    and visit.ending() is some(ending)
-    and walk.visits.get(visit.parent else id)?.ending() is some(group)
-    and lane.flow.has_room_for(lane.skipped + span.top_edge.gap, span.top_edge.passed)
-    and top_in(lane, visit, span) == own_top(
-      opened(walk.items, id, page),
-      ending.inner_end.mark(),
-      exit_of(walk.items, id, page),
-      group.inner_end.mark(),
-      lane.origin,
-      content.cursor(),
-    )
-
-  is_settled(walk, id)
-  settles_in_flow(walk, id)
-  if walk.span_of(visit) is some(span) {
-    (lane, content) = (sheet.lanes[visit.lane], walk.flows[visit.lane])
-    moves_ledge(lane.flow, content, lane.skipped, lane.origin, span.top_edge, span.top)
-  }
-}
-
 // Whether the sheet's next block is this stacked one. `group_end` is its parent's `inner_end`.
 spec fn Sheet.is_ready_for(self, walk: Walk, visit: Visit, span: Span, group_end: Edge?) -> Bool {
   (walk.is_over() and @is_start_of(walk))
@@ -291,33 +206,6 @@ proof fn lies_where_noted(sheet: Sheet, walk: Walk) {
   settles_in_flow(walk, id)
   starts_with_parent(walk, id)
   prove walk.is_in_lane(id)
-  if visit.parent is some(parent) { prove sheet.has_block(walk, parent) }
-}
-
-// The edge that an empty block starts from, its parent's or its own, is in its lane's flow.
-proof fn can_place_empty(sheet: Sheet, walk: Walk) {
-  spec id = sheet.blocks.size
-  spec visit = walk.visits[id]
-
-  require walk.is_over(), sheet.is_start_of(walk), id < walk.visits.size, visit.is_stacked()
-
-  claim walk.span_of(visit) is some(span)
-    and sheet.lanes.get(visit.lane) is some(lane)
-    and if walk.starts_with_group(visit) {
-      visit.parent is some(parent)
-        and parent < min(id, sheet.links.size)
-        and lane.flow.has_edge(sheet.links[parent].top, sheet.blocks[parent].frame.y)
-    } else {
-      every edge: Edge {
-        if edge.gap == lane.skipped + span.top_edge.gap and edge.passed == span.top_edge.passed {
-          lane.flow.has_edge(edge, lane.origin + span.top)
-        }
-      }
-    }
-
-  can_add_stacked(sheet, walk)
-  settles_in_flow(walk, id)
-  prove walk.is_in_lane(id) and sheet.has_lane(walk, visit.lane)
   if visit.parent is some(parent) { prove sheet.has_block(walk, parent) }
 }
 

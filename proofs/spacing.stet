@@ -106,189 +106,11 @@ proof fn leave_keeps_held(before: Walk, walk: Walk, id: BlockId) {
   }
 }
 
-spec fn Walk.has_empties(self) -> Bool {
-  opaque
-  every id in 0..@visits.size { @has_empty(id) }
-}
-
-// Whether a stacked block's top margin is in the same gap as its parent's.
-spec fn Walk.starts_with_group(self, visit: Visit) -> Bool {
-  @visits.get(visit.parent else -1) is some(group)
-    and (group.is_stacked() and group.gap_above() == visit.gap_above())
-}
-
-// Where an empty block lies, unless that's its parent's top. If its parent's spacing was being
-// held, that comes before it once the gap has closed inside its parent.
-spec fn Walk.has_empty(self, id: Int) -> Bool {
-  opaque
-  visit = @visits.get(id) else return false
-  span = visit.span() else return true
-  if span.top_edge != span.bottom_edge { return true }
-  flow = @flows.get(visit.lane) else return false
-  edge = span.top_edge
-  if edge != visit.ending()?.inner_end { return false }
-  if @starts_with_group(visit) { return true }
-
-  top = span.spaced_top else return flow.has_edge(edge, span.top) and flow.keeps(edge)
-  parent = visit.parent else return false
-  group = @visits.get(parent) else return false
-  end = group.ending()?.inner_end.gap else flow.bands.size
-  group.lane == visit.lane
-    and if end != edge.gap {
-      edge.gap < flow.bands.size and flow.has_edge_after(edge, top)
-    } else if group.is_open() {
-      flow.has_edge(edge, span.top) and flow.holds_above(edge, parent, top)
-    } else {
-      flow.has_edge(edge, span.top) and (group.is_column() or flow.keeps(edge))
-    }
-}
-
-// What becomes of an empty block's edge when its flow carries on.
-proof fn carries_edge(
-  earlier: Flow,
-  flow: Flow,
-  spacing: Held?,
-  added: [Margin],
-  gap: Int,
-  span: Span,
-  group: BlockId,
-) {
-  spec edge = span.top_edge
-  spec top = span.spaced_top else 0
-
-  require flow.extends(earlier, spacing, added, gap), spacing is none or spacing == earlier.held
-
-  claim if earlier.has_edge(edge, span.top) and (spacing is none or earlier.keeps(edge)) {
-    flow.has_edge(edge, span.top)
-  }
-
-  claim if earlier.has_edge_after(edge, top) and edge.gap < earlier.bands.size {
-    flow.has_edge_after(edge, top)
-  }
-
-  claim if earlier.holds_above(edge, group, top) {
-    (earlier.held?.spacing.block == group and edge.gap == earlier.bands.size)
-      and (spacing is none or flow.has_edge_after(edge, top))
-      and if spacing is none
-          and flow.bands.size == earlier.bands.size
-          and flow.held == earlier.held {
-            flow.holds_above(edge, group, top)
-          }
-  }
-
-  claim if earlier.has_edge(edge, span.top) {
-    edge.gap <= earlier.bands.size and edge.passed <= earlier.margins_at(edge.gap).size
-  }
-
-  margins = earlier.open_gap.margins
-  if earlier.holds_above(edge, group, top) and spacing is some(held) {
-    prove flow.margins_at(edge.gap)[..edge.passed + 1]
-      == inserted(margins[..edge.passed], held.passed, held.spacing)
-  }
-}
-
-// A flow that only passes a top edge or content leaves each empty block where it should be.
-proof fn passing_keeps_empty(
-  before: Walk,
-  walk: Walk,
-  lane: Int,
-  added: [Margin],
-  gap: Int,
-  id: Int,
-) {
-  require before.has_empty(id), before.visits.is_prefix_of(walk.visits)
-  require (before.visits[id].parent else -1) < id
-  require walk.follows(before, lane, walk.released(before, lane), added, gap)
-  require walk.flows[lane].holds_as(before.flows[lane])
-  require every visit in before.visits {
-    visit.lane != lane or visit.is_open() or visit.is_stacked()
-  }
-
-  claim walk.has_empty(id)
-
-  visit = before.visits[id]
-  if visit.lane == lane and visit.span() is some(span) {
-    spacing = walk.released(before, lane)
-    carries_edge(
-      before.flows[lane],
-      walk.flows[lane],
-      spacing,
-      added,
-      gap,
-      span,
-      visit.parent else 0,
-    )
-  }
-}
-
-proof fn enter_keeps_empties(before: Walk, walk: Walk, item: Item) {
-  require before.is_tree(), before.has_lanes(), before.has_held(), before.has_empties()
-  require walk.has_entered(before, item)
-  claim walk.has_empties()
-
-  visit = walk.visits[before.visits.size]
-  own = named(before.visits.size, :top, visit.sizes.margin.top)
-  prove every id in 0..before.visits.size { walk.has_empty(id) } by {
-    if visit.is_stacked() {
-      passing_keeps_empty(before, walk, visit.lane, own, visit.gap_above(), id)
-    }
-  }
-}
-
-proof fn content_keeps_empties(before: Walk, walk: Walk, height: Length) {
-  require before.is_tree(), before.has_lanes(), before.has_held(), before.has_empties()
-  require walk.has_filled(before, height)
-  claim walk.has_empties()
-
-  prove every id in 0..before.visits.size { walk.has_empty(id) } by {
-    passing_keeps_empty(before, walk, before.lane_of(before.open.last()), [], 0, id)
-  }
-}
-
-proof fn leave_keeps_empties(before: Walk, walk: Walk, id: BlockId) {
-  require before.is_tree(), before.has_lanes(), before.has_held(), before.has_empties()
-  require walk.has_left(before, id)
-  claim walk.has_empties()
-
-  held_belongs(before, id)
-  lane_is_free(before, id)
-  prove walk.has_empty(id) by { prove before.is_in_lane(id) }
-  prove every other in 0..before.visits.size { walk.has_empty(other) } by {
-    if other != id { leave_keeps_empty(before, walk, id, other) }
-  }
-}
-
-proof fn leave_keeps_empty(before: Walk, walk: Walk, id: BlockId, other: Int) {
-  require before.is_tree(), before.has_lanes(), before.has_held(), before.has_empty(other)
-  require walk.has_left(before, id), other != id
-  claim walk.has_empty(other)
-
-  held_belongs(before, id)
-  lane_is_free(before, id)
-  (left, visit) = (walk.visits[id], before.visits[other])
-  if visit.lane == left.lane and visit.span() is some(span) and left.span() is some(known) {
-    carries_edge(
-      before.flows[left.lane],
-      walk.flows[left.lane],
-      walk.released_by(before, left),
-      named(id, :bottom, left.sizes.margin.bottom),
-      known.bottom_edge.gap,
-      span,
-      visit.parent else 0,
-    )
-  }
-}
-
 spec fn Walk.has_spacings(self) -> Bool {
   opaque
   (every id in 0..@visits.size { @awaits_spacing(id) }) and every lower in 0..@visits.size {
     every upper in 0..lower { @are_spaced(upper, lower) }
   }
-}
-
-// Whether a stacked block has been left, and isn't empty.
-spec fn Visit.is_nonempty(self) -> Bool {
-  @span() is some(span) and span.top_edge != span.bottom_edge
 }
 
 // Whether a block's parent's spacing is in the gap below it.

@@ -1,9 +1,10 @@
-// What claims say about a flow and its bands. This is a part of flow.stet.
+// What claims say about a flow, and about its passage through a column. This is a part of
+// flow.stet.
 
 part of flow
 
-// The flow as claims describe it. Each step below claims to move as a Cursor does, and to fail only
-// if that takes it beyond the limit on lengths.
+// The flow as claims describe it. Each step in flow.stet claims to move as a Cursor does, and to
+// fail only if that takes it beyond the limit on lengths.
 pub spec fn Flow.cursor(self) -> Cursor {
   claim result.y() == @y and result.fits()
 
