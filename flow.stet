@@ -80,8 +80,8 @@ pub fn Flow.enter(edit self, block: BlockId, sizes: Sizes) -> Edge fails TooLarg
   claim succeeds == next.fits()
   claim if succeeds { @cursor() == next and result.mark() == (old self).mark() }
   claim if succeeds {
-    @extends(old self, @released(old self), own, result.gap)
-      and @holds_as(old self)
+    @extends(old self, @joined_since(old self), own, result.gap)
+      and @carries_held(old self)
       and @has_just_entered(sizes, result.gap)
   }
 
@@ -115,7 +115,9 @@ pub fn Flow.add_content(edit self, block: BlockId, height: Length) fails TooLarg
 
   claim succeeds == next.fits()
   claim if succeeds {
-    @cursor() == next and @extends(old self, @released(old self), [], 0) and @holds_as(old self)
+    @cursor() == next
+      and @extends(old self, @joined_since(old self), [], 0)
+      and @carries_held(old self)
   }
 
   claim if height == 0 { identical(self, old self) }
@@ -180,7 +182,7 @@ internal fn Flow.leave(edit self, block: BlockId, sizes: Sizes, gap_above: Size)
 
   claim if succeeds { sizes.height.allows(result.content_height) }
   claim if succeeds {
-    result.spaced_top == exit.spaced_top and @holds_after(old self, gap_above)
+    result.spaced_top == exit.spaced_top and @carries_held_in(old self, gap_above)
   }
 
   claim if succeeds { @has_left(old self, block, sizes, gap_above, result) }

@@ -101,7 +101,7 @@ pub spec fn named(block: BlockId, side: MarginSide, size: Offset) -> [Margin] {
 }
 
 // Whether a gap's margins include a block's, unless that's 0.
-pub spec fn holds(margins: [Margin], block: BlockId, side: MarginSide, size: Offset) -> Bool {
+pub spec fn includes(margins: [Margin], block: BlockId, side: MarginSide, size: Offset) -> Bool {
   size == 0 or margins.has(Margin { block, side, size })
 }
 

@@ -10,7 +10,7 @@ import ./exact/document { Item, Spot, end_of, exit_of, foot_of, is_nested, opene
 import ./exact/outline { is_parent, is_seated }
 import ./exact/scene { Scene }
 import ./flow { Flow }
-import ./gap { Gap, Margin, MarginSide, Side, holds, merged_size }
+import ./gap { Gap, Margin, MarginSide, Side, includes, merged_size }
 import ./sizing { Space, UsedMargins, around }
 import ./style { Sides }
 import ./units { BlockId, Length, Offset }

@@ -1,6 +1,6 @@
-// The rules in NOTES.md, as claims about what `lay_out` returns. This file is only here for its
-// proofs, and the package's users can't import it. Each function makes the real calls, and a
-// leaf is an Int, which `measure` may turn into any height.
+// The rules in NOTES.md, in order, as claims about what `lay_out` returns. This file is only here
+// for its proofs, and the package's users can't import it. Each function makes the real calls, and
+// a leaf is an Int, which `measure` may turn into any height.
 
 part proofs/columns, proofs/gaps, proofs/insertion, proofs/sideways, proofs/sizes
 
@@ -16,7 +16,7 @@ import ./exact/document {
 }
 import ./exact/outline { Line, is_parent, outline }
 import ./exact/shape { Room, Shape, extent_of, margin_of, padding_of, shape_of, wish_of }
-import ./gap { Margin, Side, holds }
+import ./gap { Margin, Side, includes }
 import ./page { Layout, Place, Placed, Stop, is_nested_in, lies_at, owner_is_nearest }
 import ./sizing { Space }
 import ./style { Extent, MarginSize, PaddingSize, Style }
@@ -82,7 +82,7 @@ spec fn are_in_one_column(layout: Layout, a: Place, b: Place, id: Int) -> Bool {
   }
 }
 
-// No margin is left out. Each is in the gap above or below its block, which also keeps rule 2.
+// For rules 1 and 2, no margin is left out. Each is in the gap above or below its block.
 pub fn margins_are_in_their_gaps(
   root: Block<Int>,
   page: Space,
@@ -102,14 +102,15 @@ pub fn margins_are_in_their_gaps(
   }
 
   proof_only(
-    holds(above.margins, id, :top, block.margin.top)
+    includes(above.margins, id, :top, block.margin.top)
       and is_one_gap(layout, above.margins, layout.gap_of(id, :top))
-      and holds(below.margins, id, :bottom, block.margin.bottom)
+      and includes(below.margins, id, :bottom, block.margin.bottom)
       and is_one_gap(layout, below.margins, layout.gap_of(id, :bottom))
   )
 }
 
-// Margins that touch do merge. The claims above would also hold if each had a gap to itself.
+// For rule 1, margins that touch do merge. The claims above would also hold if each had a gap to
+// itself.
 pub fn touching_margins_merge(
   root: Block<Int>,
   page: Space,
@@ -153,76 +154,72 @@ spec fn merges_where_it_touches(layout: Layout, id: Int) -> Bool {
     }
 }
 
-// No spacing is left out. If two of a group's or a column's blocks aren't empty, its spacing is in
-// the gap below the upper one. Having a height is enough for that, whatever the gaps say.
-pub fn spacing_is_in_its_gap(
+// Rule 3. The second tree is the first with an empty block inserted, whose id is `at`. To insert
+// one that has other empty blocks inside it, insert them one at a time.
+pub fn with_and_without(
   root: Block<Int>,
-  page: Space,
-  measure: fn(Int, Length) -> Int,
-  upper: BlockId,
-  lower: BlockId,
-) -> ProofOnly<Bool> {
-  spec lines = outline(root, 0)
-
-  claim if succeeds { result }
-
-  layout = lay_out(root, page, measure)
-  if not upper < lower < layout.blocks.size { return proof_only(true) }
-  (first, second) = (layout.blocks[upper], layout.blocks[lower])
-  group = first.parent else return proof_only(true)
-  gap = layout.gap_below(upper)
-  prove layout.are_spaced(upper, lower) and layout.is_in_tree(upper)
-  proof_only(
-    if second.parent == group
-        and lines[upper].seat is none
-        and (first.frame.height > 0 or layout.is_nonempty(upper))
-        and (second.frame.height > 0 or layout.is_nonempty(lower)) {
-      holds(gap.margins, group, :spacing, lines[group].style.spacing)
-    }
-  )
-}
-
-// Rule 10. The two trees differ only in their spacings, and perhaps in their names and leaves.
-pub fn with_other_spacings(
-  root: Block<Int>,
-  other: Block<Int>,
+  longer: Block<Int>,
+  at: BlockId,
   page: Space,
   measure: fn(Int, Length) -> Int,
 ) -> (Layout, Layout) {
-  claim if succeeds and differ_in_spacing(outline(root, 0), outline(other, 0)) {
+  spec lines = outline(longer, 0)
+  spec is_insertion = at < lines.size
+    and lines.without(at) == outline(root, 0)
+    and (at + 1 == lines.size or lines[at + 1].depth <= lines[at].depth)
+    and would_be_blank(lines[at])
+
+  claim if succeeds and is_insertion {
     (first, second) = result
-    first.blocks.size == second.blocks.size
-      and every id, block in first.blocks { is_in_line_with(block, second.blocks[id]) }
+    is_empty = if lines[at].leaf is some(leaf) {
+      measure(leaf, second.blocks[at].content.width) == 0
+    }
+
+    if is_empty {
+      is_unmoved(first, second, at) and second.canvas == first.canvas
+    }
   }
 
   first = lay_out(root, page, measure)
-  second = lay_out(other, page, measure)
-  proof if differ_in_spacing(outline(root, 0), outline(other, 0)) {
-    nothing_moves_sideways(first, second, page)
+  second = lay_out(longer, page, measure)
+  proof if is_insertion and (second.document()[at].leaf else 0) == 0 {
+    nothing_moves(first, second, at, page)
+    canvas_stays(first, second, at, page)
   }
 
   (first, second)
 }
 
-spec fn differ_in_spacing(lines: [Line<Int>], others: [Line<Int>]) -> Bool {
-  lines.size == others.size and every id, line in lines {
-    other = others[id]
-    (line.depth == other.depth and line.seat == other.seat)
-      and is_respaced(line.style, other.style)
-      and line.columns.size == other.columns.size
-      and every index, style in line.columns { is_respaced(style, other.columns[index]) }
-  }
+// Whether a block would be blank on any page, if it held nothing. It has no margins, padding or
+// border above or below, asks for no height, and neither is a column nor holds any.
+spec fn would_be_blank(line: Line<Int>) -> Bool {
+  style = line.style
+  no_margins: [MarginSize] = [:auto, :fixed(0), :percent(0)]
+  no_padding: [PaddingSize] = [:fixed(0), :percent(0)]
+  no_height: [Extent] = [:auto, :fixed(0), :percent(0)]
+  no_margins.has(style.margin.top)
+    and no_margins.has(style.margin.bottom)
+    and no_padding.has(style.padding.top)
+    and no_padding.has(style.padding.bottom)
+    and style.border.top == 0
+    and style.border.bottom == 0
+    and no_height.has(style.height)
+    and no_height.has(style.min_height)
+    and line.seat is none
+    and line.columns.is_empty()
 }
 
-spec fn is_respaced(style: Style, other: Style) -> Bool {
-  other == Style { ..style, spacing: other.spacing }
+spec fn is_unmoved(first: Layout, second: Layout, at: Int) -> Bool {
+  second.height == first.height
+    and second.blocks.size == first.blocks.size + 1
+    and every id, block in first.blocks {
+      other = second.blocks[new_id(id, at)]
+      other.frame == block.frame and other.content == block.content
+    }
 }
 
-// Whether two blocks have the same left edges, the same widths and the same margins.
-spec fn is_in_line_with(block: Placed, other: Placed) -> Bool {
-  (block.frame.x == other.frame.x and block.frame.width == other.frame.width)
-    and (block.content.x == other.content.x and block.content.width == other.content.width)
-    and block.margin == other.margin
+spec fn new_id(id: Int, at: Int) -> Int {
+  if id < at { id } else { id + 1 }
 }
 
 // Rule 4, for any two blocks. A band's own claims say that a gap is as tall as its margins make it.
@@ -280,7 +277,7 @@ pub fn page_is_explained(
   proof_only(layout.height == max(bands.sum(band => band.size()), 0))
 }
 
-// Rules 5, 6 and 8, for every block of every document.
+// Rules 5 and 6, for every block of every document. `has_its_part` gives rule 8 as well.
 pub fn sized(root: Block<Int>, page: Space, measure: fn(Int, Length) -> Int) -> Layout {
   spec lines = outline(root, 0)
 
@@ -427,6 +424,105 @@ spec fn least_size(block: Placed, style: Style) -> (Int, Int) {
   (width - block.content.width, height - block.content.height)
 }
 
+// Rule 7. Each leaf here is a table of heights by width, which can stand for any `measure` that
+// returns. The claims on `lay_out` itself say what its errors are.
+pub fn never_crashes(root: Block<List<Int>>, page: Space) -> Layout {
+  claim terminates
+  claim never panics
+
+  lay_out(root, page, (heights, width) => heights.get(width) else 0)
+}
+
+// Rule 7, for a program that compares a document with the last one. Running out of stack is a
+// panic too.
+pub fn comparing_never_crashes(root: Block<Int>, other: Block<Int>) -> Bool {
+  claim terminates
+  claim never panics
+
+  root.equals(other)
+}
+
+// Rule 8 is claimed by `sized`, above.
+
+// Rule 9 isn't proved. tests/layout.tests and tests/rows.tests check the calls to `measure`, and
+// test/large.stet prints the times for large documents.
+
+// Rule 10. The two trees differ only in their spacings, and perhaps in their names and leaves.
+pub fn with_other_spacings(
+  root: Block<Int>,
+  other: Block<Int>,
+  page: Space,
+  measure: fn(Int, Length) -> Int,
+) -> (Layout, Layout) {
+  claim if succeeds and differ_in_spacing(outline(root, 0), outline(other, 0)) {
+    (first, second) = result
+    first.blocks.size == second.blocks.size
+      and every id, block in first.blocks { is_in_line_with(block, second.blocks[id]) }
+  }
+
+  first = lay_out(root, page, measure)
+  second = lay_out(other, page, measure)
+  proof if differ_in_spacing(outline(root, 0), outline(other, 0)) {
+    nothing_moves_sideways(first, second, page)
+  }
+
+  (first, second)
+}
+
+spec fn differ_in_spacing(lines: [Line<Int>], others: [Line<Int>]) -> Bool {
+  lines.size == others.size and every id, line in lines {
+    other = others[id]
+    (line.depth == other.depth and line.seat == other.seat)
+      and is_respaced(line.style, other.style)
+      and line.columns.size == other.columns.size
+      and every index, style in line.columns { is_respaced(style, other.columns[index]) }
+  }
+}
+
+spec fn is_respaced(style: Style, other: Style) -> Bool {
+  other == Style { ..style, spacing: other.spacing }
+}
+
+// Whether two blocks have the same left edges, the same widths and the same margins.
+spec fn is_in_line_with(block: Placed, other: Placed) -> Bool {
+  (block.frame.x == other.frame.x and block.frame.width == other.frame.width)
+    and (block.content.x == other.content.x and block.content.width == other.content.width)
+    and block.margin == other.margin
+}
+
+// Rule 11 is claimed by `lay_out` itself, as `has_canvas`, and tested in tests/canvas.tests.
+
+// The last two claims are for rules that have no number.
+
+// No spacing is left out. If two of a group's or a column's blocks aren't empty, its spacing is in
+// the gap below the upper one. Having a height is enough for that, whatever the gaps say.
+pub fn spacing_is_in_its_gap(
+  root: Block<Int>,
+  page: Space,
+  measure: fn(Int, Length) -> Int,
+  upper: BlockId,
+  lower: BlockId,
+) -> ProofOnly<Bool> {
+  spec lines = outline(root, 0)
+
+  claim if succeeds { result }
+
+  layout = lay_out(root, page, measure)
+  if not upper < lower < layout.blocks.size { return proof_only(true) }
+  (first, second) = (layout.blocks[upper], layout.blocks[lower])
+  group = first.parent else return proof_only(true)
+  gap = layout.gap_below(upper)
+  prove layout.are_spaced(upper, lower) and layout.is_in_tree(upper)
+  proof_only(
+    if second.parent == group
+        and lines[upper].seat is none
+        and (first.frame.height > 0 or layout.is_nonempty(upper))
+        and (second.frame.height > 0 or layout.is_nonempty(lower)) {
+      includes(gap.margins, group, :spacing, lines[group].style.spacing)
+    }
+  )
+}
+
 // How each column stands in its row, from the top down.
 pub fn columns_in_rows(root: Block<Int>, page: Space, measure: fn(Int, Length) -> Int) -> Layout {
   spec lines = outline(root, 0)
@@ -460,89 +556,3 @@ spec fn stands_in_row(blocks: [Placed], lines: [Line<Int>], id: Int) -> Bool {
 }
 
 spec fn can_grow(style: Style) -> Bool { style.height is :auto and style.max_height is :auto }
-
-// Rule 3. The second tree is the first with an empty block inserted, whose id is `at`. To insert
-// one that has other empty blocks inside it, insert them one at a time.
-pub fn with_and_without(
-  root: Block<Int>,
-  longer: Block<Int>,
-  at: BlockId,
-  page: Space,
-  measure: fn(Int, Length) -> Int,
-) -> (Layout, Layout) {
-  spec lines = outline(longer, 0)
-  spec is_insertion = at < lines.size
-    and lines.without(at) == outline(root, 0)
-    and (at + 1 == lines.size or lines[at + 1].depth <= lines[at].depth)
-    and would_be_blank(lines[at])
-
-  claim if succeeds and is_insertion {
-    (first, second) = result
-    is_empty = if lines[at].leaf is some(leaf) {
-      measure(leaf, second.blocks[at].content.width) == 0
-    }
-
-    if is_empty {
-      is_unmoved(first, second, at) and second.canvas == first.canvas
-    }
-  }
-
-  first = lay_out(root, page, measure)
-  second = lay_out(longer, page, measure)
-  proof if is_insertion and (second.document()[at].leaf else 0) == 0 {
-    nothing_moves(first, second, at, page)
-    canvas_stays(first, second, at, page)
-  }
-
-  (first, second)
-}
-
-// Whether a block would be blank on any page, if it held nothing. It has no margins, padding or
-// border above or below, asks for no height, and neither is a column nor holds any.
-spec fn would_be_blank(line: Line<Int>) -> Bool {
-  style = line.style
-  no_margins: [MarginSize] = [:auto, :fixed(0), :percent(0)]
-  no_padding: [PaddingSize] = [:fixed(0), :percent(0)]
-  no_height: [Extent] = [:auto, :fixed(0), :percent(0)]
-  no_margins.has(style.margin.top)
-    and no_margins.has(style.margin.bottom)
-    and no_padding.has(style.padding.top)
-    and no_padding.has(style.padding.bottom)
-    and style.border.top == 0
-    and style.border.bottom == 0
-    and no_height.has(style.height)
-    and no_height.has(style.min_height)
-    and line.seat is none
-    and line.columns.is_empty()
-}
-
-spec fn is_unmoved(first: Layout, second: Layout, at: Int) -> Bool {
-  second.height == first.height
-    and second.blocks.size == first.blocks.size + 1
-    and every id, block in first.blocks {
-      other = second.blocks[new_id(id, at)]
-      other.frame == block.frame and other.content == block.content
-    }
-}
-
-spec fn new_id(id: Int, at: Int) -> Int {
-  if id < at { id } else { id + 1 }
-}
-
-// Rule 7. Each leaf here is a table of heights by width, which can stand for any `measure` that
-// returns. The claims on `lay_out` itself say what its errors are.
-pub fn never_crashes(root: Block<List<Int>>, page: Space) -> Layout {
-  claim terminates
-  claim never panics
-
-  lay_out(root, page, (heights, width) => heights.get(width) else 0)
-}
-
-// Rule 7, for a program that compares a document with the last one. Running out of stack is a
-// panic too.
-pub fn comparing_never_crashes(root: Block<Int>, other: Block<Int>) -> Bool {
-  claim terminates
-  claim never panics
-
-  root.equals(other)
-}

@@ -66,7 +66,7 @@ internal fn Row.leave(
   }
 
   claim if succeeds {
-    result.spaced_top == exit.spaced_top and flow.holds_after(old flow, gap_above)
+    result.spaced_top == exit.spaced_top and flow.carries_held_in(old flow, gap_above)
   }
 
   claim if succeeds { flow.has_left(old flow, id, sizes, gap_above, result) }

@@ -18,7 +18,7 @@ import ./exact/outline { is_parent, is_seated }
 import ./exact/shape { is_in_range }
 import ./exact/division { Division }
 import ./flow { Bay, Flow, Held, Passage }
-import ./gap { Margin, Side, holds, inserted, named, sizes_in }
+import ./gap { Margin, Side, includes, inserted, named, sizes_in }
 import ./ledges { Ledge, are_ledges, ledges_in }
 import ./page {
   Fork, Lane, Layout, Links, Placed, Rect, Stop, is_followed, is_forked, is_linked, is_placed,
@@ -340,7 +340,7 @@ internal fn Walk.finish(take self) -> Layout fails LayoutError {
   @leave_up_to(none)
   spec settled = self
   proof is_at_parent(self, none)
-  proof page_holds_nothing(self)
+  proof page_has_none_held(self)
   flow_of(edit @flows, 0).close_gap() catch _ { fail @error(0, :too_large) }
 
   var sheet = Sheet { lanes: [Lane { flow: replace(edit flow_of(edit @flows, 0), Flow.new()) }] }

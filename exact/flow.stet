@@ -31,21 +31,23 @@ pub spec fn Flow.margins_with(self, held: Held?) -> [Margin] {
 // The margins that the open gap would have if it closed now.
 pub spec fn Flow.spaced_margins(self) -> [Margin] { @margins_with(@held) }
 
-// The spacing that an earlier flow held, if this one has closed its gap since.
-pub spec fn Flow.released(self, earlier: Flow) -> Held? {
+// The spacing that an earlier flow held, if its gap has closed since, and so it has joined that.
+pub spec fn Flow.joined_since(self, earlier: Flow) -> Held? {
   if @bands.size == earlier.bands.size { none } else { earlier.held }
 }
 
 // The same, if it has left a block whose top margin is in this gap. The block's own is dropped.
-pub spec fn Flow.released_by(self, earlier: Flow, gap_above: Int) -> Held? {
-  if gap_above == earlier.bands.size { @released(earlier) } else { none }
+pub spec fn Flow.joined_on_leaving(self, earlier: Flow, gap_above: Int) -> Held? {
+  if gap_above == earlier.bands.size { @joined_since(earlier) } else { none }
 }
 
-// Whether this flow holds what an earlier one did, or else has closed its gap and holds nothing.
-pub spec fn Flow.holds_as(self, earlier: Flow) -> Bool { @holds_after(earlier, earlier.bands.size) }
+// Whether an earlier flow's spacing is still held, or else its gap has closed and none is held.
+pub spec fn Flow.carries_held(self, earlier: Flow) -> Bool {
+  @carries_held_in(earlier, earlier.bands.size)
+}
 
-// Whether it holds what an earlier one did if this gap is still open, and otherwise nothing.
-pub spec fn Flow.holds_after(self, earlier: Flow, gap: Int) -> Bool {
+// Whether an earlier flow's spacing is still held if this gap is open, and otherwise none is.
+pub spec fn Flow.carries_held_in(self, earlier: Flow, gap: Int) -> Bool {
   if @bands.size == gap { @held == earlier.held } else { @held is none }
 }
 
@@ -96,7 +98,7 @@ pub spec fn Flow.keeps(self, edge: Edge) -> Bool {
 }
 
 // Whether a group's spacing is held above an edge in the open gap, and would move it to `y`.
-pub spec fn Flow.holds_above(self, edge: Edge, group: BlockId, y: Int) -> Bool {
+pub spec fn Flow.has_held_above(self, edge: Edge, group: BlockId, y: Int) -> Bool {
   opaque
   Held { spacing, passed } = @held else return false
   (spacing.block == group and edge.gap == @bands.size)
@@ -160,7 +162,7 @@ pub spec fn Flow.has_left(
   span: Span,
 ) -> Bool {
   own = named(block, :bottom, sizes.margin.bottom)
-  @extends(earlier, @released_by(earlier, gap_above), own, @bands.size)
+  @extends(earlier, @joined_on_leaving(earlier, gap_above), own, @bands.size)
     and @has_span(span, sizes, gap_above)
     and span.bottom_edge.gap == @bands.size
     and (sizes.bottom_inset() == 0 or earlier.bands.size < @bands.size)

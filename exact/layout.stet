@@ -176,7 +176,7 @@ internal spec fn Layout.has_margins(self) -> Bool {
     every at in 0..=lane.flow.bands.size {
       every margin in lane.flow.margins_at(at) { @has_margin(margin, Stop { lane: number, at }) }
     }
-  }) and every id in 0..@blocks.size { @holds_margins(id) }
+  }) and every id in 0..@blocks.size { @includes_margins(id) }
 }
 
 internal spec fn Layout.has_margin(self, margin: Margin, gap: Stop) -> Bool {
@@ -225,10 +225,10 @@ spec fn Layout.last_spaced(self, group: Int, gap: Stop, end: Int) -> Int {
   if @is_spaced(end - 1, group, gap) { end - 1 } else { @last_spaced(group, gap, end - 1) }
 }
 
-internal spec fn Layout.holds_margins(self, id: BlockId) -> Bool {
+internal spec fn Layout.includes_margins(self, id: BlockId) -> Bool {
   @blocks.get(id) is some(block)
-    and holds(@margins_at(@gap_of(id, :top)), id, :top, block.margin.top)
-    and holds(@margins_at(@gap_of(id, :bottom)), id, :bottom, block.margin.bottom)
+    and includes(@margins_at(@gap_of(id, :top)), id, :top, block.margin.top)
+    and includes(@margins_at(@gap_of(id, :bottom)), id, :bottom, block.margin.bottom)
 }
 
 // Whether each block that isn't empty has its parent's spacing in the gap below it, if a later one
@@ -249,7 +249,7 @@ internal spec fn Layout.are_spaced(self, upper: Int, lower: Int) -> Bool {
       and (first.frame.height > 0 or @is_nonempty(upper))
       and (second.frame.height > 0 or @is_nonempty(lower)) {
     @items.get(group) is some(item)
-      and holds(@margins_at(@gap_of(upper, :bottom)), group, :spacing, item.style.spacing)
+      and includes(@margins_at(@gap_of(upper, :bottom)), group, :spacing, item.style.spacing)
   }
 }
 

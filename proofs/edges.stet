@@ -86,7 +86,7 @@ proof fn enter_keeps_edges(before: Walk, walk: Walk, item: Item) {
       before,
       walk,
       visit.lane,
-      walk.released(before, visit.lane),
+      walk.joined_since(before, visit.lane),
       named(id, :top, visit.sizes.margin.top),
       visit.gap_above(),
     )
@@ -101,7 +101,7 @@ proof fn content_keeps_edges(before: Walk, walk: Walk, height: Length) {
   claim walk.has_edges()
 
   lane = before.lane_of(before.open.last())
-  all_stay_in_flow(before, walk, lane, walk.released(before, lane), [], 0)
+  all_stay_in_flow(before, walk, lane, walk.joined_since(before, lane), [], 0)
 }
 
 proof fn leave_keeps_edges(before: Walk, walk: Walk, id: BlockId) {
@@ -115,7 +115,7 @@ proof fn leave_keeps_edges(before: Walk, walk: Walk, id: BlockId) {
       before,
       walk,
       visit.lane,
-      walk.released_by(before, visit),
+      walk.joined_on_leaving(before, visit),
       own,
       span.bottom_edge.gap,
     )

@@ -34,7 +34,7 @@ spec fn Walk.has_empty(self, id: Int) -> Bool {
     and if end != edge.gap {
       edge.gap < flow.bands.size and flow.has_edge_after(edge, top)
     } else if group.is_open() {
-      flow.has_edge(edge, span.top) and flow.holds_above(edge, parent, top)
+      flow.has_edge(edge, span.top) and flow.has_held_above(edge, parent, top)
     } else {
       flow.has_edge(edge, span.top) and (group.is_column() or flow.keeps(edge))
     }
@@ -63,13 +63,13 @@ proof fn carries_edge(
     flow.has_edge_after(edge, top)
   }
 
-  claim if earlier.holds_above(edge, group, top) {
+  claim if earlier.has_held_above(edge, group, top) {
     (earlier.held?.spacing.block == group and edge.gap == earlier.bands.size)
       and (spacing is none or flow.has_edge_after(edge, top))
       and if spacing is none
           and flow.bands.size == earlier.bands.size
           and flow.held == earlier.held {
-            flow.holds_above(edge, group, top)
+            flow.has_held_above(edge, group, top)
           }
   }
 
@@ -78,7 +78,7 @@ proof fn carries_edge(
   }
 
   margins = earlier.open_gap.margins
-  if earlier.holds_above(edge, group, top) and spacing is some(held) {
+  if earlier.has_held_above(edge, group, top) and spacing is some(held) {
     prove flow.margins_at(edge.gap)[..edge.passed + 1]
       == inserted(margins[..edge.passed], held.passed, held.spacing)
   }
@@ -95,8 +95,8 @@ proof fn passing_keeps_empty(
 ) {
   require before.has_empty(id), before.visits.is_prefix_of(walk.visits)
   require (before.visits[id].parent else -1) < id
-  require walk.follows(before, lane, walk.released(before, lane), added, gap)
-  require walk.flows[lane].holds_as(before.flows[lane])
+  require walk.follows(before, lane, walk.joined_since(before, lane), added, gap)
+  require walk.flows[lane].carries_held(before.flows[lane])
   require every visit in before.visits {
     visit.lane != lane or visit.is_open() or visit.is_stacked()
   }
@@ -105,7 +105,7 @@ proof fn passing_keeps_empty(
 
   visit = before.visits[id]
   if visit.lane == lane and visit.span() is some(span) {
-    spacing = walk.released(before, lane)
+    spacing = walk.joined_since(before, lane)
     carries_edge(
       before.flows[lane],
       walk.flows[lane],
@@ -167,7 +167,7 @@ proof fn leave_keeps_empty(before: Walk, walk: Walk, id: BlockId, other: Int) {
     carries_edge(
       before.flows[left.lane],
       walk.flows[left.lane],
-      walk.released_by(before, left),
+      walk.joined_on_leaving(before, left),
       named(id, :bottom, left.sizes.margin.bottom),
       known.bottom_edge.gap,
       span,

@@ -9,7 +9,7 @@ spec fn Walk.has_margins(self) -> Bool {
     every at in 0..=flow.bands.size { @has_gap(lane, at) }
   })
     and every id, visit in @visits {
-      @flows.get(visit.lane) is some(flow) and (visit.is_column() or holds_both(flow, id, visit))
+      @flows.get(visit.lane) is some(flow) and (visit.is_column() or includes_both(flow, id, visit))
     }
 }
 
@@ -21,10 +21,10 @@ spec fn Walk.has_gap(self, lane: Int, at: Int) -> Bool {
   }
 }
 
-spec fn holds_both(flow: Flow, id: BlockId, visit: Visit) -> Bool {
-  holds(flow.margins_at(visit.gap_above()), id, :top, visit.sizes.margin.top)
+spec fn includes_both(flow: Flow, id: BlockId, visit: Visit) -> Bool {
+  includes(flow.margins_at(visit.gap_above()), id, :top, visit.sizes.margin.top)
     and if visit.span() is some(span) {
-      holds(flow.margins_at(span.bottom_edge.gap), id, :bottom, visit.sizes.margin.bottom)
+      includes(flow.margins_at(span.bottom_edge.gap), id, :bottom, visit.sizes.margin.bottom)
     }
 }
 
@@ -108,11 +108,11 @@ proof fn enter_keeps_margins(before: Walk, walk: Walk, item: Item) {
   if before.open.last() is some(parent) {
     held_belongs(before, parent)
   } else {
-    page_holds_nothing(before)
+    page_has_none_held(before)
   }
 
   if visit.is_stacked() {
-    spacing = walk.released(before, visit.lane)
+    spacing = walk.joined_since(before, visit.lane)
     own = named(id, :top, visit.sizes.margin.top)
     gains_margins(before.flows[visit.lane], walk.flows[visit.lane], spacing, own, visit.gap_above())
     prove if spacing is some(held) { walk.belongs(held.spacing, visit.lane, visit.gap_above()) }
@@ -137,7 +137,7 @@ proof fn leave_keeps_margins(before: Walk, walk: Walk, id: BlockId) {
   leaving_keeps_owners(before, walk, id)
   prove before.is_in_lane(id)
   if visit.is_stacked() {
-    spacing = walk.released_by(before, visit)
+    spacing = walk.joined_on_leaving(before, visit)
     own = named(id, :bottom, visit.sizes.margin.bottom)
     gains_margins(before.flows[visit.lane], walk.flows[visit.lane], spacing, own, visit.gap_below())
     prove if spacing is some(held) { walk.belongs(held.spacing, visit.lane, visit.gap_above()) }
@@ -158,7 +158,7 @@ proof fn content_keeps_margins(before: Walk, walk: Walk, height: Length) {
   own = before.lane_of(before.open.last())
   held_belongs(before, before.open[before.open.size - 1])
   entering_keeps_owners(before, walk)
-  gains_margins(before.flows[own], walk.flows[own], walk.released(before, own), [], 0)
+  gains_margins(before.flows[own], walk.flows[own], walk.joined_since(before, own), [], 0)
   prove every lane, flow in walk.flows {
     every at in 0..=flow.bands.size { walk.has_gap(lane, at) }
   }

@@ -405,7 +405,7 @@ proof fn finish_keeps_margins(sheet: Sheet, walk: Walk, layout: Layout) {
     lane_has_margins(sheet, walk, layout, number)
   }
 
-  prove every id in 0..sheet.blocks.size { layout.holds_margins(id) } by {
+  prove every id in 0..sheet.blocks.size { layout.includes_margins(id) } by {
     block_has_margins(sheet, walk, layout, id)
   }
 }
@@ -481,7 +481,7 @@ proof fn lies_between_blocks(sheet: Sheet, walk: Walk, layout: Layout, group: Bl
 
 proof fn block_has_margins(sheet: Sheet, walk: Walk, layout: Layout, id: BlockId) {
   require sheet.became(walk, layout), id < sheet.blocks.size
-  claim layout.holds_margins(id)
+  claim layout.includes_margins(id)
 
   is_settled(walk, id)
   prove sheet.has_block(walk, id) and walk.is_in_lane(id) and walk.is_in_its_flow(id)

@@ -7,7 +7,7 @@ spec fn Visit.is_open_in(self, lane: Int) -> Bool { @is_open() and @is_stacked()
 // Whether the open blocks started in order, and each spacing that's held is where it should be.
 spec fn Walk.has_held(self) -> Bool {
   opaque
-  (every lane in 0..@flows.size { @holds_for_group(lane) })
+  (every lane in 0..@flows.size { @is_held_for_group(lane) })
     and (every id in 0..@visits.size { @has_started(id) })
     and every b, inner in @visits {
       every a in 0..b {
@@ -20,7 +20,7 @@ spec fn Walk.has_held(self) -> Bool {
 
 // A spacing is held for a group that has left a block that isn't empty. The open blocks that are
 // empty so far are just those inside that group. A column is never left by its own flow.
-spec fn Walk.holds_for_group(self, lane: Int) -> Bool {
+spec fn Walk.is_held_for_group(self, lane: Int) -> Bool {
   spacing = @flows.get(lane)?.held?.spacing else return true
   group = @visits.get(spacing.block) else return false
   (group.lane == lane and group.spacing == spacing.size)
@@ -46,7 +46,7 @@ proof fn held_belongs(walk: Walk, id: BlockId) {
   require walk.is_tree(), walk.has_lanes(), walk.has_held(), walk.open.last() == id
 
   claim id < walk.visits.size and visit.is_open() and visit.lane < walk.flows.size
-  claim walk.has_started(id) and walk.holds_for_group(visit.lane)
+  claim walk.has_started(id) and walk.is_held_for_group(visit.lane)
   claim if walk.flows[visit.lane].held?.spacing is some(spacing) {
     spacing.block == id
       or (spacing.block <= (visit.parent else -1)
@@ -54,7 +54,7 @@ proof fn held_belongs(walk: Walk, id: BlockId) {
         and walk.belongs(spacing, visit.lane, walk.flows[visit.lane].bands.size))
   }
 
-  prove walk.holds_for_group(visit.lane)
+  prove walk.is_held_for_group(visit.lane)
   if walk.flows[visit.lane].held?.spacing is some(spacing) and spacing.block != id {
     prove walk.visits[spacing.block].is_open()
     child = walk.open[walk.items[spacing.block].depth + 1]
@@ -62,7 +62,7 @@ proof fn held_belongs(walk: Walk, id: BlockId) {
   }
 }
 
-proof fn page_holds_nothing(walk: Walk) {
+proof fn page_has_none_held(walk: Walk) {
   require walk.is_tree(), walk.has_lanes(), walk.has_held(), walk.open.is_empty()
   claim walk.flows.size > 0 and walk.flows[0].held is none
 }
@@ -97,8 +97,8 @@ proof fn leave_keeps_held(before: Walk, walk: Walk, id: BlockId) {
     walk.ends_in(group, visit.gap_below())
   }
 
-  prove every lane in 0..walk.flows.size { walk.holds_for_group(lane) } by {
-    prove before.holds_for_group(lane)
+  prove every lane in 0..walk.flows.size { walk.is_held_for_group(lane) } by {
+    prove before.is_held_for_group(lane)
   }
 
   prove every other in 0..walk.visits.size { walk.has_started(other) } by {
@@ -119,7 +119,7 @@ spec fn Walk.has_spacing_below(self, visit: Visit) -> Bool {
   span = visit.span() else return false
   @visits.get(parent) is some(group)
     and @flows.get(visit.lane) is some(flow)
-    and holds(flow.margins_at(span.bottom_edge.gap), parent, :spacing, group.spacing)
+    and includes(flow.margins_at(span.bottom_edge.gap), parent, :spacing, group.spacing)
 }
 
 // Until its parent is left, the spacing below a block that isn't empty is in that gap, or is held
@@ -149,16 +149,16 @@ spec fn Walk.are_spaced(self, upper: Int, lower: Int) -> Bool {
 
 // A flow that only passes a top edge or content keeps each spacing, or puts it in its gap.
 proof fn passing_keeps_spacings(before: Walk, walk: Walk, lane: Int, added: [Margin], gap: Int) {
-  spec spacing = walk.released(before, lane)
+  spec spacing = walk.joined_since(before, lane)
 
   require before.is_tree(), before.has_held(), before.has_spacings()
   require before.visits.is_prefix_of(walk.visits)
   require walk.follows(before, lane, spacing, added, gap)
-  require walk.flows[lane].holds_as(before.flows[lane])
+  require walk.flows[lane].carries_held(before.flows[lane])
 
   // One block and one pair at a time, since the whole takes a long search.
   claim every id in 0..before.visits.size { walk.awaits_spacing(id) } by {
-    prove before.awaits_spacing(id) and before.holds_for_group(lane)
+    prove before.awaits_spacing(id) and before.is_held_for_group(lane)
     keeps_spacing_below(before, walk, lane, added, gap, id)
   }
 
@@ -179,7 +179,7 @@ proof fn keeps_spacing_below(
   id: Int,
 ) {
   spec visit = before.visits[id]
-  spec spacing = walk.released(before, lane)
+  spec spacing = walk.joined_since(before, lane)
 
   require 0 <= id < before.visits.size, before.visits.is_prefix_of(walk.visits)
   require walk.follows(before, lane, spacing, added, gap)
@@ -252,7 +252,7 @@ proof fn leave_keeps_spaced(before: Walk, walk: Walk, id: BlockId, upper: Int, l
   prove before.is_in_lane(upper) and before.is_in_lane(lower)
 }
 
-// Whether two flows differ only in what they hold.
+// Whether two flows differ only in the spacing that they hold.
 spec fn has_same_moves(a: Flow, b: Flow) -> Bool {
   a.start == b.start and a.bands == b.bands and a.y == b.y and a.open_gap == b.open_gap
 }

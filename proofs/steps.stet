@@ -18,22 +18,25 @@ spec fn Walk.follows(
     and every other in 0..@flows.size { other == lane or @flows[other] == before.flows[other] }
 }
 
-// The spacing that one of an earlier walk's flows has released since.
-spec fn Walk.released(self, before: Walk, lane: Int) -> Held? {
-  (try @flows.get(lane)).released(try before.flows.get(lane))
+// The spacing that was held in one of an earlier walk's flows, if it has joined its gap since.
+spec fn Walk.joined_since(self, before: Walk, lane: Int) -> Held? {
+  (try @flows.get(lane)).joined_since(try before.flows.get(lane))
 }
 
 // The same, if this block has just been left. Its own spacing is dropped instead.
-spec fn Walk.released_by(self, before: Walk, visit: Visit) -> Held? {
-  (try @flows.get(visit.lane)).released_by(try before.flows.get(visit.lane), visit.gap_above())
+spec fn Walk.joined_on_leaving(self, before: Walk, visit: Visit) -> Held? {
+  (try @flows.get(visit.lane)).joined_on_leaving(
+    try before.flows.get(visit.lane),
+    visit.gap_above(),
+  )
 }
 
 // Whether the flows are an earlier walk's, once they've passed the top of its next stacked block.
 spec fn Walk.has_passed_top(self, before: Walk, visit: Visit) -> Bool {
   own = named(before.visits.size, :top, visit.sizes.margin.top)
   visit.lane == before.lane_of(visit.parent)
-    and @follows(before, visit.lane, @released(before, visit.lane), own, visit.gap_above())
-    and @flows[visit.lane].holds_as(before.flows[visit.lane])
+    and @follows(before, visit.lane, @joined_since(before, visit.lane), own, visit.gap_above())
+    and @flows[visit.lane].carries_held(before.flows[visit.lane])
     and visit.start()?.mark() == before.flows[visit.lane].mark()
     and @flows[visit.lane].has_just_entered(visit.sizes, visit.gap_above())
 }
@@ -158,8 +161,8 @@ spec fn Walk.has_filled(self, before: Walk, height: Length) -> Bool {
     and (@page == before.page and @visits == before.visits and @open == before.open)
     and identical(@rows, before.rows)
     and @items == with_height(before.items, height)
-    and @follows(before, lane, @released(before, lane), [], 0)
-    and @flows[lane].holds_as(before.flows[lane])
+    and @follows(before, lane, @joined_since(before, lane), [], 0)
+    and @flows[lane].carries_held(before.flows[lane])
     and (height == 0 or before.flows[lane].bands.size < @flows[lane].bands.size)
 }
 
@@ -210,7 +213,7 @@ proof fn content_keeps_state(before: Walk, walk: Walk, height: Length, state: St
   prove every depth, id in before.open { walk.is_open_as(id, state.open[depth]) }
 }
 
-// What a flow holds once it has left this stacked block.
+// The spacing that's held once a flow has left this stacked block.
 spec fn Walk.held_below(self, before: Walk, visit: Visit) -> Held? {
   flow = try @flows.get(visit.lane)
   if flow.bands.size == visit.gap_above() { return (try before.flows.get(visit.lane)).held }
@@ -240,7 +243,13 @@ spec fn Walk.has_left(self, before: Walk, id: BlockId) -> Bool {
     and if left.span() is some(known) {
       own = named(id, :bottom, visit.sizes.margin.bottom)
       visit.is_stacked()
-        and @follows(before, visit.lane, @released_by(before, left), own, known.bottom_edge.gap)
+        and @follows(
+          before,
+          visit.lane,
+          @joined_on_leaving(before, left),
+          own,
+          known.bottom_edge.gap,
+        )
         and @flows[visit.lane].held == @held_below(before, left)
         and @flows[visit.lane].has_left(
           before.flows[visit.lane],
