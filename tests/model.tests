@@ -1,6 +1,6 @@
 // Compares the package with a plain version, which calls none of its code. That's written from the
-// rules of CSS 2.1 (sections 8.3.1 and 10) and NOTES.md, and from the tickets' words for rows and
-// spacing. It works from the inside out, where the package works from top to bottom.
+// rules in README.md and NOTES.md, and in CSS 2.1 (sections 8.3.1 and 10). It works from the inside
+// out, where the package works from top to bottom.
 
 import blockflow {
   Align, Block, Column, Extent, Margin, MarginSize, PaddingSize, SignedPercent, Style, lay_out,
