@@ -512,7 +512,6 @@ pub fn spacing_is_in_its_gap(
   (first, second) = (layout.blocks[upper], layout.blocks[lower])
   group = first.parent else return proof_only(true)
   gap = layout.gap_below(upper)
-  prove layout.are_spaced(upper, lower) and layout.is_in_tree(upper)
   proof_only(
     if second.parent == group
         and lines[upper].seat is none

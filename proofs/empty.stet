@@ -160,7 +160,6 @@ proof fn leave_keeps_empty(before: Walk, walk: Walk, id: BlockId, other: Int) {
   require walk.has_left(before, id), other != id
   claim walk.has_empty(other)
 
-  held_belongs(before, id)
   lane_is_free(before, id)
   (left, visit) = (walk.visits[id], before.visits[other])
   if visit.lane == left.lane and visit.span() is some(span) and left.span() is some(known) {
@@ -282,7 +281,6 @@ proof fn can_place_empty(sheet: Sheet, walk: Walk) {
       }
     }
 
-  can_add_stacked(sheet, walk)
   settles_in_flow(walk, id)
   prove walk.is_in_lane(id) and sheet.has_lane(walk, visit.lane)
   if visit.parent is some(parent) { prove sheet.has_block(walk, parent) }

@@ -178,6 +178,7 @@ proof fn children_merge(layout: Layout, id: Int, page: Space) {
   claim if is_open_above and id + 1 < end {
     layout.gap_of(id + 1, :top) == layout.gap_of(id, :top)
   } by {
+    // The first child is in its parent's lane, and entering the parent closed no gap.
     is_in_parents_lane(layout, id + 1, id)
     top_stays_open(items, id, page.room())
   }

@@ -124,21 +124,6 @@ proof fn has_lane_and_row(walk: Walk, id: Int) {
   }
 }
 
-// An edge that the walk noted is in the same place among the lane's gaps.
-proof fn moves_edge(
-  flow: Flow,
-  content: Flow,
-  skipped: Size,
-  origin: Int,
-  noted: Edge,
-  edge: Edge,
-  y: Int,
-) {
-  require flow.has_copy(content, skipped, origin), content.has_edge(noted, y)
-  require edge.gap == skipped + noted.gap, edge.passed == noted.passed
-  claim flow.has_edge(edge, origin + y)
-}
-
 // Whether the sheet's next block is this stacked one. `group_end` is its parent's `inner_end`.
 spec fn Sheet.is_ready_for(self, walk: Walk, visit: Visit, span: Span, group_end: Edge?) -> Bool {
   (walk.is_over() and @is_start_of(walk))
@@ -185,8 +170,6 @@ proof fn can_add_stacked(sheet: Sheet, walk: Walk) {
   if visit.parent is some(parent) {
     is_settled(walk, parent)
     prove walk.is_in_lane(parent) and sheet.has_block(walk, parent) and sheet.has_site(walk, parent)
-  } else {
-    is_at_parent(walk, none)
   }
 }
 
@@ -285,15 +268,7 @@ proof fn stacked_is_linked(before: Sheet, sheet: Sheet, walk: Walk) {
   can_add_stacked(before, walk)
   settles_in_flow(walk, id)
   prove walk.is_in_lane(id) and walk.is_in_its_flow(id) and before.has_lane(walk, visit.lane)
-  if visit.span() is some(span) and not span.is_empty() {
-    (lane, content, links) = (sheet.lanes[visit.lane], walk.flows[visit.lane], sheet.links[id])
-    bottom = span.top + sheet.blocks[id].frame.height
-    lies_where_noted(before, walk)
-    moves_edge(lane.flow, content, lane.skipped, lane.origin, span.top_edge, links.top, span.top)
-    moves_edge(
-      lane.flow, content, lane.skipped, lane.origin, span.bottom_edge, links.bottom, bottom,
-    )
-  }
+  if visit.span() is some(span) and not span.is_empty() { lies_where_noted(before, walk) }
 }
 
 // What's known of the next block, if it's a column.
@@ -474,7 +449,6 @@ proof fn lies_between_blocks(sheet: Sheet, walk: Walk, layout: Layout, group: Bl
       visit.parent != group or not visit.is_nonempty()
     }
   } by {
-    is_settled(walk, id)
     prove sheet.has_block(walk, id) and walk.is_in_lane(id) and walk.is_in_its_flow(id)
   }
 }
@@ -483,7 +457,6 @@ proof fn block_has_margins(sheet: Sheet, walk: Walk, layout: Layout, id: BlockId
   require sheet.became(walk, layout), id < sheet.blocks.size
   claim layout.includes_margins(id)
 
-  is_settled(walk, id)
   prove sheet.has_block(walk, id) and walk.is_in_lane(id) and walk.is_in_its_flow(id)
   prove sheet.has_lane(walk, walk.visits[id].lane) and walk.has_margins()
 }

@@ -54,7 +54,6 @@ proof fn held_belongs(walk: Walk, id: BlockId) {
         and walk.belongs(spacing, visit.lane, walk.flows[visit.lane].bands.size))
   }
 
-  prove walk.is_held_for_group(visit.lane)
   if walk.flows[visit.lane].held?.spacing is some(spacing) and spacing.block != id {
     prove walk.visits[spacing.block].is_open()
     child = walk.open[walk.items[spacing.block].depth + 1]
@@ -91,7 +90,6 @@ proof fn leave_keeps_held(before: Walk, walk: Walk, id: BlockId) {
 
   held_belongs(before, id)
   lane_is_free(before, id)
-  leaving_keeps_owners(before, walk, id)
   visit = walk.visits[id]
   prove if visit.is_nonempty() and visit.parent is some(group) {
     walk.ends_in(group, visit.gap_below())
@@ -99,10 +97,6 @@ proof fn leave_keeps_held(before: Walk, walk: Walk, id: BlockId) {
 
   prove every lane in 0..walk.flows.size { walk.is_held_for_group(lane) } by {
     prove before.is_held_for_group(lane)
-  }
-
-  prove every other in 0..walk.visits.size { walk.has_started(other) } by {
-    prove before.has_started(other)
   }
 }
 
@@ -165,6 +159,7 @@ proof fn passing_keeps_spacings(before: Walk, walk: Walk, lane: Int, added: [Mar
   claim every lower in 0..before.visits.size {
     every upper in 0..lower { walk.are_spaced(upper, lower) }
   } by {
+    // The same reason holds for the upper block of a pair.
     prove before.are_spaced(upper, lower)
     keeps_spacing_below(before, walk, lane, added, gap, upper)
   }
@@ -202,9 +197,7 @@ proof fn enter_keeps_spacings(before: Walk, walk: Walk, item: Item) {
     own = named(id, :top, visit.sizes.margin.top)
     passing_keeps_spacings(before, walk, visit.lane, own, visit.gap_above())
   } else {
-    prove every other in 0..id { walk.awaits_spacing(other) } by {
-      prove before.awaits_spacing(other)
-    }
+    prove every other in 0..id { walk.awaits_spacing(other) }
   }
 }
 
