@@ -39,7 +39,7 @@ fn Sheet.place_empty(
     y = lane.origin + spaced_top
 
     // The spacing joined the gap after the edge was noted, so one more margin is now above it.
-    edge.passed += 1
+    edge.passed = Size.of(edge.passed + 1) else panic("no gap has that many margins")
   }
 
   // 3. It lies at its parent's top, if their top margins are in one gap.
